@@ -1,0 +1,106 @@
+// Recognizes timestamps and durations, which differ between any two runs and so are masked.
+
+const digits = ascii_set("0123456789")
+
+// In a pattern, `d` is a digit, `M` is a month's name, `W` is a weekday's, and the rest is literal.
+const full_dates: List<Text> = ["dddd-dd-dd", "dddd/dd/dd", "dd/dd/dddd", "dd/M/dddd", "dd M dddd"]
+
+// These are too short to be taken for dates unless a time of day follows.
+const short_dates: List<Text> = ["W M dd", "W M  d", "M dd", "M  d", "M d", "dd-dd"]
+const clocks: List<Text> = ["dd:dd:dd", "d:dd:dd"]
+const zones: List<Text> = ["Z", "+dd:dd", "-dd:dd", "+dddd", "-dddd", " +dddd", " -dddd"]
+
+const months = Set.of("Jan Feb Mar Apr May Jun Jul Aug Sep Oct Nov Dec".words().list())
+const weekdays = Set.of("Mon Tue Wed Thu Fri Sat Sun".words().list())
+const units: List<Text> = ["ns", "us", "µs", "ms", "s", "sec", "secs", "seconds", "millis"]
+
+// Returns where the timestamp or duration that starts at `at` ends, if one starts there.
+pub fn time_end(line: Str, at: Int) -> Int? {
+  first = try line.get(at)
+  if first is not ('0'..='9' | 'A'..='Z') { return none }
+  end = try (stamp_end(line, at) else epoch_end(line, at) else duration_end(line, at))
+  if is_alphanumeric_at(line, end) { none } else { end }
+}
+
+// glog starts a line with its level's letter, and then the date with no space, as in "I0108".
+pub fn glog_time_end(line: Str) -> Int? {
+  if line.get(0) is not some('I' | 'W' | 'E' | 'F') { return none }
+  clock_end(line, try pattern_end(line, 1, "dddd "))
+}
+
+// Returns where a number that may have a fraction ends.
+pub fn decimal_end(line: Str, at: Int) -> Int {
+  end = line.bytes.skip(at, digits)
+  if end > at and pattern_end(line, end, ".d") is not none {
+    line.bytes.skip(end + 1, digits)
+  } else {
+    end
+  }
+}
+
+fn stamp_end(line: Str, at: Int) -> Int? {
+  if any_pattern_end(line, at, full_dates) is some(end) { return clock_after(line, end) else end }
+  if any_pattern_end(line, at, short_dates) is some(end) { return clock_after(line, end) }
+  clock_end(line, at)
+}
+
+fn clock_after(line: Str, date_end: Int) -> Int? {
+  if line.get(date_end) is some(' ' | 'T' | ':') { clock_end(line, date_end + 1) } else { none }
+}
+
+fn clock_end(line: Str, at: Int) -> Int? {
+  var end = try any_pattern_end(line, at, clocks)
+  if any_pattern_end(line, end, [".d", ",d"]) is not none { end = line.bytes.skip(end + 1, digits) }
+  any_pattern_end(line, end, zones) else end
+}
+
+// Seconds, or thousandths or less of them, since 1970. Those from 2017 to 2033 start with 15 to 19.
+fn epoch_end(line: Str, at: Int) -> Int? {
+  size = line.bytes.skip(at, digits) - at
+  is_epoch = size is 10 | 13 | 16 | 19 and line[at] == '1' and line[at + 1] >= '5'
+  if is_epoch { decimal_end(line, at) } else { none }
+}
+
+fn duration_end(line: Str, at: Int) -> Int? {
+  end = decimal_end(line, at)
+  if end == at { return none }
+  unit_start = if line.get(end) == ' ' { end + 1 } else { end }
+  for unit in units {
+    unit_end = unit_start + unit.size
+    if line.slice(unit_start, unit_end) == unit and not is_alphanumeric_at(line, unit_end) {
+      return unit_end
+    }
+  }
+
+  none
+}
+
+fn is_alphanumeric_at(line: Str, at: Int) -> Bool {
+  line.get(at) is some('0'..='9' | 'a'..='z' | 'A'..='Z' | '_')
+}
+
+fn any_pattern_end(line: Str, at: Int, patterns: [Text]) -> Int? {
+  for pattern in patterns {
+    if pattern_end(line, at, pattern) is some(end) { return end }
+  }
+
+  none
+}
+
+fn pattern_end(line: Str, start: Int, pattern: Str) -> Int? {
+  var at = start
+  for wanted in pattern.bytes {
+    found = try line.get(at)
+    fits = match wanted {
+      'd' => found.is_digit()
+      'M' => months.has(try line.slice(at, at + 3))
+      'W' => weekdays.has(try line.slice(at, at + 3))
+      else => found == wanted
+    }
+
+    if not fits { return none }
+    at += if wanted is 'M' | 'W' { 3 } else { 1 }
+  }
+
+  at
+}

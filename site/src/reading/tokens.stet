@@ -1,0 +1,93 @@
+// Cuts a line into tokens, and tells those that change from run to run from those that don't.
+import ./times
+
+pub type Kind = word | symbol | time | identifier | number | thread
+
+// `start` is an offset into the line, in bytes.
+pub data Token { text: Str, start: Int, kind: Kind }
+
+pub fn Token.end(self) -> Int { @start + @text.size }
+pub fn Token.is_quote(self) -> Bool { @text is "\"" | "'" | "`" }
+
+const color_bytes = ascii_set("0123456789;")
+const size_units: List<Text> = ["B", "KB", "kB", "MB", "GB", "KiB", "MiB", "GiB", "k", "x"]
+
+// A run of this many digits is more likely to name something than to count it.
+const long_number_digits = 8
+
+pub fn tokenize(line: Str) -> List<Token> {
+  var tokens = List<Token>(), at = 0
+  if times.glog_time_end(line) is some(end) {
+    tokens.push(Token { text: line[..1], start: 0, kind: :word })
+    tokens.push(Token { text: line[1..end], start: 1, kind: :time })
+    at = end
+  }
+
+  while at < line.size {
+    if color_code_end(line, at) is some(end) {
+      at = end
+    } else if line[at] <= ' ' {
+      at += 1
+    } else {
+      (end, kind) = next_token(line, at)
+      tokens.push(Token { text: line[at..end], start: at, kind })
+      at = end
+    }
+  }
+
+  tokens
+}
+
+// A log that was copied from a terminal has codes such as "ESC[31m", which carry no meaning.
+fn color_code_end(line: Str, at: Int) -> Int? {
+  if line[at] != 0x1b or line.get(at + 1) != '[' { return none }
+  end = line.bytes.skip(at + 2, color_bytes)
+  if line.get(end) == 'm' { end + 1 } else { none }
+}
+
+fn next_token(line: Str, at: Int) -> (Int, Kind) {
+  if times.time_end(line, at) is some(end) { return (end, :time) }
+  if number_end(line, at) is some(end) {
+    is_long = end - at >= long_number_digits and line[at..end].bytes.all(c => c.is_digit())
+    return (end, if is_long { :identifier } else { :number })
+  }
+
+  end = word_end(line, at)
+  if end == at { return (at + 1, :symbol) }
+  (end, if looks_generated(line[at..end]) { :identifier } else { :word })
+}
+
+// A number may have a minus sign, a fraction and a unit of size, as in "-1.5MB".
+fn number_end(line: Str, at: Int) -> Int? {
+  is_signed = line[at] == '-' and (at == 0 or not is_word_byte(line[at - 1]))
+  digits_start = if is_signed { at + 1 } else { at }
+  digits_end = times.decimal_end(line, digits_start)
+  if digits_end == digits_start { return none }
+  end = word_end(line, digits_end)
+  if end == digits_end or size_units.has(line[digits_end..end]) { end } else { none }
+}
+
+// A hyphen inside a word is part of it, so that a UUID or "pool-1-thread-2" is one token.
+fn word_end(line: Str, start: Int) -> Int {
+  var at = start
+  while line.get(at) is some(byte) {
+    is_inner_hyphen = byte == '-'
+      and at > 0
+      and is_word_byte(line[at - 1])
+      and line.get(at + 1) is some(next)
+      and is_word_byte(next)
+    if not is_word_byte(byte) and not is_inner_hyphen { break }
+    at += 1
+  }
+
+  at
+}
+
+fn is_word_byte(byte: u8) -> Bool {
+  byte is '0'..='9' | 'a'..='z' | 'A'..='Z' | '_' or byte >= 0x80
+}
+
+// Now and then a random hexadecimal id has no digit in it.
+fn looks_generated(word: Str) -> Bool {
+  word.bytes.any(c => c.is_digit()) or (word.size >= 6 and word.bytes.all(c => c is 'a'..='f'))
+}
