@@ -1,0 +1,133 @@
+// Finds the part of a line that says which thread wrote it.
+import ./tokens { Token }
+import ./vocabulary
+
+// The tokens from `from` up to, but not including, `to`.
+pub data Span { from: Int, to: Int }
+
+const longest_name = 60
+
+// `field` names the field that holds the thread, or is empty to try the usual formats. The start of
+// the line is trusted most, since a message may well mention another thread.
+pub fn find_thread(tokens: [Token], field: Str) -> Span? {
+  if not field.is_empty() {
+    return field_value(tokens, word => word == field.lower_ascii())
+  }
+
+  at = header_end(tokens)
+  bracketed_name(tokens, at)
+    else bare_name(tokens, at)
+    else field_value(tokens, word => vocabulary.thread_fields.has(word))
+    else name_after_logger(tokens, at)
+    else numbered_thread(tokens[..at])
+}
+
+// Skips the times, levels, process ids and punctuation that come before a thread's name.
+fn header_end(tokens: [Token]) -> Int {
+  for at, token in tokens {
+    is_skipped = match token.kind {
+      :time | :number => true
+      :symbol => bracketed_name(tokens, at) is none
+      else => is_level(token)
+    }
+
+    if not is_skipped { return at }
+  }
+
+  tokens.size
+}
+
+fn is_level(token: Token) -> Bool { vocabulary.levels.has(token.text.lower_ascii()) }
+
+// As in "[pool-1-thread-2]", "(Test worker)" or "[thread 12]", but not "[INFO]" or "[a, b]".
+fn bracketed_name(tokens: [Token], open: Int) -> Span? {
+  closer = match (try tokens.get(open)).text {
+    "[" => "]"
+    "(" => ")"
+    else => return none
+  }
+
+  from = open + 1
+  to = from + (try tokens[from..].find_where(token => token.text == closer))
+  inside = tokens[from..to]
+  if field_value(inside, word => vocabulary.thread_fields.has(word)) is some(value) {
+    return Span { from: from + value.from, to: from + value.to }
+  }
+
+  if is_name(inside) { Span { from, to } } else { none }
+}
+
+fn is_name(tokens: [Token]) -> Bool {
+  tokens.any(token => token.kind != :symbol and not is_level(token) and not is_fraction(token))
+    and not tokens.any(token => token.kind == :time or token.text is "," | "=")
+    and tokens[tokens.size - 1].end() - tokens[0].start <= longest_name
+}
+
+// Such as the seconds since a machine started, in "[  12.345678]".
+fn is_fraction(token: Token) -> Bool { token.kind == :number and token.text.has('.') }
+
+// As in "MainThread", "worker-3" or "T1".
+fn bare_name(tokens: [Token], at: Int) -> Span? {
+  token = try tokens.get(at)
+  word = token.text.lower_ascii()
+  is_numbered = token.kind == :identifier
+    and (word.contains("thread") or word.contains("worker") or is_t_number(word))
+  is_main = word is "main" | "mainthread" and tokens.get(at + 1)?.text != "."
+  if is_numbered or is_main { Span { from: at, to: at + 1 } } else { none }
+}
+
+fn is_t_number(word: Str) -> Bool { word.strip_prefix("t")?.parse_digits(10) is not none }
+
+// As in `thread=main`, `"thread": "Test worker"` or `goroutine 12`.
+fn field_value(tokens: [Token], is_wanted: fn(Str) -> Bool) -> Span? {
+  for at, token in tokens {
+    if token.kind == :symbol or not is_wanted(token.text.lower_ascii()) { continue }
+    var next = at + 1
+    if tokens.get(next)?.kind == :number { return Span { from: next, to: next + 1 } }
+    if tokens.get(next)?.is_quote() == true { next += 1 }
+    if tokens.get(next)?.text is some("=" | ":") and value_at(tokens, next + 1) is some(value) {
+      return value
+    }
+  }
+
+  none
+}
+
+fn value_at(tokens: [Token], at: Int) -> Span? {
+  first = try tokens.get(at)
+  span = if first.is_quote() {
+    size = try tokens[at + 1..].find_where(token => token.text == first.text)
+    Span { from: at + 1, to: at + 1 + size }
+  } else {
+    Span { from: at, to: unbroken_end(tokens, at) }
+  }
+
+  if span.from < span.to { span } else { none }
+}
+
+// Where the tokens that start at `from` are ended by a space or a separator.
+fn unbroken_end(tokens: [Token], from: Int) -> Int {
+  for at in from..tokens.size {
+    is_apart = at > from and tokens[at].start > tokens[at - 1].end()
+    if is_apart or tokens[at].text is "," | ";" | "|" | "]" | ")" | "}" | "\"" { return at }
+  }
+
+  tokens.size
+}
+
+// As in "09:15:02 INFO com.shop.Till [main] open".
+fn name_after_logger(tokens: [Token], at: Int) -> Span? {
+  if not tokens[..at].any(token => token.kind == :time) { return none }
+  open = unbroken_end(tokens, at)
+  if tokens.get(open)?.text == "[" { bracketed_name(tokens, open) } else { none }
+}
+
+// Android and glog put the thread's number after the time, and after the process's if that's there.
+fn numbered_thread(header: [Token]) -> Span? {
+  if not header.any(token => token.kind == :time) { return none }
+  at = try header.find_last_where(token => {
+    token.kind == :number and token.text.size >= 3 and not is_fraction(token)
+  })
+
+  Span { from: at, to: at + 1 }
+}

@@ -1,0 +1,39 @@
+import ./tokens { tokenize }
+
+fn thread_of(line: Str, field: Str = "") -> Text? {
+  found = tokenize(line)
+  span = try find_thread(found, field)
+  "{line[found[span.from].start..found[span.to - 1].end()]}"
+}
+
+test "the usual formats name their thread" {
+  expect thread_of("09:15:02.114 [pool-1-thread-2] INFO shop.Till - open") == "pool-1-thread-2"
+  expect thread_of("[2027-01-08 09:15:02] [INFO] [Test worker] open") == "Test worker"
+  expect thread_of("2027-01-08 09:15:02.114  INFO 4211 --- [   main] shop.Till : open") == "main"
+  expect thread_of("09:15:02 INFO com.shop.Till [exec-4] open") == "exec-4"
+  expect thread_of("2027-01-08 09:15:02,114 - DEBUG - Thread-3 - open") == "Thread-3"
+  expect thread_of("09:15:02 (MainThread) open") == "MainThread"
+  expect thread_of("T2: read counter") == "T2"
+  expect thread_of("[  12.345678] [pid=7] [tid=12] open") == "12"
+  expect thread_of("time=09:15:02 level=info goroutine=18 msg=open") == "18"
+  expect thread_of(`{"msg": "got [a]", "thread": "Test worker"}`) == "Test worker"
+  expect thread_of("01-08 09:15:02.114  4211  4250 I Till: open") == "4250"
+  expect thread_of("I0108 09:15:02.114237 4250 till.cc:12] open") == "4250"
+}
+
+test "a thread that the message mentions isn't the one that wrote it" {
+  expect thread_of("09:15:02 [main] started thread=worker-1") == "main"
+}
+
+test "brackets and numbers in a message don't name a thread" {
+  expect thread_of("09:15:02 INFO loaded the list [apples]") is none
+  expect thread_of("09:15:02 INFO 5 items [a, b]") is none
+  expect thread_of("    at shop.Till.open(Till.java:12) ~[shop.jar]") is none
+  expect thread_of("09:15:02 main.go:12 open") is none
+  expect thread_of("[] thread=") is none
+}
+
+test "a field of the person's choice overrides the usual formats" {
+  expect thread_of("09:15:02 [shop] Actor=till-2 open", field: "actor") == "till-2"
+  expect thread_of("09:15:02 [shop] open", field: "actor") is none
+}
