@@ -8,3 +8,56 @@ pub const levels = word_set("trace debug info notice warn warning v d i w e f").
 // The fields that say which thread wrote a line.
 pub const thread_fields =
   word_set("thread tid thread_id threadid thread_name threadname goroutine goid coroutine fiber")
+
+// Nouns that introduce a resource, as in `table=orders` or "queue jobs-1".
+pub const lock_nouns = word_set("lock mutex rwlock semaphore monitor latch")
+pub const numbered_nouns = word_set("row slot shard partition fd key")
+pub const generic_nouns = word_set("resource res var variable object obj file path dir directory")
+
+pub const nouns = word_set("table queue topic channel chan cache socket bucket db database")
+  .union(lock_nouns)
+  .union(numbered_nouns)
+  .union(generic_nouns)
+
+// These tell where a line came from, or which request it belongs to. Nobody touches them.
+pub const bystanders = word_set(
+  "caller source logger module class trace span request req run commit correlation version"
+)
+
+pub const data_endings = word_set("json csv txt db sqlite yaml yml toml xml ini conf log tmp lock")
+pub const source_endings = word_set("go java kt scala py rb rs c cc cpp h cs js ts swift stet")
+
+pub const write_verbs = word_set("""
+  write writes wrote writing written update updates updated updating set sets store stores stored
+  save saves saved saving put insert inserted delete deleted deleting remove removed evict evicted
+  invalidate invalidated create created append appended increment incremented decrement decremented
+  rename renamed truncate truncated close closed flush flushed clear cleared push pushed pop popped
+  enqueue enqueued dequeue dequeued post patch
+  """)
+pub const read_verbs = word_set("""
+  read reads reading get gets got load loads loaded loading fetch fetched select selected check
+  checked lookup stat open opened peek poll polled scan scanned
+  """)
+pub const lock_verbs = word_set("""
+  lock locks locked locking unlock unlocks unlocked unlocking acquire acquires acquired acquiring
+  release releases released releasing
+  """)
+
+// What follows one of these is taken for a resource, as in "wrote counter". Other verbs, such as
+// "got" and "created", are too often followed by something that's the thread's own.
+pub const pointing_verbs = word_set("""
+  read reads reading write writes wrote writing update updates updated updating
+  increment incremented decrement decremented
+  """)
+  .union(lock_verbs)
+
+pub const fillers = word_set("the a an to from of on into for in at with")
+
+// Words that can stand where a resource's name would, but name none.
+pub const non_names = word_set("""
+  ok done complete success error timeout true false null nil none hit miss empty full busy is was
+  has not by after before and it all new next back again start end first last only held lost
+  request response message data body header byte bytes size length count line lines value values
+  result results status state time attempt
+  """)
+  .union(fillers)

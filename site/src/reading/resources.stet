@@ -1,0 +1,152 @@
+// Finds the resources that a line touches. A wrong guess here would let unrelated events pass for a
+// race, so a name counts only if its form or the words before it say that it's a resource.
+import ./phrases { Phrase, phrases_of }
+import ./tokens { Token }
+import ./vocabulary { fillers, non_names, nouns }
+
+pub table Access | verb: Str {
+  write          | "writes"
+  read           | "reads"
+  lock           | "locks or unlocks"
+  unknown        | "touches"
+}
+
+// The line's tokens from `from` up to `to` name the resource.
+pub data Touch { resource: Text, access: Access, from: Int, to: Int }
+
+// `watched` has the person's own additions. Each is a name, a name's start such as "order-*", or a
+// field such as "account=".
+pub fn find_touches(line: Str, tokens: [Token], watched: [Text]) -> List<Touch> {
+  phrases = phrases_of(line, tokens)
+  var touches = List<Touch>()
+  for at, phrase in phrases {
+    resource = resource_at(phrases, at) else watched_at(phrases, at, watched) else continue
+    if touches.any(touch => touch.resource == resource) { continue }
+    touches.push(Touch {
+      resource,
+      access: access_at(phrases, at),
+      from: phrase.from,
+      to: phrase.to,
+    })
+  }
+
+  touches
+}
+
+fn resource_at(phrases: [Phrase], at: Int) -> Text? {
+  phrase = phrases[at]
+  label = label_of(phrases, at)
+  if non_names.has(phrase.lower) or is_source_file(phrase.lower) { return none }
+  if phrase.gap == :field and vocabulary.bystanders.has(label) { return none }
+  if names_itself(phrase.lower) { return "{phrase.text}" }
+  if nouns.has(label) and fits_noun(phrases, at) { return qualified(label, phrase.text) }
+  verb = try verb_before(phrases, at)
+  if not could_be_name(phrase) { return none }
+  if vocabulary.lock_verbs.has(verb) { qualified("lock", phrase.text) } else { "{phrase.text}" }
+}
+
+fn watched_at(phrases: [Phrase], at: Int, watched: [Text]) -> Text? {
+  phrase = phrases[at]
+  for wanted in watched {
+    if wanted.strip_suffix("=") is some(field) {
+      label = label_of(phrases, at)
+      if phrase.gap == :field and label == field.lower_ascii() {
+        return qualified(label, phrase.text)
+      }
+    } else if wanted.strip_suffix("*") is some(start) {
+      if phrase.text.starts_with(start) { return "{phrase.text}" }
+    } else if phrase.text == wanted {
+      return "{phrase.text}"
+    }
+  }
+
+  none
+}
+
+// The phrase that leads straight to this one, or "" if there's none.
+fn label_of(phrases: [Phrase], at: Int) -> Str {
+  if at == 0 or phrases[at].gap == :other { "" } else { phrases[at - 1].lower }
+}
+
+// A table and a queue may both be called "orders", so the noun is part of the name.
+fn qualified(noun: Str, name: Str) -> Text {
+  if vocabulary.lock_nouns.has(noun) { return "lock {name}" }
+  if vocabulary.generic_nouns.has(noun) { "{name}" } else { "{noun} {name}" }
+}
+
+// A path, a URL, a data file, an address, an object such as "Pool@1b6d", or a key such as "row:7".
+fn names_itself(text: Str) -> Bool {
+  if ["/", "./", "../", "~/", "0x"].any(start => text.starts_with(start)) { return text.size > 2 }
+  if text.contains("://") or text.contains(":\\") { return true }
+  if text.cut_last('.') is (_, some(ending)) and vocabulary.data_endings.has(ending) { return true }
+  if text.cut('@') is (_, some(hash)) { return hash.size >= 4 and hash.bytes.all(is_hex_digit) }
+  (kind, some(name)) = text.cut(':') else return false
+  is_kind = kind.bytes.all(c => c is 'a'..='z' | '_')
+    and not vocabulary.bystanders.has(kind)
+    and not vocabulary.levels.has(kind)
+    and not name.starts_with(":")
+  is_kind
+    and not non_names.has(name)
+    and (nouns.has(kind) or (has_digit(name) and not is_number(name)))
+}
+
+fn is_source_file(text: Str) -> Bool {
+  (file, _) = text.cut(':')
+  file.cut_last('.') is (_, some(ending)) and vocabulary.source_endings.has(ending)
+}
+
+// "row 17" and "read table orders" name resources, but "queue 5" and "table looks fine" don't.
+fn fits_noun(phrases: [Phrase], at: Int) -> Bool {
+  phrase = phrases[at]
+  if is_number(phrase.text) { return vocabulary.numbered_nouns.has(phrases[at - 1].lower) }
+  if phrase.is_quoted or has_digit(phrase.text) { return true }
+  if phrase.gap == :field { return not is_inflected(phrase.lower) }
+  follows_verb = access_of(label_of(phrases, at - 1)) != :unknown
+  follows_verb and could_be_name(phrase)
+}
+
+// Tells "cache: warming up" from `cache=prices`, by the "-ing" or "-ed" that a name seldom has.
+fn is_inflected(word: Str) -> Bool { ["ed", "ing", "ly"].any(ending => word.ends_with(ending)) }
+
+fn could_be_name(phrase: Phrase) -> Bool {
+  not is_inflected(phrase.lower)
+    and not is_number(phrase.text)
+    and not nouns.has(phrase.lower)
+    and access_of(phrase.lower) == :unknown
+}
+
+// The verb whose object this phrase is, as in "wrote to the ledger".
+fn verb_before(phrases: [Phrase], object: Int) -> Str? {
+  for at in reverse 0..object {
+    if phrases[at + 1].gap != :space { return none }
+    word = phrases[at].lower
+    if vocabulary.pointing_verbs.has(word) { return word[..] }
+    if not fillers.has(word) { return none }
+  }
+
+  none
+}
+
+// The nearest verb before a name says what's done to it, or else the first one after it does.
+fn access_at(phrases: [Phrase], at: Int) -> Access {
+  (kind, _) = phrases[at].lower.cut(':')
+  is_lock = vocabulary.lock_nouns.has(label_of(phrases, at)) or vocabulary.lock_nouns.has(kind)
+  if is_lock or access_of(verb_before(phrases, at) else "") == :lock { return :lock }
+  verb = phrases[..at].last_where(is_data_verb) else phrases[at + 1..].first_where(is_data_verb)
+  access_of(verb?.lower else "")
+}
+
+fn is_data_verb(phrase: Phrase) -> Bool { access_of(phrase.lower) is :write | :read }
+
+// A verb may be a method's name, as in "cache.put".
+fn access_of(phrase: Str) -> Access {
+  (whole, method) = phrase.cut_last('.')
+  verb = method else whole
+  if vocabulary.write_verbs.has(verb) { return :write }
+  if vocabulary.read_verbs.has(verb) { return :read }
+  if vocabulary.lock_verbs.has(verb) { :lock } else { :unknown }
+}
+
+fn has_digit(text: Str) -> Bool { text.bytes.any(c => c.is_digit()) }
+fn is_number(text: Str) -> Bool { text.bytes.all(c => c is '0'..='9' | '.' | '-') }
+fn is_hex_digit(byte: u8) -> Bool { byte is '0'..='9' | 'a'..='f' }

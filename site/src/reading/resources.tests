@@ -1,0 +1,67 @@
+import ./tokens { tokenize }
+
+fn touches(line: Str, watched: [Text] = []) -> List<Text> {
+  find_touches(line, tokenize(line), watched).map(touch => "{touch.access.name} {touch.resource}")
+}
+
+test "some names are resources by their form alone" {
+  expect touches("wrote 512 bytes to /tmp/run-4f/out.bin.") == ["write /tmp/run-4f/out.bin"]
+  expect touches("GET https://shop.test/stock/12") == ["read https://shop.test/stock/12"]
+  expect touches("state.json was deleted") == ["write state.json"]
+  expect touches("using Pool@1b6d3586 at 0x7f3a") == ["unknown Pool@1b6d3586", "unknown 0x7f3a"]
+  expect touches("cache.put(stock:sku-12)") == ["write stock:sku-12"]
+}
+
+test "a noun introduces a resource, and is part of its name" {
+  expect touches("insert table=orders queue=orders") == ["write table orders", "write queue orders"]
+  expect touches(`{"op": "get", "key": "price"}`) == ["read key price"]
+  expect touches("update row 17") == ["write row 17"]
+  expect touches("select from table 'orders'") == ["read table orders"]
+}
+
+test "the object of a verb is a resource" {
+  expect touches("read counter = 5") == ["read counter"]
+  expect touches("wrote to the ledger") == ["write ledger"]
+}
+
+test "a lock has one name however it's written" {
+  for line in ["acquired lock ledger", "unlock ledger", "released mutex=ledger", "acquire ledger"] {
+    expect touches(line) == ["lock lock ledger"]
+  }
+}
+
+test "each resource gets its own verb" {
+  expect touches("read /in/a then wrote /out/b holding lock=io")
+    == ["read /in/a", "write /out/b", "lock lock io"]
+}
+
+test "ordinary sentences touch nothing" {
+  lines = [
+    "write complete",
+    "read failed",
+    "lock acquired",
+    "acquired lock successfully",
+    "queue 5 deep",
+    "read 512 bytes",
+    "cache=hit",
+    "cache: warming up",
+    "the table looks fine",
+    "read response",
+    "status:ok count:5",
+    "trace:4bf92f35 request_id=r-12",
+    "mail ann@shop.test",
+    "3/5 read/write",
+    "at /src/till.go:12",
+    "caller=/src/till",
+    "shop::till2::open",
+    "INFO:root2:open",
+    "order-81 paid",
+  ]
+  for line in lines { expect touches(line) == [] }
+}
+
+test "a person can add a name, the start of one, or a field" {
+  expect touches("saved tally", ["tally"]) == ["write tally"]
+  expect touches("order-81 paid", ["order-*"]) == ["unknown order-81"]
+  expect touches("checked Account=ann user=bo", ["account="]) == ["read account ann"]
+}
