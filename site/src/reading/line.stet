@@ -1,0 +1,107 @@
+// Reads one line of a log: who wrote it, what it touches, and which parts change between runs.
+import ./resources { Touch, find_touches }
+import ./threads { find_thread }
+import ./tokens { Token, tokenize }
+import ./vocabulary
+
+// What the person has said about how to read the logs. See `find_thread` and `find_touches`.
+pub data Format { thread_field: Text = "", watched: List<Text> = [] }
+
+pub data Line { tokens: List<Token>, touches: List<Touch> }
+
+// A shorter number than this, such as the 17 in "row 17", may well turn up with another meaning.
+const distinctive_digits = 4
+
+pub fn read_line(text: Str, format: Format) -> Line {
+  var tokens = tokenize(text)
+  var touches = List<Touch>()
+
+  // A line that no thread has signed can't show that two threads met, so it touches nothing.
+  if find_thread(tokens, format.thread_field) is some(span) {
+    start = tokens[span.from].start
+    name = text[start..tokens[span.to - 1].end()]
+    tokens.remove_range(span.from + 1, span.to)
+    tokens[span.from] = Token { text: name, start, kind: :thread }
+    touches = find_touches(text, tokens, format.watched)
+  }
+
+  for touch in touches {
+    mark_numbers_as_identifiers(edit tokens[touch.from..touch.to])
+  }
+
+  for at in 1..tokens.size {
+    if tokens[at].kind is :number | :word | :time and is_labeled_as_id(tokens[..at]) {
+      tokens[at].kind = :identifier
+    }
+  }
+
+  Line { tokens, touches }
+}
+
+fn mark_numbers_as_identifiers(edit tokens: [Token]) {
+  for edit token in tokens {
+    if token.kind == :number { token.kind = :identifier }
+  }
+}
+
+// Whether the tokens end with a label such as `order_id=`, `"userId": "` or `pid `.
+fn is_labeled_as_id(before: [Token]) -> Bool {
+  var has_separator = false
+  for token in reverse label_part(before) {
+    if token.text is "=" | ":" {
+      has_separator = true
+    } else if not token.is_quote() {
+      is_id = token.text is "id" | "pid" | "port"
+        or ["_id", "-id", "Id", "ID"].any(ending => token.text.ends_with(ending))
+      return is_id and has_separator
+    }
+  }
+
+  false
+}
+
+// The last few tokens, which are enough for a field's name, its quotes and its separator.
+fn label_part(before: [Token]) -> [Token] { before[max(0, before.size - 4)..] }
+
+// What's left when all that changes between runs is masked. One statement always has one shape.
+pub fn Line.shape(self) -> Text {
+  var shape = ""
+  for token in @tokens {
+    shape.add(match token.kind {
+      :word | :symbol => token.text
+      :time => "<time>"
+      :identifier => "<id>"
+      :number => "<number>"
+      :thread => "<thread>"
+    })
+
+    shape.push(' ')
+  }
+
+  shape
+}
+
+// The identifier that the token at `at` spells. A short number is told apart by the word before it,
+// so that row 17 and thread 17 can each have their own counterpart.
+pub fn Line.identifier_at(self, at: Int) -> Text {
+  token = @tokens[at]
+  if token.text.size >= distinctive_digits or token.text.parse_digits(10) is none {
+    return "{token.text}"
+  }
+
+  if token.kind == :thread { return "thread {token.text}" }
+  label = @tokens[..at].last_where(earlier => earlier.kind == :word)
+  "{label?.text else "number"} {token.text}"
+}
+
+pub fn Line.is_error(self) -> Bool {
+  for at, token in @tokens {
+    if token.kind != :word { continue }
+    is_shouted = token.text == token.text.upper_ascii()
+    is_level = is_shouted or at == 0 or label_part(@tokens[..at]).any(it => it.text == "level")
+    if is_level and vocabulary.error_levels.has(token.text.lower_ascii()) { return true }
+    if token.text.ends_with("Exception") or token.text.ends_with("Error") { return true }
+  }
+
+  false
+}

@@ -1,0 +1,68 @@
+// A log, read as one event for each of its lines.
+import ./line { Format, read_line }
+import ./resources { Touch }
+
+// The lines that no thread has signed are kept together, as if this thread had written them.
+pub const no_thread = "(no thread)"
+
+// `values` are the numbers that the line reports, such as a count or a balance.
+pub data Event {
+  text: Text,
+  thread: Text,
+  shape: Text,
+  identifiers: List<Text>,
+  values: List<Text>,
+  touches: List<Touch>,
+  is_error: Bool,
+}
+
+pub type Log { pub readonly text: Text, pub readonly events: List<Event> }
+  // No line is dropped, joined or changed, so the event at index 0 is line 1, and so on.
+  claim @events.size == @text.lines().size
+  claim every at, event in @events { event.text == @text.lines()[at] }
+
+pub fn Log.new(text: Str, format: Format = Format {}) -> Log {
+  claim result.text == text
+
+  var events = List<Event>()
+  for line in text.lines() {
+    events.push(read_event(line, format, events.last()?.thread else no_thread))
+  }
+
+  Log { text, events }
+}
+
+// An indented line with no thread of its own continues the one above, as a stack trace does.
+fn read_event(text: Str, format: Format, thread_above: Str) -> Event {
+  claim result.text == text
+
+  line = read_line(text, format)
+  is_continuation = text.starts_with(" ") or text.starts_with("\t")
+  var event = Event {
+    text,
+    thread: if is_continuation { thread_above } else { no_thread },
+    shape: line.shape(),
+    identifiers: [],
+    values: [],
+    touches: line.touches,
+    is_error: line.is_error(),
+  }
+
+  for at, token in line.tokens {
+    match token.kind {
+      :thread => event.thread = line.identifier_at(at)
+      :identifier => event.identifiers.push(line.identifier_at(at))
+      :number => event.values.push(token.text)
+      else => {}
+    }
+  }
+
+  event
+}
+
+// Each thread's events, as indexes. The threads are in the order of their first lines.
+pub fn Log.threads(self) -> Map<Text, List<Int>> {
+  var threads = Map<Text, List<Int>>()
+  for at, event in @events { threads.get_or_insert(event.thread, []).push(at) }
+  threads
+}

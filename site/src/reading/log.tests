@@ -1,0 +1,73 @@
+fn event(text: Str) -> Event { Log(text).events[0] }
+
+test "two runs of one statement have one shape" {
+  first = event("09:15:02.114 [worker-1]  INFO paid order-81 total=12 in 3ms")
+  second = event("17:40:59.9 [worker-22] INFO paid order-9047 total=7.5 in 1.2s")
+  expect first.shape == second.shape
+  expect first.shape != event("09:15:02.114 [worker-1] INFO sent order-81 total=12 in 3ms").shape
+  expect (first.thread, first.identifiers, first.values) == ("worker-1", ["order-81"], ["12"])
+}
+
+test "a label or a resource turns a number into an identifier" {
+  expect event(`[main] order_id=8841 "userId": "ann" count=3`).identifiers == ["8841", "ann"]
+  expect event("[main] GET /orders/8841").identifiers == ["8841"]
+}
+
+test "short numbers with different meanings are different identifiers" {
+  found = event("tid=17 update row 17")
+  expect (found.thread, found.identifiers) == ("thread 17", ["row 17"])
+}
+
+test "a stack trace belongs to the thread above it, and other unsigned lines to none" {
+  log = Log("[main] ERROR oops\n\tat Till.open(Till.java:12)\n\nwrote /tmp/out\n")
+  expect log.threads() == Map.of_pairs([("main", [0, 1]), (no_thread, [2, 3])])
+  expect log.events[3].touches.is_empty()
+}
+
+test "blank lines and Windows line endings keep their numbers" {
+  expect Log("a\r\n\r\nb\r\n").events.map(it => it.text) == ["a", "", "b"]
+  expect Log("").events.is_empty()
+}
+
+test "errors are known by their level or their exception" {
+  errors = [
+    "[main] ERROR no", "level=error msg=no", "--- FAIL: TestTill", "java.lang.AssertionError",
+    "panic: no",
+  ]
+  for text in errors { expect event(text).is_error }
+  for text in ["[main] no error found", "[main] failures=0"] { expect not event(text).is_error }
+}
+
+const scraps: List<Text> = [
+  "[",
+  "]",
+  "(",
+  ")",
+  "\"",
+  "=",
+  ":",
+  " ",
+  "/",
+  ".",
+  "-",
+  "@",
+  "thread",
+  "lock",
+  "read",
+  "row",
+  "12",
+  "é",
+  "09:15:02",
+  "\n",
+  "T1",
+  "id",
+  "\u{1b}[",
+  "m",
+  "I0108 ",
+  "to",
+]
+
+test "any mix of a log's punctuation can be read" (picks: List<u8>) {
+  text = picks.map(pick => scraps[Int(pick) % scraps.size]).join("")
+  expect Log(text).events.size == text.lines().size
+}
