@@ -1,0 +1,119 @@
+// Which line of the passing log is which line of the failing log. The matcher proposes pairs of
+// lines, and only those that respect the pairing of identifiers are accepted here.
+import ../reading/log { Event, Log }
+import ./pairing { Pairing }
+
+pub table Run | title: Str {
+  passing     | "Passing"
+  failing     | "Failing"
+}
+
+// One step of the test, as the index of its event in each log.
+pub data Step { passing: Int, failing: Int }
+
+pub fn Step.at(self, run: Run) -> Int {
+  if run == :passing { @passing } else { @failing }
+}
+
+// `in_failing` has the counterpart of each passing event, and `in_passing` of each failing one.
+pub type Alignment {
+  pub readonly passing: Log,
+  pub readonly failing: Log,
+  pub readonly pairing: Pairing,
+  pub readonly in_failing: List<Int?>,
+  pub readonly in_passing: List<Int?>,
+}
+  claim @in_failing.size == @passing.events.size and @in_passing.size == @failing.events.size
+  claim every at, counterpart in @in_failing {
+    if counterpart is some(other) {
+      0 <= other < @in_passing.size
+        and @in_passing[other] == at
+        and correspond(@passing.events[at], @failing.events[other], @pairing)
+    }
+  }
+  claim every at, counterpart in @in_passing {
+    if counterpart is some(other) { 0 <= other < @in_failing.size and @in_failing[other] == at }
+  }
+
+// The same statement, on paired threads, with each identifier facing its own counterpart.
+fn correspond(passing: Event, failing: Event, pairing: Pairing) -> Bool {
+  if passing.shape != failing.shape or not pairing.pairs(passing.thread, failing.thread) {
+    return false
+  }
+
+  if passing.identifiers.size != failing.identifiers.size { return false }
+  for at, identifier in passing.identifiers {
+    if not pairing.pairs(identifier, failing.identifiers[at]) { return false }
+  }
+
+  true
+}
+
+pub fn Alignment.new(
+  take passing: Log,
+  take failing: Log,
+  take pairing: Pairing,
+  proposed: [Step],
+) -> Alignment {
+  claim result.passing == passing and result.failing == failing and result.pairing == pairing
+
+  in_failing = List<Int?>.filled(passing.events.size, none)
+  in_passing = List<Int?>.filled(failing.events.size, none)
+  var alignment = Alignment { passing, failing, pairing, in_failing, in_passing }
+  for step in proposed { alignment.accept(step) }
+  alignment
+}
+
+fn Alignment.accept(edit self, step: Step) {
+  is_free = @in_failing[step.passing] is none and @in_passing[step.failing] is none
+  if is_free
+      and correspond(@passing.events[step.passing], @failing.events[step.failing], @pairing) {
+    @in_failing[step.passing] = step.failing
+    @in_passing[step.failing] = step.passing
+  }
+}
+
+pub fn Alignment.has(self, step: Step) -> Bool {
+  0 <= step.passing < @in_failing.size and @in_failing[step.passing] == step.failing
+}
+
+pub fn Alignment.log(self, run: Run) -> read Log {
+  if run == :passing { @passing } else { @failing }
+}
+
+pub fn Alignment.event(self, run: Run, at: Int) -> read Event { @log(run).events[at] }
+
+// The step that an event is part of, if the other log has a counterpart for it.
+pub fn Alignment.step_of(self, run: Run, at: Int) -> Step? {
+  match run {
+    :passing => Step { passing: at, failing: try @in_failing[at] }
+    :failing => Step { passing: try @in_passing[at], failing: at }
+  }
+}
+
+pub fn Alignment.has_changed_values(self, step: Step) -> Bool {
+  @passing.events[step.passing].values != @failing.events[step.failing].values
+}
+
+// Take any two aligned lines, and any identifier in each. They're the same identifier in the
+// passing log exactly when those that face them are the same in the failing log.
+pub proof fn identifiers_stay_paired(alignment: Alignment, a: Step, b: Step, i: Int, j: Int) {
+  require alignment.has(a) and alignment.has(b)
+  require 0 <= i < alignment.passing.events[a.passing].identifiers.size
+  require 0 <= j < alignment.passing.events[b.passing].identifiers.size
+
+  spec passing = alignment.passing.events
+  spec failing = alignment.failing.events
+  claim (passing[a.passing].identifiers[i] == passing[b.passing].identifiers[j])
+    == (failing[a.failing].identifiers[i] == failing[b.failing].identifiers[j])
+}
+
+// Likewise, two aligned lines share a thread in one log exactly when they do in the other.
+pub proof fn threads_stay_paired(alignment: Alignment, a: Step, b: Step) {
+  require alignment.has(a) and alignment.has(b)
+
+  spec passing = alignment.passing.events
+  spec failing = alignment.failing.events
+  claim (passing[a.passing].thread == passing[b.passing].thread)
+    == (failing[a.failing].thread == failing[b.failing].thread)
+}
