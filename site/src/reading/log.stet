@@ -66,3 +66,21 @@ pub fn Log.threads(self) -> Map<Text, List<Int>> {
   for at, event in @events { threads.get_or_insert(event.thread, []).push(at) }
   threads
 }
+
+// Every identifier in the log, including its threads' names, in the order that they first appear.
+pub fn Log.identifiers(self) -> Set<Text> {
+  var found = Set<Text>()
+  for event in @events {
+    found.add(event.thread)
+    found.extend(event.identifiers)
+  }
+
+  found
+}
+
+// The event's shape and identifiers as one text to compare, with each identifier renamed.
+pub fn Event.spelled(self, rename: fn(Str) -> Text) -> Text {
+  var spelling = copy @shape
+  for identifier in @identifiers { spelling.add("\n{rename(identifier)}") }
+  spelling
+}
