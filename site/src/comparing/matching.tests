@@ -1,7 +1,4 @@
-// Lines are separated by "|", to keep each log short.
-fn aligned(passing: Str, failing: Str, pins: [Pin] = []) -> Alignment {
-  align(Log(passing.replace("|", "\n")), Log(failing.replace("|", "\n")), pins)
-}
+import ./helpers { aligned }
 
 fn counterparts(alignment: Alignment) -> List<Int> { alignment.in_failing.map(at => at else -1) }
 

@@ -1,0 +1,150 @@
+// Finds where two threads touched one resource in one order in the passing run, and in the other
+// order in the failing run.
+import ../reading/log { Event }
+import ../reading/resources { Access }
+import ./alignment { Alignment, Step }
+
+// A resource's name in each log. They differ if there's a changing identifier in it.
+pub data Resource { passing: Text, failing: Text }
+
+// One step's use of a resource. The thread has its name from the passing log.
+pub data Visit { step: Step, thread: Text, access: Access }
+
+// `first` came first in the passing run, and `second` overtook it in the failing run.
+pub data Crossing { first: Visit, second: Visit }
+
+// The rule for what may be reported, in terms of the logs alone.
+pub spec fn is_race(alignment: Alignment, resource: Resource, crossing: Crossing) -> Bool {
+  (first, second) = (crossing.first.step, crossing.second.step)
+  touches(alignment, first, resource)
+    and touches(alignment, second, resource)
+    and alignment.passing.events[first.passing].thread
+      != alignment.passing.events[second.passing].thread
+    and first.passing < second.passing
+    and second.failing < first.failing
+}
+
+// The step is in both logs, and both of its lines name the resource.
+pub spec fn touches(alignment: Alignment, step: Step, resource: Resource) -> Bool {
+  alignment.has(step)
+    and names(alignment.passing.events[step.passing], resource.passing)
+    and names(alignment.failing.events[step.failing], resource.failing)
+}
+
+spec fn names(event: Event, resource: Str) -> Bool {
+  any touch in event.touches { touch.resource == resource }
+}
+
+pub spec fn is_visit(alignment: Alignment, resource: Resource, visit: Visit) -> Bool {
+  touches(alignment, visit.step, resource)
+    and visit.thread == alignment.passing.events[visit.step.passing].thread
+}
+
+// Each resource's visits, in the order of the passing log.
+pub fn visits_by_resource(alignment: Alignment) -> Map<Resource, List<Visit>> {
+  claim every resource, visits in result {
+    every visit in visits { is_visit(alignment, resource, visit) }
+  }
+
+  var found = Map<Resource, List<Visit>>()
+  for at, event in alignment.passing.events {
+    step = alignment.step_of(:passing, at) else continue
+    for touch in event.touches {
+      facing = alignment.failing.events[step.failing].touches
+      twin = facing.first_where(other => other.from == touch.from) else continue
+      resource = Resource { passing: touch.resource, failing: twin.resource }
+      found.get_or_insert(resource, [])
+        .push(Visit { step, thread: event.thread, access: touch.access })
+    }
+  }
+
+  found
+}
+
+// A thread's visits of one kind.
+data Lane { thread: Text, access: Access }
+
+fn Visit.lane(self) -> Lane { Lane { thread: @thread, access: @access } }
+
+// A visit that overtook a thousand others would make a thousand crossings that all say the same. So
+// it gets just one for each lane that it overtook, with the visit there that it overtook by most.
+// The search stops once it has `limit` crossings or more.
+pub fn crossings_among(visits: [Visit], limit: Int) -> List<Crossing> {
+  claim every crossing in result { is_among(visits, crossing) }
+
+  // Short of the limit, no overtaking is missed.
+  claim if result.size < limit and is_in_passing_order(visits) {
+    every j in 0..visits.size {
+      every i in 0..j { is_covered(result, visits[i], visits[j]) }
+    }
+  }
+
+  var crossings = List<Crossing>(), latest = Map<Lane, Visit>()
+  for at, second in visits {
+    invariant every crossing in crossings { is_among(visits, crossing) }
+    invariant every lane, held in latest { visits[..at].has(held) and held.lane() == lane }
+    invariant every i in 0..at {
+      latest.get(visits[i].lane()) is some(held) and held.step.failing >= visits[i].step.failing
+    }
+
+    invariant if is_in_passing_order(visits) {
+      every j in 0..at {
+        every i in 0..j { is_covered(crossings, visits[i], visits[j]) }
+      }
+    }
+
+    if crossings.size >= limit { break }
+    crossings.extend(overtaken(latest, second))
+    lane = second.lane()
+    if latest.get(lane) is not some(held) or held.step.failing < second.step.failing {
+      latest[lane] = second
+    }
+  }
+
+  crossings
+}
+
+fn overtaken(latest: Map<Lane, Visit>, second: Visit) -> List<Crossing> {
+  claim every crossing in result {
+    crossing.second == second and is_crossed(crossing) and latest.values().has(crossing.first)
+  }
+
+  claim every _, first in latest {
+    if is_crossed(Crossing { first, second }) { result.has(Crossing { first, second }) }
+  }
+
+  var found = List<Crossing>()
+  for _, first in latest {
+    if is_crossed(Crossing { first, second }) { found.push(Crossing { first, second }) }
+  }
+
+  found
+}
+
+pub fn is_crossed(crossing: Crossing) -> Bool {
+  (first, second) = (crossing.first, crossing.second)
+  second.step.failing < first.step.failing
+    and first.step.passing < second.step.passing
+    and first.thread != second.thread
+}
+
+pub spec fn is_among(visits: [Visit], crossing: Crossing) -> Bool {
+  visits.has(crossing.first) and visits.has(crossing.second) and is_crossed(crossing)
+}
+
+// If `second` overtook `first`, then it's reported to have overtaken something in the same lane.
+spec fn is_covered(crossings: [Crossing], first: Visit, second: Visit) -> Bool {
+  if is_crossed(Crossing { first, second }) {
+    any found in crossings {
+      found.second == second and found.first.lane() == first.lane()
+    }
+  } else {
+    true
+  }
+}
+
+spec fn is_in_passing_order(visits: [Visit]) -> Bool {
+  every j in 0..visits.size {
+    every i in 0..j { visits[i].step.passing < visits[j].step.passing }
+  }
+}

@@ -1,0 +1,40 @@
+import ../reading/log { Log }
+import ./alignment { Alignment }
+import ./matching { Pin, align }
+
+// Lines are separated by "|", to keep each log short.
+pub fn aligned(passing: Str, failing: Str, pins: [Pin] = []) -> Alignment {
+  align(Log(passing.replace("|", "\n")), Log(failing.replace("|", "\n")), pins)
+}
+
+type Few = Int where 0 <= it <= 2
+
+// One line of a made-up test. `delay` holds it back in the failing run.
+pub data Act { thread: Few, file: Few, is_write: Bool, delay: u8 }
+
+// The indexes of the acts in the failing run's order, which keeps each thread's own order.
+pub fn failing_order(acts: [Act]) -> List<Int> {
+  var clocks = [0; 3], times = List<Int>()
+  for at, act in acts {
+    clocks[act.thread] = max(clocks[act.thread], at + Int(act.delay) % 16)
+    times.push(clocks[act.thread])
+  }
+
+  List.filled_by(acts.size, at => at).sorted_by(at => times[at])
+}
+
+// The two runs have different times, threads' names and folders.
+pub fn passing_log(acts: [Act]) -> Text {
+  acts.map(act => "09:00:00 [p-{act.thread}] {describe(act, "run-17")}\n").join("")
+}
+
+pub fn failing_log(acts: [Act]) -> Text {
+  failing_order(acts)
+    .map(at => "17:45:10 [f-{2 - acts[at].thread}] {describe(acts[at], "run-52")}\n")
+    .join("")
+}
+
+fn describe(act: Act, folder: Str) -> Text {
+  verb = if act.is_write { "wrote" } else { "read" }
+  "{["alpha", "beta", "gamma"][act.thread]} {verb} /{folder}/{["a", "b", "c"][act.file]}"
+}
