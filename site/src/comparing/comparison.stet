@@ -1,0 +1,46 @@
+// Compares a passing log with a failing one, from their text to a ranked list of findings.
+import ../reading/line { Format }
+import ../reading/log { Log }
+import ./alignment { Alignment }
+import ./clues { Evidence }
+import ./crossings { Resource, crossings_among, visits_by_resource }
+import ./findings { Finding, findings_on, is_sound }
+import ./matching { Pin, align }
+
+// The person's corrections to the page's guesses.
+pub data Settings { format: Format = Format {}, pins: List<Pin> = [] }
+
+// This keeps one hectic resource from using up the browser's memory.
+pub const crossings_per_resource = 50_000
+
+// `crowded` has the resources whose search stopped at the limit, and `first_error` is the index of
+// the first error that only the failing run logged.
+pub type Comparison {
+  pub readonly alignment: Alignment,
+  pub readonly findings: List<Finding>,
+  pub readonly crowded: List<Resource>,
+  pub readonly first_error: Int?,
+}
+  claim every finding in @findings { is_sound(@alignment, finding) }
+  claim every at in 1..@findings.size { @findings[at - 1].score() >= @findings[at].score() }
+
+pub fn compare(
+  passing: Str,
+  failing: Str,
+  settings: Settings = Settings {},
+  limit: Int = crossings_per_resource,
+) -> Comparison {
+  claim result.alignment.passing.text == passing and result.alignment.failing.text == failing
+
+  alignment = align(Log(passing, settings.format), Log(failing, settings.format), settings.pins)
+  evidence = Evidence(alignment)
+  var findings = List<Finding>(), crowded = List<Resource>()
+  for resource, visits in visits_by_resource(alignment) {
+    crossings = crossings_among(visits, limit)
+    if crossings.size >= limit { crowded.push(resource) }
+    findings.append(findings_on(alignment, evidence, resource, crossings))
+  }
+
+  findings.sort_by(finding => finding.best().rank())
+  Comparison { alignment, findings, crowded, first_error: evidence.first_error }
+}

@@ -1,0 +1,89 @@
+import ./clues { Clue }
+import ./helpers { Act, failing_log, failing_order, passing_log }
+
+fn compared(passing: Str, failing: Str) -> Comparison {
+  compare(passing.replace("|", "\n"), failing.replace("|", "\n"))
+}
+
+fn ranking(passing: Str, failing: Str) -> List<(Text, List<Clue>)> {
+  compared(passing, failing).findings.map(it => (it.resource.passing, it.best().clues))
+}
+
+test "a conflict ranks above a lock's order, and that above two reads" {
+  passing = "[a] read r|[b] read r|[a] lock m|[b] lock m|[a] write w|[b] read w"
+  failing = "[b] read r|[a] read r|[b] lock m|[a] lock m|[b] read w|[a] write w"
+  expect ranking(passing, failing)
+    == [("w", [:read_write]), ("lock m", [:lock_order]), ("r", [:both_read])]
+}
+
+test "a stale read that leads to the error has every clue" {
+  passing = "[a] write n = 1|[b] read n = 1|[b] fine"
+  failing = "[b] read n = 0|[a] write n = 1|[b] ERROR bad key=k for var=n"
+  expect ranking(passing, failing)
+    == [("n", [:read_write, :value_changed, :diverges, :named_by_error])]
+  expect compared(passing, failing).findings[0].score() == 100
+}
+
+test "a crossing after the first new error is too late, but an expected error doesn't count" {
+  passing = "[m] ERROR usual|[a] write x|[b] write x|[a] write y|[b] write y"
+  failing = "[m] ERROR usual|[b] write x|[a] write x|[m] ERROR new|[b] write y|[a] write y"
+  expect ranking(passing, failing) == [("x", [:both_write]), ("y", [:both_write, :too_late])]
+  expect compared(passing, failing).first_error == 3
+}
+
+test "a thread diverges only if it does so within three of its lines" {
+  passing = "[a] write x|[b] write x|[b] one|[b] two|[b] three"
+  near = ranking(passing, "[b] write x|[a] write x|[b] one|[b] two|[b] odd|[b] three")
+  far = ranking(passing, "[b] write x|[a] write x|[b] one|[b] two|[b] three|[b] odd")
+  expect near == [("x", [:both_write, :diverges])] and far == [("x", [:both_write])]
+}
+
+test "two turns at a lock that swap are one place" {
+  found = compared(
+    "[a] lock m|[a] unlock m|[b] lock m|[b] unlock m",
+    "[b] lock m|[b] unlock m|[a] lock m|[a] unlock m",
+  )
+  expect found.findings.map(it => it.places.size) == [1]
+}
+
+test "a stretch is shown by its most suspicious crossing" {
+  found = compared("[a] read x|[a] write x|[b] read x", "[b] read x|[a] read x|[a] write x")
+  expect found.findings.map(it => it.best().crossing.first.step.passing) == [1]
+}
+
+test "statements that swap again and again are one finding, which ranks lower" {
+  found = compared("[a] write x|[b] read x|".repeat(3), "[b] read x|[a] write x|".repeat(3))
+  expect found.findings.map(it => (it.places.size, it.score())) == [(3, 25)]
+}
+
+test "a resource whose search was cut short is named" {
+  (passing, failing) = ("[a] write x\n[b] read x", "[b] read x\n[a] write x")
+  expect compare(passing, failing, limit: 1).crowded.map(it => it.passing) == ["x"]
+  expect compare(passing, failing).crowded.is_empty()
+}
+
+test "empty logs, and logs with nothing in common, have no findings" {
+  expect compared("", "").findings.is_empty() and compared("[a] write x", "").findings.is_empty()
+  expect compared("[a] write x|[b] read x", "[c] hello|plain").findings.is_empty()
+}
+
+test "just the files whose order changed have findings, at the lines that swapped" (
+  acts: List<Act>,
+) {
+  order = failing_order(acts)
+  found = compare(passing_log(acts), failing_log(acts))
+  for file in 0..3 {
+    uses = order.filter(at => acts[at].file == file)
+    name = "/run-52/{["a", "b", "c"][file]}"
+    expect found.findings.any(it => it.resource.failing == name) == (uses != uses.sorted())
+  }
+
+  expect Set.of(found.findings.map(it => it.id)).size == found.findings.size
+  for finding in found.findings {
+    for place in finding.places {
+      (first, second) = (place.crossing.first.step, place.crossing.second.step)
+      expect order[first.failing] == first.passing and order[second.failing] == second.passing
+      expect acts[first.passing].file == acts[second.passing].file
+    }
+  }
+}

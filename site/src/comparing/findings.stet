@@ -1,0 +1,110 @@
+// Gathers a resource's crossings into findings that a person can go through.
+import ./alignment { Alignment }
+import ./clues { Clue, Evidence, score_of }
+import ./crossings { Crossing, Resource, is_race }
+
+// A stretch in which one thread got ahead of another. `crossing` is its most suspicious crossing.
+pub data Place { crossing: Crossing, clues: List<Clue> }
+
+// The places where the same two statements swapped on one resource, with the most suspicious first.
+// `id` stays the same when identifiers are paired differently, so that a verdict outlasts that.
+pub data Finding { key id: Text, resource: Resource, places: List<Place> }
+  where not places.is_empty()
+
+// Statements that swap in this many places are probably allowed to.
+const routine_places = 3
+
+pub fn Finding.best(self) -> read Place { @places[0] }
+pub fn Finding.score(self) -> Int { @best().score() }
+pub fn Place.score(self) -> Int { score_of(@clues) }
+
+// Less is more suspicious. Among equals, the earlier may have caused the later.
+pub fn Place.rank(self) -> (Int, Int) { (-@score(), @crossing.second.step.failing) }
+
+pub spec fn is_sound(alignment: Alignment, finding: Finding) -> Bool {
+  every place in finding.places { is_race(alignment, finding.resource, place.crossing) }
+}
+
+pub fn findings_on(
+  alignment: Alignment,
+  evidence: Evidence,
+  resource: Resource,
+  crossings: [Crossing],
+) -> List<Finding> {
+  proved require every crossing in crossings { is_race(alignment, resource, crossing) }
+  claim every finding in result { is_sound(alignment, finding) }
+
+  var groups = Map<Text, List<Crossing>>()
+  for crossing in strongest_of_each_stretch(alignment, evidence, resource, crossings) {
+    invariant every _, group in groups {
+      not group.is_empty() and every member in group { is_race(alignment, resource, member) }
+    }
+
+    groups.get_or_insert(id_of(alignment, resource, crossing), []).push(crossing)
+  }
+
+  var findings = List<Finding>()
+  for id, group in groups {
+    invariant every finding in findings { is_sound(alignment, finding) }
+
+    findings.push(Finding { id, resource, places: places_of(alignment, evidence, resource, group) })
+  }
+
+  findings
+}
+
+fn places_of(
+  alignment: Alignment,
+  evidence: Evidence,
+  resource: Resource,
+  group: [Crossing],
+) -> List<Place> {
+  claim result.size == group.size and every place in result { group.has(place.crossing) }
+
+  var places = List<Place>()
+  for crossing in group {
+    var clues = evidence.clues(alignment, resource, crossing)
+    if group.size >= routine_places { clues.push(:routine) }
+    places.push(Place { crossing, clues })
+  }
+
+  places.sort_by(place => place.rank())
+  places
+}
+
+// `reach` is the last line of the failing log that has been overtaken in this stretch.
+data Stretch { strongest: Crossing, score: Int, reach: Int }
+
+// When two threads take a lock in the other order, each one's acquire and release cross both of the
+// other's. Crossings that overlap like that are one stretch.
+fn strongest_of_each_stretch(
+  alignment: Alignment,
+  evidence: Evidence,
+  resource: Resource,
+  crossings: [Crossing],
+) -> List<Crossing> {
+  claim every crossing in result { crossings.has(crossing) }
+
+  var stretches = List<Stretch>(), latest = Map<(Text, Text), Int>()
+  for crossing in crossings {
+    threads = (crossing.first.thread, crossing.second.thread)
+    score = score_of(evidence.clues(alignment, resource, crossing))
+    reach = crossing.first.step.failing
+    if latest.get(threads) is some(at) and crossing.second.step.failing < stretches[at].reach {
+      edit stretch = stretches[at]
+      stretch.reach = max(stretch.reach, reach)
+      if score > stretch.score { (stretch.strongest, stretch.score) = (crossing, score) }
+    } else {
+      latest[threads] = stretches.size
+      stretches.push(Stretch { strongest: crossing, score, reach })
+    }
+  }
+
+  stretches.map(stretch => stretch.strongest)
+}
+
+fn id_of(alignment: Alignment, resource: Resource, crossing: Crossing) -> Text {
+  a = alignment.passing.events[crossing.first.step.passing].shape
+  b = alignment.passing.events[crossing.second.step.passing].shape
+  if a < b { "{resource.passing}\n{a}\n{b}" } else { "{resource.passing}\n{b}\n{a}" }
+}
