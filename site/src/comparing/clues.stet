@@ -10,8 +10,8 @@ pub table Clue   | points: Int | sentence: Str {
   lock_order     | 15          | "The threads only took turns at a lock in another order."
   both_read      | 0           | "Both threads only read it."
   value_changed  | 20          | "One of these lines reports a different number in the failing run."
-  diverges       | 25          | "Right afterward, one of these threads does something different."
-  named_by_error | 15          | "The first new error names this resource."
+  diverges       | 20          | "Right afterward, one of these threads does something different."
+  named_by_error | 20          | "The first new error names this resource."
   routine        | -15         | "These statements swap places again and again."
   too_late       | -40         | "It happened after the first new error."
 }
