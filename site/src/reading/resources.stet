@@ -41,7 +41,7 @@ fn resource_at(phrases: [Phrase], at: Int) -> Text? {
   if names_itself(phrase.lower) { return "{phrase.text}" }
   if nouns.has(label) and fits_noun(phrases, at) { return qualified(label, phrase.text) }
   verb = try verb_before(phrases, at)
-  if not could_be_name(phrase) { return none }
+  if not could_be_name(phrase) or is_field_name(phrases, at) { return none }
   if vocabulary.lock_verbs.has(verb) { qualified("lock", phrase.text) } else { "{phrase.text}" }
 }
 
@@ -113,6 +113,14 @@ fn could_be_name(phrase: Phrase) -> Bool {
     and not is_number(phrase.text)
     and not nouns.has(phrase.lower)
     and access_of(phrase.lower) == :unknown
+}
+
+// "write counter=5" names a variable, but `read user=ann` and `op=read offset=5` only name fields.
+fn is_field_name(phrases: [Phrase], at: Int) -> Bool {
+  value = phrases.get(at + 1) else return false
+  if value.gap != :field { return false }
+  is_variable = is_number(value.text) or value.lower is "true" | "false" | "null"
+  not is_variable or phrases[at - 1].gap == :field or phrases[at].lower.ends_with("_id")
 }
 
 // The verb whose object this phrase is, as in "wrote to the ledger".

@@ -60,6 +60,12 @@ test "ordinary sentences touch nothing" {
   for line in lines { expect touches(line) == [] }
 }
 
+test "the field that follows a verb isn't its object" {
+  lines = [`msg="read" offset=5`, "op=read offset=5", "read user=ann", "update order_id=12"]
+  for line in lines { expect touches(line) == [] }
+  expect touches("write counter=5") == ["write counter"]
+}
+
 test "a person can add a name, the start of one, or a field" {
   expect touches("saved tally", ["tally"]) == ["write tally"]
   expect touches("order-81 paid", ["order-*"]) == ["unknown order-81"]
