@@ -1,0 +1,42 @@
+// Two logs, and everything that the page works out about them.
+import ./comparing/alignment { Run }
+import ./comparing/comparison { Comparison, Settings, compare }
+import ./comparing/funnel { Funnel }
+import ./examples { Example }
+import ./showing/lanes { Lanes }
+
+pub data Source { name: Text, text: Text }
+pub data Logs { passing: Source, failing: Source }
+
+pub fn Logs.of(example: Example) -> Logs {
+  (passing, failing) = example.logs()
+  Logs {
+    passing: Source { name: "{example.name}-passing.log", text: passing },
+    failing: Source { name: "{example.name}-failing.log", text: failing },
+  }
+}
+
+pub data Study {
+  passing_name: Text,
+  failing_name: Text,
+  settings: Settings,
+  comparison: Comparison,
+  funnel: Funnel,
+  lanes: Lanes,
+}
+
+pub fn Study.new(logs: Logs, settings: Settings = Settings {}) -> Study {
+  comparison = compare(logs.passing.text, logs.failing.text, settings)
+  Study {
+    passing_name: logs.passing.name,
+    failing_name: logs.failing.name,
+    settings,
+    funnel: Funnel.of(comparison.alignment),
+    lanes: Lanes(comparison.alignment),
+    comparison,
+  }
+}
+
+pub fn Study.name(self, run: Run) -> Str {
+  if run == :passing { @passing_name } else { @failing_name }
+}
