@@ -24,6 +24,7 @@
 
 .app, .app > main { display: flex; flex-direction: column; min-height: 0 }
 .app > main { flex: 1 }
+.panel { flex: 1; min-height: 0; border-top: 1px solid var(--border) }
 
 .top {
   display: flex;

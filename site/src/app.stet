@@ -3,7 +3,8 @@ import icons { Icon }
 import widgets/menus
 import ./examples { Example }
 import ./session
-import ./views/finding_list { FindingList }
+import ./views/log_line { SourceDialog }
+import ./views/races_tab { RacesTab }
 import ./views/summary { Summary }
 
 view Page() {
@@ -14,8 +15,9 @@ view Page() {
     </header>
     <main>
       <Summary/>
-      <FindingList/>
+      <div class="panel"><RacesTab/></div>
     </main>
+    <SourceDialog/>
   </div>
 }
 

@@ -91,6 +91,12 @@ pub fn Alignment.step_of(self, run: Run, at: Int) -> Step? {
   }
 }
 
+// The same event in the other log.
+pub fn Alignment.counterpart(self, run: Run, at: Int) -> read Event? {
+  step = try @step_of(run, at)
+  if run == :passing { @failing.events[step.failing] } else { @passing.events[step.passing] }
+}
+
 pub fn Alignment.has_changed_values(self, step: Step) -> Bool {
   @passing.events[step.passing].values != @failing.events[step.failing].values
 }

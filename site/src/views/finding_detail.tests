@@ -1,0 +1,37 @@
+import test_tabs { css, open_tab }
+
+with test_tabs
+
+test "a finding quotes its two lines from each log, in the order that they happened" {
+  tab = open_tab("/")
+  expect tab.texts(css(".quote .party")) == ["A", "B", "B", "A"]
+  expect tab.texts(css(".quote .line-number")) == ["24", "27", "20", "24"]
+  expect tab.texts(css(".quote .line-text")) == [
+    "09:15:02.047 [pool-1-thread-2] DEBUG Stock - write seats:show-42 left=0",
+    "09:15:02.050 [pool-1-thread-3] DEBUG Stock - read seats:show-42 left=0",
+    "16:42:37.053 [pool-2-thread-2] DEBUG Stock - read seats:show-42 left=1",
+    "16:42:37.062 [pool-2-thread-1] DEBUG Stock - write seats:show-42 left=0",
+  ]
+  expect tab.texts(css(".quote .piece-changed")) == ["0", "1"]
+  expect tab.texts(css(".order")) == [
+    "Passing: pool-1-thread-2 writes it, then pool-1-thread-3 reads it.",
+    "Failing: pool-2-thread-2 reads it, then pool-2-thread-1 writes it.",
+  ]
+  expect tab.texts(css(".points")) == ["+40", "+20", "+20", "+20"]
+}
+
+test "choosing a finding shows it, with its resource's name in each run" {
+  tab = open_tab("/")
+  tab.click("Finding 3, /tmp/junit-5f3a9c/audit.log")
+  expect tab.texts(css(".detail hgroup code"))
+    == ["/tmp/junit-5f3a9c/audit.log", "/tmp/junit-c07e12/audit.log"]
+  expect tab.texts(css(".quote .line-number")) == ["32", "36", "33", "39"]
+}
+
+test "a line's number opens the original log there" {
+  tab = open_tab("/")
+  tab.click("Failing line 20")
+  expect tab.is_visible("Failing log, line 20") and tab.is_visible("seats-failing.log")
+  tab.press("escape")
+  expect not tab.is_visible("Failing log, line 20")
+}
