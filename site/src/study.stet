@@ -40,3 +40,7 @@ pub fn Study.new(logs: Logs, settings: Settings = Settings {}) -> Study {
 pub fn Study.name(self, run: Run) -> Str {
   if run == :passing { @passing_name } else { @failing_name }
 }
+
+pub fn Study.lane_of(self, run: Run, at: Int) -> Int {
+  @lanes.index(run, @comparison.alignment.event(run, at).thread)
+}
