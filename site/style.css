@@ -45,6 +45,8 @@
 .logo { width: 26px; height: 26px }
 .logo path { fill: none; stroke: var(--run); stroke-width: 3; stroke-linecap: round }
 
+.tip { max-width: min(640px, 92vw); overflow-wrap: anywhere }
+
 /* On a wide screen the page fills the window, and its panes scroll. */
 @media screen and (min-width: 900px) {
   .app { height: 100dvh; min-height: 560px }

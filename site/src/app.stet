@@ -1,6 +1,7 @@
 // The page's frame. The rules are in reading/ and comparing/, and the rest of the views in views/.
 import icons { Icon }
 import widgets/menus
+import widgets/tooltips
 import ./examples { Example }
 import ./session
 import ./views/log_line { SourceDialog }
@@ -18,6 +19,7 @@ view Page() {
       <div class="panel"><RacesTab/></div>
     </main>
     <SourceDialog/>
+    <tooltips.Tooltips delay={80ms} popup_class="tip"/>
   </div>
 }
 

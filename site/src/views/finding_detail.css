@@ -13,7 +13,7 @@ hgroup p { display: flex; flex-wrap: wrap; gap: 2px 16px; margin: 4px 0 0; font-
 .quote { display: grid; grid-template-columns: 20px auto minmax(0, 1fr); align-items: start; gap: 8px }
 .party {
   border-radius: 50%;
-  background: var(--foreground);
+  background: var(--thread);
   color: var(--background);
   font: 700 11px/20px var(--font-sans);
   text-align: center;

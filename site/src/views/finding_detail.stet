@@ -5,11 +5,14 @@ import ../comparing/citations { Citation, cite }
 import ../comparing/crossings { Crossing }
 import ../comparing/findings { Finding, Place }
 import ../session
+import ../showing/lanes { color_of }
+import ../showing/scene { Focus }
 import ../showing/wording
 import ./finding_list { Score }
 import ./log_line { LineNumber, LineText, ThreadName }
+import ./timelines { Timelines }
 
-pub view FindingDetail(finding: Finding) {
+pub view FindingDetail(finding: Finding, width: Int) {
   var place_index = 0
 
   place = finding.places.get(@place_index) else finding.best()
@@ -29,6 +32,11 @@ pub view FindingDetail(finding: Finding) {
         <PlaceStepper index={edit @place_index} count={finding.places.size}/>
       }
     </header>
+    <Timelines
+      key={@place_index}
+      focus={Focus { resource: finding.resource, crossing: place.crossing }}
+      width={width}
+    />
     <div class="sides">
       for run in Run.all { <Side run={run} crossing={place.crossing}/> }
     </div>
@@ -70,7 +78,9 @@ view Side(run: Run, crossing: Crossing) {
 
 view Quote(run: Run, citation: Citation) {
   <div class="quote">
-    <span class="party">{citation.party.letter}</span>
+    <span class="party thread-{color_of(session.current.lanes.index(run, citation.thread))}">
+      {citation.party.letter}
+    </span>
     <LineNumber run={run} number={citation.number}/>
     <LineText run={run} at={citation.number - 1}/>
   </div>

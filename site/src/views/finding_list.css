@@ -17,7 +17,7 @@ ol { flex: 1; margin: 0; padding: 0; overflow-y: auto; list-style: none }
   background: var(--selected);
   box-shadow: inset 3px 0 var(--ring);
 }
-.rank { grid-row: span 3; color: var(--muted-foreground); font: 600 17px/1.15 var(--serif) }
+.rank { grid-row: span 3; align-self: start; color: var(--muted-foreground); font: 600 17px/1.15 var(--serif) }
 .name { font: 600 13px/1.5 var(--mono); overflow-wrap: anywhere }
 .what { color: var(--muted-foreground); font-size: 13px }
 

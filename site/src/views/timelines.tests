@@ -1,0 +1,45 @@
+import test_tabs { BrowserTab, css, open_tab }
+
+with test_tabs
+
+fn left_of(tab: BrowserTab, run: Str, line: Int) -> F64 {
+  tab.bounding_box(css(".dot-{run}[data-line='{line}']")).x
+}
+
+test "the timelines have a dot for each line, and the finding's strands cross" {
+  tab = open_tab("/")
+  tab.resize(1440, 900)
+  expect tab.count(css(".dot-passing")) == 40 and tab.count(css(".dot-failing")) == 45
+  expect tab.count(css(".strand .link")) == 37 and tab.count(css(".mark-unmatched")) == 10
+  expect tab.attribute(css(".mark-error"), "data-line") == "43"
+  expect tab.texts(css(".crossed [data-line='24']")) == ["A", "A"]
+  expect tab.texts(css(".crossed .dot-passing[data-line='27']")) == ["B"]
+  expect tab.texts(css(".crossed .dot-failing[data-line='20']")) == ["B"]
+  expect left_of(tab, "passing", 24) < left_of(tab, "passing", 27)
+  expect left_of(tab, "failing", 20) < left_of(tab, "failing", 24)
+}
+
+test "paired threads face each other" {
+  tab = open_tab("/")
+  expect tab.texts(css(".track")) == [
+    "main", "mailer", "pool-1-thread-1", "pool-1-thread-2", "pool-1-thread-3",
+    "main", "mailer", "pool-2-thread-3", "pool-2-thread-1", "pool-2-thread-2",
+  ]
+}
+
+test "a dot opens its line" {
+  tab = open_tab("/")
+  tab.click(css(".dot-passing[data-line='29']"))
+  expect tab.is_visible("Passing log, line 29")
+}
+
+test "on a phone the timelines fit, can be panned, and go back to the race" {
+  tab = open_tab("/")
+  tab.resize(390, 800)
+  expect not tab.overflows_horizontally(css("html"))
+  expect tab.count(css(".crossed .link")) == 2 and tab.count(css(".mark-error")) == 0
+  tab.type("Position in the logs", "45")
+  expect tab.count(css(".crossed .link")) == 0 and tab.count(css(".mark-error")) == 1
+  tab.click("Back to the race")
+  expect tab.count(css(".crossed .link")) == 2
+}
