@@ -1,6 +1,7 @@
 // The page's frame. The rules are in reading/ and comparing/, and the rest of the views in views/.
 import icons { Icon }
 import widgets/menus
+import widgets/toasts
 import widgets/tooltips
 import ./examples { Example }
 import ./session
@@ -19,6 +20,7 @@ view Page() {
       <div class="panel"><RacesTab/></div>
     </main>
     <SourceDialog/>
+    <toasts.ToastList/>
     <tooltips.Tooltips delay={80ms} popup_class="tip"/>
   </div>
 }

@@ -1,4 +1,5 @@
 // Two logs, and everything that the page works out about them.
+import crc
 import ./comparing/alignment { Run }
 import ./comparing/comparison { Comparison, Settings, compare }
 import ./comparing/funnel { Funnel }
@@ -16,7 +17,13 @@ pub fn Logs.of(example: Example) -> Logs {
   }
 }
 
+// Tells one pair of logs from another, whatever their files are called.
+pub fn Logs.fingerprint(self) -> Text {
+  [@passing, @failing].map(it => "{it.text.size}-{crc.crc32(0, it.text).hex(8)}").join(" ")
+}
+
 pub data Study {
+  fingerprint: Text,
   passing_name: Text,
   failing_name: Text,
   settings: Settings,
@@ -28,6 +35,7 @@ pub data Study {
 pub fn Study.new(logs: Logs, settings: Settings = Settings {}) -> Study {
   comparison = compare(logs.passing.text, logs.failing.text, settings)
   Study {
+    fingerprint: logs.fingerprint(),
     passing_name: logs.passing.name,
     failing_name: logs.failing.name,
     settings,

@@ -1,4 +1,5 @@
 // Compares a passing log with a failing one, from their text to a ranked list of findings.
+import json { Json }
 import ../reading/line { Format }
 import ../reading/log { Log }
 import ./alignment { Alignment }
@@ -9,6 +10,8 @@ import ./matching { Pin, align }
 
 // The person's corrections to the page's guesses.
 pub data Settings { format: Format = Format {}, pins: List<Pin> = [] }
+
+pub Settings is Json
 
 // This keeps one hectic resource from using up the browser's memory.
 pub const crossings_per_resource = 50_000

@@ -1,6 +1,7 @@
 // Works out which identifiers and which lines go together. All of this is guesswork, and `Pairing`
 // and `Alignment` refuse any guess that would break a rule.
 import diff
+import json { Json }
 import ../reading/log { Log }
 import ./alignment { Alignment, Step }
 import ./pairing { Pairing }
@@ -8,6 +9,7 @@ import ./thread_matching { pair_threads }
 
 // A pair that the person has chosen.
 pub data Pin { passing: Text, failing: Text }
+pub Pin is Json
 
 // A pairing, and the lines that go together under it.
 data Attempt { pairing: Pairing, steps: List<Step> }

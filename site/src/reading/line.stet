@@ -1,4 +1,5 @@
 // Reads one line of a log: who wrote it, what it touches, and which parts change between runs.
+import json { Json }
 import ./resources { Touch, find_touches }
 import ./threads { find_thread }
 import ./tokens { Token, tokenize }
@@ -6,6 +7,7 @@ import ./vocabulary
 
 // What the person has said about how to read the logs. See `find_thread` and `find_touches`.
 pub data Format { thread_field: Text = "", watched: List<Text> = [] }
+pub Format is Json
 
 pub data Line { tokens: List<Token>, touches: List<Touch> }
 

@@ -11,6 +11,7 @@ import ../showing/wording
 import ./finding_list { Score }
 import ./log_line { LineNumber, LineText, ThreadName }
 import ./timelines { Timelines }
+import ./verdicts { Note, VerdictButtons }
 
 pub view FindingDetail(finding: Finding, width: Int) {
   var place_index = 0
@@ -31,6 +32,7 @@ pub view FindingDetail(finding: Finding, width: Int) {
       if finding.places.size > 1 {
         <PlaceStepper index={edit @place_index} count={finding.places.size}/>
       }
+      <VerdictButtons id={finding.id}/>
     </header>
     <Timelines
       key={@place_index}
@@ -40,7 +42,10 @@ pub view FindingDetail(finding: Finding, width: Int) {
     <div class="sides">
       for run in Run.all { <Side run={run} crossing={place.crossing}/> }
     </div>
-    <Clues place={place}/>
+    <div class="sides">
+      <Clues place={place}/>
+      <Note id={finding.id}/>
+    </div>
   </article>
 }
 

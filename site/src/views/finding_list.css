@@ -1,5 +1,7 @@
 .findings { display: flex; flex-direction: column; height: 100%; background: var(--sidebar) }
-ol { flex: 1; margin: 0; padding: 0; overflow-y: auto; list-style: none }
+.segmented { display: flex; flex: none; margin: 10px 14px 10px var(--edge) }
+.segmented button { flex: 1 }
+ol { flex: 1; border-top: 1px solid var(--border); margin: 0; padding: 0; overflow-y: auto; list-style: none }
 
 .finding { position: relative; margin: 0; border-bottom: 1px solid var(--border) }
 .finding > .plain {
@@ -19,6 +21,7 @@ ol { flex: 1; margin: 0; padding: 0; overflow-y: auto; list-style: none }
 }
 .rank { grid-row: span 3; align-self: start; color: var(--muted-foreground); font: 600 17px/1.15 var(--serif) }
 .name { font: 600 13px/1.5 var(--mono); overflow-wrap: anywhere }
+.standing { display: flex; align-items: center; justify-content: space-between; min-height: 22px }
 .what { color: var(--muted-foreground); font-size: 13px }
 
 .score {

@@ -1,9 +1,11 @@
 // The list of findings, beside the one that's selected.
 import extra/panes { Pane, Panes }
 import ../session
+import ../triage
 import ../window
 import ./finding_detail { FindingDetail }
 import ./finding_list { FindingList }
+import ./timelines { Timelines }
 
 const list_width = 340
 
@@ -35,7 +37,23 @@ pub view RacesTab() {
 }
 
 view Selected() {
-  if session.selected is some(finding) {
+  if triage.selected is some(finding) {
     <FindingDetail key={finding.id} finding={finding} width={@timelines_width}/>
+  } else {
+    <article class="nothing">
+      <hgroup>
+        if triage.shows_dismissed {
+          <h3>"Nothing is dismissed"</h3>
+          <p>"What you dismiss as noise waits here, in case you change your mind."</p>
+        } else if not triage.dismissed.is_empty() {
+          <h3>"You've dismissed every finding"</h3>
+          <p>"Any of them can be restored from the Dismissed list."</p>
+        } else {
+          <h3>"No races found"</h3>
+          <p>"No two threads touched a known resource in opposite orders."</p>
+        }
+      </hgroup>
+      <Timelines key={session.current.fingerprint} focus={none} width={@timelines_width}/>
+    </article>
   }
 }

@@ -1,0 +1,23 @@
+import ./comparing/comparison { compare }
+
+fn twelve_findings() -> List<Finding> {
+  passing = List.filled_by(12, n => "[a] write /f{n}\n[b] read /f{n}\n").join("")
+  failing = List.filled_by(12, n => "[b] read /f{n}\n[a] write /f{n}\n").join("")
+  compare(passing, failing).findings
+}
+
+test "the short list is the top ten that aren't dismissed, until there are suspects" {
+  findings = twelve_findings()
+  var review = Review {}
+  review.verdicts[findings[1].id] = :dismissed
+  expect short_list(findings, review) == [0, 2, 3, 4, 5, 6, 7, 8, 9, 10]
+  review.verdicts[findings[11].id] = :suspect
+  review.verdicts[findings[4].id] = :suspect
+  expect short_list(findings, review) == [4, 11]
+}
+
+test "a verdict on a finding that has gone counts for nothing" {
+  var review = Review {}
+  review.verdicts["gone"] = :suspect
+  expect short_list(twelve_findings(), review).size == 10
+}

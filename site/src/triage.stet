@@ -1,0 +1,84 @@
+// Going through the findings: which are listed, which is selected, and what's been decided.
+import storage
+import widgets/toasts
+import ./comparing/findings { Finding }
+import ./review { Review, Verdict, remaining, short_list, with_verdict }
+import ./session
+
+// Each pair of logs has its own review, under its fingerprint.
+live reviews = storage.slot("reviews", Map<Text, Review>())
+
+pub live decisions: Review = @reviews.value.get(session.current.fingerprint) else Review {}
+
+pub var shows_dismissed = false
+var chosen_id: Text? = none
+
+// These three are indexes into the findings.
+pub live dismissed = with_verdict(session.current.comparison.findings, @decisions, :dismissed)
+pub live exported = short_list(session.current.comparison.findings, @decisions)
+
+pub live listed: List<Int> = if @shows_dismissed {
+  @dismissed
+} else {
+  remaining(session.current.comparison.findings, @decisions)
+}
+
+live selected_at: Int? = @listed.first_where(at => id_at(at) == @chosen_id) else @listed.first()
+
+pub live selected: Finding? = @selected_at.map(at => session.current.comparison.findings[at])
+
+fn id_at(at: Int) -> Text { session.current.comparison.findings[at].id }
+
+task start_over {
+  restart on session.current.fingerprint
+
+  (@shows_dismissed, @chosen_id) = (false, none)
+}
+
+pub fn select(id: Str) { @chosen_id = id }
+pub fn show_dismissed(is_shown: Bool) { @shows_dismissed = is_shown }
+
+pub fn toggle_suspect(id: Str) {
+  set_verdict(
+    session.current.fingerprint,
+    [id],
+    if @decisions.verdict(id) == :suspect { :undecided } else { :suspect },
+  )
+}
+
+pub fn restore(id: Str) {
+  select_neighbor()
+  set_verdict(session.current.fingerprint, [id], :undecided)
+}
+
+pub action dismiss(id: Text) {
+  overlap if running
+
+  (fingerprint, before) = (copy session.current.fingerprint, @decisions.verdict(id))
+  select_neighbor()
+  set_verdict(fingerprint, [id], :dismissed)
+  if await toasts.show_with_button("Dismissed as noise", "Undo", duration: 6s) {
+    set_verdict(fingerprint, [id], before)
+    @chosen_id = id
+  }
+}
+
+// The selected finding is about to leave the list, so the one that takes its place is selected.
+fn select_neighbor() {
+  position = @listed.find(@selected_at else return) else return
+  neighbor = @listed.get(position + 1) else @listed.get(position - 1)
+  @chosen_id = neighbor.map(at => id_at(at))
+}
+
+fn set_verdict(fingerprint: Str, ids: [Text], verdict: Verdict) {
+  @reviews.change(it => {
+    for id in ids {
+      it.get_or_insert(fingerprint, Review {}).verdicts[id] = verdict
+    }
+  })
+}
+
+pub fn set_note(id: Str, note: Str) {
+  fingerprint = copy session.current.fingerprint
+  @reviews.change(it => it.get_or_insert(fingerprint, Review {}).notes[id] = note)
+}

@@ -1,0 +1,33 @@
+// The controls with which a person judges a finding.
+import icons { Icon }
+import ../triage
+
+pub view VerdictButtons(id: Str) {
+  verdict = triage.decisions.verdict(id)
+
+  <div class="verdicts">
+    if verdict == :dismissed {
+      <button on.click={triage.restore(id)}><Icon name={icons.undo_2}/>"Restore"</button>
+    } else {
+      <button
+        class="suspect"
+        aria-pressed={verdict == :suspect}
+        on.click={triage.toggle_suspect(id)}
+      >
+        <Icon name={icons.flag}/>"Suspect"
+      </button>
+      <button on.click={triage.dismiss(id)}><Icon name={icons.eye_off}/>"Dismiss"</button>
+    }
+  </div>
+}
+
+pub view Note(id: Str) {
+  <label class="note">
+    "Note for the short list"
+    <textarea
+      placeholder="What would keep these two in order?"
+      value={triage.decisions.note(id)}
+      on.input={triage.set_note(id, value)}
+    ></textarea>
+  </label>
+}
