@@ -45,6 +45,8 @@
 .logo { width: 26px; height: 26px }
 .logo path { fill: none; stroke: var(--run); stroke-width: 3; stroke-linecap: round }
 
+.waiting { display: flex; align-items: center; gap: 10px; margin: auto; padding: 80px var(--edge) }
+.toasts { --toasts-inset: auto auto 1rem 1rem }
 .tip { max-width: min(640px, 92vw); overflow-wrap: anywhere }
 
 /* On a wide screen the page fills the window, and its panes scroll. */

@@ -5,20 +5,39 @@ import widgets/toasts
 import widgets/tooltips
 import ./examples { Example }
 import ./session
+import ./triage
+import ./views/export_dialog { ExportDialog }
 import ./views/log_line { SourceDialog }
 import ./views/races_tab { RacesTab }
 import ./views/summary { Summary }
 
 view Page() {
+  var is_exporting = false
+
   <div class="app">
     <header class="top">
       <h1><Logo/>"The Run That Failed"</h1>
       <ExampleMenu/>
+      <button
+        disabled={session.is_stale or triage.exported.is_empty()}
+        on.click={@is_exporting = true}
+      >
+        <Icon name={icons.download}/>"Export short list ({triage.exported.size})"
+      </button>
     </header>
-    <main>
-      <Summary/>
-      <div class="panel"><RacesTab/></div>
+    <main aria-busy={session.is_stale and not session.has_failed}>
+      if session.has_failed {
+        <p class="waiting" role="alert">
+          "Something went wrong, and these logs couldn't be compared."
+        </p>
+      } else if session.is_opening {
+        <p class="waiting" role="status"><span class="spinner"></span>"Comparing the logs…"</p>
+      } else {
+        <Summary/>
+        <div class="panel"><RacesTab/></div>
+      }
     </main>
+    if @is_exporting { <ExportDialog on.close={@is_exporting = false}/> }
     <SourceDialog/>
     <toasts.ToastList/>
     <tooltips.Tooltips delay={80ms} popup_class="tip"/>

@@ -1,4 +1,5 @@
 import test_tabs { css, open_tab }
+import ./helpers { choose_example }
 
 with test_tabs
 
@@ -16,11 +17,12 @@ test "the page opens on an example, with its findings ranked" {
     == ["Likely · 100", "Likely · 60", "Possible · 40", "Probably noise · 15", "Probably noise · 0"]
 }
 
-test "another example can be chosen" {
+test "another example can be chosen, and is still there after a reload" {
   tab = open_tab("/")
-  tab.click("Examples")
-  tab.click("The price that came back (Python, JSON lines)")
+  choose_example(tab, :cache)
   expect tab.texts(css(".finding .name")) == ["price:sku-7731", "queue analytics", "table staff"]
+  tab.reload()
+  expect tab.is_visible("The price that came back") and tab.count(css(".finding")) == 3
 }
 
 // Of the 17, there are 3 lines only in the passing log, 8 only in the failing one, and 3 in each

@@ -1,20 +1,18 @@
 // Going through the findings: which are listed, which is selected, and what's been decided.
-import storage
 import widgets/toasts
 import ./comparing/findings { Finding }
 import ./review { Review, Verdict, remaining, short_list, with_verdict }
+import ./reviews
 import ./session
 
-// Each pair of logs has its own review, under its fingerprint.
-live reviews = storage.slot("reviews", Map<Text, Review>())
-
-pub live decisions: Review = @reviews.value.get(session.current.fingerprint) else Review {}
+pub live decisions: Review = reviews.all.get(session.current.fingerprint) else Review {}
 
 pub var shows_dismissed = false
 var chosen_id: Text? = none
 
-// These three are indexes into the findings.
+// These are indexes into the findings.
 pub live dismissed = with_verdict(session.current.comparison.findings, @decisions, :dismissed)
+pub live suspects = with_verdict(session.current.comparison.findings, @decisions, :suspect)
 pub live exported = short_list(session.current.comparison.findings, @decisions)
 
 pub live listed: List<Int> = if @shows_dismissed {
@@ -51,8 +49,9 @@ pub fn restore(id: Str) {
   set_verdict(session.current.fingerprint, [id], :undecided)
 }
 
+// Each toast replaces the one before, so that a run of dismissals doesn't bury the page.
 pub action dismiss(id: Text) {
-  overlap if running
+  restart if running
 
   (fingerprint, before) = (copy session.current.fingerprint, @decisions.verdict(id))
   select_neighbor()
@@ -71,14 +70,12 @@ fn select_neighbor() {
 }
 
 fn set_verdict(fingerprint: Str, ids: [Text], verdict: Verdict) {
-  @reviews.change(it => {
-    for id in ids {
-      it.get_or_insert(fingerprint, Review {}).verdicts[id] = verdict
-    }
+  reviews.change(fingerprint, review => {
+    for id in ids { review.verdicts[id] = verdict }
   })
 }
 
 pub fn set_note(id: Str, note: Str) {
   fingerprint = copy session.current.fingerprint
-  @reviews.change(it => it.get_or_insert(fingerprint, Review {}).notes[id] = note)
+  reviews.change(fingerprint, review => review.notes[id] = note)
 }

@@ -1,4 +1,5 @@
 import test_tabs { BrowserTab, css, open_tab }
+import ./helpers { choose_example }
 
 with test_tabs
 
@@ -23,7 +24,7 @@ test "every finding can be dismissed, and then restored" {
   expect tab.is_visible("Nothing is dismissed")
   tab.click("Ranked (5)")
   for _ in 0..5 { tab.click(css(".verdicts button", text: "Dismiss")) }
-  expect tab.is_visible("You've dismissed every finding")
+  expect tab.is_visible("You've dismissed every finding") and tab.count(css(".toast")) == 1
   tab.click("Dismissed (5)")
   tab.click("Finding 4, lock audit")
   tab.click("Restore")
@@ -49,12 +50,10 @@ test "verdicts and notes stay with their finding, and outlast a reload" {
 test "Undo still restores its own finding after other logs are opened" {
   tab = open_tab("/")
   tab.click("Dismiss")
-  tab.click("Examples")
-  tab.click("The price that came back (Python, JSON lines)")
+  choose_example(tab, :cache)
   tab.click("Undo")
   expect tab.is_visible("Ranked (3)")
-  tab.click("Examples")
-  tab.click("Three buyers, two seats (Java, plain text)")
+  choose_example(tab, :seats)
   expect tab.is_visible("Ranked (5)")
 }
 

@@ -1,0 +1,51 @@
+import ./study { Logs, Source }
+
+test "a report has each suspect's rank, reasons, note and exact lines" {
+  study = Study(Logs {
+    passing: Source {
+      name: "good.log",
+      text: "[a] write x\n[b] read x\n\n[a] write x\n[b] read x",
+    },
+    failing: Source { name: "bad.log", text: "[b] read x\n[a] write x\n[b] read x\n[a] write x" },
+  })
+
+  var review = Review {}
+  review.notes[study.comparison.findings[0].id] = "Lock it.\nSoon."
+  expect report(study, review) == """
+    # Suspected races
+
+    1 of 1 finding, from comparing the passing log `good.log` with the failing log `bad.log`.
+
+    ## 1. A read overtook a write on `x`
+
+    **Possible (40).** One thread writes it while the other reads it.
+
+    > Lock it.
+    > Soon.
+
+    Passing: `a` writes it, then `b` reads it.
+
+        good.log:1: [a] write x
+        good.log:2: [b] read x
+
+    Failing: `b` reads it, then `a` writes it.
+
+        bad.log:1: [b] read x
+        bad.log:2: [a] write x
+
+    They also swap in 1 other place:
+
+    - passing lines 4 and 5, failing lines 3 and 4
+
+    """
+}
+
+test "a long list of other places is cut short, and says so" {
+  study = Study(Logs {
+    passing: Source { name: "p", text: "[a] write x\n[b] read x\n".repeat(8) },
+    failing: Source { name: "f", text: "[b] read x\n[a] write x\n".repeat(8) },
+  })
+
+  text = report(study, Review {})
+  expect text.count("- passing lines") == 5 and text.ends_with("\n- and 2 more\n")
+}

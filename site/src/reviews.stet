@@ -1,0 +1,11 @@
+// The saved reviews. Each pair of logs has its own, under its fingerprint.
+import storage
+import ./review { Review }
+
+live saved = storage.slot("reviews", Map<Text, Review>())
+
+pub live all = @saved.value
+
+pub fn change(fingerprint: Str, make_change: pure fn(edit Review)) {
+  @saved.change(it => make_change(edit it.get_or_insert(fingerprint, Review {})))
+}
