@@ -8,10 +8,12 @@ import ./session
 import ./triage
 import ./views/export_dialog { ExportDialog }
 import ./views/log_line { SourceDialog }
+import ./views/open_dialog { OpenDialog }
 import ./views/races_tab { RacesTab }
 import ./views/summary { Summary }
 
 view Page() {
+  var is_opening = false
   var is_exporting = false
 
   <div class="app">
@@ -23,6 +25,9 @@ view Page() {
         on.click={@is_exporting = true}
       >
         <Icon name={icons.download}/>"Export short list ({triage.exported.size})"
+      </button>
+      <button class="primary" on.click={@is_opening = true}>
+        <Icon name={icons.folder_open}/>"Open your logs"
       </button>
     </header>
     <main aria-busy={session.is_stale and not session.has_failed}>
@@ -37,6 +42,7 @@ view Page() {
         <div class="panel"><RacesTab/></div>
       }
     </main>
+    if @is_opening { <OpenDialog on.close={@is_opening = false}/> }
     if @is_exporting { <ExportDialog on.close={@is_exporting = false}/> }
     <SourceDialog/>
     <toasts.ToastList/>
@@ -60,6 +66,12 @@ view ExampleMenu() {
         on.click={session.show_example(example)}
       >
         "{example.title} ({example.format})"
+      </menus.RadioItem>
+    }
+    if session.own_logs is some(logs) {
+      <hr/>
+      <menus.RadioItem checked={session.example is none} on.click={session.show_own_logs()}>
+        "Your logs ({logs.failing.name})"
       </menus.RadioItem>
     }
   </menus.Menu>

@@ -22,7 +22,8 @@ test "another example can be chosen, and is still there after a reload" {
   choose_example(tab, :cache)
   expect tab.texts(css(".finding .name")) == ["price:sku-7731", "queue analytics", "table staff"]
   tab.reload()
-  expect tab.is_visible("The price that came back") and tab.count(css(".finding")) == 3
+  expect tab.has_text(css(".summary"), "The price that came back")
+    and tab.count(css(".finding")) == 3
 }
 
 // Of the 17, there are 3 lines only in the passing log, 8 only in the failing one, and 3 in each

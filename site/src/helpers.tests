@@ -10,3 +10,12 @@ pub fn choose_example(tab: BrowserTab, example: Example) {
   tab.click("{example.title} ({example.format})")
   wait_for_comparison(tab)
 }
+
+// Lines are separated by "|", to keep each log short.
+pub fn paste_logs(tab: BrowserTab, passing: Str, failing: Str) {
+  tab.click("Open your logs")
+  tab.type("Passing log", passing.replace("|", "\n"))
+  tab.type("Failing log", failing.replace("|", "\n"))
+  tab.click("Compare")
+  wait_for_comparison(tab)
+}

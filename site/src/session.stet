@@ -1,28 +1,51 @@
 // Which logs the page is showing. They're compared in a worker, so that long ones don't freeze it.
+import json
 import tasks
 import worker
+import widgets/toasts
 import ./comparing/comparison { Settings }
 import ./examples { Example }
 import ./reviews
 import ./study { Logs, Study }
 
+// The keys for the person's own logs, and for the name of what was last on show.
+const own_logs_key = "own-logs"
 const shown_key = "shown"
+const own_name = "own"
 
-pub var example = last_example()
+// This is none while the person's own logs are on show.
+pub var example: Example? = last_example()
+pub var own_logs: Frozen<Logs>? = none
 
 // `current` lags behind `wanted` until the worker has finished.
-var wanted = Frozen.of(Logs.of(last_example()))
-pub var current = Frozen.of(Study(Logs.of(last_example())))
+var wanted = Frozen.of(Logs.of(last_example() else :seats))
+pub var current = Frozen.of(Study(Logs.of(last_example() else :seats)))
 pub var has_failed = false
 
 live fingerprint = @wanted.fingerprint()
 pub live settings: Settings = reviews.all.get(@fingerprint)?.settings else Settings {}
 
-pub live is_opening = @current.fingerprint != @fingerprint
+pub live is_opening =
+  @current.fingerprint != @fingerprint or (@example is none and @own_logs is none)
+
 pub live is_stale = @is_opening or @current.settings != @settings
 
-fn last_example() -> Example {
-  Example.from_name(Storage.get(:local, shown_key) else "") else :seats
+fn last_example() -> Example? {
+  name = Storage.get(:local, shown_key) else ""
+  if name == own_name { none } else { Example.from_name(name) else :seats }
+}
+
+task restore_own_logs {
+  saved = await read_own_logs()
+  if @own_logs is not none { return }
+  @own_logs = saved.map(logs => Frozen.of(logs))
+  if @example is not none { return }
+  if @own_logs is not none { show_own_logs() } else { show_example(:seats) }
+}
+
+fn read_own_logs() -> Logs? {
+  :found(file) = await Storage.get_file(own_logs_key) else return none
+  json.try_decode<Logs>(try await Files.read_text(file))
 }
 
 task compare_logs {
@@ -30,7 +53,7 @@ task compare_logs {
 
   @has_failed = false
   (logs, chosen) = (@wanted, @settings)
-  if not @is_stale { return }
+  if @current.is_of(logs, chosen) { return }
   study = await tasks.isolated(() => await worker.run(() => Study(logs, chosen))) catch _ { none }
   if study is some(finished) { @current = Frozen.of(finished) } else { @has_failed = true }
 }
@@ -40,5 +63,27 @@ pub fn show_example(chosen: Example) {
   remember_shown(chosen.name)
 }
 
+pub fn show_own_logs() {
+  (@example, @wanted) = (none, @own_logs else return)
+  remember_shown(own_name)
+}
+
+pub action open(logs: Logs, thread_field: Text) {
+  overlap if running
+
+  @own_logs = Frozen.of(logs)
+  show_own_logs()
+  change_settings(it => it.format.thread_field = thread_field)
+  file = Files.from_bytes("logs.json", "application/json", json.encode(logs))
+  if not await Storage.set_file(own_logs_key, file) {
+    toasts.show("This browser couldn't keep the logs, so a reload will lose them.", kind: :warning)
+  }
+}
+
 // If this can't be saved, the next visit only starts on another pair of logs.
 fn remember_shown(name: Str) { _ = Storage.set(:local, shown_key, name) }
+
+pub fn change_settings(make_change: pure fn(edit Settings)) {
+  key = copy @fingerprint
+  reviews.change(key, review => make_change(edit review.settings))
+}

@@ -1,5 +1,6 @@
 // Two logs, and everything that the page works out about them.
 import crc
+import json { Json }
 import ./comparing/alignment { Run }
 import ./comparing/comparison { Comparison, Settings, compare }
 import ./comparing/funnel { Funnel }
@@ -8,6 +9,8 @@ import ./showing/lanes { Lanes }
 
 pub data Source { name: Text, text: Text }
 pub data Logs { passing: Source, failing: Source }
+
+pub Logs is Json
 
 pub fn Logs.of(example: Example) -> Logs {
   (passing, failing) = example.logs()
@@ -51,4 +54,10 @@ pub fn Study.name(self, run: Run) -> Str {
 
 pub fn Study.lane_of(self, run: Run, at: Int) -> Int {
   @lanes.index(run, @comparison.alignment.event(run, at).thread)
+}
+
+pub fn Study.is_of(self, logs: Logs, settings: Settings) -> Bool {
+  (@passing_name, @failing_name) == (logs.passing.name, logs.failing.name)
+    and @fingerprint == logs.fingerprint()
+    and @settings == settings
 }

@@ -7,8 +7,16 @@ pub view Summary() {
 
   <section class="summary" aria-label="Summary">
     <hgroup>
-      <h2>{session.example.title}</h2>
-      <p>"{session.example.story} This is an example."</p>
+      if session.example is some(example) {
+        <h2>{example.title} <span class="badge">"Example"</span></h2>
+        <p>"{example.story} What happened in another order that time?"</p>
+      } else {
+        <h2>"{@study.passing_name} and {@study.failing_name}"</h2>
+        <p>
+          "{@study.comparison.alignment.passing.events.size.with_noun("line", "lines")} that passed, "
+          "and {@study.comparison.alignment.failing.events.size.with_commas()} that failed."
+        </p>
+      }
     </hgroup>
     <dl class="funnel">
       <Stage count={@funnel.as_written} of={@funnel.lines} label="lines differ as written"/>

@@ -1,0 +1,99 @@
+import test_tabs { BrowserTab, css, open_tab }
+import ../helpers { choose_example, paste_logs, wait_for_comparison }
+
+with test_tabs
+
+const passing = "T1 read n=0|T1 write n=1|T2 read n=1|T2 write n=2"
+const failing = "T1 read n=0|T2 read n=0|T1 write n=1|T2 write n=1"
+
+fn cited(tab: BrowserTab) -> List<Text> { tab.texts(css(".quote .line-number")) }
+
+test "pasted logs are compared, and are still there after an example or a reload" {
+  tab = open_tab("/")
+  paste_logs(tab, passing, failing + "|T2 done")
+  expect tab.texts(css(".finding .name")) == ["n"] and cited(tab) == ["2", "3", "2", "3"]
+  expect tab.is_visible("4 lines that passed, and 5 that failed.")
+  tab.reload()
+  wait_for_comparison(tab)
+  expect tab.texts(css(".finding .name")) == ["n"]
+  choose_example(tab, :cache)
+  tab.click("Examples")
+  tab.click("Your logs (failing.log)")
+  wait_for_comparison(tab)
+  expect tab.texts(css(".finding .name")) == ["n"]
+}
+
+test "two files dropped together are told apart by their names, and can be swapped" {
+  tab = open_tab("/")
+  tab.add_file("FAILED.txt", "text/plain", failing.replace("|", "\r\n").bytes)
+  tab.add_file("ok.txt", "text/plain", "\n{passing.replace("|", "\n")}".bytes)
+  tab.click("Open your logs")
+  tab.drop_files(css(".slot.passing"), ["FAILED.txt", "ok.txt"])
+  expect test_tabs.becomes_true(5s, () => not tab.is_disabled("Compare"))
+  expect tab.texts(css(".file strong")) == ["ok.txt", "FAILED.txt"]
+  expect tab.texts(css(".file span")) == ["5 lines", "4 lines"]
+  tab.click("Swap")
+  tab.click("Compare")
+  wait_for_comparison(tab)
+  expect tab.is_visible("FAILED.txt and ok.txt") and cited(tab) == ["2", "3", "3", "4"]
+}
+
+test "a half-filled form can't be compared, and isn't lost when it's closed" {
+  tab = open_tab("/")
+  tab.click("Open your logs")
+  tab.type("Passing log", "[a] hi\n[b] ho")
+  expect tab.is_disabled("Compare") and tab.is_visible("Threads: a, b")
+  tab.press("escape")
+  tab.click("Open your logs")
+  expect tab.value("Passing log") == "[a] hi\n[b] ho"
+}
+
+test "a file that isn't text is refused, and what was there is kept" {
+  tab = open_tab("/")
+  tab.add_file("run.log.gz", "application/gzip", [0x1f, 0x8b, 8, 0, 0])
+  tab.click("Open your logs")
+  tab.type("Failing log", "[a] hi")
+  tab.drop_files(css(".slot.failing"), ["run.log.gz"])
+  expect test_tabs.becomes_true(5s, () => tab.is_visible(Problem.not_text.sentence()))
+  expect tab.value("Failing log") == "[a] hi"
+}
+
+test "logs whose threads aren't found say so, and work once the field is named" {
+  tab = open_tab("/")
+  tab.click("Open your logs")
+  tab.type("Passing log", "saw who=ann write x\nsaw who=bo read x")
+  tab.type("Failing log", "saw who=bo read x\nsaw who=ann write x")
+  expect tab.count(css(".preview .warning")) == 2
+  tab.type(css(".field input"), "who")
+  expect tab.texts(css(".preview")) == ["Threads: ann, bo", "Threads: bo, ann"]
+  tab.click("Compare")
+  wait_for_comparison(tab)
+  expect tab.texts(css(".finding .name")) == ["x"]
+}
+
+test "lines that swap but share no resource aren't reported" {
+  tab = open_tab("/")
+  paste_logs(tab, "[a] write x|[b] write y", "[b] write y|[a] write x")
+  expect tab.is_visible("No races found") and tab.count(css(".dot")) == 4
+}
+
+test "a finding with several places steps through them, and wraps around" {
+  tab = open_tab("/")
+  paste_logs(tab, "[a] write x|[b] read x|".repeat(3), "[b] read x|[a] write x|".repeat(3))
+  tab.click("Next place")
+  expect tab.is_visible("Place 2 of 3") and cited(tab) == ["3", "4", "3", "4"]
+  tab.click("Previous place")
+  tab.click("Previous place")
+  expect tab.is_visible("Place 3 of 3") and cited(tab) == ["5", "6", "5", "6"]
+  expect tab.texts(css(".crossed [data-line='5']")) == ["A", "B"]
+}
+
+test "if the browser can't save, the logs are still compared, and the page says so" {
+  tab = open_tab("/")
+  tab.set_storage_full(true)
+  paste_logs(tab, passing, failing)
+  expect tab.texts(css(".finding .name")) == ["n"]
+  expect tab.has_text(css(".toasts"), "a reload will lose them")
+  tab.click("Suspect")
+  expect tab.count(css(".finding .badge")) == 1
+}
