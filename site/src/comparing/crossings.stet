@@ -106,35 +106,38 @@ pub fn crossings_among(visits: [Visit], limit: Int) -> List<Crossing> {
 
 fn overtaken(latest: Map<Lane, Visit>, second: Visit) -> List<Crossing> {
   claim every crossing in result {
-    crossing.second == second and is_crossed(crossing) and latest.values().has(crossing.first)
+    crossing.second == second
+      and is_crossed(crossing.first, crossing.second)
+      and latest.values().has(crossing.first)
   }
 
   claim every _, first in latest {
-    if is_crossed(Crossing { first, second }) { result.has(Crossing { first, second }) }
+    if is_crossed(first, second) { result.has(Crossing { first, second }) }
   }
 
   var found = List<Crossing>()
   for _, first in latest {
-    if is_crossed(Crossing { first, second }) { found.push(Crossing { first, second }) }
+    if is_crossed(first, second) { found.push(Crossing { first, second }) }
   }
 
   found
 }
 
-pub fn is_crossed(crossing: Crossing) -> Bool {
-  (first, second) = (crossing.first, crossing.second)
+fn is_crossed(first: Visit, second: Visit) -> Bool {
   second.step.failing < first.step.failing
     and first.step.passing < second.step.passing
     and first.thread != second.thread
 }
 
 pub spec fn is_among(visits: [Visit], crossing: Crossing) -> Bool {
-  visits.has(crossing.first) and visits.has(crossing.second) and is_crossed(crossing)
+  visits.has(crossing.first)
+    and visits.has(crossing.second)
+    and is_crossed(crossing.first, crossing.second)
 }
 
 // If `second` overtook `first`, then it's reported to have overtaken something in the same lane.
 spec fn is_covered(crossings: [Crossing], first: Visit, second: Visit) -> Bool {
-  if is_crossed(Crossing { first, second }) {
+  if is_crossed(first, second) {
     any found in crossings {
       found.second == second and found.first.lane() == first.lane()
     }

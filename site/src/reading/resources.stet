@@ -102,7 +102,12 @@ fn fits_noun(phrases: [Phrase], at: Int) -> Bool {
   if phrase.is_quoted or has_digit(phrase.text) { return true }
   if phrase.gap == :field { return not is_inflected(phrase.lower) }
   follows_verb = access_of(label_of(phrases, at - 1)) != :unknown
-  follows_verb and could_be_name(phrase)
+
+  // A lock is often named for what it guards, as in "acquired lock db".
+  is_guarded = vocabulary.lock_nouns.has(phrases[at - 1].lower)
+    and nouns.has(phrase.lower)
+    and not vocabulary.generic_nouns.has(phrase.lower)
+  follows_verb and (could_be_name(phrase) or is_guarded)
 }
 
 // Tells "cache: warming up" from `cache=prices`, by the "-ing" or "-ed" that a name seldom has.

@@ -30,6 +30,11 @@ test "a lock has one name however it's written" {
   }
 }
 
+test "a lock may be named for what it guards" {
+  expect touches("acquired lock db") == ["lock lock db"]
+  expect touches("removed lock file") == []
+}
+
 test "each resource gets its own verb" {
   expect touches("read /in/a then wrote /out/b holding lock=io")
     == ["read /in/a", "write /out/b", "lock lock io"]

@@ -15,7 +15,11 @@ const size_units: List<Text> = ["B", "KB", "kB", "MB", "GB", "KiB", "MiB", "GiB"
 // A run of this many digits is more likely to name something than to count it.
 const long_number_digits = 8
 
-pub fn tokenize(line: Str) -> List<Token> {
+// What comes later in a line than this is a payload, and would take too long to read.
+const most_bytes_read = 2000
+
+pub fn tokenize(whole_line: Str) -> List<Token> {
+  line = part_to_read(whole_line)
   var tokens = List<Token>(), at = 0
   if times.glog_time_end(line) is some(end) {
     tokens.push(Token { text: line[..1], start: 0, kind: :word })
@@ -36,6 +40,14 @@ pub fn tokenize(line: Str) -> List<Token> {
   }
 
   tokens
+}
+
+// The cut is made between names, since the first half of a path could be another path.
+fn part_to_read(line: Str) -> Str {
+  if line.size <= most_bytes_read { return line }
+  start = line.first_bytes(most_bytes_read)
+  end = start.bytes.find_last_where(c => c is ' ' | ',' | '"') else 0
+  start[..end]
 }
 
 // A log that was copied from a terminal has codes such as "ESC[31m", which carry no meaning.

@@ -33,6 +33,11 @@ test "a terminal's colors are skipped" {
   expect tokenize("\u{1b}[1;31mERROR\u{1b}[0m café").map(token => token.text) == ["ERROR", "café"]
 }
 
+test "only the start of a very long line is read, and no name is cut in two" {
+  line = "{"x ".repeat(997)}/tmp/report {"y ".repeat(100_000)}"
+  expect tokenize(line).size == 997
+}
+
 test "tokens are parts of their line, in order" (line: Text) {
   var at = 0
   for token in tokenize(line) {
