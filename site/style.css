@@ -24,7 +24,14 @@
 
 .app, .app > main { display: flex; flex-direction: column; min-height: 0 }
 .app > main { flex: 1 }
-.panel { flex: 1; min-height: 0; border-top: 1px solid var(--border) }
+.sections { flex: none; margin: 0; padding: 0 var(--edge) }
+.panel { flex: 1; min-height: 0; margin: 0; padding: 0 }
+
+/* A section that holds a table. */
+.sheet { box-sizing: border-box; max-height: 100%; padding: 16px var(--edge); overflow: auto }
+.aligned table { table-layout: fixed; width: 100% }
+.aligned tr:has([data-difference="Passing only"]) { --row-background: var(--success-soft) }
+.aligned tr:has([data-difference="Failing only"]) { --row-background: var(--destructive-soft) }
 
 .top {
   display: flex;

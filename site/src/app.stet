@@ -1,6 +1,7 @@
 // The page's frame. The rules are in reading/ and comparing/, and the rest of the views in views/.
 import icons { Icon }
 import widgets/menus
+import widgets/tabs
 import widgets/toasts
 import widgets/tooltips
 import ./examples { Example }
@@ -11,6 +12,7 @@ import ./views/log_line { SourceDialog }
 import ./views/open_dialog { OpenDialog }
 import ./views/races_tab { RacesTab }
 import ./views/summary { Summary }
+import ./views/threads_tab { ThreadsTab }
 
 view Page() {
   var is_opening = false
@@ -39,7 +41,7 @@ view Page() {
         <p class="waiting" role="status"><span class="spinner"></span>"Comparing the logs…"</p>
       } else {
         <Summary/>
-        <div class="panel"><RacesTab/></div>
+        <Sections key={session.current.fingerprint}/>
       }
     </main>
     if @is_opening { <OpenDialog on.close={@is_opening = false}/> }
@@ -48,6 +50,32 @@ view Page() {
     <toasts.ToastList/>
     <tooltips.Tooltips delay={80ms} popup_class="tip"/>
   </div>
+}
+
+table Section | title: Str {
+  races       | "Races"
+  threads     | "Threads"
+}
+
+view Sections() {
+  var section = Section.races
+
+  <tabs.Tabs
+    id="sections"
+    class="sections"
+    aria-label="Sections"
+    items={Section.all}
+    selected={@section}
+    on.select={@section = value}
+  >
+    view label(item) { {item.title} }
+  </tabs.Tabs>
+  <tabs.Panel id="sections" class="panel">
+    match @section {
+      :races => <RacesTab/>
+      :threads => <ThreadsTab/>
+    }
+  </tabs.Panel>
 }
 
 view Logo() {

@@ -8,6 +8,14 @@ pub fn Lane.name(self, run: Run) -> Text? {
   if run == :passing { @passing } else { @failing }
 }
 
+pub fn Lane.title(self) -> Text {
+  match (@passing, @failing) {
+    (some(name), some(other)) => if name == other { name } else { "{name} → {other}" }
+    (some(name), none) => "{name}, passing only"
+    (none, name) => "{name else ""}, failing only"
+  }
+}
+
 pub type Lanes {
   pub readonly all: List<Lane>,
   in_passing: Map<Text, Int>,

@@ -1,0 +1,19 @@
+import test_tabs { css, open_tab }
+
+with test_tabs
+
+test "a thread's lines face their counterparts, and its differences are counted" {
+  tab = open_tab("/")
+  tab.click("Threads")
+  expect tab.texts(css(".thread .count"))
+    == ["5 differences", "2 differences", "1 difference", "1 difference", "5 differences"]
+  tab.click("Thread pool-1-thread-3 → pool-2-thread-2")
+  expect tab.texts(css(".difference")) == [
+    "Same", "Same", "Same", "Numbers differ", "Passing only", "Failing only", "Failing only",
+    "Failing only", "Same", "Same", "Same",
+  ]
+  expect tab.texts(css("[aria-label^='Passing line']"))
+    == ["12", "16", "22", "27", "29", "31", "32", "34"]
+  expect tab.texts(css("[aria-label^='Failing line']"))
+    == ["13", "15", "17", "20", "23", "26", "32", "37", "39", "41"]
+}
