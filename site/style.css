@@ -29,6 +29,8 @@
 
 /* A section that holds a table. */
 .sheet { box-sizing: border-box; max-height: 100%; padding: 16px var(--edge); overflow: auto }
+.lead { max-width: 90ch; margin: 0 0 14px; color: var(--muted-foreground) }
+.mono { font-family: var(--mono); font-size: 13px }
 .aligned table { table-layout: fixed; width: 100% }
 .aligned tr:has([data-difference="Passing only"]) { --row-background: var(--success-soft) }
 .aligned tr:has([data-difference="Failing only"]) { --row-background: var(--destructive-soft) }

@@ -8,6 +8,7 @@ import ./examples { Example }
 import ./session
 import ./triage
 import ./views/export_dialog { ExportDialog }
+import ./views/identifiers_tab { IdentifiersTab }
 import ./views/log_line { SourceDialog }
 import ./views/open_dialog { OpenDialog }
 import ./views/races_tab { RacesTab }
@@ -55,6 +56,7 @@ view Page() {
 table Section | title: Str {
   races       | "Races"
   threads     | "Threads"
+  identifiers | "Identifiers"
 }
 
 view Sections() {
@@ -74,6 +76,7 @@ view Sections() {
     match @section {
       :races => <RacesTab/>
       :threads => <ThreadsTab/>
+      :identifiers => <IdentifiersTab/>
     }
   </tabs.Panel>
 }

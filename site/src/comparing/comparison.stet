@@ -13,6 +13,12 @@ pub data Settings { format: Format = Format {}, pins: List<Pin> = [] }
 
 pub Settings is Json
 
+// A new pin replaces any that it contradicts.
+pub fn Settings.add_pin(edit self, pin: Pin) {
+  @pins.retain(other => other.passing != pin.passing and other.failing != pin.failing)
+  @pins.push(pin)
+}
+
 // This keeps one hectic resource from using up the browser's memory.
 pub const crossings_per_resource = 50_000
 
