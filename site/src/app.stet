@@ -12,6 +12,7 @@ import ./views/identifiers_tab { IdentifiersTab }
 import ./views/log_line { SourceDialog }
 import ./views/open_dialog { OpenDialog }
 import ./views/races_tab { RacesTab }
+import ./views/resources_tab { ResourcesTab }
 import ./views/summary { Summary }
 import ./views/threads_tab { ThreadsTab }
 
@@ -57,6 +58,7 @@ table Section | title: Str {
   races       | "Races"
   threads     | "Threads"
   identifiers | "Identifiers"
+  resources   | "Resources"
 }
 
 view Sections() {
@@ -77,6 +79,7 @@ view Sections() {
       :races => <RacesTab/>
       :threads => <ThreadsTab/>
       :identifiers => <IdentifiersTab/>
+      :resources => <ResourcesTab/>
     }
   </tabs.Panel>
 }

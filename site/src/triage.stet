@@ -1,5 +1,6 @@
 // Going through the findings: which are listed, which is selected, and what's been decided.
 import widgets/toasts
+import ./comparing/crossings { Resource }
 import ./comparing/findings { Finding }
 import ./review { Review, Verdict, remaining, short_list, with_verdict }
 import ./reviews
@@ -49,16 +50,30 @@ pub fn restore(id: Str) {
   set_verdict(session.current.fingerprint, [id], :undecided)
 }
 
+pub fn dismiss(id: Str) {
+  select_neighbor()
+  dismiss_with_undo([id], @decisions.verdict(id))
+}
+
+pub fn dismiss_all(ids: List<Text>) { dismiss_with_undo(ids, :undecided) }
+
+pub fn undecided_on(resource: Resource) -> List<Text> {
+  session.current.comparison.findings.filter_map(finding => {
+    is_wanted = finding.resource == resource and @decisions.verdict(finding.id) == :undecided
+    if is_wanted { finding.id } else { none }
+  })
+}
+
 // Each toast replaces the one before, so that a run of dismissals doesn't bury the page.
-pub action dismiss(id: Text) {
+action dismiss_with_undo(ids: List<Text>, before: Verdict) {
   restart if running
 
-  (fingerprint, before) = (copy session.current.fingerprint, @decisions.verdict(id))
-  select_neighbor()
-  set_verdict(fingerprint, [id], :dismissed)
-  if await toasts.show_with_button("Dismissed as noise", "Undo", duration: 6s) {
-    set_verdict(fingerprint, [id], before)
-    @chosen_id = id
+  fingerprint = copy session.current.fingerprint
+  set_verdict(fingerprint, ids, :dismissed)
+  notice = "{ids.size.with_noun("finding", "findings")} dismissed"
+  if await toasts.show_with_button(notice, "Undo", duration: 6s) {
+    set_verdict(fingerprint, ids, before)
+    (@shows_dismissed, @chosen_id) = (false, ids.first())
   }
 }
 

@@ -50,7 +50,9 @@ view Selected() {
           <p>"Any of them can be restored from the Dismissed list."</p>
         } else {
           <h3>"No races found"</h3>
-          <p>"No two threads touched a known resource in opposite orders."</p>
+          <p>
+            "No two threads touched a known resource in opposite orders. If one is missing from the Resources tab, you can add it there."
+          </p>
         }
       </hgroup>
       <Timelines key={session.current.fingerprint} focus={none} width={@timelines_width}/>

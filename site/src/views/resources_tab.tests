@@ -1,0 +1,50 @@
+import test_tabs { BrowserTab, css, open_tab }
+import ../helpers { paste_logs, wait_for_comparison }
+
+with test_tabs
+
+fn rows(tab: BrowserTab) -> List<Text> {
+  tab.texts(css("tbody td")).chunks(6).map(cells => cells[..5].join(" "))
+}
+
+test "each resource is listed with its threads, its aligned touches and its findings" {
+  tab = open_tab("/")
+  paste_logs(
+    tab,
+    "[a] read /t/r1|[a] write /t/r1|[b] read /t/r1|[b] write own|[b] read own",
+    "[a] read /t/r7|[b] read /t/r7|[a] write /t/r7|[b] write own",
+  )
+  tab.click("Resources")
+  expect rows(tab) == ["/t/r1 /t/r7 2 3 1", "own own 1 1 0"]
+}
+
+test "a name that's added becomes a resource, until it's removed" {
+  tab = open_tab("/")
+  paste_logs(tab, "[a] paid order-1|[b] sent order-1", "[b] sent order-8|[a] paid order-8")
+  expect tab.is_visible("No races found")
+  tab.click("Resources")
+  expect tab.is_visible("No resources were found. Add one above.")
+  tab.type("Also treat as resources", "order-*")
+  tab.press("enter")
+  wait_for_comparison(tab)
+  expect rows(tab) == ["order-1 order-8 2 2 1"]
+  tab.click(css(".chip-remove"))
+  wait_for_comparison(tab)
+  expect tab.is_visible("No resources were found. Add one above.")
+}
+
+test "dismissing a resource's findings spares the suspects, and can be undone" {
+  tab = open_tab("/")
+  paste_logs(
+    tab,
+    "[a] write x|[b] read x|[a] again write x|[b] again read x|[a] write y|[b] read y",
+    "[b] read x|[a] write x|[b] again read x|[a] again write x|[b] read y|[a] write y",
+  )
+  tab.click("Suspect")
+  tab.click("Resources")
+  tab.click("Dismiss the findings on x")
+  tab.click("Races")
+  expect tab.texts(css(".finding .rank")) == ["1", "3"]
+  tab.click("Undo")
+  expect tab.texts(css(".finding .rank")) == ["1", "2", "3"]
+}
