@@ -1,39 +1,28 @@
 // The page's frame. The rules are in reading/ and comparing/, and the rest of the views in views/.
 import icons { Icon }
 import widgets/menus
-import widgets/tabs
+import widgets/shortcuts
 import widgets/toasts
 import widgets/tooltips
+import ./commands
 import ./examples { Example }
 import ./session
 import ./triage
 import ./views/export_dialog { ExportDialog }
-import ./views/identifiers_tab { IdentifiersTab }
+import ./views/help { HelpDialog }
 import ./views/log_line { SourceDialog }
 import ./views/open_dialog { OpenDialog }
-import ./views/races_tab { RacesTab }
-import ./views/resources_tab { ResourcesTab }
+import ./views/sections { Sections }
 import ./views/summary { Summary }
-import ./views/threads_tab { ThreadsTab }
 
 view Page() {
-  var is_opening = false
-  var is_exporting = false
+  var listener = shortcuts.Listener()
 
-  <div class="app">
-    <header class="top">
-      <h1><Logo/>"The Run That Failed"</h1>
-      <ExampleMenu/>
-      <button
-        disabled={session.is_stale or triage.exported.is_empty()}
-        on.click={@is_exporting = true}
-      >
-        <Icon name={icons.download}/>"Export short list ({triage.exported.size})"
-      </button>
-      <button class="primary" on.click={@is_opening = true}>
-        <Icon name={icons.folder_open}/>"Open your logs"
-      </button>
-    </header>
+  <div
+    class="app"
+    on.keydown={if @listener.press(event, commands.available) is some(id) { commands.run(id) }}
+  >
+    <TopBar/>
     <main aria-busy={session.is_stale and not session.has_failed}>
       if session.has_failed {
         <p class="waiting" role="alert">
@@ -43,45 +32,40 @@ view Page() {
         <p class="waiting" role="status"><span class="spinner"></span>"Comparing the logs…"</p>
       } else {
         <Summary/>
-        <Sections key={session.current.fingerprint}/>
+        <Sections/>
       }
     </main>
-    if @is_opening { <OpenDialog on.close={@is_opening = false}/> }
-    if @is_exporting { <ExportDialog on.close={@is_exporting = false}/> }
+    match commands.dialog {
+      :open => <OpenDialog on.close={commands.close_dialog()}/>
+      :export => <ExportDialog on.close={commands.close_dialog()}/>
+      :help => <HelpDialog on.close={commands.close_dialog()}/>
+      :closed => {}
+    }
     <SourceDialog/>
     <toasts.ToastList/>
     <tooltips.Tooltips delay={80ms} popup_class="tip"/>
   </div>
 }
 
-table Section | title: Str {
-  races       | "Races"
-  threads     | "Threads"
-  identifiers | "Identifiers"
-  resources   | "Resources"
-}
-
-view Sections() {
-  var section = Section.races
-
-  <tabs.Tabs
-    id="sections"
-    class="sections"
-    aria-label="Sections"
-    items={Section.all}
-    selected={@section}
-    on.select={@section = value}
-  >
-    view label(item) { {item.title} }
-  </tabs.Tabs>
-  <tabs.Panel id="sections" class="panel">
-    match @section {
-      :races => <RacesTab/>
-      :threads => <ThreadsTab/>
-      :identifiers => <IdentifiersTab/>
-      :resources => <ResourcesTab/>
-    }
-  </tabs.Panel>
+view TopBar() {
+  <header class="top">
+    <h1><Logo/>"The Run That Failed"</h1>
+    <button
+      class="ghost icon"
+      aria-label="How it works"
+      data-tip="How it works"
+      on.click={commands.run(:help)}
+    >
+      <Icon name={icons.circle_help}/>
+    </button>
+    <ExampleMenu/>
+    <button disabled={not commands.can_export} on.click={commands.run(:export)}>
+      <Icon name={icons.download}/>"Export short list ({triage.exported.size})"
+    </button>
+    <button class="primary" on.click={commands.run(:open)}>
+      <Icon name={icons.folder_open}/>"Open your logs"
+    </button>
+  </header>
 }
 
 view Logo() {

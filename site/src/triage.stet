@@ -35,6 +35,15 @@ task start_over {
 }
 
 pub fn select(id: Str) { @chosen_id = id }
+
+// Moves down the list, or up it if `by` is negative, and stops at its ends.
+pub fn move_selection(by: Int) {
+  position = @listed.find(@selected_at else return) else return
+  at = @listed.get(position + by) else return
+  @chosen_id = id_at(at)
+  Window.reveal_row("findings", "{at}")
+}
+
 pub fn show_dismissed(is_shown: Bool) { @shows_dismissed = is_shown }
 
 pub fn toggle_suspect(id: Str) {

@@ -7,7 +7,15 @@ pub view VerdictButtons(id: Str) {
 
   <div class="verdicts">
     if verdict == :dismissed {
-      <button on.click={triage.restore(id)}><Icon name={icons.undo_2}/>"Restore"</button>
+      <button
+        id="verdict"
+        on.click={
+          triage.restore(id)
+          keep_focus()
+        }
+      >
+        <Icon name={icons.undo_2}/>"Restore"
+      </button>
     } else {
       <button
         class="suspect"
@@ -16,10 +24,21 @@ pub view VerdictButtons(id: Str) {
       >
         <Icon name={icons.flag}/>"Suspect"
       </button>
-      <button on.click={triage.dismiss(id)}><Icon name={icons.eye_off}/>"Dismiss"</button>
+      <button
+        id="verdict"
+        on.click={
+          triage.dismiss(id)
+          keep_focus()
+        }
+      >
+        <Icon name={icons.eye_off}/>"Dismiss"
+      </button>
     }
   </div>
 }
+
+// The next finding's button replaces the one that was pressed, and so takes over its focus.
+fn keep_focus() { if triage.selected is some(_) { Window.focus("verdict") } }
 
 pub view Note(id: Str) {
   <label class="note">
