@@ -5,6 +5,7 @@ import ./comparing/clues { likelihood }
 import ./comparing/crossings { Crossing }
 import ./comparing/findings { Finding, Place }
 import ./review { Review, short_list }
+import ./showing/cautions { cautions }
 import ./showing/wording
 import ./study { Study }
 
@@ -18,6 +19,7 @@ pub fn report(study: Study, review: Review) -> Text {
     "{chosen.size} of {findings.size.with_noun("finding", "findings")}, from comparing the passing "
       + "log `{study.passing_name}` with the failing log `{study.failing_name}`.",
   ]
+  paragraphs.append(cautions(study))
   for at in chosen {
     paragraphs.append(entry(study, at + 1, findings[at], review.note(findings[at].id)))
   }

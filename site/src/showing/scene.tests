@@ -1,11 +1,4 @@
-import ../study { Logs, Source }
-
-fn studied(passing: Str, failing: Str) -> Study {
-  Study(Logs {
-    passing: Source { name: "p", text: passing.replace("|", "\n") },
-    failing: Source { name: "f", text: failing.replace("|", "\n") },
-  })
-}
+import ./helpers { studied }
 
 fn focused(study: Study, panned_to: Int? = none) -> Scene {
   finding = study.comparison.findings[0]

@@ -97,3 +97,10 @@ test "if the browser can't save, the logs are still compared, and the page says 
   tab.click("Suspect")
   expect tab.count(css(".finding .badge")) == 1
 }
+
+test "logs that can't be aligned get a caution" {
+  tab = open_tab("/")
+  paste_logs(tab, "[a] one", "[a] two")
+  expect tab.texts(css(".summary .alert"))
+    == ["Less than a quarter of the lines could be aligned. Are both logs of the same test?"]
+}

@@ -32,6 +32,9 @@ pub view Sections() {
   >
     view label(item) { {item.title} }
   </tabs.Tabs>
+  if session.is_stale {
+    <p class="updating" role="status"><span class="spinner"></span>"Comparing again…"</p>
+  }
   <tabs.Panel id="sections" class="panel">
     match @section {
       :races => <RacesTab/>

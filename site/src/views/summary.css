@@ -9,7 +9,9 @@
 hgroup { flex: 1 1 300px; min-width: 0 }
 h2 { margin: 0; font: 600 20px var(--serif); overflow-wrap: anywhere }
 .badge { margin-inline-start: 10px; font-family: var(--font-sans); vertical-align: 3px }
-p { margin: 2px 0 0; color: var(--muted-foreground) }
+hgroup p { margin: 2px 0 0; color: var(--muted-foreground) }
+
+.alert { flex: 1 0 100%; margin: 0 }
 
 .funnel {
   display: grid;

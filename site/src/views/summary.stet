@@ -1,5 +1,6 @@
 // Says which logs are open, and how much of their difference was only noise.
 import ../session
+import ../showing/cautions { cautions }
 
 pub view Summary() {
   live study = session.current
@@ -24,6 +25,7 @@ pub view Summary() {
       <Stage count={@funnel.paired} of={@funnel.lines} label="with identifiers paired"/>
       <Stage count={@funnel.untangled} of={@funnel.lines} label="with threads untangled"/>
     </dl>
+    for caution in cautions(@study) { <p class="alert warning">{caution}</p> }
   </section>
 }
 

@@ -38,7 +38,9 @@ pub view VerdictButtons(id: Str) {
 }
 
 // The next finding's button replaces the one that was pressed, and so takes over its focus.
-fn keep_focus() { if triage.selected is some(_) { Window.focus("verdict") } }
+fn keep_focus() {
+  if triage.selected is not none { Window.focus("verdict") }
+}
 
 pub view Note(id: Str) {
   <label class="note">
