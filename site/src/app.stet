@@ -1,5 +1,6 @@
 // The page's frame. The rules are in reading/ and comparing/, and the rest of the views in views/.
 import icons { Icon }
+import widgets/dialog
 import widgets/menus
 import widgets/shortcuts
 import widgets/toasts
@@ -11,7 +12,7 @@ import ./triage
 import ./views/export_dialog { ExportDialog }
 import ./views/help { HelpDialog }
 import ./views/log_line { SourceDialog }
-import ./views/open_dialog { OpenDialog }
+import ./views/open_dialog { OpenDialog, clear_drafts }
 import ./views/sections { Sections }
 import ./views/summary { Summary }
 
@@ -42,6 +43,7 @@ view Page() {
       :closed => {}
     }
     <SourceDialog/>
+    <dialog.ConfirmDialog/>
     <toasts.ToastList/>
     <tooltips.Tooltips delay={80ms} popup_class="tip"/>
   </div>
@@ -75,6 +77,21 @@ view Logo() {
   </svg>
 }
 
+action ask_to_forget() {
+  skip if running
+
+  detail = "This removes them from this browser, with your verdicts and notes on any logs but the examples."
+  if await dialog.confirm(
+    "Forget your logs?",
+    detail: detail,
+    accept: "Forget",
+    is_destructive: true,
+  ) {
+    clear_drafts()
+    session.forget_own_logs()
+  }
+}
+
 view ExampleMenu() {
   <menus.Menu class="ghost">
     view label() { "Examples" <Icon name={icons.chevron_down}/> }
@@ -91,6 +108,7 @@ view ExampleMenu() {
       <menus.RadioItem checked={session.example is none} on.click={session.show_own_logs()}>
         "Your logs ({logs.failing.name})"
       </menus.RadioItem>
+      <menus.MenuItem on.click={ask_to_forget()}>"Forget your logs"</menus.MenuItem>
     }
   </menus.Menu>
 }

@@ -80,6 +80,19 @@ pub action open(logs: Logs, thread_field: Text) {
   }
 }
 
+// Reviews quote from their logs, so those of all but the examples go too.
+pub action forget_own_logs() {
+  skip if running
+
+  if not await Storage.set_file(own_logs_key, none) {
+    return toasts.show("This browser wouldn't remove the logs.", kind: :error)
+  }
+
+  @own_logs = none
+  if @example is none { show_example(:seats) }
+  reviews.keep_only(Example.all.map(it => Logs.of(it).fingerprint()))
+}
+
 // If this can't be saved, the next visit only starts on another pair of logs.
 fn remember_shown(name: Str) { _ = Storage.set(:local, shown_key, name) }
 

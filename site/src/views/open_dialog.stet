@@ -4,6 +4,7 @@ import uploads
 import widgets/dialog
 import ../comparing/alignment { Run }
 import ../intake { Problem, first_threads, problem_with }
+import ../reviews
 import ../session
 import ../study { Logs, Source }
 
@@ -43,12 +44,24 @@ fn take_files(run: Run, files: [File]) {
   }
 }
 
+fn draft_of(kept: Source) -> Draft { Draft { file_name: kept.name, text: kept.text } }
+
 fn source(run: Run) -> Source {
   draft = @drafts[Int(run)]
   Source { name: draft.file_name else "{run.name}.log", text: draft.text }
 }
 
+pub fn clear_drafts() { (@drafts, @thread_field) = ([Draft {}, Draft {}], "") }
+
 pub view OpenDialog(on.close) {
+  // After a reload, the logs that were kept are offered again, so that one can be replaced.
+  task offer_own_logs {
+    if @drafts.any(draft => not draft.text.is_empty()) { return }
+    logs = session.own_logs else return
+    @drafts = [draft_of(logs.passing), draft_of(logs.failing)]
+    @thread_field = reviews.all.get(logs.fingerprint())?.settings.format.thread_field else ""
+  }
+
   live is_ready = not take_file.running and @drafts.all(draft => problem_with(draft.text) is none)
 
   fn submit() {
@@ -64,7 +77,7 @@ pub view OpenDialog(on.close) {
     <form on.submit={submit()}>
       <hgroup>
         <h2>"Open two logs of the same test"</h2>
-        <p>"They're compared in this browser, and aren't sent anywhere."</p>
+        <p>"They're compared in this browser, and kept here. They aren't sent anywhere."</p>
       </hgroup>
       <div class="slots">
         for run in Run.all { <Slot run={run}/> }

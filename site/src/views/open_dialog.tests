@@ -104,3 +104,34 @@ test "logs that can't be aligned get a caution" {
   expect tab.texts(css(".summary .alert"))
     == ["Less than a quarter of the lines could be aligned. Are both logs of the same test?"]
 }
+
+test "after a reload, one of the kept logs can be replaced by a chosen file" {
+  tab = open_tab("/")
+  paste_logs(tab, passing, failing)
+  tab.reload()
+  wait_for_comparison(tab)
+  tab.add_file("again.log", "text/plain", passing.replace("|", "\n").bytes)
+  tab.click("Open your logs")
+  expect tab.texts(css(".file strong")) == ["passing.log", "failing.log"]
+  tab.type(css(".slot.failing input[type=file]"), "again.log")
+  expect test_tabs.becomes_true(5s, () => tab.is_visible("again.log"))
+  tab.click("Compare")
+  wait_for_comparison(tab)
+  expect tab.is_visible("passing.log and again.log") and tab.is_visible("No races found")
+}
+
+test "forgetting the logs leaves no trace of them, and spares the examples' reviews" {
+  tab = open_tab("/")
+  tab.click("Suspect")
+  paste_logs(tab, "[a] write secret|[b] read secret", "[b] read secret|[a] write secret")
+  tab.click("Suspect")
+  expect (tab.stored(:local, "reviews") else "").contains("secret")
+  tab.click("Examples")
+  tab.click("Forget your logs")
+  tab.click("Forget")
+  expect test_tabs.becomes_true(5s, () => tab.count(css(".finding")) == 5)
+  expect tab.count(css(".finding .badge")) == 1 and tab.stored_file("own-logs") is none
+  expect not (tab.stored(:local, "reviews") else "").contains("secret")
+  tab.click("Open your logs")
+  expect tab.value("Passing log") == ""
+}
