@@ -20,7 +20,8 @@ pub fn find_touches(line: Str, tokens: [Token], watched: [Text]) -> List<Touch> 
   phrases = phrases_of(line, tokens)
   var touches = List<Touch>()
   for at, phrase in phrases {
-    resource = resource_at(phrases, at) else watched_at(phrases, at, watched) else continue
+    name = resource_at(phrases, at) else watched_at(phrases, at, watched) else continue
+    resource = within_container(name, touches)
     if touches.any(touch => touch.resource == resource) { continue }
     touches.push(Touch {
       resource,
@@ -31,6 +32,13 @@ pub fn find_touches(line: Str, tokens: [Token], watched: [Text]) -> List<Touch> 
   }
 
   touches
+}
+
+// Row 17 of one table isn't row 17 of another.
+fn within_container(name: Str, earlier: [Touch]) -> Text {
+  container = earlier.last_where(touch => vocabulary.container_nouns.has(touch.resource.cut(' ').0))
+  is_part = name.cut(' ') is (noun, some(_)) and vocabulary.numbered_nouns.has(noun)
+  if is_part and container is some(found) { "{found.resource} {name}" } else { "{name}" }
 }
 
 fn resource_at(phrases: [Phrase], at: Int) -> Text? {
@@ -76,7 +84,10 @@ fn qualified(noun: Str, name: Str) -> Text {
 
 // A path, a URL, a data file, an address, an object such as "Pool@1b6d", or a key such as "row:7".
 fn names_itself(text: Str) -> Bool {
-  if ["/", "./", "../", "~/", "0x"].any(start => text.starts_with(start)) { return text.size > 2 }
+  if ["/", "./", "../", "~/"].any(start => text.starts_with(start)) { return text.size > 2 }
+
+  // A short hexadecimal number is more likely a flag or a code than an address.
+  if text.strip_prefix("0x") is some(digits) { return digits.size >= 4 }
   if text.contains("://") or text.contains(":\\") { return true }
   if text.cut_last('.') is (_, some(ending)) and vocabulary.data_endings.has(ending) { return true }
   if text.cut('@') is (_, some(hash)) { return hash.size >= 4 and hash.bytes.all(is_hex_digit) }

@@ -35,6 +35,16 @@ test "a lock may be named for what it guards" {
   expect touches("removed lock file") == []
 }
 
+test "rows and keys in different tables are different resources" {
+  expect touches("update table=orders row=17")
+    == ["write table orders", "write table orders row 17"]
+  expect touches("get cache=users key=17") == ["read cache users", "read cache users key 17"]
+}
+
+test "a hexadecimal flag or checksum isn't an address" {
+  expect touches("sent 0x10 with flags=0x8000 crc=0xdeadbeef") == []
+}
+
 test "each resource gets its own verb" {
   expect touches("read /in/a then wrote /out/b holding lock=io")
     == ["read /in/a", "write /out/b", "lock lock io"]

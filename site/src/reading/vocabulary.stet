@@ -14,15 +14,20 @@ pub const lock_nouns = word_set("lock mutex rwlock semaphore monitor latch")
 pub const numbered_nouns = word_set("row slot shard partition fd key")
 pub const generic_nouns = word_set("resource res var variable object obj file path dir directory")
 
-pub const nouns = word_set("table queue topic channel chan cache socket bucket db database")
+pub const container_nouns = word_set("table queue topic cache bucket db database")
+
+pub const nouns = word_set("channel chan socket")
+  .union(container_nouns)
   .union(lock_nouns)
   .union(numbered_nouns)
   .union(generic_nouns)
 
-// These tell where a line came from, or which request it belongs to. Nobody touches them.
-pub const bystanders = word_set(
-  "caller source logger module class trace span request req run commit correlation version"
-)
+// These tell where a line came from, which request it belongs to or what it found. Nobody touches
+// them.
+pub const bystanders = word_set("""
+  caller source logger module class trace span request req run commit correlation version
+  value flags mask crc checksum hash code status
+  """)
 
 pub const data_endings = word_set("json csv txt db sqlite yaml yml toml xml ini conf log tmp lock")
 pub const source_endings = word_set("go java kt scala py rb rs c cc cpp h cs js ts swift stet")
