@@ -56,6 +56,14 @@ test "statements that swap again and again are one finding, which ranks lower" {
   expect found.findings.map(it => (it.places.size, it.score())) == [(3, 25)]
 }
 
+test "one path in the passing run that's two in the failing run gives findings with their own ids" {
+  found = compared(
+    "[a] write /2027-01-08/f|[b] read /2027-01-08/f|".repeat(2),
+    "[b] read /2027-01-08/f|[a] write /2027-01-08/f|[b] read /2027-01-09/f|[a] write /2027-01-09/f",
+  )
+  expect Set.of(found.findings.map(it => it.id)).size == 2
+}
+
 test "a resource whose search was cut short is named" {
   (passing, failing) = ("[a] write x\n[b] read x", "[b] read x\n[a] write x")
   expect compare(passing, failing, limit: 1).crowded.map(it => it.passing) == ["x"]

@@ -7,7 +7,7 @@ import ./crossings { Crossing, Resource, is_race }
 pub data Place { crossing: Crossing, clues: List<Clue> }
 
 // The places where the same two statements swapped on one resource, with the most suspicious first.
-// `id` stays the same when identifiers are paired differently, so that a verdict outlasts that.
+// `id` stays the same when threads are paired differently, so that a verdict outlasts that.
 pub data Finding { key id: Text, resource: Resource, places: List<Place> }
   where not places.is_empty()
 
@@ -106,5 +106,6 @@ fn strongest_of_each_stretch(
 fn id_of(alignment: Alignment, resource: Resource, crossing: Crossing) -> Text {
   a = alignment.passing.events[crossing.first.step.passing].shape
   b = alignment.passing.events[crossing.second.step.passing].shape
-  if a < b { "{resource.passing}\n{a}\n{b}" } else { "{resource.passing}\n{b}\n{a}" }
+  statements = if a < b { "{a}\n{b}" } else { "{b}\n{a}" }
+  "{resource.passing}\n{resource.failing}\n{statements}"
 }
