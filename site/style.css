@@ -30,6 +30,7 @@
 /* A section that holds a table. */
 .sheet { box-sizing: border-box; max-height: 100%; padding: 16px var(--edge); overflow: auto }
 .lead { max-width: 90ch; margin: 0 0 14px; color: var(--muted-foreground) }
+.picker input { width: 100% }
 .mono { font-family: var(--mono); font-size: 13px }
 .aligned table { table-layout: fixed; width: 100% }
 .aligned tr:has([data-difference="Passing only"]) { --row-background: var(--success-soft) }
@@ -64,4 +65,8 @@
 }
 @media (max-width: 899px) {
   :root { --edge: 12px }
+  .aligned td { grid-column: 1 / -1; flex-basis: 100%; max-width: none }
+}
+@media (max-width: 599px) {
+  .top h1 { flex: 0 0 calc(100% - 48px) }
 }

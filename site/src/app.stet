@@ -15,6 +15,7 @@ import ./views/log_line { SourceDialog }
 import ./views/open_dialog { OpenDialog, clear_drafts }
 import ./views/sections { Sections }
 import ./views/summary { Summary }
+import ./window
 
 view Page() {
   var listener = shortcuts.Listener()
@@ -62,7 +63,8 @@ view TopBar() {
     </button>
     <ExampleMenu/>
     <button disabled={not commands.can_export} on.click={commands.run(:export)}>
-      <Icon name={icons.download}/>"Export short list ({triage.exported.size})"
+      <Icon name={icons.download}/>
+      if window.is_narrow { "Export" } else { "Export short list ({triage.exported.size})" }
     </button>
     <button class="primary" on.click={commands.run(:open)}>
       <Icon name={icons.folder_open}/>"Open your logs"

@@ -32,3 +32,17 @@ test "the summary counts the lines that are left at each stage" {
   tab = open_tab("/")
   expect tab.texts(css(".stage dd")) == ["85", "75", "45", "17"]
 }
+
+test "every section fits a phone" {
+  tab = open_tab("/")
+  tab.resize(360, 740)
+  for section in ["Threads", "Identifiers", "Resources", "Races"] {
+    tab.click(section)
+    expect not tab.overflows_horizontally(css("html"))
+  }
+}
+
+test "clicking and typing at random breaks nothing" {
+  set_time_limit(180s)
+  open_tab("/").run_random_steps(120)
+}

@@ -19,3 +19,14 @@ pub fn paste_logs(tab: BrowserTab, passing: Str, failing: Str) {
   tab.click("Compare")
   wait_for_comparison(tab)
 }
+
+// For logs that would take too long to type.
+pub fn drop_logs(tab: BrowserTab, passing: Str, failing: Str) {
+  tab.add_file("pass.log", "text/plain", passing.bytes)
+  tab.add_file("fail.log", "text/plain", failing.bytes)
+  tab.click("Open your logs")
+  tab.drop_files(css(".slot.passing"), ["pass.log", "fail.log"])
+  expect becomes_true(5s, () => not tab.is_disabled("Compare"))
+  tab.click("Compare")
+  wait_for_comparison(tab)
+}

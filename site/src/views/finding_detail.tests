@@ -1,4 +1,5 @@
 import test_tabs { css, open_tab }
+import ../helpers { drop_logs }
 
 with test_tabs
 
@@ -32,6 +33,20 @@ test "a line's number opens the original log there" {
   tab = open_tab("/")
   tab.click("Failing line 20")
   expect tab.is_visible("Failing log, line 20") and tab.is_visible("seats-failing.log")
+  expect tab.texts(css("dialog [aria-current=true]"))
+    == ["16:42:37.053 [pool-2-thread-2] DEBUG Stock - read seats:show-42 left=1"]
   tab.press("escape")
   expect not tab.is_visible("Failing log, line 20")
+}
+
+test "a line far down a log with odd line endings is the one that's marked" {
+  tab = open_tab("/")
+  filler = "[c] 50%\r100%\r\n\n".repeat(400)
+  drop_logs(tab, "[a] write x\n{filler}[b] read x", "[b] read x\n[a] write x\n{filler}")
+  expect tab.texts(css(".quote .line-number")) == ["1", "802", "1", "2"]
+  expect tab.count(css(".gap")) == 1 and tab.count(css(".crossed .link")) == 2
+  tab.click("Passing line 802")
+  expect test_tabs.becomes_true(5s, () => {
+    tab.texts(css("dialog [aria-current=true]")) == ["[b] read x"]
+  })
 }

@@ -44,5 +44,5 @@ ol { flex: 1; border-top: 1px solid var(--border); margin: 0; padding: 0; overfl
 .score-possible { color: var(--warning) }
 
 @media (max-width: 899px) {
-  ol { flex: none; max-height: 260px }
+  ol { flex: none; max-height: 224px; border-bottom: 1px solid var(--border) }
 }

@@ -69,7 +69,7 @@ view Picker(row: IdentifierRow, rows: [IdentifierRow], on.close) {
     on.close()
   }
 
-  <dialog.Dialog aria-label="Pair an identifier" on.close={on.close()}>
+  <dialog.Dialog class="picker" aria-label="Pair an identifier" on.close={on.close()}>
     <hgroup>
       <h2>"What is " <code>{row.passing}</code> " in the failing log?"</h2>
       <p>"If you pick one that's taken, its old counterpart is paired afresh."</p>
@@ -86,6 +86,7 @@ view Picker(row: IdentifierRow, rows: [IdentifierRow], on.close) {
     >
       view row(name) { <span class="mono">{name}</span> }
     </Combobox>
+    <footer class="row"><button class="end" on.click={on.close()}>"Cancel"</button></footer>
   </dialog.Dialog>
 }
 
