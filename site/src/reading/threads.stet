@@ -37,7 +37,10 @@ fn header_end(tokens: [Token]) -> Int {
   tokens.size
 }
 
-fn is_level(token: Token) -> Bool { vocabulary.levels.has(token.text.lower_ascii()) }
+// Some formats shorten the level to a capital letter.
+fn is_level(token: Token) -> Bool {
+  token.text is "V" | "D" | "I" | "W" | "E" | "F" or vocabulary.levels.has(token.text.lower_ascii())
+}
 
 // As in "[pool-1-thread-2]", "(Test worker)" or "[thread 12]", but not "[INFO]" or "[a, b]".
 fn bracketed_name(tokens: [Token], open: Int) -> Span? {

@@ -21,6 +21,10 @@ test "the usual formats name their thread" {
   expect thread_of("I0108 09:15:02.114237 4250 till.cc:12] open") == "4250"
 }
 
+test "a capital letter may be a level, but a small one names a thread" {
+  expect thread_of("[D] [main] open") == "main" and thread_of("[d] open") == "d"
+}
+
 test "a thread that the message mentions isn't the one that wrote it" {
   expect thread_of("09:15:02 [main] started thread=worker-1") == "main"
 }

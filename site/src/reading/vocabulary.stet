@@ -3,7 +3,7 @@
 fn word_set(text: Str) -> Set<Text> { Set.of(text.words().list().map(word => "{word}")) }
 
 pub const error_levels = word_set("error err fatal severe critical panic fail failed failure")
-pub const levels = word_set("trace debug info notice warn warning v d i w e f").union(error_levels)
+pub const levels = word_set("trace debug info notice warn warning").union(error_levels)
 
 // The fields that say which thread wrote a line.
 pub const thread_fields =
