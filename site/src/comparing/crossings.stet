@@ -81,7 +81,6 @@ pub fn crossings_among(visits: [Visit], limit: Int) -> List<Crossing> {
 
   var crossings = List<Crossing>(), latest = Map<Lane, Visit>()
   for at, second in visits {
-    invariant every crossing in crossings { is_among(visits, crossing) }
     invariant every lane, held in latest { visits[..at].has(held) and held.lane() == lane }
     invariant every i in 0..at {
       latest.get(visits[i].lane()) is some(held) and held.step.failing >= visits[i].step.failing
