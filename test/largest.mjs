@@ -71,14 +71,14 @@ async function compareInPage(logs) {
   return { found, counts, comparing, dismissing };
 }
 
-function serve(site, port) {
+function serve(site) {
   const types = { ".html": "text/html", ".js": "text/javascript", ".wasm": "application/wasm" };
   return http.createServer((request, response) => {
     const file = path.join(site, request.url === "/" ? "index.html" : path.normalize(request.url));
     if (!fs.existsSync(file)) return response.writeHead(404).end();
     response.writeHead(200, { "content-type": types[path.extname(file)] ?? "text/plain" });
     response.end(fs.readFileSync(file));
-  }).listen(port, "127.0.0.1");
+  }).listen(0, "127.0.0.1");
 }
 
 // Speaks Chromium's debugging protocol over a pipe, in which each message ends with a zero byte.
@@ -102,7 +102,8 @@ if (spawnSync(chromium, ["--version"]).error) {
   process.exit(0);
 }
 
-const server = serve(process.env.SITE, process.env.PORT);
+const server = serve(process.env.SITE);
+await once(server, "listening");
 const profile = fs.mkdtempSync(path.join(os.tmpdir(), "largest-"));
 const flags = ["--headless", "--no-sandbox", "--remote-debugging-pipe", "--window-size=1440,900"];
 const browser = spawn(chromium, [...flags, `--user-data-dir=${profile}`], {
@@ -118,7 +119,7 @@ const send = connect(browser);
 try {
   const { targetId } = await send("Target.createTarget", { url: "about:blank" });
   const { sessionId } = await send("Target.attachToTarget", { targetId, flatten: true });
-  await send("Page.navigate", { url: `http://127.0.0.1:${process.env.PORT}/` }, sessionId);
+  await send("Page.navigate", { url: `http://127.0.0.1:${server.address().port}/` }, sessionId);
   const logs = `[1, 2].map((run) => (${makeLog})(run, ${lineCount}, ${threadCount}))`;
   const params = { expression: `(${compareInPage})(${logs})`, awaitPromise: true, returnByValue: true };
   const { result } = await send("Runtime.evaluate", params, sessionId);
