@@ -31,6 +31,7 @@ test "another example can be chosen, and is still there after a reload" {
 test "the summary counts the lines that are left at each stage" {
   tab = open_tab("/")
   expect tab.texts(css(".stage dd")) == ["85", "75", "45", "17"]
+  expect (tab.attribute(css(".stage:last-child"), "style") else "").contains("20%")
 }
 
 test "every section fits a phone" {

@@ -49,3 +49,12 @@ test "a long list of other places is cut short, and says so" {
   text = report(study, Review {})
   expect text.count("- passing lines") == 5 and text.ends_with("\n- and 2 more\n")
 }
+
+test "a report passes on the comparison's cautions" {
+  study = Study(Logs {
+    passing: Source { name: "p", text: "[a] one" },
+    failing: Source { name: "f", text: "[a] two" },
+  })
+
+  expect report(study, Review {}).contains("Less than a quarter of the lines could be aligned.")
+}

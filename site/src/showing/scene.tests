@@ -35,3 +35,8 @@ test "logs with no findings, or no lines, can still be drawn" {
   expect Scene(studied("[a] hi", "[a] hi"), none, none, 300).strands.size == 1
   expect Scene(studied("", ""), none, none, 300).strands.is_empty()
 }
+
+test "a resource is marked by its own name in each run" {
+  scene = focused(studied("[a] write /t/1a|[b] read /t/1a", "[b] read /t/2b|[a] write /t/2b"))
+  expect scene.strands.flat_map(strand => strand.dots).count(dot => dot.mark == :on_resource) == 4
+}

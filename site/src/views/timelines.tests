@@ -43,3 +43,25 @@ test "on a phone the timelines fit, can be panned, and go back to the race" {
   tab.click("Back to the race")
   expect tab.count(css(".crossed .link")) == 2
 }
+
+test "a strand runs from its dot in one run to its dot in the other" {
+  tab = open_tab("/")
+  strand = ".crossed:has(.dot-failing[data-line='20'])"
+  ends = ["passing", "failing"].map(run => {
+    transform = tab.attribute(css("{strand} .dot-{run}"), "transform") else panic("it has none")
+    "{transform.trim_prefix("translate(").trim_suffix(")")}"
+  })
+
+  path = tab.attribute(css("{strand} .link"), "d") else panic("it has none")
+  expect path.starts_with("M{ends[0]}V")
+  expect path.ends_with("V{ends[1].cut(' ').1 else "?"}")
+  expect path.words().list().reversed()[1] == ends[1].cut(' ').0
+}
+
+test "resting on a dot shows its line" {
+  tab = open_tab("/")
+  tab.hover(css(".dot-passing[data-line='18']"))
+  test_tabs.wait(1s)
+  expect tab.texts(css(".tip"))
+    == ["18: 09:15:02.029 [pool-1-thread-2] DEBUG Stock - read seats:show-42 left=1"]
+}
