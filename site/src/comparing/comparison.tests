@@ -95,3 +95,61 @@ test "just the files whose order changed have findings, at the lines that swappe
     }
   }
 }
+
+// The resources that have findings when thread a writes one line, b the other, and the two swap.
+fn races(first: Str, second: Str, watched: List<Text> = []) -> List<Text> {
+  (a, b) = ("[a] {first}\n", "[b] {second}\n")
+  compare(a + b, b + a, Settings { format: Format { watched } }).findings
+    .map(finding => finding.resource.passing)
+}
+
+test "a number or a name after the object tells two things apart" {
+  expect races("Updating account 17", "Reading account 42") == []
+  expect races("Updating account 17", "Reading account 17") == ["account 17"]
+  expect races("Updating user alice", "Updating user bob") == []
+  expect races("updated order #1001", "read order #2002") == []
+  expect races("Acquired connection conn-1", "Acquired connection conn-2") == []
+  expect races("Acquired lock on account 17", "Acquired lock on account 42") == []
+}
+
+test "a pronoun names nothing, and a quoted name is taken whole" {
+  expect races("updating its own buffer", "reading its own socket") == []
+  expect races("wrote '/data/my file a.txt'", "read '/data/my file b.txt'") == []
+}
+
+test "an object that leads to a path gives way to it" {
+  expect races("Writing output to /tmp/a.txt", "Writing output to /tmp/b.txt") == []
+  expect races("Writing output to /tmp/a.txt", "Writing output to /tmp/a.txt") == ["/tmp/a.txt"]
+}
+
+test "a row belongs to its table, whichever comes first" {
+  expect races("updated row 17 in table orders", "updated row 17 in table users") == []
+  expect races("updated row 17 in table orders", "read table orders row 17")
+    == ["table orders row 17"]
+}
+
+test "values, durations and adverbs aren't part of a name" {
+  expect races("write counter=5", "read counter=4") == ["counter"]
+  expect races("write counter = 5", "read counter = 4") == ["counter"]
+  expect races("increment metrics.checkouts to 1", "increment metrics.checkouts to 2")
+    == ["metrics.checkouts"]
+  expect races("wrote to the ledger", "read the ledger in 5ms") == ["ledger"]
+  expect races("wrote ledger successfully", "read ledger again") == ["ledger"]
+}
+
+test "a bare number is taken for part of a name, until the name is added without it" {
+  expect races("wrote balance 100", "read balance 90") == []
+  expect races("wrote balance 100", "read balance 90", watched: ["balance"]) == ["balance"]
+}
+
+test "workers that each have their own account and file leave only the real race" {
+  work = List.filled_by(6, n => {
+    "[w-{n}] Updating account {10 + n}|[w-{n}] Writing output to /tmp/out-{n}.txt"
+  })
+
+  found = compared(
+    "{work.join("|")}|[w-0] wrote total|[w-1] read total",
+    "{work.reversed().join("|")}|[w-1] read total|[w-0] wrote total",
+  )
+  expect found.findings.map(it => it.resource.passing) == ["total"]
+}

@@ -49,3 +49,16 @@ test "choosing one counterpart for two identifiers keeps only the later choice" 
   pair(tab, "b", "z")
   expect pairs(tab) == ["a x", "b z", "c y"] and tab.count(css("td", text: "Your choice")) == 1
 }
+
+test "the number in a resource's name is paired like any identifier" {
+  tab = open_tab("/")
+  paste_logs(
+    tab,
+    "[a] Updating account 17|[b] Reading account 17",
+    "[b] Reading account 58|[a] Updating account 58",
+  )
+  expect tab.texts(css(".finding .name")) == ["account 17"]
+  expect tab.texts(css(".quote .line-number")) == ["1", "2", "1", "2"]
+  tab.click("Identifiers")
+  expect pairs(tab) == ["a a", "b b", "account 17 account 58"]
+}

@@ -48,3 +48,20 @@ test "dismissing a resource's findings spares the suspects, and can be undone" {
   tab.click("Undo")
   expect tab.texts(css(".finding .rank")) == ["1", "2", "3"]
 }
+
+test "adding a name makes the numbers after it values" {
+  tab = open_tab("/")
+  paste_logs(
+    tab,
+    "[a] wrote balance 100|[b] read balance 90",
+    "[b] read balance 80|[a] wrote balance 100",
+  )
+  expect tab.is_visible("No races found")
+  tab.click("Resources")
+  tab.type("Also treat as resources", "balance")
+  tab.press("enter")
+  wait_for_comparison(tab)
+  expect rows(tab) == ["balance balance 2 2 1"]
+  tab.click("Races")
+  expect tab.texts(css(".finding .score")) == ["Likely · 60"]
+}
