@@ -17,7 +17,7 @@ pub data Touch { resource: Text, access: Access, from: Int, to: Int }
 // `watched` has the person's own additions. Each is a name, a name's start such as "order-*", or a
 // field such as "account=".
 pub fn find_touches(line: Str, tokens: [Token], watched: [Text]) -> List<Touch> {
-  phrases = phrases_of(line, tokens)
+  phrases = phrases_of(line, tokens, so_far => ends_with_quoted_name(so_far, watched))
   var touches = List<Touch>()
   for at, phrase in phrases {
     name = resource_at(phrases, at) else watched_at(phrases, at, watched) else continue
@@ -32,6 +32,26 @@ pub fn find_touches(line: Str, tokens: [Token], watched: [Text]) -> List<Touch> 
   }
 
   touches
+}
+
+// Tells `wrote "my notes"` and `to="/my notes"` from a sentence, such as `msg="wrote notes"`.
+fn ends_with_quoted_name(phrases: [Phrase], watched: [Text]) -> Bool {
+  at = phrases.size - 1
+  label = label_of(phrases, at)
+  if vocabulary.message_labels.has(label) { return false }
+  nouns.has(label)
+    or watched.any(wanted => wanted.lower_ascii() == "{label}=")
+    or (phrases[at].gap == :space and phrases[..at].any(earlier => is_verb(earlier.lower)))
+    or is_one_path(phrases[at].lower)
+}
+
+// As "/data/my notes" is, but not "see /data/notes", "notes.txt is gone" or "saved notes.txt".
+fn is_one_path(text: Str) -> Bool {
+  words = text.words().list()
+  is_path(text)
+    and not words.any(is_verb)
+    and not words[1..].any(is_rooted)
+    and not words[..words.size - 1].any(is_data_file)
 }
 
 // Row 17 of one table isn't row 17 of another.
@@ -84,12 +104,10 @@ fn qualified(noun: Str, name: Str) -> Text {
 
 // A path, a URL, a data file, an address, an object such as "Pool@1b6d", or a key such as "row:7".
 fn names_itself(text: Str) -> Bool {
-  if ["/", "./", "../", "~/"].any(start => text.starts_with(start)) { return text.size > 2 }
+  if is_path(text) { return true }
 
   // A short hexadecimal number is more likely a flag or a code than an address.
   if text.strip_prefix("0x") is some(digits) { return digits.size >= 4 }
-  if text.contains("://") or text.contains(":\\") { return true }
-  if text.cut_last('.') is (_, some(ending)) and vocabulary.data_endings.has(ending) { return true }
   if text.cut('@') is (_, some(hash)) { return hash.size >= 4 and hash.bytes.all(is_hex_digit) }
   (kind, some(name)) = text.cut(':') else return false
   is_kind = kind.bytes.all(c => c is 'a'..='z' | '_')
@@ -99,6 +117,18 @@ fn names_itself(text: Str) -> Bool {
   is_kind
     and not non_names.has(name)
     and (nouns.has(kind) or (has_digit(name) and not is_number(name)))
+}
+
+fn is_path(text: Str) -> Bool { is_rooted(text) or is_data_file(text) }
+
+// A URL, or a path that says where it starts.
+fn is_rooted(text: Str) -> Bool {
+  if ["/", "./", "../", "~/"].any(start => text.starts_with(start)) { return text.size > 2 }
+  text.contains("://") or text.contains(":\\")
+}
+
+fn is_data_file(text: Str) -> Bool {
+  text.cut_last('.') is (_, some(ending)) and vocabulary.data_endings.has(ending)
 }
 
 fn is_source_file(text: Str) -> Bool {
@@ -112,7 +142,7 @@ fn fits_noun(phrases: [Phrase], at: Int) -> Bool {
   if is_number(phrase.text) { return vocabulary.numbered_nouns.has(phrases[at - 1].lower) }
   if phrase.is_quoted or has_digit(phrase.text) { return true }
   if phrase.gap == :field { return not is_inflected(phrase.lower) }
-  follows_verb = access_of(label_of(phrases, at - 1)) != :unknown
+  follows_verb = is_verb(label_of(phrases, at - 1))
 
   // A lock is often named for what it guards, as in "acquired lock db".
   is_guarded = vocabulary.lock_nouns.has(phrases[at - 1].lower)
@@ -125,10 +155,12 @@ fn fits_noun(phrases: [Phrase], at: Int) -> Bool {
 fn is_inflected(word: Str) -> Bool { ["ed", "ing", "ly"].any(ending => word.ends_with(ending)) }
 
 fn could_be_name(phrase: Phrase) -> Bool {
+  if phrase.text.has(' ') { return true }
   not is_inflected(phrase.lower)
+    and (phrase.is_quoted or phrase.is_key or not vocabulary.grammar_words.has(phrase.lower))
     and not is_number(phrase.text)
     and not nouns.has(phrase.lower)
-    and access_of(phrase.lower) == :unknown
+    and not is_verb(phrase.lower)
 }
 
 // "write counter=5" names a variable, but `read user=ann` and `op=read offset=5` only name fields.
@@ -160,6 +192,7 @@ fn access_at(phrases: [Phrase], at: Int) -> Access {
   access_of(verb?.lower else "")
 }
 
+fn is_verb(word: Str) -> Bool { access_of(word) != :unknown }
 fn is_data_verb(phrase: Phrase) -> Bool { access_of(phrase.lower) is :write | :read }
 
 // A verb may be a method's name, as in "cache.put".

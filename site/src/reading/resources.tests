@@ -81,6 +81,41 @@ test "the field that follows a verb isn't its object" {
   expect touches("write counter=5") == ["write counter"]
 }
 
+test "a quoted name is taken whole, wherever a name may stand" {
+  lines = [
+    "wrote '/data/my file.txt'",
+    `msg="wrote \"/data/my file.txt\" again"`,
+    `msg="saved '/data/my file.txt'" user=ann`,
+    `{"op":"put","to":"/data/my file.txt"}`,
+    "'/data/my file.txt' wasn't written",
+  ]
+  for line in lines { expect touches(line) == ["write /data/my file.txt"] }
+  expect touches("wrote 'bob's reading list' again") == ["write bob's reading list"]
+  expect touches(`insert table="order items"`) == ["write table order items"]
+  expect touches(`checked account="Ann Lee"`, ["account="]) == ["read account Ann Lee"]
+  expect touches("wrote '/data/out/'") == touches("wrote /data/out/")
+}
+
+test "a quoted sentence is still read word by word" {
+  lines = [
+    `msg="wrote /data/a.txt"`,
+    `{"message":"/data/a.txt is written.","by":"x"}`,
+    `"PUT /data/a.txt HTTP/1.1" 200`,
+    `write failed "no room for /data/a.txt"`,
+    `op=write note="/data/a.txt is full"`,
+    "couldn't write /data/a.txt, as it's full",
+  ]
+  for line in lines { expect touches(line) == ["write /data/a.txt"] }
+}
+
+test "a pronoun or the like names nothing, unless it's quoted or has a value" {
+  for line in ["updating its own buffer", "read this", "read table twice", "lock without delay"] {
+    expect touches(line) == []
+  }
+
+  expect touches("read 'other', then write once=true") == ["read other", "write once"]
+}
+
 test "a person can add a name, the start of one, or a field" {
   expect touches("saved tally", ["tally"]) == ["write tally"]
   expect touches("order-81 paid", ["order-*"]) == ["unknown order-81"]

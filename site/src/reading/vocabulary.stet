@@ -29,6 +29,10 @@ pub const bystanders = word_set("""
   value flags mask crc checksum hash code status
   """)
 
+// Quoted text after one of these is a sentence, and not a name.
+pub const message_labels =
+  word_set("msg message text log event reason cause detail exception").union(levels)
+
 pub const data_endings = word_set("json csv txt db sqlite yaml yml toml xml ini conf log tmp lock")
 pub const source_endings = word_set("go java kt scala py rb rs c cc cpp h cs js ts swift stet")
 
@@ -57,6 +61,20 @@ pub const pointing_verbs = word_set("""
   .union(lock_verbs)
 
 pub const fillers = word_set("the a an to from of on into for in at with")
+
+pub const pronouns = word_set("""
+  its their his her my our your own this that these those some any each every another other same
+  """)
+
+// These hold a sentence together. They name nothing unless they're quoted, or are given a value.
+pub const grammar_words = word_set("""
+  itself them themselves something everything nothing both such which who what where when whether
+  or but then so if as because since while until unless once twice now later soon today yesterday
+  here there too also just still already yet anyway instead very no never always ago
+  via per without within under over through during about against between onto upon off up down out
+  are were be been have had will would could should can cannot did does must
+  """)
+  .union(pronouns)
 
 // Words that can stand where a resource's name would, but name none.
 pub const non_names = word_set("""
