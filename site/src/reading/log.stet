@@ -24,12 +24,22 @@ pub type Log { pub readonly text: Text, pub readonly events: List<Event> }
 pub fn Log.new(text: Str, format: Format = Format {}) -> Log {
   claim result.text == text
 
-  var events = List<Event>()
+  var events = List<Event>(), spellings = Map<Text, Text>()
   for line in text.lines() {
-    events.push(read_event(line, format, events.last()?.thread else no_thread))
+    var event = read_event(line, format, events.last()?.thread else no_thread)
+    spell_alike(edit event.touches, edit spellings)
+    events.push(event)
   }
 
   Log { text, events }
+}
+
+// "order #17" and "order 17" are one resource, which keeps the spelling that came first.
+fn spell_alike(edit touches: [Touch], edit spellings: Map<Text, Text>) {
+  for edit touch in touches {
+    if not touch.resource.has(' ') { continue }
+    touch.resource = spellings.get_or_insert(touch.resource.replace(" #", " "), touch.resource)
+  }
 }
 
 // An indented line with no thread of its own continues the one above, as a stack trace does.

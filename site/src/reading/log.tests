@@ -13,6 +13,11 @@ test "a label or a resource turns a number into an identifier" {
   expect event("[main] GET /orders/8841").identifiers == ["8841"]
 }
 
+test "a number sign makes no other resource" {
+  log = Log("[a] wrote order #17\n[b] read order 17\n[b] read order 18")
+  expect log.events.map(it => it.touches[0].resource) == ["order #17", "order #17", "order 18"]
+}
+
 test "short numbers with different meanings are different identifiers" {
   found = event("tid=17 update row 17")
   expect (found.thread, found.identifiers) == ("thread 17", ["row 17"])

@@ -82,7 +82,7 @@ fn is_joined(tokens: [Token], at: Int) -> Bool {
 }
 
 fn can_start(token: Token) -> Bool {
-  token.kind is :word | :identifier | :number or token.text is "/" | "." | "~"
+  token.kind is :word | :identifier | :number or token.text is "/" | "." | "~" | "#"
 }
 
 // Punctuation at the end is left out, since it belongs to the sentence.

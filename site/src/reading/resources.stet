@@ -1,5 +1,6 @@
 // Finds the resources that a line touches. A wrong guess here would let unrelated events pass for a
 // race, so a name counts only if its form or the words before it say that it's a resource.
+import ./names { identifier_after, is_identifier, is_word, rest_of_name, rest_of_object, word_at }
 import ./phrases { Phrase, phrases_of }
 import ./tokens { Token }
 import ./vocabulary { fillers, non_names, nouns }
@@ -20,18 +21,60 @@ pub fn find_touches(line: Str, tokens: [Token], watched: [Text]) -> List<Touch> 
   phrases = phrases_of(line, tokens, so_far => ends_with_quoted_name(so_far, watched))
   var touches = List<Touch>()
   for at, phrase in phrases {
-    name = resource_at(phrases, at) else watched_at(phrases, at, watched) else continue
-    resource = within_container(name, touches)
+    name = name_at(phrases, at, watched) else continue
+    resource = within_container(name.text, touches)
     if touches.any(touch => touch.resource == resource) { continue }
     touches.push(Touch {
       resource,
       access: access_at(phrases, at),
       from: phrase.from,
-      to: phrase.to,
+      to: phrases[name.last].to,
     })
   }
 
   touches
+}
+
+// `last` is the index of the name's last phrase.
+data Name { text: Text, last: Int }
+
+// A resource's name includes whatever the line says about which one it is. But a name that the
+// person has added is whole as it stands, and a number after it is a value.
+fn name_at(phrases: [Phrase], at: Int, watched: [Text]) -> Name? {
+  start = resource_at(phrases, at) else try watched_at(phrases, at, watched)
+  if is_whole(phrases, at, watched) { return Name { text: start, last: at } }
+  if is_number(phrases[at].text) and watched.has(phrases[at - 1].text) { return none }
+  rest = if is_object(phrases, at) {
+    if only_describes(phrases, at, watched) { return none }
+    rest_of_object(phrases, at)
+  } else {
+    rest_of_name(phrases, at)
+  }
+
+  Name { text: start + rest.text, last: rest.last }
+}
+
+// Whether a name comes from a verb or a lock, and not from a noun such as "table".
+fn is_object(phrases: [Phrase], at: Int) -> Bool {
+  label = label_of(phrases, at)
+  is_locked = vocabulary.lock_nouns.has(label) and not is_identifier(phrases, at)
+  phrases[at].gap == :space and (is_locked or not nouns.has(label))
+}
+
+fn is_whole(phrases: [Phrase], at: Int, watched: [Text]) -> Bool {
+  text = phrases[at].lower
+  (names_itself(text) and not is_source_file(text)) or watched_at(phrases, at, watched) is not none
+}
+
+// As "config" does in "config /etc/a" and "config file /etc/a", or "exclusive" in "exclusive lock
+// on account 17". The resource is what comes after it.
+fn only_describes(phrases: [Phrase], at: Int, watched: [Text]) -> Bool {
+  next = word_at(phrases, at + 1)
+  if next.is_empty() or phrases[at + 1].is_key or is_identifier(phrases, at) { return false }
+  after = word_at(phrases, at + 2)
+  is_whole(phrases, at + 1, watched)
+    or (vocabulary.lock_nouns.has(next) and after == "on")
+    or (nouns.has(next) and not after.is_empty() and resource_at(phrases, at + 2) is not none)
 }
 
 // Tells `wrote "my notes"` and `to="/my notes"` from a sentence, such as `msg="wrote notes"`.
@@ -99,7 +142,11 @@ fn label_of(phrases: [Phrase], at: Int) -> Str {
 // A table and a queue may both be called "orders", so the noun is part of the name.
 fn qualified(noun: Str, name: Str) -> Text {
   if vocabulary.lock_nouns.has(noun) { return "lock {name}" }
-  if vocabulary.generic_nouns.has(noun) { "{name}" } else { "{noun} {name}" }
+  if vocabulary.generic_nouns.has(noun) and not is_number(name) {
+    "{name}"
+  } else {
+    "{noun} {name}"
+  }
 }
 
 // A path, a URL, a data file, an address, an object such as "Pool@1b6d", or a key such as "row:7".
@@ -131,7 +178,7 @@ fn is_data_file(text: Str) -> Bool {
   text.cut_last('.') is (_, some(ending)) and vocabulary.data_endings.has(ending)
 }
 
-fn is_source_file(text: Str) -> Bool {
+pub fn is_source_file(text: Str) -> Bool {
   (file, _) = text.cut(':')
   file.cut_last('.') is (_, some(ending)) and vocabulary.source_endings.has(ending)
 }
@@ -139,7 +186,12 @@ fn is_source_file(text: Str) -> Bool {
 // "row 17" and "read table orders" name resources, but "queue 5" and "table looks fine" don't.
 fn fits_noun(phrases: [Phrase], at: Int) -> Bool {
   phrase = phrases[at]
-  if is_number(phrase.text) { return vocabulary.numbered_nouns.has(phrases[at - 1].lower) }
+  is_verbs_object = verb_before(phrases, at - 1) is not none
+  if is_number(phrase.text) {
+    return vocabulary.numbered_nouns.has(phrases[at - 1].lower)
+      or (is_verbs_object and is_identifier(phrases, at))
+  }
+
   if phrase.is_quoted or has_digit(phrase.text) { return true }
   if phrase.gap == :field { return not is_inflected(phrase.lower) }
   follows_verb = is_verb(label_of(phrases, at - 1))
@@ -148,11 +200,12 @@ fn fits_noun(phrases: [Phrase], at: Int) -> Bool {
   is_guarded = vocabulary.lock_nouns.has(phrases[at - 1].lower)
     and nouns.has(phrase.lower)
     and not vocabulary.generic_nouns.has(phrase.lower)
-  follows_verb and (could_be_name(phrase) or is_guarded)
+  (follows_verb and (could_be_name(phrase) or is_guarded))
+    or (is_verbs_object and is_word(phrases, at) and not nouns.has(phrase.lower))
 }
 
 // Tells "cache: warming up" from `cache=prices`, by the "-ing" or "-ed" that a name seldom has.
-fn is_inflected(word: Str) -> Bool { ["ed", "ing", "ly"].any(ending => word.ends_with(ending)) }
+pub fn is_inflected(word: Str) -> Bool { ["ed", "ing", "ly"].any(ending => word.ends_with(ending)) }
 
 fn could_be_name(phrase: Phrase) -> Bool {
   if phrase.text.has(' ') { return true }
@@ -171,13 +224,16 @@ fn is_field_name(phrases: [Phrase], at: Int) -> Bool {
   not is_variable or phrases[at - 1].gap == :field or phrases[at].lower.ends_with("_id")
 }
 
-// The verb whose object this phrase is, as in "wrote to the ledger".
+// The verb whose object this phrase is, as in "wrote to the ledger". "its buffer" could be
+// anyone's, but "its buffer 3" says which.
 fn verb_before(phrases: [Phrase], object: Int) -> Str? {
   for at in reverse 0..object {
     if phrases[at + 1].gap != :space { return none }
     word = phrases[at].lower
     if vocabulary.pointing_verbs.has(word) { return word[..] }
-    if not fillers.has(word) { return none }
+    is_passed = fillers.has(word)
+      or (vocabulary.pronouns.has(word) and identifier_after(phrases, object) is not none)
+    if not is_passed { return none }
   }
 
   none
@@ -192,7 +248,7 @@ fn access_at(phrases: [Phrase], at: Int) -> Access {
   access_of(verb?.lower else "")
 }
 
-fn is_verb(word: Str) -> Bool { access_of(word) != :unknown }
+pub fn is_verb(word: Str) -> Bool { access_of(word) != :unknown }
 fn is_data_verb(phrase: Phrase) -> Bool { access_of(phrase.lower) is :write | :read }
 
 // A verb may be a method's name, as in "cache.put".
@@ -204,6 +260,6 @@ fn access_of(phrase: Str) -> Access {
   if vocabulary.lock_verbs.has(verb) { :lock } else { :unknown }
 }
 
-fn has_digit(text: Str) -> Bool { text.bytes.any(c => c.is_digit()) }
-fn is_number(text: Str) -> Bool { text.bytes.all(c => c is '0'..='9' | '.' | '-') }
+pub fn has_digit(text: Str) -> Bool { text.bytes.any(c => c.is_digit()) }
+pub fn is_number(text: Str) -> Bool { text.bytes.all(c => c is '0'..='9' | '.' | '-' | '#') }
 fn is_hex_digit(byte: u8) -> Bool { byte is '0'..='9' | 'a'..='f' }

@@ -24,6 +24,61 @@ test "the object of a verb is a resource" {
   expect touches("wrote to the ledger") == ["write ledger"]
 }
 
+test "what follows the object and says which one it is belongs to its name" {
+  names = [
+    "account 17", "order #1001", "user alice", "user fred", "user emily", "account checking",
+    "account A", "connection conn-1", "queue 5", "file 3", "bank account 17", "cache entry 17",
+    "balance of account 17", "balance of order-81", "profile of user alice",
+  ]
+  for name in names {
+    expect touches("wrote to the {name}, at last") == ["write {name}"]
+  }
+
+  for rest in ["'17'", "id=17", "with id: 17", "account_id=17", "17: done", "17 balance", "17=5"] {
+    expect touches("updated account {rest}") == ["write account 17"]
+  }
+
+  expect touches("read this account 17") == ["read account 17"]
+  expect touches("read from table orders") == ["read table orders"]
+}
+
+test "what only goes on with the sentence doesn't" {
+  rests = [
+    "successfully", "atomically", "again", "twice", "OK", "failed", "completed", "took 5ms", "5ms",
+    "5 s", "2min", "1m30s", "5 minutes ago", "64KB", "512 bytes", "3 times", "a second time",
+    "size=5", "sha256=ab12", "request_id=r-12", "version 3", "file", "for order-81", "of records",
+    "(attempt 2)", "while busy", "using mmap", "didn't work", "= 5", "size:5", "/src/till.go:12",
+  ]
+  for rest in rests {
+    expect (rest, touches("wrote ledger {rest}")) == (rest, ["write ledger"])
+  }
+
+  expect touches("wrote /tmp/a 512") == ["write /tmp/a"]
+  expect touches("set key total 5") == ["write key total"]
+}
+
+test "an object that only describes a resource isn't another" {
+  for line in ["wrote config /etc/a", "wrote config file /etc/a"] {
+    expect touches(line) == ["write /etc/a"]
+  }
+}
+
+test "what a lock is on is named in full" {
+  for rest in [
+    "lock on account 17",
+    "lock account 17",
+    "exclusive lock on account 17",
+    "account 17",
+  ] {
+    expect touches("acquired {rest}") == ["lock lock account 17"]
+  }
+
+  expect touches("acquired lock 5") == ["lock lock 5"]
+  for rest in ["ledger lock", "ledger lock for writing", "lock ledger exclusive"] {
+    expect touches("acquired {rest}") == ["lock lock ledger"]
+  }
+}
+
 test "a lock has one name however it's written" {
   for line in ["acquired lock ledger", "unlock ledger", "released mutex=ledger", "acquire ledger"] {
     expect touches(line) == ["lock lock ledger"]
@@ -120,4 +175,11 @@ test "a person can add a name, the start of one, or a field" {
   expect touches("saved tally", ["tally"]) == ["write tally"]
   expect touches("order-81 paid", ["order-*"]) == ["unknown order-81"]
   expect touches("checked Account=ann user=bo", ["account="]) == ["read account ann"]
+}
+
+test "a name that a person has added is whole, whatever stands beside it" {
+  expect touches("wrote balance 100", ["balance"]) == ["write balance"]
+  expect touches("wrote account balance 100", ["balance"]) == ["write balance"]
+  expect touches("wrote queue 5", ["queue"]) == ["write queue"]
+  expect touches("updated order order-81", ["order-*"]) == ["write order-81"]
 }

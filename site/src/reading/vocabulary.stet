@@ -84,3 +84,27 @@ pub const non_names = word_set("""
   result results status state time attempt
   """)
   .union(fillers)
+
+// None of these says which one is meant, when it comes after a name such as "ledger".
+pub const sentence_words = word_set("""
+  took takes taken taking using used ended timed tried sent began begins starts ends fails succeeds
+  retry okay fine ready fully early fast slow async sync memory disk background place parallel
+  exclusive s t didn doesn couldn wasn isn hasn
+  """)
+  .union(non_names)
+  .union(grammar_words)
+  .union(bystanders)
+  .union(error_levels)
+
+// Names that end as an adverb or a participle does.
+pub const inflected_names = word_set("""
+  alfred mildred mohamed mohammed wilfred winifred beverly kimberly shelly sterling beijing
+  billing checking pricing shipping staging marketing engineering
+  hourly nightly weekly monthly yearly assembly family supply
+  """)
+
+// A number with one of these says how long or how much, and not which.
+pub const units = word_set("""
+  second min mins minute minutes hour hours days milliseconds microseconds nanoseconds times
+  byte bytes kb mb gb kib mib gib rows lines entries items records
+  """)

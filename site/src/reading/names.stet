@@ -1,0 +1,108 @@
+// Reads what a line says about which one a resource is, as "17" does after "account".
+import ./phrases { Phrase }
+import ./resources { has_digit, is_inflected, is_number, is_source_file, is_verb }
+import ./vocabulary
+
+// The words that a name goes on with, each after a space. `last` is the index of its last phrase.
+pub data Rest { text: Text = "", last: Int }
+
+fn Rest.of(phrases: [Phrase], from: Int, last: Int) -> Rest {
+  Rest { text: phrases[from..last + 1].map(phrase => " {phrase.text}").join(""), last }
+}
+
+// What follows a verb's object, as in "user alice", "bank account 17" or "balance of account 17".
+pub fn rest_of_object(phrases: [Phrase], object: Int) -> Rest {
+  next = object + 1
+  if identifier_after(phrases, object) is some(at) { return Rest.of(phrases, at, at) }
+  if is_word(phrases, next) {
+    if identifier_after(phrases, next) is some(at) {
+      return Rest { text: " {phrases[next].text} {phrases[at].text}", last: at }
+    }
+
+    // "ledger file" and "ledger lock" say what the ledger is, and not which.
+    word = phrases[next].lower
+    if not vocabulary.generic_nouns.has(word) and not vocabulary.lock_nouns.has(word) {
+      return Rest.of(phrases, next, next)
+    }
+  }
+
+  owner_of(phrases, object) else Rest { last: object }
+}
+
+// What follows a name that a noun has introduced, as in "cache entry 17". After a key's or a
+// variable's name, that would be its value.
+pub fn rest_of_name(phrases: [Phrase], name: Int) -> Rest {
+  is_open = is_word(phrases, name)
+    and phrases[name - 1].lower is not ("key" | "var" | "variable")
+    and not is_identifier(phrases, name)
+  if is_open and identifier_after(phrases, name) is some(at) { return Rest.of(phrases, at, at) }
+  Rest { last: name }
+}
+
+// As in "of account 17" or "of the order-81", but not "of records" or "of 5".
+fn owner_of(phrases: [Phrase], object: Int) -> Rest? {
+  if word_at(phrases, object + 1) != "of" { return none }
+  owner = if word_at(phrases, object + 2) == "the" { object + 3 } else { object + 2 }
+  if not is_word(phrases, owner) { return none }
+  if is_identifier(phrases, owner) { return Rest { text: " of {phrases[owner].text}", last: owner } }
+  rest = rest_of_object(phrases[..min(phrases.size, owner + 3)], owner)
+  if rest.last == owner { return none }
+  Rest { text: " of {phrases[owner].text}{rest.text}", last: rest.last }
+}
+
+// The 17 in "account 17", "account id=17" or "account with id 17".
+pub fn identifier_after(phrases: [Phrase], noun: Int) -> Int? {
+  if is_identifier(phrases, noun + 1) { return noun + 1 }
+  link = if word_at(phrases, noun + 1) == "with" { noun + 2 } else { noun + 1 }
+  word = word_at(phrases, link)
+  is_link = word is "id" | "number" | "named" | "called"
+    or word.strip_suffix("_id") == phrases[noun].lower[..]
+  if not is_link { return none }
+  is_given = phrases.get(link + 1)?.gap == :field
+    or is_identifier(phrases, link + 1)
+    or is_word(phrases, link + 1)
+  if is_given { link + 1 } else { none }
+}
+
+// A number, a word with a digit in it, or anything in quotes.
+pub fn is_identifier(phrases: [Phrase], at: Int) -> Bool {
+  if word_at(phrases, at).is_empty() { return false }
+  phrase = phrases[at]
+  if is_field(phrase) { return is_number(phrase.text) }
+  phrase.is_quoted or (has_digit(phrase.text) and not is_amount(phrases, at))
+}
+
+// As in "size=5", "size:5" or "till.go:12".
+fn is_field(phrase: Phrase) -> Bool {
+  (name, some(_)) = phrase.lower.cut(':') else return phrase.is_key
+  not phrase.is_quoted and (vocabulary.sentence_words.has(name) or is_source_file(name))
+}
+
+// As in "5min", "1h30m", "64KB" or "512 bytes". The tokens already know the shorter durations.
+fn is_amount(phrases: [Phrase], at: Int) -> Bool {
+  text = phrases[at].lower
+  if is_number(text) {
+    return vocabulary.units.has(word_at(phrases, at + 1)) and not phrases[at + 1].is_key
+  }
+
+  unit = text.bytes.filter(c => c is not ('0'..='9' | '.')).utf8_lossy()
+  text[0].is_digit() and (vocabulary.units.has(unit) or unit is "m" | "h" | "ms" | "hm" | "hms")
+}
+
+// Whether the phrase could be a name, such as "alice", and isn't the sentence going on.
+pub fn is_word(phrases: [Phrase], at: Int) -> Bool {
+  word = word_at(phrases, at)
+  if word.is_empty() or is_field(phrases[at]) { return false }
+  if word == "a" { return not is_word(phrases[..min(phrases.size, at + 2)], at + 1) }
+  if has_digit(word) { return not is_number(word) and not is_amount(phrases, at) }
+
+  // "fred" and "emily" are too short to be anything but names.
+  is_verb_or_adverb = is_verb(word)
+    or (is_inflected(word) and word.size > 5 and not vocabulary.inflected_names.has(word))
+  not is_verb_or_adverb and not vocabulary.sentence_words.has(word)
+}
+
+// The phrase in lower case, or "" unless there's only space between it and the one before.
+pub fn word_at(phrases: [Phrase], at: Int) -> Str {
+  if phrases.get(at)?.gap == :space { phrases[at].lower } else { "" }
+}
