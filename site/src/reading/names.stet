@@ -1,7 +1,7 @@
 // Reads what a line says about which one a resource is, as "17" does after "account".
 import ./phrases { Phrase }
-import ./resources { has_digit, is_inflected, is_number, is_source_file, is_verb }
-import ./vocabulary
+import ./resources { has_digit, is_inflected, is_number, is_path, is_source_file, is_verb }
+import ./vocabulary { generic_nouns }
 
 // The words that a name goes on with, each after a space. `last` is the index of its last phrase.
 pub data Rest { text: Text = "", last: Int }
@@ -21,7 +21,7 @@ pub fn rest_of_object(phrases: [Phrase], object: Int) -> Rest {
 
     // "ledger file" and "ledger lock" say what the ledger is, and not which.
     word = phrases[next].lower
-    if not vocabulary.generic_nouns.has(word) and not vocabulary.lock_nouns.has(word) {
+    if not generic_nouns.has(word) and not vocabulary.lock_nouns.has(word) {
       return Rest.of(phrases, next, next)
     }
   }
@@ -48,6 +48,31 @@ fn owner_of(phrases: [Phrase], object: Int) -> Rest? {
   rest = rest_of_object(phrases[..min(phrases.size, owner + 3)], owner)
   if rest.last == owner { return none }
   Rest { text: " of {phrases[owner].text}{rest.text}", last: rest.last }
+}
+
+// The path that a name leads to, as in "output to /tmp/a" or "rows from the input file a.csv".
+pub fn path_after(phrases: [Phrase], last: Int) -> Int? {
+  if word_at(phrases, last + 1) is not ("to" | "into" | "from" | "of" | "in") { return none }
+  for at in last + 2..phrases.size {
+    if phrases[at].gap == :other { return none }
+    word = phrases[at].lower
+    if is_path(word) or is_relative_path(word) {
+      return if is_field(phrases[at]) { none } else { at }
+    }
+
+    is_passed = word is "the" | "a" | "url"
+      or generic_nouns.has(word)
+      or (generic_nouns.has(word_at(phrases, at + 1)) and not phrases[at + 1].is_key)
+    if not is_passed { return none }
+  }
+
+  none
+}
+
+// "out/a.bin" is too plain to be taken for a path elsewhere. "3/5" and "read/write" never are.
+fn is_relative_path(text: Str) -> Bool {
+  (folder, some(file)) = text.cut_last('/') else return false
+  file.has('.') and not is_number(folder)
 }
 
 // The 17 in "account 17", "account id=17" or "account with id 17".

@@ -2,8 +2,8 @@
 import ./tokens { Token }
 
 // What separates a phrase from the one before it. A `:field` is `=` or `:`, as after a field's
-// name.
-pub type Gap = space | field | other
+// name, and a `:bracket` is one that opens.
+pub type Gap = space | field | bracket | other
 
 // A phrase has the tokens from `from` up to, but not including, `to`. A key has `=` right after it.
 pub data Phrase {
@@ -107,6 +107,7 @@ fn gap_of(between: [Token]) -> Gap {
   match between.filter(token => not token.is_quote() and not (is_escaped and token.text == "\\")) {
     [] => :space
     [only] if only.text is "=" | ":" => :field
+    [only] if only.text is "[" | "(" | "<" => :bracket
     else => :other
   }
 }

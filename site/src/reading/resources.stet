@@ -1,6 +1,8 @@
 // Finds the resources that a line touches. A wrong guess here would let unrelated events pass for a
 // race, so a name counts only if its form or the words before it say that it's a resource.
-import ./names { identifier_after, is_identifier, is_word, rest_of_name, rest_of_object, word_at }
+import ./names {
+  identifier_after, is_identifier, is_word, path_after, rest_of_name, rest_of_object, word_at,
+}
 import ./phrases { Phrase, phrases_of }
 import ./tokens { Token }
 import ./vocabulary { fillers, non_names, nouns }
@@ -20,14 +22,14 @@ pub data Touch { resource: Text, access: Access, from: Int, to: Int }
 pub fn find_touches(line: Str, tokens: [Token], watched: [Text]) -> List<Touch> {
   phrases = phrases_of(line, tokens, so_far => ends_with_quoted_name(so_far, watched))
   var touches = List<Touch>()
-  for at, phrase in phrases {
+  for at in 0..phrases.size {
     name = name_at(phrases, at, watched) else continue
     resource = within_container(name.text, touches)
     if touches.any(touch => touch.resource == resource) { continue }
     touches.push(Touch {
       resource,
-      access: access_at(phrases, at),
-      from: phrase.from,
+      access: access_at(phrases, name.first),
+      from: phrases[name.first].from,
       to: phrases[name.last].to,
     })
   }
@@ -35,14 +37,14 @@ pub fn find_touches(line: Str, tokens: [Token], watched: [Text]) -> List<Touch> 
   touches
 }
 
-// `last` is the index of the name's last phrase.
-data Name { text: Text, last: Int }
+// `first` and `last` are the indexes of the phrases that a name starts and ends with.
+data Name { text: Text, first: Int, last: Int }
 
 // A resource's name includes whatever the line says about which one it is. But a name that the
 // person has added is whole as it stands, and a number after it is a value.
 fn name_at(phrases: [Phrase], at: Int, watched: [Text]) -> Name? {
   start = resource_at(phrases, at) else try watched_at(phrases, at, watched)
-  if is_whole(phrases, at, watched) { return Name { text: start, last: at } }
+  if is_whole(phrases, at, watched) { return Name { text: start, first: at, last: at } }
   if is_number(phrases[at].text) and watched.has(phrases[at - 1].text) { return none }
   rest = if is_object(phrases, at) {
     if only_describes(phrases, at, watched) { return none }
@@ -51,7 +53,12 @@ fn name_at(phrases: [Phrase], at: Int, watched: [Text]) -> Name? {
     rest_of_name(phrases, at)
   }
 
-  Name { text: start + rest.text, last: rest.last }
+  led_to = path_after(phrases, at) else path_after(phrases, rest.last)
+  if phrases[at].gap != :field and led_to is some(path) {
+    return Name { text: phrases[path].text, first: path, last: path }
+  }
+
+  Name { text: start + rest.text, first: at, last: rest.last }
 }
 
 // Whether a name comes from a verb or a lock, and not from a noun such as "table".
@@ -136,7 +143,7 @@ fn watched_at(phrases: [Phrase], at: Int, watched: [Text]) -> Text? {
 
 // The phrase that leads straight to this one, or "" if there's none.
 fn label_of(phrases: [Phrase], at: Int) -> Str {
-  if at == 0 or phrases[at].gap == :other { "" } else { phrases[at - 1].lower }
+  if at == 0 or phrases[at].gap is :bracket | :other { "" } else { phrases[at - 1].lower }
 }
 
 // A table and a queue may both be called "orders", so the noun is part of the name.
@@ -166,7 +173,7 @@ fn names_itself(text: Str) -> Bool {
     and (nouns.has(kind) or (has_digit(name) and not is_number(name)))
 }
 
-fn is_path(text: Str) -> Bool { is_rooted(text) or is_data_file(text) }
+pub fn is_path(text: Str) -> Bool { is_rooted(text) or is_data_file(text) }
 
 // A URL, or a path that says where it starts.
 fn is_rooted(text: Str) -> Bool {

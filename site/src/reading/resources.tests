@@ -57,6 +57,24 @@ test "what only goes on with the sentence doesn't" {
   expect touches("set key total 5") == ["write key total"]
 }
 
+test "an object that leads to a path, a URL or a data file isn't a resource, and that is" {
+  object = each("output", "account 17", "row 17", "'my notes'")
+  lead = each("to", "from", "of", "in", "into the", "to the log file")
+  path = each("/tmp/a", "https://shop.test/a", "a.csv", "out/a.bin", "/out/a.js")
+  for written in [path, "'{path}'", "[{path}]"] {
+    expect touches("wrote {object} {lead} {written}") == ["write {path}"]
+  }
+}
+
+test "a path that the object doesn't lead to is another resource" {
+  for rest in ["and /tmp/a", "to disk, then /tmp/a", "path=/tmp/a", "in 5ms /tmp/a"] {
+    expect (rest, touches("wrote ledger {rest}")) == (rest, ["write ledger", "write /tmp/a"])
+  }
+
+  expect touches("wrote /tmp/a to /tmp/b") == ["write /tmp/a", "write /tmp/b"]
+  expect touches("wrote ledger in /src/till.go:12") == ["write ledger"]
+}
+
 test "an object that only describes a resource isn't another" {
   for line in ["wrote config /etc/a", "wrote config file /etc/a"] {
     expect touches(line) == ["write /etc/a"]
@@ -180,6 +198,7 @@ test "a person can add a name, the start of one, or a field" {
 test "a name that a person has added is whole, whatever stands beside it" {
   expect touches("wrote balance 100", ["balance"]) == ["write balance"]
   expect touches("wrote account balance 100", ["balance"]) == ["write balance"]
+  expect touches("wrote output to /tmp/a", ["output"]) == ["write output", "write /tmp/a"]
   expect touches("wrote queue 5", ["queue"]) == ["write queue"]
   expect touches("updated order order-81", ["order-*"]) == ["write order-81"]
 }
