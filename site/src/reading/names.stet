@@ -44,7 +44,10 @@ fn owner_of(phrases: [Phrase], object: Int) -> Rest? {
   if word_at(phrases, object + 1) != "of" { return none }
   owner = if word_at(phrases, object + 2) == "the" { object + 3 } else { object + 2 }
   if not is_word(phrases, owner) { return none }
-  if is_identifier(phrases, owner) { return Rest { text: " of {phrases[owner].text}", last: owner } }
+  if is_identifier(phrases, owner) {
+    return Rest { text: " of {phrases[owner].text}", last: owner }
+  }
+
   rest = rest_of_object(phrases[..min(phrases.size, owner + 3)], owner)
   if rest.last == owner { return none }
   Rest { text: " of {phrases[owner].text}{rest.text}", last: rest.last }
@@ -115,16 +118,23 @@ fn is_amount(phrases: [Phrase], at: Int) -> Bool {
 }
 
 // Whether the phrase could be a name, such as "alice", and isn't the sentence going on.
-pub fn is_word(phrases: [Phrase], at: Int) -> Bool {
+fn is_word(phrases: [Phrase], at: Int) -> Bool {
   word = word_at(phrases, at)
   if word.is_empty() or is_field(phrases[at]) { return false }
-  if word == "a" { return not is_word(phrases[..min(phrases.size, at + 2)], at + 1) }
+  if word == "a" {
+    return not is_word(phrases[..min(phrases.size, at + 2)], at + 1)
+  }
+
   if has_digit(word) { return not is_number(word) and not is_amount(phrases, at) }
 
   // "fred" and "emily" are too short to be anything but names.
   is_verb_or_adverb = is_verb(word)
     or (is_inflected(word) and word.size > 5 and not vocabulary.inflected_names.has(word))
   not is_verb_or_adverb and not vocabulary.sentence_words.has(word)
+}
+
+pub fn is_plain_name(phrases: [Phrase], at: Int) -> Bool {
+  is_word(phrases, at) and not vocabulary.nouns.has(phrases[at].lower)
 }
 
 // The phrase in lower case, or "" unless there's only space between it and the one before.

@@ -1,11 +1,12 @@
 // Finds the resources that a line touches. A wrong guess here would let unrelated events pass for a
 // race, so a name counts only if its form or the words before it say that it's a resource.
+import ./containers { container_of }
 import ./names {
-  identifier_after, is_identifier, is_word, path_after, rest_of_name, rest_of_object, word_at,
+  identifier_after, is_identifier, is_plain_name, path_after, rest_of_name, rest_of_object, word_at,
 }
 import ./phrases { Phrase, phrases_of }
 import ./tokens { Token }
-import ./vocabulary { fillers, non_names, nouns }
+import ./vocabulary { fillers, non_names, nouns, numbered_nouns }
 
 pub table Access | verb: Str {
   write          | "writes"
@@ -24,7 +25,7 @@ pub fn find_touches(line: Str, tokens: [Token], watched: [Text]) -> List<Touch> 
   var touches = List<Touch>()
   for at in 0..phrases.size {
     name = name_at(phrases, at, watched) else continue
-    resource = within_container(name.text, touches)
+    resource = within_container(phrases, name)
     if touches.any(touch => touch.resource == resource) { continue }
     touches.push(Touch {
       resource,
@@ -73,15 +74,16 @@ fn is_whole(phrases: [Phrase], at: Int, watched: [Text]) -> Bool {
   (names_itself(text) and not is_source_file(text)) or watched_at(phrases, at, watched) is not none
 }
 
-// As "config" does in "config /etc/a" and "config file /etc/a", or "exclusive" in "exclusive lock
-// on account 17". The resource is what comes after it.
+// As the first word does in "own buffer", "config file /etc/a" or "exclusive lock on account 17".
+// Any resource is what comes after it.
 fn only_describes(phrases: [Phrase], at: Int, watched: [Text]) -> Bool {
   next = word_at(phrases, at + 1)
   if next.is_empty() or phrases[at + 1].is_key or is_identifier(phrases, at) { return false }
   after = word_at(phrases, at + 2)
-  is_whole(phrases, at + 1, watched)
+  phrases[at].lower == "own"
+    or is_whole(phrases, at + 1, watched)
     or (vocabulary.lock_nouns.has(next) and after == "on")
-    or (nouns.has(next) and not after.is_empty() and resource_at(phrases, at + 2) is not none)
+    or (not after.is_empty() and is_introduced(phrases, at + 2))
 }
 
 // Tells `wrote "my notes"` and `to="/my notes"` from a sentence, such as `msg="wrote notes"`.
@@ -104,11 +106,15 @@ fn is_one_path(text: Str) -> Bool {
     and not words[..words.size - 1].any(is_data_file)
 }
 
-// Row 17 of one table isn't row 17 of another.
-fn within_container(name: Str, earlier: [Touch]) -> Text {
-  container = earlier.last_where(touch => vocabulary.container_nouns.has(touch.resource.cut(' ').0))
-  is_part = name.cut(' ') is (noun, some(_)) and vocabulary.numbered_nouns.has(noun)
-  if is_part and container is some(found) { "{found.resource} {name}" } else { "{name}" }
+fn within_container(phrases: [Phrase], name: Name) -> Text {
+  is_part = numbered_nouns.has(label_of(phrases, name.first))
+  container = if is_part { container_of(phrases, name.first - 1, name.last) } else { none }
+  if container is some(found) { "{found} {name.text}" } else { name.text }
+}
+
+// Whether the phrase is a resource, and the noun before it introduces it.
+pub fn is_introduced(phrases: [Phrase], at: Int) -> Bool {
+  at < phrases.size and nouns.has(label_of(phrases, at)) and resource_at(phrases, at) is not none
 }
 
 fn resource_at(phrases: [Phrase], at: Int) -> Text? {
@@ -142,7 +148,7 @@ fn watched_at(phrases: [Phrase], at: Int, watched: [Text]) -> Text? {
 }
 
 // The phrase that leads straight to this one, or "" if there's none.
-fn label_of(phrases: [Phrase], at: Int) -> Str {
+pub fn label_of(phrases: [Phrase], at: Int) -> Str {
   if at == 0 or phrases[at].gap is :bracket | :other { "" } else { phrases[at - 1].lower }
 }
 
@@ -195,7 +201,7 @@ fn fits_noun(phrases: [Phrase], at: Int) -> Bool {
   phrase = phrases[at]
   is_verbs_object = verb_before(phrases, at - 1) is not none
   if is_number(phrase.text) {
-    return vocabulary.numbered_nouns.has(phrases[at - 1].lower)
+    return numbered_nouns.has(phrases[at - 1].lower)
       or (is_verbs_object and is_identifier(phrases, at))
   }
 
@@ -207,8 +213,16 @@ fn fits_noun(phrases: [Phrase], at: Int) -> Bool {
   is_guarded = vocabulary.lock_nouns.has(phrases[at - 1].lower)
     and nouns.has(phrase.lower)
     and not vocabulary.generic_nouns.has(phrase.lower)
-  (follows_verb and (could_be_name(phrase) or is_guarded))
-    or (is_verbs_object and is_word(phrases, at) and not nouns.has(phrase.lower))
+  if follows_verb and (could_be_name(phrase) or is_guarded) { return true }
+
+  // "from table orders row 17" is about the row, and so is "table orders key total".
+  is_about_it = if numbered_nouns.has(word_at(phrases, at - 1)) {
+    is_verbs_object or (at > 2 and vocabulary.container_nouns.has(label_of(phrases, at - 2)))
+  } else {
+    is_verbs_object and not numbered_nouns.has(word_at(phrases, at + 1))
+  }
+
+  is_about_it and is_plain_name(phrases, at)
 }
 
 // Tells "cache: warming up" from `cache=prices`, by the "-ing" or "-ed" that a name seldom has.
@@ -238,8 +252,8 @@ fn verb_before(phrases: [Phrase], object: Int) -> Str? {
     if phrases[at + 1].gap != :space { return none }
     word = phrases[at].lower
     if vocabulary.pointing_verbs.has(word) { return word[..] }
-    is_passed = fillers.has(word)
-      or (vocabulary.pronouns.has(word) and identifier_after(phrases, object) is not none)
+    is_pronoun = vocabulary.pronouns.has(word) or word == "own"
+    is_passed = fillers.has(word) or (is_pronoun and identifier_after(phrases, object) is not none)
     if not is_passed { return none }
   }
 

@@ -114,6 +114,62 @@ test "rows and keys in different tables are different resources" {
   expect touches("get cache=users key=17") == ["read cache users", "read cache users key 17"]
 }
 
+fn parts(line: Str) -> List<Text> {
+  find_touches(line, tokenize(line), [])
+    .map(touch => touch.resource)
+    .filter(name => name.contains("row ") or name.contains("key "))
+}
+
+test "a row has its table in its name, wherever the line puts that" {
+  lines = [
+    "updated row 17 in table orders",
+    "read table orders row 17",
+    "insert into table orders row 17",
+    "row 17 was deleted from table orders",
+    "read row 17 of the orders table",
+    "updated orders table row 17",
+    "read row 17 of orders",
+    "updated orders row 17",
+    "updated user row 17 (table 'orders')",
+    "Table orders: updated row 17",
+    `{"row":17,"op":"read","table":"orders"}`,
+    "update db=shop row=17 table=orders",
+    "read table users, then wrote row 17 to table orders",
+  ]
+  for line in lines {
+    expect (line, parts(line)) == (line, ["table orders row 17"])
+  }
+
+  expect parts("read row 17 in table results") == ["table results row 17"]
+  expect parts("read table users key total") == parts("updated key total in table users")
+  expect touches("read from table orders row 17") == ["read table orders row 17"]
+  expect parts("get key k1 from cache users") == ["cache users key k1"]
+  expect touches("get key=stock:sku-1 cache=pages")[0] == "read cache pages stock:sku-1"
+}
+
+test "each row of a line gets its own table" {
+  both: List<Text> = ["table orders row 1", "table users row 2"]
+  expect parts("read row 1 in table orders, row 2 in table users") == both
+  expect parts("read table=orders row=1 table=users row=2") == both
+  expect parts("read table orders row 1 row 2") == ["table orders row 1", "table orders row 2"]
+}
+
+test "what isn't a row's table stays out of its name" {
+  rests = [
+    "in 5ms",
+    "in memory",
+    "in batch 3",
+    "to active",
+    "in the table",
+    "and pushed to queue jobs-1",
+  ]
+  for rest in rests {
+    expect (rest, parts("updated row 17 {rest}")) == (rest, ["row 17"])
+  }
+
+  expect parts("DEBUG cache get key k1") == ["key k1"]
+}
+
 test "a hexadecimal flag or checksum isn't an address" {
   expect touches("sent 0x10 with flags=0x8000 crc=0xdeadbeef") == []
 }
@@ -186,6 +242,7 @@ test "a pronoun or the like names nothing, unless it's quoted or has a value" {
     expect touches(line) == []
   }
 
+  expect touches("updating own buffer") == [] and touches("write own") == ["write own"]
   expect touches("read 'other', then write once=true") == ["read other", "write once"]
 }
 

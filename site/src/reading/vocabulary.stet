@@ -63,7 +63,7 @@ pub const pointing_verbs = word_set("""
 pub const fillers = word_set("the a an to from of on into for in at with")
 
 pub const pronouns = word_set("""
-  its their his her my our your own this that these those some any each every another other same
+  its their his her my our your this that these those some any each every another other same
   """)
 
 // These hold a sentence together. They name nothing unless they're quoted, or are given a value.
@@ -76,13 +76,18 @@ pub const grammar_words = word_set("""
   """)
   .union(pronouns)
 
+// Every thread has its own request and its own data, though a table may be called either.
+pub const vague_nouns = word_set("""
+  request response message data body header byte bytes size length count line lines value values
+  result results status state time attempt
+  """)
+
 // Words that can stand where a resource's name would, but name none.
 pub const non_names = word_set("""
   ok done complete success error timeout true false null nil none hit miss empty full busy is was
   has not by after before and it all new next back again start end first last only held lost
-  request response message data body header byte bytes size length count line lines value values
-  result results status state time attempt
   """)
+  .union(vague_nouns)
   .union(fillers)
 
 // None of these says which one is meant, when it comes after a name such as "ledger".

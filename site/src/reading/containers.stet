@@ -1,0 +1,88 @@
+// Finds the table, the cache or the like that a row or a key belongs to. Row 17 of one table isn't
+// row 17 of another, whichever of the two a line names first.
+import ./names { is_identifier, is_plain_name, rest_of_name, word_at }
+import ./phrases { Phrase }
+import ./resources { is_introduced, is_verb, label_of }
+import ./vocabulary { container_nouns, fillers }
+
+// `part` is the index of the noun, such as "row", and `last` that of the end of its name.
+pub fn container_of(phrases: [Phrase], part: Int, last: Int) -> Text? {
+  var candidates = List<(Distance, Text)>()
+  for at, phrase in phrases {
+    if not container_nouns.has(phrase.lower) or part <= at <= last { continue }
+    name = name_beside(phrases, at) else continue
+    is_later = at > last
+    between = if is_later { phrases[last + 1..at] } else { phrases[min(at + 2, part)..part] }
+    distance = Distance {
+      is_in_other_clause: between.any(starts_clause),
+      is_no_table: phrase.lower != "table",
+      is_not_led_to: not (is_later and fillers.has(word_at(phrases, last + 1))),
+      is_later,
+      phrases: between.size,
+    }
+
+    if is_later and distance.is_in_other_clause { break }
+    candidates.push((distance, "{phrase.lower} {name}"))
+  }
+
+  candidates.min_by(it => it.0)?.1 else bare_container(phrases, part, last)
+}
+
+// If a line names several, the least is taken. The fields are in order of weight.
+data Distance {
+  is_in_other_clause: Bool,
+  is_no_table: Bool,
+  is_not_led_to: Bool,
+  is_later: Bool,
+  phrases: Int,
+}
+
+Distance is Ordered
+
+fn starts_clause(phrase: Phrase) -> Bool {
+  phrase.lower is "and" | "then" | "but" | "before" | "after" | "while"
+    or (phrase.gap == :other and is_verb(phrase.lower))
+}
+
+// The name in `table=orders`, "in table orders" or "of the orders table", given its noun.
+fn name_beside(phrases: [Phrase], noun: Int) -> Text? {
+  name = noun + 1
+  is_expected = phrases[noun].lower == "table" or fillers.has(label_of(phrases, noun))
+  is_name = is_plain_name(phrases, name)
+    or is_identifier(phrases, name)
+    or vocabulary.vague_nouns.has(word_at(phrases, name))
+  if is_introduced(phrases, name) or (is_expected and is_name) {
+    return "{phrases[name].text}{rest_of_name(phrases, name).text}"
+  }
+
+  is_before = not word_at(phrases, noun).is_empty() and is_led_name(phrases, noun - 1)
+  if is_before { "{phrases[noun - 1].text}" } else { none }
+}
+
+// As in "row 17 of orders" or "updated orders row 17", where no noun says what "orders" is.
+fn bare_container(phrases: [Phrase], part: Int, last: Int) -> Text? {
+  noun = phrases[part].lower[..]
+  if noun is not ("row" | "key") { return none }
+
+  // "set key color to red" gives a value.
+  is_setting =
+    phrases[..part].any(it => it.lower is "set" | "sets" or it.lower.starts_with("updat"))
+  link = word_at(phrases, last + 1)
+  is_linked = link is "in" | "of" | "into" or (link is "from" | "to" and not is_setting)
+  after = if word_at(phrases, last + 2) == "the" { last + 3 } else { last + 2 }
+  name = if is_linked and is_plain_name(phrases, after) and not is_identifier(phrases, after + 1) {
+    after
+  } else if not word_at(phrases, part).is_empty() and is_led_name(phrases, part - 1) {
+    part - 1
+  } else {
+    return none
+  }
+
+  "{if noun == "row" { "table " } else { "" }}{phrases[name].text}"
+}
+
+// A name that a verb or a word such as "the" leads to, and so isn't a level or a logger's name.
+fn is_led_name(phrases: [Phrase], at: Int) -> Bool {
+  is_plain_name(phrases, at)
+    and (fillers.has(label_of(phrases, at)) or is_verb(label_of(phrases, at)))
+}
