@@ -70,9 +70,26 @@ const scraps: List<Text> = [
   "m",
   "I0108 ",
   "to",
+  "'",
+  "\\",
+  "#",
 ]
 
 test "any mix of a log's punctuation can be read" (picks: List<u8>) {
   text = picks.map(pick => scraps[Int(pick) % scraps.size]).join("")
   expect Log(text).events.size == text.lines().size
+}
+
+const words = """
+  wrote read acquired set lock table row key cache file its own the a of in to on with id and
+  account alice 17 #5 5ms 2min bytes ' \" \\ = : , ( [ /tmp/a a.txt out/b.c size:5 k1
+  """
+
+test "any mix of the words that make up names can be read" (picks: List<u8>, is_watched: Bool) {
+  choices = words.words().list()
+  line = "[a] {picks.map(pick => choices[Int(pick) % choices.size]).join(" ")}"
+  format = Format { watched: if is_watched { ["account", "k*", "id="] } else { [] } }
+  for text in [line, line.replace("' ", "'").replace(" =", "=")] {
+    for touch in Log(text, format).events[0].touches { expect touch.from < touch.to }
+  }
 }

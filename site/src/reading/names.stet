@@ -53,10 +53,13 @@ fn owner_of(phrases: [Phrase], object: Int) -> Rest? {
   Rest { text: " of {phrases[owner].text}{rest.text}", last: rest.last }
 }
 
-// The path that a name leads to, as in "output to /tmp/a" or "rows from the input file a.csv".
+// The path that a name leads to, as in "output to /tmp/a" or "test data from the input file a.csv".
 pub fn path_after(phrases: [Phrase], last: Int) -> Int? {
-  if word_at(phrases, last + 1) is not ("to" | "into" | "from" | "of" | "in") { return none }
-  for at in last + 2..phrases.size {
+  next = word_at(phrases, last + 1)
+  is_skipped = not next.is_empty() and next != "and" and not vocabulary.fillers.has(next) and not is_verb(next)
+  link = if is_skipped { last + 2 } else { last + 1 }
+  if word_at(phrases, link) is not ("to" | "into" | "from" | "of" | "in") { return none }
+  for at in link + 1..phrases.size {
     if phrases[at].gap == :other { return none }
     word = phrases[at].lower
     if is_path(word) or is_relative_path(word) {
@@ -78,9 +81,11 @@ fn is_relative_path(text: Str) -> Bool {
   file.has('.') and not is_number(folder)
 }
 
-// The 17 in "account 17", "account id=17" or "account with id 17".
+// The 17 in "account 17", "account[17]", "account id=17" or "account with id 17".
 pub fn identifier_after(phrases: [Phrase], noun: Int) -> Int? {
-  if is_identifier(phrases, noun + 1) { return noun + 1 }
+  next = try phrases.get(noun + 1)
+  is_index = next.gap == :bracket and is_number(next.text) and word_at(phrases, noun + 2).is_empty()
+  if is_index or is_identifier(phrases, noun + 1) { return noun + 1 }
   link = if word_at(phrases, noun + 1) == "with" { noun + 2 } else { noun + 1 }
   word = word_at(phrases, link)
   is_link = word is "id" | "number" | "named" | "called"

@@ -82,7 +82,12 @@ fn is_joined(tokens: [Token], at: Int) -> Bool {
 }
 
 fn can_start(token: Token) -> Bool {
-  token.kind is :word | :identifier | :number or token.text is "/" | "." | "~" | "#"
+  match token.kind {
+    :word | :identifier | :number => true
+    // A long id may look like the seconds since 1970.
+    :time => token.text.bytes.all(c => c.is_digit())
+    else => token.text is "/" | "." | "~" | "#"
+  }
 }
 
 // Punctuation at the end is left out, since it belongs to the sentence.

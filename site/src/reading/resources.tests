@@ -26,15 +26,32 @@ test "the object of a verb is a resource" {
 
 test "what follows the object and says which one it is belongs to its name" {
   names = [
-    "account 17", "order #1001", "user alice", "user fred", "user emily", "account checking",
-    "account A", "connection conn-1", "queue 5", "file 3", "bank account 17", "cache entry 17",
-    "balance of account 17", "balance of order-81", "profile of user alice",
+    "account 17",
+    "order #1001",
+    "user alice",
+    "user fred",
+    "user will",
+    "order 1799399702",
+    "user emily",
+    "account checking",
+    "account A",
+    "connection conn-1",
+    "queue 5",
+    "file 3",
+    "bank account 17",
+    "cache entry 17",
+    "balance of account 17",
+    "balance of order-81",
+    "profile of user alice",
   ]
   for name in names {
     expect touches("wrote to the {name}, at last") == ["write {name}"]
   }
 
-  for rest in ["'17'", "id=17", "with id: 17", "account_id=17", "17: done", "17 balance", "17=5"] {
+  for rest in [
+    "'17'", "id=17", "with id: 17", "account_id=17", "17: done", "17 balance", "17=5", "[17]",
+    "(17)",
+  ] {
     expect touches("updated account {rest}") == ["write account 17"]
   }
 
@@ -47,7 +64,8 @@ test "what only goes on with the sentence doesn't" {
     "successfully", "atomically", "again", "twice", "OK", "failed", "completed", "took 5ms", "5ms",
     "5 s", "2min", "1m30s", "5 minutes ago", "64KB", "512 bytes", "3 times", "a second time",
     "size=5", "sha256=ab12", "request_id=r-12", "version 3", "file", "for order-81", "of records",
-    "(attempt 2)", "while busy", "using mmap", "didn't work", "= 5", "size:5", "/src/till.go:12",
+    "(attempt 2)", "(2 left)", "while busy", "using mmap", "didn't work", "= 5", "size:5",
+    "/src/till.go:12",
   ]
   for rest in rests {
     expect (rest, touches("wrote ledger {rest}")) == (rest, ["write ledger"])
@@ -58,7 +76,7 @@ test "what only goes on with the sentence doesn't" {
 }
 
 test "an object that leads to a path, a URL or a data file isn't a resource, and that is" {
-  object = each("output", "account 17", "row 17", "'my notes'")
+  object = each("output", "output file", "test results", "account 17", "row 17", "'my notes'")
   lead = each("to", "from", "of", "in", "into the", "to the log file")
   path = each("/tmp/a", "https://shop.test/a", "a.csv", "out/a.bin", "/out/a.js")
   for written in [path, "'{path}'", "[{path}]"] {
@@ -67,7 +85,13 @@ test "an object that leads to a path, a URL or a data file isn't a resource, and
 }
 
 test "a path that the object doesn't lead to is another resource" {
-  for rest in ["and /tmp/a", "to disk, then /tmp/a", "path=/tmp/a", "in 5ms /tmp/a"] {
+  for rest in [
+    "and /tmp/a",
+    "and to /tmp/a",
+    "to disk, then /tmp/a",
+    "path=/tmp/a",
+    "in 5ms /tmp/a",
+  ] {
     expect (rest, touches("wrote ledger {rest}")) == (rest, ["write ledger", "write /tmp/a"])
   }
 

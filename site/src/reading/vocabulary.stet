@@ -72,7 +72,7 @@ pub const grammar_words = word_set("""
   or but then so if as because since while until unless once twice now later soon today yesterday
   here there too also just still already yet anyway instead very no never always ago
   via per without within under over through during about against between onto upon off up down out
-  are were be been have had will would could should can cannot did does must
+  are were be been have had would could should can cannot did does must
   """)
   .union(pronouns)
 
