@@ -135,3 +135,38 @@ test "forgetting the logs leaves no trace of them, and spares the examples' revi
   tab.click("Open your logs")
   expect tab.value("Passing log") == ""
 }
+
+const shop_write = "10:00:00 INFO 4242 --- [shop] [exec-1] c.a.Shop : wrote /data/a.json"
+const shop_read = "10:00:01 INFO 4242 --- [shop] [exec-2] c.a.Shop : read /data/a.json"
+
+// Fills in the dialog with two lines that swap, and leaves it open.
+fn offer_swapped(tab: BrowserTab, first: Str, second: Str, thread_field: Str) {
+  tab.click("Open your logs")
+  tab.type("Passing log", "{first}\n{second}")
+  tab.type("Failing log", "{second}\n{first}")
+  tab.type(css(".field input"), thread_field)
+}
+
+fn compare(tab: BrowserTab) {
+  tab.click("Compare")
+  wait_for_comparison(tab)
+}
+
+fn warnings(tab: BrowserTab) -> List<Text> { tab.texts(css(".summary .alert")) }
+
+test "the thread can be taken from the second brackets, and still is after a reload" {
+  tab = open_tab("/")
+  offer_swapped(tab, shop_write, shop_read, "[2]")
+  expect tab.texts(css(".preview")) == ["Threads: exec-1, exec-2", "Threads: exec-2, exec-1"]
+  expect tab.has_text(css(".field small"), "[2]")
+  compare(tab)
+  expect tab.texts(css(".finding .name")) == ["/data/a.json"] and warnings(tab) == []
+  tab.reload()
+  wait_for_comparison(tab)
+  expect tab.texts(css(".finding .name")) == ["/data/a.json"] and warnings(tab) == []
+  tab.click("Open your logs")
+  expect tab.value(css(".field input")) == "[2]"
+  tab.type(css(".field input"), "[3]")
+  compare(tab)
+  expect warnings(tab).map(it => it.starts_with("No threads were found")) == [true, true]
+}
