@@ -93,3 +93,39 @@ test "any mix of the words that make up names can be read" (picks: List<u8>, is_
     for touch in Log(text, format).events[0].touches { expect touch.from < touch.to }
   }
 }
+
+type Pair = name | level | stamp | list | field | spaced | empty | nested
+
+// How a pair of brackets is written, and what stands in it and in any pair inside it.
+fn written(pair: Pair, at: Int) -> (Text, List<Text>) {
+  match pair {
+    :name => ("[exec-{at}]", ["exec-{at}"])
+    :level => ("[INFO ]", ["INFO"])
+    :stamp => ("[09:15:02]", ["09:15:02"])
+    :list => ("(x) [a, b]", ["a, b"])
+    :field => ("[thread=main]", ["thread=main"])
+    :spaced => ("\u{1b}[31m[   Test worker]", ["Test worker"])
+    :empty => ("[ ]", [""])
+    :nested => ("[node[write]#{at}]", ["node[write]#{at}", "write"])
+  }
+}
+
+test "a numbered Thread field takes that pair of brackets, whatever the pairs hold" (
+  pairs: List<Pair>,
+  pick: u8,
+  is_indented: Bool,
+) {
+  var line = if is_indented { "\tat " } else { "at " }, insides = List<Text>()
+  for at, pair in pairs.first_items(6) {
+    (text, held) = written(pair, at)
+    line.add("{text} ")
+    insides.append(held)
+  }
+
+  number = Int(pick) % 6 + 1
+  above = "[above] ".repeat(number)
+  log = Log("{above}\n{line}wrote x [", Format { thread_field: "[{number}]" })
+  inside = insides.get(number - 1) else ""
+  unsigned = if is_indented { "above" } else { no_thread }
+  expect log.events[1].thread == if inside.is_empty() { "{unsigned}" } else { inside }
+}
