@@ -58,8 +58,13 @@ in Chromium.
 
 - **Threads** may be written as `[worker-1]`, `(main)`, `Thread-3`, `T2`, `thread=…`, `tid=…`,
   `goroutine=…`, a JSON member, or the number in a logcat or glog line. For any other field, give its
-  name when you open the logs. An indented line continues the one above. A line with no thread
-  touches no resource.
+  name in the **Thread field** when you open the logs. An indented line with no thread continues the
+  one above. A line with no thread touches no resource.
+- A line can't settle **which brackets** hold its thread, so the page takes the first that look like
+  a name. That's wrong for `[shop] [exec-1]` and for `[com.acme.Cache] [main]`, and it then misses
+  races or makes them up. Write `[2]`, `[3]` and so on in the Thread field to take that pair of
+  square brackets. Every pair counts, in the order that they open, even one inside another. A line
+  with fewer pairs, or with nothing in that one, has no thread.
 - **Identifiers** are words with a digit in them, numbers of eight digits or more, numbers in a
   resource's name, and the values of fields such as `order_id`. A number of up to three digits is
   told apart by the word before it, so row 17 and thread 17 are two identifiers. Other numbers are

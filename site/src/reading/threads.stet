@@ -7,9 +7,15 @@ pub data Span { from: Int, to: Int }
 
 const longest_name = 60
 
-// `field` names the field that holds the thread, or is empty to try the usual formats. The start of
-// the line is trusted most, since a message may well mention another thread.
+// `field` names the field that holds the thread, or numbers its square brackets as in "[2]", or is
+// empty to try the usual formats. There the start of the line is trusted most, since a message may
+// well mention another thread.
 pub fn find_thread(tokens: [Token], field: Str) -> Span? {
+  if field.strip_prefix("[")?.strip_suffix("]")?.parse_digits(10) is some(number) {
+    span = try square_brackets(tokens).get(number - 1)
+    return if span.from < span.to { span } else { none }
+  }
+
   if not field.is_empty() {
     return field_value(tokens, word => word == field.lower_ascii())
   }
@@ -20,6 +26,17 @@ pub fn find_thread(tokens: [Token], field: Str) -> Span? {
     else field_value(tokens, word => vocabulary.thread_fields.has(word))
     else name_after_logger(tokens, at)
     else numbered_thread(tokens[..at])
+}
+
+// What stands in each pair of square brackets, in the order that they open.
+fn square_brackets(tokens: [Token]) -> List<Span> {
+  var pairs = List<Span>(), open = List<Int>()
+  for at, token in tokens {
+    if token.text == "[" { open.push(at + 1) }
+    if token.text == "]" and open.pop() is some(from) { pairs.push(Span { from, to: at }) }
+  }
+
+  pairs.sorted_by(pair => pair.from)
 }
 
 // Skips the times, levels, process ids and punctuation that come before a thread's name.

@@ -41,3 +41,8 @@ test "a field of the person's choice overrides the usual formats" {
   expect thread_of("09:15:02 [shop] Actor=till-2 open", field: "actor") == "till-2"
   expect thread_of("09:15:02 [shop] open", field: "actor") is none
 }
+
+test "a bracket that has no partner isn't counted, and there's no pair 0" {
+  expect thread_of("] [ [shop] [main] open", field: "[2]") == "main"
+  expect thread_of("[shop] open", field: "[0]") is none
+}

@@ -85,7 +85,10 @@ pub view OpenDialog(on.close) {
       <label class="field">
         "Thread field"
         <input value={edit @thread_field} placeholder="Found automatically" spellcheck="false"/>
-        <small>"Only needed if the wrong threads are found. For actor=till-2, write actor."</small>
+        <small>
+          "Only needed if the wrong threads are found. For actor=till-2, write actor. For the "
+          "second pair of square brackets, as in [shop] [exec-1], write [2]."
+        </small>
       </label>
       <footer>
         <button type="button" class="ghost" on.click={@drafts.swap(0, 1)}>
