@@ -170,3 +170,33 @@ test "the thread can be taken from the second brackets, and still is after a rel
   compare(tab)
   expect warnings(tab).map(it => it.starts_with("No threads were found")) == [true, true]
 }
+
+fn lone_thread_warnings(thread: Str) -> List<Text> {
+  ["passing", "failing"].map(run => {
+    "Only one thread, {thread}, was found in the {run} log, and a race takes two. If that's "
+      + "wrong, open the log again and fill in the Thread field."
+  })
+}
+
+test "logs that were read as having one thread say so, on the page and in the export" {
+  tab = open_tab("/")
+  offer_swapped(tab, shop_write, shop_read, "")
+  compare(tab)
+  expect tab.is_visible("No races found") and warnings(tab) == lone_thread_warnings("shop")
+  tab.click("Export short list (0)")
+  tab.click("Download")
+  file = tab.downloads().last() else panic("nothing was downloaded")
+  expect lone_thread_warnings("shop").all(warning => file.text().contains(warning))
+}
+
+test "two loggers on one thread don't race once the thread's brackets are picked" {
+  tab = open_tab("/")
+  offer_swapped(
+    tab,
+    "[com.acme.Cache] [main] wrote /data/a.json",
+    "[com.acme.Store] [main] read /data/a.json",
+    "[2]",
+  )
+  compare(tab)
+  expect tab.is_visible("No races found") and warnings(tab) == lone_thread_warnings("main")
+}
