@@ -1,9 +1,13 @@
 // Reasons why a comparison may have missed something, which both the page and the report give.
 import ../comparing/alignment { Run }
-import ../reading/log { no_thread }
+import ../reading/log { Log, no_thread }
 import ../study { Study }
 
 pub fn cautions(study: Study) -> List<Text> {
+  // Where no race could have been found, finding none never passes without a word.
+  claim has_two_threads(study.comparison.alignment.passing) or not result.is_empty()
+  claim has_two_threads(study.comparison.alignment.failing) or not result.is_empty()
+
   alignment = study.comparison.alignment
   var found = List<Text>()
   for run in Run.all {
@@ -33,4 +37,10 @@ pub fn cautions(study: Study) -> List<Text> {
   }
 
   found
+}
+
+spec fn has_two_threads(log: Log) -> Bool {
+  any a in log.events {
+    any b in log.events { a.thread != b.thread and a.thread != no_thread and b.thread != no_thread }
+  }
 }
