@@ -46,6 +46,8 @@ a file, drawing a citation and writing it into the report are only tested.
 It's also proved that:
 
 - Findings are in order of score. The scores themselves are only tested.
+- A comparison in which either log has fewer than two threads always has a warning. Its wording, and
+  showing it on the page and in the exported list, are only tested.
 - The short list has every suspect, and nothing that was dismissed.
 - Given a resource's uses in order, the search misses no use that overtook another thread's, unless
   it stops at its limit. Collecting those uses and grouping the results into findings are tested,
@@ -64,7 +66,8 @@ in Chromium.
   a name. That's wrong for `[shop] [exec-1]` and for `[com.acme.Cache] [main]`, and it then misses
   races or makes them up. Write `[2]`, `[3]` and so on in the Thread field to take that pair of
   square brackets. Every pair counts, in the order that they open, even one inside another. A line
-  with fewer pairs, or with nothing in that one, has no thread.
+  with fewer pairs, or with nothing in that one, has no thread. If a log has exactly one thread, the
+  page names it in a warning, which can be exported though there are no findings.
 - **Identifiers** are words with a digit in them, numbers of eight digits or more, numbers in a
   resource's name, and the values of fields such as `order_id`. A number of up to three digits is
   told apart by the word before it, so row 17 and thread 17 are two identifiers. Other numbers are

@@ -1,6 +1,8 @@
 // What the top bar's buttons and the keyboard can ask for.
 import widgets/shortcuts { Command }
+import ./comparing/alignment { Run }
 import ./session
+import ./showing/cautions { lone_thread }
 import ./triage
 import ./views/sections
 
@@ -19,7 +21,11 @@ pub const all: List<Command<Request>> = [
   Command { id: :help, label: "How it works", keys: "?" },
 ]
 
-pub live can_export = not session.is_stale and not triage.exported.is_empty()
+// A log with one thread has no findings, but its warning is worth exporting.
+live has_lone_thread =
+  Run.all.any(run => lone_thread(session.current.comparison.alignment.log(run)) is not none)
+
+pub live can_export = not session.is_stale and (not triage.exported.is_empty() or @has_lone_thread)
 
 live shows_finding =
   sections.section == :races and not session.is_opening and triage.selected is not none

@@ -56,7 +56,8 @@ fn owner_of(phrases: [Phrase], object: Int) -> Rest? {
 // The path that a name leads to, as in "output to /tmp/a" or "test data from the input file a.csv".
 pub fn path_after(phrases: [Phrase], last: Int) -> Int? {
   next = word_at(phrases, last + 1)
-  is_skipped = not next.is_empty() and next != "and" and not vocabulary.fillers.has(next) and not is_verb(next)
+  is_skipped =
+    not next.is_empty() and next != "and" and not vocabulary.fillers.has(next) and not is_verb(next)
   link = if is_skipped { last + 2 } else { last + 1 }
   if word_at(phrases, link) is not ("to" | "into" | "from" | "of" | "in") { return none }
   for at in link + 1..phrases.size {

@@ -15,6 +15,11 @@ pub fn cautions(study: Study) -> List<Text> {
       found.push(
         "No threads were found in the {run.name} log. Open it again, and name its thread field."
       )
+    } else if lone_thread(alignment.log(run)) is some(thread) {
+      found.push(
+        "Only one thread, {thread}, was found in the {run.name} log, and a race takes two. If "
+          + "that's wrong, open the log again and fill in the Thread field."
+      )
     }
   }
 
@@ -39,8 +44,23 @@ pub fn cautions(study: Study) -> List<Text> {
   found
 }
 
+// The log's thread, if it has exactly one. The lines that no thread has signed don't count.
+pub fn lone_thread(log: Log) -> Text? {
+  claim (result is none)
+    == (has_two_threads(log) or every event in log.events { event.thread == no_thread })
+  claim if result is some(thread) {
+    thread != no_thread and any event in log.events { event.thread == thread }
+  }
+
+  first = try log.events.first_where(event => event.thread != no_thread)
+  is_alone = log.events.all(event => event.thread == first.thread or event.thread == no_thread)
+  if is_alone { first.thread } else { none }
+}
+
 spec fn has_two_threads(log: Log) -> Bool {
   any a in log.events {
-    any b in log.events { a.thread != b.thread and a.thread != no_thread and b.thread != no_thread }
+    any b in log.events {
+      a.thread != b.thread and a.thread != no_thread and b.thread != no_thread
+    }
   }
 }

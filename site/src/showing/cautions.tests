@@ -6,9 +6,17 @@ test "a sound comparison has no cautions" {
 
 test "logs with no threads, or with little in common, are pointed out" {
   expect cautions(studied("[a] one|[a] two", "three|four")) == [
+    "Only one thread, a, was found in the passing log, and a race takes two. If that's wrong, "
+      + "open the log again and fill in the Thread field.",
     "No threads were found in the failing log. Open it again, and name its thread field.",
     "Less than a quarter of the lines could be aligned. Are both logs of the same test?",
   ]
+}
+
+test "one thread is pointed out in just the log that has one, and unsigned lines aren't a second" {
+  found = cautions(studied("[a] one|[b] two", "starting|[a] one"))
+  expect found.map(it => it.cut_text(", and").0)
+    == ["Only one thread, a, was found in the failing log"]
 }
 
 // Each of 400 threads overtakes all those before it, which makes 79,800 crossings.

@@ -17,7 +17,9 @@ pub view ExportDialog(on.close) {
     <hgroup>
       <h2>"Short list"</h2>
       <p>
-        if triage.suspects.is_empty() {
+        if triage.exported.is_empty() {
+          "There are no findings, so this has only the warnings."
+        } else if triage.suspects.is_empty() {
           "You haven't marked any suspects, so this has the top findings that you haven't "
           "dismissed, up to {most_unmarked}."
         } else {

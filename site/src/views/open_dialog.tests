@@ -101,8 +101,9 @@ test "if the browser can't save, the logs are still compared, and the page says 
 test "logs that can't be aligned get a caution" {
   tab = open_tab("/")
   paste_logs(tab, "[a] one", "[a] two")
-  expect tab.texts(css(".summary .alert"))
-    == ["Less than a quarter of the lines could be aligned. Are both logs of the same test?"]
+  expect warnings(tab)
+    == lone_thread_warnings("a")
+      + ["Less than a quarter of the lines could be aligned. Are both logs of the same test?"]
 }
 
 test "after a reload, one of the kept logs can be replaced by a chosen file" {
@@ -184,6 +185,7 @@ test "logs that were read as having one thread say so, on the page and in the ex
   compare(tab)
   expect tab.is_visible("No races found") and warnings(tab) == lone_thread_warnings("shop")
   tab.click("Export short list (0)")
+  expect tab.is_visible("There are no findings, so this has only the warnings.")
   tab.click("Download")
   file = tab.downloads().last() else panic("nothing was downloaded")
   expect lone_thread_warnings("shop").all(warning => file.text().contains(warning))
