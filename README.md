@@ -37,7 +37,7 @@ whether the guesses are good ones, is only tested.
 **Reordered events that share no resource are never reported as a race.** It's proved that the two
 events of every finding are on different threads, are in opposite orders in the two logs, and were
 read as touching the same resource in each. Reading a resource's name from a line is a heuristic,
-and is only tested.
+and is only tested, in part on generated lines about things that are known to be the same or not.
 
 **Every finding points to the exact lines in both original logs.** It's proved that each line that a
 finding cites is, letter for letter, the line of that number in the text that was compared. Decoding
@@ -75,6 +75,23 @@ in Chromium.
 - **Resources** are paths, URLs, data files, addresses, keys such as `stock:sku-12`, names after a
   noun such as `lock`, `table` or `queue`, and the objects of verbs such as `read` and `write`. The
   words are English. A shared request or trace id isn't a resource.
+- **A resource's name includes whatever the line says about which one it is.**
+  - A number or name that directly follows the verb's object, or what a lock is on, is part of it:
+    `account 17`, `order #1001`, `user alice`, `connection conn-1`. Such a number is paired like any
+    identifier. `account #17`, `account id=17` and `account[17]` are all `account 17`, while
+    `bank account 17` and `balance of account 17` are names of their own.
+  - Where the object leads by `to`, `into`, `from`, `of` or `in` to a path, a URL or a data file,
+    that's the resource, and the object isn't one.
+  - A row or key belongs to its table, whichever the line names first. `table orders row 17` and
+    `row=17 table=orders` also touch the table as a whole, but `row 17 in table orders` doesn't.
+  - A quoted name is taken whole, though a quoted message, as in `msg="…"`, is read word by word.
+    `its`, `this` and the like name nothing.
+  - Values stay values in `counter=5`, `counter = 5` and `checkouts to 2`. Durations, sizes and words
+    such as `successfully` or `again` aren't part of a name. Those words are known by a list and by
+    their endings, so a rare one may be taken for a name, or a rare name for one of them.
+- A line can't always settle what it names. By that rule, `wrote balance 100` and `read balance 90`
+  name two things, and a race between them is missed. Add `balance` on the Resources tab to make them
+  one, with the numbers as values.
 - A finding is a lead. The order of the lines is taken for the order of the events, and only lines
   that are in both logs can cross. If a pool splits its jobs among its workers differently in the
   two runs, the jobs that moved aren't aligned. An id from a counter may be paired wrongly.
