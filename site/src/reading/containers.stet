@@ -7,21 +7,21 @@ import ./vocabulary { container_nouns, fillers }
 
 // `part` is the index of the noun, such as "row", and `last` that of the end of its name.
 pub fn container_of(phrases: [Phrase], part: Int, last: Int) -> Text? {
+  clause_start = phrases[..part].find_last_where(starts_clause) else 0
+  clause_end = phrases[last + 1..].find_where(starts_clause).map(it => last + 1 + it) else phrases.size
+  is_led_on = fillers.has(word_at(phrases, last + 1))
   var candidates = List<(Distance, Text)>()
-  for at, phrase in phrases {
+  for at, phrase in phrases[..clause_end] {
     if not container_nouns.has(phrase.lower) or part <= at <= last { continue }
     name = name_beside(phrases, at) else continue
-    is_later = at > last
-    between = if is_later { phrases[last + 1..at] } else { phrases[min(at + 2, part)..part] }
     distance = Distance {
-      is_in_other_clause: between.any(starts_clause),
+      is_in_earlier_clause: at < clause_start,
       is_no_table: phrase.lower != "table",
-      is_not_led_to: not (is_later and fillers.has(word_at(phrases, last + 1))),
-      is_later,
-      phrases: between.size,
+      is_not_led_to: not (at > last and is_led_on),
+      is_later: at > last,
+      phrases: (at - part).abs(),
     }
 
-    if is_later and distance.is_in_other_clause { break }
     candidates.push((distance, "{phrase.lower} {name}"))
   }
 
@@ -30,7 +30,7 @@ pub fn container_of(phrases: [Phrase], part: Int, last: Int) -> Text? {
 
 // If a line names several, the least is taken. The fields are in order of weight.
 data Distance {
-  is_in_other_clause: Bool,
+  is_in_earlier_clause: Bool,
   is_no_table: Bool,
   is_not_led_to: Bool,
   is_later: Bool,

@@ -6,14 +6,12 @@ import ./vocabulary { generic_nouns }
 // The words that a name goes on with, each after a space. `last` is the index of its last phrase.
 pub data Rest { text: Text = "", last: Int }
 
-fn Rest.of(phrases: [Phrase], from: Int, last: Int) -> Rest {
-  Rest { text: phrases[from..last + 1].map(phrase => " {phrase.text}").join(""), last }
-}
+fn Rest.of(phrases: [Phrase], at: Int) -> Rest { Rest { text: " {phrases[at].text}", last: at } }
 
 // What follows a verb's object, as in "user alice", "bank account 17" or "balance of account 17".
 pub fn rest_of_object(phrases: [Phrase], object: Int) -> Rest {
   next = object + 1
-  if identifier_after(phrases, object) is some(at) { return Rest.of(phrases, at, at) }
+  if identifier_after(phrases, object) is some(at) { return Rest.of(phrases, at) }
   if is_word(phrases, next) {
     if identifier_after(phrases, next) is some(at) {
       return Rest { text: " {phrases[next].text} {phrases[at].text}", last: at }
@@ -22,7 +20,7 @@ pub fn rest_of_object(phrases: [Phrase], object: Int) -> Rest {
     // "ledger file" and "ledger lock" say what the ledger is, and not which.
     word = phrases[next].lower
     if not generic_nouns.has(word) and not vocabulary.lock_nouns.has(word) {
-      return Rest.of(phrases, next, next)
+      return Rest.of(phrases, next)
     }
   }
 
@@ -35,7 +33,7 @@ pub fn rest_of_name(phrases: [Phrase], name: Int) -> Rest {
   is_open = is_word(phrases, name)
     and phrases[name - 1].lower is not ("key" | "var" | "variable")
     and not is_identifier(phrases, name)
-  if is_open and identifier_after(phrases, name) is some(at) { return Rest.of(phrases, at, at) }
+  if is_open and identifier_after(phrases, name) is some(at) { return Rest.of(phrases, at) }
   Rest { last: name }
 }
 
