@@ -202,3 +202,11 @@ test "two loggers on one thread don't race once the thread's brackets are picked
   compare(tab)
   expect tab.is_visible("No races found") and warnings(tab) == lone_thread_warnings("main")
 }
+
+test "a warning that names a long thread fits a phone" {
+  tab = open_tab("/")
+  offer_swapped(tab, "[{"x".repeat(200)}] one", "two", "[1]")
+  compare(tab)
+  tab.resize(360, 740)
+  expect warnings(tab).size == 2 and not tab.overflows_horizontally(css(".summary"))
+}

@@ -11,7 +11,7 @@ h2 { margin: 0; font: 600 20px var(--serif); overflow-wrap: anywhere }
 .badge { margin-inline-start: 10px; font-family: var(--font-sans); vertical-align: 3px }
 hgroup p { margin: 2px 0 0; color: var(--muted-foreground) }
 
-.alert { flex: 1 0 100%; margin: 0 }
+.alert { flex: 1 0 100%; margin: 0; overflow-wrap: anywhere }
 
 .funnel {
   display: grid;
