@@ -8,7 +8,8 @@ import ./vocabulary { container_nouns, fillers }
 // `part` is the index of the noun, such as "row", and `last` that of the end of its name.
 pub fn container_of(phrases: [Phrase], part: Int, last: Int) -> Text? {
   clause_start = phrases[..part].find_last_where(starts_clause) else 0
-  clause_end = phrases[last + 1..].find_where(starts_clause).map(it => last + 1 + it) else phrases.size
+  clause_end =
+    phrases[last + 1..].find_where(starts_clause).map(it => last + 1 + it) else phrases.size
   is_led_on = fillers.has(word_at(phrases, last + 1))
   var candidates = List<(Distance, Text)>()
   for at, phrase in phrases[..clause_end] {
