@@ -1,6 +1,6 @@
 // Writes lines about things that are known to be the same or different, in many wordings, and
 // checks that the findings tell them apart.
-import ./comparison { compare }
+import ./comparison { Comparison, compare }
 
 // In a wording, % stands for one of the names. Both lists are separated by "|".
 table Kind   | names: Str            | wordings: Str {
@@ -37,15 +37,32 @@ data Mention { which: Which, wording: u8, is_write: Bool, ending: Ending }
 type Mentions = List<(Bool, Mention)> where it.size <= 8
 
 fn line(layout: Layout, thread: Int, kind: Kind, mention: Mention) -> Text {
-  wordings = kind.wordings.split('|').list()
   name = kind.names.split('|').list()[mention.which]
-  object = wordings[Int(mention.wording) % wordings.size].replace("%", name)
-  message = "{if mention.is_write { "updated" } else { "read" }} {object}{mention.ending.text}"
+  laid_out(layout, thread, "Shop", message(kind.wordings, name, mention))
+}
+
+fn message(wordings: Str, name: Str, mention: Mention) -> Text {
+  choices = wordings.split('|').list()
+  object = choices[Int(mention.wording) % choices.size].replace("%", name)
+  "{if mention.is_write { "updated" } else { "read" }} {object}{mention.ending.text}"
+}
+
+fn laid_out(layout: Layout, thread: Int, logger: Str, text: Str) -> Text {
   match layout {
-    :plain => "09:00:00 [t-{thread}] INFO Shop - {message}"
-    :logfmt => "thread=t-{thread} msg=\"{message}\" level=info"
-    :json => "\{\"thread\":\"t-{thread}\",\"msg\":\"{message}\",\"level\":\"info\"}"
+    :plain => "09:00:00 [t-{thread}] INFO {logger} - {text}"
+    :logfmt => "thread=t-{thread} msg=\"{text}\" level=info logger={logger}"
+    :json =>
+      "\{\"thread\":\"t-{thread}\",\"msg\":\"{text}\",\"level\":\"info\",\"logger\":\"{logger}\"}"
   }
+}
+
+// The passing log's two lines at each place of each finding.
+fn reported_pairs(found: Comparison) -> Set<(Int, Int)> {
+  Set.of(
+    found.findings
+      .flat_map(finding => finding.places)
+      .map(place => (place.crossing.first.step.passing, place.crossing.second.step.passing))
+  )
 }
 
 // Each line has its own thread, and the failing log is reversed, so every two lines swap.
@@ -57,17 +74,126 @@ test "two lines race just when they're about the same thing, however they're wor
 ) {
   things = mentions.map(((is_other, it)) => (if is_other { other } else { one }, it.which))
   lines = List.filled_by(things.size, at => line(layout, at, things[at].0, mentions[at].1))
-  var reported = Set<(Int, Int)>()
-  for finding in compare(lines.join("\n"), lines.reversed().join("\n")).findings {
-    for place in finding.places {
-      reported.add((place.crossing.first.step.passing, place.crossing.second.step.passing))
-    }
-  }
-
+  reported = reported_pairs(compare(lines.join("\n"), lines.reversed().join("\n")))
   for j in 0..lines.size {
     for i in 0..j {
       expect (lines[i], lines[j], reported.has((i, j)))
         == (lines[i], lines[j], things[i] == things[j])
+    }
+  }
+}
+
+// Things whose numbers change between the runs. Those of one series are numbered together, as an
+// account, its lock and its balance are.
+table Numbered | series: Int | wordings: Str {
+  account      | 0           | "account %|the account #%|this account %|account[%]|account '%'"
+  lock         | 0           | "lock on account %|exclusive lock on account #%"
+  balance      | 0           | "balance of account %|the balance of the account #%"
+  order        | 1           | "order %|order #%"
+  queue        | 2           | "queue %|the queue #%"
+  connection   | 3           | "connection conn-%|the connection 'conn-%'"
+  file         | 4           | "/data/%/out.txt|output to /data/%/out.txt"
+  order_row    | 5           | "row % in table orders|row % of the orders table"
+}
+
+const series_count = 6
+
+// Every series has the same short numbers. A long one is one identifier wherever it stands, so each
+// series has its own.
+fn number(series: Int, pick: Int) -> Text {
+  numbers = [17, 42, 999, 1000 + series, 88_410_000 + series]
+  "{numbers[pick % numbers.size]}"
+}
+
+// Each line's own logger tells its thread from the others, whatever its number has become.
+const loggers = ["Ant", "Bat", "Cow", "Dog", "Elk", "Fox", "Gnu", "Hen"]
+
+// What one line is about, and its number in each run.
+data Subject { kind: Numbered, passing: Text, failing: Text }
+
+// The lines of both logs, in the passing log's order.
+fn renumbered(layout: Layout, subjects: [Subject], mentions: Mentions) -> List<(Text, Text)> {
+  List.filled_by(subjects.size, at => {
+    (subject, mention) = (subjects[at], mentions[at].1)
+    (
+      laid_out(layout, at, loggers[at], message(subject.kind.wordings, subject.passing, mention)),
+      laid_out(layout, at, loggers[at], message(subject.kind.wordings, subject.failing, mention)),
+    )
+  })
+}
+
+fn compare_reversed(lines: [(Text, Text)]) -> Comparison {
+  compare(lines.map(it => it.0).join("\n"), lines.reversed().map(it => it.1).join("\n"))
+}
+
+// A shift moves a series along its numbers, so some trade places and some grow longer or shorter.
+test "two lines about one thing still race when its number has changed between the runs" (
+  layout: Layout,
+  one: Numbered,
+  other: Numbered,
+  mentions: Mentions,
+  start: u8,
+  shifts: [u8; series_count],
+) {
+  subjects = mentions.map(((is_other, it)) => {
+    kind = if is_other { other } else { one }
+    pick = Int(start) + it.which
+    Subject {
+      kind,
+      passing: number(kind.series, pick),
+      failing: number(kind.series, pick + shifts[kind.series]),
+    }
+  })
+
+  lines = renumbered(layout, subjects, mentions)
+  found = compare_reversed(lines)
+  reported = reported_pairs(found)
+  for j in 0..lines.size {
+    expect (lines[j], found.alignment.in_failing[j]) == (lines[j], some(lines.size - 1 - j))
+    for i in 0..j {
+      expect (lines[i], lines[j], reported.has((i, j)))
+        == (lines[i], lines[j], subjects[i] == subjects[j])
+    }
+  }
+
+  // A number that's part of a name isn't a value that changed.
+  expect found.findings.all(finding => not finding.best().clues.has(:value_changed))
+}
+
+// Each line's number changes in its own way, so one thing may become two, or two become one.
+test "however the numbers change, a thing in one log never stands for two in the other" (
+  layout: Layout,
+  one: Numbered,
+  other: Numbered,
+  mentions: Mentions,
+  start: u8,
+  picks: [Which; 8],
+) {
+  subjects = List.filled_by(mentions.size, at => {
+    kind = if mentions[at].0 { other } else { one }
+    Subject {
+      kind,
+      passing: number(kind.series, Int(start) + mentions[at].1.which),
+      failing: number(kind.series, Int(start) + picks[at]),
+    }
+  })
+
+  lines = renumbered(layout, subjects, mentions)
+  found = compare_reversed(lines)
+  reported = reported_pairs(found)
+  is_aligned = found.alignment.in_failing.map(counterpart => counterpart is not none)
+  expect is_aligned.has(true) or lines.is_empty()
+  for j in 0..lines.size {
+    for i in 0..j {
+      (a, b) = (subjects[i], subjects[j])
+      are_aligned = is_aligned[i] and is_aligned[j]
+      if are_aligned and a.kind.series == b.kind.series {
+        expect (lines[i], lines[j], a.passing == b.passing)
+          == (lines[i], lines[j], a.failing == b.failing)
+      }
+
+      expect (lines[i], lines[j], reported.has((i, j)))
+        == (lines[i], lines[j], are_aligned and a == b)
     }
   }
 }
