@@ -86,11 +86,11 @@ test "two lines race just when they're about the same thing, however they're wor
 // Things whose numbers change between the runs. Those of one series are numbered together, as an
 // account, its lock and its balance are.
 table Numbered | series: Int | wordings: Str {
-  account      | 0           | "account %|the account #%|this account %|account[%]|account '%'"
-  lock         | 0           | "lock on account %|exclusive lock on account #%"
+  account      | 0           | "account %|the account #%|account[%]|account id=%|account with id %"
+  lock         | 0           | "lock on account %|exclusive lock on account #%|lock on account id=%"
   balance      | 0           | "balance of account %|the balance of the account #%"
-  order        | 1           | "order %|order #%"
-  queue        | 2           | "queue %|the queue #%"
+  order        | 1           | "order '%'|order #%|order id=%|order order_id=%|order number %"
+  queue        | 2           | "queue %|the queue #%|Queue %"
   connection   | 3           | "connection conn-%|the connection 'conn-%'"
   file         | 4           | "/data/%/out.txt|output to /data/%/out.txt"
   order_row    | 5           | "row % in table orders|row % of the orders table"
@@ -196,4 +196,24 @@ test "however the numbers change, a thing in one log never stands for two in the
         == (lines[i], lines[j], are_aligned and a == b)
     }
   }
+}
+
+// Each finding's resource, by its name in both logs. Lines are separated by "|".
+fn races(passing: Str, failing: Str) -> List<Text> {
+  compare(passing.replace("|", "\n"), failing.replace("|", "\n")).findings
+    .map(finding => "{finding.resource.passing} is {finding.resource.failing}")
+}
+
+test "an account and an order with the same id each get their own counterpart" {
+  expect races(
+    "[a] wrote account id=17|[b] read account id=17|[c] wrote order id=17|[d] read order id=17",
+    "[b] read account id=58|[a] wrote account id=58|[d] read order id=59|[c] wrote order id=59",
+  ) == ["account 17 is account 58", "order 17 is order 59"]
+}
+
+test "an account that's written in two ways has only one counterpart" {
+  expect races(
+    "[a] wrote account 17|[b] read account 17|[c] wrote account id=17|[d] read account id=17",
+    "[b] read account 58|[a] wrote account 58|[d] read account id=59|[c] wrote account id=59",
+  ) == ["account 17 is account 58"]
 }

@@ -92,8 +92,20 @@ pub fn Line.identifier_at(self, at: Int) -> Text {
   }
 
   if token.kind == :thread { return "thread {token.text}" }
+  named = @touches.first_where(touch => touch.to == at + 1)
+  if named is some(touch) and label_in(touch.resource, token.text) is some(label) {
+    return "{label} {token.text}"
+  }
+
   label = @tokens[..at].last_where(earlier => earlier.kind == :word)
   "{label?.text else "number"} {token.text}"
+}
+
+// The word before the number that a resource's name ends with. That isn't always the word before it
+// in the line, since `account id=17` is named "account 17".
+fn label_in(resource: Str, number: Str) -> Str? {
+  start = try (try resource.strip_suffix(number)).trim_suffix("#").strip_suffix(" ")
+  start.cut_last(' ').1 else start
 }
 
 pub fn Line.is_error(self) -> Bool {
