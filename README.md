@@ -71,8 +71,9 @@ in Chromium.
 - **Identifiers** are words with a digit in them, numbers of eight digits or more, numbers in a
   resource's name, and the values of fields such as `order_id`. A number of up to three digits is
   told apart by the word before it, so row 17 and thread 17 are two identifiers. In a resource's name
-  that's the name's own word, so `account id=17` and `order id=17` are two as well. Other numbers are
-  values, which may differ between aligned lines and are then highlighted.
+  that's the name's own word, so `account id=17` and `order id=17` are two as well, and so are
+  row 17 of two tables. Other numbers are values, which may differ between aligned lines and are then
+  highlighted.
 - **Resources** are paths, URLs, data files, addresses, keys such as `stock:sku-12`, names after a
   noun such as `lock`, `table` or `queue`, and the objects of verbs such as `read` and `write`. The
   words are English. A shared request or trace id isn't a resource.

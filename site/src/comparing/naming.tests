@@ -94,9 +94,11 @@ table Numbered | series: Int | wordings: Str {
   connection   | 3           | "connection conn-%|the connection 'conn-%'"
   file         | 4           | "/data/%/out.txt|output to /data/%/out.txt"
   order_row    | 5           | "row % in table orders|row % of the orders table"
+  user_row     | 6           | "row % in table users|row #% of users"
+  cache_entry  | 7           | "key % from cache pages|key % in the pages cache"
 }
 
-const series_count = 6
+const series_count = 8
 
 // Every series has the same short numbers. A long one is one identifier wherever it stands, so each
 // series has its own.
@@ -216,4 +218,13 @@ test "an account that's written in two ways has only one counterpart" {
     "[a] wrote account 17|[b] read account 17|[c] wrote account id=17|[d] read account id=17",
     "[b] read account 58|[a] wrote account 58|[d] read account id=59|[c] wrote account id=59",
   ) == ["account 17 is account 58"]
+}
+
+test "rows with one number in two tables each get their own counterpart" {
+  expect races(
+    "[a] wrote row 17 of orders|[b] read row 17 of orders"
+      + "|[c] wrote row 17 of users|[d] read row 17 of users",
+    "[b] read row 58 of orders|[a] wrote row 58 of orders"
+      + "|[d] read row 59 of users|[c] wrote row 59 of users",
+  ) == ["table orders row 17 is table orders row 58", "table users row 17 is table users row 59"]
 }
