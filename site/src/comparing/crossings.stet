@@ -40,7 +40,8 @@ pub spec fn is_visit(alignment: Alignment, resource: Resource, visit: Visit) -> 
     and visit.thread == alignment.passing.events[visit.step.passing].thread
 }
 
-// Each resource's visits, in the order of the passing log.
+// Each resource's visits, in the order of the passing log. A line that names a resource twice makes
+// one visit.
 pub fn visits_by_resource(alignment: Alignment) -> Map<Resource, List<Visit>> {
   claim every resource, visits in result {
     every visit in visits { is_visit(alignment, resource, visit) }
@@ -53,8 +54,10 @@ pub fn visits_by_resource(alignment: Alignment) -> Map<Resource, List<Visit>> {
       facing = alignment.failing.events[step.failing].touches
       twin = facing.first_where(other => other.from == touch.from) else continue
       resource = Resource { passing: touch.resource, failing: twin.resource }
-      found.get_or_insert(resource, [])
-        .push(Visit { step, thread: event.thread, access: touch.access })
+      edit visits = found.get_or_insert(resource, [])
+      if visits.last()?.step != step {
+        visits.push(Visit { step, thread: event.thread, access: touch.access })
+      }
     }
   }
 

@@ -37,6 +37,19 @@ test "a write isn't hidden by a read that follows it" {
     == [("x", 1, 3), ("x", 2, 3)]
 }
 
+test "a line that names a resource twice makes one crossing" {
+  line = each("read order 17, then wrote order 17", "read order #17, then wrote order 17")
+  expect crossings("[b] read order 17|[a] {line}", "[a] {line}|[b] read order 17")
+    == [("order 17", 1, 2)]
+}
+
+test "two paths that are one in the failing run are each still searched" {
+  expect crossings(
+    "[a] read /2027-01-08/f and wrote /2027-01-09/f|[b] wrote /2027-01-09/f",
+    "[b] wrote /2027-01-10/f|[a] read /2027-01-10/f and wrote /2027-01-10/f",
+  ) == [("/2027-01-09/f", 1, 2)]
+}
+
 test "the search stops at its limit" {
   (passing, failing) = ("[a] write x|[b] read x|[b] read x", "[b] read x|[b] read x|[a] write x")
   expect crossings(passing, failing).size == 2 and crossings(passing, failing, limit: 1).size == 1

@@ -90,20 +90,21 @@ table Numbered | series: Int | wordings: Str {
   lock         | 0           | "lock on account %|exclusive lock on account #%|lock on account id=%"
   balance      | 0           | "balance of account %|the balance of the account #%"
   order        | 1           | "order '%'|order #%|order id=%|order order_id=%|order number %"
-  queue        | 2           | "queue %|the queue #%|Queue %"
+  queue        | 2           | "queue %|the queue #%|Queue %|queue %, then wrote queue %"
   connection   | 3           | "connection conn-%|the connection 'conn-%'"
   file         | 4           | "/data/%/out.txt|output to /data/%/out.txt"
   order_row    | 5           | "row % in table orders|row % of the orders table"
   user_row     | 6           | "row % in table users|row #% of users"
   cache_entry  | 7           | "key % from cache pages|key % in the pages cache"
+  shard        | 8           | "row 7 in table %|row 7 of the table #%"
 }
 
-const series_count = 8
+const series_count = 9
 
 // Every series has the same short numbers. A long one is one identifier wherever it stands, so each
-// series has its own.
+// series has its own. The last looks like the seconds since 1970.
 fn number(series: Int, pick: Int) -> Text {
-  numbers = [17, 42, 999, 1000 + series, 88_410_000 + series]
+  numbers = [17, 42, 999, 1000 + series, 88_410_000 + series, 1_799_399_700 + series]
   "{numbers[pick % numbers.size]}"
 }
 
@@ -227,4 +228,20 @@ test "rows with one number in two tables each get their own counterpart" {
     "[b] read row 58 of orders|[a] wrote row 58 of orders"
       + "|[d] read row 59 of users|[c] wrote row 59 of users",
   ) == ["table orders row 17 is table orders row 58", "table users row 17 is table users row 59"]
+}
+
+test "every number in a resource's name is paired, so it can't stand for two" {
+  name = each("row 7 in table %", "order 179939970%")
+  swap = "[b] read {name}|[a] wrote {name}|"
+  found = compare(
+    "[a] wrote {name}\n[b] read {name}\n".replace("%", "1").repeat(2),
+    (swap.replace("%", "2") + swap.replace("%", "3")).replace("|", "\n"),
+  )
+  expect found.findings.size == 1 and found.alignment.in_failing.count(it => it is none) == 2
+}
+
+test "a resource's number isn't a changed value where the line names it a second time" {
+  (a, b) = ("[a] read account %, then wrote account %\n", "[b] read account %\n")
+  found = compare((a + b).replace("%", "17"), (b + a).replace("%", "58"))
+  expect found.findings.map(it => it.best().clues.has(:value_changed)) == [false]
 }

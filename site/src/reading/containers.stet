@@ -2,16 +2,16 @@
 // row 17 of another, whichever of the two a line names first.
 import ./names { is_identifier, is_plain_name, rest_of_name, word_at }
 import ./phrases { Phrase }
-import ./resources { is_introduced, is_verb, label_of }
+import ./resources { Name, is_introduced, is_verb, label_of }
 import ./vocabulary { container_nouns, fillers }
 
 // `part` is the index of the noun, such as "row", and `last` that of the end of its name.
-pub fn container_of(phrases: [Phrase], part: Int, last: Int) -> Text? {
+pub fn container_of(phrases: [Phrase], part: Int, last: Int) -> Name? {
   clause_start = phrases[..part].find_last_where(starts_clause) else 0
   clause_end =
     phrases[last + 1..].find_where(starts_clause).map(it => last + 1 + it) else phrases.size
   is_led_on = fillers.has(word_at(phrases, last + 1))
-  var candidates = List<(Distance, Text)>()
+  var candidates = List<(Distance, Name)>()
   for at, phrase in phrases[..clause_end] {
     if not container_nouns.has(phrase.lower) or part <= at <= last { continue }
     name = name_beside(phrases, at) else continue
@@ -23,7 +23,7 @@ pub fn container_of(phrases: [Phrase], part: Int, last: Int) -> Text? {
       phrases: (at - part).abs(),
     }
 
-    candidates.push((distance, "{phrase.lower} {name}"))
+    candidates.push((distance, Name { ..name, text: "{phrase.lower} {name.text}" }))
   }
 
   candidates.min_by(it => it.0)?.1 else bare_container(phrases, part, last)
@@ -46,22 +46,27 @@ fn starts_clause(phrase: Phrase) -> Bool {
 }
 
 // The name in `table=orders`, "in table orders" or "of the orders table", given its noun.
-fn name_beside(phrases: [Phrase], noun: Int) -> Text? {
+fn name_beside(phrases: [Phrase], noun: Int) -> Name? {
   name = noun + 1
   is_expected = phrases[noun].lower == "table" or fillers.has(label_of(phrases, noun))
   is_name = is_plain_name(phrases, name)
     or is_identifier(phrases, name)
     or vocabulary.vague_nouns.has(word_at(phrases, name))
   if is_introduced(phrases, name) or (is_expected and is_name) {
-    return "{phrases[name].text}{rest_of_name(phrases, name).text}"
+    rest = rest_of_name(phrases, name)
+    return Name { text: "{phrases[name].text}{rest.text}", first: name, last: rest.last }
   }
 
   is_before = not word_at(phrases, noun).is_empty() and is_led_name(phrases, noun - 1)
-  if is_before { "{phrases[noun - 1].text}" } else { none }
+  if is_before {
+    Name { text: phrases[noun - 1].text, first: noun - 1, last: noun - 1 }
+  } else {
+    none
+  }
 }
 
 // As in "row 17 of orders" or "updated orders row 17", where no noun says what "orders" is.
-fn bare_container(phrases: [Phrase], part: Int, last: Int) -> Text? {
+fn bare_container(phrases: [Phrase], part: Int, last: Int) -> Name? {
   noun = phrases[part].lower[..]
   if noun is not ("row" | "key") { return none }
 
@@ -79,7 +84,8 @@ fn bare_container(phrases: [Phrase], part: Int, last: Int) -> Text? {
     return none
   }
 
-  "{if noun == "row" { "table " } else { "" }}{phrases[name].text}"
+  text = "{if noun == "row" { "table " } else { "" }}{phrases[name].text}"
+  Name { text, first: name, last: name }
 }
 
 // A name that a verb or a word such as "the" leads to, and so isn't a level or a logger's name.

@@ -29,6 +29,9 @@ pub fn read_line(text: Str, format: Format) -> Line {
 
   for touch in touches {
     mark_numbers_as_identifiers(edit tokens[touch.from..touch.to])
+    if touch.container is some(span) {
+      mark_numbers_as_identifiers(edit tokens[span.from..span.to])
+    }
   }
 
   for at in 1..tokens.size {
@@ -40,9 +43,12 @@ pub fn read_line(text: Str, format: Format) -> Line {
   Line { tokens, touches }
 }
 
+// In a name, a long number is an id even if it looks like the seconds since 1970.
 fn mark_numbers_as_identifiers(edit tokens: [Token]) {
   for edit token in tokens {
-    if token.kind == :number { token.kind = :identifier }
+    is_number =
+      token.kind == :number or (token.kind == :time and token.text.bytes.all(c => c.is_digit()))
+    if is_number { token.kind = :identifier }
   }
 }
 

@@ -5,6 +5,7 @@ import ./names {
   identifier_after, is_identifier, is_plain_name, path_after, rest_of_name, rest_of_object, word_at,
 }
 import ./phrases { Phrase, phrases_of }
+import ./threads { Span }
 import ./tokens { Token }
 import ./vocabulary { fillers, non_names, nouns, numbered_nouns }
 
@@ -15,8 +16,9 @@ pub table Access | verb: Str {
   unknown        | "touches"
 }
 
-// The line's tokens from `from` up to `to` name the resource.
-pub data Touch { resource: Text, access: Access, from: Int, to: Int }
+// The line's tokens from `from` up to `to` name the resource. If it's a row or a key, those in
+// `container` name its table or the like. A line that names a resource twice has two touches.
+pub data Touch { resource: Text, access: Access, from: Int, to: Int, container: Span? }
 
 // `watched` has the person's own additions. Each is a name, a name's start such as "order-*", or a
 // field such as "account=".
@@ -25,13 +27,16 @@ pub fn find_touches(line: Str, tokens: [Token], watched: [Text]) -> List<Touch> 
   var touches = List<Touch>()
   for at in 0..phrases.size {
     name = name_at(phrases, at, watched) else continue
-    resource = within_container(phrases, name)
-    if touches.any(touch => touch.resource == resource) { continue }
+    span = name.span(phrases)
+    if touches.any(touch => touch.from == span.from) { continue }
+    is_part = numbered_nouns.has(label_of(phrases, name.first))
+    container = if is_part { container_of(phrases, name.first - 1, name.last) } else { none }
     touches.push(Touch {
-      resource,
+      resource: if container is some(found) { "{found.text} {name.text}" } else { name.text },
       access: access_at(phrases, name.first),
-      from: phrases[name.first].from,
-      to: phrases[name.last].to,
+      from: span.from,
+      to: span.to,
+      container: container.map(found => found.span(phrases)),
     })
   }
 
@@ -39,7 +44,11 @@ pub fn find_touches(line: Str, tokens: [Token], watched: [Text]) -> List<Touch> 
 }
 
 // `first` and `last` are the indexes of the phrases that a name starts and ends with.
-data Name { text: Text, first: Int, last: Int }
+pub data Name { text: Text, first: Int, last: Int }
+
+fn Name.span(self, phrases: [Phrase]) -> Span {
+  Span { from: phrases[@first].from, to: phrases[@last].to }
+}
 
 // A resource's name includes whatever the line says about which one it is. But a name that the
 // person has added is whole as it stands, and a number after it is a value.
@@ -104,12 +113,6 @@ fn is_one_path(text: Str) -> Bool {
     and not words.any(is_verb)
     and not words[1..].any(is_rooted)
     and not words[..words.size - 1].any(is_data_file)
-}
-
-fn within_container(phrases: [Phrase], name: Name) -> Text {
-  is_part = numbered_nouns.has(label_of(phrases, name.first))
-  container = if is_part { container_of(phrases, name.first - 1, name.last) } else { none }
-  if container is some(found) { "{found} {name.text}" } else { name.text }
 }
 
 // Whether the phrase is a resource, and the noun before it introduces it.
