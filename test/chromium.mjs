@@ -20,18 +20,20 @@ export const offerLogs = async (logs) => {
   logs.forEach((text, at) => dataTransfer.items.add(new File([text], ["pass.log", "fail.log"][at])));
   const slot = await until(() => document.querySelector(".slot"));
   slot.dispatchEvent(new DragEvent("drop", { dataTransfer, bubbles: true, cancelable: true }));
+  await new Promise(requestAnimationFrame); // Until it's redrawn, Compare may be enabled from before.
   (await until(() => button("Compare"))).click();
 };
 const helpers = Object.entries({ until, button, texts, offerLogs })
   .map(([name, code]) => `const ${name} = ${code};`).join("\n");
 
-function serve(site) {
+function serve(site, tamper) {
   const types = { ".html": "text/html", ".js": "text/javascript", ".wasm": "application/wasm" };
   return http.createServer((request, response) => {
     const file = path.join(site, request.url === "/" ? "index.html" : path.normalize(request.url));
-    if (!fs.existsSync(file)) return response.writeHead(404).end();
+    const body = fs.existsSync(file) ? tamper(request, fs.readFileSync(file)) : null;
+    if (body === null) return response.writeHead(404).end();
     response.writeHead(200, { "content-type": types[path.extname(file)] ?? "text/plain" });
-    response.end(fs.readFileSync(file));
+    response.end(body);
   }).listen(0, "127.0.0.1");
 }
 
@@ -50,14 +52,15 @@ function connect(browser) {
   });
 }
 
-// `work` gets a function that gives the value of an expression in the page.
-export async function withPage(work) {
+// `work` gets a function that gives the value of an expression in the page, and one that reloads
+// it. `tamper` may change a file as it's served, or give null for one that's missing.
+export async function withPage(work, tamper = (_request, body) => body) {
   const chromium = process.env.CHROME_PATH ?? "chromium";
   if (spawnSync(chromium, ["--version"]).error) {
     return fs.writeFileSync(process.env.SKIP_FILE, "Chromium isn't installed.");
   }
 
-  const server = serve(process.env.SITE);
+  const server = serve(process.env.SITE, tamper);
   await once(server, "listening");
   const profile = fs.mkdtempSync(path.join(os.tmpdir(), "chromium-"));
   const flags = ["--headless", "--no-sandbox", "--remote-debugging-pipe", "--window-size=1440,900"];
@@ -74,13 +77,15 @@ export async function withPage(work) {
   try {
     const { targetId } = await send("Target.createTarget", { url: "about:blank" });
     const { sessionId } = await send("Target.attachToTarget", { targetId, flatten: true });
-    await send("Page.navigate", { url: `http://127.0.0.1:${server.address().port}/` }, sessionId);
-    await work(async (code) => {
+    const load = () => send("Page.navigate", { url: `http://127.0.0.1:${server.address().port}/` }, sessionId);
+    const evaluate = async (code) => {
       const params = { expression: `{ ${helpers} ${code} }`, awaitPromise: true, returnByValue: true };
       const { result, exceptionDetails } = await send("Runtime.evaluate", params, sessionId);
       if (exceptionDetails) throw new Error(result.description);
       return result.value;
-    });
+    };
+    await load();
+    await work(evaluate, load);
   } finally {
     clearTimeout(deadline);
     server.close();

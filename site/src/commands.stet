@@ -27,8 +27,9 @@ live has_lone_thread =
 
 pub live can_export = not session.is_stale and (not triage.exported.is_empty() or @has_lone_thread)
 
-live shows_finding =
-  sections.section == :races and not session.is_opening and triage.selected is not none
+live shows_finding = sections.section == :races
+  and not (session.is_opening or session.has_failed)
+  and triage.selected is not none
 
 // A key never judges a finding that isn't on the screen.
 pub live available = all.filter(command => match command.id {

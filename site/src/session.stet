@@ -21,6 +21,7 @@ pub var own_logs: Frozen<Logs>? = none
 var wanted = Frozen.of(Logs.of(last_example() else :seats))
 pub var current = Frozen.of(Study(Logs.of(last_example() else :seats)))
 pub var has_failed = false
+var retries = 0
 
 live fingerprint = @wanted.fingerprint()
 pub live settings: Settings = reviews.all.get(@fingerprint)?.settings else Settings {}
@@ -49,7 +50,7 @@ fn read_own_logs() -> Logs? {
 }
 
 task compare_logs {
-  restart on @wanted, @settings
+  restart on @wanted, @settings, @retries
 
   @has_failed = false
   (logs, chosen) = (@wanted, @settings)
@@ -58,13 +59,21 @@ task compare_logs {
   if study is some(finished) { @current = Frozen.of(finished) } else { @has_failed = true }
 }
 
+// Asking again for logs that couldn't be compared has another try at them.
+fn want(logs: Frozen<Logs>) {
+  @wanted = logs
+  if @has_failed { @retries += 1 }
+}
+
 pub fn show_example(chosen: Example) {
-  (@example, @wanted) = (chosen, Frozen.of(Logs.of(chosen)))
+  want(Frozen.of(Logs.of(chosen)))
+  @example = chosen
   remember_shown(chosen.name)
 }
 
 pub fn show_own_logs() {
-  (@example, @wanted) = (none, @own_logs else return)
+  want(@own_logs else return)
+  @example = none
   remember_shown(own_name)
 }
 
