@@ -35,33 +35,105 @@ spec fn names(event: Event, resource: Str) -> Bool {
   any touch in event.touches { touch.resource == resource }
 }
 
+// The rule for what has to be reported. Two threads used the resource in opposite orders.
+pub spec fn is_swap(alignment: Alignment, resource: Resource, first: Step, second: Step) -> Bool {
+  is_use(alignment, first, resource)
+    and is_use(alignment, second, resource)
+    and alignment.passing.events[first.passing].thread
+      != alignment.passing.events[second.passing].thread
+    and first.passing < second.passing
+    and second.failing < first.failing
+}
+
+// The step's two lines name the resource at the same place. If they each name two resources, that
+// tells which is which.
+spec fn is_use(alignment: Alignment, step: Step, resource: Resource) -> Bool {
+  alignment.has(step) and any a in alignment.passing.events[step.passing].touches {
+    any b in alignment.failing.events[step.failing].touches {
+      a.from == b.from and a.resource == resource.passing and b.resource == resource.failing
+    }
+  }
+}
+
 pub spec fn is_visit(alignment: Alignment, resource: Resource, visit: Visit) -> Bool {
   touches(alignment, visit.step, resource)
     and visit.thread == alignment.passing.events[visit.step.passing].thread
 }
 
-// Each resource's visits, in the order of the passing log. A line that names a resource twice makes
-// one visit.
+// Each resource's visits, in the order of the passing log.
 pub fn visits_by_resource(alignment: Alignment) -> Map<Resource, List<Visit>> {
   claim every resource, visits in result {
-    every visit in visits { is_visit(alignment, resource, visit) }
+    is_in_passing_order(visits) and every visit in visits { is_visit(alignment, resource, visit) }
+  }
+
+  claim every resource: Resource {
+    every step: Step {
+      if is_use(alignment, step, resource) { has_visit(result, resource, step) }
+    }
   }
 
   var found = Map<Resource, List<Visit>>()
   for at, event in alignment.passing.events {
-    step = alignment.step_of(:passing, at) else continue
-    for touch in event.touches {
-      facing = alignment.failing.events[step.failing].touches
-      twin = facing.first_where(other => other.from == touch.from) else continue
-      resource = Resource { passing: touch.resource, failing: twin.resource }
-      edit visits = found.get_or_insert(resource, [])
-      if visits.last()?.step != step {
-        visits.push(Visit { step, thread: event.thread, access: touch.access })
+    invariant every resource, visits in found {
+      is_in_passing_order(visits) and every visit in visits {
+        is_visit(alignment, resource, visit) and visit.step.passing < at
       }
+    }
+
+    invariant every resource: Resource {
+      every step: Step {
+        if step.passing < at and is_use(alignment, step, resource) {
+          has_visit(found, resource, step)
+        }
+      }
+    }
+
+    step = alignment.step_of(:passing, at) else continue
+    spec before = found
+    uses = uses_in(alignment, step)
+    for resource, access in uses {
+      invariant every key, visits in found {
+        is_in_passing_order(visits) and every visit in visits {
+          is_visit(alignment, key, visit)
+            and visit.step.passing < if _rest.has(key) { at } else { at + 1 }
+        }
+      }
+
+      invariant every key: Resource {
+        every other: Step {
+          if has_visit(before, key, other) { has_visit(found, key, other) }
+        }
+      }
+
+      invariant every key: Resource {
+        if is_use(alignment, step, key) and not _rest.has(key) { has_visit(found, key, step) }
+      }
+
+      found.get_or_insert(resource, []).push(Visit { step, thread: event.thread, access })
     }
   }
 
   found
+}
+
+// The resources that a step uses. If its line names one twice, the first time says how.
+fn uses_in(alignment: Alignment, step: Step) -> Map<Resource, Access> {
+  proved require alignment.has(step)
+  claim every resource: Resource { result.has(resource) == is_use(alignment, step, resource) }
+
+  var uses = Map<Resource, Access>()
+  for touch in alignment.passing.events[step.passing].touches {
+    for twin in alignment.failing.events[step.failing].touches {
+      resource = Resource { passing: touch.resource, failing: twin.resource }
+      if twin.from == touch.from and not uses.has(resource) { uses[resource] = touch.access }
+    }
+  }
+
+  uses
+}
+
+spec fn has_visit(found: Map<Resource, List<Visit>>, resource: Resource, step: Step) -> Bool {
+  found.get(resource) is some(visits) and any visit in visits { visit.step == step }
 }
 
 // A thread's visits of one kind.
