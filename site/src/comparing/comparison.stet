@@ -2,10 +2,10 @@
 import json { Json }
 import ../reading/line { Format }
 import ../reading/log { Log }
-import ./alignment { Alignment }
+import ./alignment { Alignment, Step }
 import ./clues { Evidence }
-import ./crossings { Resource, crossings_among, visits_by_resource }
-import ./findings { Finding, findings_on, is_sound }
+import ./crossings { Resource, crossings_among, is_swap, visits_by_resource }
+import ./findings { Finding, findings_on, is_sound, reports }
 import ./matching { Pin, align }
 
 // The person's corrections to the page's guesses.
@@ -32,6 +32,23 @@ pub type Comparison {
 }
   claim every finding in @findings { is_sound(@alignment, finding) }
   claim every at in 1..@findings.size { @findings[at - 1].score() >= @findings[at].score() }
+  claim every resource: Resource {
+    @crowded.has(resource) or misses_none(@alignment, @findings, resource)
+  }
+
+// Wherever one thread overtook another on the resource, a finding on it shows that thread
+// overtaking that other. A run of swaps is shown by one of them, so it needn't be at the same
+// lines.
+pub spec fn misses_none(alignment: Alignment, findings: [Finding], resource: Resource) -> Bool {
+  events = alignment.passing.events
+  every first: Step {
+    every second: Step {
+      if is_swap(alignment, resource, first, second) {
+        reports(findings, resource, (events[first.passing].thread, events[second.passing].thread))
+      }
+    }
+  }
+}
 
 pub fn compare(
   passing: Str,
@@ -44,7 +61,13 @@ pub fn compare(
   alignment = align(Log(passing, settings.format), Log(failing, settings.format), settings.pins)
   evidence = Evidence(alignment)
   var findings = List<Finding>(), crowded = List<Resource>()
-  for resource, visits in visits_by_resource(alignment) {
+  by_resource = visits_by_resource(alignment)
+  for resource, visits in by_resource {
+    invariant every finding in findings { is_sound(alignment, finding) }
+    invariant every done: Resource {
+      _rest.has(done) or crowded.has(done) or misses_none(alignment, findings, done)
+    }
+
     crossings = crossings_among(visits, limit)
     if crossings.size >= limit { crowded.push(resource) }
     findings.append(findings_on(alignment, evidence, resource, crossings))

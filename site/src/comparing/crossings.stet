@@ -1,6 +1,5 @@
 // Finds where two threads touched one resource in one order in the passing run, and in the other
 // order in the failing run.
-import ../reading/log { Event }
 import ../reading/resources { Access }
 import ./alignment { Alignment, Step }
 
@@ -13,29 +12,10 @@ pub data Visit { step: Step, thread: Text, access: Access }
 // `first` came first in the passing run, and `second` overtook it in the failing run.
 pub data Crossing { first: Visit, second: Visit }
 
-// The rule for what may be reported, in terms of the logs alone.
-pub spec fn is_race(alignment: Alignment, resource: Resource, crossing: Crossing) -> Bool {
-  (first, second) = (crossing.first.step, crossing.second.step)
-  touches(alignment, first, resource)
-    and touches(alignment, second, resource)
-    and alignment.passing.events[first.passing].thread
-      != alignment.passing.events[second.passing].thread
-    and first.passing < second.passing
-    and second.failing < first.failing
-}
+pub fn Crossing.threads(self) -> (Text, Text) { (@first.thread, @second.thread) }
 
-// The step is in both logs, and both of its lines name the resource.
-pub spec fn touches(alignment: Alignment, step: Step, resource: Resource) -> Bool {
-  alignment.has(step)
-    and names(alignment.passing.events[step.passing], resource.passing)
-    and names(alignment.failing.events[step.failing], resource.failing)
-}
-
-spec fn names(event: Event, resource: Str) -> Bool {
-  any touch in event.touches { touch.resource == resource }
-}
-
-// The rule for what has to be reported. Two threads used the resource in opposite orders.
+// The rule for what's reported, in terms of the logs alone. Two threads used the resource in
+// opposite orders.
 pub spec fn is_swap(alignment: Alignment, resource: Resource, first: Step, second: Step) -> Bool {
   is_use(alignment, first, resource)
     and is_use(alignment, second, resource)
@@ -45,9 +25,9 @@ pub spec fn is_swap(alignment: Alignment, resource: Resource, first: Step, secon
     and second.failing < first.failing
 }
 
-// The step's two lines name the resource at the same place. If they each name two resources, that
-// tells which is which.
-spec fn is_use(alignment: Alignment, step: Step, resource: Resource) -> Bool {
+// The step is in both logs, and both of its lines name the resource. They do so at the same place,
+// which tells two resources on one line apart.
+pub spec fn is_use(alignment: Alignment, step: Step, resource: Resource) -> Bool {
   alignment.has(step) and any a in alignment.passing.events[step.passing].touches {
     any b in alignment.failing.events[step.failing].touches {
       a.from == b.from and a.resource == resource.passing and b.resource == resource.failing
@@ -55,8 +35,15 @@ spec fn is_use(alignment: Alignment, step: Step, resource: Resource) -> Bool {
   }
 }
 
+// The crossing is a swap, and has its threads' true names.
+pub spec fn is_race(alignment: Alignment, resource: Resource, crossing: Crossing) -> Bool {
+  is_swap(alignment, resource, crossing.first.step, crossing.second.step)
+    and is_visit(alignment, resource, crossing.first)
+    and is_visit(alignment, resource, crossing.second)
+}
+
 pub spec fn is_visit(alignment: Alignment, resource: Resource, visit: Visit) -> Bool {
-  touches(alignment, visit.step, resource)
+  is_use(alignment, visit.step, resource)
     and visit.thread == alignment.passing.events[visit.step.passing].thread
 }
 
@@ -132,7 +119,7 @@ fn uses_in(alignment: Alignment, step: Step) -> Map<Resource, Access> {
   uses
 }
 
-spec fn has_visit(found: Map<Resource, List<Visit>>, resource: Resource, step: Step) -> Bool {
+pub spec fn has_visit(found: Map<Resource, List<Visit>>, resource: Resource, step: Step) -> Bool {
   found.get(resource) is some(visits) and any visit in visits { visit.step == step }
 }
 
@@ -210,7 +197,7 @@ pub spec fn is_among(visits: [Visit], crossing: Crossing) -> Bool {
 }
 
 // If `second` overtook `first`, then it's reported to have overtaken something in the same lane.
-spec fn is_covered(crossings: [Crossing], first: Visit, second: Visit) -> Bool {
+pub spec fn is_covered(crossings: [Crossing], first: Visit, second: Visit) -> Bool {
   if is_crossed(first, second) {
     any found in crossings {
       found.second == second and found.first.lane() == first.lane()
@@ -220,7 +207,7 @@ spec fn is_covered(crossings: [Crossing], first: Visit, second: Visit) -> Bool {
   }
 }
 
-spec fn is_in_passing_order(visits: [Visit]) -> Bool {
+pub spec fn is_in_passing_order(visits: [Visit]) -> Bool {
   every j in 0..visits.size {
     every i in 0..j { visits[i].step.passing < visits[j].step.passing }
   }

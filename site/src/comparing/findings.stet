@@ -25,6 +25,14 @@ pub spec fn is_sound(alignment: Alignment, finding: Finding) -> Bool {
   every place in finding.places { is_race(alignment, finding.resource, place.crossing) }
 }
 
+// Some finding on the resource has a place where the second thread overtook the first.
+pub spec fn reports(findings: [Finding], resource: Resource, threads: (Text, Text)) -> Bool {
+  any finding in findings {
+    finding.resource == resource
+      and any place in finding.places { place.crossing.threads() == threads }
+  }
+}
+
 pub fn findings_on(
   alignment: Alignment,
   evidence: Evidence,
@@ -33,9 +41,15 @@ pub fn findings_on(
 ) -> List<Finding> {
   proved require every crossing in crossings { is_race(alignment, resource, crossing) }
   claim every finding in result { is_sound(alignment, finding) }
+  claim every crossing in crossings { reports(result, resource, crossing.threads()) }
 
   var groups = Map<Text, List<Crossing>>()
-  for crossing in strongest_of_each_stretch(alignment, evidence, resource, crossings) {
+  strongest = strongest_of_each_stretch(alignment, evidence, resource, crossings)
+  for at, crossing in strongest {
+    invariant every earlier in strongest[..at] {
+      groups.get(id_of(alignment, resource, earlier)) is some(group) and group.has(earlier)
+    }
+
     invariant every _, group in groups {
       not group.is_empty() and every member in group { is_race(alignment, resource, member) }
     }
@@ -46,6 +60,9 @@ pub fn findings_on(
   var findings = List<Finding>()
   for id, group in groups {
     invariant every finding in findings { is_sound(alignment, finding) }
+    invariant every done, members in groups {
+      _rest.has(done) or every member in members { reports(findings, resource, member.threads()) }
+    }
 
     findings.push(Finding { id, resource, places: places_of(alignment, evidence, resource, group) })
   }
@@ -60,6 +77,9 @@ fn places_of(
   group: [Crossing],
 ) -> List<Place> {
   claim result.size == group.size and every place in result { group.has(place.crossing) }
+  claim every crossing in group {
+    any place in result { place.crossing == crossing }
+  }
 
   var places = List<Place>()
   for crossing in group {
@@ -84,10 +104,19 @@ fn strongest_of_each_stretch(
   crossings: [Crossing],
 ) -> List<Crossing> {
   claim every crossing in result { crossings.has(crossing) }
+  claim every crossing in crossings {
+    any kept in result { kept.threads() == crossing.threads() }
+  }
 
   var stretches = List<Stretch>(), latest = Map<(Text, Text), Int>()
-  for crossing in crossings {
-    threads = (crossing.first.thread, crossing.second.thread)
+  for done, crossing in crossings {
+    invariant every pair, at in latest {
+      0 <= at < stretches.size and stretches[at].strongest.threads() == pair
+    }
+
+    invariant every earlier in crossings[..done] { latest.has(earlier.threads()) }
+
+    threads = crossing.threads()
     score = score_of(evidence.clues(alignment, resource, crossing))
     reach = crossing.first.step.failing
     if latest.get(threads) is some(at) and crossing.second.step.failing < stretches[at].reach {
