@@ -2,7 +2,7 @@
 import crc
 import json { Json }
 import ./comparing/alignment { Run }
-import ./comparing/comparison { Comparison, Settings, compare }
+import ./comparing/comparison { Comparison, Settings, compare, has_swaps }
 import ./comparing/funnel { Funnel }
 import ./examples { Example }
 import ./showing/lanes { Lanes }
@@ -36,6 +36,13 @@ pub data Study {
 }
 
 pub fn Study.new(logs: Logs, settings: Settings = Settings {}) -> Study {
+  claim result.passing_name == logs.passing.name and result.failing_name == logs.failing.name
+  claim result.comparison.alignment.passing.text == logs.passing.text
+  claim result.comparison.alignment.failing.text == logs.failing.text
+  claim every resource in result.comparison.crowded {
+    has_swaps(result.comparison.alignment, resource, 50_000)
+  }
+
   comparison = compare(logs.passing.text, logs.failing.text, settings)
   Study {
     fingerprint: logs.fingerprint(),

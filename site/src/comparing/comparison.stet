@@ -4,7 +4,9 @@ import ../reading/line { Format }
 import ../reading/log { Log }
 import ./alignment { Alignment, Step }
 import ./clues { Evidence }
-import ./crossings { Resource, crossings_among, is_swap, visits_by_resource }
+import ./crossings {
+  Crossing, Resource, are_different, crossings_among, is_race, is_swap, visits_by_resource,
+}
 import ./findings { Finding, findings_on, is_sound, reports }
 import ./matching { Pin, align }
 
@@ -50,6 +52,15 @@ pub spec fn misses_none(alignment: Alignment, findings: [Finding], resource: Res
   }
 }
 
+// The resource has at least this many different swaps.
+pub spec fn has_swaps(alignment: Alignment, resource: Resource, count: Int) -> Bool {
+  any swaps: List<Crossing> {
+    swaps.size >= count
+      and are_different(swaps)
+      and every swap in swaps { is_race(alignment, resource, swap) }
+  }
+}
+
 pub fn compare(
   passing: Str,
   failing: Str,
@@ -57,6 +68,7 @@ pub fn compare(
   limit: Int = crossings_per_resource,
 ) -> Comparison {
   claim result.alignment.passing.text == passing and result.alignment.failing.text == failing
+  claim every resource in result.crowded { has_swaps(result.alignment, resource, limit) }
 
   alignment = align(Log(passing, settings.format), Log(failing, settings.format), settings.pins)
   evidence = Evidence(alignment)
@@ -64,6 +76,7 @@ pub fn compare(
   by_resource = visits_by_resource(alignment)
   for resource, visits in by_resource {
     invariant every finding in findings { is_sound(alignment, finding) }
+    invariant every done in crowded { has_swaps(alignment, done, limit) }
     invariant every done: Resource {
       _rest.has(done) or crowded.has(done) or misses_none(alignment, findings, done)
     }
@@ -75,4 +88,31 @@ pub fn compare(
 
   findings.sort_by(finding => finding.best().rank())
   Comparison { alignment, findings, crowded, first_error: evidence.first_error }
+}
+
+// If a thread overtook another just once on a resource, a finding has those very lines.
+pub proof fn a_lone_swap_is_found(
+  found: Comparison,
+  resource: Resource,
+  first: Step,
+  second: Step,
+) {
+  spec events = found.alignment.passing.events
+
+  require is_swap(found.alignment, resource, first, second) and not found.crowded.has(resource)
+  require every a: Step {
+    every b: Step {
+      if is_swap(found.alignment, resource, a, b)
+          and events[a.passing].thread == events[first.passing].thread
+          and events[b.passing].thread == events[second.passing].thread {
+        a == first and b == second
+      }
+    }
+  }
+
+  claim any finding in found.findings {
+    finding.resource == resource and any place in finding.places {
+      place.crossing.first.step == first and place.crossing.second.step == second
+    }
+  }
 }

@@ -96,6 +96,39 @@ test "just the files whose order changed have findings, at the lines that swappe
   }
 }
 
+type Rounds = List<List<Act>> where it.size <= 4
+
+// The claims would let one place stand for all of two threads' swaps, however far apart they are.
+test "swaps in separate rounds of a test each get a place of their own" (rounds: Rounds) {
+  var expected = Set<(Int, Int, Int, Int)>(), lines = List<(Int, Act)>()
+  for round, acts in rounds {
+    order = failing_order(acts)
+    for position, j in order {
+      for i in order[position..] {
+        if i < j and acts[i].file == acts[j].file {
+          expected.add((round, acts[i].file, acts[i].thread, acts[j].thread))
+        }
+      }
+    }
+
+    lines.extend(acts.map(act => (round, act)))
+  }
+
+  found =
+    compare(rounds.map(it => passing_log(it)).join(""), rounds.map(it => failing_log(it)).join(""))
+  reported = found.findings.flat_map(finding => finding.places).map(place => {
+    (round, first) = lines[place.crossing.first.step.passing]
+    (
+      round,
+      Int(first.file),
+      Int(first.thread),
+      Int(lines[place.crossing.second.step.passing].1.thread),
+    )
+  })
+
+  expect Set.of(reported) == expected
+}
+
 // The resources that have findings when thread a writes one line, b the other, and the two swap.
 fn races(first: Str, second: Str, watched: List<Text> = []) -> List<Text> {
   (a, b) = ("[a] {first}\n", "[b] {second}\n")

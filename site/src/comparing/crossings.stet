@@ -134,6 +134,8 @@ fn Visit.lane(self) -> Lane { Lane { thread: @thread, access: @access } }
 pub fn crossings_among(visits: [Visit], limit: Int) -> List<Crossing> {
   claim every crossing in result { is_among(visits, crossing) }
 
+  claim if is_in_passing_order(visits) { are_different(result) }
+
   // Short of the limit, no overtaking is missed.
   claim if result.size < limit and is_in_passing_order(visits) {
     every j in 0..visits.size {
@@ -154,6 +156,9 @@ pub fn crossings_among(visits: [Visit], limit: Int) -> List<Crossing> {
       }
     }
 
+    invariant every crossing in crossings { visits[..at].has(crossing.second) }
+    invariant if is_in_passing_order(visits) { are_different(crossings) }
+
     if crossings.size >= limit { break }
     crossings.extend(overtaken(latest, second))
     lane = second.lane()
@@ -166,6 +171,11 @@ pub fn crossings_among(visits: [Visit], limit: Int) -> List<Crossing> {
 }
 
 fn overtaken(latest: Map<Lane, Visit>, second: Visit) -> List<Crossing> {
+  proved require every lane, held in latest { held.lane() == lane }
+  claim every j in 0..result.size {
+    every i in 0..j { result[i].first != result[j].first }
+  }
+
   claim every crossing in result {
     crossing.second == second
       and is_crossed(crossing.first, crossing.second)
@@ -178,6 +188,8 @@ fn overtaken(latest: Map<Lane, Visit>, second: Visit) -> List<Crossing> {
 
   var found = List<Crossing>()
   for _, first in latest {
+    invariant every crossing in found { not _rest.has(crossing.first.lane()) }
+
     if is_crossed(first, second) { found.push(Crossing { first, second }) }
   }
 
@@ -204,6 +216,16 @@ pub spec fn is_covered(crossings: [Crossing], first: Visit, second: Visit) -> Bo
     }
   } else {
     true
+  }
+}
+
+// No two of the crossings are of the same two lines.
+pub spec fn are_different(crossings: [Crossing]) -> Bool {
+  every j in 0..crossings.size {
+    every i in 0..j {
+      crossings[i].first.step != crossings[j].first.step
+        or crossings[i].second.step != crossings[j].second.step
+    }
   }
 }
 

@@ -7,6 +7,7 @@ pub fn cautions(study: Study) -> List<Text> {
   // Where no race could have been found, finding none never passes without a word.
   claim has_two_threads(study.comparison.alignment.passing) or not result.is_empty()
   claim has_two_threads(study.comparison.alignment.failing) or not result.is_empty()
+  claim study.comparison.crowded.is_empty() or not result.is_empty()
 
   alignment = study.comparison.alignment
   var found = List<Text>()
