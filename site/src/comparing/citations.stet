@@ -28,28 +28,39 @@ fn citation(alignment: Alignment, run: Run, party: Party, visit: Visit) -> Citat
 }
 
 // Each place of each finding cites two lines of each log. Every line is quoted exactly, under its
-// own number. The two are in their true order, are on different threads, and share a resource.
-pub proof fn citations_are_exact(found: Comparison, rank: Int, place: Int, run: Run) {
+// own number. The two are in their true order, are on different threads, and name the finding's
+// resource. The other log's two are their counterparts, in the opposite order.
+pub proof fn citations_are_exact(found: Comparison, rank: Int, place: Int) {
   require 0 <= rank < found.findings.size and 0 <= place < found.findings[rank].places.size
 
+  spec (alignment, resource) = (found.alignment, found.findings[rank].resource)
   spec crossing = found.findings[rank].places[place].crossing
-  spec log = found.alignment.log(run)
-  claim are_exact(log.text, cite(found.alignment, crossing, run))
-  claim share_a_resource(log, cite(found.alignment, crossing, run))
+  spec passing = cite(alignment, crossing, :passing)
+  spec failing = cite(alignment, crossing, :failing)
+  claim are_exact(alignment.passing, resource.passing, passing)
+  claim are_exact(alignment.failing, resource.failing, failing)
+  claim are_counterparts(alignment, passing.0, failing.1)
+  claim are_counterparts(alignment, passing.1, failing.0)
 
-  threads_stay_paired(found.alignment, crossing.first.step, crossing.second.step)
+  threads_stay_paired(alignment, crossing.first.step, crossing.second.step)
 }
 
-spec fn share_a_resource(log: Log, cited: (Citation, Citation)) -> Bool {
-  any a in log.events[cited.0.number - 1].touches {
-    any b in log.events[cited.1.number - 1].touches { a.resource == b.resource }
-  }
-}
-
-spec fn are_exact(log: Str, cited: (Citation, Citation)) -> Bool {
+spec fn are_exact(log: Log, resource: Str, cited: (Citation, Citation)) -> Bool {
   (earlier, later) = cited
-  1 <= earlier.number < later.number <= log.lines().size
-    and log.lines()[earlier.number - 1] == earlier.text
-    and log.lines()[later.number - 1] == later.text
+  is_exact(log, resource, earlier)
+    and is_exact(log, resource, later)
+    and earlier.number < later.number
     and earlier.thread != later.thread
+}
+
+spec fn is_exact(log: Log, resource: Str, cited: Citation) -> Bool {
+  1 <= cited.number <= log.text.lines().size
+    and cited.text == log.text.lines()[cited.number - 1]
+    and cited.thread == log.events[cited.number - 1].thread
+    and any touch in log.events[cited.number - 1].touches { touch.resource == resource }
+}
+
+spec fn are_counterparts(alignment: Alignment, passing: Citation, failing: Citation) -> Bool {
+  alignment.in_failing.get(passing.number - 1) == some(some(failing.number - 1))
+    and passing.party == failing.party
 }

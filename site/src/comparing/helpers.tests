@@ -34,6 +34,32 @@ pub fn failing_log(acts: [Act]) -> Text {
     .join("")
 }
 
+// A log's text, and the lines that it was made from.
+pub data Written { text: Text = "", lines: List<Text> = [] }
+
+pub type Clutter = nothing | blank | trace | windows_ending | progress | markup
+
+// Gives each line its own time, so that no two are alike, and adds what could shift or change it.
+pub fn cluttered(log: Str, clutter: [Clutter]) -> Written {
+  var written = Written {}
+  for at, plain in log.lines() {
+    line = "{plain[..8]}.{at.zero_pad(3)}{plain[8..]}"
+    kind = if clutter.is_empty() { Clutter.nothing } else { clutter[at % clutter.size] }
+    lines: List<Text> = match kind {
+      :nothing | :windows_ending => [line]
+      :blank => ["", line]
+      :trace => [line, "\tat Till.open"]
+      :progress => ["{line},  50%\r# 100% "]
+      :markup => ["{line}, <b>é</b> &amp; ```"]
+    }
+
+    for it in lines { written.text.add(it + if kind == :windows_ending { "\r\n" } else { "\n" }) }
+    written.lines.append(lines)
+  }
+
+  written
+}
+
 fn describe(act: Act, folder: Str) -> Text {
   verb = if act.is_write { "wrote" } else { "read" }
   "{["alpha", "beta", "gamma"][act.thread]} {verb} /{folder}/{["a", "b", "c"][act.file]}"

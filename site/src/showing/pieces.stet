@@ -6,9 +6,13 @@ pub data Piece { text: Text, style: Style }
 
 // `other_values` are the numbers in the line's counterpart, if it has one.
 pub fn pieces_of(text: Str, format: Format, other_values: [Text] = []) -> List<Piece> {
+  claim joined(result) == text.bytes
+
   line = read_line(text, format)
   var pieces = List<Piece>(), end = 0, values_seen = 0
   for at, token in line.tokens {
+    invariant 0 <= end <= text.size and joined(pieces) == text.bytes[..end]
+
     var style: Style = match token.kind {
       :time => :time
       :thread => :thread
@@ -23,7 +27,7 @@ pub fn pieces_of(text: Str, format: Format, other_values: [Text] = []) -> List<P
 
     if line.touches.any(touch => touch.from <= at < touch.to) { style = :resource }
     add(edit pieces, text[end..token.start], :plain)
-    add(edit pieces, token.text, style)
+    add(edit pieces, text[token.start..token.end()], style)
     end = token.end()
   }
 
@@ -31,7 +35,11 @@ pub fn pieces_of(text: Str, format: Format, other_values: [Text] = []) -> List<P
   pieces
 }
 
+pub spec fn joined(pieces: [Piece]) -> [u8] { pieces.flat_map(piece => piece.text.bytes) }
+
 fn add(edit pieces: List<Piece>, text: Str, style: Style) {
+  claim joined(pieces) == joined(old pieces) + text.bytes
+
   if text.is_empty() { return }
   if edit pieces.last() is some(last) and last.style == style {
     last.text.add(text)

@@ -1,4 +1,6 @@
 import test_tabs { css, open_tab }
+import ../comparing/comparison { compare }
+import ../comparing/helpers as logs { Act, Clutter, cluttered, failing_log, passing_log }
 import ../helpers { drop_logs }
 
 with test_tabs
@@ -49,4 +51,46 @@ test "a line far down a log with odd line endings is the one that's marked" {
   expect test_tabs.becomes_true(5s, () => {
     tab.texts(css("dialog [aria-current=true]")) == ["[b] read x"]
   })
+}
+
+// Three threads go through two files, twice over, and each is held back by another amount.
+fn busy_acts() -> List<Act> {
+  round = List.filled_by(6, at => Act {
+    thread: at % 3,
+    file: at / 3,
+    is_write: at % 2 == 0,
+    delay: u8(2 * (2 - at % 3)),
+  })
+
+  round + round
+}
+
+test "every place of every finding quotes the lines that have those numbers in the files" {
+  clutter: List<Clutter> = each([:blank, :windows_ending, :trace, :nothing], [:progress], [:markup])
+  passing = cluttered(passing_log(busy_acts()), clutter)
+  failing = cluttered(failing_log(busy_acts()), clutter.reversed())
+  findings = compare(passing.text, failing.text).findings
+  expect findings.size > 1 and findings.any(finding => finding.places.size > 1)
+
+  tab = open_tab("/")
+  drop_logs(tab, passing.text, failing.text)
+  for finding in findings {
+    for place in finding.places {
+      (a, b) = (place.crossing.first.step, place.crossing.second.step)
+      numbers = [a.passing, b.passing, b.failing, a.failing].map(at => "{at + 1}")
+      lines = [
+        passing.lines[a.passing],
+        passing.lines[b.passing],
+        failing.lines[b.failing],
+        failing.lines[a.failing],
+      ]
+      expect tab.texts(css(".quote .line-number")) == numbers
+
+      // A test reads each run of spaces as one.
+      expect tab.texts(css(".quote .line-text")) == lines.map(line => line.words().list().join(" "))
+      if finding.places.size > 1 { tab.click("Next place") }
+    }
+
+    tab.press("j")
+  }
 }

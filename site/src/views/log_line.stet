@@ -22,14 +22,15 @@ pub view LineNumber(run: Run, number: Int) {
   </button>
 }
 
-pub view LineText(run: Run, at: Int) {
+// `at` says which event the text is from, and only decides its colors.
+pub view LineText(text: Str, run: Run, at: Int) {
   study = session.current
   alignment = study.comparison.alignment
   event = alignment.log(run).events.get(at) else return
   other_values = alignment.counterpart(run, at)?.values else []
 
   <code class="line-text thread-{color_of(study.lanes.index(run, event.thread))}">
-    for i, piece in pieces_of(event.text, study.settings.format, other_values) key i {
+    for i, piece in pieces_of(text, study.settings.format, other_values) key i {
       <span class="piece-{piece.style.name}">{piece.text}</span>
     }
   </code>

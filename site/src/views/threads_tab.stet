@@ -46,8 +46,8 @@ view Aligned(lane: Lane) {
     <DataTable table={@table} label="Aligned lines">
       view cell(row, field) {
         match field {
-          "passing_text" => <Cell run={:passing} number={row.passing}/>
-          "failing_text" => <Cell run={:failing} number={row.failing}/>
+          "passing_text" => <Cell run={:passing} number={row.passing} text={row.passing_text}/>
+          "failing_text" => <Cell run={:failing} number={row.failing} text={row.failing_text}/>
           else => <span class="difference" data-difference={row.difference}>{row.difference}</span>
         }
       }
@@ -55,10 +55,10 @@ view Aligned(lane: Lane) {
   </div>
 }
 
-view Cell(run: Run, number: Int?) {
+view Cell(run: Run, number: Int?, text: Str) {
   if number is some(found) {
     <div class="cell">
-      <LineNumber run={run} number={found}/><LineText run={run} at={found - 1}/>
+      <LineNumber run={run} number={found}/><LineText text={text} run={run} at={found - 1}/>
     </div>
   }
 }

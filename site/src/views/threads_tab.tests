@@ -16,4 +16,8 @@ test "a thread's lines face their counterparts, and its differences are counted"
     == ["12", "16", "22", "27", "29", "31", "32", "34"]
   expect tab.texts(css("[aria-label^='Failing line']"))
     == ["13", "15", "17", "20", "23", "26", "32", "37", "39", "41"]
+  expect tab.texts(css(".cell:has([aria-label='Passing line 27']) .line-text"))
+    == ["09:15:02.050 [pool-1-thread-3] DEBUG Stock - read seats:show-42 left=0"]
+  expect tab.texts(css(".cell:has([aria-label='Failing line 20']) .line-text"))
+    == ["16:42:37.053 [pool-2-thread-2] DEBUG Stock - read seats:show-42 left=1"]
 }
