@@ -53,7 +53,10 @@ pub fn cluttered(log: Str, clutter: [Clutter]) -> Written {
       :markup => ["{line}, <b>é</b> &amp; ```"]
     }
 
-    for it in lines { written.text.add(it + if kind == :windows_ending { "\r\n" } else { "\n" }) }
+    for it in lines {
+      written.text.add(it + if kind == :windows_ending { "\r\n" } else { "\n" })
+    }
+
     written.lines.append(lines)
   }
 
