@@ -3,15 +3,23 @@ import ./comparing/alignment { Run }
 import ./comparing/citations { cite }
 import ./comparing/clues { likelihood }
 import ./comparing/crossings { Crossing }
-import ./comparing/findings { Finding, Place }
+import ./comparing/findings { Finding, Place, is_sound }
 import ./review { Review, short_list }
 import ./showing/cautions { cautions }
 import ./showing/wording
 import ./study { Study }
 
+part proofs/report
+
 const most_other_places = 5
 
 pub fn report(study: Study, review: Review) -> Text {
+  claim every at in short_list(study.comparison.findings, review) {
+    every pointer in pointers(study, study.comparison.findings[at]) {
+      result.bytes.contains(pointer)
+    }
+  }
+
   findings = study.comparison.findings[..]
   chosen = short_list(findings, review)
   var paragraphs: List<Text> = [
@@ -20,14 +28,53 @@ pub fn report(study: Study, review: Review) -> Text {
       + "log `{study.passing_name}` with the failing log `{study.failing_name}`.",
   ]
   paragraphs.append(cautions(study))
-  for at in chosen {
+  for done, at in chosen {
+    invariant every earlier in chosen[..done] {
+      every pointer in pointers(study, findings[earlier]) { is_in_one(paragraphs, pointer) }
+    }
+
     paragraphs.append(entry(study, at + 1, findings[at], review.note(findings[at].id)))
+  }
+
+  prove every at in chosen {
+    every pointer in pointers(study, findings[at]) {
+      (paragraphs.join("\n\n") + "\n").bytes.contains(pointer)
+    }
+  } by {
+    joining_keeps(paragraphs, pointer)
   }
 
   paragraphs.join("\n\n") + "\n"
 }
 
+// The whole lines with which the report points to the logs. A finding's best place is quoted from
+// both, and the next five are given by their lines' numbers.
+pub spec fn pointers(study: Study, finding: Finding) -> [[u8]] {
+  best = finding.places[0].crossing
+  [quoted(study, best, :passing), quoted(study, best, :failing)]
+    + finding.places[1..min(finding.places.size, 6)].map(place => numbered(place.crossing))
+}
+
+spec fn quoted(study: Study, crossing: Crossing, run: Run) -> [u8] {
+  (alignment, a, b) = (study.comparison.alignment, crossing.first.step, crossing.second.step)
+  (name, lines, earlier, later) = match run {
+    :passing => (study.passing_name, alignment.passing.text.lines(), a.passing, b.passing)
+    :failing => (study.failing_name, alignment.failing.text.lines(), b.failing, a.failing)
+  }
+
+  "\n    {name}:{earlier + 1}: {lines[earlier]}\n    {name}:{later + 1}: {lines[later]}\n".bytes
+}
+
+spec fn numbered(crossing: Crossing) -> [u8] {
+  (a, b) = (crossing.first.step, crossing.second.step)
+  passing = "passing lines {a.passing + 1} and {b.passing + 1}"
+  "\n- {passing}, failing lines {b.failing + 1} and {a.failing + 1}\n".bytes
+}
+
 fn entry(study: Study, rank: Int, finding: Finding, note: Str) -> List<Text> {
+  proved require is_sound(study.comparison.alignment, finding)
+  claim every pointer in pointers(study, finding) { is_in_one(result, pointer) }
+
   place = finding.best()
   reasons = place.clues.map(clue => clue.sentence).join(" ")
   var paragraphs: List<Text> = [
@@ -45,6 +92,8 @@ fn entry(study: Study, rank: Int, finding: Finding, note: Str) -> List<Text> {
 
 // The lines are indented and not fenced, so that nothing in a log can end the block.
 fn side(study: Study, crossing: Crossing, run: Run) -> Text {
+  claim "{result}\n".bytes.contains(quoted(study, crossing, run))
+
   (earlier, later) = cite(study.comparison.alignment, crossing, run)
   order =
     "`{earlier.thread}` {earlier.access.verb} it, then `{later.thread}` {later.access.verb} it"
@@ -53,8 +102,14 @@ fn side(study: Study, crossing: Crossing, run: Run) -> Text {
 }
 
 fn other_places(study: Study, places: [Place]) -> Text {
+  claim every place in places[..min(places.size, 5)] {
+    "{result}\n".bytes.contains(numbered(place.crossing))
+  }
+
   var text = "They also swap in {places.size.with_noun("other place", "other places")}:\n"
-  for place in places[..min(places.size, most_other_places)] {
+  for done, place in places[..min(places.size, most_other_places)] {
+    invariant every it in places[..done] { "{text}\n".bytes.contains(numbered(it.crossing)) }
+
     numbers = Run.all.map(run => {
       (earlier, later) = cite(study.comparison.alignment, place.crossing, run)
       "{run.name} lines {earlier.number} and {later.number}"

@@ -1,3 +1,4 @@
+import ./comparing/helpers { Act, Clutter, cluttered, failing_log, passing_log }
 import ./study { Logs, Source }
 
 test "a report has each suspect's rank, reasons, note and exact lines" {
@@ -57,4 +58,41 @@ test "a report passes on the comparison's cautions" {
   })
 
   expect report(study, Review {}).contains("Less than a quarter of the lines could be aligned.")
+}
+
+// The claim says that these lines are in the report. This also checks that each is under its own
+// finding's heading, and that there are no others.
+test "each finding's quotes and line numbers are those of the original logs" (
+  acts: List<Act>,
+  rounds: u8,
+  clutter: List<Clutter>,
+) {
+  count = Int(rounds) % 8 + 1
+  passing = cluttered(passing_log(acts.first_items(12)).repeat(count), clutter)
+  failing = cluttered(failing_log(acts.first_items(12)).repeat(count), clutter.reversed())
+  study = Study(Logs {
+    passing: Source { name: "good.log", text: passing.text },
+    failing: Source { name: "bad.log", text: failing.text },
+  })
+
+  findings = study.comparison.findings.first_items(10)
+  entries = report(study, Review {}).split_text("\n## ").list()[1..]
+  expect entries.size == findings.size
+  for at, finding in findings {
+    (a, b) = (finding.best().crossing.first.step, finding.best().crossing.second.step)
+    var expected = [a.passing, b.passing].map(it => "    good.log:{it + 1}: {passing.lines[it]}")
+    expected += [b.failing, a.failing].map(it => "    bad.log:{it + 1}: {failing.lines[it]}")
+    for place in finding.places.first_items(6)[1..] {
+      (c, d) = (place.crossing.first.step, place.crossing.second.step)
+      expected.push(
+        "- passing lines {c.passing + 1} and {d.passing + 1}, "
+          + "failing lines {d.failing + 1} and {c.failing + 1}"
+      )
+    }
+
+    if finding.places.size > 6 { expected.push("- and {finding.places.size - 6} more") }
+    expect entries[at].starts_with("{at + 1}. ")
+    found = entries[at].lines().filter(it => it.starts_with("    ") or it.starts_with("- "))
+    expect found.join("\n") == expected.join("\n")
+  }
 }
