@@ -62,7 +62,8 @@ spec fn quoted(study: Study, crossing: Crossing, run: Run) -> [u8] {
     :failing => (study.failing_name, alignment.failing.text.lines(), b.failing, a.failing)
   }
 
-  "\n    {name}:{earlier + 1}: {lines[earlier]}\n    {name}:{later + 1}: {lines[later]}\n".bytes
+  (first, second) = (lines[earlier].replace("\r", "\r    "), lines[later].replace("\r", "\r    "))
+  "\n    {name}:{earlier + 1}: {first}\n    {name}:{later + 1}: {second}\n".bytes
 }
 
 spec fn numbered(crossing: Crossing) -> [u8] {
@@ -90,14 +91,19 @@ fn entry(study: Study, rank: Int, finding: Finding, note: Str) -> List<Text> {
   paragraphs
 }
 
-// The lines are indented and not fenced, so that nothing in a log can end the block.
+// The lines are indented and not fenced, so that nothing in a log can end the block. Markdown
+// starts a new line at a carriage return, such as a progress bar leaves, so what follows is
+// indented too.
 fn side(study: Study, crossing: Crossing, run: Run) -> Text {
   claim "{result}\n".bytes.contains(quoted(study, crossing, run))
 
   (earlier, later) = cite(study.comparison.alignment, crossing, run)
   order =
     "`{earlier.thread}` {earlier.access.verb} it, then `{later.thread}` {later.access.verb} it"
-  quotes = [earlier, later].map(line => "    {study.name(run)}:{line.number}: {line.text}")
+  quotes = [earlier, later].map(line => {
+    "    {study.name(run)}:{line.number}: {line.text.replace("\r", "\r    ")}"
+  })
+
   "{run.title}: {order}.\n\n{quotes.join("\n")}"
 }
 

@@ -51,6 +51,17 @@ test "a long list of other places is cut short, and says so" {
   expect text.count("- passing lines") == 5 and text.ends_with("\n- and 2 more\n")
 }
 
+test "a carriage return inside a quoted line doesn't let the rest out of its block" {
+  (a, b) = ("[a] write x, 50%\r# done\n", "[b] read x\n")
+  study = Study(Logs {
+    passing: Source { name: "p", text: a + b },
+    failing: Source { name: "f", text: b + a },
+  })
+
+  expect report(study, Review {})
+    .contains("\n\n    p:1: [a] write x, 50%\r    # done\n    p:2: [b] read x\n\n")
+}
+
 test "a report passes on the comparison's cautions" {
   study = Study(Logs {
     passing: Source { name: "p", text: "[a] one" },
@@ -93,6 +104,6 @@ test "each finding's quotes and line numbers are those of the original logs" (
     if finding.places.size > 6 { expected.push("- and {finding.places.size - 6} more") }
     expect entries[at].starts_with("{at + 1}. ")
     found = entries[at].lines().filter(it => it.starts_with("    ") or it.starts_with("- "))
-    expect found.join("\n") == expected.join("\n")
+    expect found.join("\n") == expected.join("\n").replace("\r", "\r    ")
   }
 }
