@@ -31,6 +31,19 @@ pub fn short_list(findings: [Finding], review: Review) -> List<Int> {
     if review.verdict(finding.id) == :suspect { result.has(at) }
   }
 
+  claim every at in 1..result.size { result[at - 1] < result[at] }
+
+  // Nothing else joins the suspects. Without any, a finding is left out only for ten above it.
+  claim if findings.any(finding => review.verdict(finding.id) == :suspect) {
+    every at in result { review.verdict(findings[at].id) == :suspect }
+  } else {
+    result.size <= 10 and every at, finding in findings {
+      review.verdict(finding.id) == :dismissed
+        or result.has(at)
+        or (result.size == 10 and result[9] < at)
+    }
+  }
+
   suspects = with_verdict(findings, review, :suspect)
   if not suspects.is_empty() { return suspects }
   var undecided = with_verdict(findings, review, :undecided)
@@ -47,6 +60,10 @@ pub fn with_verdict(findings: [Finding], review: Review, verdict: Verdict) -> Li
     if review.verdict(finding.id) == verdict { result.has(at) }
   }
 
+  claim every j in 0..result.size {
+    every i in 0..j { result[i] < result[j] }
+  }
+
   var found = List<Int>()
   for at, finding in findings {
     if review.verdict(finding.id) == verdict { found.push(at) }
@@ -56,6 +73,10 @@ pub fn with_verdict(findings: [Finding], review: Review, verdict: Verdict) -> Li
 }
 
 pub fn remaining(findings: [Finding], review: Review) -> List<Int> {
+  claim every at, finding in findings {
+    result.has(at) == (review.verdict(finding.id) != :dismissed)
+  }
+
   List
     .filled_by(findings.size, at => at)
     .filter(at => review.verdict(findings[at].id) != :dismissed)
