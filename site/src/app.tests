@@ -1,5 +1,5 @@
 import test_tabs { css, open_tab }
-import ./helpers { choose_example }
+import ./helpers { choose_example, wait_for_comparison }
 
 with test_tabs
 
@@ -24,6 +24,22 @@ test "another example can be chosen, and is still there after a reload" {
   tab.reload()
   expect tab.has_text(css(".summary"), "The price that came back")
     and tab.count(css(".finding")) == 3
+}
+
+test "a comparison that's overtaken by another choice never takes its place" {
+  (last, first_finding) =
+    each((Example.upload, "/tmp/thumbs2841907/b70d3a15.png"), (Example.seats, "seats:show-42"))
+  tab = open_tab("/")
+  for example in [Example.cache, last] {
+    expect tab.is_visible("Comparing the logs…") == (example == last)
+    tab.click("Examples")
+    tab.click("{example.title} ({example.format})")
+  }
+
+  wait_for_comparison(tab)
+  test_tabs.wait(1s)
+  expect tab.has_text(css(".summary"), last.title)
+    and tab.texts(css(".finding .name"))[0] == first_finding
 }
 
 // Of the 17, there are 3 lines only in the passing log, 8 only in the failing one, and 3 in each
