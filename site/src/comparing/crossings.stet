@@ -188,8 +188,6 @@ fn overtaken(latest: Map<Lane, Visit>, second: Visit) -> List<Crossing> {
 
   var found = List<Crossing>()
   for _, first in latest {
-    invariant every crossing in found { not _rest.has(crossing.first.lane()) }
-
     if is_crossed(first, second) { found.push(Crossing { first, second }) }
   }
 

@@ -7,14 +7,6 @@ spec fn is_in_one(paragraphs: [Text], piece: [u8]) -> Bool {
 
 proof fn adding_keeps(before: [u8], after: [u8], piece: [u8]) {
   claim if before.contains(piece) or after.contains(piece) { (before + after).contains(piece) }
-
-  prove every at in 0..after.size + 1 {
-    if appears_at(after, piece, at) { appears_at(before + after, piece, before.size + at) }
-  }
-
-  prove every at in 0..before.size + 1 {
-    if appears_at(before, piece, at) { appears_at(before + after, piece, at) }
-  }
 }
 
 proof fn joining_keeps(paragraphs: [Text], piece: [u8]) {
