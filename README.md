@@ -12,6 +12,12 @@ It's written in Stet, whose pages are experimental. It has been tried only in Ch
     stet test --thorough --scripts    # needs Node 22.15 or later, and Chromium
     stet release                      # writes the site to site/dist
 
+## An open question
+
+Should `account 1001` and `queue 1001` be one identifier or two? They're one today, so that `8841` is
+the same in `order 8841`, `order_id=8841` and `/orders/8841`. If the two change to different numbers,
+the lines about one of them aren't aligned, and a race there is missed.
+
 ## Using it
 
 The page opens on one of three made-up examples. **Open your logs** takes two files or pasted texts.
@@ -32,29 +38,55 @@ for each pair of logs. **Forget your logs**, under Examples, removes them. Press
 **An identifier in one log stands for only one in the other, throughout.** It's proved that the
 pairing is one to one, whatever is guessed or chosen by hand, and that two lines are aligned only if
 their threads and all their identifiers are paired with each other. Which words are identifiers, and
-whether the guesses are good ones, is only tested.
+whether the guesses are good ones, is only tested. That includes generated lines about things whose
+numbers change between the runs, both consistently and not.
 
 **Reordered events that share no resource are never reported as a race.** It's proved that the two
 events of every finding are on different threads, are in opposite orders in the two logs, and were
-read as touching the same resource in each. Reading a resource's name from a line is a heuristic,
-and is only tested, in part on generated lines about things that are known to be the same or not.
+read as touching the finding's resource in each. Reading a resource's name from a line is a
+heuristic, and is only tested, in part on generated lines about things that are known to be the same
+or not.
 
-**Every finding points to the exact lines in both original logs.** It's proved that each line that a
-finding cites is, letter for letter, the line of that number in the text that was compared. Decoding
-a file, drawing a citation and writing it into the report are only tested.
+**Threads that touch one resource in opposite orders are reported.** Call it a swap when two aligned
+lines on different threads are in opposite orders, and each was read as naming the resource at the
+same place in both logs. It's proved that:
+
+- For every swap, a finding on that resource shows the same thread overtaking the same other one,
+  unless the search on that resource was cut short. If those threads have no other such swap, it's
+  shown at its very lines.
+- A search is cut short only on a resource that has at least 50,000 different swaps, and the
+  comparison then has a warning.
+
+The proof starts from the lines that were aligned and the threads and resources that were read, so
+it would hold if there were none. That those are found is only tested, as is that two threads get a
+place for each separate run of swaps. Both are tested on generated logs, against a plain comparison
+of every two lines.
+
+**Every finding points to the exact lines in both original logs.** It's proved that:
+
+- Each line that a finding cites is, letter for letter, the line of that number in the text that was
+  compared, and the lines cited from one log are the counterparts of those from the other.
+- Cutting a line into colored pieces loses and changes nothing. The page draws the citation's own
+  text that way.
+- For each finding on the short list, the report has the four lines of its best place, each with its
+  file's name and its number, and the right numbers for up to five other places. A quote differs from
+  its line only by an indent after any carriage return, which Markdown needs.
+
+Decoding a file, what the page draws, and the log that a line's number opens are only tested. So is
+that the report puts each quote under its own heading, and has no others.
 
 It's also proved that:
 
 - Findings are in order of score. The scores themselves are only tested.
-- A comparison in which either log has fewer than two threads always has a warning. Its wording, and
-  showing it on the page and in the exported list, are only tested.
-- The short list has every suspect, and nothing that was dismissed.
-- Given a resource's uses in order, the search misses no use that overtook another thread's, unless
-  it stops at its limit. Collecting those uses and grouping the results into findings are tested,
-  on generated logs, against a plain comparison of every two lines.
+- A comparison in which either log has fewer than two threads always has a warning. The wording of
+  the warnings, and showing them on the page and in the exported list, are only tested.
+- The short list is just the suspects or, if there are none, the top ten that aren't dismissed, in
+  order of rank. That no two findings share a verdict is only tested.
 
 The proofs are about calls that return, and don't rule out a panic. The page itself is only tested,
-in Chromium.
+in Chromium. That includes a worker that's missing or breaks (test/failed_worker.mjs). The page then
+says so, shows no findings, and tries again when you open the same logs or reload. The compiler
+refuses any code that sends a request, loads an address or follows a link (package.stet).
 
 ## What it understands, and its limits
 
@@ -73,7 +105,7 @@ in Chromium.
   told apart by the word before it, so row 17 and thread 17 are two identifiers. In a resource's name
   that's the name's own word, so `account id=17` and `order id=17` are two as well, and so are
   row 17 of two tables. Other numbers are values, which may differ between aligned lines and are then
-  highlighted.
+  highlighted. A date or a time of day is masked and not paired, even in a path.
 - **Resources** are paths, URLs, data files, addresses, keys such as `stock:sku-12`, names after a
   noun such as `lock`, `table` or `queue`, and the objects of verbs such as `read` and `write`. The
   words are English. A shared request or trace id isn't a resource.
@@ -93,19 +125,20 @@ in Chromium.
     their endings, so a rare one may be taken for a name, or a rare name for one of them.
 - A line can't always settle what it names. By that rule, `wrote balance 100` and `read balance 90`
   name two things, and a race between them is missed. Add `balance` on the Resources tab to make them
-  one, with the numbers as values.
+  one, with the numbers as values. Capitals count too, so `Account 17` isn't `account 17`.
 - A finding is a lead. The order of the lines is taken for the order of the events, and only lines
   that are in both logs can cross. If a pool splits its jobs among its workers differently in the
   two runs, the jobs that moved aren't aligned. An id from a counter may be paired wrongly.
 - A log may have 100,000 lines and 20 MB. Two of 100,000 lines took about ten seconds, in a worker
   (test/largest.mjs). Only the first 2,000 bytes of a line are compared. The search on one resource
-  stops at 50,000 crossings, and the page and the report then say so.
+  stops at 50,000 swaps, and the page and the report then say so.
 
 ## The code
 
 In site/src, reading/ turns text into events, comparing/ aligns them and finds the races, and
 showing/ lays the results out. None of those has a var or a view. session.stet, triage.stet,
-reviews.stet and commands.stet have the page's main state, and views/ draws it.
+reviews.stet and commands.stet have the page's main state, and views/ draws it. proofs/ has the
+report's lemmas.
 
 Two of Stet's parts that might have fitted were left. extra/diff_view does its own comparison and
 numbers its own lines, so it can't show a thread's lines under their original numbers with paired
