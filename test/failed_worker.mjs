@@ -21,7 +21,9 @@ const showing = (first) => ({ alerts: [], first: [first], canExport: true });
 
 // What's on the screen once the page has stopped working.
 const screen = `(async () => {
+  await until(() => document.querySelector("main"));
   await new Promise((resolve) => setTimeout(resolve, 200));
+  await new Promise(requestAnimationFrame);
   await until(() => document.querySelector("main:not([aria-busy=true])"));
   return {
     alerts: texts("main [role=alert]"),

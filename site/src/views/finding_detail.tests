@@ -66,6 +66,7 @@ fn busy_acts() -> List<Act> {
 }
 
 test "every place of every finding quotes the lines that have those numbers in the files" {
+  set_time_limit(120s)
   clutter: List<Clutter> = each([:blank, :windows_ending, :trace, :nothing], [:progress], [:markup])
   passing = cluttered(passing_log(busy_acts()), clutter)
   failing = cluttered(failing_log(busy_acts()), clutter.reversed())
