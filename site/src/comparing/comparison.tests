@@ -155,6 +155,14 @@ test "an object that leads to a path gives way to it" {
   expect races("Writing output to /tmp/a.txt", "Writing output to /tmp/a.txt") == ["/tmp/a.txt"]
 }
 
+test "two paths or URLs that differ only after a mark such as = or ? are two resources" {
+  expect races("wrote /data/day=1/a.bin", "read /data/day=2/b.bin") == []
+  expect races("PUT https://shop.test/item?id=1", "GET https://shop.test/item?id=2") == []
+  expect races("wrote /data/report(1).txt", "read /data/report(2).txt") == []
+  expect races("wrote 2027-01-08.log", "read 2027-01-09.log") == []
+  expect races("wrote /data/my%20a.txt", "read /data/my%20a.txt") == ["/data/my%20a.txt"]
+}
+
 test "a row belongs to its table, whichever comes first" {
   expect races("updated row 17 in table orders", "updated row 17 in table users") == []
   expect races("updated row 17 in table orders", "read table orders row 17")
