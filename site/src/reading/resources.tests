@@ -283,3 +283,46 @@ test "a name that a person has added is whole, whatever stands beside it" {
   expect touches("wrote queue 5", ["queue"]) == ["write queue"]
   expect touches("updated order order-81", ["order-*"]) == ["write order-81"]
 }
+
+const path_starts: List<Text> = ["/data/", "./", "https://shop.test/", "out/", "2027-01-08/", ""]
+const path_endings: List<Text> = [".csv", "/a.csv", "/a.bin", "?id=7", "?q=a+b&page=2", ""]
+
+const path_parts: List<Text> = [
+  "a", "17", "a-1", "day=1/b", "my%20file", "a+b", "c++", "r&d", "copy(1)", "[id]", "\{id}", "a@b",
+  "a_b", "é", "2027-01-08", "09:15:02", "$HOME", "a~1",
+]
+
+// What may stand around a path in a line, with % for the path.
+const path_settings: List<Text> = [
+  "%", "%.", "%, at last", "%?", "% (5 bytes)", "(%)", "[%]", "file=% n=5", "to: %;", "'%'",
+]
+
+test "a path or a URL is one name, whatever is in it or around it" (
+  start: u8,
+  parts: [u8; 2],
+  ending: u8,
+  setting: u8,
+) {
+  middle = parts.map(pick => path_parts[Int(pick) % path_parts.size]).join("/")
+  first = path_starts[Int(start) % path_starts.size]
+
+  // A path with no root is known only by its ending. In "day=1/a.csv", day would be a field.
+  path = if is_rooted("{first}a") {
+    "{first}{middle}/z{path_endings[Int(ending) % path_endings.size]}"
+  } else {
+    "{first}z+1/{middle}.csv"
+  }
+
+  line = "saved {path_settings[Int(setting) % path_settings.size].replace("%", path)}"
+  expect (line, touches(line)) == (line, ["write {path}"])
+}
+
+test "what's only joined to a path isn't part of it" {
+  for rest in ["=5", ",512", "(512 bytes)", "(512)", "[ok]", "!", ";done", "|ok"] {
+    expect (rest, touches("saved /config/a{rest}")) == (rest, ["write /config/a"])
+  }
+
+  expect touches("saved /in/a=/out/b") == ["write /in/a", "write /out/b"]
+  expect touches("cache.put(a.txt)") == ["write a.txt"]
+  expect touches("wrote ledger 5ms/op") == ["write ledger"]
+}
