@@ -116,6 +116,9 @@ refuses any code that sends a request, loads an address or follows a link (packa
     `bank account 17` and `balance of account 17` are names of their own.
   - Where the object leads by `to`, `into`, `from`, `of` or `in` to a path, a URL or a data file,
     that's the resource, and the object isn't one.
+  - A path or a URL is taken whole, with any query: `/data/day=1/a`, `copy(1).txt`, `/item?id=7`. It
+    ends at a space, a comma or a last `=` that gives a value, as in `/config/size=5`, unless it's
+    in quotes. So `/my files/a` and `/my files/b` are both read as touching `/my`.
   - A row or key belongs to its table, whichever the line names first. `table orders row 17` and
     `row=17 table=orders` also touch the table as a whole, but `row 17 in table orders` doesn't.
   - A quoted name is taken whole, though a quoted message, as in `msg="…"`, is read word by word.

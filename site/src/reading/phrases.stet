@@ -1,5 +1,7 @@
 // Joins tokens into phrases, such as a path or "stock:sku-12", and notes what stands between them.
+import ./resources { is_path }
 import ./tokens { Token }
+import ./vocabulary
 
 // What separates a phrase from the one before it. A `:field` is `=` or `:`, as after a field's
 // name, and a `:bracket` is one that opens.
@@ -26,7 +28,7 @@ pub fn phrases_of(
   var phrases = List<Phrase>(), at = 0
   while at < tokens.size {
     previous_end = phrases.last()?.to else 0
-    to = if can_start(tokens[at]) { phrase_end(tokens, at) } else { at }
+    to = phrase_end(line, tokens, at)
     if quoted_end(tokens, at) is some(end) and end > to {
       phrases.push(Phrase { ..phrase_of(line, tokens, previous_end, at, end), is_quoted: true })
       if ends_with_name(phrases) {
@@ -81,29 +83,85 @@ fn is_joined(tokens: [Token], at: Int) -> Bool {
   0 < at < tokens.size and tokens[at].start == tokens[at - 1].end()
 }
 
-fn can_start(token: Token) -> Bool {
+// This is `from` if no phrase starts there. A path may start with a date, and has more kinds of
+// punctuation in it than other phrases do.
+fn phrase_end(line: Str, tokens: [Token], from: Int) -> Int {
+  first = tokens[from]
+  if not can_start(tokens, from) and first.kind != :time { return from }
+  plain = if can_start(tokens, from) { plain_end(tokens, from) } else { from }
+  path = path_end(tokens, from)
+  is_longer = path > plain and is_path(line[first.start..tokens[path - 1].end()].lower_ascii())
+  if is_longer { path } else { plain }
+}
+
+fn can_start(tokens: [Token], at: Int) -> Bool {
+  token = tokens[at]
   match token.kind {
     :word | :identifier | :number => true
     // A long id may look like the seconds since 1970.
     :time => token.text.bytes.all(c => c.is_digit())
-    else => token.text is "/" | "." | "~" | "#"
+    // The slash in "5ms/op" isn't a root.
+    _ if token.text == "/" => not (is_joined(tokens, at) and tokens[at - 1].kind == :time)
+    else => token.text is "." | "~" | "#"
   }
 }
 
 // Punctuation at the end is left out, since it belongs to the sentence.
-fn phrase_end(tokens: [Token], from: Int) -> Int {
+fn plain_end(tokens: [Token], from: Int) -> Int {
   var end = from
   for at in from..tokens.size {
-    token = tokens[at]
-    if token.kind == :thread or (at > from and token.start > tokens[at - 1].end()) { break }
-    if token.kind != :symbol {
+    if not goes_on(tokens, from, at) { break }
+    if tokens[at].kind != :symbol {
       end = at + 1
-    } else if token.text is not ("/" | "\\" | "." | ":" | "@" | "#" | "~" | "-" | "$") {
+    } else if not is_joining_mark(tokens[at].text) {
       break
     }
   }
 
   end
+}
+
+// Brackets or an `=` are part of a path that goes on after them, as "/a/copy(1).txt" and
+// "/a/day=1/b" do. At its end they give a value, as in "/a/size=5", unless that's in a query.
+fn path_end(tokens: [Token], from: Int) -> Int {
+  var end = from, depth = 0, has_folder = false, is_query = false, is_value = false
+  var is_whole_part = false
+  for at in from..tokens.size {
+    if not goes_on(tokens, from, at) { break }
+    token = tokens[at]
+    before = if at > from { tokens[at - 1].text } else { "" }
+    if token.kind != :symbol {
+      is_ending = before == "." and vocabulary.data_endings.has(token.text)
+      if depth == 0 and (is_ending or not is_value) { end = at + 1 }
+      continue
+    }
+
+    match token.text {
+      "(" | "[" | "\{" => (depth, is_whole_part) = (depth + 1, before == "/")
+      ")" | "]" | "}" if depth > 0 => {
+        depth -= 1
+        if depth == 0 and is_whole_part { end = at + 1 }
+      }
+
+      "/" | "\\" if depth > 0 => break
+      "/" | "\\" => (has_folder, is_value) = (true, false)
+      "?" if has_folder => is_query = true
+      "=" if is_query => {}
+      "=" if has_folder and tokens.get(at + 1)?.text != "/" => is_value = true
+      "+" | "%" | "&" | "*" => {}
+      else => if not is_joining_mark(token.text) { break }
+    }
+  }
+
+  end
+}
+
+fn goes_on(tokens: [Token], from: Int, at: Int) -> Bool {
+  tokens[at].kind != :thread and (at == from or is_joined(tokens, at))
+}
+
+fn is_joining_mark(text: Str) -> Bool {
+  text is "/" | "\\" | "." | ":" | "@" | "#" | "~" | "-" | "$"
 }
 
 // A quote inside a quoted message has a backslash before it.

@@ -317,11 +317,14 @@ test "a path or a URL is one name, whatever is in it or around it" (
   expect (line, touches(line)) == (line, ["write {path}"])
 }
 
-test "what's only joined to a path isn't part of it" {
+test "a path ends where a value, a remark or the next item begins" {
   for rest in ["=5", ",512", "(512 bytes)", "(512)", "[ok]", "!", ";done", "|ok"] {
     expect (rest, touches("saved /config/a{rest}")) == (rest, ["write /config/a"])
   }
 
+  expect touches("saved /users/[id]") == ["write /users/[id]"]
+  expect touches("saved /data/day=mon.csv") == ["write /data/day=mon.csv"]
+  expect touches("saved send(https://shop.test/a).then") == ["write https://shop.test/a"]
   expect touches("saved /in/a=/out/b") == ["write /in/a", "write /out/b"]
   expect touches("cache.put(a.txt)") == ["write a.txt"]
   expect touches("wrote ledger 5ms/op") == ["write ledger"]
