@@ -163,6 +163,13 @@ test "two paths or URLs that differ only after a mark such as = or ? are two res
   expect races("wrote /data/my%20a.txt", "read /data/my%20a.txt") == ["/data/my%20a.txt"]
 }
 
+test "an index or an id in brackets tells two things apart" {
+  expect races("wrote accounts[alice]", "read accounts[bob]") == []
+  expect races("wrote accounts[alice]", "read accounts['alice']") == ["accounts alice"]
+  expect races("wrote grid[1][2]", "read grid[1][3]") == []
+  expect races("Updating Account(id=17, open=true)", "Reading Account(id=42, open=true)") == []
+}
+
 test "a row belongs to its table, whichever comes first" {
   expect races("updated row 17 in table orders", "updated row 17 in table users") == []
   expect races("updated row 17 in table orders", "read table orders row 17")
