@@ -16,6 +16,9 @@ table Kind   | names: Str            | wordings: Str {
   spaced     | "a b|a c|b c"         | "'/data/%.txt'|input from '/data/%.txt'"
   row        | "orders|users|staff"  | "table % row 17|row 17 in table %|row 17 of the % table"
   entry      | "prices|pages|tokens" | "cache=% key=k1|key=k1 cache=%|key k1 from cache %"
+  element    | "ann|k2|17"           | "totals[%]|the totals['%']|totals[%].cents"
+  cell       | "1|2|x"               | "grid[1][%]|the grid[1]['%']"
+  record     | "17|42|a1"            | "Order(id=%)|Order\{id=%, paid=true}|Order[id=%]|Order (id: %)"
 }
 
 table Ending | text: Str {
@@ -97,9 +100,10 @@ table Numbered | series: Int | wordings: Str {
   user_row     | 6           | "row % in table users|row #% of users"
   cache_entry  | 7           | "key % from cache pages|key % in the pages cache"
   shard        | 8           | "row 7 in table %|row 7 of the table #%"
+  record       | 9           | "Cart(id=%)|Cart\{id=%, paid=true}|Cart %"
 }
 
-const series_count = 9
+const series_count = 10
 
 // Every series has the same short numbers. A long one is one identifier wherever it stands, so each
 // series has its own. The last looks like the seconds since 1970.
