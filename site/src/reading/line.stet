@@ -1,6 +1,6 @@
 // Reads one line of a log: who wrote it, what it touches, and which parts change between runs.
 import json { Json }
-import ./resources { Touch, find_touches }
+import ./resources { Touch, find_touches, is_number }
 import ./threads { find_thread }
 import ./tokens { Token, tokenize }
 import ./vocabulary
@@ -109,11 +109,11 @@ pub fn Line.identifier_at(self, at: Int) -> Text {
 
 // The word before the number that a resource's name ends with. That isn't always the word before it
 // in the line, since `account id=17` is named "account 17". Each table numbers its own rows, so a
-// row or a key keeps all that comes before it.
+// row, a key or a second index keeps all that comes before it.
 fn label_in(resource: Str, number: Str) -> Str? {
   start = try (try resource.strip_suffix(number)).trim_suffix("#").strip_suffix(" ")
   word = start.cut_last(' ').1 else start
-  if vocabulary.numbered_nouns.has(word) { start } else { word }
+  if vocabulary.numbered_nouns.has(word) or is_number(word) { start } else { word }
 }
 
 pub fn Line.is_error(self) -> Bool {

@@ -6,7 +6,16 @@ import ./vocabulary { generic_nouns }
 // The words that a name goes on with, each after a space. `last` is the index of its last phrase.
 pub data Rest { text: Text = "", last: Int }
 
-fn Rest.of(phrases: [Phrase], at: Int) -> Rest { Rest { text: " {phrases[at].text}", last: at } }
+// The phrase, and any indexes that follow it.
+fn Rest.of(phrases: [Phrase], at: Int) -> Rest {
+  var rest = Rest { text: " {phrases[at].text}", last: at }
+  while is_index(phrases, rest.last + 1) {
+    rest.last += 1
+    rest.text.add(" {phrases[rest.last].text}")
+  }
+
+  rest
+}
 
 // What follows a verb's object, as in "user alice", "bank account 17" or "balance of account 17".
 pub fn rest_of_object(phrases: [Phrase], object: Int) -> Rest {
@@ -14,7 +23,8 @@ pub fn rest_of_object(phrases: [Phrase], object: Int) -> Rest {
   if identifier_after(phrases, object) is some(at) { return Rest.of(phrases, at) }
   if is_word(phrases, next) {
     if identifier_after(phrases, next) is some(at) {
-      return Rest { text: " {phrases[next].text} {phrases[at].text}", last: at }
+      rest = Rest.of(phrases, at)
+      return Rest { text: " {phrases[next].text}{rest.text}", last: rest.last }
     }
 
     // "ledger file" and "ledger lock" say what the ledger is, and not which.
@@ -80,11 +90,19 @@ fn is_relative_path(text: Str) -> Bool {
   file.has('.') and not is_number(folder)
 }
 
-// The 17 in "account 17", "account[17]", "account id=17" or "account with id 17".
+// The 17 in "account 17", "account[17]", "account id=17", "Account(id=17)" or "account with id 17".
 pub fn identifier_after(phrases: [Phrase], noun: Int) -> Int? {
   next = try phrases.get(noun + 1)
-  is_index = next.gap == :bracket and is_number(next.text) and word_at(phrases, noun + 2).is_empty()
-  if is_index or is_identifier(phrases, noun + 1) { return noun + 1 }
+  if next.gap is :bracket | :index and next.lower == "id" and phrases.get(noun + 2)?.gap == :field {
+    return noun + 2
+  }
+
+  is_bracketed_number =
+    next.gap == :bracket and is_number(next.text) and word_at(phrases, noun + 2).is_empty()
+  if is_bracketed_number or is_index(phrases, noun + 1) or is_identifier(phrases, noun + 1) {
+    return noun + 1
+  }
+
   link = if word_at(phrases, noun + 1) == "with" { noun + 2 } else { noun + 1 }
   word = word_at(phrases, link)
   is_link = word is "id" | "number" | "named" | "called"
@@ -94,6 +112,11 @@ pub fn identifier_after(phrases: [Phrase], noun: Int) -> Int? {
     or is_identifier(phrases, link + 1)
     or is_word(phrases, link + 1)
   if is_given { link + 1 } else { none }
+}
+
+// As in "totals[ann]", but not "ledger[size=5]" or "ledger[attempt 2]".
+fn is_index(phrases: [Phrase], at: Int) -> Bool {
+  phrases.get(at)?.gap == :index and not is_field(phrases[at]) and word_at(phrases, at + 1).is_empty()
 }
 
 // A number, a word with a digit in it, or anything in quotes.

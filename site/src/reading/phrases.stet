@@ -4,8 +4,8 @@ import ./tokens { Token }
 import ./vocabulary
 
 // What separates a phrase from the one before it. A `:field` is `=` or `:`, as after a field's
-// name, and a `:bracket` is one that opens.
-pub type Gap = space | field | bracket | other
+// name. A `:bracket` is one that opens, unless it's an `:index`, as both are in "grid[1][2]".
+pub type Gap = space | field | bracket | index | other
 
 // A phrase has the tokens from `from` up to, but not including, `to`. A key has `=` right after it.
 pub data Phrase {
@@ -53,7 +53,7 @@ fn phrase_of(line: Str, tokens: [Token], previous_end: Int, from: Int, to: Int) 
     lower: text.lower_ascii(),
     from,
     to,
-    gap: gap_of(tokens[previous_end..from]),
+    gap: gap_of(tokens[previous_end..from], is_joined(tokens, previous_end)),
     is_quoted: from > 0 and tokens[from - 1].is_quote() and tokens.get(to)?.is_quote() == true,
     is_key: is_joined(tokens, to) and tokens[to].text == "=",
   }
@@ -165,12 +165,14 @@ fn is_joining_mark(text: Str) -> Bool {
 }
 
 // A quote inside a quoted message has a backslash before it.
-fn gap_of(between: [Token]) -> Gap {
+fn gap_of(between: [Token], is_attached: Bool) -> Gap {
   is_escaped = between.last()?.is_quote() == true
   match between.filter(token => not token.is_quote() and not (is_escaped and token.text == "\\")) {
     [] => :space
     [only] if only.text is "=" | ":" => :field
-    [only] if only.text is "[" | "(" | "<" => :bracket
+    [only] if only.text == "[" and is_attached => :index
+    [close, open] if close.text == "]" and open.text == "[" and open.start == close.end() => :index
+    [only] if only.text is "[" | "(" | "<" | "\{" => :bracket
     else => :other
   }
 }

@@ -101,6 +101,7 @@ fn ends_with_quoted_name(phrases: [Phrase], watched: [Text]) -> Bool {
   label = label_of(phrases, at)
   if vocabulary.message_labels.has(label) { return false }
   nouns.has(label)
+    or phrases[at].gap == :index
     or watched.any(wanted => wanted.lower_ascii() == "{label}=")
     or (phrases[at].gap == :space and phrases[..at].any(earlier => is_verb(earlier.lower)))
     or is_one_path(phrases[at].lower)
@@ -152,7 +153,7 @@ fn watched_at(phrases: [Phrase], at: Int, watched: [Text]) -> Text? {
 
 // The phrase that leads straight to this one, or "" if there's none.
 pub fn label_of(phrases: [Phrase], at: Int) -> Str {
-  if at == 0 or phrases[at].gap is :bracket | :other { "" } else { phrases[at - 1].lower }
+  if at == 0 or phrases[at].gap is not (:space | :field) { "" } else { phrases[at - 1].lower }
 }
 
 // A table and a queue may both be called "orders", so the noun is part of the name.

@@ -65,7 +65,7 @@ test "what only goes on with the sentence doesn't" {
     "5 s", "2min", "1m30s", "5 minutes ago", "64KB", "512 bytes", "3 times", "a second time",
     "size=5", "sha256=ab12", "request_id=r-12", "version 3", "file", "for order-81", "of records",
     "(attempt 2)", "(2 left)", "while busy", "using mmap", "didn't work", "= 5", "size:5",
-    "/src/till.go:12",
+    "/src/till.go:12", "[ok]", "(cached)",
   ]
   for rest in rests {
     expect (rest, touches("wrote ledger {rest}")) == (rest, ["write ledger"])
