@@ -170,6 +170,11 @@ test "an index or an id in brackets tells two things apart" {
   expect races("Updating Account(id=17, open=true)", "Reading Account(id=42, open=true)") == []
 }
 
+test "two lines don't race for coming from the same logger or line of code" {
+  origin = each("app.db -", "__main__:worker:12 -", "Cache:", "/src/shop.php:12")
+  expect races("INFO {origin} wrote x", "INFO {origin} wrote y") == []
+}
+
 test "a row belongs to its table, whichever comes first" {
   expect races("updated row 17 in table orders", "updated row 17 in table users") == []
   expect races("updated row 17 in table orders", "read table orders row 17")
