@@ -108,7 +108,9 @@ refuses any code that sends a request, loads an address or follows a link (packa
   highlighted. A date or a time of day is masked and not paired, even in a path.
 - **Resources** are paths, URLs, data files, addresses, keys such as `stock:sku-12`, names after a
   noun such as `lock`, `table` or `queue`, and the objects of verbs such as `read` and `write`. The
-  words are English. A shared request or trace id isn't a resource.
+  words are English. A shared request or trace id isn't a resource. Nor is a logger's name that's set
+  off as in `INFO app.db - …` or `INFO app.db : …`. In `INFO app.db: …` it can't be told from a data
+  file, and is taken for one.
 - **A resource's name includes whatever the line says about which one it is.**
   - A number or name that directly follows the verb's object, or what a lock is on, is part of it:
     `account 17`, `order #1001`, `user alice`, `connection conn-1`. Such a number is paired like any

@@ -1,6 +1,7 @@
 // Finds the resources that a line touches. A wrong guess here would let unrelated events pass for a
 // race, so a name counts only if its form or the words before it say that it's a resource.
 import ./containers { container_of }
+import ./loggers { find_logger }
 import ./names {
   identifier_after, is_identifier, is_plain_name, path_after, rest_of_name, rest_of_object, word_at,
 }
@@ -23,7 +24,13 @@ pub data Touch { resource: Text, access: Access, from: Int, to: Int, container: 
 // `watched` has the person's own additions. Each is a name, a name's start such as "order-*", or a
 // field such as "account=".
 pub fn find_touches(line: Str, tokens: [Token], watched: [Text]) -> List<Touch> {
-  phrases = phrases_of(line, tokens, so_far => ends_with_quoted_name(so_far, watched))
+  all = phrases_of(line, tokens, so_far => ends_with_quoted_name(so_far, watched))
+  phrases = if find_logger(tokens, all) is some(at) and watched_at(all, at, watched) is none {
+    all[at + 1..]
+  } else {
+    all[..]
+  }
+
   var touches = List<Touch>()
   for at in 0..phrases.size {
     name = name_at(phrases, at, watched) else continue
@@ -195,9 +202,12 @@ fn is_data_file(text: Str) -> Bool {
   text.cut_last('.') is (_, some(ending)) and vocabulary.data_endings.has(ending)
 }
 
+// A file of a well-known language, or any with a line's number, as in "src/shop.php:12".
 pub fn is_source_file(text: Str) -> Bool {
-  (file, _) = text.cut(':')
-  file.cut_last('.') is (_, some(ending)) and vocabulary.source_endings.has(ending)
+  (file, line) = text.cut(':')
+  (_, some(ending)) = file.cut_last('.') else return false
+  has_line = file.has('/') and line?.parse_digits(10) is not none
+  vocabulary.source_endings.has(ending) or (has_line and not is_data_file(file))
 }
 
 // "row 17" and "read table orders" name resources, but "queue 5" and "table looks fine" don't.
@@ -210,7 +220,12 @@ fn fits_noun(phrases: [Phrase], at: Int) -> Bool {
   }
 
   if phrase.is_quoted or has_digit(phrase.text) { return true }
-  if phrase.gap == :field { return not is_inflected(phrase.lower) }
+  if phrase.gap == :field {
+    // `queue=write` names a queue, but "Queue: write x" starts a sentence.
+    is_sentence = is_verb(phrase.lower) and not phrases[at - 1].is_key
+    return not is_inflected(phrase.lower) and not is_sentence
+  }
+
   follows_verb = is_verb(label_of(phrases, at - 1))
 
   // A lock is often named for what it guards, as in "acquired lock db".

@@ -1,0 +1,25 @@
+// Finds the name of the logger that a line comes from. "app.db" or "Cache" there isn't a resource.
+import ./phrases { Phrase }
+import ./resources { is_number, is_verb }
+import ./tokens { Token }
+import ./vocabulary { levels }
+
+// A logger's name comes before the message, beside the level, and is set off by " -" or " :". One
+// that's a verb, such as "cache.put", is left to say what was done.
+pub fn find_logger(tokens: [Token], phrases: [Phrase]) -> Int? {
+  at = try phrases.find_where(phrase => not levels.has(phrase.lower) and not is_number(phrase.text))
+  name = phrases[at]
+  mark = try tokens.get(name.to)
+  is_set_off = mark.text is "-" | ":" and mark.start > tokens[name.to - 1].end()
+  has_level = phrases.first_items(at + 2).any(phrase => levels.has(phrase.lower))
+  if is_set_off and has_level and is_logger_name(name.lower) { at } else { none }
+}
+
+// As in "shop.db", or "shop.db:open:12" with a function and a line.
+fn is_logger_name(text: Str) -> Bool {
+  parts = text.split(':').list()
+  (parts.size == 1 or (parts.size == 3 and is_number(parts[2])))
+    and text[0] is 'a'..='z' | '_'
+    and parts[0].bytes.all(c => c is 'a'..='z' | '0'..='9' | '_' | '.')
+    and not is_verb(text)
+}
