@@ -175,6 +175,13 @@ test "two lines don't race for coming from the same logger or line of code" {
   expect races("INFO {origin} wrote x", "INFO {origin} wrote y") == []
 }
 
+test "one thread doesn't race with itself because its message mentions another" {
+  a = `{"msg":"wrote x for thread 5","thread":"main"}`
+  b = `{"msg":"read x for goroutine 6","thread":"main"}`
+  found = compared("{a}|{b}", "{b}|{a}")
+  expect found.findings.is_empty() and found.alignment.passing.threads().keys() == ["main"]
+}
+
 test "a row belongs to its table, whichever comes first" {
   expect races("updated row 17 in table orders", "updated row 17 in table users") == []
   expect races("updated row 17 in table orders", "read table orders row 17")
