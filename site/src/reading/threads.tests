@@ -46,3 +46,40 @@ test "a bracket that has no partner isn't counted, and there's no pair 0" {
   expect thread_of("] [ [shop] [main] open", field: "[2]") == "main"
   expect thread_of("[shop] open", field: "[0]") is none
 }
+
+// Each layout has the thread 4250, and % for the message.
+const layouts: List<Text> = [
+  "09:15:02 [4250] INFO shop.Till - %",
+  "09:15:02 INFO com.shop.Till [4250] %",
+  "09:15:02 INFO goroutine 4250 %",
+  `thread=4250 msg="%"`,
+  `time=09:15:02 msg="%" goroutine=4250`,
+  `msg="said \"hi\", %" tid=4250`,
+  `{"tid": 4250, "msg": "%"}`,
+  `{"level":"info","msg":"%","thread":"4250"}`,
+  "01-08 09:15:02.114  4211  4250 I Till: %",
+]
+
+test "a line has the same thread whatever its message says about others" {
+  layout = layouts[each(0..layouts.size)]
+  for start in ["started", "waiting for", "main joined [a] and"] {
+    for mention in ["thread 5", "goroutine 12", "thread=w-2", "tid: 7", "Thread-3", "(worker-1)"] {
+      line = layout.replace("%", "{start} {mention}")
+      expect (line, thread_of(line)) == (line, "4250")
+    }
+  }
+}
+
+test "a message's words lose to a later field, but count where there's nothing else" {
+  expect thread_of("09:15:02 INFO joined goroutine 12 goroutine=7") == "7"
+  expect thread_of("09:15:02 INFO Till [main] started thread 5") == "main"
+  expect thread_of("I0108 09:15:02.114237 4250 worker2.cc:12] started thread 5") == "4250"
+  expect thread_of(`msg="worker 3 is done" worker=2`, field: "worker") == "2"
+  expect thread_of(`level=info msg="thread 5 wrote x"`) == "5"
+  expect thread_of("09:15:02 INFO 4211 Till: thread 5 wrote x") == "5"
+}
+
+// Kubernetes writes as glog does, but with the process's number.
+test "a field outweighs the number in a glog line" {
+  expect thread_of("I0108 09:15:02.114237 4211 till.go:12] open goroutine=7") == "7"
+}
