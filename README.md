@@ -92,8 +92,9 @@ refuses any code that sends a request, loads an address or follows a link (packa
 
 - **Threads** may be written as `[worker-1]`, `(main)`, `Thread-3`, `T2`, `thread=…`, `tid=…`,
   `goroutine=…`, a JSON member, or the number in a logcat or glog line. For any other field, give its
-  name in the **Thread field** when you open the logs. An indented line with no thread continues the
-  one above. A line with no thread touches no resource.
+  name in the **Thread field** when you open the logs. A thread that a message only mentions
+  counts if the line has no other. An indented line with no thread continues the one above.
+  A line with no thread touches no resource.
 - A line can't settle **which brackets** hold its thread, so the page takes the first that look like
   a name. That's wrong for `[shop] [exec-1]` and for `[com.acme.Cache] [main]`, and it then misses
   races or makes them up. Write `[2]`, `[3]` and so on in the Thread field to take that pair of

@@ -16,17 +16,30 @@ pub fn find_thread(tokens: [Token], field: Str) -> Span? {
     return if span.from < span.to { span } else { none }
   }
 
+  at = header_end(tokens)
   if not field.is_empty() {
-    return field_value(tokens, word => word == field.lower_ascii())
+    wanted = field.lower_ascii()
+    return own_field(tokens, at, word => word == wanted)
+      else mention(tokens, word => word == wanted)
   }
 
-  at = header_end(tokens)
+  if logcat_thread(tokens) is some(span) { return span }
+
+  // Some programs that write as glog does have their process's number there.
+  if glog_thread(tokens) is some(span) { return own_field(tokens, at, is_thread_field) else span }
+
+  // Without a dot, what's before the brackets may be a word of the message and not a logger.
+  has_logger = tokens.get(at + 1)?.text == "."
   bracketed_name(tokens, at)
     else bare_name(tokens, at)
-    else field_value(tokens, word => vocabulary.thread_fields.has(word))
+    else (if has_logger { name_after_logger(tokens, at) } else { none })
+    else own_field(tokens, at, is_thread_field)
     else name_after_logger(tokens, at)
+    else mention(tokens, is_thread_field)
     else numbered_thread(tokens[..at])
 }
+
+fn is_thread_field(word: Str) -> Bool { vocabulary.thread_fields.has(word) }
 
 // What stands in each pair of square brackets, in the order that they open.
 fn square_brackets(tokens: [Token]) -> List<Span> {
@@ -54,10 +67,11 @@ fn header_end(tokens: [Token]) -> Int {
   tokens.size
 }
 
-// Some formats shorten the level to a capital letter.
 fn is_level(token: Token) -> Bool {
-  token.text is "V" | "D" | "I" | "W" | "E" | "F" or vocabulary.levels.has(token.text.lower_ascii())
+  is_level_letter(token) or vocabulary.levels.has(token.text.lower_ascii())
 }
+
+fn is_level_letter(token: Token) -> Bool { token.text is "V" | "D" | "I" | "W" | "E" | "F" }
 
 // As in "[pool-1-thread-2]", "(Test worker)" or "[thread 12]", but not "[INFO]" or "[a, b]".
 fn bracketed_name(tokens: [Token], open: Int) -> Span? {
@@ -70,7 +84,7 @@ fn bracketed_name(tokens: [Token], open: Int) -> Span? {
   from = open + 1
   to = from + (try tokens[from..].find_where(token => token.text == closer))
   inside = tokens[from..to]
-  if field_value(inside, word => vocabulary.thread_fields.has(word)) is some(value) {
+  if mention(inside, is_thread_field) is some(value) {
     return Span { from: from + value.from, to: from + value.to }
   }
 
@@ -98,19 +112,44 @@ fn bare_name(tokens: [Token], at: Int) -> Span? {
 
 fn is_t_number(word: Str) -> Bool { word.strip_prefix("t")?.parse_digits(10) is not none }
 
-// As in `thread=main`, `"thread": "Test worker"` or `goroutine 12`.
-fn field_value(tokens: [Token], is_wanted: fn(Str) -> Bool) -> Span? {
+// A field of the line itself, as in `thread=main` or `"thread": "Test worker"`, and not words in
+// its message. Only at `start`, where the header ends, will `goroutine 12` do.
+fn own_field(tokens: [Token], start: Int, is_wanted: fn(Str) -> Bool) -> Span? {
+  var opened: Int? = none
   for at, token in tokens {
-    if token.kind == :symbol or not is_wanted(token.text.lower_ascii()) { continue }
-    var next = at + 1
-    if tokens.get(next)?.kind == :number { return Span { from: next, to: next + 1 } }
-    if tokens.get(next)?.is_quote() == true { next += 1 }
-    if tokens.get(next)?.text is some("=" | ":") and value_at(tokens, next + 1) is some(value) {
-      return value
+    if token.text == "\"" and tokens.get(at - 1)?.text != "\\" {
+      opened = if opened is none { at } else { none }
     }
+
+    if token.kind == :symbol or not is_wanted(token.text.lower_ascii()) { continue }
+    next = try tokens.get(at + 1)
+    is_key = if opened is some(quote) {
+      quote == at - 1 and next.is_quote()
+    } else {
+      next.kind == :symbol
+    }
+
+    if (is_key or at == start) and value_after(tokens, at) is some(value) { return value }
   }
 
   none
+}
+
+// The first wanted word that has a value, wherever it stands.
+fn mention(tokens: [Token], is_wanted: fn(Str) -> Bool) -> Span? {
+  for at, token in tokens {
+    if token.kind == :symbol or not is_wanted(token.text.lower_ascii()) { continue }
+    if value_after(tokens, at) is some(value) { return value }
+  }
+
+  none
+}
+
+fn value_after(tokens: [Token], name: Int) -> Span? {
+  var next = name + 1
+  if tokens.get(next)?.kind == :number { return Span { from: next, to: next + 1 } }
+  if tokens.get(next)?.is_quote() == true { next += 1 }
+  if tokens.get(next)?.text is some("=" | ":") { value_at(tokens, next + 1) } else { none }
 }
 
 fn value_at(tokens: [Token], at: Int) -> Span? {
@@ -142,12 +181,28 @@ fn name_after_logger(tokens: [Token], at: Int) -> Span? {
   if tokens.get(open)?.text == "[" { bracketed_name(tokens, open) } else { none }
 }
 
-// Android and glog put the thread's number after the time, and after the process's if that's there.
+// As in "01-08 09:15:02.114  4211  4250 I Till: open", where the process's number comes first.
+fn logcat_thread(tokens: [Token]) -> Span? {
+  [time, process, thread, level, ..] = tokens else return none
+  fits = time.kind == :time and process.kind == :number and is_thread_number(thread)
+  if fits and is_level_letter(level) { Span { from: 2, to: 3 } } else { none }
+}
+
+// As in "I0108 09:15:02.114237 4250 till.cc:12] open".
+fn glog_thread(tokens: [Token]) -> Span? {
+  [level, time, thread, ..] = tokens else return none
+  fits = is_level_letter(level) and time.kind == :time and time.start == level.end()
+  if fits and is_thread_number(thread) { Span { from: 2, to: 3 } } else { none }
+}
+
+// Other formats too put the thread's number after the time, and after the process's if that's
+// there.
 fn numbered_thread(header: [Token]) -> Span? {
   if not header.any(token => token.kind == :time) { return none }
-  at = try header.find_last_where(token => {
-    token.kind == :number and token.text.size >= 3 and not is_fraction(token)
-  })
-
+  at = try header.find_last_where(is_thread_number)
   Span { from: at, to: at + 1 }
+}
+
+fn is_thread_number(token: Token) -> Bool {
+  token.kind == :number and token.text.size >= 3 and not is_fraction(token)
 }
