@@ -213,3 +213,10 @@ test "workers that each have their own account and file leave only the real race
   )
   expect found.findings.map(it => it.resource.passing) == ["total"]
 }
+
+test "a glog log from a container has its race and its error found" {
+  (a, b) =
+    ("I0108 09:15:02.114237 7 till.cc:12] wrote x", "I0108 09:15:02.114240 12 till.cc:30] read x")
+  found = compared("{a}|{b}", "{b}|{a}|E0108 09:15:02.114250 12 till.cc:31] no total")
+  expect found.findings.map(it => it.resource.passing) == ["x"] and found.first_error == 2
+}
