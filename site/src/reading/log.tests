@@ -158,3 +158,23 @@ test "a line touches what its message does, whichever logger it comes from" {
 fn touched(line: Str) -> List<Text> {
   event(line).touches.map(touch => "{touch.access.name} {touch.resource}")
 }
+
+type ThreadNumber = Int where 1 <= it <= 99_999_999
+
+test "a logcat or glog line has its thread and its level, whatever its numbers" (
+  process: u16,
+  thread: ThreadNumber,
+  pick: u8,
+) {
+  level = ["I", "W", "E", "F"][Int(pick) % 4]
+  lines: List<Text> = [
+    "01-08 09:15:02.114 {"{process}".pad_start(5)} {"{thread}".pad_start(5)} {level} Till: plan E",
+    "{level}0108 09:15:02.114237 {"{thread}".pad_start(7)} till.cc:12] plan E",
+    "{level}20270108 09:15:02.114237 {thread} till.cc:12] plan E",
+  ]
+  for line in lines {
+    found = event(line)
+    expect (line, found.thread.trim_prefix("thread "), found.is_error)
+      == (line, "{thread}", level is "E" | "F")
+  }
+}
