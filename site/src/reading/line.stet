@@ -119,6 +119,10 @@ fn label_in(resource: Str, number: Str) -> Str? {
 pub fn Line.is_error(self) -> Bool {
   for at, token in @tokens {
     if token.kind != :word { continue }
+
+    // logcat shortens the level to a letter after the thread, and glog to one before the time.
+    is_placed = @tokens.get(at - 1)?.kind == :thread or (at == 0 and @tokens.get(1)?.kind == :time)
+    if is_placed and token.text is "E" | "F" { return true }
     is_shouted = token.text == token.text.upper_ascii()
     is_level = is_shouted or at == 0 or label_part(@tokens[..at]).any(it => it.text == "level")
     if is_level and vocabulary.error_levels.has(token.text.lower_ascii()) { return true }

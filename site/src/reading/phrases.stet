@@ -99,7 +99,7 @@ fn can_start(tokens: [Token], at: Int) -> Bool {
   match token.kind {
     :word | :identifier | :number => true
     // A long id may look like the seconds since 1970.
-    :time => token.text.bytes.all(c => c.is_digit())
+    :time => token.is_digits()
     // The slash in "5ms/op" isn't a root.
     _ if token.text == "/" => not (is_joined(tokens, at) and tokens[at - 1].kind == :time)
     else => token.text is "." | "~" | "#"

@@ -184,7 +184,7 @@ fn name_after_logger(tokens: [Token], at: Int) -> Span? {
 // As in "01-08 09:15:02.114  4211  4250 I Till: open", where the process's number comes first.
 fn logcat_thread(tokens: [Token]) -> Span? {
   [time, process, thread, level, ..] = tokens else return none
-  fits = time.kind == :time and process.kind == :number and is_thread_number(thread)
+  fits = time.kind == :time and process.is_digits() and thread.is_digits()
   if fits and is_level_letter(level) { Span { from: 2, to: 3 } } else { none }
 }
 
@@ -192,17 +192,16 @@ fn logcat_thread(tokens: [Token]) -> Span? {
 fn glog_thread(tokens: [Token]) -> Span? {
   [level, time, thread, ..] = tokens else return none
   fits = is_level_letter(level) and time.kind == :time and time.start == level.end()
-  if fits and is_thread_number(thread) { Span { from: 2, to: 3 } } else { none }
+  if fits and thread.is_digits() { Span { from: 2, to: 3 } } else { none }
 }
 
 // Other formats too put the thread's number after the time, and after the process's if that's
 // there.
 fn numbered_thread(header: [Token]) -> Span? {
   if not header.any(token => token.kind == :time) { return none }
-  at = try header.find_last_where(is_thread_number)
-  Span { from: at, to: at + 1 }
-}
+  at = try header.find_last_where(token => {
+    token.kind == :number and token.text.size >= 3 and not is_fraction(token)
+  })
 
-fn is_thread_number(token: Token) -> Bool {
-  token.kind == :number and token.text.size >= 3 and not is_fraction(token)
+  Span { from: at, to: at + 1 }
 }

@@ -25,7 +25,7 @@ pub fn time_end(line: Str, at: Int) -> Int? {
 // glog starts a line with its level's letter, and then the date with no space, as in "I0108".
 pub fn glog_time_end(line: Str) -> Int? {
   if line.get(0) is not some('I' | 'W' | 'E' | 'F') { return none }
-  clock_end(line, try pattern_end(line, 1, "dddd "))
+  clock_end(line, try any_pattern_end(line, 1, ["dddd ", "dddddddd "]))
 }
 
 // Returns where a number that may have a fraction ends.

@@ -8,6 +8,7 @@ pub data Token { text: Str, start: Int, kind: Kind }
 
 pub fn Token.end(self) -> Int { @start + @text.size }
 pub fn Token.is_quote(self) -> Bool { @text is "\"" | "'" | "`" }
+pub fn Token.is_digits(self) -> Bool { @text.bytes.all(c => c.is_digit()) }
 
 const color_bytes = ascii_set("0123456789;")
 const size_units: List<Text> = ["B", "KB", "kB", "MB", "GB", "KiB", "MiB", "GiB", "k", "x"]
