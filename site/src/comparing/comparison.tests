@@ -220,3 +220,21 @@ test "a glog log from a container has its race and its error found" {
   found = compared("{a}|{b}", "{b}|{a}|E0108 09:15:02.114250 12 till.cc:31] no total")
   expect found.findings.map(it => it.resource.passing) == ["x"] and found.first_error == 2
 }
+
+// The clues of each finding, when a write and a read swap and each run's lines start as given.
+fn clues_under(passing_start: Str, failing_start: Str) -> List<List<Clue>> {
+  ranking(
+    "{passing_start} [a] wrote x|{passing_start} [b] read x",
+    "{failing_start} [b] read x|{failing_start} [a] wrote x",
+  ).map(it => it.1)
+}
+
+test "a run in the morning is compared with one in the afternoon" {
+  expect clues_under("2027-01-08 9:15:02 AM", "2027-01-08 4:42:37 PM") == [[:read_write]]
+  expect clues_under("08-Jan-2027 09:15:02.114", "09-Jan-2027 16:42:37.003") == [[:read_write]]
+}
+
+test "a process's number or an uptime isn't a value that changed" {
+  expect clues_under("09:15:02 INFO 4211 ---", "16:42:37 INFO 9934 ---") == [[:read_write]]
+  expect clues_under("[   12.345678]", "[  907.000113]") == [[:read_write]]
+}
