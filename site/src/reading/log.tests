@@ -178,3 +178,38 @@ test "a logcat or glog line has its thread and its level, whatever its numbers" 
       == (line, "{thread}", level is "E" | "F")
   }
 }
+
+// How one line starts in two runs, with % for its thread.
+const starts: List<(Text, Text)> = [
+  ("2027-01-08 9:15:02 AM [%]", "2027-01-08 12:42:37 PM [%]"),
+  ("Jan 8, 2027 9:15:02 AM [%]", "Feb 18, 2028 4:42:37 PM [%]"),
+  ("1/8/2027 9:15:02 AM [%]", "12/18/2028 4:42:37 PM [%]"),
+  ("08-Jan-2027 09:15:02.114 INFO [%]", "09-Feb-2027 16:42:37.003 INFO [%]"),
+  ("Fri, 08 Jan 2027 09:15:02 GMT [%]", "Sat, 09 Jan 2027 16:42:37 GMT [%]"),
+  ("Fri Jan 08 09:15:02 CET 2027 [%]", "Sun Jul 09 16:42:37 CEST 2028 [%]"),
+  ("20270108T091502Z [%]", "20270109T164237.003Z [%]"),
+  ("08.01.2027 09:15:02 [%]", "09.02.2028 16:42:37 [%]"),
+  ("27/01/08 09:15:02:114 INFO [%]", "28/02/09 16:42:37:003 INFO [%]"),
+  ("09:15:02.114  INFO 4211 --- [%]", "16:42:37.003  INFO 99 --- [%]"),
+  ("01-08 09:15:02.114  4211  % I Till:", "02-09 16:42:37.003  9934  % I Till:"),
+  ("[   12.345678] [%]", "[ 9007.000113] [%]"),
+  ("114 [%] INFO", "20871 [%] INFO"),
+  ("ts=0.114 thread=%", "ts=20.871 thread=%"),
+  ("[%] after 59.5s", "[%] after 1h2m3.5s"),
+]
+
+test "a line is read the same in two runs that differ only in their clocks and processes" {
+  (passing, failing) = starts[each(0..starts.size)]
+  for message in ["wrote x = 5", "5 left of order-81"] {
+    a = event("{passing.replace("%", "4250")} {message}")
+    b = event("{failing.replace("%", "4250")} {message}")
+    expect (passing, a.thread, a.values) == (passing, "4250", ["5"])
+    expect (a.thread, a.shape, a.identifiers, a.values)
+      == (b.thread, b.shape, b.identifiers, b.values)
+  }
+}
+
+test "a number that starts a message is still a value, though the thread comes later" {
+  expect event("09:15:02 INFO 5 seats left thread=main").values == ["5"]
+  expect event("count=5 thread=main").values == ["5"]
+}
