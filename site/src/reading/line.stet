@@ -1,7 +1,7 @@
 // Reads one line of a log: who wrote it, what it touches, and which parts change between runs.
 import json { Json }
 import ./resources { Touch, find_touches, is_number }
-import ./threads { find_thread }
+import ./threads { find_thread, stamps_before }
 import ./tokens { Token, tokenize }
 import ./vocabulary
 
@@ -16,10 +16,11 @@ const distinctive_digits = 4
 
 pub fn read_line(text: Str, format: Format) -> Line {
   var tokens = tokenize(text)
-  var touches = List<Touch>()
+  var touches = List<Touch>(), stamps = List<Int>()
 
   // A line that no thread has signed can't show that two threads met, so it touches nothing.
   if find_thread(tokens, format.thread_field) is some(span) {
+    stamps = stamps_before(tokens, span)
     start = tokens[span.from].start
     name = text[start..tokens[span.to - 1].end()]
     tokens.remove_range(span.from + 1, span.to)
@@ -34,9 +35,13 @@ pub fn read_line(text: Str, format: Format) -> Line {
     }
   }
 
-  for at in 1..tokens.size {
-    if tokens[at].kind is :number | :word | :time and is_labeled_as_id(tokens[..at]) {
+  for at in 0..tokens.size {
+    if tokens[at].kind is not (:number | :word | :time) { continue }
+    label = field_label(tokens[..at])
+    if is_id_label(label) {
       tokens[at].kind = :identifier
+    } else if tokens[at].kind == :number and (stamps.has(at) or vocabulary.time_fields.has(label)) {
+      tokens[at].kind = :stamp
     }
   }
 
@@ -52,20 +57,23 @@ fn mark_numbers_as_identifiers(edit tokens: [Token]) {
   }
 }
 
-// Whether the tokens end with a label such as `order_id=`, `"userId": "` or `pid `.
-fn is_labeled_as_id(before: [Token]) -> Bool {
+// The field's name if the tokens end with one, as in `order_id=` or `"userId": "`, or else "".
+fn field_label(before: [Token]) -> Str {
   var has_separator = false
   for token in reverse label_part(before) {
     if token.text is "=" | ":" {
       has_separator = true
     } else if not token.is_quote() {
-      is_id = token.text is "id" | "pid" | "port"
-        or ["_id", "-id", "Id", "ID"].any(ending => token.text.ends_with(ending))
-      return is_id and has_separator
+      return if has_separator { token.text } else { "" }
     }
   }
 
-  false
+  ""
+}
+
+fn is_id_label(label: Str) -> Bool {
+  label is "id" | "pid" | "port"
+    or ["_id", "-id", "Id", "ID"].any(ending => label.ends_with(ending))
 }
 
 // The last few tokens, which are enough for a field's name, its quotes and its separator.
@@ -79,7 +87,7 @@ pub fn Line.shape(self) -> Text {
       :word | :symbol => token.text
       :time => "<time>"
       :identifier => "<id>"
-      :number => "<number>"
+      :number | :stamp => "<number>"
       :thread => "<thread>"
     })
 

@@ -116,7 +116,9 @@ pub fn identifier_after(phrases: [Phrase], noun: Int) -> Int? {
 
 // As in "totals[ann]", but not "ledger[size=5]" or "ledger[attempt 2]".
 fn is_index(phrases: [Phrase], at: Int) -> Bool {
-  phrases.get(at)?.gap == :index and not is_field(phrases[at]) and word_at(phrases, at + 1).is_empty()
+  phrases.get(at)?.gap == :index
+    and not is_field(phrases[at])
+    and word_at(phrases, at + 1).is_empty()
 }
 
 // A number, a word with a digit in it, or anything in quotes.

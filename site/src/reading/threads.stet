@@ -41,6 +41,14 @@ pub fn find_thread(tokens: [Token], field: Str) -> Span? {
 
 fn is_thread_field(word: Str) -> Bool { vocabulary.thread_fields.has(word) }
 
+// The numbers in the header that come before the thread, such as an uptime or the process's. One
+// that a word follows is the start of the message.
+pub fn stamps_before(tokens: [Token], thread: Span) -> List<Int> {
+  List.filled_by(min(header_end(tokens), thread.from), at => at).filter(at => {
+    tokens[at].kind == :number and (tokens[at + 1].kind != :word or is_level(tokens[at + 1]))
+  })
+}
+
 // What stands in each pair of square brackets, in the order that they open.
 fn square_brackets(tokens: [Token]) -> List<Span> {
   var pairs = List<Span>(), open = List<Int>()

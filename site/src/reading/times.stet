@@ -3,7 +3,10 @@
 const digits = ascii_set("0123456789")
 
 // In a pattern, `d` is a digit, `M` is a month's name, `W` is a weekday's, and the rest is literal.
-const full_dates: List<Text> = ["dddd-dd-dd", "dddd/dd/dd", "dd/dd/dddd", "dd/M/dddd", "dd M dddd"]
+const full_dates: List<Text> = [
+  "dddd-dd-dd", "dddd/dd/dd", "dd/dd/dddd", "dd/M/dddd", "dd-M-dddd", "dd M dddd", "W, dd M dddd",
+  "M d, dddd", "M dd, dddd", "d/d/dddd", "d/dd/dddd", "dd/d/dddd",
+]
 
 // These are too short to be taken for dates unless a time of day follows.
 const short_dates: List<Text> = ["W M dd", "W M  d", "M dd", "M  d", "M d", "dd-dd"]
@@ -12,6 +15,12 @@ const zones: List<Text> = ["Z", "+dd:dd", "-dd:dd", "+dddd", "-dddd", " +dddd", 
 
 const months = Set.of("Jan Feb Mar Apr May Jun Jul Aug Sep Oct Nov Dec".words().list())
 const weekdays = Set.of("Mon Tue Wed Thu Fri Sat Sun".words().list())
+const halves_of_day = Set.of("AM PM am pm".words().list())
+
+const zone_names =
+  Set.of("UTC GMT BST CET CEST EET EEST IST JST EST EDT CST CDT MST MDT PST PDT".words().list())
+
+const letters = ascii_set_where(c => c is 'a'..='z' | 'A'..='Z')
 const units: List<Text> = ["ns", "us", "µs", "ms", "s", "sec", "secs", "seconds", "millis"]
 
 // Returns where the timestamp or duration that starts at `at` ends, if one starts there.
@@ -41,6 +50,7 @@ pub fn decimal_end(line: Str, at: Int) -> Int {
 fn stamp_end(line: Str, at: Int) -> Int? {
   if any_pattern_end(line, at, full_dates) is some(end) { return clock_after(line, end) else end }
   if any_pattern_end(line, at, short_dates) is some(end) { return clock_after(line, end) }
+  if pattern_end(line, at, "ddddddddTdddddd") is some(end) { return after_seconds(line, end) }
   clock_end(line, at)
 }
 
@@ -49,9 +59,21 @@ fn clock_after(line: Str, date_end: Int) -> Int? {
 }
 
 fn clock_end(line: Str, at: Int) -> Int? {
-  var end = try any_pattern_end(line, at, clocks)
+  after_seconds(line, try any_pattern_end(line, at, clocks))
+}
+
+// A fraction, "AM" or "PM", and a zone may each follow.
+fn after_seconds(line: Str, at: Int) -> Int {
+  var end = at
   if any_pattern_end(line, end, [".d", ",d"]) is not none { end = line.bytes.skip(end + 1, digits) }
-  any_pattern_end(line, end, zones) else end
+  end = next_word_end(line, end, halves_of_day) else end
+  any_pattern_end(line, end, zones) else next_word_end(line, end, zone_names) else end
+}
+
+fn next_word_end(line: Str, at: Int, words: Set<Str>) -> Int? {
+  if line.get(at) != ' ' { return none }
+  end = line.bytes.skip(at + 1, letters)
+  if words.has(line[at + 1..end]) and not is_alphanumeric_at(line, end) { end } else { none }
 }
 
 // Seconds, or thousandths or less of them, since 1970. Those from 2017 to 2033 start with 15 to 19.
@@ -61,7 +83,14 @@ fn epoch_end(line: Str, at: Int) -> Int? {
   if is_epoch { decimal_end(line, at) } else { none }
 }
 
-fn duration_end(line: Str, at: Int) -> Int? {
+// Hours and minutes may come first, as in "1h2m3.5s".
+fn duration_end(line: Str, start: Int) -> Int? {
+  var at = start
+  for unit in ["hd", "md"] {
+    after = line.bytes.skip(at, digits)
+    if after > at and pattern_end(line, after, unit) is not none { at = after + 1 }
+  }
+
   end = decimal_end(line, at)
   if end == at { return none }
   unit_start = if line.get(end) == ' ' { end + 1 } else { end }

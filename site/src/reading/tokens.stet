@@ -1,7 +1,8 @@
 // Cuts a line into tokens, and tells those that change from run to run from those that don't.
 import ./times
 
-pub type Kind = word | symbol | time | identifier | number | thread
+// A `stamp` is a number that tells of the run and not of the event, such as an uptime.
+pub type Kind = word | symbol | time | identifier | number | stamp | thread
 
 // `start` is an offset into the line, in bytes.
 pub data Token { text: Str, start: Int, kind: Kind }

@@ -7,7 +7,7 @@ test "the usual ways to write a time are each one token" {
     "2027-01-08T09:15:02.114Z", "2027-01-08 09:15:02,114", "2027-01-08T09:15:02+01:00",
     "2027/01/08 09:15:02", "08/Jan/2027:09:15:02 +0000", "Jan  8 09:15:02", "Fri Jan 18 09:15:02",
     "01-08 09:15:02.114", "09:15:02.114237", "9:15:02", "2027-01-08", "1799399702.114",
-    "1799399702114", "12ms", "1.5 s", "40µs",
+    "1799399702114", "12ms", "1.5 s", "40µs", "1m30s", "9:15:02 PM EST",
   ]
   for stamp in stamps { expect of_kind("at [{stamp}] done", :time) == [stamp] }
 }
@@ -18,7 +18,8 @@ test "glog's level is kept apart from its date" {
 }
 
 test "what only resembles a time isn't masked" {
-  expect of_kind("May 12 people, 10-20 items, 5 sheep, port 80:80, 12msg", :time) == []
+  expect of_kind("May 12 people, 10-20 items, 5 sheep, port 80:80, 12msg, 1m2", :time) == []
+  expect of_kind("09:15:02 ESTABLISHED, 09:15:02 PM2", :time) == ["09:15:02", "09:15:02"]
 }
 
 test "generated names are identifiers, and amounts are numbers" {

@@ -9,6 +9,9 @@ pub const levels = word_set("trace debug info notice warn warning").union(error_
 pub const thread_fields =
   word_set("thread tid thread_id threadid thread_name threadname goroutine goid coroutine fiber")
 
+// A number in one of these fields says when the line was written.
+pub const time_fields = word_set("ts time timestamp uptime")
+
 // Nouns that introduce a resource, as in `table=orders` or "queue jobs-1".
 pub const lock_nouns = word_set("lock mutex rwlock semaphore monitor latch")
 pub const numbered_nouns = word_set("row slot shard partition fd key")

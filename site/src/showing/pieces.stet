@@ -14,7 +14,7 @@ pub fn pieces_of(text: Str, format: Format, other_values: [Text] = []) -> List<P
     invariant 0 <= end <= text.size and joined(pieces) == text.bytes[..end]
 
     var style: Style = match token.kind {
-      :time => :time
+      :time | :stamp => :time
       :thread => :thread
       :identifier => :identifier
       else => :plain
