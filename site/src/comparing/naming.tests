@@ -249,3 +249,20 @@ test "a resource's number isn't a changed value where the line names it a second
   found = compare((a + b).replace("%", "17"), (b + a).replace("%", "58"))
   expect found.findings.map(it => it.best().clues.has(:value_changed)) == [false]
 }
+
+test "a path with a date in it stands for only one path, and isn't mixed up with another day's" {
+  (early, late) = ("/backup/2027-01-08/f", "/backup/2027-01-09/f")
+  expect races(
+    "[a] wrote {early}|[a] wrote {late}|[b] read {late}",
+    "[b] read {late}|[a] wrote {late}",
+  ) == ["{late} is {late}"]
+  expect races(
+    "[a] wrote {early}|[b] read {early}|".repeat(2),
+    "[b] read {early}|[a] wrote {early}|[b] read {late}|[a] wrote {late}",
+  ) == ["{early} is {early}"]
+}
+
+test "two equal numbers in one path may change differently" {
+  expect races("[a] wrote /t/1/1|[b] read /t/1/1", "[b] read /t/2/1|[a] wrote /t/2/1")
+    == ["/t/1/1 is /t/2/1"]
+}
