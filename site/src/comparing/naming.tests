@@ -101,13 +101,19 @@ table Numbered | series: Int | wordings: Str {
   cache_entry  | 7           | "key % from cache pages|key % in the pages cache"
   shard        | 8           | "row 7 in table %|row 7 of the table #%"
   record       | 9           | "Cart(id=%)|Cart\{id=%, paid=true}|Cart %"
+  rooted       | 10          | "/%/out.txt|output to /%/out.txt"
+  nested       | 11          | "/tiles/17/%/a.png|output to '/tiles/17/%/a.png'"
+  daily        | 12          | "/backup/%/out.txt|output to /backup/%/out.txt"
+  dated_file   | 13          | "%.csv|the file '%.csv'"
 }
 
-const series_count = 10
+const series_count = 14
+const first_dated_series = 12
 
 // Every series has the same short numbers. A long one is one identifier wherever it stands, so each
-// series has its own. The last looks like the seconds since 1970.
+// series has its own. The last looks like the seconds since 1970. A dated series has its own month.
 fn number(series: Int, pick: Int) -> Text {
+  if series >= first_dated_series { return "2027-{series - 1}-0{pick % 6 + 1}" }
   numbers = [17, 42, 999, 1000 + series, 88_410_000 + series, 1_799_399_700 + series]
   "{numbers[pick % numbers.size]}"
 }
