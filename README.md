@@ -107,7 +107,7 @@ refuses any code that sends a request, loads an address or follows a link (packa
   that's the name's own word, so `account id=17` and `order id=17` are two as well, and so are
   row 17 of two tables. Other numbers are values, which may differ between aligned lines and are then
   highlighted. But one that stands alone before the thread, such as an uptime or the process's number,
-  is masked like a time. A date or a time of day is masked and not paired, even in a path.
+  is masked like a time. A date or a time is masked, unless it's in a resource's name, where it's paired.
 - **Resources** are paths, URLs, data files, addresses, keys such as `stock:sku-12`, names after a
   noun such as `lock`, `table` or `queue`, and the objects of verbs such as `read` and `write`. The
   words are English. A shared request or trace id isn't a resource. Nor is a logger's name that's set

@@ -56,10 +56,11 @@ test "statements that swap again and again are one finding, which ranks lower" {
   expect found.findings.map(it => (it.places.size, it.score())) == [(3, 25)]
 }
 
+// Only their spaces can still tell two paths apart in one run and not in the other.
 test "one path in the passing run that's two in the failing run gives findings with their own ids" {
   found = compared(
-    "[a] write /2027-01-08/f|[b] read /2027-01-08/f|".repeat(2),
-    "[b] read /2027-01-08/f|[a] write /2027-01-08/f|[b] read /2027-01-09/f|[a] write /2027-01-09/f",
+    "[a] write '/my f'|[b] read '/my f'|".repeat(2),
+    "[b] read '/my f'|[a] write '/my f'|[b] read '/my  f'|[a] write '/my  f'",
   )
   expect Set.of(found.findings.map(it => it.id)).size == 2
 }

@@ -45,9 +45,9 @@ test "a line that names a resource twice makes one crossing" {
 
 test "two paths that are one in the failing run are each still searched" {
   expect crossings(
-    "[a] read /2027-01-08/f and wrote /2027-01-09/f|[b] wrote /2027-01-09/f",
-    "[b] wrote /2027-01-10/f|[a] read /2027-01-10/f and wrote /2027-01-10/f",
-  ) == [("/2027-01-09/f", 1, 2)]
+    "[a] read '/my  f' and wrote '/my f'|[b] wrote '/my f'",
+    "[b] wrote '/my f'|[a] read '/my f' and wrote '/my f'",
+  ) == [("/my f", 1, 2)]
 }
 
 test "the search stops at its limit" {

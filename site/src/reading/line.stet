@@ -29,9 +29,9 @@ pub fn read_line(text: Str, format: Format) -> Line {
   }
 
   for touch in touches {
-    mark_numbers_as_identifiers(edit tokens[touch.from..touch.to])
+    mark_as_identifiers(edit tokens[touch.from..touch.to])
     if touch.container is some(span) {
-      mark_numbers_as_identifiers(edit tokens[span.from..span.to])
+      mark_as_identifiers(edit tokens[span.from..span.to])
     }
   }
 
@@ -48,12 +48,10 @@ pub fn read_line(text: Str, format: Format) -> Line {
   Line { tokens, touches }
 }
 
-// In a name, a long number is an id even if it looks like the seconds since 1970.
-fn mark_numbers_as_identifiers(edit tokens: [Token]) {
+// In a name, a date or a time says which one it is, just as a number does.
+fn mark_as_identifiers(edit tokens: [Token]) {
   for edit token in tokens {
-    is_number =
-      token.kind == :number or (token.kind == :time and token.text.bytes.all(c => c.is_digit()))
-    if is_number { token.kind = :identifier }
+    if token.kind is :number | :time { token.kind = :identifier }
   }
 }
 
@@ -101,18 +99,29 @@ pub fn Line.shape(self) -> Text {
 // so that row 17 and thread 17 can each have their own counterpart.
 pub fn Line.identifier_at(self, at: Int) -> Text {
   token = @tokens[at]
-  if token.text.size >= distinctive_digits or token.text.parse_digits(10) is none {
-    return "{token.text}"
-  }
-
+  if not is_short_number(token) { return "{token.text}" }
   if token.kind == :thread { return "thread {token.text}" }
-  named = @touches.first_where(touch => touch.to == at + 1)
-  if named is some(touch) and label_in(touch.resource, token.text) is some(label) {
-    return "{label} {token.text}"
+  if @touches.first_where(touch => touch.from <= at < touch.to) is some(touch) {
+    if touch.to == at + 1 and label_in(touch.resource, token.text) is some(label) {
+      return "{label} {token.text}"
+    }
+
+    if spelled_out(@tokens[touch.from..at + 1]) is some(spelling) { return spelling }
   }
 
   label = @tokens[..at].last_where(earlier => earlier.kind == :word)
   "{label?.text else "number"} {token.text}"
+}
+
+fn is_short_number(token: Token) -> Bool { token.text.size < distinctive_digits and token.is_digits() }
+
+// A number that has no word of its own in a name, as in "/17" or "/tiles/3/17", is told apart by
+// what leads up to it there. `name` ends with the number.
+fn spelled_out(name: [Token]) -> Text? {
+  word = name.find_last_where(token => token.kind == :word)
+  part = name[(word else 0)..]
+  if word is not none and part.count(is_short_number) == 1 { return none }
+  part.map(token => token.text).join("")
 }
 
 // The word before the number that a resource's name ends with. That isn't always the word before it
