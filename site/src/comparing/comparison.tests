@@ -239,3 +239,9 @@ test "a process's number or an uptime isn't a value that changed" {
   expect clues_under("09:15:02 INFO 4211 ---", "16:42:37 INFO 9934 ---") == [[:read_write]]
   expect clues_under("[   12.345678]", "[  907.000113]") == [[:read_write]]
 }
+
+test "two lines that each read and then write aren't said to only read" {
+  line = each("read x, then wrote x", "opened /tmp/a for writing")
+  expect ranking("[a] {line}|[b] {line}", "[b] {line}|[a] {line}").map(it => it.1)
+    == [[:both_write]]
+}
