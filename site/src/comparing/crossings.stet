@@ -35,7 +35,7 @@ pub spec fn is_use(alignment: Alignment, step: Step, resource: Resource) -> Bool
   }
 }
 
-// The crossing is a swap, and has its threads' true names.
+// The crossing is a swap, has its threads' true names, and says which of them write.
 pub spec fn is_race(alignment: Alignment, resource: Resource, crossing: Crossing) -> Bool {
   is_swap(alignment, resource, crossing.first.step, crossing.second.step)
     and is_visit(alignment, resource, crossing.first)
@@ -45,6 +45,16 @@ pub spec fn is_race(alignment: Alignment, resource: Resource, crossing: Crossing
 pub spec fn is_visit(alignment: Alignment, resource: Resource, visit: Visit) -> Bool {
   is_use(alignment, visit.step, resource)
     and visit.thread == alignment.passing.events[visit.step.passing].thread
+    and (visit.access == :write) == is_write(alignment, visit.step, resource)
+}
+
+// The step's line writes the resource, whatever else it does to it.
+pub spec fn is_write(alignment: Alignment, step: Step, resource: Resource) -> Bool {
+  any a in alignment.passing.events[step.passing].touches {
+    a.access == :write and any b in alignment.failing.events[step.failing].touches {
+      a.from == b.from and a.resource == resource.passing and b.resource == resource.failing
+    }
+  }
 }
 
 // Each resource's visits, in the order of the passing log.
@@ -107,6 +117,9 @@ pub fn visits_by_resource(alignment: Alignment) -> Map<Resource, List<Visit>> {
 fn uses_in(alignment: Alignment, step: Step) -> Map<Resource, Access> {
   proved require alignment.has(step)
   claim every resource: Resource { result.has(resource) == is_use(alignment, step, resource) }
+  claim every resource, access in result {
+    (access == :write) == is_write(alignment, step, resource)
+  }
 
   var uses = Map<Resource, Access>()
   for touch in alignment.passing.events[step.passing].touches {

@@ -30,9 +30,7 @@ pub fn read_line(text: Str, format: Format) -> Line {
 
   for touch in touches {
     mark_as_identifiers(edit tokens[touch.from..touch.to])
-    if touch.container is some(span) {
-      mark_as_identifiers(edit tokens[span.from..span.to])
-    }
+    if touch.container is some(span) { mark_as_identifiers(edit tokens[span.from..span.to]) }
   }
 
   for at in 0..tokens.size {
@@ -113,7 +111,9 @@ pub fn Line.identifier_at(self, at: Int) -> Text {
   "{label?.text else "number"} {token.text}"
 }
 
-fn is_short_number(token: Token) -> Bool { token.text.size < distinctive_digits and token.is_digits() }
+fn is_short_number(token: Token) -> Bool {
+  token.text.size < distinctive_digits and token.is_digits()
+}
 
 // A number that has no word of its own in a name, as in "/17" or "/tiles/3/17", is told apart by
 // what leads up to it there. `name` ends with the number.
