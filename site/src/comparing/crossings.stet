@@ -1,6 +1,6 @@
 // Finds where two threads touched one resource in one order in the passing run, and in the other
 // order in the failing run.
-import ../reading/resources { Access }
+import ../reading/resources { Access, Touch }
 import ./alignment { Alignment, Step }
 
 // A resource's name in each log. They differ if there's a changing identifier in it.
@@ -50,8 +50,16 @@ pub spec fn is_visit(alignment: Alignment, resource: Resource, visit: Visit) -> 
 
 // The step's line writes the resource, whatever else it does to it.
 pub spec fn is_write(alignment: Alignment, step: Step, resource: Resource) -> Bool {
-  any a in alignment.passing.events[step.passing].touches {
-    a.access == :write and any b in alignment.failing.events[step.failing].touches {
+  has_write(
+    alignment.passing.events[step.passing].touches,
+    alignment.failing.events[step.failing].touches,
+    resource,
+  )
+}
+
+pub spec fn has_write(touches: [Touch], twins: [Touch], resource: Resource) -> Bool {
+  any a in touches {
+    a.access == :write and any b in twins {
       a.from == b.from and a.resource == resource.passing and b.resource == resource.failing
     }
   }
@@ -113,7 +121,7 @@ pub fn visits_by_resource(alignment: Alignment) -> Map<Resource, List<Visit>> {
   found
 }
 
-// The resources that a step uses. If its line names one twice, the first time says how.
+// The resources that a step uses. If its line names one twice, a write outweighs the rest.
 fn uses_in(alignment: Alignment, step: Step) -> Map<Resource, Access> {
   proved require alignment.has(step)
   claim every resource: Resource { result.has(resource) == is_use(alignment, step, resource) }
@@ -122,10 +130,21 @@ fn uses_in(alignment: Alignment, step: Step) -> Map<Resource, Access> {
   }
 
   var uses = Map<Resource, Access>()
-  for touch in alignment.passing.events[step.passing].touches {
-    for twin in alignment.failing.events[step.failing].touches {
+  touches = alignment.passing.events[step.passing].touches
+  twins = alignment.failing.events[step.failing].touches
+  for i, touch in touches {
+    invariant every key: Resource { (uses.get(key) == :write) == has_write(touches[..i], twins, key) }
+
+    for j, twin in twins {
+      invariant every key: Resource {
+        (uses.get(key) == :write)
+          == (has_write(touches[..i], twins, key) or has_write(touches[i..i + 1], twins[..j], key))
+      }
+
       resource = Resource { passing: touch.resource, failing: twin.resource }
-      if twin.from == touch.from and not uses.has(resource) { uses[resource] = touch.access }
+      if twin.from == touch.from and (touch.access == :write or not uses.has(resource)) {
+        uses[resource] = touch.access
+      }
     }
   }
 

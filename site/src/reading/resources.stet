@@ -40,7 +40,7 @@ pub fn find_touches(line: Str, tokens: [Token], watched: [Text]) -> List<Touch> 
     container = if is_part { container_of(phrases, name.first - 1, name.last) } else { none }
     touches.push(Touch {
       resource: if container is some(found) { "{found.text} {name.text}" } else { name.text },
-      access: access_at(phrases, name.first),
+      access: access_to(phrases, name),
       from: span.from,
       to: span.to,
       container: container.map(found => found.span(phrases)),
@@ -279,11 +279,15 @@ fn verb_before(phrases: [Phrase], object: Int) -> Str? {
   none
 }
 
-// The nearest verb before a name says what's done to it, or else the first one after it does.
-fn access_at(phrases: [Phrase], at: Int) -> Access {
+// The nearest verb before a name says what's done to it, or else the first one after it does. But
+// what's opened "for writing" or selected "for update" isn't only read.
+fn access_to(phrases: [Phrase], name: Name) -> Access {
+  at = name.first
   (kind, _) = phrases[at].lower.cut(':')
   is_lock = vocabulary.lock_nouns.has(label_of(phrases, at)) or vocabulary.lock_nouns.has(kind)
   if is_lock or access_of(verb_before(phrases, at) else "") == :lock { return :lock }
+  purpose = if word_at(phrases, name.last + 1) == "for" { word_at(phrases, name.last + 2) } else { "" }
+  if purpose is "write" | "writing" | "update" | "append" { return :write }
   verb = phrases[..at].last_where(is_data_verb) else phrases[at + 1..].first_where(is_data_verb)
   access_of(verb?.lower else "")
 }
