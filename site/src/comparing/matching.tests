@@ -1,3 +1,4 @@
+import random
 import ./helpers { aligned }
 
 fn counterparts(alignment: Alignment) -> List<Int> { alignment.in_failing.map(at => at else -1) }
@@ -75,4 +76,33 @@ test "a log aligns wholly with itself renamed and interleaved another way" (pick
   reordered = failing.sorted_by(line => line.0).map(line => line.1)
   alignment = aligned(passing.join("|"), reordered.join("|"))
   expect alignment.in_failing.all(at => at is not none)
+}
+
+// What tells one worker's lines from another's, if anything does.
+type Difference = identifier | value | nothing
+
+// Workers that can be told apart start in another order, and the others in the same one.
+test "each renamed worker is paired with the one that did its work, among any number of others" (
+  difference: Difference,
+  size: u8,
+  extras: [u8; 2],
+  seed: u8,
+) {
+  count = Int(size) % 150 + 1
+  var order = List.filled_by(count, at => at), rng = random.new(seed)
+  if difference != :nothing { rng.shuffle(edit order) }
+  passing = List.filled_by(extras[0], at => "[timer-{at}] tick")
+    + List.filled_by(count, job => "[p-{job}] {work(difference, job)}")
+  failing = List.filled_by(extras[1], at => "[pump-{at}] flush")
+    + order.map(job => "[f-{job}] {work(difference, job)}")
+  pairing = aligned(passing.join("|"), failing.join("|")).pairing
+  for job in 0..count { expect pairing.to_failing.get("p-{job}") == "f-{job}" }
+}
+
+fn work(difference: Difference, job: Int) -> Text {
+  match difference {
+    :identifier => "took job-{job}"
+    :value => "write x={job}"
+    :nothing => "write x"
+  }
 }
