@@ -135,6 +135,9 @@ refuses any code that sends a request, loads an address or follows a link (packa
 - A line can't always settle what it names. By that rule, `wrote balance 100` and `read balance 90`
   name two things, and a race between them is missed. Add `balance` on the Resources tab to make them
   one, with the numbers as values. Capitals count too, so `Account 17` isn't `account 17`.
+- **Threads are paired** by their statements and the identifiers in them, with some weight for
+  keeping a name. Ties go by the numbers that they report, and then by the order that they started.
+  So if two threads are renamed and log the very same lines, a swap of their first lines is missed.
 - A finding is a lead. The order of the lines is taken for the order of the events, and only lines
   that are in both logs can cross. If a pool splits its jobs among its workers differently in the
   two runs, the jobs that moved aren't aligned. An id from a counter may be paired wrongly.

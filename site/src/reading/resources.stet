@@ -286,7 +286,12 @@ fn access_to(phrases: [Phrase], name: Name) -> Access {
   (kind, _) = phrases[at].lower.cut(':')
   is_lock = vocabulary.lock_nouns.has(label_of(phrases, at)) or vocabulary.lock_nouns.has(kind)
   if is_lock or access_of(verb_before(phrases, at) else "") == :lock { return :lock }
-  purpose = if word_at(phrases, name.last + 1) == "for" { word_at(phrases, name.last + 2) } else { "" }
+  purpose = if word_at(phrases, name.last + 1) == "for" {
+    word_at(phrases, name.last + 2)
+  } else {
+    ""
+  }
+
   if purpose is "write" | "writing" | "update" | "append" { return :write }
   verb = phrases[..at].last_where(is_data_verb) else phrases[at + 1..].first_where(is_data_verb)
   access_of(verb?.lower else "")
