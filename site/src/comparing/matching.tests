@@ -106,3 +106,8 @@ fn work(difference: Difference, job: Int) -> Text {
     :nothing => "write x"
   }
 }
+
+test "a pin on an identifier that's no longer read doesn't keep its counterpart from another" {
+  stale = Pin { passing: "id 17", failing: "1001" }
+  expect counterparts(aligned("[a] wrote order id=17", "[a] wrote order id=1001", [stale])) == [0]
+}
