@@ -24,12 +24,16 @@ pub fn align(take passing: Log, take failing: Log, pins: [Pin] = []) -> Alignmen
 // An identifier that's in both logs usually stands for itself. But ids from a counter can overlap
 // by chance, so that's doubted if doubting it aligns a tenth more of the log.
 fn best_attempt(passing: Log, failing: Log, pins: [Pin]) -> Attempt {
-  stable = passing.identifiers().intersection(failing.identifiers())
-  trusting = attempt(passing, failing, pins, stable)
+  (in_passing, in_failing) = (passing.identifiers(), failing.identifiers())
+
+  // A saved pin may be from when the logs were read in another way.
+  fitting = pins.filter(pin => in_passing.has(pin.passing) and in_failing.has(pin.failing))
+  stable = in_passing.intersection(in_failing)
+  trusting = attempt(passing, failing, fitting, stable)
   most = min(passing.events.size, failing.events.size)
   to_beat = trusting.steps.size + max(most / 10, 4)
   if to_beat >= most or stable.is_empty() { return trusting }
-  doubting = attempt(passing, failing, pins, Set())
+  doubting = attempt(passing, failing, fitting, Set())
   if doubting.steps.size > to_beat { doubting } else { trusting }
 }
 
