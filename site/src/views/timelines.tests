@@ -65,3 +65,11 @@ test "resting on a dot shows its line" {
   expect tab.texts(css(".tip"))
     == ["18: 09:15:02.029 [pool-1-thread-2] DEBUG Stock - read seats:show-42 left=1"]
 }
+
+test "the first new error can be opened from the keyboard, even when it's out of the picture" {
+  tab = open_tab("/")
+  tab.resize(390, 800)
+  expect tab.count(css(".mark-error")) == 0
+  tab.press_in("Failing line 43", "enter")
+  expect tab.is_visible("Failing log, line 43")
+}
