@@ -3,7 +3,7 @@ import ../comparing/alignment { Run }
 import ../comparing/citations { Party }
 import ../session
 import ../showing/scene { Dot, Focus, Gap, Mark, Scene, Strand, Track, columns_in, leading_run }
-import ./log_line { open_source }
+import ./log_line { LineNumber, open_source }
 
 pub view Timelines(focus: Focus?, width: Int) {
   var panned_to: Int? = none
@@ -105,16 +105,19 @@ view Legend(has_focus: Bool) {
     <Key mark={:plain} label="in both runs"/>
     if has_focus { <Key mark={:on_resource} label="on this resource"/> }
     <Key mark={:unmatched} label="in one run only"/>
-    if session.current.comparison.first_error is not none {
-      <Key mark={:error} label="first new error"/>
+    if session.current.comparison.first_error is some(at) {
+      <Key mark={:error} label="first new error, at line">
+        <LineNumber run={:failing} number={at + 1}/>
+      </Key>
     }
   </ul>
 }
 
-view Key(mark: Mark, label: Str) {
+view Key(mark: Mark, label: Str, children: view()) {
   <li>
     <svg class="thread-0" viewBox="-8 -8 16 16" aria-hidden="true"><Symbol mark={mark}/></svg>
     {label}
+    children()
   </li>
 }
 

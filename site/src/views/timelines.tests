@@ -72,4 +72,7 @@ test "the first new error can be opened from the keyboard, even when it's out of
   expect tab.count(css(".mark-error")) == 0
   tab.press_in("Failing line 43", "enter")
   expect tab.is_visible("Failing log, line 43")
+  tab.press("escape")
+  tab.click("Failing line 43")
+  expect tab.is_visible("Failing log, line 43")
 }
