@@ -210,3 +210,18 @@ test "a warning that names a long thread fits a phone" {
   tab.resize(360, 740)
   expect warnings(tab).size == 2 and not tab.overflows_horizontally(css(".summary"))
 }
+
+// The names that the dialog shows as passing and as failing, after both are dropped at once.
+fn sides_of(tab: BrowserTab, one: Str, other: Str) -> List<Text> {
+  for name in [one, other] { tab.add_file(name, "text/plain", "[a] hi".bytes) }
+  tab.drop_files(css(".slot.passing"), [one, other])
+  expect test_tabs.becomes_true(5s, () => tab.is_visible(one) and tab.is_visible(other))
+  tab.texts(css(".file strong"))
+}
+
+test "two files of a test that has \"fail\" in its own name go to the right sides" {
+  tab = open_tab("/")
+  tab.click("Open your logs")
+  expect sides_of(tab, "failover-pass.log", "failover-fail.log")
+    == ["failover-pass.log", "failover-fail.log"]
+}
