@@ -225,3 +225,15 @@ test "two files of a test that has \"fail\" in its own name go to the right side
   expect sides_of(tab, "failover-pass.log", "failover-fail.log")
     == ["failover-pass.log", "failover-fail.log"]
 }
+
+test "files that name their outcomes go to their sides, whatever the test's name or their order" {
+  (good, bad) = each(("ok", "FAILED"), ("passing", "failing"), ("pass", "run2"))
+  tab = open_tab("/")
+  tab.click("Open your logs")
+  for name in ["seats", "failover", "password", "pass-or-fail"] {
+    sides: List<Text> = ["{name}-{good}.log", "{name}-{bad}.log"]
+    expect sides_of(tab, sides[0], sides[1]) == sides
+    for run in Run.all { tab.click("Remove the {run.name} log") }
+    expect sides_of(tab, sides[1], sides[0]) == sides
+  }
+}
