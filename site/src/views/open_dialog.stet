@@ -36,12 +36,18 @@ fn read_log(file: File) -> Text {
 // If both logs come at once, their names may say which is which.
 fn take_files(run: Run, files: [File]) {
   if files is [one, other] {
-    is_swapped = Files.name(one).lower_ascii().contains("fail")
+    is_swapped = leaning_to_fail(Files.name(one)) > leaning_to_fail(Files.name(other))
     take_file(:passing, if is_swapped { other } else { one })
     take_file(:failing, if is_swapped { one } else { other })
   } else if files.first() is some(file) {
     take_file(run, file)
   }
+}
+
+// The words are counted, since the test's own name may have one in it.
+fn leaning_to_fail(file_name: Str) -> Int {
+  name = file_name.lower_ascii()
+  name.count("fail") - name.count("pass")
 }
 
 fn draft_of(kept: Source) -> Draft { Draft { file_name: kept.name, text: kept.text } }
