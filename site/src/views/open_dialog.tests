@@ -237,3 +237,19 @@ test "files that name their outcomes go to their sides, whatever the test's name
     expect sides_of(tab, sides[1], sides[0]) == sides
   }
 }
+
+fn forget_logs(tab: BrowserTab) {
+  tab.click("Examples")
+  tab.click("Forget your logs")
+  tab.click("Forget")
+  expect test_tabs.becomes_true(5s, () => tab.count(css(".finding")) == 5)
+}
+
+test "an Undo that's still on offer can't bring back what was forgotten" {
+  tab = open_tab("/")
+  paste_logs(tab, "[a] write secret|[b] read secret", "[b] read secret|[a] write secret")
+  tab.click("Dismiss")
+  forget_logs(tab)
+  tab.click("Undo")
+  expect not (tab.stored(:local, "reviews") else "").contains("secret")
+}
