@@ -127,10 +127,7 @@ test "forgetting the logs leaves no trace of them, and spares the examples' revi
   paste_logs(tab, "[a] write secret|[b] read secret", "[b] read secret|[a] write secret")
   tab.click("Suspect")
   expect (tab.stored(:local, "reviews") else "").contains("secret")
-  tab.click("Examples")
-  tab.click("Forget your logs")
-  tab.click("Forget")
-  expect test_tabs.becomes_true(5s, () => tab.count(css(".finding")) == 5)
+  forget_logs(tab)
   expect tab.count(css(".finding .badge")) == 1 and tab.stored_file("own-logs") is none
   expect not (tab.stored(:local, "reviews") else "").contains("secret")
   tab.click("Open your logs")
@@ -246,10 +243,14 @@ fn forget_logs(tab: BrowserTab) {
 }
 
 test "an Undo that's still on offer can't bring back what was forgotten" {
+  (is_in_bulk, is_other_tab) = (each(false, true), each(false, true))
   tab = open_tab("/")
   paste_logs(tab, "[a] write secret|[b] read secret", "[b] read secret|[a] write secret")
-  tab.click("Dismiss")
-  forget_logs(tab)
+  forgetting = if is_other_tab { open_tab("/") } else { tab }
+  wait_for_comparison(forgetting)
+  if is_in_bulk { tab.click("Resources") }
+  tab.click(if is_in_bulk { "Dismiss the findings on secret" } else { "Dismiss" })
+  forget_logs(forgetting)
   tab.click("Undo")
-  expect not (tab.stored(:local, "reviews") else "").contains("secret")
+  expect tab.stored(:local, "reviews") == "\{}"
 }
