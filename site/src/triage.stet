@@ -80,7 +80,10 @@ action dismiss_with_undo(ids: List<Text>, before: Verdict) {
   fingerprint = copy session.current.fingerprint
   set_verdict(fingerprint, ids, :dismissed)
   notice = "{ids.size.with_noun("finding", "findings")} dismissed"
-  if await toasts.show_with_button(notice, "Undo", duration: 6s) {
+  is_undone = await toasts.show_with_button(notice, "Undo", duration: 6s)
+
+  // The logs may have been forgotten meanwhile, and an id quotes from them.
+  if is_undone and reviews.all.has(fingerprint) {
     set_verdict(fingerprint, ids, before)
     (@shows_dismissed, @chosen_id) = (false, ids.first())
   }
