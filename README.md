@@ -110,7 +110,8 @@ refuses any code that sends a request, loads an address or follows a link (packa
   is masked like a time. A date or a time is masked, unless it's in a resource's name, where it's paired.
 - **Resources** are paths, URLs, data files, addresses, keys such as `stock:sku-12`, names after a
   noun such as `lock`, `table` or `queue`, and the objects of verbs such as `read` and `write`. The
-  words are English. A shared request or trace id isn't a resource. Nor is a logger's name that's set
+  words are English. A shared request or trace id isn't a resource, or a source file such as
+  `till.go`. Nor is a logger's name that's set
   off as in `INFO app.db - …` or `INFO app.db : …`. In `INFO app.db: …` it can't be told from a data
   file, and is taken for one.
 - **A resource's name includes whatever the line says about which one it is.**

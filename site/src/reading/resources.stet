@@ -202,12 +202,9 @@ fn is_data_file(text: Str) -> Bool {
   text.cut_last('.') is (_, some(ending)) and vocabulary.data_endings.has(ending)
 }
 
-// A file of a well-known language, or any with a line's number, as in "src/shop.php:12".
 pub fn is_source_file(text: Str) -> Bool {
-  (file, line) = text.cut(':')
-  (_, some(ending)) = file.cut_last('.') else return false
-  has_line = file.has('/') and line?.parse_digits(10) is not none
-  vocabulary.source_endings.has(ending) or (has_line and not is_data_file(file))
+  (file, _) = text.cut(':')
+  file.cut_last('.') is (_, some(ending)) and vocabulary.source_endings.has(ending)
 }
 
 // "row 17" and "read table orders" name resources, but "queue 5" and "table looks fine" don't.

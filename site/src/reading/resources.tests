@@ -326,6 +326,7 @@ test "a path ends where a value, a remark or the next item begins" {
   expect touches("saved /data/day=mon.csv") == ["write /data/day=mon.csv"]
   expect touches("saved send(https://shop.test/a).then") == ["write https://shop.test/a"]
   expect touches("saved /in/a=/out/b") == ["write /in/a", "write /out/b"]
+  expect touches("saved /data/a.bin:4096") == ["write /data/a.bin:4096"]
   expect touches("cache.put(a.txt)") == ["write a.txt"]
   expect touches("wrote ledger 5ms/op") == ["write ledger"]
 }

@@ -37,7 +37,10 @@ pub const message_labels =
   word_set("msg message text log event reason cause detail exception").union(levels)
 
 pub const data_endings = word_set("json csv txt db sqlite yaml yml toml xml ini conf log tmp lock")
-pub const source_endings = word_set("go java kt scala py rb rs c cc cpp h cs js ts swift stet")
+pub const source_endings = word_set("""
+  go java kt scala py rb rs c cc cpp cxx h hpp cs js jsx mjs ts tsx php lua dart ex exs erl zig
+  swift stet
+  """)
 
 pub const write_verbs = word_set("""
   write writes wrote writing written update updates updated updating set sets store stores stored
