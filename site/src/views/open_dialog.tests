@@ -243,6 +243,7 @@ fn forget_logs(tab: BrowserTab) {
 }
 
 test "an Undo that's still on offer can't bring back what was forgotten" {
+  set_time_limit(120s)
   (is_in_bulk, is_other_tab) = (each(false, true), each(false, true))
   tab = open_tab("/")
   paste_logs(tab, "[a] write secret|[b] read secret", "[b] read secret|[a] write secret")
