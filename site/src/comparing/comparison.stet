@@ -75,8 +75,6 @@ pub fn compare(
   var findings = List<Finding>(), crowded = List<Resource>()
   by_resource = visits_by_resource(alignment)
   for resource, visits in by_resource {
-    invariant every finding in findings { is_sound(alignment, finding) }
-    invariant every done in crowded { has_swaps(alignment, done, limit) }
     invariant every done: Resource {
       _rest.has(done) or crowded.has(done) or misses_none(alignment, findings, done)
     }

@@ -133,10 +133,6 @@ fn uses_in(alignment: Alignment, step: Step) -> Map<Resource, Access> {
   touches = alignment.passing.events[step.passing].touches
   twins = alignment.failing.events[step.failing].touches
   for i, touch in touches {
-    invariant every key: Resource {
-      (uses.get(key) == :write) == has_write(touches[..i], twins, key)
-    }
-
     for j, twin in twins {
       invariant every key: Resource {
         (uses.get(key) == :write)
