@@ -12,11 +12,27 @@ It's written in Stet, whose pages are experimental. It has been tried only in Ch
     stet test --thorough --scripts    # needs Node 22.15 or later, and Chromium
     stet release                      # writes the site to site/dist
 
-## An open question
+## Open questions
 
-Should `account 1001` and `queue 1001` be one identifier or two? They're one today, so that `8841` is
-the same in `order 8841`, `order_id=8841` and `/orders/8841`. If the two change to different numbers,
-the lines about one of them aren't aligned, and a race there is missed.
+A line can't settle any of these, and either answer is wrong for some logs.
+
+1. **Should `account 1001` and `queue 1001` be one identifier or two?** They're one, so that `8841`
+   is the same in `order 8841`, `order_id=8841` and `/orders/8841`. If the two change to different
+   numbers, the lines about one of them aren't aligned, and a race there is missed. The same goes for
+   one date in two paths.
+2. **Should a doubtful name be dropped, or reported?** It's reported, since a false finding can be
+   dismissed and a missing one isn't seen. So lines that share no resource can still race on
+   `account` in `wrote account: 17`, `report` in `wrote report 2027-01-08`, `User` in
+   `wrote User(name=ann)`, `key user` in `key user:{17}:name`, `/my` in `/my files/a`, and the
+   logger in `INFO app.db: hello`.
+3. **Is a URL with another query another resource?** It is, so `/item?id=1` and `/item?id=2` never
+   race. But nor do `PUT /stock/12?qty=3` and `GET /stock/12`.
+4. **Should capitals count, and should a word that ends in -ed, -ing or -ly be a name?** `Account 17`
+   isn't `account 17`, and `write tally` or `write speed = 5` names nothing until it's added on the
+   Resources tab. Races on those are missed. The other way, `write failed` would be a resource.
+5. **Is a random name with no digit an identifier?** It isn't, so lines about `/tmp/tmpabcxyz` aren't
+   aligned with those about `/tmp/tmpk3jx9a`, and their races are missed. Nor is `req=4821` aligned
+   with `req=4a21`. The other way, any two words that face each other could be paired.
 
 ## Using it
 
@@ -27,7 +43,8 @@ The page opens on one of three made-up examples. **Open your logs** takes two fi
 - **Dismiss** the noise, mark the **Suspects** and add notes. **Export short list** writes them as
   Markdown. Until you mark a suspect, it takes the top ten that you haven't dismissed.
 - **Threads** sets each pair of threads side by side.
-- **Identifiers** shows what was paired with what, and lets you correct it.
+- **Identifiers** shows what was paired with what, and lets you correct it. A correction is ignored
+  while either of its identifiers isn't found in its log.
 - **Resources** shows what counted as a resource, and lets you add names.
 
 The last logs that you opened are kept over a reload, and so are your verdicts, notes and corrections
@@ -78,6 +95,8 @@ that the report puts each quote under its own heading, and has no others.
 It's also proved that:
 
 - Findings are in order of score. The scores themselves are only tested.
+- A finding's line counts as a write just when it was read as writing that resource, whatever else
+  the line does. Reading the verbs is only tested.
 - A comparison in which either log has fewer than two threads always has a warning. The wording of
   the warnings, and showing them on the page and in the exported list, are only tested.
 - The short list is just the suspects or, if there are none, the top ten that aren't dismissed, in
@@ -103,29 +122,28 @@ refuses any code that sends a request, loads an address or follows a link (packa
   page names it in a warning, which can be exported though there are no findings.
 - **Identifiers** are words with a digit in them, numbers of eight digits or more, numbers in a
   resource's name, and the values of fields such as `order_id`. A number of up to three digits is
-  told apart by the word before it, so row 17 and thread 17 are two identifiers. In a resource's name
-  that's the name's own word, so `account id=17` and `order id=17` are two as well, and so are
-  row 17 of two tables. Other numbers are values, which may differ between aligned lines and are then
-  highlighted. But one that stands alone before the thread, such as an uptime or the process's number,
-  is masked like a time. A date or a time is masked, unless it's in a resource's name, where it's paired.
+  told apart by the word before it, so row 17 and thread 17 are two identifiers. In a resource's
+  name that's the name's own word, so `account id=17` and `order id=17` are two as well, and so are
+  row 17 of two tables. Other numbers are values, which may differ between aligned lines and are
+  then highlighted. But one that stands alone before the thread, such as an uptime or the process's
+  number, is masked like a time. A date or a time is masked, unless it's in a resource's name, where
+  it's paired.
 - **Resources** are paths, URLs, data files, addresses, keys such as `stock:sku-12`, names after a
   noun such as `lock`, `table` or `queue`, and the objects of verbs such as `read` and `write`. The
   words are English. A shared request or trace id isn't a resource, or a source file such as
-  `till.go`. Nor is a logger's name that's set
-  off as in `INFO app.db - …` or `INFO app.db : …`. In `INFO app.db: …` it can't be told from a data
-  file, and is taken for one.
+  `till.go`. Nor is a logger's name that's set off as in `INFO app.db - …` or `INFO app.db : …`.
 - **A resource's name includes whatever the line says about which one it is.**
   - A number or name that directly follows the verb's object, or what a lock is on, is part of it:
     `account 17`, `order #1001`, `user alice`, `connection conn-1`. Such a number is paired like any
     identifier. `account #17`, `account id=17` and `account[17]` are all `account 17`, while
     `bank account 17` and `balance of account 17` are names of their own.
   - So is an index, as in `totals[ann]` and `grid[1][2]`, and an id that comes first in brackets, as
-    in `Order(id=17, paid=true)`. A record's other fields aren't, so `User(name=ann)` is just `User`.
+    in `Order(id=17, paid=true)`. A record's other fields aren't.
   - Where the object leads by `to`, `into`, `from`, `of` or `in` to a path, a URL or a data file,
     that's the resource, and the object isn't one.
   - A path or a URL is taken whole, with any query: `/data/day=1/a`, `copy(1).txt`, `/item?id=7`. It
     ends at a space, a comma or a last `=` that gives a value, as in `/config/size=5`, unless it's
-    in quotes. So `/my files/a` and `/my files/b` are both read as touching `/my`.
+    in quotes.
   - A row or key belongs to its table, whichever the line names first. `table orders row 17` and
     `row=17 table=orders` also touch the table as a whole, but `row 17 in table orders` doesn't.
   - A quoted name is taken whole, though a quoted message, as in `msg="…"`, is read word by word.
@@ -135,7 +153,7 @@ refuses any code that sends a request, loads an address or follows a link (packa
     their endings, so a rare one may be taken for a name, or a rare name for one of them.
 - A line can't always settle what it names. By that rule, `wrote balance 100` and `read balance 90`
   name two things, and a race between them is missed. Add `balance` on the Resources tab to make them
-  one, with the numbers as values. Capitals count too, so `Account 17` isn't `account 17`.
+  one, with the numbers as values.
 - **Threads are paired** by their statements and the identifiers in them, with some weight for
   keeping a name. Ties go by the numbers that they report, and then by the order that they started.
   So if two threads are renamed and log the very same lines, a swap of their first lines is missed.
