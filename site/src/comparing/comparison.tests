@@ -1,3 +1,4 @@
+import ./citations { cite }
 import ./clues { Clue }
 import ./helpers { Act, failing_log, failing_order, passing_log }
 
@@ -260,4 +261,54 @@ test "a race between the first and the last of a hundred threads is found" {
   failing = List.filled_by(100, at => "[f-{at}] took job-{99 - at}|").join("")
   expect ranking(passing + "[p-0] write x|[p-99] read x", failing + "[f-0] read x|[f-99] write x")
     == [("x", [:read_write])]
+}
+
+test "two rows of a table don't race, and one row races just on itself" {
+  expect races("updated table orders row 17", "updated table orders row 18") == []
+  expect races("updated row=17 table=orders", "updated row=18 table=orders") == []
+  expect races("updated table orders row 17", "read table orders row 17") == ["table orders row 17"]
+}
+
+test "a table races with its own rows" {
+  expect races("deleted table orders", "read row 17 in table orders") == ["table orders"]
+  expect races("deleted table orders", "read table orders row 17") == ["table orders"]
+  expect races("deleted table orders", "read row 17 in table users") == []
+}
+
+test "a table's finding has just the row that it swapped with" {
+  (a, b, c) = (
+    "[a] updated table orders row 17",
+    "[b] updated table orders row 18",
+    "[c] deleted table orders",
+  )
+  expect compared("{a}|{b}|{c}", "{b}|{a}|{c}").findings.is_empty()
+  found = compared("{a}|{b}|{c}", "{b}|{c}|{a}")
+  expect found.findings.map(it => (it.resource.passing, it.places.size)) == [("table orders", 1)]
+  crossing = found.findings[0].best().crossing
+  (passing, failing) =
+    (cite(found.alignment, crossing, :passing), cite(found.alignment, crossing, :failing))
+  expect (passing.0.number, passing.1.number, failing.0.number, failing.1.number) == (1, 3, 2, 3)
+}
+
+test "a URL races with its own queries, which don't race with each other" {
+  expect races("PUT /stock/12?qty=3", "GET /stock/12") == ["/stock/12"]
+  expect races("PUT /item?id=1", "GET /item?id=2") == []
+  expect races("PUT /item?id=1", "GET /item?id=1") == ["/item?id=1"]
+}
+
+test "a race between a whole and its part is scored like any other" {
+  (whole, part) = each(("table orders", "row 17 in table orders"), ("/item", "/item?id=1"))
+  expect ranking(
+    "[a] read {part}|[b] deleted {whole}|[a] fine",
+    "[b] deleted {whole}|[a] read {part}|[a] ERROR can't read {whole}",
+  ) == [(whole, [:read_write, :diverges, :named_by_error])]
+}
+
+test "swaps between rows don't use up the search on their table" {
+  rows = List.filled_by(40, at => "[w-{at}] updated table orders row {at}\n")
+  (last, teardown) = ("[a] read table orders row 99\n", "[b] deleted table orders\n")
+  found =
+    compare(rows.join("") + last + teardown, rows.reversed().join("") + teardown + last, limit: 2)
+  expect found.crowded.is_empty()
+  expect found.findings.map(it => it.best().crossing.threads()) == [("a", "b")]
 }
