@@ -67,3 +67,14 @@ fn describe(act: Act, folder: Str) -> Text {
   verb = if act.is_write { "wrote" } else { "read" }
   "{["alpha", "beta", "gamma"][act.thread]} {verb} /{folder}/{["a", "b", "c"][act.file]}"
 }
+
+pub type Layout = plain | logfmt | json
+
+pub fn laid_out(layout: Layout, thread: Int, logger: Str, text: Str) -> Text {
+  match layout {
+    :plain => "09:00:00 [t-{thread}] INFO {logger} - {text}"
+    :logfmt => "thread=t-{thread} msg=\"{text}\" level=info logger={logger}"
+    :json =>
+      "\{\"thread\":\"t-{thread}\",\"msg\":\"{text}\",\"level\":\"info\",\"logger\":\"{logger}\"}"
+  }
+}

@@ -1,6 +1,7 @@
 // Writes lines about things that are known to be the same or different, in many wordings, and
 // checks that the findings tell them apart.
 import ./comparison { Comparison, compare }
+import ./helpers { Layout, laid_out }
 
 // In a wording, % stands for one of the names. Both lists are separated by "|".
 table Kind   | names: Str            | wordings: Str {
@@ -33,7 +34,6 @@ table Ending | text: Str {
   field      | " retries=3"
 }
 
-type Layout = plain | logfmt | json
 type Which = Int where 0 <= it <= 2
 
 data Mention { which: Which, wording: u8, is_write: Bool, ending: Ending }
@@ -48,15 +48,6 @@ fn message(wordings: Str, name: Str, mention: Mention) -> Text {
   choices = wordings.split('|').list()
   object = choices[Int(mention.wording) % choices.size].replace("%", name)
   "{if mention.is_write { "updated" } else { "read" }} {object}{mention.ending.text}"
-}
-
-fn laid_out(layout: Layout, thread: Int, logger: Str, text: Str) -> Text {
-  match layout {
-    :plain => "09:00:00 [t-{thread}] INFO {logger} - {text}"
-    :logfmt => "thread=t-{thread} msg=\"{text}\" level=info logger={logger}"
-    :json =>
-      "\{\"thread\":\"t-{thread}\",\"msg\":\"{text}\",\"level\":\"info\",\"logger\":\"{logger}\"}"
-  }
 }
 
 // The passing log's two lines at each place of each finding.

@@ -1,0 +1,124 @@
+// Writes lines about wholes and their parts, in many wordings, and checks that each two lines race
+// on just what they're known to share.
+import ./comparison { Comparison, compare }
+import ./helpers { Layout, laid_out }
+
+type Form = rows | keys | url | folder
+
+// `name` is the whole's, and `part` is a part's, with % for its number. A folder isn't a whole.
+table Whole | form: Form | word: Str | name: Str           | part: Str {
+  orders    | :rows      | "orders"  | "table orders"      | "table orders row %"
+  results   | :rows      | "results" | "table results"     | "table results row %"
+  users     | :keys      | "users"   | "table users"       | "table users key k%"
+  stock     | :url       | "stock"   | "/stock"            | "/stock?id=%"
+  shop      | :url       | "shop"    | "https://shop.test" | "https://shop.test?id=%"
+  data      | :folder    | "data"    | "/data"             | "/data/%"
+}
+
+// In a wording, ! stands for the verb, @ for the whole's word, and % for the part's number.
+const table_wordings: List<Text> = [
+  "! table @", "! table=@", "! the @ table", "! from table '@'", "table @ was !", "! Table @ again",
+]
+
+const row_wordings: List<Text> = [
+  "! table @ row %", "! row % in table @", "! row=% table=@", "! table=@ row=%",
+  "! row % of the @ table", "! the @ table row %", "Table @: ! row %", "! table '@' (row %)",
+  "row % was ! from table @", "! table @ row id=%", "! table=@ row_id=%", "! table @ row[%]",
+  "! row:% in table @", "! table @ row:%", "! table @ row number %", "! row with id % in table @",
+  "! total in table @ row %", "! total of row % in table @", "! table @, then ! table @ row %",
+]
+
+const key_wordings: List<Text> = [
+  "! table @ key k%", "! key k% from table @", "! key=k% table=@", "! table @ (key=k%)",
+  "! table @ key:k%", "! @ table at key 'k%'",
+]
+
+// `part` is none in a line about all of the whole.
+data Mention { is_other: Bool, part: Which?, wording: u8, is_write: Bool }
+type Which = Int where 0 <= it <= 2
+type Mentions = List<Mention> where it.size <= 8
+
+fn message(whole: Whole, mention: Mention, first_number: Int) -> Text {
+  wordings: List<Text> = match (whole.form, mention.part) {
+    (:rows | :keys, none) => table_wordings
+    (:rows, some(_)) => row_wordings
+    (:keys, some(_)) => key_wordings
+    (_, none) => ["! {whole.name}", "! '{whole.name}/'", "! copy of {whole.name}"]
+    (_, some(_)) => ["! {whole.part}", "! '{whole.part}'", "! copy of {whole.part}"]
+  }
+
+  wordings[Int(mention.wording) % wordings.size]
+    .replace("!", if mention.is_write { "updated" } else { "read" })
+    .replace("@", whole.word)
+    .replace("%", "{first_number + (mention.part else 0)}")
+}
+
+// Each line's own logger tells its thread from the others, whatever its number has become.
+const loggers = ["Ant", "Bat", "Cow", "Dog", "Elk", "Fox", "Gnu", "Hen"]
+
+// What two lines about one whole have in common, if the parts' numbers start at 17.
+fn shared(whole: Whole, a: Which?, b: Which?) -> Text? {
+  match (a, b) {
+    (none, none) => "{whole.name}"
+    (some(i), some(j)) => if i == j { whole.part.replace("%", "{17 + i}") } else { none }
+    else => if whole.form == :folder { none } else { "{whole.name}" }
+  }
+}
+
+// Each place of each finding, as its resource and its two lines in each log.
+fn places(found: Comparison) -> List<(Text, Int, Int, Int, Int)> {
+  found.findings.flat_map(finding => {
+    finding.places.map(place => {
+      (first, second) = (place.crossing.first.step, place.crossing.second.step)
+      (finding.resource.passing, first.passing, second.passing, first.failing, second.failing)
+    })
+  })
+}
+
+// Each line has its own thread. The failing log has them in any order, and may have other numbers.
+test "two lines that swap race once, on the part or else the whole that they share" (
+  layout: Layout,
+  one: Whole,
+  other: Whole,
+  mentions: Mentions,
+  delays: [u8; 8],
+  is_renumbered: Bool,
+) {
+  wholes = mentions.map(it => if it.is_other { other } else { one })
+  indexes = List.filled_by(mentions.size, at => at)
+  order = indexes.sorted_by(at => (delays[at] % 4, -at))
+  passing =
+    indexes.map(at => laid_out(layout, at, loggers[at], message(wholes[at], mentions[at], 17)))
+  failing = order.map(at => {
+    text = message(wholes[at], mentions[at], if is_renumbered { 58 } else { 17 })
+    laid_out(layout, at, loggers[at], text)
+  })
+
+  var expected = List<(Text, Int, Int, Int, Int)>()
+  for later, i in order {
+    for earlier, j in order[..later] {
+      if i > j or wholes[i] != wholes[j] { continue }
+      name = shared(wholes[i], mentions[i].part, mentions[j].part) else continue
+      expected.push((name, i, j, later, earlier))
+    }
+  }
+
+  found = compare(passing.join("\n"), failing.join("\n"))
+  expect (passing, places(found).sorted()) == (passing, expected.sorted())
+}
+
+test "a part races with its whole and with itself in every wording, and with no other part" {
+  whole = each(Whole.orders, Whole.results, Whole.users)
+  for wording in 0..row_wordings.size {
+    parts: List<Which?> = [0, 1, 0, none]
+    lines = List.filled_by(parts.size, at => {
+      pick = u8(if at == 2 { 0 } else { wording })
+      mention = Mention { is_other: false, part: parts[at], wording: pick, is_write: true }
+      "[t-{at}] {message(whole, mention, 17)}"
+    })
+
+    found = places(compare(lines.join("\n"), lines.reversed().join("\n")))
+    expect (lines, found.map(it => (it.1, it.2, it.0 == whole.name)).sorted())
+      == (lines, [(0, 2, false), (0, 3, true), (1, 3, true), (2, 3, true)])
+  }
+}
