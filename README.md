@@ -64,9 +64,15 @@ read as touching the finding's resource in each. Reading a resource's name from 
 heuristic, and is only tested, in part on generated lines about things that are known to be the same
 or not.
 
+**Two parts of one whole never race.** A row or a key is a part of its table, and a URL with a query
+is a part of the URL without one. Nothing else is a whole. It's proved that no finding on a whole has
+two lines that were both read as naming parts of it. Two lines on the same part race on that part,
+and a line that names only the whole races with a line on any part, by the next rule. Reading which
+part of which whole a line names is only tested, on generated lines in many wordings.
+
 **Threads that touch one resource in opposite orders are reported.** Call it a swap when two aligned
 lines on different threads are in opposite orders, and each was read as naming the resource at the
-same place in both logs. It's proved that:
+same place in both logs. One of the two, but not both, may name a part of it. It's proved that:
 
 - For every swap, a finding on that resource shows the same thread overtaking the same other one,
   unless the search on that resource was cut short. If those threads have no other such swap, it's
@@ -144,13 +150,22 @@ refuses any code that sends a request, loads an address or follows a link (packa
   - A path or a URL is taken whole, with any query: `/data/day=1/a`, `copy(1).txt`, `/item?id=7`. It
     ends at a space, a comma or a last `=` that gives a value, as in `/config/size=5`, unless it's
     in quotes.
-  - A row or key belongs to its table, whichever the line names first. `table orders row 17` and
-    `row=17 table=orders` also touch the table as a whole, but `row 17 in table orders` doesn't.
+  - A row or key belongs to its table, whichever the line names first. `row 17 of the orders table`,
+    `table=orders row_id=17` and `total in table orders row[17]` are all `table orders row 17`.
   - A quoted name is taken whole, though a quoted message, as in `msg="…"`, is read word by word.
     `its`, `this` and the like name nothing.
   - Values stay values in `counter=5`, `counter = 5` and `checkouts to 2`. Durations, sizes and words
     such as `successfully` or `again` aren't part of a name. Those words are known by a list and by
     their endings, so a rare one may be taken for a name, or a rare name for one of them.
+- **Wholes and parts.** A line that names both a whole and a part of it is about the part. The
+  Resources tab counts the lines on a whole's parts among its touches.
+  - Lines on two parts still race on anything else that both name, such as a lock or `db=shop`.
+  - A folder doesn't race with its files. A cache isn't a whole either, so `cache=users key=17` and
+    `cache=users key=18` race on `cache users`. Nor is `orders` in `key k1 of orders`.
+  - A line about a table is on all of it unless it says "row" or "key", so `table orders rows 17-20`
+    and `table orders partition 3` race with every row. `table orders id=17` is another table.
+  - A table with no row needs a verb that the page knows. It knows `deleted` and `truncated`, but
+    not `dropped`.
 - A line can't always settle what it names. By that rule, `wrote balance 100` and `read balance 90`
   name two things, and a race between them is missed. Add `balance` on the Resources tab to make them
   one, with the numbers as values.

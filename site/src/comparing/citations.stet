@@ -3,7 +3,7 @@ import ../reading/log { Log }
 import ../reading/resources { Access }
 import ./alignment { Alignment, Run, threads_stay_paired }
 import ./comparison { Comparison }
-import ./crossings { Crossing, Visit }
+import ./crossings { Crossing, Visit, has_part }
 
 // The two sides of a crossing. A went first in the passing run, and B in the failing run.
 pub table Party | letter: Str {
@@ -29,7 +29,8 @@ fn citation(alignment: Alignment, run: Run, party: Party, visit: Visit) -> Citat
 
 // Each place of each finding cites two lines of each log. Every line is quoted exactly, under its
 // own number. The two are in their true order, are on different threads, and name the finding's
-// resource. The other log's two are their counterparts, in the opposite order.
+// resource. At most one is on a part of it. The other log's two are their counterparts, in the
+// opposite order.
 pub proof fn citations_are_exact(found: Comparison, rank: Int, place: Int) {
   require 0 <= rank < found.findings.size and 0 <= place < found.findings[rank].places.size
 
@@ -51,6 +52,8 @@ spec fn are_exact(log: Log, resource: Str, cited: (Citation, Citation)) -> Bool 
     and is_exact(log, resource, later)
     and earlier.number < later.number
     and earlier.thread != later.thread
+    and not (has_part(log.events[earlier.number - 1].touches, resource)
+      and has_part(log.events[later.number - 1].touches, resource))
 }
 
 spec fn is_exact(log: Log, resource: Str, cited: Citation) -> Bool {

@@ -6,8 +6,8 @@ import ./alignment { Alignment, Step }
 // A resource's name in each log. They differ if there's a changing identifier in it.
 pub data Resource { passing: Text, failing: Text }
 
-// One step's use of a resource. The thread has its name from the passing log.
-pub data Visit { step: Step, thread: Text, access: Access }
+// One step's use of a resource, or of a part of it. The thread has its name from the passing log.
+pub data Visit { step: Step, thread: Text, access: Access, is_on_part: Bool }
 
 // `first` came first in the passing run, and `second` overtook it in the failing run.
 pub data Crossing { first: Visit, second: Visit }
@@ -15,10 +15,11 @@ pub data Crossing { first: Visit, second: Visit }
 pub fn Crossing.threads(self) -> (Text, Text) { (@first.thread, @second.thread) }
 
 // The rule for what's reported, in terms of the logs alone. Two threads used the resource in
-// opposite orders.
+// opposite orders. Two lines on its parts can meet only on a part, which is a resource of its own.
 pub spec fn is_swap(alignment: Alignment, resource: Resource, first: Step, second: Step) -> Bool {
   is_use(alignment, first, resource)
     and is_use(alignment, second, resource)
+    and not (is_on_part(alignment, first, resource) and is_on_part(alignment, second, resource))
     and alignment.passing.events[first.passing].thread
       != alignment.passing.events[second.passing].thread
     and first.passing < second.passing
@@ -30,9 +31,24 @@ pub spec fn is_swap(alignment: Alignment, resource: Resource, first: Step, secon
 pub spec fn is_use(alignment: Alignment, step: Step, resource: Resource) -> Bool {
   alignment.has(step) and any a in alignment.passing.events[step.passing].touches {
     any b in alignment.failing.events[step.failing].touches {
-      a.from == b.from and a.resource == resource.passing and b.resource == resource.failing
+      faces(a, b) and a.resource == resource.passing and b.resource == resource.failing
     }
   }
+}
+
+// A URL and its part are named at one place.
+spec fn faces(touch: Touch, twin: Touch) -> Bool {
+  touch.from == twin.from and touch.is_partial == twin.is_partial
+}
+
+// The step's line names a part of the resource, in either log.
+pub spec fn is_on_part(alignment: Alignment, step: Step, whole: Resource) -> Bool {
+  has_part(alignment.passing.events[step.passing].touches, whole.passing)
+    or has_part(alignment.failing.events[step.failing].touches, whole.failing)
+}
+
+pub spec fn has_part(touches: [Touch], whole: Str) -> Bool {
+  any touch in touches { touch.is_partial and touch.resource == whole }
 }
 
 // The crossing is a swap, has its threads' true names, and says which of them write.
@@ -45,6 +61,7 @@ pub spec fn is_race(alignment: Alignment, resource: Resource, crossing: Crossing
 pub spec fn is_visit(alignment: Alignment, resource: Resource, visit: Visit) -> Bool {
   is_use(alignment, visit.step, resource)
     and visit.thread == alignment.passing.events[visit.step.passing].thread
+    and visit.is_on_part == is_on_part(alignment, visit.step, resource)
     and (visit.access == :write) == is_write(alignment, visit.step, resource)
 }
 
@@ -60,7 +77,7 @@ pub spec fn is_write(alignment: Alignment, step: Step, resource: Resource) -> Bo
 pub spec fn has_write(touches: [Touch], twins: [Touch], resource: Resource) -> Bool {
   any a in touches {
     a.access == :write and any b in twins {
-      a.from == b.from and a.resource == resource.passing and b.resource == resource.failing
+      faces(a, b) and a.resource == resource.passing and b.resource == resource.failing
     }
   }
 }
@@ -114,7 +131,13 @@ pub fn visits_by_resource(alignment: Alignment) -> Map<Resource, List<Visit>> {
         if is_use(alignment, step, key) and not _rest.has(key) { has_visit(found, key, step) }
       }
 
-      found.get_or_insert(resource, []).push(Visit { step, thread: event.thread, access })
+      found.get_or_insert(resource, []).push(Visit {
+        step,
+        thread: event.thread,
+        access,
+        is_on_part: event.names_part_of(resource.passing)
+          or alignment.failing.events[step.failing].names_part_of(resource.failing),
+      })
     }
   }
 
@@ -140,7 +163,8 @@ fn uses_in(alignment: Alignment, step: Step) -> Map<Resource, Access> {
       }
 
       resource = Resource { passing: touch.resource, failing: twin.resource }
-      if twin.from == touch.from and (touch.access == :write or not uses.has(resource)) {
+      is_facing = twin.from == touch.from and twin.is_partial == touch.is_partial
+      if is_facing and (touch.access == :write or not uses.has(resource)) {
         uses[resource] = touch.access
       }
     }
@@ -173,13 +197,10 @@ pub fn crossings_among(visits: [Visit], limit: Int) -> List<Crossing> {
     }
   }
 
-  var crossings = List<Crossing>(), latest = Map<Lane, Visit>()
+  // Visits to parts are kept apart, so that no time goes into comparing them with each other.
+  var crossings = List<Crossing>(), on_whole = Map<Lane, Visit>(), on_parts = Map<Lane, Visit>()
   for at, second in visits {
-    invariant every lane, held in latest { visits[..at].has(held) and held.lane() == lane }
-    invariant every i in 0..at {
-      latest.get(visits[i].lane()) is some(held) and held.step.failing >= visits[i].step.failing
-    }
-
+    invariant has_latest(on_whole, visits[..at], false) and has_latest(on_parts, visits[..at], true)
     invariant if is_in_passing_order(visits) {
       every j in 0..at {
         every i in 0..j { is_covered(crossings, visits[i], visits[j]) }
@@ -190,7 +211,9 @@ pub fn crossings_among(visits: [Visit], limit: Int) -> List<Crossing> {
     invariant if is_in_passing_order(visits) { are_different(crossings) }
 
     if crossings.size >= limit { break }
-    crossings.extend(overtaken(latest, second))
+    crossings.extend(overtaken(on_whole, second))
+    if not second.is_on_part { crossings.extend(overtaken(on_parts, second)) }
+    edit latest = if second.is_on_part { on_parts } else { on_whole }
     lane = second.lane()
     if latest.get(lane) is not some(held) or held.step.failing < second.step.failing {
       latest[lane] = second
@@ -198,6 +221,18 @@ pub fn crossings_among(visits: [Visit], limit: Int) -> List<Crossing> {
   }
 
   crossings
+}
+
+// Of the visits to parts, or else to the whole, each lane has its last in the failing run.
+spec fn has_latest(latest: Map<Lane, Visit>, visits: [Visit], is_on_part: Bool) -> Bool {
+  (every lane, held in latest {
+    visits.has(held) and held.lane() == lane and held.is_on_part == is_on_part
+  })
+    and every visit in visits {
+      if visit.is_on_part == is_on_part {
+        latest.get(visit.lane()) is some(held) and held.step.failing >= visit.step.failing
+      }
+    }
 }
 
 fn overtaken(latest: Map<Lane, Visit>, second: Visit) -> List<Crossing> {
@@ -228,6 +263,7 @@ fn is_crossed(first: Visit, second: Visit) -> Bool {
   second.step.failing < first.step.failing
     and first.step.passing < second.step.passing
     and first.thread != second.thread
+    and not (first.is_on_part and second.is_on_part)
 }
 
 pub spec fn is_among(visits: [Visit], crossing: Crossing) -> Bool {

@@ -1,6 +1,6 @@
 // Finds the table, the cache or the like that a row or a key belongs to. Row 17 of one table isn't
 // row 17 of another, whichever of the two a line names first.
-import ./names { is_identifier, is_plain_name, rest_of_name, word_at }
+import ./names { is_identifier, is_plain_name, is_vague, rest_of_name, word_at }
 import ./phrases { Phrase }
 import ./resources { Name, is_introduced, is_verb, label_of }
 import ./vocabulary { container_nouns, fillers }
@@ -14,7 +14,9 @@ pub fn container_of(phrases: [Phrase], part: Int, last: Int) -> Name? {
   var candidates = List<(Distance, Name)>()
   for at, phrase in phrases[..clause_end] {
     if not container_nouns.has(phrase.lower) or part <= at <= last { continue }
-    name = name_beside(phrases, at) else continue
+
+    // The name in "table orders row:17" stops short of the row.
+    name = name_beside(if at < part { phrases[..part] } else { phrases }, at) else continue
     distance = Distance {
       is_in_earlier_clause: at < clause_start,
       is_no_table: phrase.lower != "table",
@@ -46,18 +48,19 @@ fn starts_clause(phrase: Phrase) -> Bool {
 }
 
 // The name in `table=orders`, "in table orders" or "of the orders table", given its noun.
-fn name_beside(phrases: [Phrase], noun: Int) -> Name? {
+pub fn name_beside(phrases: [Phrase], noun: Int) -> Name? {
   name = noun + 1
   is_expected = phrases[noun].lower == "table" or fillers.has(label_of(phrases, noun))
-  is_name = is_plain_name(phrases, name)
-    or is_identifier(phrases, name)
-    or vocabulary.vague_nouns.has(word_at(phrases, name))
+  is_name = is_plain_name(phrases, name) or is_identifier(phrases, name) or is_vague(phrases, name)
   if is_introduced(phrases, name) or (is_expected and is_name) {
     rest = rest_of_name(phrases, name)
     return Name { text: "{phrases[name].text}{rest.text}", first: name, last: rest.last }
   }
 
-  is_before = not word_at(phrases, noun).is_empty() and is_led_name(phrases, noun - 1)
+  is_vague_table =
+    word_at(phrases, noun) == "table" and is_vague(phrases, noun - 1) and is_led(phrases, noun - 1)
+  is_before =
+    is_vague_table or (not word_at(phrases, noun).is_empty() and is_led_name(phrases, noun - 1))
   if is_before {
     Name { text: phrases[noun - 1].text, first: noun - 1, last: noun - 1 }
   } else {
@@ -90,6 +93,9 @@ fn bare_container(phrases: [Phrase], part: Int, last: Int) -> Name? {
 
 // A name that a verb or a word such as "the" leads to, and so isn't a level or a logger's name.
 fn is_led_name(phrases: [Phrase], at: Int) -> Bool {
-  is_plain_name(phrases, at)
-    and (fillers.has(label_of(phrases, at)) or is_verb(label_of(phrases, at)))
+  is_plain_name(phrases, at) and is_led(phrases, at)
+}
+
+fn is_led(phrases: [Phrase], at: Int) -> Bool {
+  fillers.has(label_of(phrases, at)) or is_verb(label_of(phrases, at))
 }

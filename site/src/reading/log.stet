@@ -88,6 +88,11 @@ pub fn Log.identifiers(self) -> Set<Text> {
   found
 }
 
+// Whether the line names a part of the resource, such as a row of a table.
+pub fn Event.names_part_of(self, whole: Str) -> Bool {
+  @touches.any(touch => touch.is_partial and touch.resource == whole)
+}
+
 // The event's shape and identifiers as one text to compare, with each identifier renamed.
 pub fn Event.spelled(self, rename: fn(Str) -> Text) -> Text {
   var spelling = copy @shape

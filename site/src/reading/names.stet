@@ -67,7 +67,7 @@ pub fn path_after(phrases: [Phrase], last: Int) -> Int? {
   is_skipped =
     not next.is_empty() and next != "and" and not vocabulary.fillers.has(next) and not is_verb(next)
   link = if is_skipped { last + 2 } else { last + 1 }
-  if word_at(phrases, link) is not ("to" | "into" | "from" | "of" | "in") { return none }
+  if not vocabulary.links.has(word_at(phrases, link)) { return none }
   for at in link + 1..phrases.size {
     if phrases[at].gap == :other { return none }
     word = phrases[at].lower
@@ -164,6 +164,11 @@ fn is_word(phrases: [Phrase], at: Int) -> Bool {
 
 pub fn is_plain_name(phrases: [Phrase], at: Int) -> Bool {
   is_word(phrases, at) and not vocabulary.nouns.has(phrases[at].lower)
+}
+
+// As in "table results" or `key=status`.
+pub fn is_vague(phrases: [Phrase], at: Int) -> Bool {
+  phrases.get(at)?.gap is some(:space | :field) and vocabulary.vague_nouns.has(phrases[at].lower)
 }
 
 // The phrase in lower case, or "" unless there's only space between it and the one before.

@@ -6,6 +6,7 @@ import ./names {
   identifier_after, is_identifier, is_plain_name, path_after, rest_of_name, rest_of_object, word_at,
 }
 import ./phrases { Phrase, phrases_of }
+import ./tables { find_rows, find_tables }
 import ./threads { Span }
 import ./tokens { Token }
 import ./vocabulary { fillers, non_names, nouns, numbered_nouns }
@@ -17,9 +18,17 @@ pub table Access | verb: Str {
   unknown        | "touches"
 }
 
-// The line's tokens from `from` up to `to` name the resource. If it's a row or a key, those in
-// `container` name its table or the like. A line that names a resource twice has two touches.
-pub data Touch { resource: Text, access: Access, from: Int, to: Int, container: Span? }
+// The line's tokens from `from` up to `to` name the resource, and those in `container` name any
+// cache or the like that it's in. A line that names a resource twice has two touches. So does one
+// that names a part, such as a row: one of the part, and a partial one of its whole.
+pub data Touch {
+  resource: Text,
+  access: Access,
+  from: Int,
+  to: Int,
+  container: Span? = none,
+  is_partial: Bool = false,
+}
 
 // `watched` has the person's own additions. Each is a name, a name's start such as "order-*", or a
 // field such as "account=".
@@ -32,36 +41,64 @@ pub fn find_touches(line: Str, tokens: [Token], watched: [Text]) -> List<Touch> 
   }
 
   var touches = List<Touch>()
-  for at in 0..phrases.size {
-    name = name_at(phrases, at, watched) else continue
-    span = name.span(phrases)
-    if touches.any(touch => touch.from == span.from) { continue }
-    is_part = numbered_nouns.has(label_of(phrases, name.first))
-    container = if is_part { container_of(phrases, name.first - 1, name.last) } else { none }
-    touches.push(Touch {
-      resource: if container is some(found) { "{found.text} {name.text}" } else { name.text },
-      access: access_to(phrases, name),
-      from: span.from,
-      to: span.to,
-      container: container.map(found => found.span(phrases)),
-    })
+  rows = find_rows(phrases, watched)
+  for row in rows {
+    touch = Touch { ..row.name.touch(phrases), resource: row.resource }
+    touches.push(touch)
+    touches.push(Touch { ..row.table.touch(phrases), access: touch.access, is_partial: true })
   }
 
-  touches
+  tables = find_tables(phrases, watched)
+  others = List
+    .filled_by(phrases.size, at => at)
+    .filter_map(at => name_at(phrases, at, watched))
+    .filter(name => not tables.any(table => table.overlaps(name)))
+  for name in tables + others {
+    if rows.any(row => row.includes(phrases, name, watched)) { continue }
+    touch = name.touch(phrases)
+    if touches.any(earlier => earlier.from == touch.from) { continue }
+    is_numbered = numbered_nouns.has(label_of(phrases, name.first))
+    if is_numbered and container_of(phrases, name.first - 1, name.last) is some(found) {
+      resource = "{found.text} {name.text}"
+      touches.push(Touch { ..touch, resource, container: found.span(phrases) })
+      continue
+    }
+
+    touches.push(touch)
+    if without_query(name.text) is some(url) {
+      touches.push(Touch { ..touch, resource: url, is_partial: true })
+    }
+  }
+
+  touches.sorted_by(touch => touch.from)
+}
+
+// A last slash is left out, as it is from any path. No URL has a space or a backslash.
+fn without_query(name: Str) -> Str? {
+  (start, some(_)) = name.cut('?') else return none
+  url = start.trim_suffix("/")
+  if is_rooted(url) and not url.has(' ') and not url.has('\\') { url } else { none }
 }
 
 // `first` and `last` are the indexes of the phrases that a name starts and ends with.
 pub data Name { text: Text, first: Int, last: Int }
 
+pub fn Name.overlaps(self, other: Name) -> Bool { @first <= other.last and other.first <= @last }
+
 fn Name.span(self, phrases: [Phrase]) -> Span {
   Span { from: phrases[@first].from, to: phrases[@last].to }
 }
 
+fn Name.touch(self, phrases: [Phrase]) -> Touch {
+  span = @span(phrases)
+  Touch { resource: @text, access: access_to(phrases, self), from: span.from, to: span.to }
+}
+
 // A resource's name includes whatever the line says about which one it is. But a name that the
-// person has added is whole as it stands, and a number after it is a value.
-fn name_at(phrases: [Phrase], at: Int, watched: [Text]) -> Name? {
+// person has added is complete as it stands, and a number after it is a value.
+pub fn name_at(phrases: [Phrase], at: Int, watched: [Text]) -> Name? {
   start = resource_at(phrases, at) else try watched_at(phrases, at, watched)
-  if is_whole(phrases, at, watched) { return Name { text: start, first: at, last: at } }
+  if is_complete(phrases, at, watched) { return Name { text: start, first: at, last: at } }
   if is_number(phrases[at].text) and watched.has(phrases[at - 1].text) { return none }
   rest = if is_object(phrases, at) {
     if only_describes(phrases, at, watched) { return none }
@@ -79,13 +116,13 @@ fn name_at(phrases: [Phrase], at: Int, watched: [Text]) -> Name? {
 }
 
 // Whether a name comes from a verb or a lock, and not from a noun such as "table".
-fn is_object(phrases: [Phrase], at: Int) -> Bool {
+pub fn is_object(phrases: [Phrase], at: Int) -> Bool {
   label = label_of(phrases, at)
   is_locked = vocabulary.lock_nouns.has(label) and not is_identifier(phrases, at)
   phrases[at].gap == :space and (is_locked or not nouns.has(label))
 }
 
-fn is_whole(phrases: [Phrase], at: Int, watched: [Text]) -> Bool {
+pub fn is_complete(phrases: [Phrase], at: Int, watched: [Text]) -> Bool {
   text = phrases[at].lower
   (names_itself(text) and not is_source_file(text)) or watched_at(phrases, at, watched) is not none
 }
@@ -97,7 +134,7 @@ fn only_describes(phrases: [Phrase], at: Int, watched: [Text]) -> Bool {
   if next.is_empty() or phrases[at + 1].is_key or is_identifier(phrases, at) { return false }
   after = word_at(phrases, at + 2)
   phrases[at].lower == "own"
-    or is_whole(phrases, at + 1, watched)
+    or is_complete(phrases, at + 1, watched)
     or (vocabulary.lock_nouns.has(next) and after == "on")
     or (not after.is_empty() and is_introduced(phrases, at + 2))
 }
@@ -174,7 +211,7 @@ fn qualified(noun: Str, name: Str) -> Text {
 }
 
 // A path, a URL, a data file, an address, an object such as "Pool@1b6d", or a key such as "row:7".
-fn names_itself(text: Str) -> Bool {
+pub fn names_itself(text: Str) -> Bool {
   if is_path(text) { return true }
 
   // A short hexadecimal number is more likely a flag or a code than an address.
@@ -290,12 +327,13 @@ fn access_to(phrases: [Phrase], name: Name) -> Access {
   }
 
   if purpose is "write" | "writing" | "update" | "append" { return :write }
-  verb = phrases[..at].last_where(is_data_verb) else phrases[at + 1..].first_where(is_data_verb)
+  verb = phrases[..at].last_where(it => is_data_verb(it.lower))
+    else phrases[at + 1..].first_where(it => is_data_verb(it.lower))
   access_of(verb?.lower else "")
 }
 
 pub fn is_verb(word: Str) -> Bool { access_of(word) != :unknown }
-fn is_data_verb(phrase: Phrase) -> Bool { access_of(phrase.lower) is :write | :read }
+pub fn is_data_verb(word: Str) -> Bool { access_of(word) is :write | :read }
 
 // A verb may be a method's name, as in "cache.put".
 fn access_of(phrase: Str) -> Access {

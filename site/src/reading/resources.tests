@@ -1,7 +1,9 @@
 import ./tokens { tokenize }
 
 fn touches(line: Str, watched: [Text] = []) -> List<Text> {
-  find_touches(line, tokenize(line), watched).map(touch => "{touch.access.name} {touch.resource}")
+  find_touches(line, tokenize(line), watched).map(touch => {
+    "{touch.access.name} {if touch.is_partial { "part of " } else { "" }}{touch.resource}"
+  })
 }
 
 test "some names are resources by their form alone" {
@@ -134,7 +136,7 @@ test "a lock may be named for what it guards" {
 
 test "rows and keys in different tables are different resources" {
   expect touches("update table=orders row=17")
-    == ["write table orders", "write table orders row 17"]
+    == ["write part of table orders", "write table orders row 17"]
   expect touches("get cache=users key=17") == ["read cache users", "read cache users key 17"]
 }
 
@@ -166,7 +168,8 @@ test "a row has its table in its name, wherever the line puts that" {
 
   expect parts("read row 17 in table results") == ["table results row 17"]
   expect parts("read table users key total") == parts("updated key total in table users")
-  expect touches("read from table orders row 17") == ["read table orders row 17"]
+  expect touches("read from table orders row 17")
+    == ["read part of table orders", "read table orders row 17"]
   expect parts("get key k1 from cache users") == ["cache users key k1"]
   expect touches("get key=stock:sku-1 cache=pages")[0] == "read cache pages stock:sku-1"
 }
@@ -192,6 +195,38 @@ test "what isn't a row's table stays out of its name" {
   }
 
   expect parts("DEBUG cache get key k1") == ["key k1"]
+}
+
+test "only a table and a URL are wholes, and only a row, a key and a query are parts" {
+  lines = [
+    "get key k1 from cache users", "read row 17 in db shop", "read key k1 in orders",
+    "read row 17 in a.csv", "updated a.csv row 17", "updated table orders partition 3",
+    "wrote /data/out/a.txt", "wrote '/data/why not? a.txt'", "get cache=pages key=/item?id=1",
+  ]
+  for line in lines {
+    expect (line, touches(line).filter(it => it.contains("part of "))) == (line, [])
+  }
+}
+
+test "a line about a row still touches whatever else it names" {
+  row: List<Text> = ["write part of table orders", "write table orders row 17"]
+  expect touches("wrote table orders row 17 to /tmp/a") == row + ["write /tmp/a"]
+  expect touches("wrote /tmp/a to table orders row 17") == ["write /tmp/a"] + row
+  expect touches("wrote account 5 to table orders row 17") == ["write account 5"] + row
+  expect touches("wrote table orders row 17 holding lock=io") == row + ["lock lock io"]
+  expect touches("wrote table users and table orders row 17") == ["write table users"] + row
+}
+
+test "a table is named only as a verb's object or subject, and a key only if it says which" {
+  expect touches("Updated. The table looks fine") == []
+  expect touches("wrote the orders table to /tmp/a") == ["write /tmp/a"]
+  for rest in ["despite a key violation", "(row count 5)", "key", "key=null"] {
+    expect (rest, touches("updated table orders {rest}")) == (rest, ["write table orders"])
+  }
+}
+
+test "a URL's last slash makes no other whole" {
+  expect touches("GET /stock/?id=1") == ["read /stock/?id=1", "read part of /stock"]
 }
 
 test "a hexadecimal flag or checksum isn't an address" {
@@ -314,7 +349,8 @@ test "a path or a URL is one name, whatever is in it or around it" (
   }
 
   line = "saved {path_settings[Int(setting) % path_settings.size].replace("%", path)}"
-  expect (line, touches(line)) == (line, ["write {path}"])
+  wholes: List<Text> = if path.cut('?') is (url, some(_)) { ["write part of {url}"] } else { [] }
+  expect (line, touches(line)) == (line, ["write {path}"] + wholes)
 }
 
 test "a path ends where a value, a remark or the next item begins" {

@@ -68,6 +68,9 @@ pub const pointing_verbs = word_set("""
 
 pub const fillers = word_set("the a an to from of on into for in at with")
 
+// These lead from a thing to where it's kept, as in "output to /tmp/a".
+pub const links = word_set("to into from of in")
+
 pub const pronouns = word_set("""
   its their his her my our your this that these those some any each every another other same
   """)
