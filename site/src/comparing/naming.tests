@@ -263,3 +263,13 @@ test "two equal numbers in one path may change differently" {
   expect races("[a] wrote /t/1/1|[b] read /t/1/1", "[b] read /t/2/1|[a] wrote /t/2/1")
     == ["/t/1/1 is /t/2/1"]
 }
+
+test "a temporary folder is paired though its name has no digit" {
+  other = each("tmpk3jx9a", "tmpqwertyu")
+  expect races(
+    "[a] wrote /tmp/tmpabcxyz/s.json|[b] read /tmp/tmpabcxyz/s.json",
+    "[b] read /tmp/{other}/s.json|[a] wrote /tmp/{other}/s.json",
+  ) == ["/tmp/tmpabcxyz/s.json is /tmp/{other}/s.json"]
+  (a, b) = ("[a] wrote /tmp/tmpabcxyz/s.json", "[b] read /tmp/{other}/s.json")
+  expect races("{a}|{b}", "{b}|{a}") == []
+}

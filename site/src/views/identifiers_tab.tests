@@ -62,3 +62,15 @@ test "the number in a resource's name is paired like any identifier" {
   tab.click("Identifiers")
   expect pairs(tab) == ["a a", "b b", "account 17 account 58"]
 }
+
+test "two temporary folders' names are paired" {
+  tab = open_tab("/")
+  paste_logs(
+    tab,
+    "[a] wrote /tmp/tmpabcxyz/s.json|[b] read /tmp/tmpabcxyz/s.json",
+    "[b] read /tmp/tmpk3jx9a/s.json|[a] wrote /tmp/tmpk3jx9a/s.json",
+  )
+  expect tab.texts(css(".finding .name")) == ["/tmp/tmpabcxyz/s.json"]
+  tab.click("Identifiers")
+  expect pairs(tab) == ["a a", "tmpabcxyz tmpk3jx9a", "b b"]
+}
