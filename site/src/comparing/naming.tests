@@ -96,14 +96,21 @@ table Numbered | series: Int | wordings: Str {
   nested       | 11          | "/tiles/17/%/a.png|output to '/tiles/17/%/a.png'"
   daily        | 12          | "/backup/%/out.txt|output to /backup/%/out.txt"
   dated_file   | 13          | "%.csv|the file '%.csv'"
+  temporary    | 14          | "/tmp/%/out.txt|output to '/tmp/%/out.txt'"
 }
 
-const series_count = 14
+const series_count = 15
+
+const temporary_names = [
+  "tmpabcxyz", "tmpk3jx9a", "tmp_qwerty", ".tmpXqZwRt", "tmp.PqRsTuVwXy", "tmp.4821937465",
+]
+
 const first_dated_series = 12
 
 // Every series has the same short numbers. A long one is one identifier wherever it stands, so each
 // series has its own. The last looks like the seconds since 1970. A dated series has its own month.
 fn number(series: Int, pick: Int) -> Text {
+  if series == Numbered.temporary.series { return "{temporary_names[pick % 6]}" }
   if series >= first_dated_series { return "2027-{series - 1}-0{pick % 6 + 1}" }
   numbers = [17, 42, 999, 1000 + series, 88_410_000 + series, 1_799_399_700 + series]
   "{numbers[pick % numbers.size]}"
