@@ -134,6 +134,11 @@ refuses any code that sends a request, loads an address or follows a link (packa
   then highlighted. But one that stands alone before the thread, such as an uptime or the process's
   number, is masked like a time. A date or a time is masked, unless it's in a resource's name, where
   it's paired.
+  - A piece of a path is an identifier if it starts with `tmp` or `.tmp` and has six or more
+    characters after that, digit or not, as `/tmp/tmpabcxyz` has. That takes in fixed names such as `/etc/tmpfiles.d`,
+    which may then be paired with another. It leaves out `/tmp/buildqwerty`, and a `tmpabcxyz` with no
+    slash beside it. A file's ending counts, so `tmpabcxyz.json` and `tmpabcxyz.lock` are paired
+    separately.
 - **Resources** are paths, URLs, data files, addresses, keys such as `stock:sku-12`, names after a
   noun such as `lock`, `table` or `queue`, and the objects of verbs such as `read` and `write`. The
   words are English. A shared request or trace id isn't a resource, or a source file such as

@@ -17,6 +17,9 @@ const size_units: List<Text> = ["B", "KB", "kB", "MB", "GB", "KiB", "MiB", "GiB"
 // A run of this many digits is more likely to name something than to count it.
 const long_number_digits = 8
 
+// A temporary file's or folder's name has this many characters after "tmp".
+const least_random_characters = 6
+
 // What comes later in a line than this is a payload, and would take too long to read.
 const most_bytes_read = 2000
 
@@ -61,6 +64,7 @@ fn color_code_end(line: Str, at: Int) -> Int? {
 
 fn next_token(line: Str, at: Int) -> (Int, Kind) {
   if times.time_end(line, at) is some(end) { return (end, :time) }
+  if temporary_name_end(line, at) is some(end) { return (end, :identifier) }
   if number_end(line, at) is some(end) {
     is_long = end - at >= long_number_digits and line[at..end].bytes.all(c => c.is_digit())
     return (end, if is_long { :identifier } else { :number })
@@ -69,6 +73,26 @@ fn next_token(line: Str, at: Int) -> (Int, Kind) {
   end = word_end(line, at)
   if end == at { return (at + 1, :symbol) }
   (end, if looks_generated(line[at..end]) { :identifier } else { :word })
+}
+
+// A piece of a path such as "tmpabcxyz" or ".tmpAbCdEf" was drawn at random, digit or not.
+fn temporary_name_end(line: Str, at: Int) -> Int? {
+  if line[at] is not ('t' | '.') { return none }
+  rest = try line[at..].trim_prefix(".").strip_prefix("tmp")
+  size = rest.bytes.find_where(c => not is_piece_byte(c)) else rest.size
+
+  // Punctuation at the end belongs to the sentence, and a backslash before a quote to the quote.
+  drawn = rest[..(try rest.bytes[..size].find_last_where(is_word_byte)) + 1]
+  after = rest[size..]
+  is_before_slash = after.starts_with("/") or (after.starts_with("\\") and after.get(1) != '"')
+  before = line.get(at - 1) else ' '
+  is_piece = before is '/' | '\\' or (is_before_slash and not is_piece_byte(before))
+  if not is_piece or drawn.char_count() < least_random_characters { return none }
+  line.size - rest.size + drawn.size
+}
+
+fn is_piece_byte(byte: u8) -> Bool {
+  is_word_byte(byte) or byte is '.' | '-' | '+' | '%' | '$' | '@' | '~'
 }
 
 // A number may have a minus sign, a fraction and a unit of size, as in "-1.5MB".

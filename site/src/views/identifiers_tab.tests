@@ -72,5 +72,5 @@ test "two temporary folders' names are paired" {
   )
   expect tab.texts(css(".finding .name")) == ["/tmp/tmpabcxyz/s.json"]
   tab.click("Identifiers")
-  expect pairs(tab) == ["a a", "tmpabcxyz tmpk3jx9a", "b b"]
+  expect pairs(tab) == ["a a", "b b", "tmpabcxyz tmpk3jx9a"]
 }
