@@ -312,3 +312,10 @@ test "swaps between rows don't use up the search on their table" {
   expect found.crowded.is_empty()
   expect found.findings.map(it => it.best().crossing.threads()) == [("a", "b")]
 }
+
+test "a path goes on over a space, but not into a protocol" {
+  expect races(`wrote C:\Program Files\shop\a.json`, `read C:\Program Files\shop\b.json`) == []
+  path = "/Users/ann/Library/Application Support/a.json"
+  expect races("wrote {path}", "read {path}") == [path]
+  expect races("PUT /stock/12 HTTP/1.1", "GET /stock/12") == ["/stock/12"]
+}
