@@ -366,3 +366,49 @@ test "a path ends where a value, a remark or the next item begins" {
   expect touches("cache.put(a.txt)") == ["write a.txt"]
   expect touches("wrote ledger 5ms/op") == ["write ledger"]
 }
+
+const roots: List<Text> = ["/", "/Users/ann.lee/", "~/", "../", "C:\\", "C:\\\\Users\\\\"]
+
+const folders: List<Text> = [
+  "a", "Program Files", "Application Support", "my files", ".old files", "v1.2 beta", "Team A",
+  "a b", "Mes Études", "17 b-2", "old copy(1)", "old http", "new v1.2",
+]
+
+test "a path with spaces in its folders' names is the same with quotes or without" (
+  root: u8,
+  picks: [u8; 3],
+  file: u8,
+  setting: u8,
+) {
+  start = roots[Int(root) % roots.size]
+  slash = if start.has('/') { "/" } else if start.contains("\\\\") { "\\\\" } else { "\\" }
+  names = picks.map(pick => folders[Int(pick) % folders.size]).join(slash)
+  path = "{start}{names}{slash}{["a.json", "b.bin", "c"][Int(file) % 3]}"
+  line = "saved {path_settings[Int(setting) % path_settings.size].replace("%", path)}"
+  expect (line, touches(line)) == (line, ["write {path}"])
+  expect touches("saved {start}my files{slash}") == ["write {start}my files"]
+}
+
+test "a path ends at any other space" {
+  path = each("/data/a", "/data/my files/a")
+  rests = [
+    " b", " b c/d", "  b/c", "\tb/c", " 3/5", " _b/c", " →/c", " b\\c", ", b/c", ": b/c", ". B/c",
+    " (b/c)", " 'b/c'", " /b/c", " to=/b/c", " type=text/html", " https://shop.test/b", " HTTP/1.1",
+    " HTTP/2", " http/1.0", " SIP/2.0/UDP", " TCP/IP", " ICAP/1.0",
+  ]
+  for rest in rests {
+    expect (rest, touches("saved {path}{rest}")[0]) == (rest, "write {path}")
+  }
+}
+
+test "a path with a file's ending, a URL and a quoted path each end at a space" {
+  for path in [
+    "/data/a.json", "/data/a.bin", "/a/b.log.1", "/a/b.7z", "https://shop.test/a", "/a/b?c=d",
+  ] {
+    expect touches("saved {path} out/b")[0] == "write {path}"
+  }
+
+  expect touches("saved '/data/a' out/b") == ["write /data/a"]
+  expect touches("read/write out/a.json") == ["unknown out/a.json"]
+  expect touches(`msg="saved C:\\a again\" now"`) == [`write C:\\a`]
+}
