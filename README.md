@@ -155,6 +155,14 @@ refuses any code that sends a request, loads an address or follows a link (packa
   - A path or a URL is taken whole, with any query: `/data/day=1/a`, `copy(1).txt`, `/item?id=7`. It
     ends at a space, a comma or a last `=` that gives a value, as in `/config/size=5`, unless it's
     in quotes.
+  - But a path with no file ending yet goes on over a single space, if the next word starts with a
+    letter and has the same kind of slash, as in `C:\Program Files\shop`. It doesn't go on with a
+    protocol such as `HTTP/1.1`, a URL, or a field such as `to=/tmp/b`.
+    - That joins too much in `copied /data/a out/b`, `copied C:\a D:\b` and `GET /stock text/html`,
+      so races on those are missed.
+    - It still cuts `/data/my notes.txt`, `C:\Program Files (x86)\shop`, `/My Old Files/a`,
+      `/disk 2/a` and `/J.Doe files/a` at their first space, so different files there can race. So
+      it does a URL, and a path such as `out/my files/a.txt` that doesn't say where it starts.
   - A row or key belongs to its table, whichever the line names first. `row 17 of the orders table`,
     `table=orders row_id=17` and `total in table orders row[17]` are all `table orders row 17`.
   - A quoted name is taken whole, though a quoted message, as in `msg="…"`, is read word by word.

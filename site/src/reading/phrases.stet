@@ -1,5 +1,6 @@
 // Joins tokens into phrases, such as a path or "stock:sku-12", and notes what stands between them.
-import ./resources { is_path }
+import unicode
+import ./resources { is_path, is_rooted }
 import ./tokens { Token }
 import ./vocabulary
 
@@ -91,8 +92,53 @@ fn phrase_end(line: Str, tokens: [Token], from: Int) -> Int {
   plain = if can_start(tokens, from) { plain_end(tokens, from) } else { from }
   path = path_end(tokens, from)
   is_longer = path > plain and is_path(line[first.start..tokens[path - 1].end()].lower_ascii())
-  if is_longer { path } else { plain }
+  var end = if is_longer { path } else { plain }
+  while end > from and goes_over_space(line, tokens, from, end) { end = path_end(tokens, end) }
+  end
 }
+
+// A line can't settle whether "C:\Program Files\a" is one path. It's taken for one if it has no
+// file's ending at the space, and the next word starts with a letter and has the same kind of slash.
+fn goes_over_space(line: Str, tokens: [Token], from: Int, next: Int) -> Bool {
+  first = tokens.get(next) else return false
+  space = tokens[next - 1].end()
+  if first.start != space + 1 or line[space] != ' ' { return false }
+  path = line[tokens[from].start..first.start]
+  last_slash = path.bytes.find_last_where(c => c is '/' | '\\') else return false
+  if not is_rooted(path) or is_url(path) or has_ending(path[last_slash + 1..]) { return false }
+  if first.kind == :thread or not starts_with_letter(first.text) { return false }
+
+  // The word's slash may be its last character, but one before a quote belongs to the quote.
+  slash = path[last_slash]
+  end = tokens[path_end(tokens, next) - 1].end()
+  word = line[first.start..end]
+  ends_with_slash = line.get(end) == slash and (slash == '/' or line.get(end + 1) != '"')
+  (word.has(slash) or ends_with_slash) and not word.contains("://") and not is_protocol(word)
+}
+
+fn is_url(path: Str) -> Bool { path.contains("://") or path.has('?') }
+
+fn starts_with_letter(word: Str) -> Bool {
+  not unicode.split_prefix_where(word, unicode.is_letter).0.is_empty()
+}
+
+// As "a.bin" and "a.log.1" have, but not ".config" or "v1.2".
+fn has_ending(file: Str) -> Bool {
+  (_, some(ending)) = file.trim_prefix(".").cut('.') else return false
+  ending.bytes.any(c => c is 'a'..='z' | 'A'..='Z')
+}
+
+// A known one, as in "HTTP/2" or "TCP/IP", or any in capitals with a version such as "1.0".
+fn is_protocol(word: Str) -> Bool {
+  (name, some(rest)) = word.cut('/') else return false
+  if not vocabulary.protocols.has(name.lower_ascii()) {
+    return name.size > 2 and name == name.upper_ascii() and rest.has('.') and is_version(rest)
+  }
+
+  rest.split('/').list().all(it => is_version(it) or vocabulary.protocols.has(it.lower_ascii()))
+}
+
+fn is_version(text: Str) -> Bool { text.bytes is ['0'..='9'] | ['0'..='9', '.', '0'..='9'] }
 
 fn can_start(tokens: [Token], at: Int) -> Bool {
   token = tokens[at]

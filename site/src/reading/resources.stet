@@ -230,7 +230,7 @@ pub fn names_itself(text: Str) -> Bool {
 pub fn is_path(text: Str) -> Bool { is_rooted(text) or is_data_file(text) }
 
 // A URL, or a path that says where it starts.
-fn is_rooted(text: Str) -> Bool {
+pub fn is_rooted(text: Str) -> Bool {
   if ["/", "./", "../", "~/"].any(start => text.starts_with(start)) { return text.size > 2 }
   text.contains("://") or text.contains(":\\")
 }

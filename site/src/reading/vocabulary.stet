@@ -42,6 +42,8 @@ pub const source_endings = word_set("""
   swift stet
   """)
 
+pub const protocols = word_set("http https spdy quic sip rtsp tls ssl tcp udp ip")
+
 pub const write_verbs = word_set("""
   write writes wrote writing written update updates updated updating set sets store stores stored
   save saves saved saving put insert inserted delete deleted deleting remove removed evict evicted
