@@ -319,3 +319,26 @@ test "a path goes on over a space, but not into a protocol" {
   expect races("wrote {path}", "read {path}") == [path]
   expect races("PUT /stock/12 HTTP/1.1", "GET /stock/12") == ["/stock/12"]
 }
+
+test "braces are part of a key" {
+  expect races(`wrote key user:{17}:name`, `wrote key user:{42}:name`) == []
+  expect races(`wrote key user:{17}:name`, `read key user:{17}:name`) == [`user:{17}:name`]
+}
+
+test "a record's first field says which one it is, if it's a name or a key" {
+  field = each("name", "key")
+  expect races("wrote User({field}=ann)", "wrote User({field}=bob)") == []
+  expect races("wrote User({field}=ann, age=3)", "read User({field}=ann, age=4)") == ["User ann"]
+  expect races("wrote Counter(value=5)", "read Counter(value=4)") == ["Counter"]
+}
+
+test "a date is part of the name before it, and is paired" {
+  expect races("wrote report 2027-01-08", "wrote report 2027-01-09") == []
+  found = compared(
+    "[a] wrote report 2027-01-08|[b] read report 2027-01-08",
+    "[b] read report 2027-01-09|[a] wrote report 2027-01-09",
+  )
+  expect found.findings.map(it => (it.resource.passing, it.resource.failing))
+    == [("report 2027-01-08", "report 2027-01-09")]
+  expect found.alignment.pairing.pairs("2027-01-08", "2027-01-09")
+}
