@@ -20,6 +20,14 @@ table Kind   | names: Str            | wordings: Str {
   element    | "ann|k2|17"           | "totals[%]|the totals['%']|totals[%].cents"
   cell       | "1|2|x"               | "grid[1][%]|the grid[1]['%']"
   record     | "17|42|a1"            | "Order(id=%)|Order\{id=%, paid=true}|Order[id=%]|Order (id: %)"
+  tagged     | "17|42|ann"           | "key user:\{%}:name|key=user:\{%}:name|key 'user:\{%}:name'"
+  tag_first  | "17|42|ann"           | "key \{user:%}:cart|the key '\{user:%}:cart'"
+  tag_last   | "17|42|ann"           | "key cart.\{%}|key=cart.\{%}"
+  named      | "Al Li|Al Wu|Bo"      | "User(name=%)|User\{name='%', age=3}|User[name=% age=3]"
+  keyed      | "k1|k2|ann"           | "Item(key=%)|Item\{key: '%', n: 3}|object Item(key=%)"
+  iso_day    | "08|09|10"            | "report 2027-01-%|the report '2027-01-%'|report[2027-01-%]"
+  worded_day | "08|09|10"            | "report % Jan 2027|report id=% Jan 2027"
+  user_day   | "08|09|10"            | "invoice 17 2027/01/%|invoice id=17 2027/01/%"
 }
 
 table Ending | text: Str {
@@ -96,24 +104,31 @@ table Numbered | series: Int | wordings: Str {
   nested       | 11          | "/tiles/17/%/a.png|output to '/tiles/17/%/a.png'"
   daily        | 12          | "/backup/%/out.txt|output to /backup/%/out.txt"
   dated_file   | 13          | "%.csv|the file '%.csv'"
-  temporary    | 14          | "/tmp/%/out.txt|output to '/tmp/%/out.txt'"
+  report       | 14          | "report %|the report '%'|report[%]|report id=%"
+  dated_key    | 15          | "table sales key %|key=% table=sales"
+  tagged       | 16          | "key user:\{%}:name|key=user:\{%}:name"
+  named        | 17          | "User(name=%)|User\{key='%', age=3}"
+  temporary    | 18          | "/tmp/%/out.txt|output to '/tmp/%/out.txt'"
 }
 
-const series_count = 15
+const series_count = 19
 
 const temporary_names = [
   "tmpabcxyz", "tmpk3jx9a", "tmp_qwerty", ".tmpXqZwRt", "tmp.PqRsTuVwXy", "tmp.4821937465",
 ]
 
-const first_dated_series = 12
+const people = ["ann", "bob", "cy", "di", "u17", "Ann"]
 
 // Every series has the same short numbers. A long one is one identifier wherever it stands, so each
 // series has its own. The last looks like the seconds since 1970. A dated series has its own month.
 fn number(series: Int, pick: Int) -> Text {
-  if series == Numbered.temporary.series { return "{temporary_names[pick % 6]}" }
-  if series >= first_dated_series { return "2027-{series - 1}-0{pick % 6 + 1}" }
   numbers = [17, 42, 999, 1000 + series, 88_410_000 + series, 1_799_399_700 + series]
-  "{numbers[pick % numbers.size]}"
+  match series {
+    12..=15 => "2027-0{series - 11}-0{pick % 6 + 1}"
+    17 => "{people[pick % 6]}"
+    18 => "{temporary_names[pick % 6]}"
+    else => "{numbers[pick % 6]}"
+  }
 }
 
 // Each line's own logger tells its thread from the others, whatever its number has become.

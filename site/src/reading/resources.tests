@@ -367,6 +367,55 @@ test "a path ends where a value, a remark or the next item begins" {
   expect touches("wrote ledger 5ms/op") == ["write ledger"]
 }
 
+test "braces that aren't inside a key are still a record's or a value's" {
+  for rest in [`{total=5}`, `{total:5}`, `:{"a":1}`, `:{a b}`, ` {17} left`, `:{}`] {
+    expect (rest, touches("wrote ledger{rest}")[0].contains("\{")) == (rest, false)
+  }
+
+  expect touches(`sent count:{5}`) == []
+  expect touches(`GET user:{17}:name`) == [`read user:{17}:name`]
+}
+
+test "only a record's first field can say which one it is" {
+  expect touches("wrote User(age=3, name=ann)") == ["write User"]
+  expect touches("wrote User name=ann") == ["write User"]
+  expect touches("cache.put(key=k1)") == ["write key k1"]
+  expect touches("read cache users (key=k1)") == touches("read cache=users key=k1")
+}
+
+const dates = ["2027-01-08", "2027/01/08", "1/8/2027", "08-Jan-2027", "08 Jan 2027", "Jan 8, 2027"]
+
+test "a date in any form is part of any name that it directly follows" {
+  names = ["report", "run", "user ann", "account 17", "key total", "partition", "table t1", "file"]
+  for date in dates {
+    for name in names {
+      expect touches("wrote {name} {date}, at last") == ["write {name} {date}"]
+    }
+
+    expect touches("acquired lock report {date}") == ["lock lock report {date}"]
+    expect touches("wrote report {date} to /tmp/a") == ["write /tmp/a"]
+    expect touches("wrote report {date} lines: 5") == ["write report {date}"]
+    expect parts("wrote table t1 {date} row 17") == ["table t1 {date} row 17"]
+  }
+}
+
+test "any other date is no part of a name" {
+  rests = [
+    " % 09:15:02", " % 09:15", " % 9:15 AM", " % at 09:15:02", " %, 09:15", " %T09:15:02Z", " on %",
+    ", %", " (%)", " = %", "=%", " since=%",
+  ]
+  for date in dates {
+    for rest in rests {
+      line = "wrote report{rest.replace("%", date)}"
+      expect (line, touches(line)) == (line, ["write report"])
+    }
+
+    expect touches("wrote {date}") == [] and touches("{date} INFO app.db - hello") == []
+    expect touches("wrote /tmp/a {date}") == ["write /tmp/a"]
+    expect touches("wrote report {date}", ["report"]) == ["write report"]
+  }
+}
+
 const roots: List<Text> = ["/", "/Users/ann.lee/", "~/", "../", "C:\\", "C:\\\\Users\\\\"]
 
 const folders: List<Text> = [
