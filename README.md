@@ -150,6 +150,7 @@ refuses any code that sends a request, loads an address or follows a link (packa
     `bank account 17` and `balance of account 17` are names of their own.
   - So is an index, as in `totals[ann]` and `grid[1][2]`, and an id that comes first in brackets, as
     in `Order(id=17, paid=true)`. A record's other fields aren't.
+  - Braces inside a key are part of it, as in `user:{17}:name` and `key cart.{17}`.
   - Where the object leads by `to`, `into`, `from`, `of` or `in` to a path, a URL or a data file,
     that's the resource, and the object isn't one.
   - A path or a URL is taken whole, with any query: `/data/day=1/a`, `copy(1).txt`, `/item?id=7`. It

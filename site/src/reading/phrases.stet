@@ -29,7 +29,7 @@ pub fn phrases_of(
   var phrases = List<Phrase>(), at = 0
   while at < tokens.size {
     previous_end = phrases.last()?.to else 0
-    to = phrase_end(line, tokens, at)
+    to = phrase_end(line, tokens, at, phrases.last()?.lower == "key")
     if quoted_end(tokens, at) is some(end) and end > to {
       phrases.push(Phrase { ..phrase_of(line, tokens, previous_end, at, end), is_quoted: true })
       if ends_with_name(phrases) {
@@ -86,10 +86,16 @@ fn is_joined(tokens: [Token], at: Int) -> Bool {
 
 // This is `from` if no phrase starts there. A path may start with a date, and has more kinds of
 // punctuation in it than other phrases do.
-fn phrase_end(line: Str, tokens: [Token], from: Int) -> Int {
+fn phrase_end(line: Str, tokens: [Token], from: Int, is_after_key: Bool) -> Int {
   first = tokens[from]
+  if first.text == "\{" { return braced_key_end(tokens, from, is_after_key) else from }
   if not can_start(tokens, from) and first.kind != :time { return from }
-  plain = if can_start(tokens, from) { plain_end(tokens, from) } else { from }
+  plain = if can_start(tokens, from) {
+    braced_key_end(tokens, from, is_after_key) else plain_end(tokens, from)
+  } else {
+    from
+  }
+
   path = path_end(tokens, from)
   is_longer = path > plain and is_path(line[first.start..tokens[path - 1].end()].lower_ascii())
   var end = if is_longer { path } else { plain }
@@ -98,7 +104,8 @@ fn phrase_end(line: Str, tokens: [Token], from: Int) -> Int {
 }
 
 // A line can't settle whether "C:\Program Files\a" is one path. It's taken for one if it has no
-// file's ending at the space, and the next word starts with a letter and has the same kind of slash.
+// file's ending at the space, and the next word starts with a letter and has the same kind of
+// slash.
 fn goes_over_space(line: Str, tokens: [Token], from: Int, next: Int) -> Bool {
   first = tokens.get(next) else return false
   space = tokens[next - 1].end()
@@ -165,6 +172,32 @@ fn plain_end(tokens: [Token], from: Int) -> Int {
   }
 
   end
+}
+
+// Braces are part of a key, which is known by the word before it or by a colon outside them, as in
+// "user:{17}:name". Those of a record or a value have a space, a slash or the like in them.
+fn braced_key_end(tokens: [Token], from: Int, is_after_key: Bool) -> Int? {
+  var end = from, is_inside = false, has_braces = false, has_colon = false, is_key = is_after_key
+  for at in from..tokens.size {
+    if not goes_on(tokens, from, at) { break }
+    token = tokens[at]
+    if token.text == "\{" and not is_inside {
+      is_inside = true
+      continue
+    }
+
+    if token.text == "}" and is_inside and tokens[at - 1].kind != :symbol {
+      (is_inside, has_braces) = (false, true)
+    } else if token.kind == :symbol {
+      if not is_joining_mark(token.text) or (is_inside and token.text is "/" | "\\") { break }
+      if token.text == ":" and not is_inside { has_colon = true }
+      continue
+    }
+
+    if not is_inside { (end, is_key) = (at + 1, is_key or has_colon) }
+  }
+
+  if has_braces and is_key { end } else { none }
 }
 
 // Brackets or an `=` are part of a path that goes on after them, as "/a/copy(1).txt" and

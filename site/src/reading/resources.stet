@@ -218,13 +218,14 @@ pub fn names_itself(text: Str) -> Bool {
   if text.strip_prefix("0x") is some(digits) { return digits.size >= 4 }
   if text.cut('@') is (_, some(hash)) { return hash.size >= 4 and hash.bytes.all(is_hex_digit) }
   (kind, some(name)) = text.cut(':') else return false
-  is_kind = kind.bytes.all(c => c is 'a'..='z' | '_')
+  is_kind = kind.trim_prefix("\{").bytes.all(c => c is 'a'..='z' | '_')
     and not vocabulary.bystanders.has(kind)
     and not vocabulary.levels.has(kind)
     and not name.starts_with(":")
   is_kind
     and not non_names.has(name)
-    and (nouns.has(kind) or (has_digit(name) and not is_number(name)))
+    and (nouns.has(kind)
+      or (has_digit(name) and not is_number(name.trim_prefix("\{").trim_suffix("}"))))
 }
 
 pub fn is_path(text: Str) -> Bool { is_rooted(text) or is_data_file(text) }

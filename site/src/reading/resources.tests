@@ -372,7 +372,7 @@ test "braces that aren't inside a key are still a record's or a value's" {
     expect (rest, touches("wrote ledger{rest}")[0].contains("\{")) == (rest, false)
   }
 
-  expect touches(`sent count:{5}`) == []
+  expect touches(`sent count:{5}`) == [] and touches(`saved to:{/tmp/a}`) == ["write /tmp/a"]
   expect touches(`GET user:{17}:name`) == [`read user:{17}:name`]
 }
 
