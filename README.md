@@ -148,8 +148,9 @@ refuses any code that sends a request, loads an address or follows a link (packa
     `account 17`, `order #1001`, `user alice`, `connection conn-1`. Such a number is paired like any
     identifier. `account #17`, `account id=17` and `account[17]` are all `account 17`, while
     `bank account 17` and `balance of account 17` are names of their own.
-  - So is an index, as in `totals[ann]` and `grid[1][2]`, and an id that comes first in brackets, as
-    in `Order(id=17, paid=true)`. A record's other fields aren't.
+  - So is an index, as in `totals[ann]` and `grid[1][2]`, and an `id`, a `name` or a `key` that comes
+    first in brackets, as in `Order(id=17, paid=true)` and `User(name=ann)`. It's paired too, digit or
+    not. A record's other fields aren't part of its name.
   - Braces inside a key are part of it, as in `user:{17}:name` and `key cart.{17}`.
   - Where the object leads by `to`, `into`, `from`, `of` or `in` to a path, a URL or a data file,
     that's the resource, and the object isn't one.

@@ -46,11 +46,21 @@ pub fn read_line(text: Str, format: Format) -> Line {
   Line { tokens, touches }
 }
 
-// In a name, a date or a time says which one it is, just as a number does.
+// In a name, a date or a time says which one it is, just as a number does. So does "ann" in
+// "User(name=ann)".
 fn mark_as_identifiers(edit tokens: [Token]) {
-  for edit token in tokens {
-    if token.kind is :number | :time { token.kind = :identifier }
+  for at in 0..tokens.size {
+    kind = tokens[at].kind
+    if kind is :number | :time or (kind == :word and ends_with_record_id(tokens[..at])) {
+      tokens[at].kind = :identifier
+    }
   }
+}
+
+fn ends_with_record_id(before: [Token]) -> Bool {
+  if not vocabulary.record_ids.has(field_label(before).lower_ascii()) { return false }
+  [.., open, _, _] = before.filter(token => not token.is_quote()) else return false
+  open.text is "(" | "[" | "\{" | "<"
 }
 
 // The field's name if the tokens end with one, as in `order_id=` or `"userId": "`, or else "".

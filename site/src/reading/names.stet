@@ -1,20 +1,30 @@
 // Reads what a line says about which one a resource is, as "17" does after "account".
 import ./phrases { Phrase }
-import ./resources { has_digit, is_inflected, is_number, is_path, is_source_file, is_verb }
-import ./vocabulary { generic_nouns }
+import ./resources {
+  has_digit, is_inflected, is_number, is_path, is_source_file, is_verb, label_of,
+}
+import ./vocabulary { container_nouns, generic_nouns }
 
 // The words that a name goes on with, each after a space. `last` is the index of its last phrase.
 pub data Rest { text: Text = "", last: Int }
 
-// The phrase, and any indexes that follow it.
+// The phrase, and any indexes that follow it. A name may have more words, as in "(name=Al Li)".
 fn Rest.of(phrases: [Phrase], at: Int) -> Rest {
   var rest = Rest { text: " {phrases[at].text}", last: at }
-  while is_index(phrases, rest.last + 1) {
+  is_open = is_record_id(phrases, at) and phrases[at - 1].lower == "name"
+  while is_index(phrases, rest.last + 1)
+      or (is_open and goes_on_with_value(phrases, rest.last + 1)) {
     rest.last += 1
     rest.text.add(" {phrases[rest.last].text}")
   }
 
   rest
+}
+
+fn goes_on_with_value(phrases: [Phrase], at: Int) -> Bool {
+  not word_at(phrases, at).is_empty()
+    and not phrases[at].text.has(':')
+    and phrases.get(at + 1)?.gap != :field
 }
 
 // What follows a verb's object, as in "user alice", "bank account 17" or "balance of account 17".
@@ -93,9 +103,11 @@ fn is_relative_path(text: Str) -> Bool {
 // The 17 in "account 17", "account[17]", "account id=17", "Account(id=17)" or "account with id 17".
 pub fn identifier_after(phrases: [Phrase], noun: Int) -> Int? {
   next = try phrases.get(noun + 1)
-  if next.gap is :bracket | :index and next.lower == "id" and phrases.get(noun + 2)?.gap == :field {
-    return noun + 2
-  }
+
+  // In "cache users (key=k1)", the key is in the cache.
+  is_in_container = next.lower == "key"
+    and (container_nouns.has(phrases[noun].lower) or container_nouns.has(label_of(phrases, noun)))
+  if is_record_id(phrases, noun + 2) and not is_in_container { return noun + 2 }
 
   is_bracketed_number =
     next.gap == :bracket and is_number(next.text) and word_at(phrases, noun + 2).is_empty()
@@ -112,6 +124,14 @@ pub fn identifier_after(phrases: [Phrase], noun: Int) -> Int? {
     or is_identifier(phrases, link + 1)
     or is_word(phrases, link + 1)
   if is_given { link + 1 } else { none }
+}
+
+// Whether the phrase is the value of a record's first field, and that says which record it is.
+pub fn is_record_id(phrases: [Phrase], at: Int) -> Bool {
+  phrases.get(at)?.gap == :field
+    and phrases.get(at - 1) is some(field)
+    and field.gap is :bracket | :index
+    and vocabulary.record_ids.has(field.lower)
 }
 
 // As in "totals[ann]", but not "ledger[size=5]" or "ledger[attempt 2]".

@@ -3,7 +3,8 @@
 import ./containers { container_of }
 import ./loggers { find_logger }
 import ./names {
-  identifier_after, is_identifier, is_plain_name, path_after, rest_of_name, rest_of_object, word_at,
+  identifier_after, is_identifier, is_plain_name, is_record_id, path_after, rest_of_name,
+  rest_of_object, word_at,
 }
 import ./phrases { Phrase, phrases_of }
 import ./tables { find_rows, find_tables }
@@ -61,6 +62,14 @@ pub fn find_touches(line: Str, tokens: [Token], watched: [Text]) -> List<Touch> 
     if is_numbered and container_of(phrases, name.first - 1, name.last) is some(found) {
       resource = "{found.text} {name.text}"
       touches.push(Touch { ..touch, resource, container: found.span(phrases) })
+      continue
+    }
+
+    // The key in "wrote User(key=ann)" only says which user.
+    is_inner = touches.any(earlier => earlier.from < touch.from < earlier.to)
+    if is_inner
+        and is_record_id(phrases, name.first)
+        and not is_complete(phrases, name.first, watched) {
       continue
     }
 
@@ -146,6 +155,7 @@ fn ends_with_quoted_name(phrases: [Phrase], watched: [Text]) -> Bool {
   if vocabulary.message_labels.has(label) { return false }
   nouns.has(label)
     or phrases[at].gap == :index
+    or is_record_id(phrases, at)
     or watched.any(wanted => wanted.lower_ascii() == "{label}=")
     or (phrases[at].gap == :space and phrases[..at].any(earlier => is_verb(earlier.lower)))
     or is_one_path(phrases[at].lower)

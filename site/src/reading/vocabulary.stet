@@ -12,6 +12,9 @@ pub const thread_fields =
 // A number in one of these fields says when the line was written.
 pub const time_fields = word_set("ts time timestamp uptime")
 
+// A record's first field says which record it is, if it's one of these.
+pub const record_ids = word_set("id name key")
+
 // Nouns that introduce a resource, as in `table=orders` or "queue jobs-1".
 pub const lock_nouns = word_set("lock mutex rwlock semaphore monitor latch")
 pub const numbered_nouns = word_set("row slot shard partition fd key")
