@@ -151,6 +151,9 @@ refuses any code that sends a request, loads an address or follows a link (packa
   - So is an index, as in `totals[ann]` and `grid[1][2]`, and an `id`, a `name` or a `key` that comes
     first in brackets, as in `Order(id=17, paid=true)` and `User(name=ann)`. It's paired too, digit or
     not. A record's other fields aren't part of its name.
+  - So is a date that directly follows a name and has no time of day, as in `report 2027-01-08`. It's
+    paired like a date in a path. It doesn't join a path, an address, a key such as `stock:sku-12` or
+    a name that you've added.
   - Braces inside a key are part of it, as in `user:{17}:name` and `key cart.{17}`.
   - Where the object leads by `to`, `into`, `from`, `of` or `in` to a path, a URL or a data file,
     that's the resource, and the object isn't one.

@@ -7,7 +7,7 @@ import ./vocabulary { levels }
 // A logger's name comes before the message, beside the level, and is set off by " -" or " :". One
 // that's a verb, such as "cache.put", is left to say what was done.
 pub fn find_logger(tokens: [Token], phrases: [Phrase]) -> Int? {
-  at = try phrases.find_where(phrase => not levels.has(phrase.lower) and not is_number(phrase.text))
+  at = try phrases.find_where(phrase => not levels.has(phrase.lower) and not phrase.is_number())
   name = phrases[at]
   mark = try tokens.get(name.to)
   is_set_off = mark.text is "-" | ":" and mark.start > tokens[name.to - 1].end()

@@ -21,6 +21,13 @@ fn Rest.of(phrases: [Phrase], at: Int) -> Rest {
   rest
 }
 
+// A date is part of a name that already says which one it is, as in "invoice 17 2027-01-08".
+pub fn Rest.with_date(self, phrases: [Phrase]) -> Rest {
+  next = @last + 1
+  if word_at(phrases, next).is_empty() or not phrases[next].is_date { return self }
+  Rest { text: "{@text} {phrases[next].text}", last: next }
+}
+
 fn goes_on_with_value(phrases: [Phrase], at: Int) -> Bool {
   not word_at(phrases, at).is_empty()
     and not phrases[at].text.has(':')
@@ -53,8 +60,13 @@ pub fn rest_of_name(phrases: [Phrase], name: Int) -> Rest {
   is_open = is_word(phrases, name)
     and phrases[name - 1].lower is not ("key" | "var" | "variable")
     and not is_identifier(phrases, name)
-  if is_open and identifier_after(phrases, name) is some(at) { return Rest.of(phrases, at) }
-  Rest { last: name }
+  rest = if is_open and identifier_after(phrases, name) is some(at) {
+    Rest.of(phrases, at)
+  } else {
+    Rest { last: name }
+  }
+
+  rest.with_date(phrases)
 }
 
 // As in "of account 17" or "of the order-81", but not "of records" or "of 5".
@@ -109,8 +121,10 @@ pub fn identifier_after(phrases: [Phrase], noun: Int) -> Int? {
     and (container_nouns.has(phrases[noun].lower) or container_nouns.has(label_of(phrases, noun)))
   if is_record_id(phrases, noun + 2) and not is_in_container { return noun + 2 }
 
-  is_bracketed_number =
-    next.gap == :bracket and is_number(next.text) and word_at(phrases, noun + 2).is_empty()
+  is_bracketed_number = next.gap == :bracket
+    and is_number(next.text)
+    and not next.is_date
+    and word_at(phrases, noun + 2).is_empty()
   if is_bracketed_number or is_index(phrases, noun + 1) or is_identifier(phrases, noun + 1) {
     return noun + 1
   }
@@ -145,7 +159,7 @@ fn is_index(phrases: [Phrase], at: Int) -> Bool {
 pub fn is_identifier(phrases: [Phrase], at: Int) -> Bool {
   if word_at(phrases, at).is_empty() { return false }
   phrase = phrases[at]
-  if is_field(phrase) { return is_number(phrase.text) }
+  if is_field(phrase) { return phrase.is_number() }
   phrase.is_quoted or (has_digit(phrase.text) and not is_amount(phrases, at))
 }
 
@@ -157,6 +171,7 @@ fn is_field(phrase: Phrase) -> Bool {
 
 // As in "5min", "1h30m", "64KB" or "512 bytes". The tokens already know the shorter durations.
 fn is_amount(phrases: [Phrase], at: Int) -> Bool {
+  if phrases[at].is_date { return false }
   text = phrases[at].lower
   if is_number(text) {
     return vocabulary.units.has(word_at(phrases, at + 1)) and not phrases[at + 1].is_key
@@ -174,7 +189,7 @@ fn is_word(phrases: [Phrase], at: Int) -> Bool {
     return not is_word(phrases[..min(phrases.size, at + 2)], at + 1)
   }
 
-  if has_digit(word) { return not is_number(word) and not is_amount(phrases, at) }
+  if has_digit(word) { return not phrases[at].is_number() and not is_amount(phrases, at) }
 
   // "fred" and "emily" are too short to be anything but names.
   is_verb_or_adverb = is_verb(word)

@@ -1,6 +1,7 @@
 // Joins tokens into phrases, such as a path or "stock:sku-12", and notes what stands between them.
 import unicode
-import ./resources { is_path, is_rooted }
+import ./resources { is_number, is_path, is_rooted }
+import ./times
 import ./tokens { Token }
 import ./vocabulary
 
@@ -17,7 +18,11 @@ pub data Phrase {
   gap: Gap,
   is_quoted: Bool,
   is_key: Bool,
+  is_date: Bool,
 }
+
+// A date stands in a name wherever a number may, and names nothing by itself.
+pub fn Phrase.is_number(self) -> Bool { @is_date or is_number(@text) }
 
 // What's in quotes may be one name or a whole sentence. `ends_with_name` is given the phrases so
 // far, with all of it as the last, and says whether to leave it in one piece.
@@ -57,7 +62,16 @@ fn phrase_of(line: Str, tokens: [Token], previous_end: Int, from: Int, to: Int) 
     gap: gap_of(tokens[previous_end..from], is_joined(tokens, previous_end)),
     is_quoted: from > 0 and tokens[from - 1].is_quote() and tokens.get(to)?.is_quote() == true,
     is_key: is_joined(tokens, to) and tokens[to].text == "=",
+    is_date: starts_date(line, tokens, from) and not is_path(text.lower_ascii()),
   }
+}
+
+// A date in quotes is read like any other quoted text.
+fn starts_date(line: Str, tokens: [Token], at: Int) -> Bool {
+  token = tokens[at]
+  token.kind == :time
+    and not (is_joined(tokens, at) and tokens[at - 1].is_quote())
+    and times.is_date(line, token.start, token.end())
 }
 
 // Where the quoted text that starts at `from` ends. An apostrophe neither opens nor closes one, and
@@ -90,7 +104,7 @@ fn phrase_end(line: Str, tokens: [Token], from: Int, is_after_key: Bool) -> Int 
   first = tokens[from]
   if first.text == "\{" { return braced_key_end(tokens, from, is_after_key) else from }
   if not can_start(tokens, from) and first.kind != :time { return from }
-  plain = if can_start(tokens, from) {
+  plain = if can_start(tokens, from) or starts_date(line, tokens, from) {
     braced_key_end(tokens, from, is_after_key) else plain_end(tokens, from)
   } else {
     from

@@ -108,10 +108,10 @@ fn Name.touch(self, phrases: [Phrase]) -> Touch {
 pub fn name_at(phrases: [Phrase], at: Int, watched: [Text]) -> Name? {
   start = resource_at(phrases, at) else try watched_at(phrases, at, watched)
   if is_complete(phrases, at, watched) { return Name { text: start, first: at, last: at } }
-  if is_number(phrases[at].text) and watched.has(phrases[at - 1].text) { return none }
+  if phrases[at].is_number() and watched.has(phrases[at - 1].text) { return none }
   rest = if is_object(phrases, at) {
     if only_describes(phrases, at, watched) { return none }
-    rest_of_object(phrases, at)
+    rest_of_object(phrases, at).with_date(phrases)
   } else {
     rest_of_name(phrases, at)
   }
@@ -181,10 +181,10 @@ fn resource_at(phrases: [Phrase], at: Int) -> Text? {
   if non_names.has(phrase.lower) or is_source_file(phrase.lower) { return none }
   if phrase.gap == :field and vocabulary.bystanders.has(label) { return none }
   if names_itself(phrase.lower) { return "{phrase.text}" }
-  if nouns.has(label) and fits_noun(phrases, at) { return qualified(label, phrase.text) }
+  if nouns.has(label) and fits_noun(phrases, at) { return qualified(label, phrase) }
   verb = try verb_before(phrases, at)
   if not could_be_name(phrase) or is_field_name(phrases, at) { return none }
-  if vocabulary.lock_verbs.has(verb) { qualified("lock", phrase.text) } else { "{phrase.text}" }
+  if vocabulary.lock_verbs.has(verb) { qualified("lock", phrase) } else { "{phrase.text}" }
 }
 
 fn watched_at(phrases: [Phrase], at: Int, watched: [Text]) -> Text? {
@@ -192,9 +192,7 @@ fn watched_at(phrases: [Phrase], at: Int, watched: [Text]) -> Text? {
   for wanted in watched {
     if wanted.strip_suffix("=") is some(field) {
       label = label_of(phrases, at)
-      if phrase.gap == :field and label == field.lower_ascii() {
-        return qualified(label, phrase.text)
-      }
+      if phrase.gap == :field and label == field.lower_ascii() { return qualified(label, phrase) }
     } else if wanted.strip_suffix("*") is some(start) {
       if phrase.text.starts_with(start) { return "{phrase.text}" }
     } else if phrase.text == wanted {
@@ -211,9 +209,10 @@ pub fn label_of(phrases: [Phrase], at: Int) -> Str {
 }
 
 // A table and a queue may both be called "orders", so the noun is part of the name.
-fn qualified(noun: Str, name: Str) -> Text {
+fn qualified(noun: Str, phrase: Phrase) -> Text {
+  name = phrase.text
   if vocabulary.lock_nouns.has(noun) { return "lock {name}" }
-  if vocabulary.generic_nouns.has(noun) and not is_number(name) {
+  if vocabulary.generic_nouns.has(noun) and not phrase.is_number() {
     "{name}"
   } else {
     "{noun} {name}"
@@ -259,7 +258,7 @@ pub fn is_source_file(text: Str) -> Bool {
 fn fits_noun(phrases: [Phrase], at: Int) -> Bool {
   phrase = phrases[at]
   is_verbs_object = verb_before(phrases, at - 1) is not none
-  if is_number(phrase.text) {
+  if phrase.is_number() {
     return numbered_nouns.has(phrases[at - 1].lower)
       or (is_verbs_object and is_identifier(phrases, at))
   }
@@ -293,10 +292,10 @@ fn fits_noun(phrases: [Phrase], at: Int) -> Bool {
 pub fn is_inflected(word: Str) -> Bool { ["ed", "ing", "ly"].any(ending => word.ends_with(ending)) }
 
 fn could_be_name(phrase: Phrase) -> Bool {
+  if phrase.is_number() { return false }
   if phrase.text.has(' ') { return true }
   not is_inflected(phrase.lower)
     and (phrase.is_quoted or phrase.is_key or not vocabulary.grammar_words.has(phrase.lower))
-    and not is_number(phrase.text)
     and not nouns.has(phrase.lower)
     and not is_verb(phrase.lower)
 }
@@ -305,7 +304,7 @@ fn could_be_name(phrase: Phrase) -> Bool {
 fn is_field_name(phrases: [Phrase], at: Int) -> Bool {
   value = phrases.get(at + 1) else return false
   if value.gap != :field { return false }
-  is_variable = is_number(value.text) or value.lower is "true" | "false" | "null"
+  is_variable = value.is_number() or value.lower is "true" | "false" | "null"
   not is_variable or phrases[at - 1].gap == :field or phrases[at].lower.ends_with("_id")
 }
 

@@ -401,8 +401,8 @@ test "a date in any form is part of any name that it directly follows" {
 
 test "any other date is no part of a name" {
   rests = [
-    " % 09:15:02", " % 09:15", " % 9:15 AM", " % at 09:15:02", " %, 09:15", " %T09:15:02Z", " on %",
-    ", %", " (%)", " = %", "=%", " since=%",
+    " % 09:15:02", " % 09:15", " % 9:15 AM", " % at 09:15:02", " %, 09:15", " %T09:15:02Z",
+    " % 9pm", " on %", ", %", " (%)", " = %", "=%", " since=%",
   ]
   for date in dates {
     for rest in rests {

@@ -37,6 +37,17 @@ pub fn glog_time_end(line: Str) -> Int? {
   clock_end(line, try any_pattern_end(line, 1, ["dddd ", "dddddddd "]))
 }
 
+// Whether the time from `start` up to `end` is a date that has no time of day, even one that's too
+// short to be masked, as in "2027-01-08 at 9:15".
+pub fn is_date(line: Str, start: Int, end: Int) -> Bool {
+  if any_pattern_end(line, start, full_dates) != end { return false }
+  hour = any_pattern_end(line, end, [" at ", ", ", " ", ":"]) else return true
+  after = any_pattern_end(line, hour, ["dd", "d"]) else return true
+  is_half = next_word_end(line, after, halves_of_day) is not none
+    or halves_of_day.has(line[after..line.bytes.skip(after, letters)])
+  pattern_end(line, after, ":dd") is none and not is_half
+}
+
 // Returns where a number that may have a fraction ends.
 pub fn decimal_end(line: Str, at: Int) -> Int {
   end = line.bytes.skip(at, digits)
