@@ -342,3 +342,17 @@ test "a date is part of the name before it, and is paired" {
     == [("report 2027-01-08", "report 2027-01-09")]
   expect found.alignment.pairing.pairs("2027-01-08", "2027-01-09")
 }
+
+test "a URL with no scheme keeps its query too" {
+  url = each("localhost:8080/item", "shop.test/item", "api/items.json")
+  expect races("wrote {url}?id=1", "read {url}?id=2") == []
+  expect races("wrote {url}?id=1", "read {url}?id=1") == ["{url}?id=1"]
+  expect races("wrote {url}?id=1", "read {url}") == [url]
+}
+
+test "whatever marks a key's braces hold are part of it" {
+  key = each(`user:{id=%}:name`, `cell:{1,%}`, `user:{a|%}:name`)
+  (one, other) = ("key {key.replace("%", "17")}", "key {key.replace("%", "42")}")
+  expect races("wrote {one}", "wrote {other}") == []
+  expect races("wrote {one}", "read {one}").size == 1
+}
