@@ -111,7 +111,9 @@ fn phrase_end(line: Str, tokens: [Token], from: Int, is_after_key: Bool) -> Int 
   }
 
   path = path_end(tokens, from)
-  is_longer = path > plain and is_path(line[first.start..tokens[path - 1].end()].lower_ascii())
+  has_query = tokens.get(plain)?.text == "?"
+  is_longer = path > plain
+    and (has_query or is_path(line[first.start..tokens[path - 1].end()].lower_ascii()))
   var end = if is_longer { path } else { plain }
   while end > from and goes_over_space(line, tokens, from, end) { end = path_end(tokens, end) }
   end
@@ -203,7 +205,13 @@ fn braced_key_end(tokens: [Token], from: Int, is_after_key: Bool) -> Int? {
     if token.text == "}" and is_inside and tokens[at - 1].kind != :symbol {
       (is_inside, has_braces) = (false, true)
     } else if token.kind == :symbol {
-      if not is_joining_mark(token.text) or (is_inside and token.text is "/" | "\\") { break }
+      is_kept = if is_inside and token.text is "/" | "\\" | "}" {
+        false
+      } else {
+        is_joining_mark(token.text) or (is_inside and is_after_key and not token.is_quote())
+      }
+
+      if not is_kept { break }
       if token.text == ":" and not is_inside { has_colon = true }
       continue
     }

@@ -86,7 +86,7 @@ pub fn find_touches(line: Str, tokens: [Token], watched: [Text]) -> List<Touch> 
 fn without_query(name: Str) -> Str? {
   (start, some(_)) = name.cut('?') else return none
   url = start.trim_suffix("/")
-  if is_rooted(url) and not url.has(' ') and not url.has('\\') { url } else { none }
+  if url.has('/') and not url.has(' ') and not url.has('\\') { url } else { none }
 }
 
 // `first` and `last` are the indexes of the phrases that a name starts and ends with.
@@ -237,7 +237,9 @@ pub fn names_itself(text: Str) -> Bool {
       or (has_digit(name) and not is_number(name.trim_prefix("\{").trim_suffix("}"))))
 }
 
-pub fn is_path(text: Str) -> Bool { is_rooted(text) or is_data_file(text) }
+pub fn is_path(text: Str) -> Bool {
+  is_rooted(text) or is_data_file(text) or (text.cut('?') is (url, some(_)) and is_data_file(url))
+}
 
 // A URL, or a path that says where it starts.
 pub fn is_rooted(text: Str) -> Bool {
