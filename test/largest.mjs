@@ -1,6 +1,7 @@
 #!/usr/bin/env node
 // Drops two logs of the largest allowed length on the built page, in Chromium, and checks that the
-// one race that's planted in them ranks first and cites the right lines.
+// one race that's planted in them ranks first and cites the right lines. Then does so with two
+// that are all rows of one table.
 import assert from "node:assert/strict";
 import { button, offerLogs, texts, until, withPage } from "./chromium.mjs";
 
@@ -34,7 +35,17 @@ function makeLog(run, lineCount, threadCount) {
   return lines.map((line, at) => `${new Date(18e11 + run * 1e7 + at).toISOString()} ${line}`).join("\n");
 }
 
-// So does this.
+// So does this. Every worker's rows swap with the others', and only the last swaps with the table.
+function makeRowLog(run, lineCount, threadCount) {
+  const rows = Array.from({ length: lineCount - 3 }, (_, row) => row);
+  if (run === 2) rows.sort((a, b) => (a % threadCount) - (b % threadCount));
+  const lines = rows.map((row) => `[pool-${row % threadCount}] updated table orders row ${row}`);
+  const [read, teardown] = ["[auditor] read row 17 in table orders", "[main] deleted table orders"];
+  lines.push(...(run === 1 ? [read, teardown, "[main] fine"] : [teardown, read, "[main] ERROR gone"]));
+  return lines.map((line, at) => `${new Date(18e11 + run * 1e7 + at).toISOString()} ${line}`).join("\n");
+}
+
+// And this.
 async function compareInPage(logs) {
   const seconds = async (work) => {
     const start = performance.now();
@@ -49,15 +60,18 @@ async function compareInPage(logs) {
   const counts = [...texts(".stage dd"), ...texts(".segmented button")];
   const dismissing = await seconds(async () => {
     button("Dismiss").click();
-    await until(() => texts(".finding .rank")[0] === "2");
+    await until(() => texts(".finding .rank")[0] !== "1");
   });
+  found.next = texts(".finding .rank")[0] ?? "none";
   return { found, counts, comparing, dismissing };
 }
 
-await withPage(async (evaluate) => {
-  const logs = `[1, 2].map((run) => (${makeLog})(run, ${lineCount}, ${threadCount}))`;
-  const result = await evaluate(`(${compareInPage})(${logs})`);
-  console.log(result);
-  const lines = [lineCount - 2, lineCount - 1, lineCount - 2, lineCount - 1].map(String);
-  assert.deepEqual(result.found, { first: "total", lines });
-});
+for (const [make, first, next] of [[makeLog, "total", "2"], [makeRowLog, "table orders", "none"]]) {
+  await withPage(async (evaluate) => {
+    const logs = `[1, 2].map((run) => (${make})(run, ${lineCount}, ${threadCount}))`;
+    const result = await evaluate(`(${compareInPage})(${logs})`);
+    console.log(result);
+    const lines = [lineCount - 2, lineCount - 1, lineCount - 2, lineCount - 1].map(String);
+    assert.deepEqual(result.found, { first, lines, next });
+  });
+}
