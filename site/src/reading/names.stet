@@ -189,7 +189,9 @@ fn is_word(phrases: [Phrase], at: Int) -> Bool {
     return not is_word(phrases[..min(phrases.size, at + 2)], at + 1)
   }
 
-  if has_digit(word) { return not phrases[at].is_number() and not is_amount(phrases, at) }
+  if has_digit(word) {
+    return not phrases[at].is_number() and not is_amount(phrases, at)
+  }
 
   // "fred" and "emily" are too short to be anything but names.
   is_verb_or_adverb = is_verb(word)

@@ -112,8 +112,8 @@ fn phrase_end(line: Str, tokens: [Token], from: Int, is_after_key: Bool) -> Int 
 
   path = path_end(tokens, from)
   has_query = tokens.get(plain)?.text == "?"
-  is_longer = path > plain
-    and (has_query or is_path(line[first.start..tokens[path - 1].end()].lower_ascii()))
+  is_longer =
+    path > plain and (has_query or is_path(line[first.start..tokens[path - 1].end()].lower_ascii()))
   var end = if is_longer { path } else { plain }
   while end > from and goes_over_space(line, tokens, from, end) { end = path_end(tokens, end) }
   end

@@ -95,3 +95,17 @@ test "every place of every finding quotes the lines that have those numbers in t
     tab.press("j")
   }
 }
+
+test "a finding on a table quotes the row that it swapped with, and no other" {
+  (a, b, c) = (
+    "[a] updated table orders row 17\n",
+    "[b] updated row 18 in table orders\n",
+    "[c] deleted table orders\n",
+  )
+  tab = open_tab("/")
+  drop_logs(tab, a + b + c, b + c + a)
+  expect tab.texts(css(".finding .name")) == ["table orders"]
+  expect tab.texts(css(".quote .line-number")) == ["1", "3", "2", "3"]
+  expect tab.texts(css(".quote .piece-resource"))
+    == ["orders", "17", "orders", "orders", "orders", "17"]
+}
