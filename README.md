@@ -12,28 +12,6 @@ It's written in Stet, whose pages are experimental. It has been tried only in Ch
     stet test --thorough --scripts    # needs Node 22.15 or later, and Chromium
     stet release                      # writes the site to site/dist
 
-## Open questions
-
-A line can't settle any of these, and either answer is wrong for some logs.
-
-1. **Should `account 1001` and `queue 1001` be one identifier or two?** They're one, so that `8841`
-   is the same in `order 8841`, `order_id=8841` and `/orders/8841`. If the two change to different
-   numbers, the lines about one of them aren't aligned, and a race there is missed. The same goes for
-   one date in two paths.
-2. **Should a doubtful name be dropped, or reported?** It's reported, since a false finding can be
-   dismissed and a missing one isn't seen. So lines that share no resource can still race on
-   `account` in `wrote account: 17`, `report` in `wrote report 2027-01-08`, `User` in
-   `wrote User(name=ann)`, `key user` in `key user:{17}:name`, `/my` in `/my files/a`, and the
-   logger in `INFO app.db: hello`.
-3. **Is a URL with another query another resource?** It is, so `/item?id=1` and `/item?id=2` never
-   race. But nor do `PUT /stock/12?qty=3` and `GET /stock/12`.
-4. **Should capitals count, and should a word that ends in -ed, -ing or -ly be a name?** `Account 17`
-   isn't `account 17`, and `write tally` or `write speed = 5` names nothing until it's added on the
-   Resources tab. Races on those are missed. The other way, `write failed` would be a resource.
-5. **Is a random name with no digit an identifier?** It isn't, so lines about `/tmp/tmpabcxyz` aren't
-   aligned with those about `/tmp/tmpk3jx9a`, and their races are missed. Nor is `req=4821` aligned
-   with `req=4a21`. The other way, any two words that face each other could be paired.
-
 ## Using it
 
 The page opens on one of three made-up examples. **Open your logs** takes two files or pasted texts.
@@ -65,10 +43,10 @@ heuristic, and is only tested, in part on generated lines about things that are 
 or not.
 
 **Two parts of one whole never race.** A row or a key is a part of its table, and a URL with a query
-is a part of the URL without one. Nothing else is a whole. It's proved that no finding on a whole has
-two lines that were both read as naming parts of it. Two lines on the same part race on that part,
-and a line that names only the whole races with a line on any part, by the next rule. Reading which
-part of which whole a line names is only tested, on generated lines in many wordings.
+is a part of the URL without one. Nothing else is a whole. It's proved that no finding on a whole
+has two lines that were both read as naming parts of it. Two lines on the same part race on that
+part, and a line that names only the whole races with a line on any part, by the next rule. Reading
+which part of which whole a line names is only tested, on generated lines in many wordings.
 
 **Threads that touch one resource in opposite orders are reported.** Call it a swap when two aligned
 lines on different threads are in opposite orders, and each was read as naming the resource at the
@@ -134,11 +112,16 @@ refuses any code that sends a request, loads an address or follows a link (packa
   then highlighted. But one that stands alone before the thread, such as an uptime or the process's
   number, is masked like a time. A date or a time is masked, unless it's in a resource's name, where
   it's paired.
+  - `account 1001` and `queue 1001` are one identifier, so that `8841` is the same in `order 8841`
+    and `/orders/8841`. So is one date in two paths. If the two change differently, the lines about
+    one of them aren't aligned, and a race there is missed.
   - A piece of a path is an identifier if it starts with `tmp` or `.tmp` and has six or more
-    characters after that, digit or not, as `/tmp/tmpabcxyz` has. That takes in fixed names such as `/etc/tmpfiles.d`,
-    which may then be paired with another. It leaves out `/tmp/buildqwerty`, and a `tmpabcxyz` with no
-    slash beside it. A file's ending counts, so `tmpabcxyz.json` and `tmpabcxyz.lock` are paired
-    separately.
+    characters after that, digit or not, as `/tmp/tmpabcxyz` has. That takes in fixed names such as
+    `/etc/tmpfiles.d`, which may then be paired with another. It leaves out `/tmp/buildqwerty`, and
+    a `tmpabcxyz` with no slash beside it. A file's ending counts, so `tmpabcxyz.json` and
+    `tmpabcxyz.lock` are paired separately.
+  - Any other word with no digit isn't an identifier, unless it's a long hexadecimal one or an id's
+    value. `req=4821` isn't aligned with `req=4a21`, as only the second is an identifier.
 - **Resources** are paths, URLs, data files, addresses, keys such as `stock:sku-12`, names after a
   noun such as `lock`, `table` or `queue`, and the objects of verbs such as `read` and `write`. The
   words are English. A shared request or trace id isn't a resource, or a source file such as
@@ -148,12 +131,12 @@ refuses any code that sends a request, loads an address or follows a link (packa
     `account 17`, `order #1001`, `user alice`, `connection conn-1`. Such a number is paired like any
     identifier. `account #17`, `account id=17` and `account[17]` are all `account 17`, while
     `bank account 17` and `balance of account 17` are names of their own.
-  - So is an index, as in `totals[ann]` and `grid[1][2]`, and an `id`, a `name` or a `key` that comes
-    first in brackets, as in `Order(id=17, paid=true)` and `User(name=ann)`. It's paired too, digit or
-    not. A record's other fields aren't part of its name.
-  - So is a date that directly follows a name and has no time of day, as in `report 2027-01-08`. It's
-    paired like a date in a path. It doesn't join a path, an address, a key such as `stock:sku-12` or
-    a name that you've added.
+  - So is an index, as in `totals[ann]` and `grid[1][2]`, and an `id`, a `name` or a `key` that
+    comes first in brackets, as in `Order(id=17, paid=true)` and `User(name=ann)`. That field's
+    value is paired, digit or not. A record's other fields aren't part of its name.
+  - So is a date that directly follows a name and has no time of day, as in `report 2027-01-08`.
+    It's paired like a date in a path. It doesn't join a path, an address, a key such as
+    `stock:sku-12` or a name that you've added.
   - Braces inside a key are part of it, as in `user:{17}:name` and `key cart.{17}`.
   - Where the object leads by `to`, `into`, `from`, `of` or `in` to a path, a URL or a data file,
     that's the resource, and the object isn't one.
@@ -166,8 +149,8 @@ refuses any code that sends a request, loads an address or follows a link (packa
     - That joins too much in `copied /data/a out/b`, `copied C:\a D:\b` and `GET /stock text/html`,
       so races on those are missed.
     - It still cuts `/data/my notes.txt`, `C:\Program Files (x86)\shop`, `/My Old Files/a`,
-      `/disk 2/a` and `/J.Doe files/a` at their first space, so different files there can race. So
-      it does a URL, and a path such as `out/my files/a.txt` that doesn't say where it starts.
+      `/disk 2/a`, `/J.Doe files/a` and `/c++ files/a`, so different files there can race. It also
+      cuts a URL, and a path such as `out/my files/a.txt` that doesn't say where it starts.
   - A row or key belongs to its table, whichever the line names first. `row 17 of the orders table`,
     `table=orders row_id=17` and `total in table orders row[17]` are all `table orders row 17`.
   - A quoted name is taken whole, though a quoted message, as in `msg="…"`, is read word by word.
@@ -182,11 +165,16 @@ refuses any code that sends a request, loads an address or follows a link (packa
     `cache=users key=18` race on `cache users`. Nor is `orders` in `key k1 of orders`.
   - A line about a table is on all of it unless it says "row" or "key", so `table orders rows 17-20`
     and `table orders partition 3` race with every row. `table orders id=17` is another table.
-  - A table with no row needs a verb that the page knows. It knows `deleted` and `truncated`, but
-    not `dropped`.
-- A line can't always settle what it names. By that rule, `wrote balance 100` and `read balance 90`
-  name two things, and a race between them is missed. Add `balance` on the Resources tab to make them
-  one, with the numbers as values.
+  - `deleted table orders` and `truncated the orders table` are on the table, but
+    `dropped table orders` names nothing, as the page doesn't know that verb.
+- A line can't always settle what it names. By these rules, `wrote balance 100` and
+  `read balance 90` name two things, and a race between them is missed. Add `balance` on the
+  Resources tab to make them one, with the numbers as values. That goes for a date too, as in
+  `set key expiry 2027-01-08`.
+  - The other way, the number in `wrote account: 17` is a value, and `INFO app.db: hello` names a
+    file. So lines that share nothing can race on `account` or `app.db`.
+  - Capitals count, so `Account 17` isn't `account 17`. A word that ends in -ed, -ing or -ly isn't a
+    name, so `write tally` names nothing until it's added on the Resources tab.
 - **Threads are paired** by their statements and the identifiers in them, with some weight for
   keeping a name. Ties go by the numbers that they report, and then by the order that they started.
   So if two threads are renamed and log the very same lines, a swap of their first lines is missed.
