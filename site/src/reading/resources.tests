@@ -419,8 +419,21 @@ test "any other date is no part of a name" {
 const roots: List<Text> = ["/", "/Users/ann.lee/", "~/", "../", "C:\\", "C:\\\\Users\\\\"]
 
 const folders: List<Text> = [
-  "a", "Program Files", "Application Support", "my files", ".old files", "v1.2 beta", "Team A",
-  "a b", "Mes Études", "17 b-2", "old copy(1)", "old http", "new v1.2",
+  "a",
+  "Program Files",
+  "Application Support",
+  "my files",
+  ".old files",
+  "v1.2 beta",
+  "Team A",
+  "a b",
+  "Mes Études",
+  "17 b-2",
+  "old copy(1)",
+  "old http",
+  "new v1.2",
+  "C++ Projects",
+  "copy(2) final",
 ]
 
 test "a path with spaces in its folders' names is the same with quotes or without" (
