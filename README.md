@@ -149,8 +149,8 @@ refuses any code that sends a request, loads an address or follows a link (packa
     - That joins too much in `copied /data/a out/b`, `copied C:\a D:\b` and `GET /stock text/html`,
       so races on those are missed.
     - It still cuts `/data/my notes.txt`, `C:\Program Files (x86)\shop`, `/My Old Files/a`,
-      `/disk 2/a`, `/J.Doe files/a` and `/c++ files/a`, so different files there can race. It also
-      cuts a URL, and a path such as `out/my files/a.txt` that doesn't say where it starts.
+      `/disk 2/a` and `/J.Doe files/a`, so different files there can race. It also cuts a URL, and
+      a path such as `out/my files/a.txt` that doesn't say where it starts.
   - A row or key belongs to its table, whichever the line names first. `row 17 of the orders table`,
     `table=orders row_id=17` and `total in table orders row[17]` are all `table orders row 17`.
   - A quoted name is taken whole, though a quoted message, as in `msg="…"`, is read word by word.

@@ -115,8 +115,20 @@ fn phrase_end(line: Str, tokens: [Token], from: Int, is_after_key: Bool) -> Int 
   is_longer =
     path > plain and (has_query or is_path(line[first.start..tokens[path - 1].end()].lower_ascii()))
   var end = if is_longer { path } else { plain }
-  while end > from and goes_over_space(line, tokens, from, end) { end = path_end(tokens, end) }
+  while end > from and goes_over_space(line, tokens, from, past_marks(tokens, end)) {
+    end = path_end(tokens, past_marks(tokens, end))
+  }
+
   end
+}
+
+// What ends "C++" or "copy(2)" is part of a path only if that goes on.
+fn past_marks(tokens: [Token], end: Int) -> Int {
+  var at = end
+  while is_joined(tokens, at) and tokens[at].text == "+" { at += 1 }
+  is_bracketed =
+    is_joined(tokens, at) and tokens[at].text == "(" and tokens.get(at + 2)?.text == ")"
+  if is_bracketed and tokens[at + 1].kind != :thread { at + 3 } else { at }
 }
 
 // A line can't settle whether "C:\Program Files\a" is one path. It's taken for one if it has no
