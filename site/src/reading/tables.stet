@@ -5,7 +5,7 @@ import ./names {
 }
 import ./phrases { Phrase }
 import ./resources {
-  Name, is_data_verb, is_object, is_complete, is_path, label_of, name_at, names_itself,
+  Name, is_complete, is_data_verb, is_object, is_path, label_of, name_at, names_itself,
 }
 import ./vocabulary { fillers, links }
 
@@ -14,6 +14,8 @@ import ./vocabulary { fillers, links }
 pub data Row { resource: Text, noun: Int, name: Name, table: Name }
 
 pub fn find_rows(phrases: [Phrase], watched: [Text]) -> List<Row> {
+  // Most keys are in no table, and looking for each one's is slow.
+  if not phrases.any(it => it.lower == "table" or it.lower.starts_with("row")) { return [] }
   var rows = List<Row>()
   for noun in 0..phrases.size {
     if rows.any(row => noun <= row.name.last) { continue }
