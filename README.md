@@ -28,6 +28,39 @@ The page opens on one of three made-up examples. **Open your logs** takes two fi
 The last logs that you opened are kept over a reload, and so are your verdicts, notes and corrections
 for each pair of logs. **Forget your logs**, under Examples, removes them. Press `?` for the keys.
 
+## Reworded lines
+
+The thread that loses a race usually says so: `read /d/x.json` becomes `could not read /d/x.json`.
+Such lines aren't aligned, but they're matched as one step, which is *reworded*.
+
+**Which lines match.** Threads, identifiers and lines are paired first, and matching changes none of
+that. A leftover passing line fits a leftover failing line if all of these hold:
+
+- They're on paired threads, in the same gap between those threads' aligned lines. The start and the
+  end are gaps too.
+- They differ in more than their identifiers and values. An identifier, a value or a time that only
+  one of them has isn't enough.
+- They name the same resource, anywhere in the line, with its identifiers paired. A whole also fits
+  one of its parts, and the step then races only with lines on the whole. Two different parts never
+  fit by way of their whole.
+- They aren't about different jobs. An identifier is *spare* if it has no counterpart in the other
+  line. If both lines have spare ones, none of those may be paired with anything.
+
+A gap's passing lines are taken in order. Each matches the first failing line that fits it and comes
+after the last one matched. **A line that names no resource, such as a bare exception, matches
+nothing.**
+
+**Findings.** A reworded step swaps like any other, but only on resources that both of its lines
+name, in whole or in part. It writes a resource if either line does, and otherwise reads or locks it
+if either does, the passing line first. A swap with a reworded step gets 30 points, once. The step's
+own numbers earn nothing for changing. For the lines before it, it still counts as its thread doing
+something different, and the counts at the top still treat its lines as ones that differ.
+
+**Splitting.** A match is a guess, so you can split one, from the finding or from its row on the
+Threads tab. Those two lines then don't fit each other, and the matching is done again. The Threads
+tab lists your splits, and lets you undo each. Correcting an identifier or adding a resource can also
+make or break a match.
+
 ## The rules, and what's proved
 
 **An identifier in one log stands for only one in the other, throughout.** It's proved that the
