@@ -1,7 +1,8 @@
 // Reads one line of a log: who wrote it, what it touches, and which parts change between runs.
 import json { Json }
-import ./resources { Touch, find_touches, is_number }
-import ./threads { find_thread, stamps_before }
+import ./resources { Pattern, Touch, find_touches, is_number }
+import ./threads { Span, find_thread, stamps_before }
+import ./times { is_alphanumeric_at }
 import ./tokens { Token, tokenize }
 import ./vocabulary
 
@@ -119,6 +120,42 @@ pub fn Line.identifier_at(self, at: Int) -> Text {
 
   label = @tokens[..at].last_where(earlier => earlier.kind == :word)
   "{label?.text else "number"} {token.text}"
+}
+
+// A name starts with its container's, wherever the line has that. A URL as a whole lacks the
+// identifiers in its query, and "order #17" has the pattern of "order 17".
+pub fn Line.pattern_of(self, touch: Touch) -> Pattern {
+  name = without_number_signs(touch.resource)
+  container = touch.container else Span { from: 0, to: 0 }
+  var pattern = Pattern {}, end = 0
+  for span in [container, Span { from: touch.from, to: touch.to }] {
+    for at in span.from..span.to {
+      token = @tokens[at]
+      if token.kind != :identifier { continue }
+      start = find_word(name, token.text, end) else continue
+      pattern.shape.add("{name[end..start]}\n")
+      pattern.identifiers.push(@identifier_at(at))
+      end = start + token.text.size
+    }
+  }
+
+  pattern.shape.add(name[end..])
+  pattern
+}
+
+pub fn without_number_signs(resource: Str) -> Text { resource.replace(" #", " ") }
+
+// Where the word next stands by itself, and not inside a longer one.
+fn find_word(text: Str, word: Str, from: Int) -> Int? {
+  var start = from
+  loop {
+    start += try text.bytes[start..].find_bytes(word)
+    if not is_alphanumeric_at(text, start - 1) and not is_alphanumeric_at(text, start + word.size) {
+      return start
+    }
+
+    start += 1
+  }
 }
 
 fn is_short_number(token: Token) -> Bool {

@@ -1,5 +1,5 @@
 // A log, read as one event for each of its lines.
-import ./line { Format, read_line }
+import ./line { Format, read_line, without_number_signs }
 import ./resources { Touch }
 
 // The lines that no thread has signed are kept together, as if this thread had written them.
@@ -38,7 +38,7 @@ pub fn Log.new(text: Str, format: Format = Format {}) -> Log {
 fn spell_alike(edit touches: [Touch], edit spellings: Map<Text, Text>) {
   for edit touch in touches {
     if not touch.resource.has(' ') { continue }
-    touch.resource = spellings.get_or_insert(touch.resource.replace(" #", " "), touch.resource)
+    touch.resource = spellings.get_or_insert(without_number_signs(touch.resource), touch.resource)
   }
 }
 
@@ -58,6 +58,7 @@ fn read_event(text: Str, format: Format, thread_above: Str) -> Event {
     is_error: line.is_error(),
   }
 
+  for edit touch in event.touches { touch.pattern = line.pattern_of(touch) }
   for at, token in line.tokens {
     match token.kind {
       :thread => event.thread = line.identifier_at(at)

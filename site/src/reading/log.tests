@@ -247,3 +247,28 @@ test "no other word is an identifier for having tmp in it" {
     expect (rest, event("[a] made {rest}").identifiers) == (rest, [])
   }
 }
+
+// Each touch's pattern, with % for an identifier's place and the identifiers after it.
+fn patterns(message: Str) -> List<Text> {
+  event("[a] {message}").touches.map(touch => {
+    "{touch.pattern.shape.replace("\n", "%")}|{touch.pattern.identifiers.join("|")}"
+  })
+}
+
+test "a resource's pattern has just the identifiers in its name" {
+  expect patterns("read /d/x.json for job-1") == ["/d/x.json|"]
+  expect patterns("read /run-1a/3/13.json for job-1")
+    == ["/%/%/%.json|run-1a|/run-1a/3|/run-1a/3/13"]
+  expect patterns("read User(name=er, age=3)") == ["User %|er"]
+  expect patterns("GET /stock/12?qty=12") == ["/stock/%?qty=%|stock 12|qty 12", "/stock/%|stock 12"]
+}
+
+test "a resource has one pattern in every wording" {
+  account = each("account 17", "account #17", "account id=17", "account[17]")
+  expect patterns("could not read {account}") == ["account %|account 17"]
+}
+
+test "a row's pattern starts with its table's, whichever the line names first" {
+  row = each("row 17 in table t2", "table t2 row 17", "row_id=17 table=t2")
+  expect patterns("read {row}").sorted() == ["table % row %|t2|table t2 row 17", "table %|t2"]
+}

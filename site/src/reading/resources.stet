@@ -29,7 +29,12 @@ pub data Touch {
   to: Int,
   container: Span? = none,
   is_partial: Bool = false,
+  pattern: Pattern = Pattern {},
 }
+
+// A resource's name with its identifiers taken out, by which it's known in the other log however
+// the line there is worded. `read_event` fills it in, once the line's identifiers are settled.
+pub data Pattern { shape: Text = "", identifiers: List<Text> = [] }
 
 // `watched` has the person's own additions. Each is a name, a name's start such as "order-*", or a
 // field such as "account=".
@@ -44,7 +49,8 @@ pub fn find_touches(line: Str, tokens: [Token], watched: [Text]) -> List<Touch> 
   var touches = List<Touch>()
   rows = find_rows(phrases, watched)
   for row in rows {
-    touch = Touch { ..row.name.touch(phrases), resource: row.resource }
+    container = row.table.span(phrases)
+    touch = Touch { ..row.name.touch(phrases), resource: row.resource, container }
     touches.push(touch)
     touches.push(Touch { ..row.table.touch(phrases), access: touch.access, is_partial: true })
   }

@@ -115,7 +115,7 @@ fn duration_end(line: Str, start: Int) -> Int? {
   none
 }
 
-fn is_alphanumeric_at(line: Str, at: Int) -> Bool {
+pub fn is_alphanumeric_at(line: Str, at: Int) -> Bool {
   line.get(at) is some('0'..='9' | 'a'..='z' | 'A'..='Z' | '_')
 }
 
