@@ -37,16 +37,9 @@ pub type Alignment {
 
 // The same statement, on paired threads, with each identifier facing its own counterpart.
 fn correspond(passing: Event, failing: Event, pairing: Pairing) -> Bool {
-  if passing.shape != failing.shape or not pairing.pairs(passing.thread, failing.thread) {
-    return false
-  }
-
-  if passing.identifiers.size != failing.identifiers.size { return false }
-  for at, identifier in passing.identifiers {
-    if not pairing.pairs(identifier, failing.identifiers[at]) { return false }
-  }
-
-  true
+  passing.shape == failing.shape
+    and pairing.pairs(passing.thread, failing.thread)
+    and pairing.pairs_each(passing.identifiers, failing.identifiers)
 }
 
 pub fn Alignment.new(

@@ -19,6 +19,16 @@ pub fn Pairing.pairs(self, passing: Str, failing: Str) -> Bool {
   @to_failing.get(passing) == failing
 }
 
+// Whether each identifier faces its own counterpart.
+pub fn Pairing.pairs_each(self, passing: [Text], failing: [Text]) -> Bool {
+  if passing.size != failing.size { return false }
+  for at, identifier in passing {
+    if not @pairs(identifier, failing[at]) { return false }
+  }
+
+  true
+}
+
 // Pairs the two, unless either already has a counterpart.
 pub fn Pairing.link(edit self, passing: Str, failing: Str) -> ignorable Bool {
   claim result == not (old @to_failing.has(passing) or old @to_passing.has(failing))
