@@ -1,6 +1,7 @@
 // Which line of the passing log is which line of the failing log. The matcher proposes pairs of
 // lines, and only those that respect the pairing of identifiers are accepted here.
 import ../reading/log { Event, Log }
+import ./fitting { fit }
 import ./pairing { Pairing }
 
 pub table Run | title: Str {
@@ -15,7 +16,8 @@ pub fn Step.at(self, run: Run) -> Int {
   if run == :passing { @passing } else { @failing }
 }
 
-// `in_failing` has the counterpart of each passing event, and `in_passing` of each failing one.
+// `in_failing` has the counterpart of each passing event, and `in_passing` of each failing one. A
+// step's lines are either aligned, as one statement, or else reworded.
 pub type Alignment {
   pub readonly passing: Log,
   pub readonly failing: Log,
@@ -28,11 +30,25 @@ pub type Alignment {
     if counterpart is some(other) {
       0 <= other < @in_passing.size
         and @in_passing[other] == at
-        and correspond(@passing.events[at], @failing.events[other], @pairing)
+        and (correspond(@passing.events[at], @failing.events[other], @pairing)
+          or fit(@passing.events[at], @failing.events[other], @pairing))
     }
   }
   claim every at, counterpart in @in_passing {
     if counterpart is some(other) { 0 <= other < @in_failing.size and @in_failing[other] == at }
+  }
+  // A reworded step crosses no other step of its thread.
+  claim every i, a in @in_failing {
+    every j, b in @in_failing {
+      if i < j
+          and @passing.events[i].thread == @passing.events[j].thread
+          and a is some(earlier)
+          and b is some(later) {
+        earlier < later
+          or (@passing.events[i].shape == @failing.events[earlier].shape
+            and @passing.events[j].shape == @failing.events[later].shape)
+      }
+    }
   }
 
 // The same statement, on paired threads, with each identifier facing its own counterpart.
@@ -66,8 +82,53 @@ fn Alignment.accept(edit self, step: Step) {
   }
 }
 
+// `proposed` has the failing line, if any, that each passing line is thought to be reworded as.
+pub fn Alignment.add_reworded(edit self, proposed: [Int?]) {
+  claim @passing == old @passing and @failing == old @failing and @pairing == old @pairing
+  claim every step: Step {
+    if (old self).has(step) { @has(step) }
+  }
+
+  claim every step: Step {
+    if @has(step) and not (old self).has(step) { @is_reworded(step) }
+  }
+
+  ceilings = @ceilings()
+  var floors = Map<Text, Int>()
+  for at in 0..@in_failing.size {
+    thread = @passing.events[at].thread
+    floor = floors.get(thread) else -1
+    if proposed[at] is some(other)
+        and floor < other < ceilings[at]
+        and @in_failing[at] is none
+        and @in_passing[other] is none
+        and fit(@passing.events[at], @failing.events[other], @pairing) {
+      @in_failing[at] = other
+      @in_passing[other] = at
+    }
+
+    if @in_failing[at] is some(other) { floors[thread] = max(floor, other) }
+  }
+}
+
+// For each passing event, the first failing one that's the counterpart of a later one on its
+// thread.
+fn Alignment.ceilings(self) -> List<Int> {
+  var ceilings = List.filled(@in_failing.size, 0), lowest = Map<Text, Int>()
+  for at, event in reverse @passing.events {
+    ceilings[at] = lowest.get(event.thread) else @in_passing.size
+    if @in_failing[at] is some(other) { lowest[event.thread] = min(ceilings[at], other) }
+  }
+
+  ceilings
+}
+
 pub fn Alignment.has(self, step: Step) -> Bool {
   0 <= step.passing < @in_failing.size and @in_failing[step.passing] == step.failing
+}
+
+pub fn Alignment.is_reworded(self, step: Step) -> Bool {
+  @has(step) and @passing.events[step.passing].shape != @failing.events[step.failing].shape
 }
 
 pub fn Alignment.log(self, run: Run) -> read Log {
@@ -98,6 +159,7 @@ pub fn Alignment.has_changed_values(self, step: Step) -> Bool {
 // passing log exactly when those that face them are the same in the failing log.
 pub proof fn identifiers_stay_paired(alignment: Alignment, a: Step, b: Step, i: Int, j: Int) {
   require alignment.has(a) and alignment.has(b)
+  require not alignment.is_reworded(a) and not alignment.is_reworded(b)
   require 0 <= i < alignment.passing.events[a.passing].identifiers.size
   require 0 <= j < alignment.passing.events[b.passing].identifiers.size
 
@@ -107,7 +169,7 @@ pub proof fn identifiers_stay_paired(alignment: Alignment, a: Step, b: Step, i: 
     == (failing[a.failing].identifiers[i] == failing[b.failing].identifiers[j])
 }
 
-// Likewise, two aligned lines share a thread in one log exactly when they do in the other.
+// Likewise, any two steps share a thread in one log exactly when they do in the other.
 pub proof fn threads_stay_paired(alignment: Alignment, a: Step, b: Step) {
   require alignment.has(a) and alignment.has(b)
 

@@ -1,0 +1,46 @@
+import ./alignment { Step }
+import ./helpers { aligned }
+import ./remarks { Script, expected_matches, text_of }
+
+// Each reworded step, as its two line numbers.
+fn matched(passing: Str, failing: Str) -> List<(Int, Int)> {
+  var found = List<(Int, Int)>()
+  for at, other in rewordings(aligned(passing, failing)) {
+    if other is some(index) { found.push((at + 1, index + 1)) }
+  }
+
+  found
+}
+
+test "lines match at the start, between two aligned lines and at the end" {
+  expect matched(
+    "[a] read x|[a] one|[a] read x|[a] two|[a] read x",
+    "[a] can't read x|[a] one|[a] oh|[a] can't read x|[a] two|[a] can't read x",
+  ) == [(1, 1), (3, 4), (5, 6)]
+}
+
+test "lines don't match over an aligned line of their thread, but do over another thread's" {
+  expect matched("[b] read x|[b] done", "[b] done|[b] can't read x") == []
+  expect matched("[b] read x|[a] done", "[a] done|[b] can't read x") == [(1, 2)]
+  expect matched("[b] read x|[a] done", "[a] can't read x|[a] done") == []
+}
+
+test "each passing line takes the first that fits after the last one matched" {
+  expect matched("[a] read x|[a] read y", "[a] can't read y|[a] can't read x") == [(1, 2)]
+  expect matched("[a] read x|[a] read x", "[a] can't read x") == [(1, 1)]
+  expect matched("[a] read z|[a] read x", "[a] can't read x|[a] won't read x") == [(2, 1)]
+}
+
+test "the matches are those that trying every two lines finds" (script: Script) {
+  (passing, failing) = (text_of(script, :passing), text_of(script, :failing))
+  var alignment = aligned(passing, failing)
+  expected = expected_matches(script, alignment)
+  proposed = rewordings(alignment)
+  expect (passing, failing, proposed) == (passing, failing, expected)
+  alignment.add_reworded(proposed)
+  for at, other in expected {
+    if other is some(index) {
+      expect alignment.is_reworded(Step { passing: at, failing: index })
+    }
+  }
+}
