@@ -131,6 +131,11 @@ pub fn Alignment.is_reworded(self, step: Step) -> Bool {
   @has(step) and @passing.events[step.passing].shape != @failing.events[step.failing].shape
 }
 
+// Whether the other log has the same statement, and not just a rewording of it.
+pub fn Alignment.is_aligned(self, run: Run, at: Int) -> Bool {
+  @step_of(run, at) is some(step) and not @is_reworded(step)
+}
+
 pub fn Alignment.log(self, run: Run) -> read Log {
   if run == :passing { @passing } else { @failing }
 }
@@ -151,8 +156,10 @@ pub fn Alignment.counterpart(self, run: Run, at: Int) -> read Event? {
   if run == :passing { @failing.events[step.failing] } else { @passing.events[step.passing] }
 }
 
+// A reworded step's numbers don't face each other, so none of them has changed.
 pub fn Alignment.has_changed_values(self, step: Step) -> Bool {
-  @passing.events[step.passing].values != @failing.events[step.failing].values
+  not @is_reworded(step)
+    and @passing.events[step.passing].values != @failing.events[step.failing].values
 }
 
 // Take any two aligned lines, and any identifier in each. They're the same identifier in the

@@ -9,6 +9,7 @@ pub table Clue   | points: Int | sentence: Str {
   unclear        | 20          | "The lines don't both say whether they read or write it."
   lock_order     | 15          | "The threads only took turns at a lock in another order."
   both_read      | 0           | "Both threads only read it."
+  reworded       | 30          | "A line was reworded in the failing run, as often happens when a race is lost."
   value_changed  | 20          | "One of these lines reports a different number in the failing run."
   diverges       | 20          | "Right afterward, one of these threads does something different."
   named_by_error | 20          | "The first new error names this resource."
@@ -30,7 +31,7 @@ pub table likelihood(score: Int) -> Likelihood {
 
 pub fn score_of(clues: [Clue]) -> Int { clues.sum(clue => clue.points).clamp(0, 100) }
 
-// A thread diverges at an event if one of its next few events has no counterpart.
+// A thread diverges at an event if one of its next few events isn't aligned.
 const divergence_reach = 3
 
 // What's worked out once about the two runs, so that each crossing is quick to weigh.
@@ -58,7 +59,7 @@ fn divergences(alignment: Alignment, run: Run) -> List<Bool> {
   var diverges = List.filled(alignment.log(run).events.size, false)
   for _, indexes in alignment.log(run).threads() {
     for position, at in indexes {
-      if alignment.step_of(run, at) is not none { continue }
+      if alignment.is_aligned(run, at) { continue }
       for earlier in indexes[max(0, position - divergence_reach)..position] {
         diverges[earlier] = true
       }
@@ -76,6 +77,7 @@ pub fn Evidence.clues(
 ) -> List<Clue> {
   steps = [crossing.first.step, crossing.second.step]
   var clues: List<Clue> = [conflict(crossing.first.access, crossing.second.access)]
+  if crossing.is_reworded() { clues.push(:reworded) }
   if steps.any(step => alignment.has_changed_values(step)) { clues.push(:value_changed) }
   if steps.any(step => @passing_diverges[step.passing] or @failing_diverges[step.failing]) {
     clues.push(:diverges)

@@ -9,6 +9,7 @@ import ./crossings {
 }
 import ./findings { Finding, findings_on, is_sound, reports }
 import ./matching { Pin, align }
+import ./rewording { rewordings }
 
 // The person's corrections to the page's guesses.
 pub data Settings { format: Format = Format {}, pins: List<Pin> = [] }
@@ -70,7 +71,8 @@ pub fn compare(
   claim result.alignment.passing.text == passing and result.alignment.failing.text == failing
   claim every resource in result.crowded { has_swaps(result.alignment, resource, limit) }
 
-  alignment = align(Log(passing, settings.format), Log(failing, settings.format), settings.pins)
+  var alignment = align(Log(passing, settings.format), Log(failing, settings.format), settings.pins)
+  alignment.add_reworded(rewordings(alignment))
   evidence = Evidence(alignment)
   var findings = List<Finding>(), crowded = List<Resource>()
   by_resource = visits_by_resource(alignment)

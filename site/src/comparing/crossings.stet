@@ -2,17 +2,20 @@
 // order in the failing run.
 import ../reading/resources { Access, Touch }
 import ./alignment { Alignment, Step }
+import ./fitting { are_one_resource }
+import ./pairing { Pairing }
 
 // A resource's name in each log. They differ if there's a changing identifier in it.
 pub data Resource { passing: Text, failing: Text }
 
 // One step's use of a resource, or of a part of it. The thread has its name from the passing log.
-pub data Visit { step: Step, thread: Text, access: Access, is_on_part: Bool }
+pub data Visit { step: Step, thread: Text, access: Access, is_on_part: Bool, is_reworded: Bool }
 
 // `first` came first in the passing run, and `second` overtook it in the failing run.
 pub data Crossing { first: Visit, second: Visit }
 
 pub fn Crossing.threads(self) -> (Text, Text) { (@first.thread, @second.thread) }
+pub fn Crossing.is_reworded(self) -> Bool { @first.is_reworded or @second.is_reworded }
 
 // The rule for what's reported, in terms of the logs alone. Two threads used the resource in
 // opposite orders. Two lines on its parts can meet only on a part, which is a resource of its own.
@@ -26,12 +29,18 @@ pub spec fn is_swap(alignment: Alignment, resource: Resource, first: Step, secon
     and second.failing < first.failing
 }
 
-// The step is in both logs, and both of its lines name the resource. They do so at the same place,
-// which tells two resources on one line apart.
+// The step is in both logs, and both of its lines name the resource. Aligned lines do so at the
+// same place, which tells two resources on one line apart. Reworded ones may do so anywhere.
 pub spec fn is_use(alignment: Alignment, step: Step, resource: Resource) -> Bool {
   alignment.has(step) and any a in alignment.passing.events[step.passing].touches {
     any b in alignment.failing.events[step.failing].touches {
-      faces(a, b) and a.resource == resource.passing and b.resource == resource.failing
+      a.resource == resource.passing
+        and b.resource == resource.failing
+        and if alignment.is_reworded(step) {
+          are_one_resource(a, b, alignment.pairing)
+        } else {
+          faces(a, b)
+        }
     }
   }
 }
@@ -62,16 +71,23 @@ pub spec fn is_visit(alignment: Alignment, resource: Resource, visit: Visit) -> 
   is_use(alignment, visit.step, resource)
     and visit.thread == alignment.passing.events[visit.step.passing].thread
     and visit.is_on_part == is_on_part(alignment, visit.step, resource)
+    and visit.is_reworded == alignment.is_reworded(visit.step)
     and (visit.access == :write) == is_write(alignment, visit.step, resource)
 }
 
-// The step's line writes the resource, whatever else it does to it.
+// The step's line writes the resource, whatever else it does to it. If it was reworded, either may.
 pub spec fn is_write(alignment: Alignment, step: Step, resource: Resource) -> Bool {
-  has_write(
-    alignment.passing.events[step.passing].touches,
-    alignment.failing.events[step.failing].touches,
-    resource,
-  )
+  touches = alignment.passing.events[step.passing].touches
+  twins = alignment.failing.events[step.failing].touches
+  if alignment.is_reworded(step) {
+    writes(touches, resource.passing) or writes(twins, resource.failing)
+  } else {
+    has_write(touches, twins, resource)
+  }
+}
+
+spec fn writes(touches: [Touch], resource: Str) -> Bool {
+  any touch in touches { touch.resource == resource and touch.access == :write }
 }
 
 pub spec fn has_write(touches: [Touch], twins: [Touch], resource: Resource) -> Bool {
@@ -137,6 +153,7 @@ pub fn visits_by_resource(alignment: Alignment) -> Map<Resource, List<Visit>> {
         access,
         is_on_part: event.names_part_of(resource.passing)
           or alignment.failing.events[step.failing].names_part_of(resource.failing),
+        is_reworded: alignment.is_reworded(step),
       })
     }
   }
@@ -155,6 +172,7 @@ fn uses_in(alignment: Alignment, step: Step) -> Map<Resource, Access> {
   var uses = Map<Resource, Access>()
   touches = alignment.passing.events[step.passing].touches
   twins = alignment.failing.events[step.failing].touches
+  if alignment.is_reworded(step) { return reworded_uses(touches, twins, alignment.pairing) }
   for i, touch in touches {
     for j, twin in twins {
       invariant every key: Resource {
@@ -173,14 +191,45 @@ fn uses_in(alignment: Alignment, step: Step) -> Map<Resource, Access> {
   uses
 }
 
+fn reworded_uses(touches: [Touch], twins: [Touch], pairing: Pairing) -> Map<Resource, Access> {
+  var uses = Map<Resource, Access>()
+  for touch in touches {
+    for twin in twins {
+      if not are_one_resource(touch, twin, pairing) { continue }
+      resource = Resource { passing: touch.resource, failing: twin.resource }
+      if not uses.has(resource) { uses[resource] = access_of_either(touches, twins, resource) }
+    }
+  }
+
+  uses
+}
+
+// A line that fails often doesn't say what it tried to do, so the first that does say is believed.
+fn access_of_either(touches: [Touch], twins: [Touch], resource: Resource) -> Access {
+  claim (result == :write) == (writes(touches, resource.passing) or writes(twins, resource.failing))
+
+  accesses = accesses_to(touches, resource.passing) + accesses_to(twins, resource.failing)
+  if accesses.has(:write) {
+    :write
+  } else {
+    accesses.first_where(it => it != :unknown) else :unknown
+  }
+}
+
+fn accesses_to(touches: [Touch], resource: Str) -> List<Access> {
+  touches.filter_map(touch => if touch.resource == resource { touch.access } else { none })
+}
+
 pub spec fn has_visit(found: Map<Resource, List<Visit>>, resource: Resource, step: Step) -> Bool {
   found.get(resource) is some(visits) and any visit in visits { visit.step == step }
 }
 
-// A thread's visits of one kind.
-data Lane { thread: Text, access: Access }
+// A thread's visits of one kind. Reworded ones are a kind, so that an aligned one can't hide them.
+data Lane { thread: Text, access: Access, is_reworded: Bool }
 
-fn Visit.lane(self) -> Lane { Lane { thread: @thread, access: @access } }
+fn Visit.lane(self) -> Lane {
+  Lane { thread: @thread, access: @access, is_reworded: @is_reworded }
+}
 
 // A visit that overtook a thousand others would make a thousand crossings that all say the same. So
 // it gets just one for each lane that it overtook, with the visit there that it overtook by most.

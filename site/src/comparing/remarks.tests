@@ -27,7 +27,12 @@ type Wording = Int where 0 <= it <= 2
 pub data Remark { things: Things, jobs: Jobs, wording: Wording, is_write: Bool }
 
 // What a thread says at one point: the same in both runs, something else in each, or only in one.
-type Turn = same(Remark) | reworded(Remark) | both(Remark, Remark) | passing(Remark) | failing(Remark)
+type Turn =
+  | same(Remark)
+  | reworded(Remark)
+  | both(Remark, Remark)
+  | passing(Remark)
+  | failing(Remark)
 
 // `delay` holds the line back in the failing run.
 data Cue { is_b: Bool, turn: Turn, delay: u8 }
@@ -79,8 +84,10 @@ fn words_of(remark: Remark) -> Text {
 }
 
 fn identifiers_of(remark: Remark, run: Run) -> List<Text> {
-  (remark.things.map(it => spelled(it.identifier, run)) + remark.jobs.map(it => spelled(it.identifier, run)))
-    .filter(it => not it.is_empty())
+  (
+    remark.things.map(it => spelled(it.identifier, run))
+      + remark.jobs.map(it => spelled(it.identifier, run))
+  ).filter(it => not it.is_empty())
 }
 
 pub fn Remark.has_part_of(self, whole: Str) -> Bool {
@@ -92,9 +99,14 @@ pub fn shared(alignment: Alignment, passing: Remark, failing: Remark) -> Set<(Te
   var found = Set<(Text, Text)>()
   for a in passing.things {
     for b in failing.things {
-      if a.whole == b.whole { found.add((spelled(a.whole, :passing), spelled(b.whole, :failing))) }
+      if a.whole == b.whole {
+        found.add((spelled(a.whole, :passing), spelled(b.whole, :failing)))
+      }
+
       (row, twin) = (spelled(a.name, :passing), spelled(b.name, :failing))
-      if a.is_part() and b.is_part() and alignment.pairing.pairs(row, twin) { found.add((row, twin)) }
+      if a.is_part() and b.is_part() and alignment.pairing.pairs(row, twin) {
+        found.add((row, twin))
+      }
     }
   }
 

@@ -24,7 +24,9 @@ pub fn cautions(study: Study) -> List<Text> {
     }
   }
 
-  aligned = alignment.in_failing.count(counterpart => counterpart is not none)
+  aligned = List
+    .filled_by(alignment.in_failing.size, at => at)
+    .count(at => alignment.is_aligned(:passing, at))
   if 4 * aligned < min(alignment.passing.events.size, alignment.failing.events.size) {
     found.push("Less than a quarter of the lines could be aligned. Are both logs of the same test?")
   }
