@@ -1,7 +1,7 @@
 #!/usr/bin/env node
 // Drops two logs of the largest allowed length on the built page, in Chromium, and checks that the
 // one race that's planted in them ranks first and cites the right lines. Then does so with two
-// that are all rows of one table.
+// that are all rows of one table, and with two in which nearly every line is left over.
 import assert from "node:assert/strict";
 import { button, offerLogs, texts, until, withPage } from "./chromium.mjs";
 
@@ -45,6 +45,21 @@ function makeRowLog(run, lineCount, threadCount) {
   return lines.map((line, at) => `${new Date(18e11 + run * 1e7 + at).toISOString()} ${line}`).join("\n");
 }
 
+// And this. Two workers each have one gap, and all of its lines name one file. Most are about jobs
+// that the other worker had in the other run, some differ only in an id, and the rest are reworded.
+function makeLeftoverLog(run, lineCount) {
+  const lines = Array.from({ length: lineCount - 3 }, (_, at) => {
+    const [job, verb] = [`shop-${at % 46} user-${at % 47} item-${at % 49}`, run === 1 ? "read" : "couldn't read"];
+    if (at < lineCount * 0.6) return `[w-${(at + run) % 2}] ${verb} /d/x.json for ${job}`;
+    if (at < lineCount * 0.8) return `[w-0] polled /d/x.json for poll-${run}-${at} ${run === 1 ? "" : at % 9}`;
+    return `[w-1] ${verb} /d/x.json for job-${at}`;
+  });
+  const write = "[saver] wrote /d/total.json";
+  if (run === 1) lines.push(write, "[auditor] read /d/total.json", "[auditor] fine");
+  else lines.push("[auditor] ERROR could not read /d/total.json", write, "[auditor] giving up");
+  return lines.map((line, at) => `${new Date(18e11 + run * 1e7 + at).toISOString()} ${line}`).join("\n");
+}
+
 // And this.
 async function compareInPage(logs) {
   const seconds = async (work) => {
@@ -66,12 +81,22 @@ async function compareInPage(logs) {
   return { found, counts, comparing, dismissing };
 }
 
-for (const [make, first, next] of [[makeLog, "total", "2"], [makeRowLog, "table orders", "none"]]) {
+const cases = [
+  [makeLog, "total", "2"],
+  [makeRowLog, "table orders", "none"],
+  [makeLeftoverLog, "/d/total.json", "none"],
+];
+const times = [];
+for (const [make, first, next] of cases) {
   await withPage(async (evaluate) => {
     const logs = `[1, 2].map((run) => (${make})(run, ${lineCount}, ${threadCount}))`;
     const result = await evaluate(`(${compareInPage})(${logs})`);
     console.log(result);
     const lines = [lineCount - 2, lineCount - 1, lineCount - 2, lineCount - 1].map(String);
     assert.deepEqual(result.found, { first, lines, next });
+    times.push(result.comparing);
   });
 }
+
+// Trying every two leftover lines would take a hundred times as long as the other logs do.
+assert.ok(times[2] < 3 * Math.max(times[0], times[1]), "Leftover lines took too long to match.");

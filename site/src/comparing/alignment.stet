@@ -156,6 +156,12 @@ pub fn Alignment.counterpart(self, run: Run, at: Int) -> read Event? {
   if run == :passing { @failing.events[step.failing] } else { @passing.events[step.passing] }
 }
 
+// What the failing log calls one of a run's identifiers, if it's paired.
+pub fn Alignment.failing_name(self, run: Run, identifier: Str) -> Text? {
+  if run == :passing { return @pairing.to_failing.get(identifier) }
+  if @pairing.to_passing.has(identifier) { identifier } else { none }
+}
+
 // A reworded step's numbers don't face each other, so none of them has changed.
 pub fn Alignment.has_changed_values(self, step: Step) -> Bool {
   not @is_reworded(step)

@@ -1,6 +1,7 @@
 // Matches the lines that are left over once the logs are aligned, where one step was worded
 // differently. `Alignment` refuses any match that would break a rule.
 import ./alignment { Alignment }
+import ./candidates { Candidates }
 import ./fitting { fit }
 
 // The failing line, if any, that each passing line was reworded as.
@@ -26,14 +27,18 @@ pub fn rewordings(alignment: Alignment) -> List<Int?> {
 
 // Each passing line takes the first failing line that fits it and comes after the last one taken.
 fn match_gap(alignment: Alignment, passing: [Int], failing: [Int], edit matches: List<Int?>) {
-  var from = 0
-  for at in passing {
-    event = alignment.passing.events[at]
-    found = failing[from..].find_where(other => {
-      fit(event, alignment.failing.events[other], alignment.pairing)
-    })
-
-    from += (found else continue) + 1
-    matches[at] = failing[from - 1]
+  if passing.is_empty() or failing.is_empty() { return }
+  candidates = Candidates(alignment, passing, failing)
+  var first_free = 0
+  for position, at in passing {
+    var from = first_free
+    while candidates.first_for(position, from) is some(found) {
+      from = found + 1
+      other = failing[found]
+      if fit(alignment.passing.events[at], alignment.failing.events[other], alignment.pairing) {
+        (matches[at], first_free) = (other, from)
+        break
+      }
+    }
   }
 }

@@ -31,6 +31,17 @@ test "each passing line takes the first that fits after the last one matched" {
   expect matched("[a] read z|[a] read x", "[a] can't read x|[a] won't read x") == [(2, 1)]
 }
 
+test "a line passes over those that are worded as it is, and those on other parts or jobs" {
+  expect matched(
+    "[a] read /d/x job-1",
+    "[a] read /d/x job-2 5|[a] read /d/x job-3 6|[a] can't read /d/x",
+  ) == [(1, 3)]
+  expect matched("[a] GET /item?id=1", "[a] can't GET /item?id=2|[a] can't GET /item") == [(1, 2)]
+  expect matched("[a] GET /item", "[a] can't GET /item?id=2|[a] can't GET /item") == [(1, 1)]
+  expect matched("[a] read /d/x job-1", "[a] can't read /d/x job-2|[a] can't read /d/x job-1 job-2")
+    == [(1, 2)]
+}
+
 test "the matches are those that trying every two lines finds" (script: Script) {
   (passing, failing) = (text_of(script, :passing), text_of(script, :failing))
   var alignment = aligned(passing, failing)
