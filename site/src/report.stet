@@ -112,7 +112,9 @@ fn other_places(study: Study, places: [Place]) -> Text {
     "{result}\n".bytes.contains(numbered(place.crossing))
   }
 
-  var text = "They also swap in {places.size.with_noun("other place", "other places")}:\n"
+  reworded = places.count(place => place.crossing.is_reworded())
+  share = if reworded == 0 { "" } else { " ({reworded.with_commas()} with a reworded line)" }
+  var text = "They also swap in {places.size.with_noun("other place", "other places")}{share}:\n"
   for done, place in places[..min(places.size, most_other_places)] {
     invariant every it in places[..done] { "{text}\n".bytes.contains(numbered(it.crossing)) }
 

@@ -1,4 +1,5 @@
 import ./comparing/helpers { Act, Clutter, cluttered, failing_log, passing_log }
+import ./showing/helpers as showing { studied }
 import ./study { Logs, Source }
 
 test "a report has each suspect's rank, reasons, note and exact lines" {
@@ -106,4 +107,32 @@ test "each finding's quotes and line numbers are those of the original logs" (
     found = entries[at].lines().filter(it => it.starts_with("    ") or it.starts_with("- "))
     expect found.join("\n") == expected.join("\n").replace("\r", "\r    ")
   }
+}
+
+test "a report says that a line was reworded, and quotes each log's own wording" {
+  text = report(
+    studied(
+      "[a] wrote /d/x.json|[b] read /d/x.json",
+      "[b] ERROR could not read /d/x.json: no such file|[a] wrote /d/x.json",
+    ),
+    Review {},
+  )
+
+  expect text.contains("## 1. A read overtook a write on `/d/x.json`\n\n**Likely (90).**")
+  expect text.contains("A line was reworded in the failing run")
+  expect text.lines().filter(line => line.starts_with("    ")) == [
+    "    p:1: [a] wrote /d/x.json",
+    "    p:2: [b] read /d/x.json",
+    "    f:1: [b] ERROR could not read /d/x.json: no such file",
+    "    f:2: [a] wrote /d/x.json",
+  ]
+}
+
+test "a report says how many of a finding's other places have a reworded line" {
+  study = studied(
+    "[a] write x|[b] read x|[b] one|[a] write x|[b] read x|[b] two|[a] write x|[b] read x",
+    "[b] can't read x|[a] write x|[b] one|[b] read x|[a] write x|[b] two|[b] can't read x|[a] write x",
+  )
+
+  expect report(study, Review {}).contains("in 2 other places (1 with a reworded line):")
 }

@@ -4,8 +4,14 @@ import ../reading/line { Format, read_line }
 pub type Style = plain | time | thread | identifier | resource | changed
 pub data Piece { text: Text, style: Style }
 
-// `other_values` are the numbers in the line's counterpart, if it has one.
-pub fn pieces_of(text: Str, format: Format, other_values: [Text] = []) -> List<Piece> {
+// `other_values` are the numbers in the line that it's aligned with, if any. If it was reworded,
+// `differing` has the indexes of the tokens that its counterpart lacks.
+pub fn pieces_of(
+  text: Str,
+  format: Format,
+  other_values: [Text] = [],
+  differing: [Int] = [],
+) -> List<Piece> {
   claim joined(result) == text.bytes
 
   line = read_line(text, format)
@@ -26,7 +32,9 @@ pub fn pieces_of(text: Str, format: Format, other_values: [Text] = []) -> List<P
     }
 
     if line.touches.any(touch => touch.from <= at < touch.to) { style = :resource }
-    add(edit pieces, text[end..token.start], :plain)
+    if differing.has(at) and style is not (:time | :thread) { style = :changed }
+    is_in_change = style == :changed and pieces.last()?.style == :changed and differing.has(at)
+    add(edit pieces, text[end..token.start], if is_in_change { :changed } else { :plain })
     add(edit pieces, text[token.start..token.end()], style)
     end = token.end()
   }

@@ -1,7 +1,7 @@
 import test_tabs { css, open_tab }
 import ../comparing/comparison { compare }
 import ../comparing/helpers as logs { Act, Clutter, cluttered, failing_log, passing_log }
-import ../helpers { drop_logs }
+import ../helpers { drop_logs, paste_logs }
 
 with test_tabs
 
@@ -108,4 +108,22 @@ test "a finding on a table quotes the row that it swapped with, and no other" {
   expect tab.texts(css(".quote .line-number")) == ["1", "3", "2", "3"]
   expect tab.texts(css(".quote .piece-resource"))
     == ["orders", "17", "orders", "orders", "orders", "17"]
+}
+
+test "a reworded line is quoted in each log's own words, with those that differ highlighted" {
+  tab = open_tab("/")
+  paste_logs(
+    tab,
+    "[a] put key=user-7|[b] get key=user-7 hit|[c] wrote y|[d] read y",
+    "[b] get key=user-7 miss|[a] put key=user-7|[d] read y|[c] wrote y",
+  )
+  expect tab.texts(css(".finding .standing")) == ["Likely · 70 Reworded", "Possible · 40"]
+  expect tab.texts(css(".quote .line-text")) == [
+    "[a] put key=user-7",
+    "[b] get key=user-7 hit",
+    "[b] get key=user-7 miss",
+    "[a] put key=user-7",
+  ]
+  expect tab.texts(css(".quote .piece-changed")) == ["hit", "miss"]
+  expect tab.texts(css(".points")) == ["+40", "+30"] and tab.has_text(css(".clues"), "was reworded")
 }

@@ -21,7 +21,8 @@ ol { flex: 1; border-top: 1px solid var(--border); margin: 0; padding: 0; overfl
 }
 .rank { grid-row: span 3; align-self: start; color: var(--muted-foreground); font: 600 17px/1.15 var(--serif) }
 .name { font: 600 13px/1.5 var(--mono); overflow-wrap: anywhere }
-.standing { display: flex; align-items: center; justify-content: space-between; min-height: 22px }
+.standing { display: flex; flex-wrap: wrap; align-items: center; gap: 2px 4px; min-height: 22px }
+.standing .score { margin-inline-end: auto }
 .what { color: var(--muted-foreground); font-size: 13px }
 
 .score {

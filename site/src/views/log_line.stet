@@ -3,6 +3,7 @@ import extra/code_view
 import widgets/dialog
 import ../comparing/alignment { Run }
 import ../session
+import ../showing/differences { differing_tokens }
 import ../showing/lanes { color_of }
 import ../showing/pieces { pieces_of }
 
@@ -27,10 +28,12 @@ pub view LineText(text: Str, run: Run, at: Int) {
   study = session.current
   alignment = study.comparison.alignment
   event = alignment.log(run).events.get(at) else return
-  other_values = alignment.counterpart(run, at)?.values else []
+  counterpart = alignment.counterpart(run, at)
+  other_values = if alignment.is_aligned(run, at) { counterpart?.values else [] } else { [] }
+  differing = differing_tokens(alignment, study.settings.format, run, at)
 
   <code class="line-text thread-{color_of(study.lanes.index(run, event.thread))}">
-    for i, piece in pieces_of(text, study.settings.format, other_values) key i {
+    for i, piece in pieces_of(text, study.settings.format, other_values, differing) key i {
       <span class="piece-{piece.style.name}">{piece.text}</span>
     }
   </code>
