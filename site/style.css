@@ -34,6 +34,7 @@
 .mono { font-family: var(--mono); font-size: 13px }
 .aligned table { table-layout: fixed; width: 100% }
 .aligned tr:has([data-difference="Passing only"]) { --row-background: var(--success-soft) }
+.aligned tr:has([data-difference="Reworded"]) { --row-background: var(--warning-soft) }
 .aligned tr:has([data-difference="Failing only"]) { --row-background: var(--destructive-soft) }
 
 .top {

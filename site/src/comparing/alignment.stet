@@ -168,6 +168,10 @@ pub fn Alignment.has_changed_values(self, step: Step) -> Bool {
     and @passing.events[step.passing].values != @failing.events[step.failing].values
 }
 
+pub fn Alignment.is_unchanged(self, step: Step) -> Bool {
+  not @is_reworded(step) and not @has_changed_values(step)
+}
+
 // Take any two aligned lines, and any identifier in each. They're the same identifier in the
 // passing log exactly when those that face them are the same in the failing log.
 pub proof fn identifiers_stay_paired(alignment: Alignment, a: Step, b: Step, i: Int, j: Int) {

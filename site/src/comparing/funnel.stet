@@ -34,8 +34,8 @@ fn marked<T: Key>(before: [T], after: [T]) -> Int {
 fn unchanged_steps(alignment: Alignment) -> Int {
   var count = 0
   for passing, counterpart in alignment.in_failing {
-    step = Step { passing, failing: counterpart else continue }
-    if not alignment.is_reworded(step) and not alignment.has_changed_values(step) { count += 1 }
+    failing = counterpart else continue
+    if alignment.is_unchanged(Step { passing, failing }) { count += 1 }
   }
 
   count

@@ -17,11 +17,11 @@ const most_pitch = 56
 // The finding that's on show.
 pub data Focus { resource: Resource, crossing: Crossing }
 
-pub type Mark = plain | unmatched | on_resource | error
+pub type Mark = plain | unmatched | reworded | on_resource | error
 pub data Dot { run: Run, at: Int, x: Int, y: Int, mark: Mark }
 
 // One step, with a dot for each run that it's shown in.
-pub data Strand { color: Int, dots: List<Dot>, party: Party? }
+pub data Strand { color: Int, dots: List<Dot>, party: Party?, is_reworded: Bool }
 pub data Track { run: Run, name: Text, color: Int, y: Int }
 pub data Gap { run: Run, skipped: Int, x: Int }
 
@@ -151,13 +151,16 @@ fn Scene.add_dot(edit self, study: Study, focus: Focus?, dot: Dot) {
   var party: Party? = none
   if focus is some(shown) and step == shown.crossing.first.step { party = :a }
   if focus is some(shown) and step == shown.crossing.second.step { party = :b }
-  @strands.push(Strand { color: color_of(study.lane_of(dot.run, dot.at)), dots: [dot], party })
+  color = color_of(study.lane_of(dot.run, dot.at))
+  is_reworded = step is some(found) and study.comparison.alignment.is_reworded(found)
+  @strands.push(Strand { color, dots: [dot], party, is_reworded })
 }
 
 fn mark_of(study: Study, focus: Focus?, run: Run, at: Int) -> Mark {
   alignment = study.comparison.alignment
   if run == :failing and study.comparison.first_error == at { return :error }
-  if alignment.step_of(run, at) is none { return :unmatched }
+  step = alignment.step_of(run, at) else return :unmatched
+  if alignment.is_reworded(step) { return :reworded }
   resource = focus?.resource else return :plain
   name = if run == :passing { resource.passing } else { resource.failing }
   is_on_resource = alignment.event(run, at).touches.any(touch => touch.resource == name)

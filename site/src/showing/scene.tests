@@ -40,3 +40,14 @@ test "a resource is marked by its own name in each run" {
   scene = focused(studied("[a] write /t/1a|[b] read /t/1a", "[b] read /t/2b|[a] write /t/2b"))
   expect scene.strands.flat_map(strand => strand.dots).count(dot => dot.mark == :on_resource) == 4
 }
+
+test "a reworded step's two lines are on one strand, with a mark of their own" {
+  scene = focused(
+    studied(
+      "[a] write x|[b] read x|[b] read y",
+      "[b] can't read x|[a] write x|[b] ERROR can't read y",
+    )
+  )
+  expect scene.strands.map(it => (it.is_reworded, it.dots.map(dot => dot.mark.name).join(" ")))
+    == [(true, "reworded error"), (false, "on_resource on_resource"), (true, "reworded reworded")]
+}

@@ -15,6 +15,8 @@ pub data ThreadRow {
 
 pub ThreadRow is fields.Fields
 
+pub const reworded = "Reworded"
+
 pub fn thread_rows(alignment: Alignment, lane: Lane) -> List<ThreadRow> {
   failing = events_of(alignment, :failing, lane)
   var rows = List<ThreadRow>(), next = 0
@@ -45,6 +47,7 @@ fn row(alignment: Alignment, passing: Int?, failing: Int?) -> ThreadRow {
     failing: failing.map(at => at + 1),
     failing_text: failing.map(at => alignment.failing.events[at].text) else "",
     difference: match (passing, failing) {
+      (some(a), some(b)) if alignment.is_reworded(Step { passing: a, failing: b }) => reworded
       (some(a), some(b)) if alignment.has_changed_values(Step { passing: a, failing: b }) =>
         "Numbers differ"
       (some(_), some(_)) => "Same"
@@ -61,7 +64,7 @@ pub fn differences_by_lane(study: Study) -> List<Int> {
   for run in Run.all {
     for at in 0..alignment.log(run).events.size {
       is_counted = match alignment.step_of(run, at) {
-        some(step) => run == :passing and alignment.has_changed_values(step)
+        some(step) => run == :passing and not alignment.is_unchanged(step)
         none => true
       }
 

@@ -1,4 +1,5 @@
 import test_tabs { css, open_tab }
+import ../helpers { paste_logs }
 
 with test_tabs
 
@@ -20,4 +21,22 @@ test "a thread's lines face their counterparts, and its differences are counted"
     == ["09:15:02.050 [pool-1-thread-3] DEBUG Stock - read seats:show-42 left=0"]
   expect tab.texts(css(".cell:has([aria-label='Failing line 20']) .line-text"))
     == ["16:42:37.053 [pool-2-thread-2] DEBUG Stock - read seats:show-42 left=1"]
+}
+
+test "a reworded step is one row and one difference, and the rows can be filtered by that" {
+  tab = open_tab("/")
+  paste_logs(
+    tab,
+    "[a] put key=user-7|[b] start|[b] get key=user-7 hit",
+    "[a] put key=user-7|[b] start|[b] get key=user-7 miss|[b] sigh",
+  )
+  expect tab.is_visible("No races found") and tab.texts(css(".stage dd")) == ["3", "3", "3", "3"]
+  tab.click("Threads")
+  expect tab.texts(css(".thread .count")) == ["0 differences", "2 differences"]
+  tab.click("Thread b")
+  expect tab.texts(css(".difference")) == ["Same", "Reworded", "Failing only"]
+  tab.click("Filter by Difference")
+  tab.click("Reworded")
+  expect tab.texts(css(".cell .line-text")) == ["[b] get key=user-7 hit", "[b] get key=user-7 miss"]
+  expect tab.texts(css(".cell .piece-changed")) == ["hit", "miss"]
 }

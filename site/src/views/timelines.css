@@ -12,6 +12,8 @@
 .link { fill: none; stroke: var(--thread); stroke-width: 1.2; opacity: 0.24; pointer-events: none }
 .strand:hover .link { stroke-width: 2; opacity: 0.9 }
 .crossed .link, .crossed:hover .link { stroke-width: 4; opacity: 1 }
+.dashed .link { stroke-dasharray: 7 4 }
+.dashed:not(.crossed) .link { opacity: 0.6 }
 
 .dot { cursor: pointer }
 .reach { fill: transparent }

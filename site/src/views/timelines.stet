@@ -64,7 +64,11 @@ view GapMark(scene: Scene, gap: Gap) {
 }
 
 view StrandLine(scene: Scene, strand: Strand) {
-  <g class="strand thread-{strand.color}" class.crossed={strand.party is not none}>
+  <g
+    class="strand thread-{strand.color}"
+    class.crossed={strand.party is not none}
+    class.dashed={strand.is_reworded}
+  >
     if strand.dots is [from, to] { <path class="link" d={scene.path(from, to)}/> }
     for dot in strand.dots key dot.run { <EventDot dot={dot} party={strand.party}/> }
   </g>
@@ -95,6 +99,7 @@ view Symbol(mark: Mark) {
   match mark {
     :plain => <circle class="solid" r="3.5"/>
     :unmatched => <circle class="hollow" r="4"/>
+    :reworded => <path class="hollow" d="M0 -5.5L5.5 4H-5.5Z"/>
     :on_resource => <path class="solid" d="M0 -7L7 0L0 7L-7 0Z"/>
     :error => <path class="cross" d="M-5 -5L5 5M5 -5L-5 5"/>
   }
@@ -104,6 +109,7 @@ view Legend(has_focus: Bool) {
   <ul class="legend">
     <Key mark={:plain} label="in both runs"/>
     if has_focus { <Key mark={:on_resource} label="on this resource"/> }
+    <Key mark={:reworded} label="reworded, joined by dashes"/>
     <Key mark={:unmatched} label="in one run only"/>
     if session.current.comparison.first_error is some(at) {
       <Key mark={:error} label="first new error, at line">

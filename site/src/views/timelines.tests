@@ -1,4 +1,5 @@
 import test_tabs { BrowserTab, css, open_tab }
+import ../helpers { paste_logs }
 
 with test_tabs
 
@@ -75,4 +76,13 @@ test "the first new error can be opened from the keyboard, even when it's out of
   tab.press("escape")
   tab.click("Failing line 43")
   expect tab.is_visible("Failing log, line 43")
+}
+
+test "a reworded step's lines are joined by dashes, and the legend has its mark" {
+  tab = open_tab("/")
+  paste_logs(tab, "[a] write x|[b] read x", "[a] write x|[b] can't read x")
+  expect tab.count(css(".link")) == 2 and tab.count(css(".dashed .link")) == 1
+  expect tab.count(css(".dashed .mark-reworded[data-line='2']")) == 2
+  expect tab.texts(css(".legend li"))
+    == ["in both runs", "reworded, joined by dashes", "in one run only"]
 }
