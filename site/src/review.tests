@@ -21,3 +21,12 @@ test "a verdict on a finding that has gone counts for nothing" {
   review.verdicts["gone"] = :suspect
   expect short_list(twelve_findings(), review).size == 10
 }
+
+test "a review that was saved before there were splits still loads" {
+  review = json.decode<Review>(
+    `{"verdicts":{"x":"suspect"},"notes":{"x":"Lock it."},"settings":{"format":{"thread_field":"","watched":["n"]},"pins":[{"passing":"a","failing":"b"}]}}`
+  )
+
+  expect (review.verdict("x"), review.note("x")) == (Verdict.suspect, "Lock it.")
+  expect review.settings.pins.size == 1 and review.settings.splits.is_empty()
+}

@@ -39,6 +39,7 @@ pub fn Study.new(logs: Logs, settings: Settings = Settings {}) -> Study {
   claim result.passing_name == logs.passing.name and result.failing_name == logs.failing.name
   claim result.comparison.alignment.passing.text == logs.passing.text
   claim result.comparison.alignment.failing.text == logs.failing.text
+  claim every split in settings.splits { not result.comparison.alignment.is_reworded(split) }
   claim every resource in result.comparison.crowded {
     has_swaps(result.comparison.alignment, resource, 50_000)
   }

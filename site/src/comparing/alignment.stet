@@ -1,5 +1,6 @@
 // Which line of the passing log is which line of the failing log. The matcher proposes pairs of
 // lines, and only those that respect the pairing of identifiers are accepted here.
+import json { Json }
 import ../reading/log { Event, Log }
 import ./fitting { fit }
 import ./pairing { Pairing }
@@ -11,6 +12,7 @@ pub table Run | title: Str {
 
 // One step of the test, as the index of its event in each log.
 pub data Step { passing: Int, failing: Int }
+pub Step is Json
 
 pub fn Step.at(self, run: Run) -> Int {
   if run == :passing { @passing } else { @failing }
@@ -65,6 +67,7 @@ pub fn Alignment.new(
   proposed: [Step],
 ) -> Alignment {
   claim result.passing == passing and result.failing == failing and result.pairing == pairing
+  claim every step: Step { not result.is_reworded(step) }
 
   in_failing = List<Int?>.filled(passing.events.size, none)
   in_passing = List<Int?>.filled(failing.events.size, none)
@@ -83,14 +86,14 @@ fn Alignment.accept(edit self, step: Step) {
 }
 
 // `proposed` has the failing line, if any, that each passing line is thought to be reworded as.
-pub fn Alignment.add_reworded(edit self, proposed: [Int?]) {
+pub fn Alignment.add_reworded(edit self, proposed: [Int?], splits: Set<Step> = Set()) {
   claim @passing == old @passing and @failing == old @failing and @pairing == old @pairing
   claim every step: Step {
     if (old self).has(step) { @has(step) }
   }
 
   claim every step: Step {
-    if @has(step) and not (old self).has(step) { @is_reworded(step) }
+    if @has(step) and not (old self).has(step) { @is_reworded(step) and not splits.has(step) }
   }
 
   ceilings = @ceilings()
@@ -102,6 +105,7 @@ pub fn Alignment.add_reworded(edit self, proposed: [Int?]) {
         and floor < other < ceilings[at]
         and @in_failing[at] is none
         and @in_passing[other] is none
+        and not splits.has(Step { passing: at, failing: other })
         and fit(@passing.events[at], @failing.events[other], @pairing) {
       @in_failing[at] = other
       @in_passing[other] = at

@@ -11,8 +11,8 @@ import ./findings { Finding, findings_on, is_sound, reports }
 import ./matching { Pin, align }
 import ./rewording { rewordings }
 
-// The person's corrections to the page's guesses.
-pub data Settings { format: Format = Format {}, pins: List<Pin> = [] }
+// The person's corrections to the page's guesses. `splits` are lines that aren't one reworded step.
+pub data Settings { format: Format = Format {}, pins: List<Pin> = [], splits: List<Step> = [] }
 
 pub Settings is Json
 
@@ -70,9 +70,11 @@ pub fn compare(
 ) -> Comparison {
   claim result.alignment.passing.text == passing and result.alignment.failing.text == failing
   claim every resource in result.crowded { has_swaps(result.alignment, resource, limit) }
+  claim every split in settings.splits { not result.alignment.is_reworded(split) }
 
   var alignment = align(Log(passing, settings.format), Log(failing, settings.format), settings.pins)
-  alignment.add_reworded(rewordings(alignment))
+  splits = Set.of(settings.splits)
+  alignment.add_reworded(rewordings(alignment, splits), splits)
   evidence = Evidence(alignment)
   var findings = List<Finding>(), crowded = List<Resource>()
   by_resource = visits_by_resource(alignment)

@@ -16,6 +16,7 @@ data Attempt { pairing: Pairing, steps: List<Step> }
 
 pub fn align(take passing: Log, take failing: Log, pins: [Pin] = []) -> Alignment {
   claim result.passing == passing and result.failing == failing
+  claim every step: Step { not result.is_reworded(step) }
 
   best = best_attempt(passing, failing, pins)
   Alignment(passing, failing, best.pairing, best.steps)

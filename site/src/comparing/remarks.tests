@@ -1,6 +1,6 @@
 // Makes up logs whose lines are about known things and jobs, and works out from those which lines
 // should match. Only the pairing and the aligned lines are taken from the code.
-import ./alignment { Alignment, Run }
+import ./alignment { Alignment, Run, Step }
 
 // A % in a name or an identifier is 1 in the passing run and 2 in the failing one.
 pub table Thing | name: Str             | identifier: Str       | whole: Str {
@@ -128,7 +128,7 @@ fn should_fit(alignment: Alignment, passing: Said, failing: Said) -> Bool {
 }
 
 // `alignment` has just the aligned lines.
-pub fn expected_matches(script: Script, alignment: Alignment) -> List<Int?> {
+pub fn expected_matches(script: Script, alignment: Alignment, splits: Set<Step>) -> List<Int?> {
   (passing, failing) = (said_in(script, :passing), said_in(script, :failing))
   var matches = List<Int?>.filled(alignment.in_failing.size, none)
   for i, one in passing {
@@ -139,7 +139,8 @@ pub fn expected_matches(script: Script, alignment: Alignment) -> List<Int?> {
         passing[k].thread != one.thread or if k < i { taken < j } else { j < taken }
       })
 
-      if is_in_order and should_fit(alignment, one, other) { matches[i] = j }
+      is_split = splits.has(Step { passing: i, failing: j })
+      if is_in_order and not is_split and should_fit(alignment, one, other) { matches[i] = j }
     }
   }
 

@@ -177,3 +177,20 @@ test "just the resources on which two steps swapped have findings" (script: Scri
 
   expect Set.of(found.findings.map(it => (it.resource.passing, it.resource.failing))) == expected
 }
+
+test "when a match is split, the matching is done again" {
+  passing = "[a] wrote /d/x.json|[b] read /d/x.json|[b] done"
+  failing = "[b] could not read /d/x.json|[a] wrote /d/x.json|[b] giving up on /d/x.json|[b] done"
+  (first, second) = (Step { passing: 1, failing: 0 }, Step { passing: 1, failing: 2 })
+  expect compared(passing, failing).findings.map(it => it.best().crossing.second.step) == [first]
+  once = compared(passing, failing, Settings { splits: [first] })
+  expect once.findings.is_empty() and once.alignment.is_reworded(second)
+  twice = compared(passing, failing, Settings { splits: [first, second] })
+  expect twice.alignment.in_failing == [some(1), none, some(3)]
+}
+
+test "a split of aligned lines, or of lines that aren't there, changes nothing" {
+  splits: List<Step> = [Step { passing: 1, failing: 0 }, Step { passing: -1, failing: 9 }]
+  expect scores("[a] wrote x|[b] read x", "[b] read x|[a] wrote x", Settings { splits })
+    == [("x", 40)]
+}

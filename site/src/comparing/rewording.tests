@@ -1,4 +1,3 @@
-import ./alignment { Step }
 import ./helpers { aligned }
 import ./remarks { Script, expected_matches, text_of }
 
@@ -42,16 +41,23 @@ test "a line passes over those that are worded as it is, and those on other part
     == [(1, 2)]
 }
 
-test "the matches are those that trying every two lines finds" (script: Script) {
+// After each round, one of its matches is split.
+test "the matches are those that trying every two lines finds" (script: Script, picks: [u8; 3]) {
   (passing, failing) = (text_of(script, :passing), text_of(script, :failing))
-  var alignment = aligned(passing, failing)
-  expected = expected_matches(script, alignment)
-  proposed = rewordings(alignment)
-  expect (passing, failing, proposed) == (passing, failing, expected)
-  alignment.add_reworded(proposed)
-  for at, other in expected {
-    if other is some(index) {
-      expect alignment.is_reworded(Step { passing: at, failing: index })
+  before = aligned(passing, failing)
+  var splits = Set<Step>()
+  for pick in picks {
+    expected = expected_matches(script, before, splits)
+    proposed = rewordings(before, splits)
+    expect (passing, failing, proposed) == (passing, failing, expected)
+    var alignment = copy before, steps = List<Step>()
+    alignment.add_reworded(proposed, splits)
+    for at, other in expected {
+      steps.push(Step { passing: at, failing: other else continue })
     }
+
+    expect steps.all(step => alignment.is_reworded(step))
+    if steps.is_empty() { return }
+    splits.add(steps[Int(pick) % steps.size])
   }
 }
