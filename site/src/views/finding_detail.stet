@@ -10,11 +10,19 @@ import ../showing/scene { Focus }
 import ../showing/wording
 import ./finding_list { Score }
 import ./log_line { LineNumber, LineText, ThreadName }
+import ./splits { RewordedNotice }
 import ./timelines { Timelines }
 import ./verdicts { Note, VerdictButtons }
 
 pub view FindingDetail(finding: Finding, width: Int) {
   var place_index = 0
+
+  // A split may take some of the places away.
+  task start_over {
+    restart on finding.places.size
+
+    @place_index = 0
+  }
 
   place = finding.places.get(@place_index) else finding.best()
 
@@ -42,6 +50,9 @@ pub view FindingDetail(finding: Finding, width: Int) {
     <div class="sides">
       for run in Run.all { <Side run={run} crossing={place.crossing}/> }
     </div>
+    for visit in [place.crossing.first, place.crossing.second] key visit.step.passing {
+      if visit.is_reworded { <RewordedNotice step={visit.step}/> }
+    }
     <div class="sides">
       <Clues place={place}/>
       <Note id={finding.id}/>

@@ -23,17 +23,23 @@ pub view LineNumber(run: Run, number: Int) {
   </button>
 }
 
-// `at` says which event the text is from, and only decides its colors.
-pub view LineText(text: Str, run: Run, at: Int) {
+// `at` says which event the text is from, and only decides its colors. A line that isn't shown
+// beside its counterpart stands alone, and has no differences to highlight.
+pub view LineText(text: Str, run: Run, at: Int, is_alone: Bool = false) {
   study = session.current
   alignment = study.comparison.alignment
   event = alignment.log(run).events.get(at) else return
-  counterpart = alignment.counterpart(run, at)
-  other_values = if alignment.is_aligned(run, at) { counterpart?.values else [] } else { [] }
-  differing = differing_tokens(alignment, study.settings.format, run, at)
+  format = study.settings.format
+  pieces = if is_alone {
+    pieces_of(text, format)
+  } else if alignment.is_aligned(run, at) {
+    pieces_of(text, format, other_values: alignment.counterpart(run, at)?.values else [])
+  } else {
+    pieces_of(text, format, differing: differing_tokens(alignment, format, run, at))
+  }
 
   <code class="line-text thread-{color_of(study.lanes.index(run, event.thread))}">
-    for i, piece in pieces_of(text, study.settings.format, other_values, differing) key i {
+    for i, piece in pieces key i {
       <span class="piece-{piece.style.name}">{piece.text}</span>
     }
   </code>

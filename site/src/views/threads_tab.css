@@ -7,6 +7,7 @@ ul { margin: 0; padding: 0; overflow-y: auto; border-right: 1px solid var(--bord
 .count { color: var(--muted-foreground); font-size: 12.5px }
 
 .cell { display: grid; grid-template-columns: auto minmax(0, 1fr); align-items: start; gap: 10px; text-align: start }
+.outcome { display: flex; flex-wrap: wrap; align-items: center; justify-content: space-between; gap: 4px 8px }
 .difference { font-size: 12.5px; font-weight: 600 }
 [data-difference="Same"] { color: var(--muted-foreground); font-weight: 400 }
 

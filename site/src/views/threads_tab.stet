@@ -1,10 +1,11 @@
 // Each pair of threads, untangled from the rest and aligned line by line.
 import extra/data_table { DataTable }
-import ../comparing/alignment { Run }
+import ../comparing/alignment { Run, Step }
 import ../session
 import ../showing/lanes { Lane, color_of }
-import ../showing/thread_rows { differences_by_lane, thread_rows }
+import ../showing/thread_rows { ThreadRow, differences_by_lane, reworded, thread_rows }
 import ./log_line { LineNumber, LineText }
+import ./splits { SplitButton, SplitList }
 
 pub view ThreadsTab() {
   var chosen = 0
@@ -38,20 +39,32 @@ view Aligned(lane: Lane) {
   live columns = [
     data_table.column("passing_text", "Passing run", sortable: false, cell_class: "wrap"),
     data_table.column("failing_text", "Failing run", sortable: false, cell_class: "wrap"),
-    data_table.column("difference", "Difference", sortable: false, filter: true, width: 140),
+    data_table.column("difference", "Difference", sortable: false, filter: true, width: 180),
   ]
   live table = data_table.table(@rows, row => "{row.passing else 0} {row.failing else 0}", @columns)
 
   <div class="sheet aligned">
+    <SplitList/>
     <DataTable table={@table} label="Aligned lines">
       view cell(row, field) {
         match field {
           "passing_text" => <Cell run={:passing} number={row.passing} text={row.passing_text}/>
           "failing_text" => <Cell run={:failing} number={row.failing} text={row.failing_text}/>
-          else => <span class="difference" data-difference={row.difference}>{row.difference}</span>
+          else => <Difference row={row}/>
         }
       }
     </DataTable>
+  </div>
+}
+
+view Difference(row: ThreadRow) {
+  <div class="outcome">
+    <span class="difference" data-difference={row.difference}>{row.difference}</span>
+    if row.difference == reworded
+        and row.passing is some(passing)
+        and row.failing is some(failing) {
+      <SplitButton step={Step { passing: passing - 1, failing: failing - 1 }}/>
+    }
   </div>
 }
 
