@@ -14,7 +14,7 @@ It's written in Stet, whose pages are experimental. It has been tried only in Ch
 
 ## Using it
 
-The page opens on one of three made-up examples. **Open your logs** takes two files or pasted texts.
+The page opens on one of four made-up examples. **Open your logs** takes two files or pasted texts.
 
 - **Races** has the ranked findings. Each is drawn on facing timelines, quotes its lines from both
   logs, and says why it ranks where it does. A line's number, or its dot, opens the original log.

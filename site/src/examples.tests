@@ -36,3 +36,11 @@ test "the stale price is traced to a cache that was filled after it was invalida
     "table staff 0 9,11 11,9",
   ]
 }
+
+test "the missing attachment is traced to a read that was reworded when it came too early" {
+  expect findings(:invoice) == [
+    "/tmp/billing-4c1e7a/invoice.pdf 90 9,12 11,10",
+    "/etc/billing/brand.yaml 20 4,5 5,4",
+    "/tmp/billing-4c1e7a/activity.log 0 10,15 14,13",
+  ]
+}

@@ -21,7 +21,8 @@ pub view HelpDialog(on.close) {
       </li>
       <li>
         <strong>"Threads are untangled, "</strong>
-        "and each is aligned with the one that did the same work."
+        "and each is aligned with the one that did the same work. A line that's left over is matched "
+        "with one that's worded differently, if both name the same resource."
       </li>
       <li>
         <strong>"Crossings are ranked. "</strong>
