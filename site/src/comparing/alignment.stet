@@ -67,16 +67,32 @@ pub fn Alignment.new(
   proposed: [Step],
 ) -> Alignment {
   claim result.passing == passing and result.failing == failing and result.pairing == pairing
-  claim every step: Step { not result.is_reworded(step) }
+  claim has_no_rewording(result)
 
   in_failing = List<Int?>.filled(passing.events.size, none)
   in_passing = List<Int?>.filled(failing.events.size, none)
   var alignment = Alignment { passing, failing, pairing, in_failing, in_passing }
-  for step in proposed { alignment.accept(step) }
+  for step in proposed {
+    invariant has_no_rewording(alignment)
+
+    alignment.accept(step)
+  }
+
   alignment
 }
 
+pub spec fn has_no_rewording(alignment: Alignment) -> Bool {
+  every at, counterpart in alignment.in_failing {
+    if counterpart is some(other) {
+      alignment.passing.events[at].shape == alignment.failing.events[other].shape
+    }
+  }
+}
+
 fn Alignment.accept(edit self, step: Step) {
+  proved require has_no_rewording(self)
+  claim has_no_rewording(self)
+
   is_free = @in_failing[step.passing] is none and @in_passing[step.failing] is none
   if is_free
       and correspond(@passing.events[step.passing], @failing.events[step.failing], @pairing) {
@@ -99,6 +115,21 @@ pub fn Alignment.add_reworded(edit self, proposed: [Int?], splits: Set<Step> = S
   ceilings = @ceilings()
   var floors = Map<Text, Int>()
   for at in 0..@in_failing.size {
+    invariant every later in at..@in_failing.size { @in_failing[later] == (old @in_failing)[later] }
+    invariant every earlier in 0..at {
+      @in_failing[earlier] == (old @in_failing)[earlier]
+        or ((old @in_failing)[earlier] is none
+          and @in_failing[earlier] is some(other)
+          and @passing.events[earlier].shape != @failing.events[other].shape
+          and not splits.has(Step { passing: earlier, failing: other }))
+    }
+
+    invariant every earlier in 0..at {
+      if @in_failing[earlier] is some(other) {
+        floors.get(@passing.events[earlier].thread) is some(floor) and other <= floor
+      }
+    }
+
     thread = @passing.events[at].thread
     floor = floors.get(thread) else -1
     if proposed[at] is some(other)
@@ -118,13 +149,33 @@ pub fn Alignment.add_reworded(edit self, proposed: [Int?], splits: Set<Step> = S
 // For each passing event, the first failing one that's the counterpart of a later one on its
 // thread.
 fn Alignment.ceilings(self) -> List<Int> {
+  claim result.size == @in_failing.size and are_ceilings(self, result, 0)
+
   var ceilings = List.filled(@in_failing.size, 0), lowest = Map<Text, Int>()
   for at, event in reverse @passing.events {
+    invariant ceilings.size == @in_failing.size and are_ceilings(self, ceilings, at)
+    invariant every later in at..@in_failing.size {
+      if @in_failing[later] is some(other) {
+        lowest.get(@passing.events[later].thread) is some(low) and low <= other
+      }
+    }
+
     ceilings[at] = lowest.get(event.thread) else @in_passing.size
     if @in_failing[at] is some(other) { lowest[event.thread] = min(ceilings[at], other) }
   }
 
   ceilings
+}
+
+spec fn are_ceilings(alignment: Alignment, ceilings: [Int], from: Int) -> Bool {
+  events = alignment.passing.events
+  every at in from..events.size {
+    every later in at + 1..events.size {
+      if events[later].thread == events[at].thread and alignment.in_failing[later] is some(other) {
+        ceilings[at] <= other
+      }
+    }
+  }
 }
 
 pub fn Alignment.has(self, step: Step) -> Bool {
@@ -198,4 +249,24 @@ pub proof fn threads_stay_paired(alignment: Alignment, a: Step, b: Step) {
   spec failing = alignment.failing.events
   claim (passing[a.passing].thread == passing[b.passing].thread)
     == (failing[a.failing].thread == failing[b.failing].thread)
+}
+
+// A bare exception is never taken for a rewording, and nor is a line about another part of a whole.
+pub proof fn reworded_lines_meet(alignment: Alignment, step: Step) {
+  require alignment.is_reworded(step)
+
+  spec passing = alignment.passing.events[step.passing]
+  spec failing = alignment.failing.events[step.failing]
+  claim any a in passing.touches {
+    any b in failing.touches {
+      (a.resource == b.resource or a.pattern.shape == b.pattern.shape)
+        and not (a.is_partial and b.is_partial)
+        and (every identifier in a.pattern.identifiers {
+          alignment.pairing.to_failing.has(identifier)
+        })
+        and (every identifier in b.pattern.identifiers {
+          alignment.pairing.to_passing.has(identifier)
+        })
+    }
+  }
 }

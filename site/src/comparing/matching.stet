@@ -3,7 +3,7 @@
 import diff
 import json { Json }
 import ../reading/log { Log }
-import ./alignment { Alignment, Step }
+import ./alignment { Alignment, Step, has_no_rewording }
 import ./pairing { Pairing }
 import ./thread_matching { pair_threads }
 
@@ -16,7 +16,7 @@ data Attempt { pairing: Pairing, steps: List<Step> }
 
 pub fn align(take passing: Log, take failing: Log, pins: [Pin] = []) -> Alignment {
   claim result.passing == passing and result.failing == failing
-  claim every step: Step { not result.is_reworded(step) }
+  claim has_no_rewording(result)
 
   best = best_attempt(passing, failing, pins)
   Alignment(passing, failing, best.pairing, best.steps)

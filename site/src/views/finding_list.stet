@@ -42,7 +42,9 @@ view FindingRow(rank: Int, finding: Finding) {
       </span>
       <span class="standing">
         <Score score={finding.score()}/>
-        if finding.places.any(place => place.crossing.is_reworded()) { <span class="badge warning">"Reworded"</span> }
+        if finding.places.any(place => place.crossing.is_reworded()) {
+          <span class="badge warning">"Reworded"</span>
+        }
         if triage.decisions.verdict(finding.id) == :suspect {
           <span class="badge danger"><Icon name={icons.flag}/>"Suspected"</span>
         }
