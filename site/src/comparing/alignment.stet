@@ -72,12 +72,7 @@ pub fn Alignment.new(
   in_failing = List<Int?>.filled(passing.events.size, none)
   in_passing = List<Int?>.filled(failing.events.size, none)
   var alignment = Alignment { passing, failing, pairing, in_failing, in_passing }
-  for step in proposed {
-    invariant has_no_rewording(alignment)
-
-    alignment.accept(step)
-  }
-
+  for step in proposed { alignment.accept(step) }
   alignment
 }
 

@@ -192,6 +192,16 @@ fn uses_in(alignment: Alignment, step: Step) -> Map<Resource, Access> {
 }
 
 fn reworded_uses(touches: [Touch], twins: [Touch], pairing: Pairing) -> Map<Resource, Access> {
+  claim every resource: Resource {
+    result.has(resource) == any a in touches {
+      any b in twins {
+        a.resource == resource.passing
+          and b.resource == resource.failing
+          and are_one_resource(a, b, pairing)
+      }
+    }
+  }
+
   var uses = Map<Resource, Access>()
   for touch in touches {
     for twin in twins {
