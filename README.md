@@ -20,13 +20,14 @@ The page opens on one of four made-up examples. **Open your logs** takes two fil
   logs, and says why it ranks where it does. A line's number, or its dot, opens the original log.
 - **Dismiss** the noise, mark the **Suspects** and add notes. **Export short list** writes them as
   Markdown. Until you mark a suspect, it takes the top ten that you haven't dismissed.
-- **Threads** sets each pair of threads side by side.
+- **Threads** sets each pair of threads side by side, and lists your splits (see below).
 - **Identifiers** shows what was paired with what, and lets you correct it. A correction is ignored
   while either of its identifiers isn't found in its log.
 - **Resources** shows what counted as a resource, and lets you add names.
 
-The last logs that you opened are kept over a reload, and so are your verdicts, notes and corrections
-for each pair of logs. **Forget your logs**, under Examples, removes them. Press `?` for the keys.
+The last logs that you opened are kept over a reload, and so are your verdicts, notes and
+corrections for each pair of logs. **Forget your logs**, under Examples, removes them. Press `?` for
+the keys.
 
 ## Reworded lines
 
@@ -58,16 +59,29 @@ something different, and the counts at the top still treat its lines as ones tha
 
 **Splitting.** A match is a guess, so you can split one, from the finding or from its row on the
 Threads tab. Those two lines then don't fit each other, and the matching is done again. The Threads
-tab lists your splits, and lets you undo each. Correcting an identifier or adding a resource can also
-make or break a match.
+tab lists your splits, and lets you undo each. Correcting an identifier or adding a resource can
+also make or break a match.
 
 ## The rules, and what's proved
 
 **An identifier in one log stands for only one in the other, throughout.** It's proved that the
 pairing is one to one, whatever is guessed or chosen by hand, and that two lines are aligned only if
-their threads and all their identifiers are paired with each other. Which words are identifiers, and
-whether the guesses are good ones, is only tested. That includes generated lines about things whose
-numbers change between the runs, both consistently and not.
+their threads and all their identifiers are paired with each other. Matching reworded lines is
+proved to leave the pairing as it was. Which words are identifiers, and whether the guesses are good
+ones, is only tested. That includes generated lines about things whose numbers change between the
+runs, both consistently and not.
+
+**A line has at most one counterpart.** That's proved, and so is that a reworded match:
+
+- never displaces an aligned line, crosses an aligned line or another match of its thread, or joins
+  two lines that you've split;
+- joins lines on paired threads that were both read as naming a resource, with the same name apart
+  from identifiers that are paired, and not just as naming parts of one whole.
+
+Those would hold if nothing matched. That lines do match, that each takes the first that fits, and
+the rules on wording and jobs are only tested, in part on generated logs against a plain model that
+tries every two lines. Saving and undoing splits, and which words are highlighted, are only tested
+too.
 
 **Reordered events that share no resource are never reported as a race.** It's proved that the two
 events of every finding are on different threads, are in opposite orders in the two logs, and were
@@ -81,9 +95,10 @@ has two lines that were both read as naming parts of it. Two lines on the same p
 part, and a line that names only the whole races with a line on any part, by the next rule. Reading
 which part of which whole a line names is only tested, on generated lines in many wordings.
 
-**Threads that touch one resource in opposite orders are reported.** Call it a swap when two aligned
-lines on different threads are in opposite orders, and each was read as naming the resource at the
-same place in both logs. One of the two, but not both, may name a part of it. It's proved that:
+**Threads that touch one resource in opposite orders are reported.** Call it a swap when two steps
+on different threads are in opposite orders, and each was read as naming the resource in both logs:
+at the same place if its lines are aligned, and anywhere if they're reworded. One of the two, but
+not both, may name a part of it. It's proved that:
 
 - For every swap, a finding on that resource shows the same thread overtaking the same other one,
   unless the search on that resource was cut short. If those threads have no other such swap, it's
@@ -91,10 +106,10 @@ same place in both logs. One of the two, but not both, may name a part of it. It
 - A search is cut short only on a resource that has at least 50,000 different swaps, and the
   comparison then has a warning.
 
-The proof starts from the lines that were aligned and the threads and resources that were read, so
-it would hold if there were none. That those are found is only tested, as is that two threads get a
-place for each separate run of swaps. Both are tested on generated logs, against a plain comparison
-of every two lines.
+The proof starts from the lines that were aligned or matched and the threads and resources that were
+read, so it would hold if there were none. That those are found is only tested, as is that two
+threads get a place for each separate run of swaps. Both are tested on generated logs, against a
+plain comparison of every two lines.
 
 **Every finding points to the exact lines in both original logs.** It's proved that:
 
@@ -103,8 +118,8 @@ of every two lines.
 - Cutting a line into colored pieces loses and changes nothing. The page draws the citation's own
   text that way.
 - For each finding on the short list, the report has the four lines of its best place, each with its
-  file's name and its number, and the right numbers for up to five other places. A quote differs from
-  its line only by an indent after any carriage return, which Markdown needs.
+  file's name and its number, and the right numbers for up to five other places. A quote differs
+  from its line only by an indent after any carriage return, which Markdown needs.
 
 Decoding a file, what the page draws, and the log that a line's number opens are only tested. So is
 that the report puts each quote under its own heading, and has no others.
@@ -113,7 +128,8 @@ It's also proved that:
 
 - Findings are in order of score. The scores themselves are only tested.
 - A finding's line counts as a write just when it was read as writing that resource, whatever else
-  the line does. Reading the verbs is only tested.
+  the line does. A reworded step does so just when either of its lines was. Reading the verbs is
+  only tested.
 - A comparison in which either log has fewer than two threads always has a warning. The wording of
   the warnings, and showing them on the page and in the exported list, are only tested.
 - The short list is just the suspects or, if there are none, the top ten that aren't dismissed, in
@@ -127,10 +143,10 @@ refuses any code that sends a request, loads an address or follows a link (packa
 ## What it understands, and its limits
 
 - **Threads** may be written as `[worker-1]`, `(main)`, `Thread-3`, `T2`, `thread=…`, `tid=…`,
-  `goroutine=…`, a JSON member, or the number in a logcat or glog line. For any other field, give its
-  name in the **Thread field** when you open the logs. A thread that a message only mentions
-  counts if the line has no other. An indented line with no thread continues the one above.
-  A line with no thread touches no resource.
+  `goroutine=…`, a JSON member, or the number in a logcat or glog line. For any other field, give
+  its name in the **Thread field** when you open the logs. A thread that a message only mentions
+  counts if the line has no other. An indented line with no thread continues the one above. A line
+  with no thread touches no resource.
 - A line can't settle **which brackets** hold its thread, so the page takes the first that look like
   a name. That's wrong for `[shop] [exec-1]` and for `[com.acme.Cache] [main]`, and it then misses
   races or makes them up. Write `[2]`, `[3]` and so on in the Thread field to take that pair of
@@ -188,9 +204,9 @@ refuses any code that sends a request, loads an address or follows a link (packa
     `table=orders row_id=17` and `total in table orders row[17]` are all `table orders row 17`.
   - A quoted name is taken whole, though a quoted message, as in `msg="…"`, is read word by word.
     `its`, `this` and the like name nothing.
-  - Values stay values in `counter=5`, `counter = 5` and `checkouts to 2`. Durations, sizes and words
-    such as `successfully` or `again` aren't part of a name. Those words are known by a list and by
-    their endings, so a rare one may be taken for a name, or a rare name for one of them.
+  - Values stay values in `counter=5`, `counter = 5` and `checkouts to 2`. Durations, sizes and
+    words such as `successfully` or `again` aren't part of a name. Those words are known by a list
+    and by their endings, so a rare one may be taken for a name, or a rare name for one of them.
 - **Wholes and parts.** A line that names both a whole and a part of it is about the part. The
   Resources tab counts the lines on a whole's parts among its touches.
   - Lines on two parts still race on anything else that both name, such as a lock or `db=shop`.
@@ -212,11 +228,22 @@ refuses any code that sends a request, loads an address or follows a link (packa
   keeping a name. Ties go by the numbers that they report, and then by the order that they started.
   So if two threads are renamed and log the very same lines, a swap of their first lines is missed.
 - A finding is a lead. The order of the lines is taken for the order of the events, and only lines
-  that are in both logs can cross. If a pool splits its jobs among its workers differently in the
-  two runs, the jobs that moved aren't aligned. An id from a counter may be paired wrongly.
-- A log may have 100,000 lines and 20 MB. Two of 100,000 lines took about ten seconds, in a worker
-  (test/largest.mjs). Only the first 2,000 bytes of a line are compared. The search on one resource
-  stops at 50,000 swaps, and the page and the report then say so.
+  that are aligned or reworded can cross. If a pool splits its jobs among its workers differently in
+  the two runs, the jobs that moved aren't aligned. An id from a counter may be paired wrongly.
+- **A reworded line** is matched only by a resource that it's read as naming.
+  - `could not read account 17` names one, but `account 17 not found` and `KeyError: 'user-7'` don't.
+    Nor does a line with no thread, such as a stack trace's.
+  - A renamed thread that has no statement in common with its counterpart isn't paired, so its lines
+    match nothing until you pair it. That goes for a resource's identifier too, if it changed and is
+    in no aligned line.
+  - Two lines on different parts may still match by something else that both name, such as a lock.
+    The step then also races with lines on their whole.
+  - A finding is known by its passing lines' statements, so a reworded swap joins any others of
+    those statements, and shares their verdict and note.
+- A log may have 100,000 lines and 20 MB. Two of 100,000 lines take five to ten seconds, in a
+  worker, even if nearly every line is left over (test/largest.mjs). Only the first 2,000 bytes of a
+  line are compared. The search on one resource stops at 50,000 swaps, and the page and the report
+  then say so.
 
 ## The code
 
@@ -227,5 +254,5 @@ report's lemmas.
 
 Two of Stet's parts that might have fitted were left. extra/diff_view does its own comparison and
 numbers its own lines, so it can't show a thread's lines under their original numbers with paired
-identifiers as equal. extra/zoomable moves a whole picture, while the timelines draw only the stretch
-of a long log that's in view.
+identifiers as equal. extra/zoomable moves a whole picture, while the timelines draw only the
+stretch of a long log that's in view.
