@@ -22,12 +22,36 @@ The page opens on one of four made-up examples. **Open your logs** takes two fil
   Markdown. Until you mark a suspect, it takes the top ten that you haven't dismissed.
 - **Threads** sets each pair of threads side by side, and lists your splits (see below).
 - **Identifiers** shows what was paired with what, and lets you correct it. A correction is ignored
-  while either of its identifiers isn't found in its log.
+  while either of its identifiers isn't found in its log, or in the excerpt that's compared.
 - **Resources** shows what counted as a resource, and lets you add names.
 
 The last logs that you opened are kept over a reload, and so are your verdicts, notes and
 corrections for each pair of logs. **Forget your logs**, under Examples, removes them. Press `?` for
 the keys.
+
+## One test of a suite
+
+If your logs hold a whole suite, fill in **Start at** and **Stop at** when you open them. Both are
+optional. Each takes plain text, to be found anywhere in a line. Capitals count, and spaces around
+the text are dropped.
+
+- A log's *excerpt* starts at its first line that has the Start text, or at the top if that field
+  is empty.
+- It stops at the first later line that has the Stop text, so never at its own first line. Both
+  lines are included. If that field is empty, or no later line has the text, it runs to the end.
+- The dialog gives each excerpt's number of lines and the threads near its start, and says if the
+  Stop text wasn't found. If a log lacks the Start text, it says which, and won't compare.
+
+The races, scores, pairings, counts and warnings are those that you'd get by cutting the logs by
+hand, and the timelines and the tabs show only the excerpts. But **lines keep their numbers from the
+whole files,** and a number opens the whole log. The top of the page and the exported short list say
+that excerpts were compared, and give their lines and your texts. The limits on size apply to the
+whole files.
+
+The texts are kept over a reload. When you change them, the pair of logs keeps its verdicts, notes
+and corrections. A split stays with its two lines, and is listed only while both are in the
+excerpts. The same statements swapping on the same resource are one finding in any excerpt, so they
+have one verdict and one note.
 
 ## Reworded lines
 
