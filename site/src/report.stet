@@ -1,5 +1,5 @@
 // Writes the short list as Markdown, to paste into a bug report.
-import ./comparing/alignment { Run }
+import ./comparing/alignment { Run, Step }
 import ./comparing/citations { cite }
 import ./comparing/clues { likelihood }
 import ./comparing/crossings { Crossing }
@@ -52,24 +52,31 @@ pub fn report(study: Study, review: Review) -> Text {
 pub spec fn pointers(study: Study, finding: Finding) -> [[u8]] {
   best = finding.places[0].crossing
   [quoted(study, best, :passing), quoted(study, best, :failing)]
-    + finding.places[1..min(finding.places.size, 6)].map(place => numbered(place.crossing))
+    + finding.places[1..min(finding.places.size, 6)].map(place => numbered(study, place.crossing))
 }
 
 spec fn quoted(study: Study, crossing: Crossing, run: Run) -> [u8] {
-  (alignment, a, b) = (study.comparison.alignment, crossing.first.step, crossing.second.step)
+  alignment = study.comparison.alignment
+  (a, b) = (lines_of(study, crossing.first.step), lines_of(study, crossing.second.step))
   (name, lines, earlier, later) = match run {
-    :passing => (study.passing_name, alignment.passing.text.lines(), a.passing, b.passing)
-    :failing => (study.failing_name, alignment.failing.text.lines(), b.failing, a.failing)
+    :passing => (study.passing_name, alignment.passing.text.lines(), a.0, b.0)
+    :failing => (study.failing_name, alignment.failing.text.lines(), b.1, a.1)
   }
 
   (first, second) = (lines[earlier].replace("\r", "\r    "), lines[later].replace("\r", "\r    "))
   "\n    {name}:{earlier + 1}: {first}\n    {name}:{later + 1}: {second}\n".bytes
 }
 
-spec fn numbered(crossing: Crossing) -> [u8] {
-  (a, b) = (crossing.first.step, crossing.second.step)
-  passing = "passing lines {a.passing + 1} and {b.passing + 1}"
-  "\n- {passing}, failing lines {b.failing + 1} and {a.failing + 1}\n".bytes
+spec fn numbered(study: Study, crossing: Crossing) -> [u8] {
+  (a, b) = (lines_of(study, crossing.first.step), lines_of(study, crossing.second.step))
+  passing = "passing lines {a.0 + 1} and {b.0 + 1}"
+  "\n- {passing}, failing lines {b.1 + 1} and {a.1 + 1}\n".bytes
+}
+
+// The indexes of a step's passing and failing lines in the whole logs.
+spec fn lines_of(study: Study, step: Step) -> (Int, Int) {
+  alignment = study.comparison.alignment
+  (alignment.passing.skipped + step.passing, alignment.failing.skipped + step.failing)
 }
 
 fn entry(study: Study, rank: Int, finding: Finding, note: Str) -> List<Text> {
@@ -109,14 +116,14 @@ fn side(study: Study, crossing: Crossing, run: Run) -> Text {
 
 fn other_places(study: Study, places: [Place]) -> Text {
   claim every place in places[..min(places.size, 5)] {
-    "{result}\n".bytes.contains(numbered(place.crossing))
+    "{result}\n".bytes.contains(numbered(study, place.crossing))
   }
 
   reworded = places.count(place => place.crossing.is_reworded())
   share = if reworded == 0 { "" } else { " ({reworded.with_commas()} with a reworded line)" }
   var text = "They also swap in {places.size.with_noun("other place", "other places")}{share}:\n"
   for done, place in places[..min(places.size, most_other_places)] {
-    invariant every it in places[..done] { "{text}\n".bytes.contains(numbered(it.crossing)) }
+    invariant every it in places[..done] { "{text}\n".bytes.contains(numbered(study, it.crossing)) }
 
     numbers = Run.all.map(run => {
       (earlier, later) = cite(study.comparison.alignment, place.crossing, run)

@@ -11,7 +11,7 @@ pub table Party | letter: Str {
   b             | "B"
 }
 
-// `number` counts from 1, as an editor does.
+// `number` counts from 1 at the top of the whole log, as an editor does.
 pub data Citation { party: Party, number: Int, text: Text, thread: Text, access: Access }
 
 // A crossing's two lines in one run, in the order that they happened there.
@@ -24,7 +24,8 @@ pub fn cite(alignment: Alignment, crossing: Crossing, run: Run) -> (Citation, Ci
 fn citation(alignment: Alignment, run: Run, party: Party, visit: Visit) -> Citation {
   at = visit.step.at(run)
   event = alignment.event(run, at)
-  Citation { party, number: at + 1, text: event.text, thread: event.thread, access: visit.access }
+  number = alignment.log(run).number_of(at)
+  Citation { party, number, text: event.text, thread: event.thread, access: visit.access }
 }
 
 // Each place of each finding cites two lines of each log. Every line is quoted exactly, under its
@@ -52,18 +53,23 @@ spec fn are_exact(log: Log, resource: Str, cited: (Citation, Citation)) -> Bool 
     and is_exact(log, resource, later)
     and earlier.number < later.number
     and earlier.thread != later.thread
-    and not (has_part(log.events[earlier.number - 1].touches, resource)
-      and has_part(log.events[later.number - 1].touches, resource))
+    and not (has_part(log.events[place_in(log, earlier)].touches, resource)
+      and has_part(log.events[place_in(log, later)].touches, resource))
 }
 
 spec fn is_exact(log: Log, resource: Str, cited: Citation) -> Bool {
   1 <= cited.number <= log.text.lines().size
     and cited.text == log.text.lines()[cited.number - 1]
-    and cited.thread == log.events[cited.number - 1].thread
-    and any touch in log.events[cited.number - 1].touches { touch.resource == resource }
+    and 0 <= place_in(log, cited) < log.events.size
+    and cited.thread == log.events[place_in(log, cited)].thread
+    and any touch in log.events[place_in(log, cited)].touches { touch.resource == resource }
 }
 
+// The cited line's index in the excerpt.
+spec fn place_in(log: Log, cited: Citation) -> Int { cited.number - 1 - log.skipped }
+
 spec fn are_counterparts(alignment: Alignment, passing: Citation, failing: Citation) -> Bool {
-  alignment.in_failing.get(passing.number - 1) == some(some(failing.number - 1))
+  alignment.in_failing.get(place_in(alignment.passing, passing))
+      == some(some(place_in(alignment.failing, failing)))
     and passing.party == failing.party
 }

@@ -1,4 +1,5 @@
-// A log, read as one event for each of its lines.
+// A log, read as one event for each line of its excerpt.
+import ./bounds { Bounds, Excerpt }
 import ./line { Format, read_line, without_number_signs }
 import ./resources { Touch }
 
@@ -16,22 +17,44 @@ pub data Event {
   is_error: Bool,
 }
 
-pub type Log { pub readonly text: Text, pub readonly events: List<Event> }
-  // No line is dropped, joined or changed, so the event at index 0 is line 1, and so on.
-  claim @events.size == @text.lines().size
-  claim every at, event in @events { event.text == @text.lines()[at] }
+// `text` is the whole log, and `skipped` counts its lines above the excerpt.
+pub type Log {
+  pub readonly text: Text,
+  pub readonly skipped: Size,
+  pub readonly events: List<Event>,
+}
+  // No line of the excerpt is dropped, joined or changed.
+  claim @skipped + @events.size <= @text.lines().size
+  claim every at, event in @events { event.text == @text.lines()[@skipped + at] }
 
-pub fn Log.new(text: Str, format: Format = Format {}) -> Log {
-  claim result.text == text
+// A log that lacks the Start text has no events.
+pub fn Log.new(text: Str, format: Format = Format {}, bounds: Bounds = Bounds {}) -> Log {
+  claim is_excerpt_of(result, text, bounds)
+
+  lines = text.lines()
+  excerpt = bounds.excerpt_of(lines) else Excerpt { from: 0, to: 0 }
+  Log { text, skipped: excerpt.from, events: read_events(lines[excerpt.from..excerpt.to], format) }
+}
+
+// The log has the whole text, and events for just the lines that are within the bounds.
+pub spec fn is_excerpt_of(log: Log, text: Str, bounds: Bounds) -> Bool {
+  log.text == text and match bounds.excerpt_of(text.lines()) {
+    some(excerpt) => log.skipped == excerpt.from and log.events.size == excerpt.to - excerpt.from
+    none => log.events.is_empty()
+  }
+}
+
+fn read_events(lines: [Str], format: Format) -> List<Event> {
+  claim result.size == lines.size and every at, event in result { event.text == lines[at] }
 
   var events = List<Event>(), spellings = Map<Text, Text>()
-  for line in text.lines() {
+  for line in lines {
     var event = read_event(line, format, events.last()?.thread else no_thread)
     spell_alike(edit event.touches, edit spellings)
     events.push(event)
   }
 
-  Log { text, events }
+  events
 }
 
 // "order #17" and "order 17" are one resource, which keeps the spelling that came first.
@@ -69,6 +92,14 @@ fn read_event(text: Str, format: Format, thread_above: Str) -> Event {
   }
 
   event
+}
+
+// An event's line in the whole log. It counts from 1, as an editor does.
+pub fn Log.number_of(self, at: Int) -> Int { @skipped + at + 1 }
+
+// The event on the line of this number, if that's in the excerpt.
+pub fn Log.index_of(self, number: Int) -> Int? {
+  if @skipped < number <= @skipped + @events.size { number - @skipped - 1 } else { none }
 }
 
 // Each thread's events, as indexes. The threads are in the order of their first lines.

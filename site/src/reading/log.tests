@@ -272,3 +272,26 @@ test "a row's pattern starts with its table's, whichever the line names first" {
   row = each("row 17 in table t2", "table t2 row 17", "row_id=17 table=t2")
   expect patterns("read {row}").sorted() == ["table % row %|t2|table t2 row 17", "table %|t2"]
 }
+
+test "an excerpt's events keep their lines' numbers, and no other line has one" {
+  log = Log("[a] one\r\n\n[b] GO\r\n[c] STOP\n[d] two", bounds: Bounds {
+    start: "GO",
+    stop: "STOP",
+  })
+
+  expect log.events.map(it => it.text) == ["[b] GO", "[c] STOP"]
+  expect (log.number_of(0), log.number_of(1)) == (3, 4)
+  expect [2, 3, 4, 5].map(number => log.index_of(number)) == [none, some(0), some(1), none]
+  expect Log("[a] one", bounds: Bounds { start: "GO" }).events.is_empty()
+}
+
+test "the lines above an excerpt lend it no thread, and no spelling" {
+  log = Log("[a] read order #17\n  at GO\n[b] read order 17", bounds: Bounds { start: "GO" })
+  expect log.events[0].thread == no_thread and log.events[1].touches[0].resource == "order 17"
+}
+
+test "the texts are found past the part of a line that's compared" {
+  long = "x ".repeat(2000)
+  log = Log("a\n{long}GO\n{long}STOP\nb", bounds: Bounds { start: "GO", stop: "STOP" })
+  expect (log.skipped, log.events.size) == (1, 2)
+}

@@ -4,7 +4,7 @@ import ../comparing/alignment { Alignment, Run, Step }
 import ../study { Study }
 import ./lanes { Lane }
 
-// `passing` and `failing` are line numbers, which count from 1.
+// `passing` and `failing` are line numbers in the whole logs, which count from 1.
 pub data ThreadRow {
   passing: Int? = none,
   passing_text: Text = "",
@@ -42,9 +42,9 @@ fn events_of(alignment: Alignment, run: Run, lane: Lane) -> List<Int> {
 
 fn row(alignment: Alignment, passing: Int?, failing: Int?) -> ThreadRow {
   ThreadRow {
-    passing: passing.map(at => at + 1),
+    passing: passing.map(at => alignment.passing.number_of(at)),
     passing_text: passing.map(at => alignment.passing.events[at].text) else "",
-    failing: failing.map(at => at + 1),
+    failing: failing.map(at => alignment.failing.number_of(at)),
     failing_text: failing.map(at => alignment.failing.events[at].text) else "",
     difference: match (passing, failing) {
       (some(a), some(b)) if alignment.is_reworded(Step { passing: a, failing: b }) => reworded

@@ -98,7 +98,7 @@ view Quote(run: Run, citation: Citation) {
       {citation.party.letter}
     </span>
     <LineNumber run={run} number={citation.number}/>
-    <LineText text={citation.text} run={run} at={citation.number - 1}/>
+    <LineText text={citation.text} run={run} number={citation.number}/>
   </div>
 }
 

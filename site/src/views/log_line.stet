@@ -23,12 +23,13 @@ pub view LineNumber(run: Run, number: Int) {
   </button>
 }
 
-// `at` says which event the text is from, and only decides its colors. A line that isn't shown
+// `number` says which line the text is from, and only decides its colors. A line that isn't shown
 // beside its counterpart stands alone, and has no differences to highlight.
-pub view LineText(text: Str, run: Run, at: Int, is_alone: Bool = false) {
+pub view LineText(text: Str, run: Run, number: Int, is_alone: Bool = false) {
   study = session.current
   alignment = study.comparison.alignment
-  event = alignment.log(run).events.get(at) else return
+  at = alignment.log(run).index_of(number) else return
+  event = alignment.event(run, at)
   format = study.settings.format
   pieces = if is_alone {
     pieces_of(text, format)

@@ -76,6 +76,6 @@ view SplitLine(run: Run, at: Int) {
 
   <div class="split-line {run.name}">
     <LineNumber run={run} number={at + 1}/>
-    <LineText text={event.text} run={run} at={at} is_alone={true}/>
+    <LineText text={event.text} run={run} number={at + 1} is_alone={true}/>
   </div>
 }

@@ -71,7 +71,7 @@ view Difference(row: ThreadRow) {
 view Cell(run: Run, number: Int?, text: Str) {
   if number is some(found) {
     <div class="cell">
-      <LineNumber run={run} number={found}/><LineText text={text} run={run} at={found - 1}/>
+      <LineNumber run={run} number={found}/><LineText text={text} run={run} number={found}/>
     </div>
   }
 }

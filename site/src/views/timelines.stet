@@ -75,15 +75,17 @@ view StrandLine(scene: Scene, strand: Strand) {
 }
 
 view EventDot(dot: Dot, party: Party?) {
-  event = session.current.comparison.alignment.log(dot.run).events.get(dot.at) else return
+  alignment = session.current.comparison.alignment
+  event = alignment.log(dot.run).events.get(dot.at) else return
+  number = alignment.log(dot.run).number_of(dot.at)
 
   <g
     class="dot dot-{dot.run.name} mark-{dot.mark.name}"
     transform="translate({dot.x} {dot.y})"
     role="presentation"
-    data-line={dot.at + 1}
-    data-tip="{dot.at + 1}: {event.text.first_chars(240)}"
-    on.click={open_source(dot.run, dot.at + 1)}
+    data-line={number}
+    data-tip="{number}: {event.text.first_chars(240)}"
+    on.click={open_source(dot.run, number)}
   >
     <rect class="reach" x="-8" y="-10" width="16" height="20"/>
     if party is some(named) {
@@ -113,7 +115,10 @@ view Legend(has_focus: Bool) {
     <Key mark={:unmatched} label="in one run only"/>
     if session.current.comparison.first_error is some(at) {
       <Key mark={:error} label="first new error, at line">
-        <LineNumber run={:failing} number={at + 1}/>
+        <LineNumber
+          run={:failing}
+          number={session.current.comparison.alignment.failing.number_of(at)}
+        />
       </Key>
     }
   </ul>
