@@ -1,4 +1,5 @@
 import ./comparing/comparison { compare }
+import ./comparing/split { Split }
 
 fn twelve_findings() -> List<Finding> {
   passing = List.filled_by(12, n => "[a] write /f{n}\n[b] read /f{n}\n").join("")
@@ -29,4 +30,13 @@ test "a review that was saved before there were splits still loads" {
 
   expect (review.verdict("x"), review.note("x")) == (Verdict.suspect, "Lock it.")
   expect review.settings.pins.size == 1 and review.settings.splits.is_empty()
+}
+
+test "a review that was saved before there were excerpts still loads, and is of the whole logs" {
+  review = json.decode<Review>(
+    `{"verdicts":{},"notes":{},"settings":{"format":{"thread_field":"[2]","watched":[]},"pins":[],"splits":[{"passing":4,"failing":7}]}}`
+  )
+
+  expect review.settings.splits == [Split { passing: 4, failing: 7 }]
+  expect review.settings.format.thread_field == "[2]" and review.settings.bounds.is_empty()
 }

@@ -4,7 +4,9 @@ import json { Json }
 import ./comparing/alignment { Run }
 import ./comparing/comparison { Comparison, Settings, compare, has_swaps }
 import ./comparing/funnel { Funnel }
+import ./comparing/split { keeps_apart }
 import ./examples { Example }
+import ./reading/log { is_excerpt_of }
 import ./showing/lanes { Lanes }
 
 pub data Source { name: Text, text: Text }
@@ -37,9 +39,9 @@ pub data Study {
 
 pub fn Study.new(logs: Logs, settings: Settings = Settings {}) -> Study {
   claim result.passing_name == logs.passing.name and result.failing_name == logs.failing.name
-  claim result.comparison.alignment.passing.text == logs.passing.text
-  claim result.comparison.alignment.failing.text == logs.failing.text
-  claim every split in settings.splits { not result.comparison.alignment.is_reworded(split) }
+  claim is_excerpt_of(result.comparison.alignment.passing, logs.passing.text, settings.bounds)
+  claim is_excerpt_of(result.comparison.alignment.failing, logs.failing.text, settings.bounds)
+  claim every split in settings.splits { keeps_apart(result.comparison.alignment, split) }
   claim every resource in result.comparison.crowded {
     has_swaps(result.comparison.alignment, resource, 50_000)
   }

@@ -1,6 +1,5 @@
 // Which line of the passing log is which line of the failing log. The matcher proposes pairs of
 // lines, and only those that respect the pairing of identifiers are accepted here.
-import json { Json }
 import ../reading/log { Event, Log }
 import ./fitting { fit }
 import ./pairing { Pairing }
@@ -12,7 +11,6 @@ pub table Run | title: Str {
 
 // One step of the test, as the index of its event in each log.
 pub data Step { passing: Int, failing: Int }
-pub Step is Json
 
 pub fn Step.at(self, run: Run) -> Int {
   if run == :passing { @passing } else { @failing }

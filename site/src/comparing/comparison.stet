@@ -1,7 +1,8 @@
 // Compares a passing log with a failing one, from their text to a ranked list of findings.
 import json { Json }
+import ../reading/bounds { Bounds }
 import ../reading/line { Format }
-import ../reading/log { Log }
+import ../reading/log { Log, is_excerpt_of }
 import ./alignment { Alignment, Step }
 import ./clues { Evidence }
 import ./crossings {
@@ -10,9 +11,15 @@ import ./crossings {
 import ./findings { Finding, findings_on, is_sound, reports }
 import ./matching { Pin, align }
 import ./rewording { rewordings }
+import ./split { Split, keeps_apart }
 
-// The person's corrections to the page's guesses. `splits` are lines that aren't one reworded step.
-pub data Settings { format: Format = Format {}, pins: List<Pin> = [], splits: List<Step> = [] }
+// The person's corrections to the page's guesses, and her choice of the excerpts to compare.
+pub data Settings {
+  format: Format = Format {},
+  pins: List<Pin> = [],
+  splits: List<Split> = [],
+  bounds: Bounds = Bounds {},
+}
 
 pub Settings is Json
 
@@ -68,12 +75,17 @@ pub fn compare(
   settings: Settings = Settings {},
   limit: Int = crossings_per_resource,
 ) -> Comparison {
-  claim result.alignment.passing.text == passing and result.alignment.failing.text == failing
+  claim is_excerpt_of(result.alignment.passing, passing, settings.bounds)
+  claim is_excerpt_of(result.alignment.failing, failing, settings.bounds)
   claim every resource in result.crowded { has_swaps(result.alignment, resource, limit) }
-  claim every split in settings.splits { not result.alignment.is_reworded(split) }
+  claim every split in settings.splits { keeps_apart(result.alignment, split) }
 
-  var alignment = align(Log(passing, settings.format), Log(failing, settings.format), settings.pins)
-  splits = Set.of(settings.splits)
+  var alignment = align(
+    Log(passing, settings.format, settings.bounds),
+    Log(failing, settings.format, settings.bounds),
+    settings.pins,
+  )
+  splits = Set.of(settings.splits.filter_map(split => split.step_in(alignment)))
   alignment.add_reworded(rewordings(alignment, splits), splits)
   evidence = Evidence(alignment)
   var findings = List<Finding>(), crowded = List<Resource>()

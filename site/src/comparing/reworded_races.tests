@@ -7,6 +7,7 @@ import ./comparison { Comparison, Settings, compare }
 import ./funnel { Funnel }
 import ./matching { Pin }
 import ./remarks { Script, said_in, shared, text_of }
+import ./split { Split }
 
 fn compared(passing: Str, failing: Str, settings: Settings = Settings {}) -> Comparison {
   compare(passing.replace("|", "\n"), failing.replace("|", "\n"), settings)
@@ -183,14 +184,15 @@ test "when a match is split, the matching is done again" {
   failing = "[b] could not read /d/x.json|[a] wrote /d/x.json|[b] giving up on /d/x.json|[b] done"
   (first, second) = (Step { passing: 1, failing: 0 }, Step { passing: 1, failing: 2 })
   expect compared(passing, failing).findings.map(it => it.best().crossing.second.step) == [first]
-  once = compared(passing, failing, Settings { splits: [first] })
+  splits = [first, second].map(step => Split { passing: step.passing, failing: step.failing })
+  once = compared(passing, failing, Settings { splits: splits[..1] })
   expect once.findings.is_empty() and once.alignment.is_reworded(second)
-  twice = compared(passing, failing, Settings { splits: [first, second] })
+  twice = compared(passing, failing, Settings { splits })
   expect twice.alignment.in_failing == [some(1), none, some(3)]
 }
 
 test "a split of aligned lines, or of lines that aren't there, changes nothing" {
-  splits: List<Step> = [Step { passing: 1, failing: 0 }, Step { passing: -1, failing: 9 }]
+  splits: List<Split> = [Split { passing: 1, failing: 0 }, Split { passing: -1, failing: 9 }]
   expect scores("[a] wrote x|[b] read x", "[b] read x|[a] wrote x", Settings { splits })
     == [("x", 40)]
 }

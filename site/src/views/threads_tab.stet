@@ -1,6 +1,7 @@
 // Each pair of threads, untangled from the rest and aligned line by line.
 import extra/data_table { DataTable }
-import ../comparing/alignment { Run, Step }
+import ../comparing/alignment { Run }
+import ../comparing/split { Split }
 import ../session
 import ../showing/lanes { Lane, color_of }
 import ../showing/thread_rows { ThreadRow, differences_by_lane, reworded, thread_rows }
@@ -63,7 +64,7 @@ view Difference(row: ThreadRow) {
     if row.difference == reworded
         and row.passing is some(passing)
         and row.failing is some(failing) {
-      <SplitButton step={Step { passing: passing - 1, failing: failing - 1 }}/>
+      <SplitButton split={Split { passing: passing - 1, failing: failing - 1 }}/>
     }
   </div>
 }
