@@ -1,4 +1,5 @@
 // Checks what a person offers as a log, before any time is spent comparing it.
+import ./reading/bounds { Bounds, Excerpt }
 import ./reading/line { Format }
 import ./reading/log { Log, no_thread }
 
@@ -39,4 +40,21 @@ pub fn first_threads(text: Str, thread_field: Str) -> List<Text> {
   start = text.first_bytes(preview_bytes)
   (whole_lines, _) = if start.size < text.size { start.cut_last('\n') } else { (start, none) }
   Log(whole_lines, Format { thread_field }).threads().keys().filter(name => name != no_thread)
+}
+
+// What's known of a log before it's compared. It has no excerpt if both texts are empty.
+pub data Glance { excerpt: Excerpt?, threads: List<Text> }
+
+// This is none if the log lacks the Start text.
+pub fn glance_at(text: Str, thread_field: Str, bounds: Bounds) -> Glance? {
+  if bounds.is_empty() {
+    return Glance { excerpt: none, threads: first_threads(text, thread_field) }
+  }
+
+  lines = text.lines()
+  excerpt = try bounds.excerpt_of(lines)
+  Glance {
+    excerpt,
+    threads: first_threads(lines[excerpt.from..excerpt.to].join("\n"), thread_field),
+  }
 }

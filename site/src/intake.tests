@@ -13,3 +13,9 @@ test "a byte order mark is dropped, and a stray byte doesn't spoil the log" {
 test "the preview names each thread once" {
   expect first_threads("[a] x\nplain\n[b] y\n[a] z", "") == ["a", "b"]
 }
+
+test "an excerpt's threads are found however far down it starts" {
+  text = "[a] x\n".repeat(10_000) + "[b] GO\n[c] STOP\n[d] y"
+  expect glance_at(text, "", Bounds { start: "GO", stop: "STOP" })
+    == Glance { excerpt: Excerpt { from: 10_000, to: 10_002 }, threads: ["b", "c"] }
+}

@@ -5,6 +5,7 @@ import worker
 import widgets/toasts
 import ./comparing/comparison { Settings }
 import ./examples { Example }
+import ./reading/bounds { Bounds }
 import ./reviews
 import ./study { Logs, Study }
 
@@ -26,8 +27,11 @@ var retries = 0
 live fingerprint = @wanted.fingerprint()
 pub live settings: Settings = reviews.all.get(@fingerprint)?.settings else Settings {}
 
+// Other excerpts of the same logs are opened afresh, as other logs are.
+pub live on_show = (@current.fingerprint, @current.settings.bounds)
+
 pub live is_opening =
-  @current.fingerprint != @fingerprint or (@example is none and @own_logs is none)
+  @on_show != (@fingerprint, @settings.bounds) or (@example is none and @own_logs is none)
 
 pub live is_stale = @is_opening or @current.settings != @settings
 
@@ -77,12 +81,12 @@ pub fn show_own_logs() {
   remember_shown(own_name)
 }
 
-pub action open(logs: Logs, thread_field: Text) {
+pub action open(logs: Logs, thread_field: Text, bounds: Bounds) {
   overlap if running
 
   @own_logs = Frozen.of(logs)
   show_own_logs()
-  change_settings(it => it.format.thread_field = thread_field)
+  change_settings(it => (it.format.thread_field, it.bounds) = (thread_field, bounds))
   file = Files.from_bytes("logs.json", "application/json", json.encode(logs))
   if not await Storage.set_file(own_logs_key, file) {
     toasts.show("This browser couldn't keep the logs, so a reload will lose them.", kind: :warning)

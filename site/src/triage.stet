@@ -29,7 +29,7 @@ pub live selected: Finding? = @selected_at.map(at => session.current.comparison.
 fn id_at(at: Int) -> Text { session.current.comparison.findings[at].id }
 
 task start_over {
-  restart on session.current.fingerprint
+  restart on session.on_show
 
   (@shows_dismissed, @chosen_id) = (false, none)
 }

@@ -17,4 +17,9 @@ textarea { width: 100%; field-sizing: fixed; font: 12px/1.5 var(--mono); white-s
   overflow-wrap: anywhere;
 }
 .preview { min-height: 1.5em; margin: 0; font-size: 12.5px; overflow-wrap: anywhere }
+.preview span { display: block }
+
+.fields { display: grid; grid-template-columns: repeat(auto-fit, minmax(min(300px, 100%), 1fr)); gap: 12px; align-items: start }
 .field input { max-width: 240px }
+.bounds { display: grid; grid-template-columns: repeat(2, minmax(0, 1fr)); gap: 6px 12px }
+.bounds small { grid-column: 1 / -1; color: var(--muted-foreground) }

@@ -1,9 +1,12 @@
 // Takes the person's own two logs, as files or as pasted text.
 import icons { Icon }
+import unicode
 import uploads
 import widgets/dialog
 import ../comparing/alignment { Run }
-import ../intake { Problem, first_threads, problem_with }
+import ../comparing/comparison { Settings }
+import ../intake { Glance, Problem, glance_at, problem_with }
+import ../reading/bounds { Bounds }
 import ../reviews
 import ../session
 import ../study { Logs, Source }
@@ -14,6 +17,7 @@ data Draft { file_name: Text? = none, text: Text = "", refusal: Problem? = none 
 // These outlast the dialog, so that closing it by mistake loses nothing.
 var drafts = [Draft {}, Draft {}]
 var thread_field = ""
+var typed_bounds = Bounds {}
 
 action take_file(run: Run, file: File) {
   queue if running
@@ -57,7 +61,9 @@ fn source(run: Run) -> Source {
   Source { name: draft.file_name else "{run.name}.log", text: draft.text }
 }
 
-pub fn clear_drafts() { (@drafts, @thread_field) = ([Draft {}, Draft {}], "") }
+pub fn clear_drafts() {
+  (@drafts, @thread_field, @typed_bounds) = ([Draft {}, Draft {}], "", Bounds {})
+}
 
 pub view OpenDialog(on.close) {
   // After a reload, the logs that were kept are offered again, so that one can be replaced.
@@ -65,16 +71,26 @@ pub view OpenDialog(on.close) {
     if @drafts.any(draft => not draft.text.is_empty()) { return }
     logs = session.own_logs else return
     @drafts = [draft_of(logs.passing), draft_of(logs.failing)]
-    @thread_field = reviews.all.get(logs.fingerprint())?.settings.format.thread_field else ""
+    settings = reviews.all.get(logs.fingerprint())?.settings else Settings {}
+    (@thread_field, @typed_bounds) = (settings.format.thread_field, settings.bounds)
   }
 
-  live is_ready = not take_file.running and @drafts.all(draft => problem_with(draft.text) is none)
+  live bounds = Bounds {
+    start: unicode.trim(@typed_bounds.start),
+    stop: unicode.trim(@typed_bounds.stop),
+  }
+
+  live glances = @drafts.map(draft => glance_at(draft.text, @thread_field.trim(), @bounds))
+  live are_valid = @drafts.map(draft => problem_with(draft.text) is none)
+  live lacking_start = Run.all.filter(run => @are_valid[Int(run)] and @glances[Int(run)] is none)
+  live is_ready = not take_file.running and not @are_valid.has(false) and @lacking_start.is_empty()
 
   fn submit() {
     if not @is_ready { return }
     session.open(
       Logs { passing: source(:passing), failing: source(:failing) },
       @thread_field.trim(),
+      @bounds,
     )
     on.close()
   }
@@ -86,16 +102,19 @@ pub view OpenDialog(on.close) {
         <p>"They're compared in this browser, and kept here. They aren't sent anywhere."</p>
       </hgroup>
       <div class="slots">
-        for run in Run.all { <Slot run={run}/> }
+        for run in Run.all { <Slot run={run} glance={@glances[Int(run)]}/> }
       </div>
-      <label class="field">
-        "Thread field"
-        <input value={edit @thread_field} placeholder="Found automatically" spellcheck="false"/>
-        <small>
-          "Only needed if the wrong threads are found. For actor=till-2, write actor. For the "
-          "second pair of square brackets, as in [shop] [exec-1], write [2]."
-        </small>
-      </label>
+      <div class="fields">
+        <label class="field">
+          "Thread field"
+          <input value={edit @thread_field} placeholder="Found automatically" spellcheck="false"/>
+          <small>
+            "Only needed if the wrong threads are found. For actor=till-2, write actor. For the "
+            "second pair of square brackets, as in [shop] [exec-1], write [2]."
+          </small>
+        </label>
+        <BoundsFields lacking_start={@lacking_start}/>
+      </div>
       <footer>
         <button type="button" class="ghost" on.click={@drafts.swap(0, 1)}>
           <Icon name={icons.arrow_left_right}/>"Swap"
@@ -107,7 +126,27 @@ pub view OpenDialog(on.close) {
   </dialog.Dialog>
 }
 
-view Slot(run: Run) {
+view BoundsFields(lacking_start: [Run]) {
+  <div class="bounds">
+    <label>
+      "Start at"
+      <input value={edit @typed_bounds.start} placeholder="The top" spellcheck="false"/>
+    </label>
+    <label>
+      "Stop at"
+      <input value={edit @typed_bounds.stop} placeholder="The end" spellcheck="false"/>
+    </label>
+    <small role="status">
+      match lacking_start {
+        [] => "To compare one test of a suite, give some text from its first line and its last. Capitals count."
+        [run] => <span class="danger">"The {run.name} log doesn't have the Start text."</span>
+        else => <span class="danger">"Neither log has the Start text."</span>
+      }
+    </small>
+  </div>
+}
+
+view Slot(run: Run, glance: Glance?) {
   live draft = @drafts[Int(run)]
 
   <uploads.DropZone class="slot {run.name}" on.files={take_files(run, value)}>
@@ -144,24 +183,37 @@ view Slot(run: Run) {
         on.input={@drafts[Int(run)] = Draft { text: value }}
       ></textarea>
     }
-    <Preview draft={@draft}/>
+    <Preview run={run} draft={@draft} glance={glance}/>
   </uploads.DropZone>
 }
 
-view Preview(draft: Draft) {
+view Preview(run: Run, draft: Draft, glance: Glance?) {
   problem = draft.refusal else if draft.text.is_empty() { none } else { problem_with(draft.text) }
-  threads = first_threads(draft.text, @thread_field.trim())
 
   <p class="preview" role="status">
     if problem is some(found) {
       <span class="danger">{found.sentence()}</span>
-    } else if not threads.is_empty() {
-      "Threads: {threads[..min(threads.size, 4)].join(", ")}"
-      if threads.size > 4 { " and more" }
-    } else if not draft.text.is_empty() {
-      <span class="warning">
-        "No threads found. A line needs one, as in [main] or thread=main."
-      </span>
+    } else if not draft.text.is_empty() and glance is some(found) {
+      if found.excerpt is some(excerpt) {
+        <span>"Excerpt: {(excerpt.to - excerpt.from).with_noun("line", "lines")}"</span>
+        if excerpt.lacks_stop {
+          <span class="warning">
+            "The Stop text wasn't found in the {run.name} log, so this runs to the end."
+          </span>
+        }
+      }
+      <Threads names={found.threads}/>
     }
   </p>
+}
+
+view Threads(names: [Text]) {
+  if names.is_empty() {
+    <span class="warning">"No threads found. A line needs one, as in [main] or thread=main."</span>
+  } else {
+    <span>
+      "Threads: {names[..min(names.size, 4)].join(", ")}"
+      if names.size > 4 { " and more" }
+    </span>
+  }
 }

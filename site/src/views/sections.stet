@@ -16,7 +16,7 @@ pub table Section | title: Str {
 pub var section = Section.races
 
 task start_with_races {
-  restart on session.current.fingerprint
+  restart on session.on_show
 
   @section = :races
 }

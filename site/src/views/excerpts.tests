@@ -1,0 +1,167 @@
+// Comparing one test of a suite's logs, from the dialog to the export.
+import test_tabs { BrowserTab, css, open_tab }
+import ../helpers { wait_for_comparison }
+
+with test_tabs
+
+const passing = "[main] START one|[a] wrote /d/x.json|[b] read /d/x.json|[main] END one|"
+  + "[main] START two|[c] wrote /d/y.json|[d] read /d/y.json|[main] END two|"
+  + "[main] START three|[e] wrote /d/z.json|[f] read /d/z.json|[main] END three"
+
+const failing = "[main] START one|[b] read /d/x.json|[a] wrote /d/x.json|[main] END one|"
+  + "[main] START two|[d] read /d/y.json|[c] wrote /d/y.json|[main] END two|"
+  + "[main] START three|[e] wrote /d/z.json|[f] read /d/z.json|[main] END three"
+
+fn first_lines(log: Str, count: Int) -> Text { log.split('|').list()[..count].join("|") }
+
+// Opens the page, and leaves its dialog open with the two logs in it.
+fn offered(good: Str = passing, bad: Str = failing) -> BrowserTab {
+  tab = open_tab("/")
+  tab.click("Open your logs")
+  tab.type("Passing log", good.replace("|", "\n"))
+  tab.type("Failing log", bad.replace("|", "\n"))
+  tab
+}
+
+fn set_bounds(tab: BrowserTab, start: Str, stop: Str) {
+  tab.type("Start at", start)
+  tab.type("Stop at", stop)
+}
+
+fn compare(tab: BrowserTab) {
+  tab.click("Compare")
+  wait_for_comparison(tab)
+}
+
+fn compare_again(tab: BrowserTab, start: Str, stop: Str) {
+  tab.click("Open your logs")
+  set_bounds(tab, start, stop)
+  compare(tab)
+}
+
+fn reload(tab: BrowserTab) {
+  tab.reload()
+  wait_for_comparison(tab)
+}
+
+fn preview(tab: BrowserTab, run: Str) -> List<Text> { tab.texts(css(".{run} .preview span")) }
+fn ranked(tab: BrowserTab) -> List<Text> { tab.texts(css(".finding .name")) }
+fn scores(tab: BrowserTab) -> List<Text> { tab.texts(css(".finding .score")) }
+
+test "with both fields empty, the whole logs are compared, and nothing speaks of excerpts" {
+  tab = offered()
+  set_bounds(tab, " ", "")
+  expect preview(tab, "passing") == ["Threads: main, a, b, c and more"]
+  expect not tab.screen().lower_ascii().contains("excerpt")
+  compare(tab)
+  expect ranked(tab) == ["/d/x.json", "/d/y.json"]
+  expect not tab.screen().lower_ascii().contains("excerpt")
+}
+
+test "one test is compared by itself, and still is after a reload" {
+  tab = offered()
+  set_bounds(tab, " START one ", "END ")
+  expect preview(tab, "passing") == ["Excerpt: 4 lines", "Threads: main, a, b"]
+  expect preview(tab, "failing") == ["Excerpt: 4 lines", "Threads: main, b, a"]
+  compare(tab)
+  for _ in 0..2 {
+    expect ranked(tab) == ["/d/x.json"] and scores(tab) == ["Possible · 40"]
+    expect tab.texts(css(".stage dd"))[0] == "2"
+    tab.click("Resources")
+    expect tab.texts(css("td.mono")) == ["/d/x.json", "/d/x.json"]
+    reload(tab)
+  }
+
+  tab.click("Open your logs")
+  expect tab.value("Start at") == "START one" and tab.value("Stop at") == "END"
+}
+
+test "with no Stop text, the excerpts run to the end" {
+  tab = offered()
+  set_bounds(tab, "START three", "")
+  expect preview(tab, "failing") == ["Excerpt: 4 lines", "Threads: main, e, f"]
+  compare(tab)
+  expect tab.is_visible("No races found") and tab.texts(css(".stage dd")) == ["0", "0", "0", "0"]
+  tab.click("Threads")
+  expect tab.texts(css(".thread .names")) == ["main", "e", "f"]
+}
+
+test "logs aren't compared if either lacks the Start text, and the dialog says which" {
+  tab = offered()
+  set_bounds(tab, "start one", "")
+  expect tab.is_visible("Neither log has the Start text.") and tab.is_disabled("Compare")
+  tab.type("Failing log", first_lines(failing, 8).replace("|", "\n"))
+  set_bounds(tab, "START three", "")
+  expect tab.texts(css(".open .danger")) == ["The failing log doesn't have the Start text."]
+  tab.press_in("Start at", "enter")
+  expect tab.is_disabled("Compare")
+  tab.click("Swap")
+  expect tab.texts(css(".open .danger")) == ["The passing log doesn't have the Start text."]
+
+  // A log that hasn't been given yet lacks nothing.
+  tab.type("Passing log", "")
+  expect tab.count(css(".open .danger")) == 0 and preview(tab, "passing") == []
+}
+
+test "a run that crashed before the Stop text is compared to its end" {
+  tab = offered(bad: first_lines(failing, 3))
+  set_bounds(tab, "START one", "END one")
+  expect preview(tab, "passing") == ["Excerpt: 4 lines", "Threads: main, a, b"]
+  expect preview(tab, "failing") == [
+    "Excerpt: 3 lines",
+    "The Stop text wasn't found in the failing log, so this runs to the end.",
+    "Threads: main, b, a",
+  ]
+  compare(tab)
+  expect ranked(tab) == ["/d/x.json"] and tab.count(css(".summary .alert")) == 0
+}
+
+test "an error after the Stop text doesn't change a score" {
+  tab = offered(bad: failing.replace("END one", "END one|[main] ERROR could not delete /d/x.json"))
+  compare(tab)
+  expect ranked(tab)[0] == "/d/x.json" and scores(tab)[0] == "Likely · 60"
+  compare_again(tab, "", "END one")
+  expect ranked(tab) == ["/d/x.json"] and scores(tab) == ["Possible · 40"]
+}
+
+test "the same text can be in both fields" {
+  tab = offered()
+  set_bounds(tab, "[main]", "[main]")
+  expect ["passing", "failing"].all(run => preview(tab, run)[0] == "Excerpt: 4 lines")
+  compare(tab)
+  expect ranked(tab) == ["/d/x.json"]
+}
+
+test "a verdict and a note outlast a change of the texts" {
+  tab = offered()
+  set_bounds(tab, "START one", "END")
+  compare(tab)
+  tab.type("Note for the short list", "Harmless.")
+  tab.click("Dismiss")
+  compare_again(tab, "", "")
+  expect ranked(tab) == ["/d/y.json"]
+  tab.click("Dismissed (1)")
+  expect ranked(tab) == ["/d/x.json"] and tab.value("Note for the short list") == "Harmless."
+}
+
+test "another excerpt opens on its ranked races, and not where the last was left" {
+  tab = offered()
+  compare(tab)
+  tab.click("Dismissed (0)")
+  tab.click("Threads")
+  tab.click("Thread f")
+  compare_again(tab, "START two", "END")
+  expect ranked(tab) == ["/d/y.json"]
+}
+
+test "forgetting the logs forgets the texts" {
+  tab = offered()
+  set_bounds(tab, "START one", "END")
+  compare(tab)
+  tab.click("Examples")
+  tab.click("Forget your logs")
+  tab.click("Forget")
+  expect test_tabs.becomes_true(5s, () => tab.stored(:local, "reviews") == "\{}")
+  tab.click("Open your logs")
+  expect tab.value("Start at") == "" and tab.value("Stop at") == ""
+}
