@@ -27,6 +27,7 @@ pub fn report(study: Study, review: Review) -> Text {
     "{chosen.size} of {findings.size.with_noun("finding", "findings")}, from comparing the passing "
       + "log `{study.passing_name}` with the failing log `{study.failing_name}`.",
   ]
+  paragraphs.append(on_excerpts(study))
   paragraphs.append(cautions(study))
   for done, at in chosen {
     invariant every earlier in chosen[..done] {
@@ -77,6 +78,13 @@ spec fn numbered(study: Study, crossing: Crossing) -> [u8] {
 spec fn lines_of(study: Study, step: Step) -> (Int, Int) {
   alignment = study.comparison.alignment
   (alignment.passing.skipped + step.passing, alignment.failing.skipped + step.failing)
+}
+
+// The texts are indented, as a log's lines are, so that Markdown leaves them as they were typed.
+fn on_excerpts(study: Study) -> List<Text> {
+  if study.settings.bounds.is_empty() { return [] }
+  texts = wording.given_texts(study.settings.bounds).map(((field, text)) => "    {field}: {text}")
+  [wording.excerpts_compared(study.comparison.alignment), texts.join("\n")]
 }
 
 fn entry(study: Study, rank: Int, finding: Finding, note: Str) -> List<Text> {

@@ -1,4 +1,6 @@
+import ./comparing/comparison { Settings }
 import ./comparing/helpers { Act, Clutter, cluttered, failing_log, passing_log }
+import ./reading/bounds { Bounds }
 import ./showing/helpers as showing { studied }
 import ./study { Logs, Source }
 
@@ -135,4 +137,45 @@ test "a report says how many of a finding's other places have a reworded line" {
   )
 
   expect report(study, Review {}).contains("in 2 other places (1 with a reworded line):")
+}
+
+test "a report on excerpts gives the texts as typed, and the whole files' line numbers" {
+  (write, read) = ("[a] write x\n", "[b] read x\n")
+  study = Study(
+    Logs {
+      passing: Source { name: "p", text: "\n`go` *now*\n{write}{read}{write}{read}<end>\n{write}" },
+      failing: Source { name: "f", text: "\n\n{read}`go` *now*\n{read}{write}{read}{write}" },
+    },
+    Settings { bounds: Bounds { start: "`go` *now*", stop: "<end>" } },
+  )
+
+  expect report(study, Review {}) == """
+    # Suspected races
+
+    1 of 1 finding, from comparing the passing log `p` with the failing log `f`.
+
+    Excerpts were compared: lines 2 to 7 of the passing log, and lines 4 to 8 of the failing log.
+
+        Start at: `go` *now*
+        Stop at: <end>
+
+    ## 1. A read overtook a write on `x`
+
+    **Possible (40).** One thread writes it while the other reads it.
+
+    Passing: `a` writes it, then `b` reads it.
+
+        p:3: [a] write x
+        p:4: [b] read x
+
+    Failing: `b` reads it, then `a` writes it.
+
+        f:5: [b] read x
+        f:6: [a] write x
+
+    They also swap in 1 other place:
+
+    - passing lines 5 and 6, failing lines 7 and 8
+
+    """
 }

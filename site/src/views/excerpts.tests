@@ -47,6 +47,15 @@ fn reload(tab: BrowserTab) {
 fn preview(tab: BrowserTab, run: Str) -> List<Text> { tab.texts(css(".{run} .preview span")) }
 fn ranked(tab: BrowserTab) -> List<Text> { tab.texts(css(".finding .name")) }
 fn scores(tab: BrowserTab) -> List<Text> { tab.texts(css(".finding .score")) }
+fn heading(tab: BrowserTab) -> List<Text> { tab.texts(css(".summary .excerpts span")) }
+
+fn exported(tab: BrowserTab) -> Text {
+  tab.press("e")
+  tab.click("Download")
+  tab.click("Close")
+  file = tab.downloads().last() else panic("nothing was downloaded")
+  file.text()
+}
 
 test "with both fields empty, the whole logs are compared, and nothing speaks of excerpts" {
   tab = offered()
@@ -55,7 +64,7 @@ test "with both fields empty, the whole logs are compared, and nothing speaks of
   expect not tab.screen().lower_ascii().contains("excerpt")
   compare(tab)
   expect ranked(tab) == ["/d/x.json", "/d/y.json"]
-  expect not tab.screen().lower_ascii().contains("excerpt")
+  expect not (tab.screen() + exported(tab)).lower_ascii().contains("excerpt")
 }
 
 test "one test is compared by itself, and still is after a reload" {
@@ -67,6 +76,12 @@ test "one test is compared by itself, and still is after a reload" {
   for _ in 0..2 {
     expect ranked(tab) == ["/d/x.json"] and scores(tab) == ["Possible · 40"]
     expect tab.texts(css(".stage dd"))[0] == "2"
+    expect heading(tab) == [
+      "Excerpts were compared: lines 1 to 4 of the passing log, and lines 1 to 4 of the failing log.",
+      "Start at START one",
+      "Stop at END",
+    ]
+    expect exported(tab).contains("\n    Start at: START one\n    Stop at: END\n")
     tab.click("Resources")
     expect tab.texts(css("td.mono")) == ["/d/x.json", "/d/x.json"]
     reload(tab)
@@ -82,6 +97,7 @@ test "with no Stop text, the excerpts run to the end" {
   expect preview(tab, "failing") == ["Excerpt: 4 lines", "Threads: main, e, f"]
   compare(tab)
   expect tab.is_visible("No races found") and tab.texts(css(".stage dd")) == ["0", "0", "0", "0"]
+  expect heading(tab)[1..] == ["Start at START three"]
   tab.click("Threads")
   expect tab.texts(css(".thread .names")) == ["main", "e", "f"]
 }
@@ -164,4 +180,16 @@ test "forgetting the logs forgets the texts" {
   expect test_tabs.becomes_true(5s, () => tab.stored(:local, "reviews") == "\{}")
   tab.click("Open your logs")
   expect tab.value("Start at") == "" and tab.value("Stop at") == ""
+}
+
+test "an excerpt may be one line, and a long text fits a phone" {
+  long = "x".repeat(200)
+  tab = offered("[a] one|[a] {long}", "[a] {long}")
+  set_bounds(tab, long, "")
+  tab.resize(360, 740)
+  expect not tab.overflows_horizontally(css(".open"))
+  compare(tab)
+  expect heading(tab)[0]
+    == "Excerpts were compared: line 2 of the passing log, and line 1 of the failing log."
+  expect not tab.overflows_horizontally(css("html"))
 }

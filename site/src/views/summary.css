@@ -11,7 +11,9 @@ h2 { margin: 0; font: 600 20px var(--serif); overflow-wrap: anywhere }
 .badge { margin-inline-start: 10px; font-family: var(--font-sans); vertical-align: 3px }
 hgroup p { margin: 2px 0 0; color: var(--muted-foreground) }
 
-.alert { flex: 1 0 100%; margin: 0; overflow-wrap: anywhere }
+.alert, .excerpts { flex: 1 0 100%; margin: 0; overflow-wrap: anywhere }
+.excerpts { display: flex; flex-wrap: wrap; gap: 4px 16px }
+.excerpts code { white-space: pre-wrap }
 
 .funnel {
   display: grid;

@@ -1,6 +1,7 @@
 // Says which logs are open, and how much of their difference was only noise.
 import ../session
 import ../showing/cautions { cautions }
+import ../showing/wording
 
 pub view Summary() {
   live study = session.current
@@ -25,6 +26,14 @@ pub view Summary() {
       <Stage count={@funnel.paired} of={@funnel.lines} label="with identifiers paired"/>
       <Stage count={@funnel.untangled} of={@funnel.lines} label="with threads untangled"/>
     </dl>
+    if not @study.settings.bounds.is_empty() {
+      <p class="excerpts">
+        <span>{wording.excerpts_compared(@study.comparison.alignment)}</span>
+        for (field, text) in wording.given_texts(@study.settings.bounds) key field {
+          <span>"{field} " <code>{text}</code></span>
+        }
+      </p>
+    }
     for caution in cautions(@study) { <p class="alert warning">{caution}</p> }
   </section>
 }
