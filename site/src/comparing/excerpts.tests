@@ -6,6 +6,7 @@ import ./alignment { Run, Step }
 import ./citations { cite }
 import ./comparison { Settings, compare }
 import ./helpers { Act, Clutter, cluttered, failing_log, passing_log }
+import ./matching { Pin }
 import ./split { Split }
 
 fn study_of(passing: [Text], failing: [Text], settings: Settings = Settings {}) -> Study {
@@ -98,4 +99,14 @@ test "a step in the excerpts is split by its lines in the whole logs" {
   (step, split) = (Step { passing: 2, failing: 1 }, Split { passing: 5, failing: 5 })
   expect Split.of(alignment, step) == split and split.step_in(alignment) == step
   expect Split { passing: 5, failing: 3 }.step_in(alignment) is none
+}
+
+test "a pair that's chosen by hand counts only while both of its identifiers are in the excerpts" {
+  (start, counterpart): (Text, Text) = each(("", "job-7"), ("two", "job-9"))
+  found = compare("[a] one job-1\n[a] two job-2", "[a] one job-7\n[a] two job-9", Settings {
+    pins: [Pin { passing: "job-2", failing: "job-7" }],
+    bounds: Bounds { start },
+  })
+
+  expect found.alignment.pairing.pairs("job-2", counterpart)
 }

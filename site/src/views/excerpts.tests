@@ -193,3 +193,65 @@ test "an excerpt may be one line, and a long text fits a phone" {
     == "Excerpts were compared: line 2 of the passing log, and line 1 of the failing log."
   expect not tab.overflows_horizontally(css("html"))
 }
+
+// The second test starts at line 5 of the passing log, and at line 7 of the failing one.
+fn offered_reworded() -> BrowserTab {
+  offered(
+    "[main] START one|[a] wrote /d/x.json|[b] read /d/x.json|[main] END one|"
+      + "[main] START two|[c] wrote /d/y.json|[d] read /d/y.json|[main] END two",
+    "[main] START one|[b] ERROR could not read /d/x.json|  at b|  at c|[a] wrote /d/x.json|"
+      + "[main] END one|[main] START two|[d] ERROR could not read /d/y.json|[c] wrote /d/y.json|"
+      + "[main] END two",
+  )
+}
+
+test "an excerpt's lines have their numbers from the whole files, which they open" {
+  tab = offered_reworded()
+  set_bounds(tab, "START two", "END")
+  compare(tab)
+  expect tab.texts(css(".quote .line-number")) == ["6", "7", "8", "9"]
+  expect tab.texts(css(".quote .piece-changed")) == ["ERROR could not"]
+  expect tab.count(css(".dot")) == 8 and tab.attribute(css(".mark-error"), "data-line") == "8"
+  expect tab.texts(css(".legend .line-number")) == ["8"]
+  tab.hover(css(".dot-passing[data-line='5']"))
+  test_tabs.wait(1s)
+  expect tab.texts(css(".tip")) == ["5: [main] START two"]
+  tab.click(css(".dot-failing[data-line='9']"))
+  expect tab.is_visible("Failing log, line 9") and tab.has_text(css(".source"), "START one")
+  tab.press("escape")
+  tab.click("Threads")
+  expect tab.texts(css(".cell .line-number")) == ["5", "7", "8", "10"]
+  expect tab.texts(css(".cell .line-text"))[2..] == ["[main] END two", "[main] END two"]
+}
+
+test "a split keeps its lines when the texts change, and is listed only with them" {
+  set_time_limit(120s)
+  tab = offered_reworded()
+  set_bounds(tab, "START two", "END")
+  compare(tab)
+  if each(false, true) {
+    tab.click("Threads")
+    tab.click("Thread d")
+  }
+
+  tab.click("Split passing line 7 and failing line 8")
+  wait_for_comparison(tab)
+  tab.click("Threads")
+  expect tab.texts(css(".split .line-text"))
+    == ["[d] read /d/y.json", "[d] ERROR could not read /d/y.json"]
+  compare_again(tab, "START one", "END")
+  expect ranked(tab) == ["/d/x.json"]
+  tab.click("Threads")
+  expect not tab.is_visible("Your splits")
+  compare_again(tab, "", "")
+  expect ranked(tab) == ["/d/x.json"]
+  tab.click("Threads")
+  expect tab.texts(css(".split .line-number")) == ["7", "8"]
+  compare_again(tab, "START two", "")
+  expect ranked(tab) == []
+  tab.click("Threads")
+  tab.click("Undo the split of passing line 7 and failing line 8")
+  wait_for_comparison(tab)
+  tab.click("Races")
+  expect ranked(tab) == ["/d/y.json"]
+}
