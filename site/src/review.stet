@@ -1,7 +1,7 @@
 // What the person has decided about the findings, and the short list that follows from that.
 import json { Json }
 import ./comparing/comparison { Settings }
-import ./comparing/findings { Finding }
+import ./comparing/findings { Finding, spelled_alike }
 
 pub type Verdict = undecided | suspect | dismissed
 
@@ -17,6 +17,18 @@ pub Review is Json
 
 pub fn Review.verdict(self, id: Str) -> Verdict { @verdicts.get(id) else :undecided }
 pub fn Review.note(self, id: Str) -> Text { @notes.get(id) else "" }
+
+// Ids that were saved before there were excerpts may have number signs. What's been decided since
+// comes first.
+pub fn Review.with_current_ids(self) -> Review {
+  var review = self
+  for id, verdict in @verdicts {
+    _ = review.verdicts.get_or_insert(spelled_alike(id), verdict)
+  }
+
+  for id, note in @notes { _ = review.notes.get_or_insert(spelled_alike(id), note) }
+  review
+}
 
 pub const most_unmarked = 10
 

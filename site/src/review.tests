@@ -40,3 +40,16 @@ test "a review that was saved before there were excerpts still loads, and is of 
   expect review.settings.splits == [Split { passing: 4, failing: 7 }]
   expect review.settings.format.thread_field == "[2]" and review.settings.bounds.is_empty()
 }
+
+test "a verdict and a note that were saved under a number sign still count, until they're changed" {
+  (write, read) = ("[a] wrote order #17\n", "[b] read order #17\n")
+  id = compare(write + read, read + write).findings[0].id
+  saved_id =
+    "order #17\norder #17\n[ <thread> ] read order # <id> \n[ <thread> ] wrote order # <id> "
+  var review = Review {}
+  (review.verdicts[saved_id], review.notes[saved_id]) = (:dismissed, "Fine.")
+  expect review.with_current_ids().verdict(id) == :dismissed
+  review.verdicts[id] = :undecided
+  expect review.with_current_ids().verdict(id) == :undecided
+  expect review.with_current_ids().note(id) == "Fine."
+}

@@ -6,7 +6,8 @@ import ./review { Review, Verdict, remaining, short_list, with_verdict }
 import ./reviews
 import ./session
 
-pub live decisions: Review = reviews.all.get(session.current.fingerprint) else Review {}
+pub live decisions: Review =
+  (reviews.all.get(session.current.fingerprint) else Review {}).with_current_ids()
 
 pub var shows_dismissed = false
 var chosen_id: Text? = none

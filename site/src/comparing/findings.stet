@@ -1,4 +1,5 @@
 // Gathers a resource's crossings into findings that a person can go through.
+import ../reading/line { without_number_signs }
 import ./alignment { Alignment }
 import ./clues { Clue, Evidence, score_of }
 import ./crossings { Crossing, Resource, is_race }
@@ -7,7 +8,8 @@ import ./crossings { Crossing, Resource, is_race }
 pub data Place { crossing: Crossing, clues: List<Clue> }
 
 // The places where the same two statements swapped on one resource, with the most suspicious first.
-// `id` stays the same when threads are paired differently, so that a verdict outlasts that.
+// `id` stays the same when threads are paired differently, or in another excerpt, so that a verdict
+// outlasts that.
 pub data Finding { key id: Text, resource: Resource, places: List<Place> }
   where not places.is_empty()
 
@@ -136,5 +138,12 @@ fn id_of(alignment: Alignment, resource: Resource, crossing: Crossing) -> Text {
   a = alignment.passing.events[crossing.first.step.passing].shape
   b = alignment.passing.events[crossing.second.step.passing].shape
   statements = if a < b { "{a}\n{b}" } else { "{b}\n{a}" }
-  "{resource.passing}\n{resource.failing}\n{statements}"
+  spelled_alike("{resource.passing}\n{resource.failing}\n{statements}")
+}
+
+// Whether a resource is "order #17" or "order 17" depends on which comes first in the excerpt, so
+// an id has it without the sign.
+pub fn spelled_alike(id: Str) -> Text {
+  [passing, failing, a, b] = id.split('\n').list() else return id
+  "{without_number_signs(passing)}\n{without_number_signs(failing)}\n{a}\n{b}"
 }

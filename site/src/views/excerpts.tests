@@ -255,3 +255,18 @@ test "a split keeps its lines when the texts change, and is listed only with the
   tab.click("Races")
   expect ranked(tab) == ["/d/y.json"]
 }
+
+test "a verdict outlasts a change in how the excerpt first spells its resource" {
+  above = "[main] wrote order #17|[main] START two"
+  tab = offered(
+    "{above}|[a] wrote order 17|[b] read order 17",
+    "{above}|[b] read order 17|[a] wrote order 17",
+  )
+  compare(tab)
+  expect ranked(tab) == ["order #17"]
+  tab.click("Dismiss")
+  compare_again(tab, "START two", "")
+  expect ranked(tab) == []
+  tab.click("Dismissed (1)")
+  expect ranked(tab) == ["order 17"]
+}
