@@ -21,5 +21,5 @@ textarea { width: 100%; field-sizing: fixed; font: 12px/1.5 var(--mono); white-s
 
 .fields { display: grid; grid-template-columns: repeat(auto-fit, minmax(min(300px, 100%), 1fr)); gap: 12px; align-items: start }
 .field input { max-width: 240px }
-.bounds { display: grid; grid-template-columns: repeat(2, minmax(0, 1fr)); gap: 6px 12px }
-.bounds small { grid-column: 1 / -1; color: var(--muted-foreground) }
+.bounds { display: grid; grid-template-columns: repeat(2, minmax(0, 1fr)); gap: 2px 12px }
+.bounds small { grid-column: 1 / -1; color: var(--muted-foreground); line-height: 1.4 }
