@@ -14,12 +14,15 @@ export const until = async (find) => {
 export const button = (label) =>
   [...document.querySelectorAll("button")].find((it) => it.textContent === label && !it.disabled);
 export const texts = (selector) => [...document.querySelectorAll(selector)].map((it) => it.textContent);
-export const offerLogs = async (logs) => {
+export const offerLogs = async (logs, startAt = "") => {
   (await until(() => button("Open your logs"))).click();
   const dataTransfer = new DataTransfer();
   logs.forEach((text, at) => dataTransfer.items.add(new File([text], ["pass.log", "fail.log"][at])));
   const slot = await until(() => document.querySelector(".slot"));
   slot.dispatchEvent(new DragEvent("drop", { dataTransfer, bubbles: true, cancelable: true }));
+  const field = document.querySelector(".bounds input");
+  field.value = startAt;
+  field.dispatchEvent(new Event("input", { bubbles: true }));
   await new Promise(requestAnimationFrame); // Until it's redrawn, Compare may be enabled from before.
   (await until(() => button("Compare"))).click();
 };

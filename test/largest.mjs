@@ -1,7 +1,8 @@
 #!/usr/bin/env node
 // Drops two logs of the largest allowed length on the built page, in Chromium, and checks that the
 // one race that's planted in them ranks first and cites the right lines. Then does so with two
-// that are all rows of one table, and with two in which nearly every line is left over.
+// that are all rows of one table, and with two in which nearly every line is left over. Last, it
+// compares an excerpt at the very end of the first two, which leaves out their other findings.
 import assert from "node:assert/strict";
 import { button, offerLogs, texts, until, withPage } from "./chromium.mjs";
 
@@ -61,14 +62,14 @@ function makeLeftoverLog(run, lineCount) {
 }
 
 // And this.
-async function compareInPage(logs) {
+async function compareInPage(logs, startAt) {
   const seconds = async (work) => {
     const start = performance.now();
     await work();
     return Math.round(performance.now() - start) / 1000;
   };
 
-  await offerLogs(logs);
+  await offerLogs(logs, startAt);
   const comparing = await seconds(() =>
     until(() => texts(".summary h2")[0]?.includes("pass.log") || texts("[role=alert].waiting")[0]));
   const found = { first: texts(".finding .name")[0], lines: texts(".quote .line-number") };
@@ -85,12 +86,13 @@ const cases = [
   [makeLog, "total", "2"],
   [makeRowLog, "table orders", "none"],
   [makeLeftoverLog, "/d/total.json", "none"],
+  [makeLog, "total", "none", "total="],
 ];
 const times = [];
-for (const [make, first, next] of cases) {
+for (const [make, first, next, startAt = ""] of cases) {
   await withPage(async (evaluate) => {
     const logs = `[1, 2].map((run) => (${make})(run, ${lineCount}, ${threadCount}))`;
-    const result = await evaluate(`(${compareInPage})(${logs})`);
+    const result = await evaluate(`(${compareInPage})(${logs}, "${startAt}")`);
     console.log(result);
     const lines = [lineCount - 2, lineCount - 1, lineCount - 2, lineCount - 1].map(String);
     assert.deepEqual(result.found, { first, lines, next });
