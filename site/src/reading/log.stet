@@ -44,6 +44,16 @@ pub spec fn is_excerpt_of(log: Log, text: Str, bounds: Bounds) -> Bool {
   }
 }
 
+// An excerpt is read just as a log of only its lines would be, whatever is above or below it.
+pub proof fn reads_as_if_cut(whole: Str, bounds: Bounds, cut: Str, format: Format) {
+  require bounds.excerpt_of(whole.lines()) is some(excerpt)
+    and cut.lines() == whole.lines()[excerpt.from..excerpt.to]
+
+  claim if Log(whole, format, bounds) returns found {
+    if Log(cut, format) returns by_hand { found.events == by_hand.events }
+  }
+}
+
 fn read_events(lines: [Str], format: Format) -> List<Event> {
   claim result.size == lines.size and every at, event in result { event.text == lines[at] }
 
