@@ -39,8 +39,9 @@ the text are dropped.
   is empty.
 - It stops at the first later line that has the Stop text, so never at its own first line. Both
   lines are included. If that field is empty, or no later line has the text, it runs to the end.
-- The dialog gives each excerpt's number of lines and the threads near its start, and says if the
-  Stop text wasn't found. If a log lacks the Start text, it says which, and won't compare.
+- The dialog gives each excerpt's number of lines and its threads, and says if the Stop text wasn't
+  found. As for a whole log, it names up to four threads, from the first 30 KB. If a log lacks the
+  Start text, it says which, and won't compare.
 
 The races, scores, pairings, counts and warnings are those that you'd get by cutting the logs by
 hand, and the timelines and the tabs show only the excerpts. But **lines keep their numbers from the
@@ -137,8 +138,9 @@ plain comparison of every two lines.
 
 **Every finding points to the exact lines in both original logs.** It's proved that:
 
-- Each line that a finding cites is, letter for letter, the line of that number in the text that was
-  compared, and the lines cited from one log are the counterparts of those from the other.
+- Each line that a finding cites is, letter for letter, the line of that number in the whole log,
+  even if only an excerpt was compared. The lines cited from one log are the counterparts of those
+  from the other.
 - Cutting a line into colored pieces loses and changes nothing. The page draws the citation's own
   text that way.
 - For each finding on the short list, the report has the four lines of its best place, each with its
@@ -148,14 +150,23 @@ plain comparison of every two lines.
 Decoding a file, what the page draws, and the log that a line's number opens are only tested. So is
 that the report puts each quote under its own heading, and has no others.
 
+**Nothing outside the excerpts affects a race, a score or a pairing.** It's proved that an excerpt
+starts and stops where the rules above say, that it's the whole log if both fields are empty, and
+that its lines are read just as they would be in a log that had no others. That the findings,
+scores, pairings, counts and warnings then come out the same is only tested, on generated logs
+against ones that were cut by hand. Dropping the spaces, what the dialog, the page and the report
+say of the excerpts, and keeping verdicts, notes and corrections when the texts change are only
+tested too.
+
 It's also proved that:
 
 - Findings are in order of score. The scores themselves are only tested.
 - A finding's line counts as a write just when it was read as writing that resource, whatever else
   the line does. A reworded step does so just when either of its lines was. Reading the verbs is
   only tested.
-- A comparison in which either log has fewer than two threads always has a warning. The wording of
-  the warnings, and showing them on the page and in the exported list, are only tested.
+- A comparison in which either log, or its excerpt, has fewer than two threads always has a warning.
+  The wording of the warnings, and showing them on the page and in the exported list, are only
+  tested.
 - The short list is just the suspects or, if there are none, the top ten that aren't dismissed, in
   order of rank. That no two findings share a verdict is only tested.
 
@@ -264,6 +275,8 @@ refuses any code that sends a request, loads an address or follows a link (packa
     The step then also races with lines on their whole.
   - A finding is known by its passing lines' statements, so a reworded swap joins any others of
     those statements, and shares their verdict and note.
+- **An excerpt** is one unbroken stretch of lines, so it has any that other tests logged meanwhile.
+  `START test1` is also found in `START test10`, and the first line that has it counts.
 - A log may have 100,000 lines and 20 MB. Two of 100,000 lines take five to ten seconds, in a
   worker, even if nearly every line is left over (test/largest.mjs). Only the first 2,000 bytes of a
   line are compared. The search on one resource stops at 50,000 swaps, and the page and the report
