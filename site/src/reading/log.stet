@@ -59,7 +59,10 @@ fn read_events(lines: [Str], format: Format) -> List<Event> {
 
   var events = List<Event>(), spellings = Map<Text, Text>()
   for line in lines {
-    var event = read_event(line, format, events.last()?.thread else no_thread)
+    // Where files were joined, an excerpt may start with a byte order mark, just as a file may.
+    unmarked = if events.is_empty() { line.trim_prefix("\u{feff}") } else { line }
+    var event = read_event(unmarked, format, events.last()?.thread else no_thread)
+    event.text = line
     spell_alike(edit event.touches, edit spellings)
     events.push(event)
   }

@@ -295,3 +295,8 @@ test "the texts are found past the part of a line that's compared" {
   log = Log("a\n{long}GO\n{long}STOP\nb", bounds: Bounds { start: "GO", stop: "STOP" })
   expect (log.skipped, log.events.size) == (1, 2)
 }
+
+test "a byte order mark at the start of an excerpt doesn't hide its thread" {
+  log = Log("[a] one\n\u{feff}[b] GO", bounds: Bounds { start: "GO" })
+  expect log.events[0] == Event { ..Log("[b] GO").events[0], text: "\u{feff}[b] GO" }
+}
