@@ -89,91 +89,85 @@ also make or break a match.
 
 ## The rules, and what's proved
 
+**The proofs start from how the lines were read.** Which words are threads, identifiers, resources
+and verbs is a guess, and is only tested, in part on generated lines. A wrong guess can hide a race
+or make one up, with no warning. The next section has the limits, and REVIEWS.md has known bugs.
+
 **An identifier in one log stands for only one in the other, throughout.** It's proved that the
 pairing is one to one, whatever is guessed or chosen by hand, and that two lines are aligned only if
-their threads and all their identifiers are paired with each other. Matching reworded lines is
-proved to leave the pairing as it was. Which words are identifiers, and whether the guesses are good
-ones, is only tested. That includes generated lines about things whose numbers change between the
-runs, both consistently and not.
+their threads and all their identifiers are paired with each other. Whether the right ones are
+paired is only tested.
 
 **A line has at most one counterpart.** That's proved, and so is that a reworded match:
 
-- never displaces an aligned line, crosses an aligned line or another match of its thread, or joins
-  two lines that you've split;
-- joins lines on paired threads that were both read as naming a resource, with the same name apart
-  from identifiers that are paired, and not just as naming parts of one whole.
+- never changes the pairing, displaces an aligned line, crosses an aligned line or another match of
+  its thread, or joins two lines that you've split;
+- joins lines on paired threads that name the same resource, leaving aside the identifiers in its
+  name. That those are paired with each other, so that one order isn't taken for another, is only
+  tested.
 
-Those would hold if nothing matched. That lines do match, that each takes the first that fits, and
-the rules on wording and jobs are only tested, in part on generated logs against a plain model that
-tries every two lines. Saving and undoing splits, and which words are highlighted, are only tested
-too.
+The other rules on which lines match are only tested, in part against a plain model that tries every
+two lines.
 
 **Reordered events that share no resource are never reported as a race.** It's proved that the two
 events of every finding are on different threads, are in opposite orders in the two logs, and were
-read as touching the finding's resource in each. Reading a resource's name from a line is a
-heuristic, and is only tested, in part on generated lines about things that are known to be the same
-or not.
+read as touching the finding's resource in each.
 
-**Two parts of one whole never race.** A row or a key is a part of its table, and a URL with a query
-is a part of the URL without one. Nothing else is a whole. It's proved that no finding on a whole
-has two lines that were both read as naming parts of it. Two lines on the same part race on that
-part, and a line that names only the whole races with a line on any part, by the next rule. Reading
-which part of which whole a line names is only tested, on generated lines in many wordings.
+**Two parts of one whole never race on it.** A row or a key is a part of its table, and a URL with a
+query is a part of the URL without one. Nothing else is a whole. It's proved that no finding on a
+whole has two lines that were both read as naming parts of it.
 
-**Threads that touch one resource in opposite orders are reported.** Call it a swap when two steps
-on different threads are in opposite orders, and each was read as naming the resource in both logs:
-at the same place if its lines are aligned, and anywhere if they're reworded. One of the two, but
-not both, may name a part of it. It's proved that:
+**Threads that touch one resource in opposite orders are reported.** This is proved only for lines
+that were aligned or matched, and finding those is only tested. A line with no counterpart is in no
+finding, and that can happen just because it changed places with another line of its own thread.
+
+A *swap* is two such lines on different threads that name one resource in both logs, and are in
+opposite orders. One of the two may name just a part of it. It's proved that:
 
 - For every swap, a finding on that resource shows the same thread overtaking the same other one,
   unless the search on that resource was cut short. If those threads have no other such swap, it's
-  shown at its very lines.
+  shown at its very lines. That each separate run of swaps is shown is only tested.
 - A search is cut short only on a resource that has at least 50,000 different swaps, and the
   comparison then has a warning.
-
-The proof starts from the lines that were aligned or matched and the threads and resources that were
-read, so it would hold if there were none. That those are found is only tested, as is that two
-threads get a place for each separate run of swaps. Both are tested on generated logs, against a
-plain comparison of every two lines.
 
 **Every finding points to the exact lines in both original logs.** It's proved that:
 
 - Each line that a finding cites is, letter for letter, the line of that number in the whole log,
   even if only an excerpt was compared. The lines cited from one log are the counterparts of those
   from the other.
-- Cutting a line into colored pieces loses and changes nothing. The page draws the citation's own
-  text that way.
+- Cutting a line into colored pieces loses and changes nothing.
 - For each finding on the short list, the report has the four lines of its best place, each with its
   file's name and its number, and the right numbers for up to five other places. A quote differs
   from its line only by an indent after any carriage return, which Markdown needs.
 
-Decoding a file, what the page draws, and the log that a line's number opens are only tested. So is
-that the report puts each quote under its own heading, and has no others.
+Decoding a file is only tested. So is that the report puts each quote under its own heading, and has
+no others.
 
 **Nothing outside the excerpts affects a race, a score or a pairing.** It's proved that an excerpt
 starts and stops where the rules above say, that it's the whole log if both fields are empty, and
 that its lines are read just as they would be in a log that had no others. That the findings,
 scores, pairings, counts and warnings then come out the same is only tested, on generated logs
-against ones that were cut by hand. Dropping the spaces, what the dialog, the page and the report
-say of the excerpts, and keeping verdicts, notes and corrections when the texts change are only
-tested too.
+against ones that were cut by hand.
+
+**The short list is just the suspects or, if there are none, the top ten that aren't dismissed.**
+That's proved, given each finding's verdict, and so is that it's in order of rank. That a verdict or
+a note stays with its own finding is only tested. One can go missing when you add a resource or
+change the excerpts (REVIEWS.md).
 
 It's also proved that:
 
 - Findings are in order of score. The scores themselves are only tested.
 - A finding's line counts as a write just when it was read as writing that resource, whatever else
-  the line does. A reworded step does so just when either of its lines was. Reading the verbs is
-  only tested.
+  the line does. A reworded step does so just when either of its lines was.
 - A comparison in which either log, or its excerpt, has fewer than two threads always has a warning.
-  The wording of the warnings, and showing them on the page and in the exported list, are only
-  tested.
-- The short list is just the suspects or, if there are none, the top ten that aren't dismissed, in
-  order of rank. That no two findings share a verdict is only tested.
 
-The proofs are about calls that return, and don't rule out a panic. The page itself is only tested,
-in Chromium. That includes a worker that's missing or breaks (test/failed_worker.mjs). The page then
-says so, shows no findings, and tries again when you open the same logs or reload. The compiler
-refuses any code that sends a request, loads an address or follows a link (package.stet).
+**The page itself is only tested,** in Chromium. That takes in the dialog, all that the page draws
+and saves, and the warnings' wording and display, there and in the report. It also takes in a worker
+that's missing or breaks (test/failed_worker.mjs). The page then says so, shows no findings, and
+tries again when you open the same logs or reload.
+
+The proofs don't rule out a crash, or a comparison that never ends. The compiler refuses any code
+that sends a request, loads an address or follows a link (package.stet).
 
 ## What it understands, and its limits
 
