@@ -31,7 +31,7 @@ order.
    - Right: it's still dismissed, as in the ticket's case 8. The same lines swap in both comparisons.
    - Seen: Ranked (1), Dismissed (0). It's back as Likely · 60, citing passing lines 2 and 4 in place
      of 2 and 3. In a like pair of logs, a suspect's mark and note were gone too. They come back
-     only with the first texts.
+     with the first texts.
 
 3. **A thread with a long name is ignored, and its race is missed with no warning.**
    - Both logs start `[main] INFO starting | [http-1] INFO ready`. Then, swapped:
@@ -72,7 +72,7 @@ order.
 
 ### Gaps for the owner to decide
 
-README.md allows each of these, and I saw each. None has a warning.
+README.md allows or names most of these, and I saw each. None has a warning.
 
 - **A line that moves within its thread can hide a race.** Passing: `[a] wrote /d/x.json |
   [b] read /d/x.json | [b] heartbeat`. Failing: those three in reverse. There's no finding, though
