@@ -356,3 +356,24 @@ test "whatever marks a key's braces hold are part of it" {
   expect races("wrote {one}", "wrote {other}") == []
   expect races("wrote {one}", "read {one}").size == 1
 }
+
+test "what a bare name is for tells two things apart" {
+  (write, read) = ("updated balance for account 17", "read balance for account 18")
+  expect races(write, read) == []
+  expect races("updated cart for user alice", "read cart for user bob") == []
+  expect races(write, "read balance for account 17") == ["balance for account 17"]
+  expect races(write, read, watched: ["balance"]) == ["balance"]
+}
+
+test "a file or a lock is shared whatever it's for, and so is a name that's for a request" {
+  expect races("wrote /d/x.json for user 1", "read /d/x.json for user 2") == ["/d/x.json"]
+  expect races("acquired lock audit for order 17", "acquired lock audit for order 18")
+    == ["lock audit"]
+  expect races("wrote counter for request 17", "read counter for request 18") == ["counter"]
+}
+
+test "an object that leads to a table or a queue gives way to it" {
+  expect races("wrote rows to table users", "read rows from table orders") == []
+  expect races("wrote batch to queue mail", "read batch from queue jobs") == []
+  expect races("wrote rows to table orders", "truncated table orders") == ["table orders"]
+}
