@@ -28,6 +28,13 @@ table Kind   | names: Str            | wordings: Str {
   iso_day    | "08|09|10"            | "report 2027-01-%|the report '2027-01-%'|report[2027-01-%]"
   worded_day | "08|09|10"            | "report % Jan 2027|report id=% Jan 2027"
   user_day   | "08|09|10"            | "invoice 17 2027/01/%|invoice id=17 2027/01/%"
+  credit     | "17|42|1001"          | "credit for account %|the credit for the account #%"
+  cart       | "alice|emily|fred"    | "cart for user %|the cart for user '%'"
+  receipt    | "o-1|o-2|5f3a"        | "receipt for %|the receipt for the '%'"
+  indexed    | "/a/b|c.csv|/d/7"     | "%|index for %|index for the file '%'"
+  filed      | "sales|fees|t3"       | "table %|rows to table %|rows from the % table|5 rows in table=%"
+  copied     | "tax|rates|t4"        | "copy of table %|account 5 in table %|data into table '%'"
+  queued     | "mail|jobs|q-1"       | "queue %|batch to queue %|message from the % queue|job 5 in queue %"
 }
 
 table Ending | text: Str {
@@ -85,12 +92,30 @@ test "two lines race just when they're about the same thing, however they're wor
   }
 }
 
+// How long a thing was held, or on whose behalf. % is a number.
+const occasions: List<Text> = [
+  "%ms", "% s", "% minutes", "%h", "%d", "%hrs", "%d4h", "% weeks", "PT%S", "00:00:0%",
+  "ten seconds", "one day", "request %", "the request #%", "req %", "req-%", "request-%",
+  "request_id r%", "requestId %", "request_id=%", "HTTP request %", "client req-%", "trace a%",
+  "trace-a%", "traceId a%", "span %", "thread %", "thread main", "main thread", "Thread-%",
+  "pool-1-thread-%", "ThreadPoolExecutor-0_%", "worker-%", "worker %", "T%", "goroutine %", "tid %",
+]
+
+test "a thing is the same thing, for whatever duration, request, trace or thread it's touched" {
+  thing = each("counter", "metrics.hits", "account 17", "order-81", "lock audit", "/d/x.json")
+  for occasion in occasions {
+    (a, b) = ("[a] updated {thing} for {occasion.replace("%", "7")}", "[b] read {thing}")
+    expect (a, races("{a}|{b}", "{b}|{a}")) == (a, ["{thing} is {thing}"])
+  }
+}
+
 // Things whose numbers change between the runs. Those of one series are numbered together, as an
 // account, its lock and its balance are.
 table Numbered | series: Int | wordings: Str {
   account      | 0           | "account %|the account #%|account[%]|account id=%|account with id %"
   lock         | 0           | "lock on account %|exclusive lock on account #%|lock on account id=%"
   balance      | 0           | "balance of account %|the balance of the account #%"
+  credit       | 0           | "credit for account %|the credit for the account #%"
   order        | 1           | "order '%'|order #%|order id=%|order order_id=%|order number %"
   queue        | 2           | "queue %|the queue #%|Queue %|queue %, then wrote queue %"
   connection   | 3           | "connection conn-%|the connection 'conn-%'"
@@ -109,9 +134,10 @@ table Numbered | series: Int | wordings: Str {
   tagged       | 16          | "key user:\{%}:name|key=user:\{%}:name"
   named        | 17          | "User(name=%)|User\{key='%', age=3}"
   temporary    | 18          | "/tmp/%/out.txt|output to '/tmp/%/out.txt'"
+  filed        | 19          | "table t-%|rows to table t-%|rows from the t-% table"
 }
 
-const series_count = 19
+const series_count = 20
 
 const temporary_names = [
   "tmpabcxyz", "tmpk3jx9a", "tmp_qwerty", ".tmpXqZwRt", "tmp.PqRsTuVwXy", "tmp.4821937465",
