@@ -216,8 +216,20 @@ that sends a request, loads an address or follows a link (package.stet).
     It's paired like a date in a path. It doesn't join a path, an address, a key such as
     `stock:sku-12` or a name that you've added.
   - Braces inside a key are part of it, as in `user:{17}:name` and `key cart.{17}`.
-  - Where the object leads by `to`, `into`, `from`, `of` or `in` to a path, a URL or a data file,
-    that's the resource, and the object isn't one.
+  - If the object is a bare name, which is one word with no digit, `for` joins what follows just as
+    `of` does: `balance for account 17`, `cart for user alice`. A duration, a request, a trace or a
+    thread doesn't join, and nothing joins a path or `lock audit`.
+    - A line can't always settle this. `counter for job 1` and `counter for job 2` are two things,
+      and so are `balance for account 17` and `balance of account 17`, until you add the bare name
+      on the Resources tab. A request or a thread is known only by its words, as in `req-7`,
+      `trace ab12`, `worker 3` or `T2`, so `for r-7` and `for exec-1` do join.
+    - The other way, nothing joins in `cart for alice`, `cart for user=alice`, `stock in shop 17`,
+      `order, id=17` or `account balance for user 17`, so different ones can race.
+  - Where the object leads by `to`, `into`, `from`, `of` or `in` to a path, a URL, a data file, or a
+    named table or queue, that's the resource, and the object isn't one. So `account 17 in table t`
+    races with `account 18 in table t`. After `for`, a bare name gives way to a path too.
+    - Only the first table or queue counts, and at most one word may come between the object's name
+      and its `to`. So `rows for request 7 to table t` is on `rows`, as is `rows to t`.
   - A path or a URL is taken whole, with any query: `/data/day=1/a`, `copy(1).txt`, `/item?id=7`. It
     ends at a space, a comma or a last `=` that gives a value, as in `/config/size=5`, unless it's
     in quotes.

@@ -3,6 +3,7 @@ import ./phrases { Phrase }
 import ./resources {
   has_digit, is_inflected, is_number, is_path, is_source_file, is_verb, label_of,
 }
+import ./threads { is_t_number, speaks_of_thread }
 import ./vocabulary { container_nouns, generic_nouns }
 
 // The words that a name goes on with, each after a space. `last` is the index of its last phrase.
@@ -51,7 +52,7 @@ pub fn rest_of_object(phrases: [Phrase], object: Int) -> Rest {
     }
   }
 
-  owner_of(phrases, object) else Rest { last: object }
+  owner_of(phrases, object, "of") else Rest { last: object }
 }
 
 // What follows a name that a noun has introduced, as in "cache entry 17". After a key's or a
@@ -70,26 +71,70 @@ pub fn rest_of_name(phrases: [Phrase], name: Int) -> Rest {
 }
 
 // As in "of account 17" or "of the order-81", but not "of records" or "of 5".
-fn owner_of(phrases: [Phrase], object: Int) -> Rest? {
-  if word_at(phrases, object + 1) != "of" { return none }
+fn owner_of(phrases: [Phrase], object: Int, link: Str) -> Rest? {
+  if word_at(phrases, object + 1) != link { return none }
   owner = if word_at(phrases, object + 2) == "the" { object + 3 } else { object + 2 }
   if not is_word(phrases, owner) { return none }
   if is_identifier(phrases, owner) {
-    return Rest { text: " of {phrases[owner].text}", last: owner }
+    return Rest { text: " {link} {phrases[owner].text}", last: owner }
   }
 
   rest = rest_of_object(phrases[..min(phrases.size, owner + 3)], owner)
   if rest.last == owner { return none }
-  Rest { text: " of {phrases[owner].text}{rest.text}", last: rest.last }
+  Rest { text: " {link} {phrases[owner].text}{rest.text}", last: rest.last }
+}
+
+// Whether a verb's object is a bare name that "for" follows. "order-81" and "lock audit" already
+// say which they are.
+pub fn is_bare_before_for(phrases: [Phrase], object: Int) -> Bool {
+  word_at(phrases, object + 1) == "for"
+    and not has_digit(phrases[object].text)
+    and not vocabulary.lock_nouns.has(label_of(phrases, object))
+}
+
+// As in "for account 17". How long it was for, or for which request or thread, doesn't say which.
+pub fn purpose_of(phrases: [Phrase], object: Int) -> Rest? {
+  rest = try owner_of(phrases, object, "for")
+  words = phrases[object + 2..rest.last + 1].filter(it => it.lower != "the")
+  first = try words.first()
+  is_occasion = is_duration(first.lower)
+    or vocabulary.time_units.has(phrases[rest.last].lower)
+    or is_t_number(first.lower)
+    or words.any(it => speaks_of_thread(it.lower) or speaks_of_request(it.lower))
+  if is_occasion { none } else { rest }
+}
+
+// As "2d", "3hrs", "1d4h" and "PT5S" are.
+fn is_duration(word: Str) -> Bool {
+  text = word.trim_prefix("pt")
+  units = text.bytes.map(c => if c is '0'..='9' | '.' { ' ' } else { c }).utf8_lossy()
+  text.get(0)?.is_digit() == true
+    and units.words()
+      .list()
+      .all(unit => vocabulary.time_units.has(unit) or unit is "d" | "h" | "m" | "s" | "w")
+}
+
+// As "request", "req-81", "trace_id" and "traceId" do.
+pub fn speaks_of_request(word: Str) -> Bool {
+  letters = word[..word.bytes.find_where(c => c is not 'a'..='z') else word.size]
+  vocabulary.request_words.has(letters.trim_suffix("id"))
 }
 
 // The path that a name leads to, as in "output to /tmp/a" or "test data from the input file a.csv".
 pub fn path_after(phrases: [Phrase], last: Int) -> Int? {
+  path_led_by(phrases, try link_after(phrases, last))
+}
+
+// The "to" or the like that leads on from a name. One more word may come before it.
+pub fn link_after(phrases: [Phrase], last: Int) -> Int? {
   next = word_at(phrases, last + 1)
   is_skipped =
     not next.is_empty() and next != "and" and not vocabulary.fillers.has(next) and not is_verb(next)
   link = if is_skipped { last + 2 } else { last + 1 }
-  if not vocabulary.links.has(word_at(phrases, link)) { return none }
+  if vocabulary.links.has(word_at(phrases, link)) { link } else { none }
+}
+
+pub fn path_led_by(phrases: [Phrase], link: Int) -> Int? {
   for at in link + 1..phrases.size {
     if phrases[at].gap == :other { return none }
     word = phrases[at].lower

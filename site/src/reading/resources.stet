@@ -3,10 +3,11 @@
 import ./containers { container_of }
 import ./loggers { find_logger }
 import ./names {
-  identifier_after, is_identifier, is_plain_name, is_record_id, path_after, rest_of_name,
-  rest_of_object, word_at,
+  identifier_after, is_bare_before_for, is_identifier, is_plain_name, is_record_id, path_after,
+  path_led_by, purpose_of, rest_of_name, rest_of_object, word_at,
 }
 import ./phrases { Phrase, phrases_of }
+import ./stores { find_stores, store_after }
 import ./tables { find_rows, find_tables }
 import ./threads { Span }
 import ./tokens { Token }
@@ -55,7 +56,7 @@ pub fn find_touches(line: Str, tokens: [Token], watched: [Text]) -> List<Touch> 
     touches.push(Touch { ..row.table.touch(phrases), access: touch.access, is_partial: true })
   }
 
-  tables = find_tables(phrases, watched)
+  tables = find_tables(phrases, watched) + find_stores(phrases, watched)
   others = List
     .filled_by(phrases.size, at => at)
     .filter_map(at => name_at(phrases, at, watched))
@@ -98,6 +99,10 @@ fn without_query(name: Str) -> Str? {
 // `first` and `last` are the indexes of the phrases that a name starts and ends with.
 pub data Name { text: Text, first: Int, last: Int }
 
+fn Name.of(phrases: [Phrase], at: Int) -> Name {
+  Name { text: phrases[at].text, first: at, last: at }
+}
+
 pub fn Name.overlaps(self, other: Name) -> Bool { @first <= other.last and other.first <= @last }
 
 fn Name.span(self, phrases: [Phrase]) -> Span {
@@ -115,19 +120,26 @@ pub fn name_at(phrases: [Phrase], at: Int, watched: [Text]) -> Name? {
   start = resource_at(phrases, at) else try watched_at(phrases, at, watched)
   if is_complete(phrases, at, watched) { return Name { text: start, first: at, last: at } }
   if phrases[at].is_number() and watched.has(phrases[at - 1].text) { return none }
-  rest = if is_object(phrases, at) {
-    if only_describes(phrases, at, watched) { return none }
-    rest_of_object(phrases, at).with_date(phrases)
-  } else {
-    rest_of_name(phrases, at)
-  }
-
+  if is_object(phrases, at) { return object_at(phrases, at, start, watched) }
+  rest = rest_of_name(phrases, at)
   led_to = path_after(phrases, at) else path_after(phrases, rest.last)
-  if phrases[at].gap != :field and led_to is some(path) {
-    return Name { text: phrases[path].text, first: path, last: path }
-  }
-
+  if phrases[at].gap != :field and led_to is some(path) { return Name.of(phrases, path) }
   Name { text: start + rest.text, first: at, last: rest.last }
+}
+
+// A verb's object gives way to the path, the table or the queue that it leads to.
+fn object_at(phrases: [Phrase], at: Int, start: Str, watched: [Text]) -> Name? {
+  if only_describes(phrases, at, watched) { return none }
+  is_bare = is_bare_before_for(phrases, at)
+  purpose = if is_bare { purpose_of(phrases, at) } else { none }
+  rest = (purpose else rest_of_object(phrases, at)).with_date(phrases)
+  led_to = path_after(phrases, at)
+    else (if is_bare { path_led_by(phrases, at + 1) } else { none })
+    else path_after(phrases, rest.last)
+  if led_to is some(path) { return Name.of(phrases, path) }
+  store_after(phrases, at, watched)
+    else store_after(phrases, rest.last, watched)
+    else Name { text: "{start}{rest.text}", first: at, last: rest.last }
 }
 
 // Whether a name comes from a verb or a lock, and not from a noun such as "table".

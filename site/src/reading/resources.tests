@@ -65,7 +65,7 @@ test "what only goes on with the sentence doesn't" {
   rests = [
     "successfully", "atomically", "again", "twice", "OK", "failed", "completed", "took 5ms", "5ms",
     "5 s", "2min", "1m30s", "5 minutes ago", "64KB", "512 bytes", "3 times", "a second time",
-    "size=5", "sha256=ab12", "request_id=r-12", "version 3", "file", "for order-81", "of records",
+    "size=5", "sha256=ab12", "request_id=r-12", "version 3", "file", "for req-81", "of records",
     "(attempt 2)", "(2 left)", "while busy", "using mmap", "didn't work", "= 5", "size:5",
     "/src/till.go:12", "[ok]", "(cached)",
   ]
@@ -99,6 +99,41 @@ test "a path that the object doesn't lead to is another resource" {
 
   expect touches("wrote /tmp/a to /tmp/b") == ["write /tmp/a", "write /tmp/b"]
   expect touches("wrote ledger in /src/till.go:12") == ["write ledger"]
+}
+
+test "a table or a queue takes an object's place, whatever the verb and the object" {
+  verb = each("wrote", "deleted", "pushed")
+  for object in [
+    "rows", "the message", "5 new rows", "account 17", "its test results", "'my notes'",
+  ] {
+    for rest in [
+      "to queue mail",
+      "from the mail queue",
+      "into queue=mail",
+      "in queue 'mail' again",
+    ] {
+      line = "{verb} {object} {rest}"
+      expect (line, touches(line)) == (line, ["write queue mail"])
+    }
+  }
+
+  expect touches("wrote balance for account 17 to table orders") == ["write table orders"]
+  expect touches("wrote rows to table orders", ["orders"]) == ["write orders"]
+  expect touches("wrote rows to table orders", ["rows"]) == ["write rows", "write table orders"]
+}
+
+test "an object stays if it leads to no table or queue that has a name" {
+  rests = [
+    "to the table", "to the queue, slowly", "to queue size=5", "while idle in queue mail",
+    "and slept in queue mail", "in cache users",
+  ]
+  for rest in rests {
+    expect (rest, touches("wrote ledger {rest}")) == (rest, ["write ledger"])
+  }
+
+  expect touches("wrote ledger 5 due to queue overflow") == ["write ledger 5"]
+  expect touches("deleted key k1 from queue jobs") == ["write queue jobs key k1"]
+  expect touches("moved job from queue q1 to queue q2") == ["unknown queue q1", "unknown queue q2"]
 }
 
 test "an object that only describes a resource isn't another" {

@@ -118,7 +118,12 @@ fn bare_name(tokens: [Token], at: Int) -> Span? {
   if is_numbered or is_main { Span { from: at, to: at + 1 } } else { none }
 }
 
-fn is_t_number(word: Str) -> Bool { word.strip_prefix("t")?.parse_digits(10) is not none }
+// As "thread", "goroutine", "worker-3" and "MainThread" do, in lower case.
+pub fn speaks_of_thread(word: Str) -> Bool {
+  word.contains("thread") or word.contains("worker") or is_thread_field(word.cut('-').0)
+}
+
+pub fn is_t_number(word: Str) -> Bool { word.strip_prefix("t")?.parse_digits(10) is not none }
 
 // A field of the line itself, as in `thread=main` or `"thread": "Test worker"`, and not words in
 // its message. Only at `start`, where the header ends, will `goroutine 12` do.

@@ -12,6 +12,9 @@ pub const thread_fields =
 // A number in one of these fields says when the line was written.
 pub const time_fields = word_set("ts time timestamp uptime")
 
+// These say which request a line belongs to.
+pub const request_words = word_set("request req trace span correlation")
+
 // A record's first field says which record it is, if it's one of these.
 pub const record_ids = word_set("id name key")
 
@@ -120,6 +123,11 @@ pub const inflected_names = word_set("""
   alfred mildred mohamed mohammed wilfred winifred beverly kimberly shelly sterling beijing
   billing checking pricing shipping staging marketing engineering
   hourly nightly weekly monthly yearly assembly family supply
+  """)
+
+pub const time_units = word_set("""
+  sec secs second seconds min mins minute minutes hr hrs hour hours day days week weeks month months
+  year years milliseconds microseconds nanoseconds
   """)
 
 // A number with one of these says how long or how much, and not which.

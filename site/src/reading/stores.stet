@@ -1,0 +1,46 @@
+// Finds the table or the queue that a verb's object leads to, as in "wrote rows to table users".
+import ./containers { name_beside }
+import ./names { is_plain_name, link_after, word_at }
+import ./phrases { Phrase }
+import ./resources { Name, is_complete, is_data_verb, is_verb, name_at }
+import ./vocabulary { fillers, nouns }
+
+// As many as "the 5 new rows" has.
+const most_object_words = 4
+
+// The object needn't be a name, as "message" and "5 rows" aren't. But one with a noun, such as
+// "key k1", is a part of what it leads to.
+pub fn find_stores(phrases: [Phrase], watched: [Text]) -> List<Name> {
+  if not phrases.any(it => is_store(it.lower)) { return [] }
+  var stores = List<Name>()
+  for verb, phrase in phrases {
+    if not is_data_verb(phrase.lower) { continue }
+    for last in verb + 1..=verb + most_object_words {
+      word = word_at(phrases, last)
+      if word is "the" | "a" | "an" { continue }
+      if word is "" | "and" or fillers.has(word) or nouns.has(word) or is_verb(word) { break }
+      if vocabulary.grammar_words.has(word) and not vocabulary.pronouns.has(word) { break }
+      stores.push(store_after(phrases, last, watched) else continue)
+      break
+    }
+  }
+
+  stores
+}
+
+// The named table or queue that the name ending at `last` leads to. A row of a table isn't one.
+pub fn store_after(phrases: [Phrase], last: Int, watched: [Text]) -> Name? {
+  link = try link_after(phrases, last)
+  if phrases[link - 1].lower is "due" | "according" | "prior" { return none }
+  start = if word_at(phrases, link + 1) is "the" | "a" { link + 2 } else { link + 1 }
+  noun = if is_plain_name(phrases, start) { start + 1 } else { start }
+  kind = word_at(phrases, noun)
+  if not is_store(kind) or (noun > start and phrases[noun].is_key) { return none }
+  name = try name_beside(phrases, noun)
+  next = phrases.get(max(noun, name.last) + 1)?.lower else ""
+  if phrases[name.first].is_key or (kind == "table" and next is "row" | "key") { return none }
+  if is_complete(phrases, name.first, watched) { return name_at(phrases, name.first, watched) }
+  Name { ..name, text: "{kind} {name.text}" }
+}
+
+fn is_store(noun: Str) -> Bool { noun is "table" | "queue" }
