@@ -377,3 +377,30 @@ test "an object that leads to a table or a queue gives way to it" {
   expect races("wrote batch to queue mail", "read batch from queue jobs") == []
   expect races("wrote rows to table orders", "truncated table orders") == ["table orders"]
 }
+
+// The threads and the findings, when the two lines swap after the main thread has started.
+fn threads_and_places(first: Str, second: Str) -> (List<Text>, List<(Text, List<Int>)>) {
+  found = compared("[main] starting|{first}|{second}", "[main] starting|{second}|{first}")
+  places = found.findings.map(finding => {
+    (passing, failing) = (
+      cite(found.alignment, finding.best().crossing, :passing),
+      cite(found.alignment, finding.best().crossing, :failing),
+    )
+    (finding.resource.passing, [passing.0, passing.1, failing.0, failing.1].map(it => it.number))
+  })
+
+  (found.alignment.passing.threads().keys(), places)
+}
+
+test "a thread's name is taken whole, with its spaces and brackets" {
+  (layout, a, b): (Text, Text, Text) = each(
+    ("[%]", "writer thread 1", "reader thread 1"),
+    ("[%]", "elasticsearch[node-1][write][T#1]", "elasticsearch[node-1][search][T#1]"),
+    ("thread=%", "pool[io]-1", "pool[io]-2"),
+    ("[thread=% req=5]", "a", "b"),
+  )
+  expect threads_and_places(
+    "{layout.replace("%", a)} wrote /d/x.json",
+    "{layout.replace("%", b)} read /d/x.json",
+  ) == (["main", a, b], [("/d/x.json", [2, 3, 2, 3])])
+}
