@@ -83,3 +83,98 @@ test "a message's words lose to a later field, but count where there's nothing e
 test "a field outweighs the number in a glog line" {
   expect thread_of("I0108 09:15:02.114237 4211 till.go:12] open goroutine=7") == "7"
 }
+
+// In a name, @ and & are words, and # is a number.
+const counted_names: List<Text> = [
+  "@ thread #", "thread # @", "@ & thread #", "@ # thread 1", "@ thread 1 of #", "@-# goroutine 1",
+  "@: thread #", "@[thread #]", "@ (&) thread #", "@ thread #/&", "pool D thread # @",
+]
+
+const nested_names: List<Text> = [
+  "@[&]-#", "es[node-#][@][&][T#1]", "@[&[#]]", "@[&] worker #", "[@] &-#", "@[& #]-1",
+  "es[10.0.0.#][@][a-name-that-goes-on-for-a-good-deal-more-than-sixty-bytes][&]",
+]
+
+const name_words: List<Text> = ["writer", "reader", "write", "read", "io", "search", "Pool", "é"]
+
+data Drawn { form: u8, word: u8, other: u8, number: u16 }
+
+fn Drawn.name(self, forms: [Text]) -> Text {
+  forms[Int(@form) % forms.size]
+    .replace("T#", "T^")
+    .replace("#", "{@number}")
+    .replace("T^", "T#")
+    .replace("@", name_words[Int(@word) % name_words.size])
+    .replace("&", name_words[Int(@other) % name_words.size])
+}
+
+// Where a name may stand, with % for it.
+const name_settings: List<Text> = [
+  "[%] wrote x [a]",
+  "09:15:02 INFO (%) wrote x",
+  "09:15:02 INFO com.shop.Till [ % ] wrote x",
+  `thread="%" wrote x`,
+  "[thread=% req=5] wrote x",
+  "host shop: [req=5 thread=%] wrote x",
+]
+
+test "a line's thread is the whole of the name that it was written with" (drawn: Drawn) {
+  name = drawn.name(counted_names + nested_names)
+  for setting in name_settings {
+    line = setting.replace("%", name)
+    expect (line, thread_of(line)) == (line, name)
+  }
+}
+
+const remarks: List<Text> = [
+  "09:15:02", "2027-01-08 09:15:02,114", "12.345", "INFO", "WARN -", "req=5", "http.path=/a",
+  `user="Al Li"`, "user: ann", "pid 4211", "request 17", "req-81", "INFO 4211",
+]
+
+test "a time, a level or a field beside a name is no part of it" (drawn: Drawn, pick: u8) {
+  (counted, nested) = (drawn.name(counted_names), drawn.name(nested_names))
+  remark = remarks[Int(pick) % remarks.size]
+  cases: List<(Text, Text)> = [
+    ("[{remark} {counted}]", counted),
+    ("[{counted} {remark}]", counted),
+    ("host shop: [{counted}, {remark}]", counted),
+    ("[{remark} thread 12 {remark}]", "12"),
+    ("[{remark} thread=a {remark}]", "a"),
+    ("[{nested} {remark.replace(": ", "=")}]", nested),
+  ]
+  for (start, name) in cases {
+    expect (start, thread_of("{start} wrote x")) == (start, name)
+  }
+}
+
+test "a name that has no brackets around it is whole too, where the line shows its end" {
+  cases: List<(Text, Text)> = [
+    ("thread=% wrote x", "pool[io, 2]-1"),
+    ("thread=%, wrote x", "pool(io)-1"),
+    (`{"thread":%,"msg":"wrote x"}`, `{"id":1,"name":"w-1"}`),
+    ("09:15:02 %: wrote x", "worker-1[io]-2"),
+    ("09:15:02 % wrote x", "worker-1.2"),
+    ("09:15:02 - % - INFO - wrote x", "Thread-1 (run)"),
+    ("09:15:02 - shop - % - INFO - wrote x", "writer thread 1"),
+    ("09:15:02 | INFO | % | wrote x", "writer thread 1"),
+  ]
+  for (setting, name) in cases { expect thread_of(setting.replace("%", name)) == name }
+}
+
+test "a name takes in none of the message" {
+  lines = [
+    "[ts=1 thread=7 wrote x]",
+    "(thread 7 wrote x)",
+    "[thread=7 Till] wrote x",
+    "09:15:02 - INFO - wrote x on thread 7 - done",
+    "[pid 4211:tid 7] wrote x",
+    "[thread 7/INFO] wrote x",
+    "[I thread 7] wrote x",
+  ]
+  for line in lines { expect (line, thread_of(line)) == (line, "7") }
+  expect thread_of("[thread=a wrote x]") == "a" and thread_of("thread=a[ wrote x") == "a["
+  expect thread_of("09:15:02 Thread-1 (again) wrote x") == "Thread-1"
+  expect thread_of("09:15:02 Thread-1[INFO] wrote x") == "Thread-1"
+  expect thread_of("09:15:02 cache.put(k) [cached] thread=a") == "a"
+  expect thread_of("[Till thread 7] wrote x", field: "thread") == "7"
+}
