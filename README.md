@@ -176,6 +176,14 @@ that sends a request, loads an address or follows a link (package.stet).
   its name in the **Thread field** when you open the logs. A thread that a message only mentions
   counts if the line has no other. An indented line with no thread continues the one above. A line
   with no thread touches no resource.
+- **A thread's name is taken whole,** with its spaces and any brackets inside it:
+  `[writer thread 1]`, `[elasticsearch[node-1][write][T#1]]`, `[thread=Test worker]`,
+  `thread=pool[io]-1`. A time, a level or another field beside it is left out, as in
+  `[INFO writer thread 1 req=5]`, though `[INFO main]` is one name.
+  - Any other word there is part of the name, so `[Cache thread 1]` and `[Db thread 1]` are two
+    threads until you write `thread` in the Thread field.
+  - With no brackets or quotes around it, a name ends at a space, so `writer thread 1: …` is
+    `thread 1`. Only `- writer thread 1 -` and Python's `Thread-1 (run) -` are whole there.
 - A line can't settle **which brackets** hold its thread, so the page takes the first that look like
   a name. That's wrong for `[shop] [exec-1]` and for `[com.acme.Cache] [main]`, and it then misses
   races or makes them up. Write `[2]`, `[3]` and so on in the Thread field to take that pair of

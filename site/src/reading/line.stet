@@ -78,7 +78,7 @@ fn field_label(before: [Token]) -> Str {
   ""
 }
 
-fn is_id_label(label: Str) -> Bool {
+pub fn is_id_label(label: Str) -> Bool {
   label is "id" | "pid" | "port"
     or ["_id", "-id", "Id", "ID"].any(ending => label.ends_with(ending))
 }

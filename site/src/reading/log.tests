@@ -73,6 +73,12 @@ const scraps: List<Text> = [
   "'",
   "\\",
   "#",
+  "thread 1",
+  "Thread-1",
+  "INFO",
+  "|",
+  "\{",
+  "}",
 ]
 
 test "any mix of a log's punctuation can be read" (picks: List<u8>) {

@@ -2,7 +2,7 @@
 import unicode
 import ./resources { is_number, is_path, is_rooted }
 import ./times
-import ./tokens { Token }
+import ./tokens { Token, is_joined }
 import ./vocabulary
 
 // What separates a phrase from the one before it. A `:field` is `=` or `:`, as after a field's
@@ -91,11 +91,6 @@ fn quoted_end(tokens: [Token], from: Int) -> Int? {
   }
 
   none
-}
-
-// Whether there's a token at `at` that follows another with no space between them.
-fn is_joined(tokens: [Token], at: Int) -> Bool {
-  0 < at < tokens.size and tokens[at].start == tokens[at - 1].end()
 }
 
 // This is `from` if no phrase starts there. A path may start with a date, and has more kinds of

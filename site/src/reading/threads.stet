@@ -1,4 +1,5 @@
 // Finds the part of a line that says which thread wrote it.
+import ./thread_names { closer_of, unbroken_end, whole_bare_name, whole_nested_name, whole_value }
 import ./tokens { Token }
 import ./vocabulary
 
@@ -33,9 +34,9 @@ pub fn find_thread(tokens: [Token], field: Str) -> Span? {
   bracketed_name(tokens, at)
     else bare_name(tokens, at)
     else (if has_logger { name_after_logger(tokens, at) } else { none })
-    else own_field(tokens, at, is_thread_field)
+    else own_field(tokens, at, is_thread_field).map(value => whole_value(tokens, value))
     else name_after_logger(tokens, at)
-    else mention(tokens, is_thread_field)
+    else mention(tokens, is_thread_field).map(value => whole_value(tokens, value))
     else numbered_thread(tokens[..at])
 }
 
@@ -75,11 +76,11 @@ fn header_end(tokens: [Token]) -> Int {
   tokens.size
 }
 
-fn is_level(token: Token) -> Bool {
+pub fn is_level(token: Token) -> Bool {
   is_level_letter(token) or vocabulary.levels.has(token.text.lower_ascii())
 }
 
-fn is_level_letter(token: Token) -> Bool { token.text is "V" | "D" | "I" | "W" | "E" | "F" }
+pub fn is_level_letter(token: Token) -> Bool { token.text is "V" | "D" | "I" | "W" | "E" | "F" }
 
 // As in "[pool-1-thread-2]", "(Test worker)" or "[thread 12]", but not "[INFO]" or "[a, b]".
 fn bracketed_name(tokens: [Token], open: Int) -> Span? {
@@ -90,23 +91,24 @@ fn bracketed_name(tokens: [Token], open: Int) -> Span? {
   }
 
   from = open + 1
-  to = from + (try tokens[from..].find_where(token => token.text == closer))
-  inside = tokens[from..to]
-  if mention(inside, is_thread_field) is some(value) {
-    return Span { from: from + value.from, to: from + value.to }
+  first_close = from + (try tokens[from..].find_where(token => token.text == closer))
+  inside = Span { from, to: closer_of(tokens, open) else first_close }
+  if mention(tokens[from..inside.to], is_thread_field) is some(value) {
+    return whole_value(tokens, Span { from: from + value.from, to: from + value.to })
   }
 
-  if is_name(inside) { Span { from, to } } else { none }
+  if not is_name(tokens[from..first_close]) { return none }
+  if inside.to == first_close { inside } else { whole_nested_name(tokens, inside, first_close) }
 }
 
-fn is_name(tokens: [Token]) -> Bool {
+pub fn is_name(tokens: [Token]) -> Bool {
   tokens.any(token => token.kind != :symbol and not is_level(token) and not is_fraction(token))
     and not tokens.any(token => token.kind == :time or token.text is "," | "=")
     and tokens[tokens.size - 1].end() - tokens[0].start <= longest_name
 }
 
 // Such as the seconds since a machine started, in "[  12.345678]".
-fn is_fraction(token: Token) -> Bool { token.kind == :number and token.text.has('.') }
+pub fn is_fraction(token: Token) -> Bool { token.kind == :number and token.text.has('.') }
 
 // As in "MainThread", "worker-3" or "T1".
 fn bare_name(tokens: [Token], at: Int) -> Span? {
@@ -115,7 +117,8 @@ fn bare_name(tokens: [Token], at: Int) -> Span? {
   is_numbered = token.kind == :identifier
     and (word.contains("thread") or word.contains("worker") or is_t_number(word))
   is_main = word is "main" | "mainthread" and tokens.get(at + 1)?.text != "."
-  if is_numbered or is_main { Span { from: at, to: at + 1 } } else { none }
+  if is_numbered { return whole_bare_name(tokens, at) }
+  if is_main { Span { from: at, to: at + 1 } } else { none }
 }
 
 // As "thread", "goroutine", "worker-3" and "MainThread" do, in lower case.
@@ -177,21 +180,16 @@ fn value_at(tokens: [Token], at: Int) -> Span? {
   if span.from < span.to { span } else { none }
 }
 
-// Where the tokens that start at `from` are ended by a space or a separator.
-fn unbroken_end(tokens: [Token], from: Int) -> Int {
-  for at in from..tokens.size {
-    is_apart = at > from and tokens[at].start > tokens[at - 1].end()
-    if is_apart or tokens[at].text is "," | ";" | "|" | "]" | ")" | "}" | "\"" { return at }
-  }
-
-  tokens.size
-}
-
 // As in "09:15:02 INFO com.shop.Till [main] open".
 fn name_after_logger(tokens: [Token], at: Int) -> Span? {
   if not tokens[..at].any(token => token.kind == :time) { return none }
   open = unbroken_end(tokens, at)
-  if tokens.get(open)?.text == "[" { bracketed_name(tokens, open) } else { none }
+  has_brackets = tokens[at..open].any(token => token.text is ")" | "]" | "}")
+  if tokens.get(open)?.text == "[" and not has_brackets {
+    bracketed_name(tokens, open)
+  } else {
+    none
+  }
 }
 
 // As in "01-08 09:15:02.114  4211  4250 I Till: open", where the process's number comes first.

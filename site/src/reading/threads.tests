@@ -92,7 +92,7 @@ const counted_names: List<Text> = [
 
 const nested_names: List<Text> = [
   "@[&]-#", "es[node-#][@][&][T#1]", "@[&[#]]", "@[&] worker #", "[@] &-#", "@[& #]-1",
-  "es[10.0.0.#][@][a-name-that-goes-on-for-a-good-deal-more-than-sixty-bytes][&]",
+  "es[10.0.0.#][@][&]",
 ]
 
 const name_words: List<Text> = ["writer", "reader", "write", "read", "io", "search", "Pool", "é"]
@@ -161,6 +161,11 @@ test "a name that has no brackets around it is whole too, where the line shows i
   for (setting, name) in cases { expect thread_of(setting.replace("%", name)) == name }
 }
 
+test "a name that's found is whole, however long it is" {
+  name = each("es[node-1][{"write".repeat(20)}][T#1]", "request {"handler ".repeat(20)}thread 1")
+  expect thread_of("[{name}] wrote x") == name
+}
+
 test "a name takes in none of the message" {
   lines = [
     "[ts=1 thread=7 wrote x]",
@@ -170,9 +175,11 @@ test "a name takes in none of the message" {
     "[pid 4211:tid 7] wrote x",
     "[thread 7/INFO] wrote x",
     "[I thread 7] wrote x",
+    "[[thread 7] [req=5]] wrote x",
   ]
   for line in lines { expect (line, thread_of(line)) == (line, "7") }
   expect thread_of("[thread=a wrote x]") == "a" and thread_of("thread=a[ wrote x") == "a["
+  expect thread_of("[pool [thread=a] 5] wrote x") == "a"
   expect thread_of("09:15:02 Thread-1 (again) wrote x") == "Thread-1"
   expect thread_of("09:15:02 Thread-1[INFO] wrote x") == "Thread-1"
   expect thread_of("09:15:02 cache.put(k) [cached] thread=a") == "a"

@@ -11,6 +11,11 @@ pub fn Token.end(self) -> Int { @start + @text.size }
 pub fn Token.is_quote(self) -> Bool { @text is "\"" | "'" | "`" }
 pub fn Token.is_digits(self) -> Bool { @text.bytes.all(c => c.is_digit()) }
 
+// Whether there's a token at `at` that follows another with no space between them.
+pub fn is_joined(tokens: [Token], at: Int) -> Bool {
+  0 < at < tokens.size and tokens[at].start == tokens[at - 1].end()
+}
+
 const color_bytes = ascii_set("0123456789;")
 const size_units: List<Text> = ["B", "KB", "kB", "MB", "GB", "KiB", "MiB", "GiB", "k", "x"]
 

@@ -1,0 +1,204 @@
+// Finds where a thread's name starts and ends, given a part of it. If a name were cut short, two
+// threads could be taken for one.
+import ./line { is_id_label }
+import ./names { speaks_of_request }
+import ./resources { is_inflected, is_verb }
+import ./threads { Span, is_fraction, is_level, is_level_letter, is_name }
+import ./tokens { Token, is_joined }
+import ./vocabulary
+
+// Where the bracket at `open` closes, past any pairs inside it.
+pub fn closer_of(tokens: [Token], open: Int) -> Int? {
+  opener = (try tokens.get(open)).text
+  closer = match opener {
+    "[" => "]"
+    "(" => ")"
+    "\{" => "}"
+    else => return none
+  }
+
+  var depth = 0
+  for at in open..tokens.size {
+    if tokens[at].text == opener { depth += 1 }
+    if tokens[at].text == closer { depth -= 1 }
+    if depth == 0 { return at }
+  }
+
+  none
+}
+
+// Where the tokens that start at `from` are ended by a space or a separator. Neither counts inside
+// brackets, so "pool[io, 2]-1" is unbroken.
+pub fn unbroken_end(tokens: [Token], from: Int) -> Int {
+  var at = from
+  while at < tokens.size and (at == from or is_joined(tokens, at)) {
+    if tokens[at].text is "," | ";" | "|" | "]" | ")" | "}" | "\"" { break }
+    at = (closer_of(tokens, at) else at) + 1
+  }
+
+  at
+}
+
+// The name that starts with a word such as "worker-1", as "worker-1[io]-2" and "worker-1.2" do.
+pub fn whole_bare_name(tokens: [Token], from: Int) -> Span {
+  var to = from + 1
+  while is_joined(tokens, to) {
+    mark = tokens[to].text
+    if mark == "[" and closer_of(tokens, to) is some(close) and is_name(tokens[to + 1..close]) {
+      to = close + 1
+    } else if tokens[to].kind != :symbol {
+      to += 1
+    } else if mark is "." | "#" and is_joined(tokens, to + 1) and tokens[to + 1].kind == :number {
+      to += 2
+    } else {
+      break
+    }
+  }
+
+  Span { from, to: if has_target(tokens, from) { from + 4 } else { to } }
+}
+
+// Python adds the function that a thread runs, as in "Thread-1 (run) - INFO".
+fn has_target(tokens: [Token], from: Int) -> Bool {
+  [name, open, target, close, ..] = tokens[from..] else return false
+  name.text.starts_with("Thread-")
+    and (open.text, close.text) == ("(", ")")
+    and target.text[0] is 'a'..='z' | '_'
+    and is_set_off(tokens, from + 4)
+}
+
+// Whether a level, or a dash or a bar by itself, comes at `at`. The header then goes on.
+pub fn is_set_off(tokens: [Token], at: Int) -> Bool {
+  is_divider(tokens, at) or (tokens.get(at) is some(token) and is_level(token))
+}
+
+fn is_divider(tokens: [Token], at: Int) -> Bool {
+  mark = tokens.get(at)?.text
+  mark == "|" or (mark == "-" and not is_joined(tokens, at))
+}
+
+// "thread 1" may have more of its name on either side, and `thread=a` after it, if the line shows
+// where that ends. A value in quotes is already whole, and so is a number that's given to a field.
+pub fn whole_value(tokens: [Token], value: Span) -> Span {
+  before = tokens[value.from - 1]
+  is_field = before.kind == :symbol
+  is_number = tokens[value.from..value.to].all(it => it.is_digits())
+  if before.is_quote() or (is_field and is_number) { return value }
+  pairs = brackets_around(tokens, value)
+  inside = (if is_field { pairs.last() } else { pairs.first() })
+    else dashes_around(tokens, value)
+    else return value
+  held = tokens[inside.from..inside.to]
+  is_message = inside.to + 1 == tokens.size and held.any(it => is_verb(it.text.lower_ascii()))
+  if is_message { return value }
+  to = inside.from + name_end(held, value.to - inside.from, field_marks)
+  if is_field { return Span { ..value, to } }
+  from = inside.from + name_start(held, value.from - 1 - inside.from)
+
+  // A plain "thread 12" is known by its number, as `tid=12` is.
+  if tokens[from..to].count(it => it.kind != :symbol) == 2 { value } else { Span { from, to } }
+}
+
+// What stands in each pair that the span is in, from the outermost.
+fn brackets_around(tokens: [Token], span: Span) -> List<Span> {
+  var pairs = List<Span>()
+  for open, token in tokens[..span.from] {
+    if token.text is "[" | "(" and closer_of(tokens, open) is some(close) and close >= span.to {
+      pairs.push(Span { from: open + 1, to: close })
+    }
+  }
+
+  pairs
+}
+
+// As in "- writer thread 1 -", but not "- done on thread 1 -".
+fn dashes_around(tokens: [Token], value: Span) -> Span? {
+  if not is_divider(tokens, value.to) { return none }
+  from = 1 + (try tokens[..value.from].find_last_where(token => token.text is "-" | "|"))
+  is_message = tokens[from..value.from].any(token => {
+    word = token.text.lower_ascii()
+    token.kind == :symbol or is_inflected(word) or vocabulary.fillers.has(word)
+  })
+
+  if is_message or from == value.from { none } else { Span { from, to: value.to } }
+}
+
+// The name in brackets that have others inside them, the first of which closes at `inner`. A colon
+// makes no field here, just as it makes none in "[worker:1]".
+pub fn whole_nested_name(tokens: [Token], inside: Span, inner: Int) -> Span {
+  held = tokens[inside.from..inside.to]
+  first = pieces_of(held, 0).first_where(piece => inside.from + piece.to > inner)
+  Span { ..inside, to: inside.from + name_end(held, first?.to else held.size, ["="]) }
+}
+
+const field_marks: List<Text> = ["=", ":"]
+
+// A name that reaches `end` goes on up to the next remark.
+fn name_end(tokens: [Token], take end: Int, marks: [Text]) -> Int {
+  for piece in pieces_of(tokens, end) {
+    if is_remark(tokens, piece, marks) { break }
+    if has_text(tokens, piece) or (piece.from == end and is_joined(tokens, end)) { end = piece.to }
+  }
+
+  end
+}
+
+// A name that has the word at `word` goes back to the last remark. "writer: thread 1" has none.
+fn name_start(tokens: [Token], word: Int) -> Int {
+  has_colon = tokens.get(word - 1)?.text == ":" and tokens.get(word - 2)?.kind == :word
+  var start = word
+  for piece in reverse pieces_of(tokens[..if has_colon { word - 1 } else { word }], 0) {
+    is_value = tokens.get(piece.from - 1)?.text is some("=" | ":")
+    if is_value or is_remark(tokens, piece, field_marks) { break }
+    if has_text(tokens, piece) or (piece.to == start and is_joined(tokens, start)) {
+      start = piece.from
+    }
+  }
+
+  start
+}
+
+// Each is unbroken, or is a separator.
+fn pieces_of(tokens: [Token], from: Int) -> List<Span> {
+  var pieces = List<Span>(), at = from
+  while at < tokens.size {
+    to = max(unbroken_end(tokens, at), at + 1)
+    pieces.push(Span { from: at, to })
+    at = to
+  }
+
+  pieces
+}
+
+fn has_text(tokens: [Token], piece: Span) -> Bool {
+  tokens[piece.from..piece.to].any(token => token.kind != :symbol)
+}
+
+// Whether the piece is a time, a level or some of another field, such as `req=5` or "pid 4211". A
+// letter is a level only at either end, and a number is part of a name only after a word.
+fn is_remark(tokens: [Token], piece: Span, marks: [Text]) -> Bool {
+  has_remark = tokens[piece.from..piece.to].any(token => {
+    token.kind == :time
+      or is_fraction(token)
+      or (is_level(token) and not is_level_letter(token))
+      or token.text is "," | ";" | "|" | "\""
+      or marks.has(token.text)
+  })
+
+  if has_remark or tokens.get(piece.to)?.text == "=" { return true }
+  if piece.to > piece.from + 1 { return false }
+  (at, token) = (piece.from, tokens[piece.from])
+  is_after_word = tokens.get(at - 1) is some(last) and last.kind == :word and not is_level(last)
+  is_label(tokens, at)
+    or is_label(tokens, at - 1)
+    or (is_level_letter(token) and (at == 0 or at == tokens.size - 1))
+    or (token.kind == :identifier and speaks_of_request(token.text.lower_ascii()))
+    or (token.is_digits() and not is_after_word)
+}
+
+// As "request" is in "request 17", but not in "request handler".
+fn is_label(tokens: [Token], at: Int) -> Bool {
+  word = (tokens.get(at) else return false).text
+  tokens.get(at + 1)?.kind is some(:number | :identifier)
+    and (is_id_label(word) or speaks_of_request(word.lower_ascii()))
+}
