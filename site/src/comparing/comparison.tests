@@ -404,3 +404,30 @@ test "a thread's name is taken whole, with its spaces and brackets" {
     "{layout.replace("%", b)} read /d/x.json",
   ) == (["main", a, b], [("/d/x.json", [2, 3, 2, 3])])
 }
+
+test "a timestamp without punctuation is masked like any other" {
+  times: List<Text> = each(
+    ["20270108091502", "20270108101700", "20270108101701"],
+    ["2027-01-08_09-15-02", "2027-01-08_10-17-00", "2027-01-08_10-17-01"],
+    ["86400000", "86500000", "86500001"],
+  )
+  starts: List<Text> = if times[0].size == 8 {
+    ["ts=% thread=@"]
+  } else {
+    ["ts=% thread=@", "% [@]"]
+  }
+
+  for start in starts {
+    a = times.map(time => "{start.replace("%", time).replace("@", "a")} wrote /d/x.json")
+    b = times.map(time => "{start.replace("%", time).replace("@", "b")} read /d/x.json")
+    found = compared("{a[0]}|{b[0]}", "{b[1]}|{a[2]}")
+    expect found.findings.map(it => (it.resource.passing, it.score())) == [("/d/x.json", 40)]
+    expect found.alignment.passing.identifiers().keys() == ["a", "b"]
+    expect found.alignment.failing.identifiers().keys() == ["b", "a"]
+  }
+}
+
+test "such a timestamp still tells two resources apart" {
+  expect races("wrote /d/b-20270108091502.tar", "read /d/b-20270108091503.tar") == []
+  expect races("updated order 20270108091502", "read order 20270108091503") == []
+}
