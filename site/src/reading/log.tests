@@ -1,3 +1,5 @@
+import time
+
 fn event(text: Str) -> Event { Log(text).events[0] }
 
 test "two runs of one statement have one shape" {
@@ -212,6 +214,86 @@ test "a line is read the same in two runs that differ only in their clocks and p
     expect (passing, a.thread, a.values) == (passing, "4250", ["5"])
     expect (a.thread, a.shape, a.identifiers, a.values)
       == (b.thread, b.shape, b.identifiers, b.values)
+  }
+}
+
+data Instant { day: u16, hour: u8, minute: u8, second: u8 }
+
+// `form` has % for the year, the month and so on, in order.
+fn Instant.written(self, form: Str) -> Text {
+  date = time.Date.from_day_number(@day)
+  parts: List<Int> = [date.year, date.month, date.day, @hour % 24, @minute % 60, @second % 60]
+  var text = ""
+  for at, piece in form.split('%').list() {
+    text.add(if at == 0 { "{piece}" } else { "{parts[at - 1].zero_pad(2)}{piece}" })
+  }
+
+  text
+}
+
+const compact_forms: List<Text> = ["%%%%%%", "%-%-%_%-%-%", "%%%%%%.114", "%%%%%%Z"]
+
+// Everything that's read from a line, apart from its text.
+fn reading(line: Str) -> Event { Event { ..event(line), text: "" } }
+
+test "a line is read the same whether or not its time has punctuation" (instant: Instant) {
+  settings = [
+    "% [a] INFO app.db - wrote x",
+    "[%] [a] wrote x = 5",
+    "% INFO com.shop.Till [a] wrote x",
+    "when=% thread=a wrote x",
+    `{"at":"%","thread":"a","msg":"wrote x"}`,
+    "[% thread 1] wrote x",
+    "[a] wrote x, updated at %",
+    "[a] wrote x at %.",
+    "% 4250 wrote x",
+  ]
+  for setting in settings {
+    usual = reading(setting.replace("%", instant.written("%-%-%T%:%:%")))
+    for form in compact_forms {
+      line = setting.replace("%", instant.written(form))
+      expect (line, reading(line)) == (line, usual)
+    }
+  }
+}
+
+test "a time without punctuation is paired in a resource's name, or as an id's value" (
+  instant: Instant,
+) {
+  for form in compact_forms {
+    stamp = instant.written(form)
+    for name in ["order %", "/d/%/a", "/d/%.tar", "/stock?ts=%", "key %"] {
+      found = event("[a] wrote {name.replace("%", stamp)}")
+      expect found.touches[0].resource == name.replace("%", stamp) and found.identifiers == [stamp]
+    }
+
+    expect event("[a] paid order_id={stamp}").identifiers == [stamp]
+  }
+}
+
+test "fourteen digits that spell no date and time are an identifier" {
+  digits = each(
+    "20271308091502",
+    "20270231091502",
+    "20270108241502",
+    "20270108096002",
+    "20270108091561",
+    "88410108091502",
+    "202701080915021",
+    "20270108091502-7",
+  )
+  expect event("[a] paid {digits}").identifiers == [digits]
+}
+
+test "any number in a time's field is masked" (number: u64, shift: u8, fraction: u16) {
+  whole = number >> (shift % 64)
+  for field in ["ts=%", "time: %", `"timestamp":"%"`, `"@timestamp": %,`, "TS=%", "uptime=%"] {
+    usual = reading("{field.replace("%", "5")} thread=a wrote x")
+    expect usual.values.is_empty() and usual.identifiers.is_empty()
+    for value in ["{whole}", "-{whole}", "{whole}.{fraction}", "1.{fraction}e+09", "1799399702"] {
+      line = "{field.replace("%", value)} thread=a wrote x"
+      expect (line, reading(line)) == (line, usual)
+    }
   }
 }
 
