@@ -198,6 +198,9 @@ that sends a request, loads an address or follows a link (package.stet).
   then highlighted. But one that stands alone before the thread, such as an uptime or the process's
   number, is masked like a time. A date or a time is masked, unless it's in a resource's name, where
   it's paired.
+  - Times include fourteen digits that spell a date and time from 1900 to 2999, the form
+    `2027-01-08_09-15-02`, and any number that's the value of `ts`, `time`, `timestamp` or `uptime`.
+    As an id's value, or straight after a name as in `order 20270108091502`, the first two are paired.
   - `account 1001` and `queue 1001` are one identifier, so that `8841` is the same in `order 8841`
     and `/orders/8841`. So is one date in two paths. If the two change differently, the lines about
     one of them aren't aligned, and a race there is missed.

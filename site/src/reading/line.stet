@@ -3,7 +3,7 @@ import json { Json }
 import ./resources { Pattern, Touch, find_touches, is_number }
 import ./threads { Span, find_thread, stamps_before }
 import ./times { is_alphanumeric_at }
-import ./tokens { Token, tokenize }
+import ./tokens { Token, field_label, label_part, tokenize }
 import ./vocabulary
 
 // What the person has said about how to read the logs. See `find_thread` and `find_touches`.
@@ -36,10 +36,9 @@ pub fn read_line(text: Str, format: Format) -> Line {
 
   for at in 0..tokens.size {
     if tokens[at].kind is not (:number | :word | :time) { continue }
-    label = field_label(tokens[..at])
-    if is_id_label(label) {
+    if is_id_label(field_label(tokens[..at])) {
       tokens[at].kind = :identifier
-    } else if tokens[at].kind == :number and (stamps.has(at) or vocabulary.time_fields.has(label)) {
+    } else if tokens[at].kind == :number and stamps.has(at) {
       tokens[at].kind = :stamp
     }
   }
@@ -64,27 +63,10 @@ fn ends_with_record_id(before: [Token]) -> Bool {
   open.text is "(" | "[" | "\{" | "<"
 }
 
-// The field's name if the tokens end with one, as in `order_id=` or `"userId": "`, or else "".
-fn field_label(before: [Token]) -> Str {
-  var has_separator = false
-  for token in reverse label_part(before) {
-    if token.text is "=" | ":" {
-      has_separator = true
-    } else if not token.is_quote() {
-      return if has_separator { token.text } else { "" }
-    }
-  }
-
-  ""
-}
-
 pub fn is_id_label(label: Str) -> Bool {
   label is "id" | "pid" | "port"
     or ["_id", "-id", "Id", "ID"].any(ending => label.ends_with(ending))
 }
-
-// The last few tokens, which are enough for a field's name, its quotes and its separator.
-fn label_part(before: [Token]) -> [Token] { before[max(0, before.size - 4)..] }
 
 // What's left when all that changes between runs is masked. One statement always has one shape.
 pub fn Line.shape(self) -> Text {

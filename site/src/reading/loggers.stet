@@ -7,12 +7,16 @@ import ./vocabulary { levels }
 // A logger's name comes before the message, beside the level, and is set off by " -" or " :". One
 // that's a verb, such as "cache.put", is left to say what was done.
 pub fn find_logger(tokens: [Token], phrases: [Phrase]) -> Int? {
-  at = try phrases.find_where(phrase => not levels.has(phrase.lower) and not phrase.is_number())
+  at = try phrases.find_where(phrase => not is_in_header(phrase))
   name = phrases[at]
   mark = try tokens.get(name.to)
   is_set_off = mark.text is "-" | ":" and mark.start > tokens[name.to - 1].end()
   has_level = phrases.first_items(at + 2).any(phrase => levels.has(phrase.lower))
   if is_set_off and has_level and is_logger_name(name.lower) { at } else { none }
+}
+
+fn is_in_header(phrase: Phrase) -> Bool {
+  levels.has(phrase.lower) or phrase.is_number() or phrase.is_time
 }
 
 // As in "shop.db", or "shop.db:open:12" with a function and a line.

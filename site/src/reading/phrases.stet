@@ -19,6 +19,7 @@ pub data Phrase {
   is_quoted: Bool,
   is_key: Bool,
   is_date: Bool,
+  is_time: Bool,
 }
 
 // A date stands in a name wherever a number may, and names nothing by itself.
@@ -63,6 +64,7 @@ fn phrase_of(line: Str, tokens: [Token], previous_end: Int, from: Int, to: Int) 
     is_quoted: from > 0 and tokens[from - 1].is_quote() and tokens.get(to)?.is_quote() == true,
     is_key: is_joined(tokens, to) and tokens[to].text == "=",
     is_date: starts_date(line, tokens, from) and not is_path(text.lower_ascii()),
+    is_time: to == from + 1 and tokens[from].kind == :time,
   }
 }
 
@@ -174,8 +176,8 @@ fn can_start(tokens: [Token], at: Int) -> Bool {
   token = tokens[at]
   match token.kind {
     :word | :identifier | :number => true
-    // A long id may look like the seconds since 1970.
-    :time => token.is_digits()
+    // A long id may look like the seconds since 1970, and a name may be made from a time.
+    :time => token.is_digits() or times.is_compact(token.text)
     // The slash in "5ms/op" isn't a root.
     _ if token.text == "/" => not (is_joined(tokens, at) and tokens[at - 1].kind == :time)
     else => token.text is "." | "~" | "#"

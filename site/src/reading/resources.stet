@@ -200,6 +200,7 @@ fn resource_at(phrases: [Phrase], at: Int) -> Text? {
   if phrase.gap == :field and vocabulary.bystanders.has(label) { return none }
   if names_itself(phrase.lower) { return "{phrase.text}" }
   if nouns.has(label) and fits_noun(phrases, at) { return qualified(label, phrase) }
+  if phrase.is_time and fillers.has(label) { return none }
   verb = try verb_before(phrases, at)
   if not could_be_name(phrase) or is_field_name(phrases, at) { return none }
   if vocabulary.lock_verbs.has(verb) { qualified("lock", phrase) } else { "{phrase.text}" }

@@ -1,4 +1,5 @@
 // Recognizes timestamps and durations, which differ between any two runs and so are masked.
+import time
 
 const digits = ascii_set("0123456789")
 
@@ -11,6 +12,8 @@ const full_dates: List<Text> = [
 // These are too short to be taken for dates unless a time of day follows.
 const short_dates: List<Text> = ["W M dd", "W M  d", "M dd", "M  d", "M d", "dd-dd"]
 const clocks: List<Text> = ["dd:dd:dd", "d:dd:dd"]
+const compact_stamps: List<Text> = ["dddddddddddddd", "dddd-dd-dd_dd-dd-dd"]
+const exponents: List<Text> = ["ed", "e+d", "e-d", "Ed", "E+d", "E-d"]
 const zones: List<Text> = ["Z", "+dd:dd", "-dd:dd", "+dddd", "-dddd", " +dddd", " -dddd"]
 
 const months = Set.of("Jan Feb Mar Apr May Jun Jul Aug Sep Oct Nov Dec".words().list())
@@ -58,7 +61,35 @@ pub fn decimal_end(line: Str, at: Int) -> Int {
   }
 }
 
+// Where a number such as "1.8e+09" ends, if it has an exponent.
+pub fn exponent_end(line: Str, at: Int) -> Int? {
+  mark = decimal_end(line, at)
+  if mark == at { return none }
+  end = line.bytes.skip(try any_pattern_end(line, mark, exponents), digits)
+  if is_alphanumeric_at(line, end) { none } else { end }
+}
+
+// A time such as "20270108091502" or "2027-01-08_09-15-02" may also stand in a name.
+pub fn is_compact(text: Str) -> Bool { any_pattern_end(text, 0, compact_stamps) is not none }
+
+// One that goes on after a hyphen, as "20270108091502-7" does, is an identifier.
+fn compact_end(line: Str, at: Int) -> Int? {
+  seconds_end = try any_pattern_end(line, at, compact_stamps)
+  if line[at + 4] != '-' and not spells_moment(line[at..seconds_end]) { return none }
+  end = after_seconds(line, seconds_end)
+  if line.get(end) == '-' and is_alphanumeric_at(line, end + 1) { none } else { end }
+}
+
+fn spells_moment(text: Str) -> Bool {
+  "19" <= text[..2] <= "29"
+    and time.Date.parse("{text[..4]}-{text[4..6]}-{text[6..8]}") is not none
+    and text[8..10] < "24"
+    and text[10..12] < "60"
+    and text[12..] <= "60"
+}
+
 fn stamp_end(line: Str, at: Int) -> Int? {
+  if compact_end(line, at) is some(end) { return end }
   if any_pattern_end(line, at, full_dates) is some(end) { return clock_after(line, end) else end }
   if any_pattern_end(line, at, short_dates) is some(end) { return clock_after(line, end) }
   if pattern_end(line, at, "ddddddddTdddddd") is some(end) { return after_seconds(line, end) }

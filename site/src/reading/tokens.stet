@@ -1,5 +1,6 @@
 // Cuts a line into tokens, and tells those that change from run to run from those that don't.
 import ./times
+import ./vocabulary
 
 // A `stamp` is a number that tells of the run and not of the event, such as an uptime.
 pub type Kind = word | symbol | time | identifier | number | stamp | thread
@@ -15,6 +16,23 @@ pub fn Token.is_digits(self) -> Bool { @text.bytes.all(c => c.is_digit()) }
 pub fn is_joined(tokens: [Token], at: Int) -> Bool {
   0 < at < tokens.size and tokens[at].start == tokens[at - 1].end()
 }
+
+// The field's name if the tokens end with one, as in `order_id=` or `"userId": "`, or else "".
+pub fn field_label(before: [Token]) -> Str {
+  var has_separator = false
+  for token in reverse label_part(before) {
+    if token.text is "=" | ":" {
+      has_separator = true
+    } else if not token.is_quote() {
+      return if has_separator { token.text } else { "" }
+    }
+  }
+
+  ""
+}
+
+// The last few tokens, which are enough for a field's name, its quotes and its separator.
+pub fn label_part(before: [Token]) -> [Token] { before[max(0, before.size - 4)..] }
 
 const color_bytes = ascii_set("0123456789;")
 const size_units: List<Text> = ["B", "KB", "kB", "MB", "GB", "KiB", "MiB", "GiB", "k", "x"]
@@ -43,7 +61,7 @@ pub fn tokenize(whole_line: Str) -> List<Token> {
     } else if line[at] <= ' ' {
       at += 1
     } else {
-      (end, kind) = next_token(line, at)
+      (end, kind) = token_after(tokens, line, at)
       tokens.push(Token { text: line[at..end], start: at, kind })
       at = end
     }
@@ -65,6 +83,16 @@ fn color_code_end(line: Str, at: Int) -> Int? {
   if line[at] != 0x1b or line.get(at + 1) != '[' { return none }
   end = line.bytes.skip(at + 2, color_bytes)
   if line.get(end) == 'm' { end + 1 } else { none }
+}
+
+// Any number is a time in a field such as `ts=`, however long it is.
+fn token_after(before: [Token], line: Str, at: Int) -> (Int, Kind) {
+  (end, kind) = next_token(line, at)
+  is_time_field =
+    line[at] is '0'..='9' | '-' and vocabulary.time_fields.has(field_label(before).lower_ascii())
+  if not is_time_field { return (end, kind) }
+  number = times.exponent_end(line, at) else number_end(line, at) else at
+  if number >= end { (number, :time) } else { (end, kind) }
 }
 
 fn next_token(line: Str, at: Int) -> (Int, Kind) {
