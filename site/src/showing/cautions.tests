@@ -26,3 +26,14 @@ test "a search that was cut short is pointed out" {
   expect cautions(studied(lines.join("|"), lines.reversed().join("|")))
     == ["There are too many swaps on x to examine them all. The later ones were skipped."]
 }
+
+test "Python's threads are found after a logger's name, so their race has no warning" {
+  header = each("- shop - % - INFO -", "- shop - INFO - % -", "INFO shop %")
+  layout = "2027-01-08 09:15:02,114 {header}"
+  a = "{layout.replace("%", "MainThread")} wrote /d/x.json for Thread-1\n"
+  b = "{layout.replace("%", "Thread-1")} read /d/x.json\n"
+  study = studied(a + b, b + a)
+  expect study.comparison.alignment.passing.threads().keys() == ["MainThread", "Thread-1"]
+  expect study.comparison.findings.map(it => it.resource.passing) == ["/d/x.json"]
+  expect cautions(study) == []
+}
