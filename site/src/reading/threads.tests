@@ -185,3 +185,28 @@ test "a name takes in none of the message" {
   expect thread_of("09:15:02 cache.put(k) [cached] thread=a") == "a"
   expect thread_of("[Till thread 7] wrote x", field: "thread") == "7"
 }
+
+test "a logger may be called anything, if it's set off from the thread" {
+  logger = each("main", "store", "scheduling", "thread", "request")
+  expect thread_of("09:15:02 - {logger} - Thread-1 - INFO - open") == "Thread-1"
+  expect thread_of("{logger} - Thread-1 (run) - INFO - open") == "Thread-1 (run)"
+}
+
+test "a message's first word is no logger, and the thread that it mentions stays out of it" {
+  for line in ["started Thread-1", "wrote T1", "retry (attempt 2)", "Till: (cached) open"] {
+    expect (line, thread_of("09:15:02 INFO {line}")) == (line, none)
+  }
+
+  lines = [
+    "INFO started Thread-1 early thread=7",
+    "INFO join Thread-1 thread=7",
+    "thread=7 worker-1 - up",
+    "INFO shop.Till - worker-1 is up thread=7",
+    "INFO Till - [cache] thread 7 wrote x",
+    "INFO Till - [req-5] - open thread=7",
+    "goroutine 7 Thread-1 - up",
+  ]
+  for line in lines { expect (line, thread_of("09:15:02 {line}")) == (line, "7") }
+  expect thread_of("09:15:02 4250 INFO Till: worker-1 is up") == "4250"
+  expect thread_of("09:15:02 main Thread-1 started") == "main"
+}
