@@ -176,6 +176,12 @@ that sends a request, loads an address or follows a link (package.stet).
   its name in the **Thread field** when you open the logs. A thread that a message only mentions
   counts if the line has no other. An indented line with no thread continues the one above. A line
   with no thread touches no resource.
+  - A name that's found straight after the time is also found after one logger's name, with or
+    without dashes, and on either side of the level: `- shop - Thread-1 - INFO`, `INFO shop Thread-1`.
+    It wins over a thread that the message mentions.
+  - The two could be the message's first words. So a line of just `started Thread-1` has no thread, and a field
+    such as `thread=main` wins over `shop worker-1` or `shop - Thread-1`, unless a dash or a level
+    follows. A name such as `asyncio_0` is found only in brackets or in a field.
 - **A thread's name is taken whole,** with its spaces and any brackets inside it:
   `[writer thread 1]`, `[elasticsearch[node-1][write][T#1]]`, `[thread=Test worker]`,
   `thread=pool[io]-1`. A time, a level or another field beside it is left out, as in
@@ -214,7 +220,8 @@ that sends a request, loads an address or follows a link (package.stet).
 - **Resources** are paths, URLs, data files, addresses, keys such as `stock:sku-12`, names after a
   noun such as `lock`, `table` or `queue`, and the objects of verbs such as `read` and `write`. The
   words are English. A shared request or trace id isn't a resource, or a source file such as
-  `till.go`. Nor is a logger's name that's set off as in `INFO app.db - …` or `INFO app.db : …`.
+  `till.go`. Nor is a logger's name that's set off as in `INFO app.db - …` or `INFO app.db : …`,
+  or that the thread follows.
 - **A resource's name includes whatever the line says about which one it is.**
   - A number or name that directly follows the verb's object, or what a lock is on, is part of it:
     `account 17`, `order #1001`, `user alice`, `connection conn-1`. Such a number is paired like any

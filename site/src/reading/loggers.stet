@@ -1,14 +1,20 @@
 // Finds the name of the logger that a line comes from. "app.db" or "Cache" there isn't a resource.
 import ./phrases { Phrase }
-import ./resources { is_number, is_verb }
+import ./resources { is_data_file, is_number, is_rooted, is_verb }
 import ./tokens { Token }
-import ./vocabulary { levels }
+import ./vocabulary { levels, nouns }
 
 // A logger's name comes before the message, beside the level, and is set off by " -" or " :". One
-// that's a verb, such as "cache.put", is left to say what was done.
+// that's a verb, such as "cache.put", is left to say what was done. "app.db" or "cache" is one too
+// if the thread comes next.
 pub fn find_logger(tokens: [Token], phrases: [Phrase]) -> Int? {
   at = try phrases.find_where(phrase => not is_in_header(phrase))
   name = phrases[at]
+  if nouns.has(name.lower) or (is_data_file(name.lower) and not is_rooted(name.lower)) {
+    next = phrases[at + 1..].first_where(phrase => not is_in_header(phrase))?.from else tokens.size
+    if tokens[name.to..next].any(token => token.kind == :thread) { return at }
+  }
+
   mark = try tokens.get(name.to)
   is_set_off = mark.text is "-" | ":" and mark.start > tokens[name.to - 1].end()
   has_level = phrases.first_items(at + 2).any(phrase => levels.has(phrase.lower))

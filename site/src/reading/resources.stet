@@ -266,7 +266,7 @@ pub fn is_rooted(text: Str) -> Bool {
   text.contains("://") or text.contains(":\\")
 }
 
-fn is_data_file(text: Str) -> Bool {
+pub fn is_data_file(text: Str) -> Bool {
   text.cut_last('.') is (_, some(ending)) and vocabulary.data_endings.has(ending)
 }
 

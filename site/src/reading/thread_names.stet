@@ -67,9 +67,11 @@ fn has_target(tokens: [Token], from: Int) -> Bool {
     and is_set_off(tokens, from + 4)
 }
 
-// Whether a level, or a dash or a bar by itself, comes at `at`. The header then goes on.
+// Whether a level in capitals, or a dash or a bar by itself, comes at `at`. The header then goes
+// on.
 pub fn is_set_off(tokens: [Token], at: Int) -> Bool {
-  is_divider(tokens, at) or (tokens.get(at) is some(token) and is_level(token))
+  token = tokens.get(at) else return false
+  is_divider(tokens, at) or (is_level(token) and token.text == token.text.upper_ascii())
 }
 
 fn is_divider(tokens: [Token], at: Int) -> Bool {

@@ -1,4 +1,5 @@
 // Finds the part of a line that says which thread wrote it.
+import ./later_names { later_name }
 import ./thread_names { closer_of, unbroken_end, whole_bare_name, whole_nested_name, whole_value }
 import ./tokens { Token }
 import ./vocabulary
@@ -29,25 +30,36 @@ pub fn find_thread(tokens: [Token], field: Str) -> Span? {
   // Some programs that write as glog does have their process's number there.
   if glog_thread(tokens) is some(span) { return own_field(tokens, at, is_thread_field) else span }
 
+  if bracketed_name(tokens, at) is some(span) { return span }
+  later = later_name(tokens, at)
+  if later is some(name) and name.trust == :sure { return name.span }
+
   // Without a dot, what's before the brackets may be a word of the message and not a logger.
   has_logger = tokens.get(at + 1)?.text == "."
-  bracketed_name(tokens, at)
-    else bare_name(tokens, at)
+  numbered = numbered_thread(tokens[..at])
+  bare_name(tokens, at)
     else (if has_logger { name_after_logger(tokens, at) } else { none })
     else own_field(tokens, at, is_thread_field).map(value => whole_value(tokens, value))
     else name_after_logger(tokens, at)
+    else (if later?.trust == :likely and numbered is none { later?.span } else { none })
     else mention(tokens, is_thread_field).map(value => whole_value(tokens, value))
-    else numbered_thread(tokens[..at])
+    else numbered
+    else later?.span
 }
 
-fn is_thread_field(word: Str) -> Bool { vocabulary.thread_fields.has(word) }
+pub fn is_thread_field(word: Str) -> Bool { vocabulary.thread_fields.has(word) }
 
 // The numbers in the header that come before the thread, such as an uptime or the process's. One
 // that a word follows is the start of the message.
 pub fn stamps_before(tokens: [Token], thread: Span) -> List<Int> {
-  List.filled_by(min(header_end(tokens), thread.from), at => at).filter(at => {
-    tokens[at].kind == :number and (tokens[at + 1].kind != :word or is_level(tokens[at + 1]))
-  })
+  header = header_end(tokens)
+  is_later = header < thread.from and later_name(tokens, header)?.span == thread
+  List
+    .filled_by(if is_later { thread.from } else { min(header, thread.from) }, at => at)
+    .filter(at => {
+      next = tokens[at + 1]
+      tokens[at].kind == :number and (next.kind != :word or is_level(next) or at + 1 == thread.from)
+    })
 }
 
 // What stands in each pair of square brackets, in the order that they open.
@@ -62,7 +74,7 @@ fn square_brackets(tokens: [Token]) -> List<Span> {
 }
 
 // Skips the times, levels, process ids and punctuation that come before a thread's name.
-fn header_end(tokens: [Token]) -> Int {
+pub fn header_end(tokens: [Token]) -> Int {
   for at, token in tokens {
     is_skipped = match token.kind {
       :time | :number => true
@@ -83,7 +95,7 @@ pub fn is_level(token: Token) -> Bool {
 pub fn is_level_letter(token: Token) -> Bool { token.text is "V" | "D" | "I" | "W" | "E" | "F" }
 
 // As in "[pool-1-thread-2]", "(Test worker)" or "[thread 12]", but not "[INFO]" or "[a, b]".
-fn bracketed_name(tokens: [Token], open: Int) -> Span? {
+pub fn bracketed_name(tokens: [Token], open: Int) -> Span? {
   closer = match (try tokens.get(open)).text {
     "[" => "]"
     "(" => ")"
@@ -111,7 +123,7 @@ pub fn is_name(tokens: [Token]) -> Bool {
 pub fn is_fraction(token: Token) -> Bool { token.kind == :number and token.text.has('.') }
 
 // As in "MainThread", "worker-3" or "T1".
-fn bare_name(tokens: [Token], at: Int) -> Span? {
+pub fn bare_name(tokens: [Token], at: Int) -> Span? {
   token = try tokens.get(at)
   word = token.text.lower_ascii()
   is_numbered = token.kind == :identifier
@@ -161,7 +173,7 @@ fn mention(tokens: [Token], is_wanted: fn(Str) -> Bool) -> Span? {
   none
 }
 
-fn value_after(tokens: [Token], name: Int) -> Span? {
+pub fn value_after(tokens: [Token], name: Int) -> Span? {
   var next = name + 1
   if tokens.get(next)?.kind == :number { return Span { from: next, to: next + 1 } }
   if tokens.get(next)?.is_quote() == true { next += 1 }

@@ -187,9 +187,11 @@ test "a name takes in none of the message" {
 }
 
 test "a logger may be called anything, if it's set off from the thread" {
-  logger = each("main", "store", "scheduling", "thread", "request")
+  logger = each("main", "store", "scheduling", "thread", "request", "worker1.jobs")
   expect thread_of("09:15:02 - {logger} - Thread-1 - INFO - open") == "Thread-1"
   expect thread_of("{logger} - Thread-1 (run) - INFO - open") == "Thread-1 (run)"
+  expect thread_of("09:15:02:INFO:shop:Thread-1:open") == "Thread-1"
+  expect thread_of("09:15:02 INFO store Thread-1 could not open") == "Thread-1"
 }
 
 test "a message's first word is no logger, and the thread that it mentions stays out of it" {
@@ -201,7 +203,7 @@ test "a message's first word is no logger, and the thread that it mentions stays
     "INFO started Thread-1 early thread=7",
     "INFO join Thread-1 thread=7",
     "thread=7 worker-1 - up",
-    "INFO shop.Till - worker-1 is up thread=7",
+    "INFO shop.Till - worker-1 failed thread=7",
     "INFO Till - [cache] thread 7 wrote x",
     "INFO Till - [req-5] - open thread=7",
     "goroutine 7 Thread-1 - up",
