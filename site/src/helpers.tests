@@ -20,6 +20,14 @@ pub fn paste_logs(tab: BrowserTab, passing: Str, failing: Str) {
   wait_for_comparison(tab)
 }
 
+pub fn exported(tab: BrowserTab) -> Text {
+  tab.press("e")
+  tab.click("Download")
+  tab.click("Close")
+  file = tab.downloads().last() else panic("nothing was downloaded")
+  file.text()
+}
+
 // For logs that would take too long to type.
 pub fn drop_logs(tab: BrowserTab, passing: Str, failing: Str) {
   tab.add_file("pass.log", "text/plain", passing.bytes)

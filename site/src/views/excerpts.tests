@@ -1,6 +1,6 @@
 // Comparing one test of a suite's logs, from the dialog to the export.
 import test_tabs { BrowserTab, css, open_tab }
-import ../helpers { wait_for_comparison }
+import ../helpers { exported, wait_for_comparison }
 
 with test_tabs
 
@@ -48,14 +48,6 @@ fn preview(tab: BrowserTab, run: Str) -> List<Text> { tab.texts(css(".{run} .pre
 fn ranked(tab: BrowserTab) -> List<Text> { tab.texts(css(".finding .name")) }
 fn scores(tab: BrowserTab) -> List<Text> { tab.texts(css(".finding .score")) }
 fn heading(tab: BrowserTab) -> List<Text> { tab.texts(css(".summary .excerpts span")) }
-
-fn exported(tab: BrowserTab) -> Text {
-  tab.press("e")
-  tab.click("Download")
-  tab.click("Close")
-  file = tab.downloads().last() else panic("nothing was downloaded")
-  file.text()
-}
 
 test "with both fields empty, the whole logs are compared, and nothing speaks of excerpts" {
   tab = offered()
@@ -269,4 +261,22 @@ test "a verdict outlasts a change in how the excerpt first spells its resource" 
   expect ranked(tab) == []
   tab.click("Dismissed (1)")
   expect ranked(tab) == ["order 17"]
+}
+
+test "a verdict and a note outlast a change in which of a stretch's swaps is shown" {
+  (start, end) = ("[main] START one", "[main] END one|[main] START two|[b] ready|[b] ready")
+  tab = offered(
+    "{start}|[a] wrote /d/x.json|[b] read /d/x.json|[b] deleted /d/x.json|{end}|[b] idle",
+    "{start}|[b] read /d/x.json|[b] deleted /d/x.json|[a] wrote /d/x.json|{end}|[b] busy",
+  )
+  set_bounds(tab, "START one", "END")
+  compare(tab)
+  expect tab.texts(css(".quote .line-number"))[..2] == ["2", "3"]
+  tab.type("Note for the short list", "Harmless.")
+  tab.click("Dismiss")
+  compare_again(tab, "", "")
+  expect ranked(tab) == []
+  tab.click("Dismissed (1)")
+  expect tab.texts(css(".quote .line-number"))[..2] == ["2", "4"]
+  expect tab.value("Note for the short list") == "Harmless."
 }

@@ -1,5 +1,5 @@
 import test_tabs { BrowserTab, css, open_tab }
-import ../helpers { paste_logs, wait_for_comparison }
+import ../helpers { exported, paste_logs, wait_for_comparison }
 
 with test_tabs
 
@@ -64,4 +64,41 @@ test "adding a name makes the numbers after it values" {
   expect rows(tab) == ["balance balance 2 2 1"]
   tab.click("Races")
   expect tab.texts(css(".finding .score")) == ["Likely · 60"]
+}
+
+// Both findings are marked as suspects, and are exported with just this note.
+fn expect_both_suspects(tab: BrowserTab, note: Str) {
+  wait_for_comparison(tab)
+  tab.click("Races")
+  expect tab.count(css(".finding .badge")) == 2
+  lines = exported(tab)
+    .lines()
+    .filter(line => line.starts_with("## ") or line.starts_with("> "))
+    .join("|")
+  expect lines
+    == "## 1. A read overtook a write on `/d/x.json`|> {note}|## 2. A read overtook a write on `/d/y.json`"
+}
+
+test "adding or removing a resource keeps the suspects and their notes" {
+  set_time_limit(120s)
+  tab = open_tab("/")
+  paste_logs(
+    tab,
+    "[a] wrote /d/x.json account=17|[b] read /d/x.json|[a] wrote /d/y.json|[b] read /d/y.json",
+    "[b] read /d/x.json|[a] wrote /d/x.json account=17|[b] read /d/y.json|[a] wrote /d/y.json",
+  )
+  tab.click("Suspect")
+  tab.type("Note for the short list", "needs a latch")
+  tab.click("Finding 2, /d/y.json")
+  tab.click("Suspect")
+  tab.click("Resources")
+  tab.type("Also treat as resources", "account=")
+  tab.press("enter")
+  expect_both_suspects(tab, "needs a latch")
+  tab.reload()
+  expect_both_suspects(tab, "needs a latch")
+  tab.type("Note for the short list", "needs a lock")
+  tab.click("Resources")
+  tab.click(css(".chip-remove"))
+  expect_both_suspects(tab, "needs a lock")
 }
