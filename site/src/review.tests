@@ -1,5 +1,7 @@
-import ./comparing/comparison { compare }
+import ./comparing/comparison { Comparison, compare }
 import ./comparing/split { Split }
+import ./reading/bounds { Bounds }
+import ./reading/line { Format }
 
 fn twelve_findings() -> List<Finding> {
   passing = List.filled_by(12, n => "[a] write /f{n}\n[b] read /f{n}\n").join("")
@@ -52,4 +54,72 @@ test "a verdict and a note that were saved under a number sign still count, unti
   review.verdicts[id] = :undecided
   expect review.with_current_ids().verdict(id) == :undecided
   expect review.with_current_ids().note(id) == "Fine."
+}
+
+fn judge(edit review: Review, found: Comparison, at: Int, verdict: Verdict, note: Str) {
+  (review.verdicts[found.findings[at].id], review.notes[found.findings[at].id]) = (verdict, note)
+}
+
+// Each finding's verdict and note, in order of rank.
+fn shown(review: Review, found: Comparison) -> List<(Verdict, Text)> {
+  current = review.with_current_ids()
+  found.findings.map(it => (current.verdict(it.id), current.note(it.id)))
+}
+
+// Three tests, each with its own file and account. b's next lines differ only after a test's end,
+// so which of its two swaps ranks higher depends on the excerpt.
+fn suite(is_failing: Bool) -> Text {
+  List
+    .filled_by(3, n => {
+      write = "[a] [w-x] wrote /d/f{n}.json account={n} by User(name=ann)\n"
+      uses = ["read", "deleted"].map(verb => "[b] [w-y] {verb} /d/f{n}.json account={n}\n").join("")
+      "[m] [w-z] START {n}\n{if is_failing { uses + write } else { write + uses }}[m] [w-z] END\n"
+        + "[b] [w-y] ready\n".repeat(2)
+        + "[b] [w-y] {if is_failing { "busy" } else { "idle" }}\n"
+    })
+    .join("")
+}
+
+type Which = Int where 0 <= it <= 2
+
+// The person compares again with these settings, and may then judge a finding.
+data Turn {
+  has_account: Bool,
+  has_user: Bool,
+  has_field: Bool,
+  start: Which?,
+  has_stop: Bool,
+  judged: (u8, Verdict)?,
+}
+
+type Turns = List<Turn> where it.size <= 6
+
+fn Turn.settings(self) -> Settings {
+  var watched = List<Text>()
+  if @has_account { watched.push("account=") }
+  if @has_user { watched.push("name=") }
+  Settings {
+    format: Format { thread_field: if @has_field { "[2]" } else { "" }, watched },
+    bounds: Bounds {
+      start: @start.map(n => "START {n}") else "",
+      stop: if @has_stop { "END" } else { "" },
+    },
+  }
+}
+
+// Each resource has one stretch of swaps, so its name says which lines a finding is about.
+test "however the logs are compared again, each finding has what was last decided of its lines" (
+  turns: Turns,
+) {
+  var review = Review {}, decided = Map<Text, (Verdict, Text)>()
+  for count, turn in turns {
+    found = compare(suite(false), suite(true), turn.settings())
+    names = found.findings.map(it => it.resource.passing)
+    expect shown(review, found) == names.map(name => decided.get(name) else (Verdict.undecided, ""))
+    (pick, verdict) = turn.judged else continue
+    at = Int(pick) % names.size
+    judge(edit review, found, at, verdict, "note {count}")
+    decided[names[at]] = (verdict, "note {count}")
+    expect shown(review, found) == names.map(name => decided.get(name) else (Verdict.undecided, ""))
+  }
 }
