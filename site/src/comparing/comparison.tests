@@ -45,6 +45,7 @@ test "two turns at a lock that swap are one place" {
     "[b] lock m|[b] unlock m|[a] lock m|[a] unlock m",
   )
   expect found.findings.map(it => it.places.size) == [1]
+  expect (found.findings[0].best().earliest, found.findings[0].best().latest) == ((1, 2), (1, 3))
 }
 
 test "a stretch is shown by its most suspicious crossing" {

@@ -4,12 +4,19 @@ import ./alignment { Alignment }
 import ./clues { Clue, Evidence, score_of }
 import ./crossings { Crossing, Resource, is_race }
 
-// A stretch in which one thread got ahead of another. `crossing` is its most suspicious crossing.
-pub data Place { crossing: Crossing, clues: List<Clue> }
+// A crossing's two events in the passing log, in their order there.
+pub type Swap = (Int, Int)
+
+// A stretch in which one thread got ahead of another. `crossing` is its most suspicious crossing,
+// and `earliest` and `latest` are its first and last.
+pub data Place { crossing: Crossing, clues: List<Clue>, earliest: Swap, latest: Swap }
+
+pub fn swap_of(crossing: Crossing) -> Swap {
+  (crossing.first.step.passing, crossing.second.step.passing)
+}
 
 // The places where the same two statements swapped on one resource, with the most suspicious first.
-// `id` stays the same when threads are paired differently, or in another excerpt, so that a verdict
-// outlasts that.
+// `id` has the resource and those statements, so it changes if the lines are read in another way.
 pub data Finding { key id: Text, resource: Resource, places: List<Place> }
   where not places.is_empty()
 
@@ -45,25 +52,28 @@ pub fn findings_on(
   claim every finding in result { is_sound(alignment, finding) }
   claim every crossing in crossings { reports(result, resource, crossing.threads()) }
 
-  var groups = Map<Text, List<Crossing>>()
-  strongest = strongest_of_each_stretch(alignment, evidence, resource, crossings)
-  for at, crossing in strongest {
-    invariant every earlier in strongest[..at] {
-      groups.get(id_of(alignment, resource, earlier)) is some(group) and group.has(earlier)
+  var groups = Map<Text, List<Stretch>>()
+  stretches = stretches_of(alignment, evidence, resource, crossings)
+  for at, stretch in stretches {
+    invariant every earlier in stretches[..at] {
+      groups.get(id_of(alignment, resource, earlier.strongest)) is some(group)
+        and group.has(earlier)
     }
 
     invariant every _, group in groups {
-      not group.is_empty() and every member in group { is_race(alignment, resource, member) }
+      not group.is_empty()
+        and every member in group { is_race(alignment, resource, member.strongest) }
     }
 
-    groups.get_or_insert(id_of(alignment, resource, crossing), []).push(crossing)
+    groups.get_or_insert(id_of(alignment, resource, stretch.strongest), []).push(stretch)
   }
 
   var findings = List<Finding>()
   for id, group in groups {
     invariant every finding in findings { is_sound(alignment, finding) }
     invariant every done, members in groups {
-      _rest.has(done) or every member in members { reports(findings, resource, member.threads()) }
+      _rest.has(done)
+        or every member in members { reports(findings, resource, member.strongest.threads()) }
     }
 
     findings.push(Finding { id, resource, places: places_of(alignment, evidence, resource, group) })
@@ -76,18 +86,26 @@ fn places_of(
   alignment: Alignment,
   evidence: Evidence,
   resource: Resource,
-  group: [Crossing],
+  group: [Stretch],
 ) -> List<Place> {
-  claim result.size == group.size and every place in result { group.has(place.crossing) }
-  claim every crossing in group {
-    any place in result { place.crossing == crossing }
+  claim result.size == group.size and every place in result {
+    any stretch in group { place.crossing == stretch.strongest }
+  }
+
+  claim every stretch in group {
+    any place in result { place.crossing == stretch.strongest }
   }
 
   var places = List<Place>()
-  for crossing in group {
-    var clues = evidence.clues(alignment, resource, crossing)
+  for stretch in group {
+    var clues = evidence.clues(alignment, resource, stretch.strongest)
     if group.size >= routine_places { clues.push(:routine) }
-    places.push(Place { crossing, clues })
+    places.push(Place {
+      crossing: stretch.strongest,
+      clues,
+      earliest: stretch.earliest,
+      latest: stretch.latest,
+    })
   }
 
   places.sort_by(place => place.rank())
@@ -95,19 +113,19 @@ fn places_of(
 }
 
 // `reach` is the last line of the failing log that has been overtaken in this stretch.
-data Stretch { strongest: Crossing, score: Int, reach: Int }
+data Stretch { strongest: Crossing, score: Int, reach: Int, earliest: Swap, latest: Swap }
 
 // When two threads take a lock in the other order, each one's acquire and release cross both of the
 // other's. Crossings that overlap like that are one stretch.
-fn strongest_of_each_stretch(
+fn stretches_of(
   alignment: Alignment,
   evidence: Evidence,
   resource: Resource,
   crossings: [Crossing],
-) -> List<Crossing> {
-  claim every crossing in result { crossings.has(crossing) }
+) -> List<Stretch> {
+  claim every stretch in result { crossings.has(stretch.strongest) }
   claim every crossing in crossings {
-    any kept in result { kept.threads() == crossing.threads() }
+    any stretch in result { stretch.strongest.threads() == crossing.threads() }
   }
 
   var stretches = List<Stretch>(), latest = Map<(Text, Text), Int>()
@@ -120,18 +138,18 @@ fn strongest_of_each_stretch(
 
     threads = crossing.threads()
     score = score_of(evidence.clues(alignment, resource, crossing))
-    reach = crossing.first.step.failing
+    (reach, swap) = (crossing.first.step.failing, swap_of(crossing))
     if latest.get(threads) is some(at) and crossing.second.step.failing < stretches[at].reach {
       edit stretch = stretches[at]
-      stretch.reach = max(stretch.reach, reach)
+      (stretch.reach, stretch.latest) = (max(stretch.reach, reach), swap)
       if score > stretch.score { (stretch.strongest, stretch.score) = (crossing, score) }
     } else {
       latest[threads] = stretches.size
-      stretches.push(Stretch { strongest: crossing, score, reach })
+      stretches.push(Stretch { strongest: crossing, score, reach, earliest: swap, latest: swap })
     }
   }
 
-  stretches.map(stretch => stretch.strongest)
+  stretches
 }
 
 fn id_of(alignment: Alignment, resource: Resource, crossing: Crossing) -> Text {
