@@ -1,15 +1,18 @@
 // What the person has decided about the findings, and the short list that follows from that.
 import json { Json }
-import ./comparing/comparison { Settings }
+import ./comparing/comparison { Comparison, Settings }
 import ./comparing/findings { Finding, spelled_alike }
+import ./decisions { Decision, in_force, with_change, with_current_lines }
 
 pub type Verdict = undecided | suspect | dismissed
 
-// Verdicts and notes are kept by the finding's id.
+// What's saved is `decisions`, and `as_of` gives `verdicts` and `notes` by each finding's id.
+// Earlier versions of the page saved just those two.
 pub data Review {
   verdicts: Map<Text, Verdict> = Map(),
   notes: Map<Text, Text> = Map(),
   settings: Settings = Settings {},
+  decisions: List<Decision> = [],
 }
 
 pub Verdict is Json
@@ -18,16 +21,48 @@ pub Review is Json
 pub fn Review.verdict(self, id: Str) -> Verdict { @verdicts.get(id) else :undecided }
 pub fn Review.note(self, id: Str) -> Text { @notes.get(id) else "" }
 
+// The verdicts and notes of this comparison's findings.
+pub fn Review.as_of(self, comparison: Comparison) -> Review {
+  decided = in_force(@all_decisions(), comparison)
+  Review {
+    verdicts: Map.of(decided, it => (it.id, it.verdict)),
+    notes: Map.of(decided, it => (it.id, it.note)),
+    settings: @settings,
+    decisions: [],
+  }
+}
+
+pub fn Review.decide(
+  edit self,
+  comparison: Comparison,
+  ids: [Text],
+  make_change: fn(edit Decision),
+) {
+  @keep(with_change(@all_decisions(), comparison, Set.of(ids), make_change))
+}
+
+// This is for just before the settings change, with the comparison that they'll replace.
+pub fn Review.keep_lines(edit self, comparison: Comparison) {
+  @keep(with_current_lines(@all_decisions(), comparison))
+}
+
+fn Review.keep(edit self, take decisions: List<Decision>) {
+  (@verdicts, @notes, @decisions) = (Map(), Map(), decisions)
+}
+
 // Ids that were saved before there were excerpts may have number signs. What's been decided since
 // comes first.
-pub fn Review.with_current_ids(self) -> Review {
-  var review = self
-  for id, verdict in @verdicts {
-    _ = review.verdicts.get_or_insert(spelled_alike(id), verdict)
+fn Review.all_decisions(self) -> List<Decision> {
+  var by_id = Map<Text, Decision>()
+  ids = Set.of(@verdicts.keys() + @notes.keys()).keys()
+  for saved in ids.sorted_by(id => id == spelled_alike(id)) {
+    id = spelled_alike(saved)
+    edit decision = by_id.get_or_insert(id, Decision { id, resource: id.cut('\n').0 })
+    decision.verdict = @verdicts.get(saved) else decision.verdict
+    decision.note = @notes.get(saved) else decision.note
   }
 
-  for id, note in @notes { _ = review.notes.get_or_insert(spelled_alike(id), note) }
-  review
+  by_id.values() + @decisions
 }
 
 pub const most_unmarked = 10

@@ -45,24 +45,25 @@ test "a review that was saved before there were excerpts still loads, and is of 
 
 test "a verdict and a note that were saved under a number sign still count, until they're changed" {
   (write, read) = ("[a] wrote order #17\n", "[b] read order #17\n")
-  id = compare(write + read, read + write).findings[0].id
+  found = compare(write + read, read + write)
+  id = found.findings[0].id
   saved_id =
     "order #17\norder #17\n[ <thread> ] read order # <id> \n[ <thread> ] wrote order # <id> "
   var review = Review {}
   (review.verdicts[saved_id], review.notes[saved_id]) = (:dismissed, "Fine.")
-  expect review.with_current_ids().verdict(id) == :dismissed
+  expect review.as_of(found).verdict(id) == :dismissed
   review.verdicts[id] = :undecided
-  expect review.with_current_ids().verdict(id) == :undecided
-  expect review.with_current_ids().note(id) == "Fine."
+  expect review.as_of(found).verdict(id) == :undecided
+  expect review.as_of(found).note(id) == "Fine."
 }
 
 fn judge(edit review: Review, found: Comparison, at: Int, verdict: Verdict, note: Str) {
-  (review.verdicts[found.findings[at].id], review.notes[found.findings[at].id]) = (verdict, note)
+  review.decide(found, [found.findings[at].id], it => (it.verdict, it.note) = (verdict, note))
 }
 
 // Each finding's verdict and note, in order of rank.
 fn shown(review: Review, found: Comparison) -> List<(Verdict, Text)> {
-  current = review.with_current_ids()
+  current = review.as_of(found)
   found.findings.map(it => (current.verdict(it.id), current.note(it.id)))
 }
 
@@ -122,4 +123,73 @@ test "however the logs are compared again, each finding has what was last decide
     decided[names[at]] = (verdict, "note {count}")
     expect shown(review, found) == names.map(name => decided.get(name) else (Verdict.undecided, ""))
   }
+}
+
+// Each two lines of the passing log swap. Lines are separated by "|".
+fn swapped(passing: Str, watched: List<Text> = [], field: Str = "", start: Str = "") -> Comparison {
+  lines = passing.split('|').list()
+  failing = lines.chunks(2).map(pair => "{pair[1]}\n{pair[0]}").join("\n")
+  format = Format { thread_field: field, watched }
+  compare(lines.join("\n"), failing, Settings { format, bounds: Bounds { start } })
+}
+
+const unjudged = (Verdict.undecided, "")
+
+test "a finding that an added name renames keeps its verdict, and passes it to no other" {
+  (thing, added): (Text, Text) =
+    each(("balance for account 17", "balance"), ("user ann", "user"), ("order o-1", "o-1"))
+  log = "[a] updated {thing}, tally 1|[b] read {thing}, tally 1"
+  var review = Review {}
+  judge(edit review, swapped(log), 0, :suspect, "n")
+  renamed = swapped(log, [added, "tally"])
+  at = renamed.findings.find_where(it => it.resource.passing == added) else panic("it's gone")
+  expect shown(review, renamed)[at] == (:suspect, "n")
+    and shown(review, renamed)[1 - at] == unjudged
+}
+
+test "findings that become one have all their notes, and their own again when they part" {
+  log = "[a] wrote x n=1|[b] read x|[a] wrote x n=c1|[b] read x"
+  (apart, joined) = (swapped(log), swapped(log, ["n="]))
+  var review = Review {}
+  judge(edit review, apart, 0, :dismissed, "one")
+  judge(edit review, apart, 1, :suspect, "two")
+  expect shown(review, joined) == [(:suspect, "one\ntwo")]
+  review.keep_lines(joined)
+  expect shown(review, apart) == [(:dismissed, "one"), (:suspect, "two")]
+  judge(edit review, joined, 0, :undecided, "both")
+  expect shown(review, apart) == [(:undecided, "both"), (:undecided, "both")]
+}
+
+test "a finding that becomes two passes on its verdict, and each can then be judged alone" {
+  log = "[a] wrote x n=1|[b] read x|[a] wrote x n=c1|[b] read x"
+  apart = swapped(log)
+  var review = Review {}
+  judge(edit review, swapped(log, ["n="]), 0, :suspect, "n")
+  var expected: List<(Verdict, Text)> = [(:suspect, "n"), (:suspect, "n")]
+  expect shown(review, apart) == expected
+  at = each(0, 1)
+  judge(edit review, apart, at, :dismissed, "")
+  expected[at] = (:dismissed, "")
+  expect shown(review, apart) == expected
+}
+
+test "the same statements have one verdict in any excerpt, which stays when they're read anew" {
+  log = "[a] [x] wrote f|[b] [y] read f|[m] [z] TWO|[m] [z] TWO|[a] [x] wrote f|[b] [y] read f"
+  first = compare(log.replace("|", "\n"), "[b] [y] read f\n[a] [x] wrote f")
+  second = swapped(log, start: "TWO")
+  var review = Review {}
+  judge(edit review, first, 0, :dismissed, "one")
+  expect shown(review, second) == [(:dismissed, "one")]
+  review.keep_lines(second)
+  expect shown(review, swapped(log, field: "[2]", start: "TWO")) == [(:dismissed, "one")]
+  judge(edit review, second, 0, :suspect, "two")
+  expect shown(review, first) == [(:suspect, "two")] and review.decisions.size == 1
+}
+
+test "a finding with thousands of places takes little room, and is kept like any other" {
+  log = "[a] wrote x n=1|[b] read x|".repeat(3000).trim_suffix("|")
+  var review = Review {}
+  for note in ["n", "no", "not", "note"] { judge(edit review, swapped(log), 0, :suspect, note) }
+  expect json.encode(review).size < 2000
+  expect shown(review, swapped(log, ["n="])) == [(:suspect, "note")]
 }

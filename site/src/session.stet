@@ -110,6 +110,9 @@ pub action forget_own_logs() {
 fn remember_shown(name: Str) { _ = Storage.set(:local, shown_key, name) }
 
 pub fn change_settings(make_change: pure fn(edit Settings)) {
-  key = copy @fingerprint
-  reviews.change(key, review => make_change(edit review.settings))
+  (key, study) = (copy @fingerprint, copy @current)
+  reviews.change(key, review => {
+    if study.fingerprint == key { review.keep_lines(study.comparison) }
+    make_change(edit review.settings)
+  })
 }

@@ -5,9 +5,10 @@ import ./comparing/findings { Finding }
 import ./review { Review, Verdict, remaining, short_list, with_verdict }
 import ./reviews
 import ./session
+import ./study { Study }
 
 pub live decisions: Review =
-  (reviews.all.get(session.current.fingerprint) else Review {}).with_current_ids()
+  (reviews.all.get(session.current.fingerprint) else Review {}).as_of(session.current.comparison)
 
 pub var shows_dismissed = false
 var chosen_id: Text? = none
@@ -49,7 +50,7 @@ pub fn show_dismissed(is_shown: Bool) { @shows_dismissed = is_shown }
 
 pub fn toggle_suspect(id: Str) {
   set_verdict(
-    session.current.fingerprint,
+    session.current,
     [id],
     if @decisions.verdict(id) == :suspect { :undecided } else { :suspect },
   )
@@ -57,7 +58,7 @@ pub fn toggle_suspect(id: Str) {
 
 pub fn restore(id: Str) {
   select_neighbor()
-  set_verdict(session.current.fingerprint, [id], :undecided)
+  set_verdict(session.current, [id], :undecided)
 }
 
 pub fn dismiss(id: Str) {
@@ -78,14 +79,14 @@ pub fn undecided_on(resource: Resource) -> List<Text> {
 action dismiss_with_undo(ids: List<Text>, before: Verdict) {
   restart if running
 
-  fingerprint = copy session.current.fingerprint
-  set_verdict(fingerprint, ids, :dismissed)
+  study = copy session.current
+  set_verdict(study, ids, :dismissed)
   notice = "{ids.size.with_noun("finding", "findings")} dismissed"
   is_undone = await toasts.show_with_button(notice, "Undo", duration: 6s)
 
   // The logs may have been forgotten meanwhile, and an id quotes from them.
-  if is_undone and reviews.all.has(fingerprint) {
-    set_verdict(fingerprint, ids, before)
+  if is_undone and reviews.all.has(study.fingerprint) {
+    set_verdict(study, ids, before)
     (@shows_dismissed, @chosen_id) = (false, ids.first())
   }
 }
@@ -97,13 +98,15 @@ fn select_neighbor() {
   @chosen_id = neighbor.map(at => id_at(at))
 }
 
-fn set_verdict(fingerprint: Str, ids: [Text], verdict: Verdict) {
-  reviews.change(fingerprint, review => {
-    for id in ids { review.verdicts[id] = verdict }
+fn set_verdict(study: Study, ids: [Text], verdict: Verdict) {
+  reviews.change(study.fingerprint, review => {
+    review.decide(study.comparison, ids, it => it.verdict = verdict)
   })
 }
 
 pub fn set_note(id: Str, note: Str) {
-  fingerprint = copy session.current.fingerprint
-  reviews.change(fingerprint, review => review.notes[id] = note)
+  study = copy session.current
+  reviews.change(study.fingerprint, review => {
+    review.decide(study.comparison, [id], it => it.note = note)
+  })
 }
