@@ -29,6 +29,11 @@ The last logs that you opened are kept over a reload, and so are your verdicts, 
 corrections for each pair of logs. **Forget your logs**, under Examples, removes them. Press `?` for
 the keys.
 
+**Comparing again keeps your verdicts and notes,** whatever you've changed. A finding has what you
+decided of the same lines swapping on the same resource, even if a name that you add shortens the
+resource's. Otherwise it has what you decided of the same statements. If findings that you judged
+apart become one, it has all their notes, and is a suspect if any was, or dismissed if all were.
+
 ## One test of a suite
 
 If your logs hold a whole suite, fill in **Start at** and **Stop at** when you open them. Both are

@@ -3,6 +3,7 @@
 import json { Json }
 import ./comparing/comparison { Comparison }
 import ./comparing/findings { Finding, Swap, swap_of }
+import ./gist { Gist, bare }
 import ./reading/line { without_number_signs }
 import ./reading/log { Event }
 import ./review { Verdict }
@@ -37,7 +38,28 @@ fn Bearing.new(decisions: [Decision], comparison: Comparison) -> Bearing {
     if not on.has(at) and by_id.get(finding.id) is some(decision) { on[at] = Set.of([decision]) }
   }
 
+  add_strays(edit on, decisions, comparison.findings)
   Bearing { homes, on, by_id }
+}
+
+// A decision that applies to nothing may be on statements that are now read in another way.
+fn add_strays(edit on: Map<Int, Set<Int>>, decisions: [Decision], findings: [Finding]) {
+  var placed = Set<Int>(), strays = Map<Text, List<(Int, Gist)>>()
+  for _, indexes in on { placed.extend(indexes.keys()) }
+  for at, decision in decisions {
+    if placed.has(at) { continue }
+    gist = Gist.of(decision.id) else continue
+    strays.get_or_insert(bare(gist.passing), []).push((at, gist))
+  }
+
+  if strays.is_empty() { return }
+  for at, finding in findings {
+    if on.has(at) { continue }
+    candidates = strays.get(bare(finding.id.cut('\n').0)) else continue
+    now = Gist.of(finding.id) else continue
+    (decision, _) = candidates.last_where(((_, saved)) => saved.has_become(now)) else continue
+    on[at] = Set.of([decision])
+  }
 }
 
 // A swap is in the place where its second line's thread overtook its first's, at about that line.

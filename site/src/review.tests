@@ -193,3 +193,52 @@ test "a finding with thousands of places takes little room, and is kept like any
   expect json.encode(review).size < 2000
   expect shown(review, swapped(log, ["n="])) == [(:suspect, "note")]
 }
+
+test "a verdict outlasts an added resource and then an excerpt that has none of its saved lines" {
+  pair = "[a] wrote x n=1|[b] read x"
+  log = "{pair}|".repeat(301) + "[m] LAST|[m] LAST|{pair}"
+  var review = Review {}
+  judge(edit review, swapped(log), 0, :dismissed, "n")
+  expect shown(review, swapped(log, ["n="], start: "LAST")) == [(:dismissed, "n")]
+}
+
+// Two lines, with % for the verb, and the resource and the statement that the last version had.
+const read_anew: List<(Text, Text, Text)> = [
+  ("[a] % x n=17|[b] % x n=17", "x", "[ <thread> ] % x n = <number> "),
+  ("ts=0.5 thread=a % x|ts=0.7 thread=b % x", "x", "ts = <number> thread = <thread> % x "),
+  ("ts=86400000 thread=a % x|ts=86400001 thread=b % x", "x", "ts = <id> thread = <thread> % x "),
+  ("[io thread 1] % x|[io thread 2] % x", "x", "[ io thread <thread> ] % x "),
+  ("[es[n1][io]] % x|[es[n2][io]] % x", "x", "[ <thread> ] [ io ] ] % x "),
+  ("Thread-1 (run) - % x|Thread-2 (run) - % x", "x", "<thread> ( run ) - % x "),
+  ("[a] % cart for user 7|[b] % cart for user 7", "cart", "[ <thread> ] % cart for user <number> "),
+]
+
+test "what the last version saved is kept, though the lines are now read in another way" {
+  (lines, resource, statement) = read_anew[each(0..read_anew.size)]
+  log = lines.split('|').list()
+  passing = "{log[0].replace("%", "wrote")}|{log[1].replace("%", "read")}"
+  id = json.encode(
+    [resource, resource, statement.replace("%", "read"), statement.replace("%", "wrote")].join("\n")
+  )
+  var review = json.decode<Review>("\{\"verdicts\":\{{id}:\"suspect\"},\"notes\":\{{id}:\"n\"}}")
+  for watched in [List<Text>(), ["n="]] {
+    found = swapped(passing, watched)
+    at = found.findings.find_where(it => it.resource.passing.starts_with(resource))
+      else panic("it's gone")
+    expect shown(review, found)[at] == (:suspect, "n")
+  }
+
+  expect shown(review, swapped(passing.replace(" read ", " slowly read "))) == [unjudged]
+  found = swapped(passing)
+  review.decide(found, [found.findings[0].id], it => it.note = "new")
+  expect shown(json.decode<Review>(json.encode(review)), found) == [(:suspect, "new")]
+}
+
+test "a verdict doesn't pass to statements that are only like its own" {
+  log = "thread=a slowly wrote x|thread=b read x|[m] TWO|[m] TWO|thread=a wrote x|thread=b read x"
+  both = swapped(log)
+  var review = Review {}
+  judge(edit review, both, 0, :dismissed, "n")
+  expect shown(review, both) == [(:dismissed, "n"), unjudged]
+  expect shown(review, swapped(log, start: "TWO")) == [unjudged]
+}

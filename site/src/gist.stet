@@ -1,0 +1,36 @@
+// Tells whether a saved id is that of a finding whose lines are now read a little differently, by
+// another version of the page or with another added resource.
+
+// A statement's words and symbols before its thread and after it, with every mask the same.
+data Statement { before: Text, after: Text }
+
+pub data Gist { passing: Text, failing: Text, first: Statement, second: Statement }
+
+pub fn Gist.of(id: Str) -> Gist? {
+  [passing, failing, first, second] = id.split('\n').list() else return none
+  Gist { passing, failing, first: Statement.of(first), second: Statement.of(second) }
+}
+
+fn Statement.of(shape: Str) -> Statement {
+  masked = shape.replace("<time>", "<id>").replace("<number>", "<id>")
+  (before, after) = masked.cut_text("<thread>")
+  Statement { before, after: after else "" }
+}
+
+// A resource's name may have gained what it's for.
+pub fn bare(resource: Str) -> Str { resource.cut_text(" for ").0 }
+
+pub fn Gist.has_become(self, now: Gist) -> Bool {
+  resource = (@passing[..], @failing[..])
+  (resource == (now.passing[..], now.failing[..])
+      or resource == (bare(now.passing), bare(now.failing)))
+    and ((@first.has_become(now.first) and @second.has_become(now.second))
+      or (@first.has_become(now.second) and @second.has_become(now.first)))
+}
+
+// A thread's name may have gained what stood beside it, but not the first words of the message.
+fn Statement.has_become(self, now: Statement) -> Bool {
+  has_mark = [@after[..], now.after[..]].any(it => it.get(1) is some('[' | ']' | '(' | ')' | '-'))
+  @before.starts_with(now.before)
+    and (@after == now.after or (has_mark and @after.ends_with(now.after)))
+}
