@@ -99,7 +99,7 @@ fn without_query(name: Str) -> Str? {
 // `first` and `last` are the indexes of the phrases that a name starts and ends with.
 pub data Name { text: Text, first: Int, last: Int }
 
-fn Name.of(phrases: [Phrase], at: Int) -> Name {
+pub fn Name.of(phrases: [Phrase], at: Int) -> Name {
   Name { text: phrases[at].text, first: at, last: at }
 }
 

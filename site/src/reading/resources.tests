@@ -118,6 +118,8 @@ test "a table or a queue takes an object's place, whatever the verb and the obje
   }
 
   expect touches("wrote balance for account 17 to table orders") == ["write table orders"]
+  expect touches("wrote batch to queue incoming") == ["write queue incoming"]
+  expect touches("wrote rows to table updates in 5ms") == ["write table updates"]
   expect touches("wrote rows to table orders", ["orders"]) == ["write orders"]
   expect touches("wrote rows to table orders", ["rows"]) == ["write rows", "write table orders"]
 }
@@ -125,7 +127,7 @@ test "a table or a queue takes an object's place, whatever the verb and the obje
 test "an object stays if it leads to no table or queue that has a name" {
   rests = [
     "to the table", "to the queue, slowly", "to queue size=5", "while idle in queue mail",
-    "and slept in queue mail", "in cache users",
+    "and slept in queue mail", "in cache users", "to queue holding mail", "to queue failed",
   ]
   for rest in rests {
     expect (rest, touches("wrote ledger {rest}")) == (rest, ["write ledger"])

@@ -36,11 +36,19 @@ pub fn store_after(phrases: [Phrase], last: Int, watched: [Text]) -> Name? {
   noun = if is_plain_name(phrases, start) { start + 1 } else { start }
   kind = word_at(phrases, noun)
   if not is_store(kind) or (noun > start and phrases[noun].is_key) { return none }
-  name = try name_beside(phrases, noun)
+  name = try (name_beside(phrases, noun) else last_word_after(phrases, noun))
   next = phrases.get(max(noun, name.last) + 1)?.lower else ""
   if phrases[name.first].is_key or (kind == "table" and next is "row" | "key") { return none }
   if is_complete(phrases, name.first, watched) { return name_at(phrases, name.first, watched) }
   Name { ..name, text: "{kind} {name.text}" }
+}
+
+// "incoming" or "updates" is no name elsewhere, but must be one if "to queue incoming" ends there.
+fn last_word_after(phrases: [Phrase], noun: Int) -> Name? {
+  (word, next) = (word_at(phrases, noun + 1), word_at(phrases, noun + 2))
+  is_last = next.is_empty() or fillers.has(next) or phrases[noun + 2].is_key
+  could_name = word.ends_with("ing") or (word.ends_with("s") and is_verb(word))
+  if is_last and could_name { Name.of(phrases, noun + 1) } else { none }
 }
 
 fn is_store(noun: Str) -> Bool { noun is "table" | "queue" }
