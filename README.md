@@ -29,7 +29,7 @@ The last logs that you opened are kept over a reload, and so are your verdicts, 
 corrections for each pair of logs. **Forget your logs**, under Examples, removes them. Press `?` for
 the keys.
 
-**Comparing again keeps your verdicts and notes,** whatever you've changed. A finding has what you
+**Comparing again keeps your verdicts and notes,** within one limit below. A finding has what you
 decided of the same lines swapping on the same resource, even if a name that you add shortens the
 resource's. Otherwise it has what you decided of the same statements. If findings that you judged
 apart become one, it has all their notes, and is a suspect if any was, or dismissed if all were.
@@ -96,7 +96,7 @@ also make or break a match.
 
 **The proofs start from how the lines were read.** Which words are threads, identifiers, resources
 and verbs is a guess, and is only tested, in part on generated lines. A wrong guess can hide a race
-or make one up, with no warning. The next section has the limits, and REVIEWS.md has known bugs.
+or make one up, with no warning. The next two sections have the limits and the known faults.
 
 **An identifier in one log stands for only one in the other, throughout.** It's proved that the
 pairing is one to one, whatever is guessed or chosen by hand, and that two lines are aligned only if
@@ -156,15 +156,16 @@ against ones that were cut by hand.
 
 **The short list is just the suspects or, if there are none, the top ten that aren't dismissed.**
 That's proved, given each finding's verdict, and so is that it's in order of rank. That a verdict or
-a note stays with its own finding is only tested. One can go missing when you add a resource or
-change the excerpts (REVIEWS.md).
+a note stays with its own finding is only tested, in part on generated runs of changing the
+settings.
 
 It's also proved that:
 
 - Findings are in order of score. The scores themselves are only tested.
 - A finding's line counts as a write just when it was read as writing that resource, whatever else
   the line does. A reworded step does so just when either of its lines was.
-- A comparison in which either log, or its excerpt, has fewer than two threads always has a warning.
+- A comparison always has a warning if fewer than two threads were found in either log, or in its
+  excerpt.
 
 **The page itself is only tested,** in Chromium. That takes in the dialog, all that the page draws
 and saves, and the warnings' wording and display, there and in the report. It also takes in a worker
@@ -177,16 +178,16 @@ that sends a request, loads an address or follows a link (package.stet).
 ## What it understands, and its limits
 
 - **Threads** may be written as `[worker-1]`, `(main)`, `Thread-3`, `T2`, `thread=…`, `tid=…`,
-  `goroutine=…`, a JSON member, or the number in a logcat or glog line. For any other field, give
-  its name in the **Thread field** when you open the logs. A thread that a message only mentions
-  counts if the line has no other. An indented line with no thread continues the one above. A line
-  with no thread touches no resource.
+  `goroutine=…`, a JSON member, or the number in a logcat or glog line. For another field whose
+  name is one word, give that in the **Thread field** when you open the logs. A message's mention of
+  `thread 5` counts if the line has no other. An indented line with no thread continues the one
+  above. A line with no thread touches no resource.
   - A name that's found straight after the time is also found after one logger's name, with or
-    without dashes, and on either side of the level: `- shop - Thread-1 - INFO`, `INFO shop Thread-1`.
-    It wins over a thread that the message mentions.
-  - The two could be the message's first words. So a line of just `started Thread-1` has no thread, and a field
-    such as `thread=main` wins over `shop worker-1` or `shop - Thread-1`, unless a dash or a level
-    follows. A name such as `asyncio_0` is found only in brackets or in a field.
+    without dashes, and on either side of the level: `- shop - Thread-1 - INFO`,
+    `INFO shop Thread-1`. It wins over a thread that the message mentions.
+  - The two could be the message's first words. So a line of just `started Thread-1` has no thread,
+    and a field such as `thread=main` wins over `shop worker-1` or `shop - Thread-1`, unless a dash
+    or a level follows. A name such as `asyncio_0` is found only in brackets or in a field.
 - **A thread's name is taken whole,** with its spaces and any brackets inside it:
   `[writer thread 1]`, `[elasticsearch[node-1][write][T#1]]`, `[thread=Test worker]`,
   `thread=pool[io]-1`. A time, a level or another field beside it is left out, as in
@@ -211,7 +212,8 @@ that sends a request, loads an address or follows a link (package.stet).
   it's paired.
   - Times include fourteen digits that spell a date and time from 1900 to 2999, the form
     `2027-01-08_09-15-02`, and any number that's the value of `ts`, `time`, `timestamp` or `uptime`.
-    As an id's value, or straight after a name as in `order 20270108091502`, the first two are paired.
+    As an id's value, or straight after a name as in `order 20270108091502`, the first two are
+    paired.
   - `account 1001` and `queue 1001` are one identifier, so that `8841` is the same in `order 8841`
     and `/orders/8841`. So is one date in two paths. If the two change differently, the lines about
     one of them aren't aligned, and a race there is missed.
@@ -224,9 +226,9 @@ that sends a request, loads an address or follows a link (package.stet).
     value. `req=4821` isn't aligned with `req=4a21`, as only the second is an identifier.
 - **Resources** are paths, URLs, data files, addresses, keys such as `stock:sku-12`, names after a
   noun such as `lock`, `table` or `queue`, and the objects of verbs such as `read` and `write`. The
-  words are English. A shared request or trace id isn't a resource, or a source file such as
-  `till.go`. Nor is a logger's name that's set off as in `INFO app.db - …` or `INFO app.db : …`,
-  or that the thread follows.
+  words are English. A shared `request_id=r-12` or `trace:4bf9` isn't a resource, or a source file
+  such as `till.go`. Nor is a logger's name that's set off as in `INFO app.db - …` or
+  `INFO app.db : …`, or that the thread follows.
 - **A resource's name includes whatever the line says about which one it is.**
   - A number or name that directly follows the verb's object, or what a lock is on, is part of it:
     `account 17`, `order #1001`, `user alice`, `connection conn-1`. Such a number is paired like any
@@ -249,13 +251,14 @@ that sends a request, loads an address or follows a link (package.stet).
     - The other way, nothing joins in `cart for alice`, `cart for user=alice`, `stock in shop 17`,
       `order, id=17` or `account balance for user 17`, so different ones can race.
   - Where the object leads by `to`, `into`, `from`, `of` or `in` to a path, a URL, a data file, or a
-    named table or queue, that's the resource, and the object isn't one. So `account 17 in table t`
-    races with `account 18 in table t`. After `for`, a bare name gives way to a path too.
+    named table or queue, that's the resource, and the object isn't one. So two different accounts
+    `in table users` race on that table. After `for`, a bare name gives way to a path too.
     - Only the first table or queue counts, and at most one word may come between the object's name
-      and its `to`. So `rows for request 7 to table t` is on `rows`, as is `rows to t`.
-  - A path or a URL is taken whole, with any query: `/data/day=1/a`, `copy(1).txt`, `/item?id=7`. It
-    ends at a space, a comma or a last `=` that gives a value, as in `/config/size=5`, unless it's
-    in quotes.
+      and its `to`. So `rows for request 7 to table users` is on `rows`. So are `rows to users`,
+      `rows to topic mail` and `rows to table archived`.
+  - A path or a URL keeps its query and most marks: `/data/day=1/a`, `copy(1).txt`, `/item?id=7`. It
+    ends at a space, a comma, a semicolon, an apostrophe, brackets that nothing follows, or a last
+    `=` that gives a value, as in `/config/size=5`, unless it's in quotes.
   - But a path with no file ending yet goes on over a single space, if the next word starts with a
     letter and has the same kind of slash, as in `C:\Program Files\shop`. It doesn't go on with a
     protocol such as `HTTP/1.1`, a URL, or a field such as `to=/tmp/b`.
@@ -295,8 +298,8 @@ that sends a request, loads an address or follows a link (package.stet).
   that are aligned or reworded can cross. If a pool splits its jobs among its workers differently in
   the two runs, the jobs that moved aren't aligned. An id from a counter may be paired wrongly.
 - **A reworded line** is matched only by a resource that it's read as naming.
-  - `could not read account 17` names one, but `account 17 not found` and `KeyError: 'user-7'` don't.
-    Nor does a line with no thread, such as a stack trace's.
+  - `could not read account 17` names one, but `account 17 not found` and `KeyError: 'user-7'`
+    don't. Nor does a line with no thread, such as a stack trace's.
   - A renamed thread that has no statement in common with its counterpart isn't paired, so its lines
     match nothing until you pair it. That goes for a resource's identifier too, if it changed and is
     in no aligned line.
@@ -306,17 +309,57 @@ that sends a request, loads an address or follows a link (package.stet).
     those statements, and shares their verdict and note.
 - **An excerpt** is one unbroken stretch of lines, so it has any that other tests logged meanwhile.
   `START test1` is also found in `START test10`, and the first line that has it counts.
-- A log may have 100,000 lines and 20 MB. Two of 100,000 lines take five to ten seconds, in a
-  worker, even if nearly every line is left over (test/largest.mjs). Only the first 2,000 bytes of a
-  line are compared. The search on one resource stops at 50,000 swaps, and the page and the report
-  then say so.
+- **A verdict** is saved with the lines of up to 100 of its finding's places, spread evenly. The
+  rest are known by their statements, which a change of the Thread field can alter. The same
+  statements on one resource share a verdict in every excerpt, so dismissing them in one test does
+  so in another.
+- A log may have 100,000 lines and 20 MB. Only the first 2,000 bytes of a line are compared. The
+  search on one resource stops at 50,000 swaps, and the page and the report then say so.
+- **Comparing can take minutes,** in a worker, and nothing limits it. Two plain logs of 100,000
+  lines take five to ten seconds, even if nearly every line is left over (test/largest.mjs). But
+  JSON lines took 14 s, 300 threads on 300 files 20 s, and 100,000 threads 40 s. 10,000 lines of
+  2 KB that list a table's rows took from 76 s to over four minutes, and the Resources tab can then
+  freeze for seconds. Lines of a thousand brackets each are as slow.
+
+## Known faults
+
+Few of these come with a warning. REVIEWS.md has an input for each, among others that are now
+mended.
+
+- **Races that aren't there:**
+  - Paths that differ only after they've been cut, such as `/d/O'Brien.txt` and `/d/O'Neil.txt`,
+    `/d/report(1)` and `(2)`, `/d/dt=2027-01-08` and `-09`, or `?ids=1,2` and `?ids=1,3`.
+  - Other names that are cut short: `grid[1, 2]`, `user @ann`, `topic orders partition 1`, and SQL's
+    `WHERE id=17`.
+  - Things that are taken for resources: XML's closing tags, `request_id:req-81`, `trace_id=0x4bf9`,
+    `host:web-1`, a source file with a Windows path or a `file://` URL, and a logger written
+    `[com.acme.db]` or `"logger_name":"app.db"`.
+- **Threads that are missed or wrong:**
+  - A plain name in brackets is ignored if it's over 60 bytes, until you write `[1]` in the Thread
+    field. That field doesn't take a name such as `process.thread.name`, `@tid` or `Thread Name`.
+  - `[D]`, `[E]`, `[F]`, `[I]`, `[V]` and `[W]` are taken for levels. A test runner's `[ RUN ]` and
+    `[ OK ]` are taken for threads, which silences the warning that none were found.
+- **Races that are missed:**
+  - One whose line moved within its thread, that was lost and then retried, or whose run died first.
+  - One whose changed value looks like an identifier, as `v2` and `25000000` do, or whose line ends
+    `in 59s` in one run and `in 1m` in the other.
+  - One on a path that has a JSON `\n` or curly quotes beside it, or that looks like source code, as
+    `/out/bundle.js` does.
+  - One on `status of order 17`, `user:17`, `C:/d/x.bin`, `\\srv\d\x.bin` or a deleted `out/a.bin`.
+    An added name with a space in it does nothing.
+- **Ranks that mislead.** An error that's printed above the log, as pytest prints it, makes a true
+  race score 0. One extra poll can make a Likely finding. The nearest verb says what's done, so
+  `opened /d/x.json mode=w` is a read, and `wrote … from /d/in.json` a write.
+- **On the page.** If you're typing a note as "Comparing again…" ends, another finding may be
+  selected, and the rest of your letters then act as shortcuts. A file that's refused leaves the old
+  one in the dialog, with Compare still on.
 
 ## The code
 
-In site/src, reading/ turns text into events, comparing/ aligns them and finds the races, and
-showing/ lays the results out. None of those has a var or a view. session.stet, triage.stet,
-reviews.stet and commands.stet have the page's main state, and views/ draws it. proofs/ has the
-report's lemmas.
+In site/src, reading/ turns text into events, comparing/ aligns them and finds the races, showing/
+lays the results out, and decisions.stet keeps verdicts with their findings. None of those has a var
+or a view. session.stet, triage.stet, reviews.stet and commands.stet have the page's main state, and
+views/ draws it. proofs/ has the report's lemmas.
 
 Two of Stet's parts that might have fitted were left. extra/diff_view does its own comparison and
 numbers its own lines, so it can't show a thread's lines under their original numbers with paired
