@@ -37,6 +37,10 @@ fn goes_on_with_value(phrases: [Phrase], at: Int) -> Bool {
 
 // What follows a verb's object, as in "user alice", "bank account 17" or "balance of account 17".
 pub fn rest_of_object(phrases: [Phrase], object: Int) -> Rest {
+  which_one(phrases, object) else owner_of(phrases, object, "of") else Rest { last: object }
+}
+
+fn which_one(phrases: [Phrase], object: Int) -> Rest? {
   next = object + 1
   if identifier_after(phrases, object) is some(at) { return Rest.of(phrases, at) }
   if is_word(phrases, next) {
@@ -52,7 +56,7 @@ pub fn rest_of_object(phrases: [Phrase], object: Int) -> Rest {
     }
   }
 
-  owner_of(phrases, object, "of") else Rest { last: object }
+  none
 }
 
 // What follows a name that a noun has introduced, as in "cache entry 17". After a key's or a
@@ -79,8 +83,8 @@ fn owner_of(phrases: [Phrase], object: Int, link: Str) -> Rest? {
     return Rest { text: " {link} {phrases[owner].text}", last: owner }
   }
 
-  rest = rest_of_object(phrases[..min(phrases.size, owner + 3)], owner)
-  if rest.last == owner { return none }
+  rest = which_one(phrases, owner)
+    else try owner_of(phrases[..min(phrases.size, owner + 3)], owner, "of")
   Rest { text: " {link} {phrases[owner].text}{rest.text}", last: rest.last }
 }
 

@@ -57,6 +57,7 @@ test "what follows the object and says which one it is belongs to its name" {
     expect touches("updated account {rest}") == ["write account 17"]
   }
 
+  expect touches("read cart for user ann 5 minutes ago") == ["read cart for user ann"]
   expect touches("read this account 17") == ["read account 17"]
   expect touches("read from table orders") == ["read table orders"]
 }
