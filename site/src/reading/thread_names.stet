@@ -200,7 +200,8 @@ fn is_remark(tokens: [Token], piece: Span, marks: [Text]) -> Bool {
 
 // As "request" is in "request 17", but not in "request handler".
 fn is_label(tokens: [Token], at: Int) -> Bool {
-  word = (tokens.get(at) else return false).text
-  tokens.get(at + 1)?.kind is some(:number | :identifier)
-    and (is_id_label(word) or speaks_of_request(word.lower_ascii()))
+  label = tokens.get(at) else return false
+  label.kind == :word
+    and tokens.get(at + 1)?.kind is some(:number | :identifier)
+    and (is_id_label(label.text) or speaks_of_request(label.text.lower_ascii()))
 }

@@ -179,6 +179,7 @@ test "a name takes in none of the message" {
   ]
   for line in lines { expect (line, thread_of(line)) == (line, "7") }
   expect thread_of("[thread=a wrote x]") == "a" and thread_of("thread=a[ wrote x") == "a["
+  expect thread_of("[req-81 io-1 thread 1] wrote x") == "io-1 thread 1"
   expect thread_of("[pool [thread=a] 5] wrote x") == "a"
   expect thread_of("09:15:02 Thread-1 (again) wrote x") == "Thread-1"
   expect thread_of("09:15:02 Thread-1[INFO] wrote x") == "Thread-1"
