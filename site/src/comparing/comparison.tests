@@ -432,3 +432,50 @@ test "such a timestamp still tells two resources apart" {
   expect races("wrote /d/b-20270108091502.tar", "read /d/b-20270108091503.tar") == []
   expect races("updated order 20270108091502", "read order 20270108091503") == []
 }
+
+test "different orders in one table don't race" {
+  (first, second) = each(
+    ("updated order 17 in table orders", "updated order 18 in table orders"),
+    ("updated order-81 in the orders table", "updated order-82 in the orders table"),
+    (
+      "updated balance for account 17 in table accounts",
+      "updated balance for account 18 in table accounts",
+    ),
+    ("updated order 17 in table orders", "read row 18 of table orders"),
+  )
+  expect races(first, second) == []
+}
+
+test "an order in a table races on the order, whatever its number becomes" {
+  (a, b) =
+    ("[a] updated order % in table orders", "[b] read order %{each("", " from table orders")}")
+  number = each("17", "52")
+  found = compared("{a}|{b}".replace("%", "17"), "{b}|{a}".replace("%", number))
+  expect found.findings.map(it => (it.resource.passing, it.resource.failing, it.score()))
+    == [("order 17", "order {number}", 40)]
+}
+
+test "an order races with all of its table, and gives way to a queue or a file" {
+  expect races("updated order 17 in table orders", "truncated table orders") == ["table orders"]
+  expect races("wrote rows to table orders", "read order 17 from table orders") == ["table orders"]
+  expect races("inserted 5 rows into table orders", "truncated table orders") == ["table orders"]
+  expect races("wrote job-3 to queue mail", "read job-4 from queue mail") == ["queue mail"]
+  expect races("wrote order 17 to /d/x.json", "read order 18 from /d/x.json") == ["/d/x.json"]
+}
+
+test "a read of an order in a table is matched with a failure that names just the order" {
+  (start, write) = ("[a] starting|[b] waiting", "[a] updated order 17 in table orders")
+  found = compared(
+    "{start}|{write}|[b] read order 17 from table orders",
+    "{start}|[b] could not read order 17|{write}",
+  )
+  expect found.findings.map(it => (it.resource.passing, it.best().clues, it.score()))
+    == [("order 17", [:read_write, :reworded], 70)]
+}
+
+test "workers that each update their own orders in one table leave only the real race" {
+  work = List.filled_by(4, n => "[w-{n}] updated order {10 + n} in table orders")
+  (write, read) = ("[w-0] updated order 17 in table orders", "[w-1] read order 17")
+  expect ranking("{work.join("|")}|{write}|{read}", "{work.reversed().join("|")}|{read}|{write}")
+    == [("order 17", [:read_write])]
+}
