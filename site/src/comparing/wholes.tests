@@ -122,3 +122,83 @@ test "a part races with its whole and with itself in every wording, and with no 
       == (lines, [(0, 2, false), (0, 3, true), (1, 3, true), (2, 3, true)])
   }
 }
+
+// What a line about a table may have as its verb's object. In a name or a wording, % is a number.
+// One with no name says nothing of which part it is, and a row's name starts with its table's.
+table Object | name: Str               | wordings: Str {
+  order      | "order %"               | "order %|the order id=%|order with id %|order[%]|order '%'|order % total"
+  coded      | "job-%"                 | "job-%|the job-%|'job-%'|job-% successfully"
+  balance    | "balance for account %" | "balance for account %|the balance for the account id=%"
+  owned      | "total of bill %"       | "total of bill %|the total of the bill %"
+  compound   | "sales lead %"          | "sales lead %|the sales lead id=%"
+  record     | "Cart %"                | "Cart(id=%)|Cart\{id=%, paid=true}|Cart (id: %)"
+  lettered   | "user u%"               | "user u%|user id=u%|user 'u%'"
+  dated      | "report 2027-01-%"      | "report 2027-01-%|the report 2027-01-%"
+  nouned     | "object %"              | "object %|the object %"
+  row        | "row %"                 | "row %|row id=%"
+  bulk       | ""                      | "rows|% rows|the % new orders|%k rows|%MB|user alice|totals|data"
+}
+
+const verbs = ["read", "updated", "wrote", "inserted", "deleted", "saved", "fetched"]
+const tables = ["orders", "t2"]
+const leads = ["in table @", "of table @", "into the @ table", "from table '@' again", "to table=@"]
+
+data Errand { is_other: Bool, which: Which, table: u8, verb: u8, wording: u8, lead: u8 }
+type Errands = List<Errand> where it.size <= 8
+
+// What a line says, and what it's known to be about. A line on a whole table has no part.
+data Meant { message: Text, table: Text?, part: Text? }
+
+fn meant(object: Object, errand: Errand, first_number: Int) -> Meant {
+  wordings = object.wordings.split('|').list()
+  number = "{first_number + errand.which}"
+  wording = wordings[Int(errand.wording) % wordings.size].replace("%", number)
+  name = object.name.replace("%", number)
+  if Int(errand.table) % 3 == 2 and object is not (:row | :bulk) {
+    return Meant { message: "updated {wording}", table: none, part: name }
+  }
+
+  word = tables[Int(errand.table) % 3 % 2]
+  lead = leads[Int(errand.lead) % leads.size].replace("@", word)
+  Meant {
+    message: "{verbs[Int(errand.verb) % verbs.size]} {wording} {lead}",
+    table: "table {word}",
+    part: match object {
+      :bulk => none
+      :row => "table {word} {name}"
+      else => name
+    },
+  }
+}
+
+// Each line has its own thread, and the failing log is reversed, so every two lines swap.
+test "objects in tables race on the one that they share, or else on a table that one has all of" (
+  layout: Layout,
+  one: Object,
+  other: Object,
+  errands: Errands,
+  is_renumbered: Bool,
+) {
+  objects = errands.map(it => if it.is_other { other } else { one })
+  indexes = List.filled_by(errands.size, at => at)
+  lines = indexes.map(at => meant(objects[at], errands[at], 17))
+  passing = indexes.map(at => laid_out(layout, at, loggers[at], lines[at].message))
+  failing = indexes.reversed().map(at => {
+    line = meant(objects[at], errands[at], if is_renumbered { 24 } else { 17 })
+    laid_out(layout, at, loggers[at], line.message)
+  })
+
+  var expected = List<(Text, Int, Int)>()
+  for j, b in lines {
+    for i, a in lines[..j] {
+      if a.part is some(part) and b.part is not none {
+        if b.part == part { expected.push((part, i, j)) }
+      } else if a.table is some(name) and b.table == name {
+        expected.push((name, i, j))
+      }
+    }
+  }
+
+  found = places(compare(passing.join("\n"), failing.join("\n")))
+  expect (passing, found.map(it => (it.0, it.1, it.2)).sorted()) == (passing, expected.sorted())
+}
