@@ -118,9 +118,10 @@ two lines.
 events of every finding are on different threads, are in opposite orders in the two logs, and were
 read as touching the finding's resource in each.
 
-**Two parts of one whole never race on it.** A row or a key is a part of its table, and a URL with a
-query is a part of the URL without one. Nothing else is a whole. It's proved that no finding on a
-whole has two lines that were both read as naming parts of it.
+**Two parts of one whole never race on it.** A row, a key or an object such as `order 17` is a part
+of its table, and a URL with a query is a part of the URL without one. Nothing else is a whole. It's
+proved that no finding on a whole has two lines that were both read as naming parts of it. Which
+lines name parts is only tested.
 
 **Threads that touch one resource in opposite orders are reported.** This is proved only for lines
 that were aligned or matched, and finding those is only tested. A line with no counterpart is in no
@@ -251,8 +252,8 @@ that sends a request, loads an address or follows a link (package.stet).
     - The other way, nothing joins in `cart for alice`, `cart for user=alice`, `stock in shop 17`,
       `order, id=17` or `account balance for user 17`, so different ones can race.
   - Where the object leads by `to`, `into`, `from`, `of` or `in` to a path, a URL, a data file, or a
-    named table or queue, that's the resource, and the object isn't one. So two different accounts
-    `in table users` race on that table. After `for`, a bare name gives way to a path too.
+    named table or queue, that's the resource, and the object isn't one, unless it's a part of
+    that table (see below). After `for`, a bare name gives way to a path too.
     - Only the first table or queue counts, and at most one word may come between the object's name
       and its `to`. So `rows for request 7 to table users` is on `rows`. So are `rows to users`,
       `rows to topic mail` and `rows to table archived`.
@@ -276,11 +277,25 @@ that sends a request, loads an address or follows a link (package.stet).
     and by their endings, so a rare one may be taken for a name, or a rare name for one of them.
 - **Wholes and parts.** A line that names both a whole and a part of it is about the part. The
   Resources tab counts the lines on a whole's parts among its touches.
+  - **An object whose name has an identifier in it is a part of the table that it leads to,** and a
+    resource with the name that it would have with no table. So `updated order 17 in table orders`
+    races with `read order 17` and with `truncated table orders`, but not with order 18 or row 18.
+    That goes for `order-81` and `balance for account 17` too, and for objects that name nothing
+    elsewhere, as in `deleted order 17`, `inserted new order 17` or `wrote message 17`. A slot, a
+    shard or a partition has its table in its name, as a row does.
+  - Any other object gives way to the whole table, as `rows`, `5 rows`, `10k rows` and `rows 17-20`
+    do. A path or a key such as `stock:sku-12` is a resource beside the whole table.
+  - A line can't always settle this. `order 17` in two tables is one thing, and isn't row 17 of
+    either. `user alice in table users` is on the whole table, so it races with `user bob` there.
+    `read top 10 from table orders` is on a part, `top 10`. The order is no object that leads to the
+    table in `order 17 was updated in table orders` or `updated order 17 table=orders`, so those are
+    on the whole table.
   - Lines on two parts still race on anything else that both name, such as a lock or `db=shop`.
   - A folder doesn't race with its files. A cache isn't a whole either, so `cache=users key=17` and
     `cache=users key=18` race on `cache users`. Nor is `orders` in `key k1 of orders`.
-  - A line about a table is on all of it unless it says "row" or "key", so `table orders rows 17-20`
-    and `table orders partition 3` race with every row. `table orders id=17` is another table.
+  - Any other line about a table is on all of it unless it says "row" or "key", so
+    `table orders rows 17-20` and `table orders partition 3` race with every row.
+    `table orders id=17` is another table.
   - `deleted table orders` and `truncated the orders table` are on the table, but
     `dropped table orders` names nothing, as the page doesn't know that verb.
 - A line can't always settle what it names. By these rules, `wrote balance 100` and

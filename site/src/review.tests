@@ -242,3 +242,16 @@ test "a verdict doesn't pass to statements that are only like its own" {
   expect shown(review, both) == [(:dismissed, "n"), unjudged]
   expect shown(review, swapped(log, start: "TWO")) == [unjudged]
 }
+
+test "a verdict on a table stays when its line's object becomes a part of it" {
+  found = swapped("[a] updated order 17 in table orders|[b] truncated table orders")
+  id = "table orders\ntable orders\n[ <thread> ] truncated table orders \n"
+    + "[ <thread> ] updated order <number> in table orders "
+  review = Review {
+    decisions: [
+      Decision { id, resource: "table orders", swaps: [(1, 2)], verdict: :suspect, note: "n" },
+    ],
+  }
+
+  expect shown(review, found) == [(:suspect, "n")]
+}

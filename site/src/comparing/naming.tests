@@ -33,7 +33,7 @@ table Kind   | names: Str            | wordings: Str {
   receipt    | "o-1|o-2|5f3a"        | "receipt for %|the receipt for the '%'"
   indexed    | "/a/b|c.csv|/d/7"     | "%|index for %|index for the file '%'"
   filed      | "sales|fees|t3"       | "table %|rows to table %|rows from the % table|5 rows in table=%"
-  copied     | "tax|rates|t4"        | "copy of table %|account 5 in table %|data into table '%'"
+  copied     | "tax|rates|t4"        | "copy of table %|user alice in table %|data into table '%'"
   queued     | "mail|jobs|q-1"       | "queue %|batch to queue %|message from the % queue|job 5 in queue %"
 }
 

@@ -46,14 +46,23 @@ pub fn read_line(text: Str, format: Format) -> Line {
   Line { tokens, touches }
 }
 
+fn mark_as_identifiers(edit name: [Token]) {
+  for at in 0..name.size {
+    if is_identifier_in(name, at) { name[at].kind = :identifier }
+  }
+}
+
+pub fn has_identifier(name: [Token]) -> Bool {
+  List.filled_by(name.size, at => at).any(at => is_identifier_in(name, at))
+}
+
 // In a name, a date or a time says which one it is, just as a number does. So does "ann" in
-// "User(name=ann)".
-fn mark_as_identifiers(edit tokens: [Token]) {
-  for at in 0..tokens.size {
-    kind = tokens[at].kind
-    if kind is :number | :time or (kind == :word and ends_with_record_id(tokens[..at])) {
-      tokens[at].kind = :identifier
-    }
+// "User(name=ann)" or "user id=ann".
+fn is_identifier_in(name: [Token], at: Int) -> Bool {
+  match name[at].kind {
+    :identifier | :number | :time => true
+    :word => ends_with_record_id(name[..at]) or is_id_label(field_label(name[..at]))
+    else => false
   }
 }
 

@@ -92,6 +92,7 @@ const words = """
   wrote read acquired set lock table row key cache file its own the a of in to on with id and
   account alice 17 #5 5ms 2min bytes ' \" \\ = : , ( [ /tmp/a a.txt out/b.c size:5 k1
   INFO - app.db ] ) ? + row_id row:5 was status \{ } name 2027-01-08 for queue pt 2d
+  deleted new rows ~
   """
 
 test "any mix of the words that make up names can be read" (picks: List<u8>, is_watched: Bool) {

@@ -219,7 +219,7 @@ fn is_field(phrase: Phrase) -> Bool {
 }
 
 // As in "5min", "1h30m", "64KB" or "512 bytes". The tokens already know the shorter durations.
-fn is_amount(phrases: [Phrase], at: Int) -> Bool {
+pub fn is_amount(phrases: [Phrase], at: Int) -> Bool {
   if phrases[at].is_date { return false }
   text = phrases[at].lower
   if is_number(text) {

@@ -6,6 +6,7 @@ import ./names {
   identifier_after, is_bare_before_for, is_identifier, is_plain_name, is_record_id, path_after,
   path_led_by, purpose_of, rest_of_name, rest_of_object, word_at,
 }
+import ./parts { find_parts }
 import ./phrases { Phrase, phrases_of }
 import ./stores { find_stores, store_after }
 import ./tables { find_rows, find_tables }
@@ -56,6 +57,16 @@ pub fn find_touches(line: Str, tokens: [Token], watched: [Text]) -> List<Touch> 
     touches.push(Touch { ..row.table.touch(phrases), access: touch.access, is_partial: true })
   }
 
+  for part in find_parts(tokens, phrases, watched) {
+    if rows.any(row => row.name.overlaps(part.name)) { continue }
+
+    // A "for update" comes after the table.
+    access = access_to(phrases, Name { ..part.name, last: part.table.last })
+    touch = part.name.touch_in_container(phrases) else part.name.touch(phrases)
+    touches.push(Touch { ..touch, access })
+    touches.push(Touch { ..part.table.touch(phrases), access, is_partial: true })
+  }
+
   tables = find_tables(phrases, watched) + find_stores(phrases, watched)
   others = List
     .filled_by(phrases.size, at => at)
@@ -65,10 +76,8 @@ pub fn find_touches(line: Str, tokens: [Token], watched: [Text]) -> List<Touch> 
     if rows.any(row => row.includes(phrases, name, watched)) { continue }
     touch = name.touch(phrases)
     if touches.any(earlier => earlier.from == touch.from) { continue }
-    is_numbered = numbered_nouns.has(label_of(phrases, name.first))
-    if is_numbered and container_of(phrases, name.first - 1, name.last) is some(found) {
-      resource = "{found.text} {name.text}"
-      touches.push(Touch { ..touch, resource, container: found.span(phrases) })
+    if name.touch_in_container(phrases) is some(contained) {
+      touches.push(contained)
       continue
     }
 
@@ -105,13 +114,20 @@ pub fn Name.of(phrases: [Phrase], at: Int) -> Name {
 
 pub fn Name.overlaps(self, other: Name) -> Bool { @first <= other.last and other.first <= @last }
 
-fn Name.span(self, phrases: [Phrase]) -> Span {
+pub fn Name.span(self, phrases: [Phrase]) -> Span {
   Span { from: phrases[@first].from, to: phrases[@last].to }
 }
 
 fn Name.touch(self, phrases: [Phrase]) -> Touch {
   span = @span(phrases)
   Touch { resource: @text, access: access_to(phrases, self), from: span.from, to: span.to }
+}
+
+// Each cache or the like numbers its own slots and keys, so their names start with its own.
+fn Name.touch_in_container(self, phrases: [Phrase]) -> Touch? {
+  if not numbered_nouns.has(label_of(phrases, @first)) { return none }
+  found = try container_of(phrases, @first - 1, @last)
+  Touch { ..@touch(phrases), resource: "{found.text} {@text}", container: found.span(phrases) }
 }
 
 // A resource's name includes whatever the line says about which one it is. But a name that the
@@ -127,8 +143,9 @@ pub fn name_at(phrases: [Phrase], at: Int, watched: [Text]) -> Name? {
   Name { text: start + rest.text, first: at, last: rest.last }
 }
 
-// A verb's object gives way to the path, the table or the queue that it leads to.
-fn object_at(phrases: [Phrase], at: Int, start: Str, watched: [Text]) -> Name? {
+// A verb's object gives way to the path, the table or the queue that it leads to. `find_parts` has
+// the objects that don't.
+pub fn object_at(phrases: [Phrase], at: Int, start: Str, watched: [Text]) -> Name? {
   if only_describes(phrases, at, watched) { return none }
   is_bare = is_bare_before_for(phrases, at)
   purpose = if is_bare { purpose_of(phrases, at) } else { none }

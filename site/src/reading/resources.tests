@@ -102,7 +102,7 @@ test "a path that the object doesn't lead to is another resource" {
   expect touches("wrote ledger in /src/till.go:12") == ["write ledger"]
 }
 
-test "a table or a queue takes an object's place, whatever the verb and the object" {
+test "a queue takes an object's place, whatever the verb and the object" {
   verb = each("wrote", "deleted", "pushed")
   for object in [
     "rows", "the message", "5 new rows", "account 17", "its test results", "'my notes'",
@@ -118,11 +118,73 @@ test "a table or a queue takes an object's place, whatever the verb and the obje
     }
   }
 
-  expect touches("wrote balance for account 17 to table orders") == ["write table orders"]
+  expect touches("wrote balance for account 17 to queue mail") == ["write queue mail"]
   expect touches("wrote batch to queue incoming") == ["write queue incoming"]
   expect touches("wrote rows to table updates in 5ms") == ["write table updates"]
   expect touches("wrote rows to table orders", ["orders"]) == ["write orders"]
   expect touches("wrote rows to table orders", ["rows"]) == ["write rows", "write table orders"]
+}
+
+test "an object with an identifier is a part of its table, whatever the verb" {
+  verb = each("wrote", "deleted", "could not save")
+  cases: List<(Text, Text)> = [
+    ("balance for account 17", "balance for account 17"),
+    ("order #17", "order #17"),
+    ("order 17 line 3", "order 17"),
+    ("Order(id=17, state=open) successfully", "Order 17"),
+    ("User(name=ann)", "User ann"),
+    ("user id=ann", "user ann"),
+    ("5f3a", "5f3a"),
+    ("Order@1b6d35", "Order@1b6d35"),
+    ("a new order 17", "order 17"),
+    ("its expired job-3", "job-3"),
+    ("file f1", "f1"),
+    ("message 17", "message 17"),
+    ("booking 17", "booking 17"),
+    ("post 17", "post 17"),
+    ("partition 3", "table t2 partition 3"),
+  ]
+  link = each("in", "of")
+  for (object, name) in cases {
+    line = "{verb} {object} {link} table t2"
+    expect (line, touches(line)) == (line, ["write {name}", "write part of table t2"])
+  }
+}
+
+test "any other object gives way to all of its table" {
+  verb = each("wrote", "deleted")
+  objects = [
+    "rows", "rows 17-20", "5 rows", "10k rows", "2M rows", "~5 orders", "64KB", "#17", "12345678",
+    "exactly 5 orders", "the last 10 orders", "user alice", "user 'alice'", "copy",
+  ]
+  for object in objects {
+    line = "{verb} {object} of table t2"
+    expect (line, touches(line)) == (line, ["write table t2"])
+  }
+
+  expect touches("updated by worker 3 in table t2") == ["write table t2"]
+  expect touches("updated order 17, wrote rows to table t2") == ["write order 17", "write table t2"]
+}
+
+test "a path, a key, a queue or a table is no part of the table that it leads to" {
+  object = each("/d/17.json", "stock:sku-12", "queue q1", "table t1")
+  expect touches("wrote {object} to table t2") == ["write {object}", "write table t2"]
+}
+
+test "a part and its table are touched in the same way, and each clause has its own" {
+  expect touches("read order 17 from table t2 for update")
+    == ["write order 17", "write part of table t2"]
+  expect touches("locked order 17 in table t2") == ["lock lock order 17", "lock part of table t2"]
+  expect touches("read order 17 from table t1, then saved bill 5 to table t2")
+    == ["read order 17", "read part of table t1", "write bill 5", "write part of table t2"]
+}
+
+test "an added name is a part of its table if it has an identifier, and may be the table's" {
+  line = "updated order-81 in table orders"
+  expect touches(line, ["order-*"]) == ["write order-81", "write part of table orders"]
+  expect touches(line, ["orders"]) == ["write order-81", "write part of orders"]
+  expect touches("updated order 17 in table orders", ["order"])
+    == ["write order", "write table orders"]
 }
 
 test "an object stays if it leads to no table or queue that has a name" {
@@ -235,7 +297,7 @@ test "what isn't a row's table stays out of its name" {
   expect parts("DEBUG cache get key k1") == ["key k1"]
 }
 
-test "only a table and a URL are wholes, and only a row, a key and a query are parts" {
+test "only a table and a URL are wholes, and a partition after its table is no part" {
   lines = [
     "get key k1 from cache users", "read row 17 in db shop", "read key k1 in orders",
     "read row 17 in a.csv", "updated a.csv row 17", "updated table orders partition 3",

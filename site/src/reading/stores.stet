@@ -8,34 +8,47 @@ import ./vocabulary { fillers, nouns }
 // As many as "the 5 new rows" has.
 const most_object_words = 4
 
-// The object needn't be a name, as "message" and "5 rows" aren't. But one with a noun, such as
-// "key k1", is a part of what it leads to.
 pub fn find_stores(phrases: [Phrase], watched: [Text]) -> List<Name> {
   if not phrases.any(it => is_store(it.lower)) { return [] }
-  var stores = List<Name>()
-  for verb, phrase in phrases {
-    if not is_data_verb(phrase.lower) { continue }
-    for last in verb + 1..=verb + most_object_words {
-      word = word_at(phrases, last)
-      if word is "the" | "a" | "an" { continue }
-      if word is "" | "and" or fillers.has(word) or nouns.has(word) or is_verb(word) { break }
-      if vocabulary.grammar_words.has(word) and not vocabulary.pronouns.has(word) { break }
-      stores.push(store_after(phrases, last, watched) else continue)
-      break
-    }
+  List.filled_by(phrases.size, at => at).filter_map(verb => store_of(phrases, verb, watched))
+}
+
+// The object needn't be a name, as "message" and "5 rows" aren't. But one with a noun, such as
+// "key k1", is a part of what it leads to.
+pub fn store_of(phrases: [Phrase], verb: Int, watched: [Text]) -> Name? {
+  if not is_data_verb(phrases[verb].lower) { return none }
+  for last in verb + 1..=verb + most_object_words {
+    word = word_at(phrases, last)
+    if word is "the" | "a" | "an" { continue }
+    if word is "" | "and" or fillers.has(word) or nouns.has(word) or is_verb(word) { break }
+    if vocabulary.grammar_words.has(word) and not vocabulary.pronouns.has(word) { break }
+    return store_after(phrases, last, watched) else continue
   }
 
-  stores
+  none
 }
 
 // The named table or queue that the name ending at `last` leads to. A row of a table isn't one.
 pub fn store_after(phrases: [Phrase], last: Int, watched: [Text]) -> Name? {
-  link = try link_after(phrases, last)
+  store_led_by(phrases, try link_after(phrases, last), watched, is_store)
+}
+
+pub fn table_led_by(phrases: [Phrase], link: Int, watched: [Text]) -> Name? {
+  if link == 0 or not vocabulary.links.has(phrases[link].lower) { return none }
+  store_led_by(phrases, link, watched, kind => kind == "table")
+}
+
+fn store_led_by(
+  phrases: [Phrase],
+  link: Int,
+  watched: [Text],
+  is_wanted: fn(Str) -> Bool,
+) -> Name? {
   if phrases[link - 1].lower is "due" | "according" | "prior" { return none }
   start = if word_at(phrases, link + 1) is "the" | "a" { link + 2 } else { link + 1 }
   noun = if is_plain_name(phrases, start) { start + 1 } else { start }
   kind = word_at(phrases, noun)
-  if not is_store(kind) or (noun > start and phrases[noun].is_key) { return none }
+  if not is_wanted(kind) or (noun > start and phrases[noun].is_key) { return none }
   name = try (name_beside(phrases, noun) else last_word_after(phrases, noun))
   next = phrases.get(max(noun, name.last) + 1)?.lower else ""
   if phrases[name.first].is_key or (kind == "table" and next is "row" | "key") { return none }
@@ -51,4 +64,4 @@ fn last_word_after(phrases: [Phrase], noun: Int) -> Name? {
   if is_last and could_name { Name.of(phrases, noun + 1) } else { none }
 }
 
-fn is_store(noun: Str) -> Bool { noun is "table" | "queue" }
+pub fn is_store(noun: Str) -> Bool { noun is "table" | "queue" }

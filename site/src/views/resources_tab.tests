@@ -102,3 +102,18 @@ test "adding or removing a resource keeps the suspects and their notes" {
   tab.click(css(".chip-remove"))
   expect_both_suspects(tab, "needs a lock")
 }
+
+test "each order in a table is a resource, and counts among the table's touches" {
+  tab = open_tab("/")
+  (a, b, c) = (
+    "[a] updated order 17 in table orders",
+    "[b] updated order 18 in table orders",
+    "[c] read order 17",
+  )
+  paste_logs(tab, "{a}|{b}|{c}", "{c}|{b}|{a}")
+  expect tab.texts(css(".finding .name")) == ["order 17"]
+  expect tab.texts(css(".quote .line-number")) == ["1", "3", "1", "3"]
+  tab.click("Resources")
+  expect rows(tab)
+    == ["order 17 order 17 2 2 1", "table orders table orders 2 2 0", "order 18 order 18 1 1 0"]
+}
