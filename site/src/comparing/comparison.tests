@@ -479,3 +479,24 @@ test "workers that each update their own orders in one table leave only the real
   expect ranking("{work.join("|")}|{write}|{read}", "{work.reversed().join("|")}|{read}|{write}")
     == [("order 17", [:read_write])]
 }
+
+test "a thread that loses a race and logs that at another level is still the same thread" {
+  (level, score) = each(("WRN", 70), ("FATAL", 90), ("FTL", 90))
+  found = compared(
+    "[09:15:01 INF Thread 1] starting|[09:15:01 INF Thread 2] waiting"
+      + "|[09:15:02 INF Thread 1] wrote /d/x.json|[09:15:03 INF Thread 2] read /d/x.json",
+    "[10:17:01 INF Thread 1] starting|[10:17:01 INF Thread 2] waiting"
+      + "|[10:17:02 {level} Thread 2] could not read /d/x.json"
+      + "|[10:17:03 INF Thread 1] wrote /d/x.json",
+  )
+  expect (found.alignment.passing.threads().size, found.alignment.failing.threads().size) == (2, 2)
+  expect found.findings.map(
+    it => (it.resource.passing, it.best().crossing.is_reworded(), it.score())
+  ) == [("/d/x.json", true, score)]
+}
+
+test "a short level is one only in capitals" {
+  (start, a, b) = each(("[INF] ", "a", "b"), ("", "dbg", "inf"))
+  expect threads_and_places("{start}[{a}] wrote /d/x.json", "{start}[{b}] read /d/x.json")
+    == (["main", a, b], [("/d/x.json", [2, 3, 2, 3])])
+}

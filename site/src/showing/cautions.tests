@@ -37,3 +37,15 @@ test "Python's threads are found after a logger's name, so their race has no war
   expect study.comparison.findings.map(it => it.resource.passing) == ["/d/x.json"]
   expect cautions(study) == []
 }
+
+test "a thread that logs at two levels is one thread, so it has a warning and no race" {
+  (one, other) = each(("INF", "DBG"), ("FINE", "FINER"))
+  a = "[09:15:02 {one} Thread 1] wrote /d/x.json"
+  b = "[09:15:02 {other} Thread 1] read /d/x.json"
+  study = studied("{a}|{b}", "{b}|{a}")
+  expect study.comparison.findings.map(it => it.resource.passing) == []
+  expect cautions(study).map(it => it.cut_text(", and").0) == [
+    "Only one thread, thread 1, was found in the passing log",
+    "Only one thread, thread 1, was found in the failing log",
+  ]
+}
