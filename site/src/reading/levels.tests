@@ -1,0 +1,85 @@
+// Writes one line at each level that README.md lists, and checks that it's read in the same way.
+import ./log { Log }
+
+const usual_levels = "TRACE DEBUG INFO NOTICE WARN WARNING"
+const error_levels = "ERROR ERR FATAL SEVERE CRITICAL PANIC FAIL FAILED FAILURE"
+const capital_levels = "VRB TRC DBG INF WRN FTL VERBOSE FINE FINER FINEST"
+
+// The threads of a log that has the line at each of the levels. % stands for the level.
+fn threads_at(levels: Str, line: Str) -> List<Text> {
+  Log(levels.words().list().map(level => line.replace("%", level)).join("\n")).threads().keys()
+}
+
+const names: List<Text> = [
+  "main", "Thread 1", "Thread-1", "Thread-1 (run)", "writer thread 1", "io-1 thread 1", "exec-4",
+  "Test worker", "es[node-1][write]", "thread=a", "tid=12", "T2",
+]
+
+const remarks: List<Text> = ["09:15:02", "12.345", "4211", "req=5", "shop", "com.shop.Till"]
+const separators: List<Text> = [" ", " - ", " | ", "|", ": ", "/", ", ", "  "]
+
+// A header has a name, a level and any of the remarks, each at its place. The pieces from `open` to
+// `close` are in one pair of brackets.
+data Header { name: u8, places: [u8; 8], separator: u8, open: u8, close: u8, is_round: Bool }
+
+fn Header.written(self) -> Text {
+  all = remarks + ["%", names[Int(@name) % names.size]]
+  var pieces = List
+    .filled_by(all.size, at => at)
+    .filter(at => at >= remarks.size or @places[at] % 3 == 1)
+    .sorted_by(at => @places[at])
+    .map(at => all[at])
+  (open, close) = (Int(@open) % pieces.size, Int(@close) % pieces.size)
+  if open <= close {
+    pieces[open] = (if @is_round { "(" } else { "[" }) + pieces[open]
+    pieces[close].add(if @is_round { ")" } else { "]" })
+  }
+
+  pieces.join(separators[Int(@separator) % separators.size])
+}
+
+test "a line has the same thread at every level, whatever its header" (header: Header) {
+  line = "{header.written()} wrote /d/x.json"
+  expect (line, threads_at("INFO {usual_levels} {error_levels} {capital_levels}", line))
+    == (line, threads_at("INFO", line))
+}
+
+const layouts: List<Text> = [
+  "[09:15:02 % Thread 1]", "[Thread 1 % 09:15:02]", "[09:15:02 - % - writer thread 1]",
+  "[req=5 % thread=a]", "[%] [a]", "09:15:02 % [a]", "09:15:02 % Thread-1", "[a] % app.db -",
+  "09:15:02 - shop - % - Thread-1 -", "09:15:02 - % writer thread 1 -", "level=% thread=a",
+]
+
+test "a line has the same thread at every level that's a letter or is in lower case" {
+  line = "{layouts[each(0..layouts.size)]} wrote /d/x.json"
+  levels = "V D I W E F {usual_levels.lower_ascii()} {error_levels.lower_ascii()}"
+  expect (line, threads_at(levels, line)) == (line, threads_at("INFO", line))
+}
+
+// All that's read from a line but its words.
+fn reading(line: Str) -> (Text, List<Text>, List<Text>, List<Text>, Bool) {
+  event = Log(line).events[0]
+  touches = event.touches.map(touch => "{touch.access.name} {touch.resource}")
+  (event.thread, event.identifiers, event.values, touches, event.is_error)
+}
+
+test "a level in capitals is read just as INFO is, and FTL as FATAL is" {
+  level = capital_levels.words().list()[each(0..10)]
+  usual = if level == "FTL" { "FATAL" } else { "INFO" }
+  others: List<Text> = [
+    "[a] app.db - % -", "[a] %:root2:open", "4211 % [a]", "[%] 4211 shop Thread-1",
+    `thread=a %="/d/y.json slept,`, "09:15:02 % Thread-1 (run) %",
+  ]
+  for layout in layouts + others {
+    line = "{layout} wrote /d/x.json = 5\""
+    expect (line, reading(line.replace("%", level))) == (line, reading(line.replace("%", usual)))
+  }
+
+  expect reading("[a] wrote ledger FTL") == reading("[a] wrote ledger FATAL")
+}
+
+test "any other word is part of a name" {
+  word = each("inf", "Fine", "verbose", "ftl", "CONFIG", "INFORM")
+  expect threads_at(word, "[09:15:02 % Thread 1] wrote x") == ["{word} Thread 1"]
+  expect not Log("level={word} thread=a wrote x").events[0].is_error
+}
