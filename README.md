@@ -197,6 +197,16 @@ that sends a request, loads an address or follows a link (package.stet).
     threads until you write `thread` in the Thread field.
   - With no brackets or quotes around it, a name ends at a space, so `writer thread 1: …` is
     `thread 1`. Only `- writer thread 1 -` and Python's `Thread-1 (run) -` are whole there.
+- **The levels that the page knows** are `TRACE`, `DEBUG`, `INFO`, `NOTICE`, `WARN`, `WARNING`,
+  `ERROR`, `ERR`, `FATAL`, `SEVERE`, `CRITICAL`, `PANIC`, `FAIL`, `FAILED` and `FAILURE`, in
+  capitals or not. In capitals only, it knows `VRB`, `TRC`, `DBG`, `INF`, `WRN`, `FTL`, `VERBOSE`,
+  `FINE`, `FINER` and `FINEST`, and the letters `V`, `D`, `I`, `W`, `E` and `F`. `FTL` counts as
+  `FATAL` does. **Any other is taken for part of a name,** as in `[dbg]` or `[CONFIG Thread 1]`.
+  - A line has the same thread at any of these levels. That's only tested, on generated lines.
+    `[INFO main]` and `[WARN main]` are one thread too, under the name that comes first in the log.
+  - A line can't always settle what its level is. `[error handler]` and `[debug handler]` are one
+    thread, unless the name is in quotes, or a level in capitals comes before it or straight after.
+    A letter that ends a plain name is part of it, so `[main I]` and `[main W]` are two threads.
 - A line can't settle **which brackets** hold its thread, so the page takes the first that look like
   a name. That's wrong for `[shop] [exec-1]` and for `[com.acme.Cache] [main]`, and it then misses
   races or makes them up. Write `[2]`, `[3]` and so on in the Thread field to take that pair of

@@ -255,3 +255,13 @@ test "a verdict on a table stays when its line's object becomes a part of it" {
 
   expect shown(review, found) == [(:suspect, "n")]
 }
+
+test "a verdict stays when a level that was part of its threads' names no longer is" {
+  found = swapped("[09:15:02 INF Thread 1] wrote x|[09:15:02 INF Thread 2] read x")
+  id = "x\nx\n[ <time> <thread> ] read x \n[ <time> <thread> ] wrote x "
+  review = Review {
+    decisions: [Decision { id, resource: "x", swaps: [(1, 2)], verdict: :suspect, note: "n" }],
+  }
+
+  expect shown(review, found) == [(:suspect, "n")]
+}

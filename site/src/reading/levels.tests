@@ -48,17 +48,18 @@ const layouts: List<Text> = [
   "[09:15:02 % Thread 1]", "[Thread 1 % 09:15:02]", "[09:15:02 - % - writer thread 1]",
   "[req=5 % thread=a]", "[%] [a]", "09:15:02 % [a]", "09:15:02 % Thread-1", "[a] % app.db -",
   "09:15:02 - shop - % - Thread-1 -", "09:15:02 - % writer thread 1 -", "level=% thread=a",
+  "[% main]",
 ]
 
 test "a line has the same thread at every level that's a letter or is in lower case" {
   line = "{layouts[each(0..layouts.size)]} wrote /d/x.json"
   levels = "V D I W E F {usual_levels.lower_ascii()} {error_levels.lower_ascii()}"
-  expect (line, threads_at(levels, line)) == (line, threads_at("INFO", line))
+  expect (line, threads_at("INFO {levels}", line)) == (line, threads_at("INFO", line))
 }
 
 // All that's read from a line but its words.
-fn reading(line: Str) -> (Text, List<Text>, List<Text>, List<Text>, Bool) {
-  event = Log(line).events[0]
+fn reading(line: Str, after: Str = "") -> (Text, List<Text>, List<Text>, List<Text>, Bool) {
+  event = Log("{after}\n{line}").events[1]
   touches = event.touches.map(touch => "{touch.access.name} {touch.resource}")
   (event.thread, event.identifiers, event.values, touches, event.is_error)
 }
@@ -72,7 +73,8 @@ test "a level in capitals is read just as INFO is, and FTL as FATAL is" {
   ]
   for layout in layouts + others {
     line = "{layout} wrote /d/x.json = 5\""
-    expect (line, reading(line.replace("%", level))) == (line, reading(line.replace("%", usual)))
+    expect (line, reading(line.replace("%", level), after: line.replace("%", usual)))
+      == (line, reading(line.replace("%", usual)))
   }
 
   expect reading("[a] wrote ledger FTL") == reading("[a] wrote ledger FATAL")
@@ -82,4 +84,23 @@ test "any other word is part of a name" {
   word = each("inf", "Fine", "verbose", "ftl", "CONFIG", "INFORM")
   expect threads_at(word, "[09:15:02 % Thread 1] wrote x") == ["{word} Thread 1"]
   expect not Log("level={word} thread=a wrote x").events[0].is_error
+}
+
+test "a name that has its line's level in it is one thread, with the spelling that came first" {
+  expect threads_at("INFO WARN FTL", "[% main] wrote x") == ["INFO main"]
+  expect threads_at("DBG INFO", "[09:15:02] [Server thread/%]: wrote x") == ["Server thread/DBG"]
+}
+
+test "names still differ by a word that isn't the line's level" {
+  (words, line) = each(
+    ("error debug", "[% handler] INFO wrote x"),
+    ("ERROR DEBUG", "INFO [% handler] wrote x"),
+    ("ERROR DEBUG", `thread="% handler" wrote x`),
+    ("ERROR DEBUG", "thread=% wrote x"),
+    ("D E", "[pool %] wrote x"),
+    ("D E", "[09:15:02 pool % thread 1] wrote x"),
+    ("main io", "[INFO %] wrote x"),
+    ("a1 b2", "[TRACE % thread 1] wrote x"),
+  )
+  expect threads_at(words, line).size == 2
 }

@@ -1,7 +1,8 @@
 // Reads one line of a log: who wrote it, what it touches, and which parts change between runs.
 import json { Json }
 import ./resources { Pattern, Touch, find_touches, is_number }
-import ./threads { Span, find_thread, stamps_before }
+import ./thread_names { is_capital_level }
+import ./threads { Span, find_thread, is_level, is_level_letter, stamps_before }
 import ./times { is_alphanumeric_at }
 import ./tokens { Token, field_label, label_part, tokenize }
 import ./vocabulary
@@ -113,6 +114,21 @@ pub fn Line.identifier_at(self, at: Int) -> Text {
   "{label?.text else "number"} {token.text}"
 }
 
+// A thread's name such as "INFO main" or "main/INFO" may have the line's level in it. This is the
+// rest, which is the same at any level. There's no level in "pool D", in a quoted name, or in
+// "INFO [error handler]" and "[error handler] INFO", which have theirs outside.
+pub fn Line.thread_without_level(self, at: Int) -> Text? {
+  if @tokens[..at].any(is_capital_level) or @tokens.get(at - 1)?.is_quote() == true { return none }
+  name = @tokens[at].text
+  words = tokenize(name)
+  level = try words.first_where(it => is_level(it) and (it.start == 0 or not is_level_letter(it)))
+  is_before_level =
+    @tokens[at + 1..].first_where(it => it.kind != :symbol) is some(next) and is_capital_level(next)
+  if is_before_level and not is_capital_level(level) { return none }
+  if words.all(it => it.kind == :symbol or is_level(it)) { return none }
+  "{name[..level.start].trim()}\n{name[level.end()..].trim()}"
+}
+
 // A name starts with its container's, wherever the line has that. A URL as a whole lacks the
 // identifiers in its query, and "order #17" has the pattern of "order 17".
 pub fn Line.pattern_of(self, touch: Touch) -> Pattern {
@@ -179,8 +195,9 @@ pub fn Line.is_error(self) -> Bool {
     is_placed = @tokens.get(at - 1)?.kind == :thread or (at == 0 and @tokens.get(1)?.kind == :time)
     if is_placed and token.text is "E" | "F" { return true }
     is_shouted = token.text == token.text.upper_ascii()
-    is_level = is_shouted or at == 0 or label_part(@tokens[..at]).any(it => it.text == "level")
-    if is_level and vocabulary.error_levels.has(token.text.lower_ascii()) { return true }
+    could_be_level =
+      is_shouted or at == 0 or label_part(@tokens[..at]).any(it => it.text == "level")
+    if could_be_level and vocabulary.error_levels.has(vocabulary.folded(token.text)) { return true }
     if token.text.ends_with("Exception") or token.text.ends_with("Error") { return true }
   }
 

@@ -57,11 +57,11 @@ pub proof fn reads_as_if_cut(whole: Str, bounds: Bounds, cut: Str, format: Forma
 fn read_events(lines: [Str], format: Format) -> List<Event> {
   claim result.size == lines.size and every at, event in result { event.text == lines[at] }
 
-  var events = List<Event>(), spellings = Map<Text, Text>()
+  var events = List<Event>(), spellings = Map<Text, Text>(), threads = Map<Text, Text>()
   for line in lines {
     // Where files were joined, an excerpt may start with a byte order mark, just as a file may.
     unmarked = if events.is_empty() { line.trim_prefix("\u{feff}") } else { line }
-    var event = read_event(unmarked, format, events.last()?.thread else no_thread)
+    var event = read_event(unmarked, format, events.last()?.thread else no_thread, edit threads)
     event.text = line
     spell_alike(edit event.touches, edit spellings)
     events.push(event)
@@ -79,7 +79,13 @@ fn spell_alike(edit touches: [Touch], edit spellings: Map<Text, Text>) {
 }
 
 // An indented line with no thread of its own continues the one above, as a stack trace does.
-fn read_event(text: Str, format: Format, thread_above: Str) -> Event {
+// "INFO main" and "WARN main" are one thread, and `threads` keeps the spelling that came first.
+fn read_event(
+  text: Str,
+  format: Format,
+  thread_above: Str,
+  edit threads: Map<Text, Text>,
+) -> Event {
   claim result.text == text
 
   line = read_line(text, format)
@@ -97,7 +103,11 @@ fn read_event(text: Str, format: Format, thread_above: Str) -> Event {
   for edit touch in event.touches { touch.pattern = line.pattern_of(touch) }
   for at, token in line.tokens {
     match token.kind {
-      :thread => event.thread = line.identifier_at(at)
+      :thread => event.thread = match line.thread_without_level(at) {
+        some(rest) => threads.get_or_insert(rest, token.text)
+        none => line.identifier_at(at)
+      }
+
       :identifier => event.identifiers.push(line.identifier_at(at))
       :number => event.values.push(token.text)
       else => {}

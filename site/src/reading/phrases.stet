@@ -10,6 +10,7 @@ import ./vocabulary
 pub type Gap = space | field | bracket | index | other
 
 // A phrase has the tokens from `from` up to, but not including, `to`. A key has `=` right after it.
+// `lower` is for looking it up in the vocabulary.
 pub data Phrase {
   text: Str,
   lower: Text,
@@ -57,7 +58,7 @@ fn phrase_of(line: Str, tokens: [Token], previous_end: Int, from: Int, to: Int) 
   text = line[tokens[from].start..tokens[to - 1].end()]
   Phrase {
     text,
-    lower: text.lower_ascii(),
+    lower: vocabulary.folded(text),
     from,
     to,
     gap: gap_of(tokens[previous_end..from], is_joined(tokens, previous_end)),

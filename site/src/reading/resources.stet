@@ -227,8 +227,9 @@ fn watched_at(phrases: [Phrase], at: Int, watched: [Text]) -> Text? {
   phrase = phrases[at]
   for wanted in watched {
     if wanted.strip_suffix("=") is some(field) {
-      label = label_of(phrases, at)
-      if phrase.gap == :field and label == field.lower_ascii() { return qualified(label, phrase) }
+      is_wanted =
+        phrase.gap == :field and phrases.get(at - 1)?.text.equals_no_case_ascii(field) == true
+      if is_wanted { return qualified(field.lower_ascii(), phrase) }
     } else if wanted.strip_suffix("*") is some(start) {
       if phrase.text.starts_with(start) { return "{phrase.text}" }
     } else if phrase.text == wanted {

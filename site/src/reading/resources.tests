@@ -409,6 +409,7 @@ test "a person can add a name, the start of one, or a field" {
   expect touches("saved tally", ["tally"]) == ["write tally"]
   expect touches("order-81 paid", ["order-*"]) == ["unknown order-81"]
   expect touches("checked Account=ann user=bo", ["account="]) == ["read account ann"]
+  expect touches("checked FINE=f1 INFO=i2", ["fine="]) == ["read fine f1"]
 }
 
 test "a name that a person has added is whole, whatever stands beside it" {

@@ -71,7 +71,11 @@ fn has_target(tokens: [Token], from: Int) -> Bool {
 // on.
 pub fn is_set_off(tokens: [Token], at: Int) -> Bool {
   token = tokens.get(at) else return false
-  is_divider(tokens, at) or (is_level(token) and token.text == token.text.upper_ascii())
+  is_divider(tokens, at) or is_capital_level(token)
+}
+
+pub fn is_capital_level(token: Token) -> Bool {
+  is_level(token) and token.text == token.text.upper_ascii()
 }
 
 fn is_divider(tokens: [Token], at: Int) -> Bool {
@@ -119,7 +123,9 @@ fn dashes_around(tokens: [Token], value: Span) -> Span? {
   from = 1 + (try tokens[..value.from].find_last_where(token => token.text is "-" | "|"))
   is_message = tokens[from..value.from].any(token => {
     word = token.text.lower_ascii()
-    token.kind == :symbol or is_inflected(word) or vocabulary.fillers.has(word)
+    token.kind == :symbol
+      or (is_inflected(word) and not is_level(token))
+      or vocabulary.fillers.has(word)
   })
 
   if is_message or from == value.from { none } else { Span { from, to: value.to } }
@@ -172,12 +178,15 @@ fn pieces_of(tokens: [Token], from: Int) -> List<Span> {
   pieces
 }
 
+// Whether a name may start or end with the piece. There a letter such as "I" is a level, though
+// it's part of the name in "pool D thread 1".
 fn has_text(tokens: [Token], piece: Span) -> Bool {
+  if piece.to == piece.from + 1 and is_level_letter(tokens[piece.from]) { return false }
   tokens[piece.from..piece.to].any(token => token.kind != :symbol)
 }
 
 // Whether the piece is a time, a level or some of another field, such as `req=5` or "pid 4211". A
-// letter is a level only at either end, and a number is part of a name only after a word.
+// number is part of a name only after a word.
 fn is_remark(tokens: [Token], piece: Span, marks: [Text]) -> Bool {
   has_remark = tokens[piece.from..piece.to].any(token => {
     token.kind == :time
@@ -193,15 +202,15 @@ fn is_remark(tokens: [Token], piece: Span, marks: [Text]) -> Bool {
   is_after_word = tokens.get(at - 1) is some(last) and last.kind == :word and not is_level(last)
   is_label(tokens, at)
     or is_label(tokens, at - 1)
-    or (is_level_letter(token) and (at == 0 or at == tokens.size - 1))
     or (token.kind == :identifier and speaks_of_request(token.text.lower_ascii()))
     or (token.is_digits() and not is_after_word)
 }
 
-// As "request" is in "request 17", but not in "request handler".
+// As "request" is in "request 17", but not in "request handler". In capitals, "trace" is a level.
 fn is_label(tokens: [Token], at: Int) -> Bool {
   label = tokens.get(at) else return false
   label.kind == :word
+    and label.text != "TRACE"
     and tokens.get(at + 1)?.kind is some(:number | :identifier)
     and (is_id_label(label.text) or speaks_of_request(label.text.lower_ascii()))
 }

@@ -89,7 +89,7 @@ pub fn header_end(tokens: [Token]) -> Int {
 }
 
 pub fn is_level(token: Token) -> Bool {
-  is_level_letter(token) or vocabulary.levels.has(token.text.lower_ascii())
+  is_level_letter(token) or vocabulary.levels.has(vocabulary.folded(token.text))
 }
 
 pub fn is_level_letter(token: Token) -> Bool { token.text is "V" | "D" | "I" | "W" | "E" | "F" }

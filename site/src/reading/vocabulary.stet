@@ -1,9 +1,24 @@
-// The words that the page knows, all in lower case.
+// The words that the page knows, as `folded` spells them.
 
 fn word_set(text: Str) -> Set<Text> { Set.of(text.words().list().map(word => "{word}")) }
 
 pub const error_levels = word_set("error err fatal severe critical panic fail failed failure")
 pub const levels = word_set("trace debug info notice warn warning").union(error_levels)
+
+// These are levels only in capitals, since "inf" or "fine" may well be a name.
+const capital_levels = word_set("VRB TRC DBG INF WRN VERBOSE FINE FINER FINEST")
+
+// The text as it's looked up here. That's in lower case, but with "info" or "fatal" for a level in
+// capitals, even before a colon, so that such a level counts wherever those do.
+pub fn folded(text: Str) -> Text {
+  if text.get(0) is some('A'..='Z') {
+    (word, _) = text.cut(':')
+    if word == "FTL" { return "fatal{text[word.size..].lower_ascii()}" }
+    if capital_levels.has(word) { return "info{text[word.size..].lower_ascii()}" }
+  }
+
+  text.lower_ascii()
+}
 
 // The fields that say which thread wrote a line.
 pub const thread_fields =
