@@ -341,10 +341,10 @@ that sends a request, loads an address or follows a link (package.stet).
 - A log may have 100,000 lines and 20 MB. Only the first 2,000 bytes of a line are compared. The
   search on one resource stops at 50,000 swaps, and the page and the report then say so.
 - **Comparing can take minutes,** in a worker, and nothing limits it. Two plain logs of 100,000
-  lines take five to ten seconds, even if nearly every line is left over (test/largest.mjs). But
+  lines take five to fifteen seconds, even if nearly every line is left over (test/largest.mjs). But
   JSON lines took 14 s, 300 threads on 300 files 20 s, and 100,000 threads 40 s. 10,000 lines of
-  2 KB that list a table's rows took from 76 s to over four minutes, and the Resources tab can then
-  freeze for seconds. Lines of a thousand brackets each are as slow.
+  2 KB that list a table's rows or orders took from 63 s to over four minutes, and the Resources tab
+  can then freeze for seconds. Lines of a thousand brackets each are as slow.
 
 ## Known faults
 

@@ -1,8 +1,9 @@
 #!/usr/bin/env node
 // Drops two logs of the largest allowed length on the built page, in Chromium, and checks that the
 // one race that's planted in them ranks first and cites the right lines. Then does so with two
-// that are all rows of one table, and with two in which nearly every line is left over. Last, it
-// compares an excerpt at the very end of the first two, which leaves out their other findings.
+// that are all rows of one table, and with two in which nearly every line is left over. Then it
+// compares an excerpt at the very end of the first two, which leaves out their other findings. Last
+// come two that are all orders in one table, at changing levels.
 import assert from "node:assert/strict";
 import { button, offerLogs, texts, until, withPage } from "./chromium.mjs";
 
@@ -46,6 +47,17 @@ function makeRowLog(run, lineCount, threadCount) {
   return lines.map((line, at) => `${new Date(18e11 + run * 1e7 + at).toISOString()} ${line}`).join("\n");
 }
 
+// And this, which has orders for the rows.
+function makeOrderLog(run, lineCount, threadCount) {
+  const orders = Array.from({ length: lineCount - 3 }, (_, order) => order);
+  if (run === 2) orders.sort((a, b) => (a % threadCount) - (b % threadCount));
+  const lines = orders.map((order) =>
+    `${["INF", "DBG", "WRN"][order % 3]} Thread ${order % threadCount}] inserted order ${order} into table orders`);
+  const [read, teardown] = ["INF Thread 900] read order 17 from table orders", "INF main] deleted table orders"];
+  lines.push(...(run === 1 ? [read, teardown, "INF main] fine"] : [teardown, read, "FTL main] gone"]));
+  return lines.map((line, at) => `[${new Date(18e11 + run * 1e7 + at).toISOString()} ${line}`).join("\n");
+}
+
 // And this. Two workers each have one gap, and all of its lines name one file. Most are about jobs
 // that the other worker had in the other run, some differ only in an id, and the rest are reworded.
 function makeLeftoverLog(run, lineCount) {
@@ -87,6 +99,7 @@ const cases = [
   [makeRowLog, "table orders", "none"],
   [makeLeftoverLog, "/d/total.json", "none"],
   [makeLog, "total", "none", "total="],
+  [makeOrderLog, "table orders", "none"],
 ];
 const times = [];
 for (const [make, first, next, startAt = ""] of cases) {
