@@ -179,3 +179,14 @@ test "a report on excerpts gives the texts as typed, and the whole files' line n
 
     """
 }
+
+test "a line that doesn't say what it does to a resource is said to touch it" {
+  (write, use) = ("[a] wrote /d/x.json", "[b] mailed /d/x.json")
+  text = report(studied("{write}|{use}", "{use}|{write}"), Review {})
+  expect text.split_text("\n\n").list()[1..5] == [
+    "1 of 1 finding, from comparing the passing log `p` with the failing log `f`.",
+    "## 1. A use overtook a write on `/d/x.json`",
+    "**Probably noise (20).** The lines don't both say whether they read or write it.",
+    "Passing: `a` writes it, then `b` touches it.",
+  ]
+}

@@ -463,6 +463,20 @@ test "an order races with all of its table, and gives way to a queue or a file" 
   expect races("wrote order 17 to /d/x.json", "read order 18 from /d/x.json") == ["/d/x.json"]
 }
 
+test "an order is one thing in any table, and is a part only if it leads to its table" {
+  (first, second, resource): (Text, Text, Text) = each(
+    ("updated order 17 in table orders", "read order 17 from table archive", "order 17"),
+    ("updated order 17 table=orders", "updated order 18 table=orders", "table orders"),
+    (
+      "order 17 was updated in table orders",
+      "order 18 was updated in table orders",
+      "table orders",
+    ),
+  )
+  found = compared("[a] {first}|[b] {second}", "[b] {second}|[a] {first}")
+  expect found.findings.map(it => (it.resource.passing, it.score())) == [(resource, 40)]
+}
+
 test "a read of an order in a table is matched with a failure that names just the order" {
   (start, write) = ("[a] starting|[b] waiting", "[a] updated order 17 in table orders")
   found = compared(
@@ -493,6 +507,16 @@ test "a thread that loses a race and logs that at another level is still the sam
   expect found.findings.map(
     it => (it.resource.passing, it.best().crossing.is_reworded(), it.score())
   ) == [("/d/x.json", true, score)]
+}
+
+test "a letter that ends a plain name is part of it, but a level's word in a name isn't" {
+  (a, b, threads, count): (Text, Text, List<Text>, Int) = each(
+    ("main I", "main W", ["main I", "main W"], 1),
+    ("error handler", "debug handler", ["error handler"], 0),
+  )
+  (write, read) = ("[{a}] wrote /d/x.json", "[{b}] read /d/x.json")
+  found = compared("{write}|{read}", "{read}|{write}")
+  expect found.alignment.passing.threads().keys() == threads and found.findings.size == count
 }
 
 test "a short level is one only in capitals" {

@@ -50,6 +50,20 @@ test "choosing one counterpart for two identifiers keeps only the later choice" 
   expect pairs(tab) == ["a x", "b z", "c y"] and tab.count(css("td", text: "Your choice")) == 1
 }
 
+test "Change offers identifiers of the same kind, with the likeliest first, and can be searched" {
+  tab = open_tab("/")
+  paste_logs(
+    tab,
+    "[w-1] open job-1 cart-1|[w-1] done",
+    "[w-2] open job-7 cart-8|[w-2] done|[w-2] saw bin-3 job-9",
+  )
+  tab.click("Identifiers")
+  tab.click("Change cart-1")
+  expect tab.texts(css(".picker [role=option]")) == ["cart-8", "job-7", "bin-3", "job-9"]
+  tab.type("Counterpart", "JOB")
+  expect tab.texts(css(".picker [role=option]")) == ["job-7", "job-9"]
+}
+
 test "the number in a resource's name is paired like any identifier" {
   tab = open_tab("/")
   paste_logs(

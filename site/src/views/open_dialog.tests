@@ -188,6 +188,20 @@ test "logs that were read as having one thread say so, on the page and in the ex
   expect lone_thread_warnings("shop").all(warning => file.text().contains(warning))
 }
 
+test "a thread that starts past the first 30 KB isn't in the dialog, but is compared" {
+  set_time_limit(120s)
+  tab = open_tab("/")
+  log = "[a] tick\n".repeat(4000) + "[b] done"
+  for name in ["pass.log", "fail.log"] { tab.add_file(name, "text/plain", log.bytes) }
+  tab.click("Open your logs")
+  tab.drop_files(css(".slot.passing"), ["pass.log", "fail.log"])
+  expect test_tabs.becomes_true(5s, () => not tab.is_disabled("Compare"))
+  expect tab.texts(css(".preview")) == ["Threads: a", "Threads: a"]
+  compare(tab)
+  tab.click("Threads")
+  expect tab.texts(css(".thread .names")) == ["a", "b"] and warnings(tab) == []
+}
+
 test "two loggers on one thread don't race once the thread's brackets are picked" {
   tab = open_tab("/")
   offer_swapped(

@@ -40,3 +40,16 @@ test "a reworded step is one row and one difference, and the rows can be filtere
   expect tab.texts(css(".cell .line-text")) == ["[b] get key=user-7 hit", "[b] get key=user-7 miss"]
   expect tab.texts(css(".cell .piece-changed")) == ["hit", "miss"]
 }
+
+test "a thread that's in only one run is listed after the pairs, and says which run that is" {
+  tab = open_tab("/")
+  paste_logs(
+    tab,
+    "[a] wrote /d/x.json|[b] read /d/x.json|[timer] tick",
+    "[b] read /d/x.json|[a] wrote /d/x.json|[gc] swept",
+  )
+  tab.click("Threads")
+  expect tab.texts(css(".thread .names")) == ["a", "b", "timer, passing only", "gc, failing only"]
+  expect tab.texts(css(".thread .count"))
+    == ["0 differences", "0 differences", "1 difference", "1 difference"]
+}
