@@ -1,6 +1,6 @@
 // How a finding points to the original logs. The page and the report both quote lines through this.
 import ../reading/log { Log }
-import ../reading/resources { Access }
+import ../reading/words/verbs { Access }
 import ./alignment { Alignment, Run, threads_stay_paired }
 import ./comparison { Comparison }
 import ./crossings { Crossing, Visit, has_part }

@@ -1,5 +1,5 @@
 // Weighs how likely a crossing is to be the cause of the failure.
-import ../reading/resources { Access }
+import ../reading/words/verbs { Access }
 import ./alignment { Alignment, Run }
 import ./crossings { Crossing, Resource }
 

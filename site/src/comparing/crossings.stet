@@ -1,6 +1,7 @@
 // Finds where two threads touched one resource in one order in the passing run, and in the other
 // order in the failing run.
-import ../reading/resources { Access, Touch }
+import ../reading/resources { Touch }
+import ../reading/words/verbs { Access }
 import ./alignment { Alignment, Step }
 import ./fitting { are_one_resource }
 import ./pairing { Pairing }

@@ -1,6 +1,6 @@
 // The findings that come from reworded steps.
 import ../reading/line { Format }
-import ../reading/resources { Access }
+import ../reading/words/verbs { Access }
 import ./alignment { Step }
 import ./clues { Clue }
 import ./comparison { Comparison, Settings, compare }

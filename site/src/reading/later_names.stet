@@ -1,12 +1,11 @@
 // Finds a thread's name that comes after a logger's, as in "09:15:02 - shop - Thread-1 - INFO". The
 // two could also be the first words of a message, so some such names are trusted more than others.
-import ./resources { is_inflected, is_verb }
-import ./thread_names { closer_of, is_set_off, unbroken_end }
-import ./threads {
-  Span, bare_name, bracketed_name, header_end, is_level, is_thread_field, value_after,
-}
-import ./tokens { Token }
-import ./vocabulary
+import ./thread_names { is_set_off }
+import ./threads { bare_name, bracketed_name, header_end, is_level, value_after }
+import ./words/forms { is_inflected, is_thread_field }
+import ./words/tokens { Span, Token, closer_of, unbroken_end }
+import ./words/verbs { is_verb }
+import ./words/vocabulary
 
 // A sure name outweighs a field such as `thread=main`, and a likely one the message's "thread 5". A
 // possible one counts only if the line has no other.

@@ -1,11 +1,13 @@
 // Reads one line of a log: who wrote it, what it touches, and which parts change between runs.
 import json { Json }
-import ./resources { Pattern, Touch, find_touches, is_number }
+import ./resources { Pattern, Touch, find_touches }
 import ./thread_names { is_capital_level }
-import ./threads { Span, find_thread, is_level, is_level_letter, stamps_before }
-import ./times { is_alphanumeric_at }
-import ./tokens { Token, field_label, label_part, tokenize }
-import ./vocabulary
+import ./threads { find_thread, is_level, is_level_letter, stamps_before }
+import ./words/forms { is_number }
+import ./words/identifiers { is_id_label, mark_as_identifiers }
+import ./words/times { is_alphanumeric_at }
+import ./words/tokens { Span, Token, field_label, label_part, tokenize }
+import ./words/vocabulary
 
 // What the person has said about how to read the logs. See `find_thread` and `find_touches`.
 pub data Format { thread_field: Text = "", watched: List<Text> = [] }
@@ -45,37 +47,6 @@ pub fn read_line(text: Str, format: Format) -> Line {
   }
 
   Line { tokens, touches }
-}
-
-fn mark_as_identifiers(edit name: [Token]) {
-  for at in 0..name.size {
-    if is_identifier_in(name, at) { name[at].kind = :identifier }
-  }
-}
-
-pub fn has_identifier(name: [Token]) -> Bool {
-  List.filled_by(name.size, at => at).any(at => is_identifier_in(name, at))
-}
-
-// In a name, a date or a time says which one it is, just as a number does. So does "ann" in
-// "User(name=ann)" or "user id=ann".
-fn is_identifier_in(name: [Token], at: Int) -> Bool {
-  match name[at].kind {
-    :identifier | :number | :time => true
-    :word => ends_with_record_id(name[..at]) or is_id_label(field_label(name[..at]))
-    else => false
-  }
-}
-
-fn ends_with_record_id(before: [Token]) -> Bool {
-  if not vocabulary.record_ids.has(field_label(before).lower_ascii()) { return false }
-  [.., open, _, _] = before.filter(token => not token.is_quote()) else return false
-  open.text is "(" | "[" | "\{" | "<"
-}
-
-pub fn is_id_label(label: Str) -> Bool {
-  label is "id" | "pid" | "port"
-    or ["_id", "-id", "Id", "ID"].any(ending => label.ends_with(ending))
 }
 
 // What's left when all that changes between runs is masked. One statement always has one shape.

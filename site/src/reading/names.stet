@@ -1,10 +1,11 @@
 // Reads what a line says about which one a resource is, as "17" does after "account".
-import ./phrases { Phrase }
-import ./resources {
-  has_digit, is_inflected, is_number, is_path, is_source_file, is_verb, label_of,
+import ./phrases { Phrase, label_of, word_at }
+import ./words/forms {
+  has_digit, is_duration, is_inflected, is_number, is_path, is_source_file, is_t_number,
+  speaks_of_request, speaks_of_thread,
 }
-import ./threads { is_t_number, speaks_of_thread }
-import ./vocabulary { container_nouns, generic_nouns }
+import ./words/verbs { is_verb }
+import ./words/vocabulary { container_nouns, generic_nouns }
 
 // The words that a name goes on with, each after a space. `last` is the index of its last phrase.
 pub data Rest { text: Text = "", last: Int }
@@ -106,22 +107,6 @@ pub fn purpose_of(phrases: [Phrase], object: Int) -> Rest? {
     or is_t_number(first.lower)
     or words.any(it => speaks_of_thread(it.lower) or speaks_of_request(it.lower))
   if is_occasion { none } else { rest }
-}
-
-// As "2d", "3hrs", "1d4h" and "PT5S" are.
-fn is_duration(word: Str) -> Bool {
-  text = word.trim_prefix("pt")
-  units = text.bytes.map(c => if c is '0'..='9' | '.' { ' ' } else { c }).utf8_lossy()
-  text.get(0)?.is_digit() == true
-    and units.words()
-      .list()
-      .all(unit => vocabulary.time_units.has(unit) or unit is "d" | "h" | "m" | "s" | "w")
-}
-
-// As "request", "req-81", "trace_id" and "traceId" do.
-pub fn speaks_of_request(word: Str) -> Bool {
-  letters = word[..word.bytes.find_where(c => c is not 'a'..='z') else word.size]
-  vocabulary.request_words.has(letters.trim_suffix("id"))
 }
 
 // The path that a name leads to, as in "output to /tmp/a" or "test data from the input file a.csv".
@@ -255,9 +240,4 @@ pub fn is_plain_name(phrases: [Phrase], at: Int) -> Bool {
 // As in "table results" or `key=status`.
 pub fn is_vague(phrases: [Phrase], at: Int) -> Bool {
   phrases.get(at)?.gap is some(:space | :field) and vocabulary.vague_nouns.has(phrases[at].lower)
-}
-
-// The phrase in lower case, or "" unless there's only space between it and the one before.
-pub fn word_at(phrases: [Phrase], at: Int) -> Str {
-  if phrases.get(at)?.gap == :space { phrases[at].lower } else { "" }
 }

@@ -1,16 +1,14 @@
 // Finds the objects that are parts of a table, as the order is in "updated order 17 in table
 // orders". Any other object gives way to the whole table.
-import ./line { has_identifier }
-import ./names { identifier_after, is_amount, is_plain_name, link_after, word_at }
-import ./phrases { Phrase }
-import ./resources {
-  Name, is_data_verb, is_inflected, is_path, is_source_file, is_verb, name_at, names_itself,
-  object_at,
-}
+import ./names { identifier_after, is_amount, is_plain_name, link_after }
+import ./phrases { Name, Phrase, word_at }
+import ./resources { name_at, object_at }
 import ./stores { is_store, store_of, table_led_by }
-import ./thread_names { closer_of }
-import ./tokens { Token }
-import ./vocabulary { fillers, nouns }
+import ./words/forms { is_inflected, is_path, is_source_file, names_itself }
+import ./words/identifiers { has_identifier }
+import ./words/tokens { Token, closer_of }
+import ./words/verbs { is_data_verb, is_verb }
+import ./words/vocabulary { fillers, nouns }
 
 pub data Part { name: Name, table: Name }
 

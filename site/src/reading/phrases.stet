@@ -1,9 +1,9 @@
 // Joins tokens into phrases, such as a path or "stock:sku-12", and notes what stands between them.
 import unicode
-import ./resources { is_number, is_path, is_rooted }
-import ./times
-import ./tokens { Token, is_joined }
-import ./vocabulary
+import ./words/forms { is_number, is_path, is_rooted }
+import ./words/times
+import ./words/tokens { Span, Token, is_joined }
+import ./words/vocabulary
 
 // What separates a phrase from the one before it. A `:field` is `=` or `:`, as after a field's
 // name. A `:bracket` is one that opens, unless it's an `:index`, as both are in "grid[1][2]".
@@ -25,6 +25,29 @@ pub data Phrase {
 
 // A date stands in a name wherever a number may, and names nothing by itself.
 pub fn Phrase.is_number(self) -> Bool { @is_date or is_number(@text) }
+
+// The phrase in lower case, or "" unless there's only space between it and the one before.
+pub fn word_at(phrases: [Phrase], at: Int) -> Str {
+  if phrases.get(at)?.gap == :space { phrases[at].lower } else { "" }
+}
+
+// The phrase that leads straight to this one, or "" if there's none.
+pub fn label_of(phrases: [Phrase], at: Int) -> Str {
+  if at == 0 or phrases[at].gap is not (:space | :field) { "" } else { phrases[at - 1].lower }
+}
+
+// `first` and `last` are the indexes of the phrases that a name starts and ends with.
+pub data Name { text: Text, first: Int, last: Int }
+
+pub fn Name.of(phrases: [Phrase], at: Int) -> Name {
+  Name { text: phrases[at].text, first: at, last: at }
+}
+
+pub fn Name.overlaps(self, other: Name) -> Bool { @first <= other.last and other.first <= @last }
+
+pub fn Name.span(self, phrases: [Phrase]) -> Span {
+  Span { from: phrases[@first].from, to: phrases[@last].to }
+}
 
 // What's in quotes may be one name or a whole sentence. `ends_with_name` is given the phrases so
 // far, with all of it as the last, and says whether to leave it in one piece.

@@ -4,22 +4,18 @@ import ./containers { container_of }
 import ./loggers { find_logger }
 import ./names {
   identifier_after, is_bare_before_for, is_identifier, is_plain_name, is_record_id, path_after,
-  path_led_by, purpose_of, rest_of_name, rest_of_object, word_at,
+  path_led_by, purpose_of, rest_of_name, rest_of_object,
 }
 import ./parts { find_parts }
-import ./phrases { Phrase, phrases_of }
+import ./phrases { Name, Phrase, label_of, phrases_of, word_at }
 import ./stores { find_stores, store_after }
 import ./tables { find_rows, find_tables }
-import ./threads { Span }
-import ./tokens { Token }
-import ./vocabulary { fillers, non_names, nouns, numbered_nouns }
-
-pub table Access | verb: Str {
-  write          | "writes"
-  read           | "reads"
-  lock           | "locks or unlocks"
-  unknown        | "touches"
+import ./words/forms {
+  has_digit, is_data_file, is_inflected, is_path, is_rooted, is_source_file, names_itself,
 }
+import ./words/tokens { Span, Token }
+import ./words/verbs { Access, access_of, is_data_verb, is_verb }
+import ./words/vocabulary { fillers, non_names, nouns, numbered_nouns }
 
 // The line's tokens from `from` up to `to` name the resource, and those in `container` name any
 // cache or the like that it's in. A line that names a resource twice has two touches. So does one
@@ -52,9 +48,9 @@ pub fn find_touches(line: Str, tokens: [Token], watched: [Text]) -> List<Touch> 
   rows = find_rows(phrases, watched)
   for row in rows {
     container = row.table.span(phrases)
-    touch = Touch { ..row.name.touch(phrases), resource: row.resource, container }
+    touch = Touch { ..touch_of(phrases, row.name), resource: row.resource, container }
     touches.push(touch)
-    touches.push(Touch { ..row.table.touch(phrases), access: touch.access, is_partial: true })
+    touches.push(Touch { ..touch_of(phrases, row.table), access: touch.access, is_partial: true })
   }
 
   for part in find_parts(tokens, phrases, watched) {
@@ -62,9 +58,9 @@ pub fn find_touches(line: Str, tokens: [Token], watched: [Text]) -> List<Touch> 
 
     // A "for update" comes after the table.
     access = access_to(phrases, Name { ..part.name, last: part.table.last })
-    touch = part.name.touch_in_container(phrases) else part.name.touch(phrases)
+    touch = touch_in_container(phrases, part.name) else touch_of(phrases, part.name)
     touches.push(Touch { ..touch, access })
-    touches.push(Touch { ..part.table.touch(phrases), access, is_partial: true })
+    touches.push(Touch { ..touch_of(phrases, part.table), access, is_partial: true })
   }
 
   tables = find_tables(phrases, watched) + find_stores(phrases, watched)
@@ -74,9 +70,9 @@ pub fn find_touches(line: Str, tokens: [Token], watched: [Text]) -> List<Touch> 
     .filter(name => not tables.any(table => table.overlaps(name)))
   for name in tables + others {
     if rows.any(row => row.includes(phrases, name, watched)) { continue }
-    touch = name.touch(phrases)
+    touch = touch_of(phrases, name)
     if touches.any(earlier => earlier.from == touch.from) { continue }
-    if name.touch_in_container(phrases) is some(contained) {
+    if touch_in_container(phrases, name) is some(contained) {
       touches.push(contained)
       continue
     }
@@ -105,29 +101,20 @@ fn without_query(name: Str) -> Str? {
   if url.has('/') and not url.has(' ') and not url.has('\\') { url } else { none }
 }
 
-// `first` and `last` are the indexes of the phrases that a name starts and ends with.
-pub data Name { text: Text, first: Int, last: Int }
-
-pub fn Name.of(phrases: [Phrase], at: Int) -> Name {
-  Name { text: phrases[at].text, first: at, last: at }
-}
-
-pub fn Name.overlaps(self, other: Name) -> Bool { @first <= other.last and other.first <= @last }
-
-pub fn Name.span(self, phrases: [Phrase]) -> Span {
-  Span { from: phrases[@first].from, to: phrases[@last].to }
-}
-
-fn Name.touch(self, phrases: [Phrase]) -> Touch {
-  span = @span(phrases)
-  Touch { resource: @text, access: access_to(phrases, self), from: span.from, to: span.to }
+fn touch_of(phrases: [Phrase], name: Name) -> Touch {
+  span = name.span(phrases)
+  Touch { resource: name.text, access: access_to(phrases, name), from: span.from, to: span.to }
 }
 
 // Each cache or the like numbers its own slots and keys, so their names start with its own.
-fn Name.touch_in_container(self, phrases: [Phrase]) -> Touch? {
-  if not numbered_nouns.has(label_of(phrases, @first)) { return none }
-  found = try container_of(phrases, @first - 1, @last)
-  Touch { ..@touch(phrases), resource: "{found.text} {@text}", container: found.span(phrases) }
+fn touch_in_container(phrases: [Phrase], name: Name) -> Touch? {
+  if not numbered_nouns.has(label_of(phrases, name.first)) { return none }
+  found = try container_of(phrases, name.first - 1, name.last)
+  Touch {
+    ..touch_of(phrases, name),
+    resource: "{found.text} {name.text}",
+    container: found.span(phrases),
+  }
 }
 
 // A resource's name includes whatever the line says about which one it is. But a name that the
@@ -240,11 +227,6 @@ fn watched_at(phrases: [Phrase], at: Int, watched: [Text]) -> Text? {
   none
 }
 
-// The phrase that leads straight to this one, or "" if there's none.
-pub fn label_of(phrases: [Phrase], at: Int) -> Str {
-  if at == 0 or phrases[at].gap is not (:space | :field) { "" } else { phrases[at - 1].lower }
-}
-
 // A table and a queue may both be called "orders", so the noun is part of the name.
 fn qualified(noun: Str, phrase: Phrase) -> Text {
   name = phrase.text
@@ -254,43 +236,6 @@ fn qualified(noun: Str, phrase: Phrase) -> Text {
   } else {
     "{noun} {name}"
   }
-}
-
-// A path, a URL, a data file, an address, an object such as "Pool@1b6d", or a key such as "row:7".
-pub fn names_itself(text: Str) -> Bool {
-  if is_path(text) { return true }
-
-  // A short hexadecimal number is more likely a flag or a code than an address.
-  if text.strip_prefix("0x") is some(digits) { return digits.size >= 4 }
-  if text.cut('@') is (_, some(hash)) { return hash.size >= 4 and hash.bytes.all(is_hex_digit) }
-  (kind, some(name)) = text.cut(':') else return false
-  is_kind = kind.trim_prefix("\{").bytes.all(c => c is 'a'..='z' | '_')
-    and not vocabulary.bystanders.has(kind)
-    and not vocabulary.levels.has(kind)
-    and not name.starts_with(":")
-  is_kind
-    and not non_names.has(name)
-    and (nouns.has(kind)
-      or (has_digit(name) and not is_number(name.trim_prefix("\{").trim_suffix("}"))))
-}
-
-pub fn is_path(text: Str) -> Bool {
-  is_rooted(text) or is_data_file(text) or (text.cut('?') is (url, some(_)) and is_data_file(url))
-}
-
-// A URL, or a path that says where it starts.
-pub fn is_rooted(text: Str) -> Bool {
-  if ["/", "./", "../", "~/"].any(start => text.starts_with(start)) { return text.size > 2 }
-  text.contains("://") or text.contains(":\\")
-}
-
-pub fn is_data_file(text: Str) -> Bool {
-  text.cut_last('.') is (_, some(ending)) and vocabulary.data_endings.has(ending)
-}
-
-pub fn is_source_file(text: Str) -> Bool {
-  (file, _) = text.cut(':')
-  file.cut_last('.') is (_, some(ending)) and vocabulary.source_endings.has(ending)
 }
 
 // "row 17" and "read table orders" name resources, but "queue 5" and "table looks fine" don't.
@@ -326,9 +271,6 @@ fn fits_noun(phrases: [Phrase], at: Int) -> Bool {
 
   is_about_it and is_plain_name(phrases, at)
 }
-
-// Tells "cache: warming up" from `cache=prices`, by the "-ing" or "-ed" that a name seldom has.
-pub fn is_inflected(word: Str) -> Bool { ["ed", "ing", "ly"].any(ending => word.ends_with(ending)) }
 
 fn could_be_name(phrase: Phrase) -> Bool {
   if phrase.is_number() { return false }
@@ -380,19 +322,3 @@ fn access_to(phrases: [Phrase], name: Name) -> Access {
     else phrases[at + 1..].first_where(it => is_data_verb(it.lower))
   access_of(verb?.lower else "")
 }
-
-pub fn is_verb(word: Str) -> Bool { access_of(word) != :unknown }
-pub fn is_data_verb(word: Str) -> Bool { access_of(word) is :write | :read }
-
-// A verb may be a method's name, as in "cache.put".
-fn access_of(phrase: Str) -> Access {
-  (whole, method) = phrase.cut_last('.')
-  verb = method else whole
-  if vocabulary.write_verbs.has(verb) { return :write }
-  if vocabulary.read_verbs.has(verb) { return :read }
-  if vocabulary.lock_verbs.has(verb) { :lock } else { :unknown }
-}
-
-pub fn has_digit(text: Str) -> Bool { text.bytes.any(c => c.is_digit()) }
-pub fn is_number(text: Str) -> Bool { text.bytes.all(c => c is '0'..='9' | '.' | '-' | '#') }
-fn is_hex_digit(byte: u8) -> Bool { byte is '0'..='9' | 'a'..='f' }

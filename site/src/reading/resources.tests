@@ -1,4 +1,4 @@
-import ./tokens { tokenize }
+import ./words/tokens { tokenize }
 
 fn touches(line: Str, watched: [Text] = []) -> List<Text> {
   find_touches(line, tokenize(line), watched).map(touch => {

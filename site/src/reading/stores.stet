@@ -1,9 +1,10 @@
 // Finds the table or the queue that a verb's object leads to, as in "wrote rows to table users".
 import ./containers { name_beside }
-import ./names { is_plain_name, link_after, word_at }
-import ./phrases { Phrase }
-import ./resources { Name, is_complete, is_data_verb, is_verb, name_at }
-import ./vocabulary { fillers, nouns }
+import ./names { is_plain_name, link_after }
+import ./phrases { Name, Phrase, word_at }
+import ./resources { is_complete, name_at }
+import ./words/verbs { is_data_verb, is_verb }
+import ./words/vocabulary { fillers, nouns }
 
 // As many as "the 5 new rows" has.
 const most_object_words = 4

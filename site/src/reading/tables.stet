@@ -1,13 +1,13 @@
 // Finds the tables that a line touches, whether it names all of one or only a row or a key.
 import ./containers { container_of, name_beside }
 import ./names {
-  identifier_after, is_identifier, is_plain_name, is_vague, path_after, rest_of_name, word_at,
+  identifier_after, is_identifier, is_plain_name, is_vague, path_after, rest_of_name,
 }
-import ./phrases { Phrase }
-import ./resources {
-  Name, is_complete, is_data_verb, is_object, is_path, label_of, name_at, names_itself,
-}
-import ./vocabulary { fillers, links }
+import ./phrases { Name, Phrase, label_of, word_at }
+import ./resources { is_complete, is_object, name_at }
+import ./words/forms { is_path, names_itself }
+import ./words/verbs { is_data_verb }
+import ./words/vocabulary { fillers, links }
 
 // A row or a key, and its table. `noun` is the index of the phrase that says "row" or "key", and
 // `resource` is the two names together.

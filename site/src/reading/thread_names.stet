@@ -1,43 +1,11 @@
 // Finds where a thread's name starts and ends, given a part of it. If a name were cut short, two
 // threads could be taken for one.
-import ./line { is_id_label }
-import ./names { speaks_of_request }
-import ./resources { is_inflected, is_verb }
-import ./threads { Span, is_fraction, is_level, is_level_letter, is_name }
-import ./tokens { Token, is_joined }
-import ./vocabulary
-
-// Where the bracket at `open` closes, past any pairs inside it.
-pub fn closer_of(tokens: [Token], open: Int) -> Int? {
-  opener = (try tokens.get(open)).text
-  closer = match opener {
-    "[" => "]"
-    "(" => ")"
-    "\{" => "}"
-    else => return none
-  }
-
-  var depth = 0
-  for at in open..tokens.size {
-    if tokens[at].text == opener { depth += 1 }
-    if tokens[at].text == closer { depth -= 1 }
-    if depth == 0 { return at }
-  }
-
-  none
-}
-
-// Where the tokens that start at `from` are ended by a space or a separator. Neither counts inside
-// brackets, so "pool[io, 2]-1" is unbroken.
-pub fn unbroken_end(tokens: [Token], from: Int) -> Int {
-  var at = from
-  while at < tokens.size and (at == from or is_joined(tokens, at)) {
-    if tokens[at].text is "," | ";" | "|" | "]" | ")" | "}" | "\"" { break }
-    at = (closer_of(tokens, at) else at) + 1
-  }
-
-  at
-}
+import ./threads { is_fraction, is_level, is_level_letter, is_name }
+import ./words/forms { is_inflected, speaks_of_request }
+import ./words/identifiers { is_id_label }
+import ./words/tokens { Span, Token, closer_of, is_joined, unbroken_end }
+import ./words/verbs { is_verb }
+import ./words/vocabulary
 
 // The name that starts with a word such as "worker-1", as "worker-1[io]-2" and "worker-1.2" do.
 pub fn whole_bare_name(tokens: [Token], from: Int) -> Span {

@@ -1,11 +1,9 @@
 // Finds the part of a line that says which thread wrote it.
 import ./later_names { later_name }
-import ./thread_names { closer_of, unbroken_end, whole_bare_name, whole_nested_name, whole_value }
-import ./tokens { Token }
-import ./vocabulary
-
-// The tokens from `from` up to, but not including, `to`.
-pub data Span { from: Int, to: Int }
+import ./thread_names { whole_bare_name, whole_nested_name, whole_value }
+import ./words/forms { is_t_number, is_thread_field }
+import ./words/tokens { Span, Token, closer_of, unbroken_end }
+import ./words/vocabulary
 
 const longest_name = 60
 
@@ -46,8 +44,6 @@ pub fn find_thread(tokens: [Token], field: Str) -> Span? {
     else numbered
     else later?.span
 }
-
-pub fn is_thread_field(word: Str) -> Bool { vocabulary.thread_fields.has(word) }
 
 // The numbers in the header that come before the thread, such as an uptime or the process's. One
 // that a word follows is the start of the message.
@@ -132,13 +128,6 @@ pub fn bare_name(tokens: [Token], at: Int) -> Span? {
   if is_numbered { return whole_bare_name(tokens, at) }
   if is_main { Span { from: at, to: at + 1 } } else { none }
 }
-
-// As "thread", "goroutine", "worker-3" and "MainThread" do, in lower case.
-pub fn speaks_of_thread(word: Str) -> Bool {
-  word.contains("thread") or word.contains("worker") or is_thread_field(word.cut('-').0)
-}
-
-pub fn is_t_number(word: Str) -> Bool { word.strip_prefix("t")?.parse_digits(10) is not none }
 
 // A field of the line itself, as in `thread=main` or `"thread": "Test worker"`, and not words in
 // its message. Only at `start`, where the header ends, will `goroutine 12` do.

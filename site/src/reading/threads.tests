@@ -1,4 +1,4 @@
-import ./tokens { tokenize }
+import ./words/tokens { tokenize }
 
 fn thread_of(line: Str, field: Str = "") -> Text? {
   found = tokenize(line)

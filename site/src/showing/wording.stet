@@ -2,7 +2,7 @@
 import ../comparing/alignment { Alignment, Run }
 import ../comparing/crossings { Crossing }
 import ../reading/bounds { Bounds }
-import ../reading/resources { Access }
+import ../reading/words/verbs { Access }
 
 pub fn headline(crossing: Crossing) -> Text {
   (first, second) = (crossing.first.access, crossing.second.access)

@@ -12,9 +12,44 @@ pub fn Token.end(self) -> Int { @start + @text.size }
 pub fn Token.is_quote(self) -> Bool { @text is "\"" | "'" | "`" }
 pub fn Token.is_digits(self) -> Bool { @text.bytes.all(c => c.is_digit()) }
 
+// The tokens from `from` up to, but not including, `to`.
+pub data Span { from: Int, to: Int }
+
 // Whether there's a token at `at` that follows another with no space between them.
 pub fn is_joined(tokens: [Token], at: Int) -> Bool {
   0 < at < tokens.size and tokens[at].start == tokens[at - 1].end()
+}
+
+// Where the bracket at `open` closes, past any pairs inside it.
+pub fn closer_of(tokens: [Token], open: Int) -> Int? {
+  opener = (try tokens.get(open)).text
+  closer = match opener {
+    "[" => "]"
+    "(" => ")"
+    "\{" => "}"
+    else => return none
+  }
+
+  var depth = 0
+  for at in open..tokens.size {
+    if tokens[at].text == opener { depth += 1 }
+    if tokens[at].text == closer { depth -= 1 }
+    if depth == 0 { return at }
+  }
+
+  none
+}
+
+// Where the tokens that start at `from` are ended by a space or a separator. Neither counts inside
+// brackets, so "pool[io, 2]-1" is unbroken.
+pub fn unbroken_end(tokens: [Token], from: Int) -> Int {
+  var at = from
+  while at < tokens.size and (at == from or is_joined(tokens, at)) {
+    if tokens[at].text is "," | ";" | "|" | "]" | ")" | "}" | "\"" { break }
+    at = (closer_of(tokens, at) else at) + 1
+  }
+
+  at
 }
 
 // The field's name if the tokens end with one, as in `order_id=` or `"userId": "`, or else "".
