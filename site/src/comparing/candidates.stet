@@ -1,7 +1,7 @@
 // An index of a gap's lines. A gap may have all of both logs in it, which is too many to try each
 // line against each, so this leads from a passing line straight to the failing ones that fit it.
 import ../reading/line { without_number_signs }
-import ../reading/resources { Touch }
+import ../reading/resources/touches { Touch }
 import ./alignment { Alignment, Run }
 import ./fitting { is_unchanged, wording_of }
 import ./jobs { Job, Jobs, Tag }

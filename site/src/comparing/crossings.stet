@@ -1,6 +1,6 @@
 // Finds where two threads touched one resource in one order in the passing run, and in the other
 // order in the failing run.
-import ../reading/resources { Touch }
+import ../reading/resources/touches { Touch }
 import ../reading/words/verbs { Access }
 import ./alignment { Alignment, Step }
 import ./fitting { are_one_resource }

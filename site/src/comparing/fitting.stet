@@ -1,7 +1,7 @@
 // Whether two lines that aren't aligned could be one step that's worded differently, as "read /a"
 // and "could not read /a" are. This looks at the two lines alone, and not at where they stand.
 import ../reading/log { Event }
-import ../reading/resources { Touch }
+import ../reading/resources/touches { Touch }
 import ./pairing { Pairing }
 
 pub fn fit(passing: Event, failing: Event, pairing: Pairing) -> Bool {

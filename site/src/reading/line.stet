@@ -1,6 +1,6 @@
 // Reads one line of a log: who wrote it, what it touches, and which parts change between runs.
 import json { Json }
-import ./resources { Pattern, Touch, find_touches }
+import ./resources/touches { Pattern, Touch, find_touches }
 import ./thread_names { is_capital_level }
 import ./threads { find_thread, is_level, is_level_letter, stamps_before }
 import ./words/forms { is_number }

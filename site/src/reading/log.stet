@@ -1,7 +1,7 @@
 // A log, read as one event for each line of its excerpt.
 import ./bounds { Bounds, Excerpt }
 import ./line { Format, read_line, without_number_signs }
-import ./resources { Touch }
+import ./resources/touches { Touch }
 
 // The lines that no thread has signed are kept together, as if this thread had written them.
 pub const no_thread = "(no thread)"

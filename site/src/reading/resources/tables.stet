@@ -1,13 +1,14 @@
 // Finds the tables that a line touches, whether it names all of one or only a row or a key.
+import ../words/forms { is_path, names_itself }
+import ../words/verbs { is_data_verb }
+import ../words/vocabulary { fillers, links }
 import ./containers { container_of, name_beside }
-import ./names {
+import ./name_endings {
   identifier_after, is_identifier, is_plain_name, is_vague, path_after, rest_of_name,
 }
+import ./name_starts { is_complete, is_object }
+import ./names { name_at }
 import ./phrases { Name, Phrase, label_of, word_at }
-import ./resources { is_complete, is_object, name_at }
-import ./words/forms { is_path, names_itself }
-import ./words/verbs { is_data_verb }
-import ./words/vocabulary { fillers, links }
 
 // A row or a key, and its table. `noun` is the index of the phrase that says "row" or "key", and
 // `resource` is the two names together.

@@ -1,9 +1,9 @@
 // Joins tokens into phrases, such as a path or "stock:sku-12", and notes what stands between them.
 import unicode
-import ./words/forms { is_number, is_path, is_rooted }
-import ./words/times
-import ./words/tokens { Span, Token, is_joined }
-import ./words/vocabulary
+import ../words/forms { is_number, is_path, is_rooted }
+import ../words/times
+import ../words/tokens { Span, Token, is_joined }
+import ../words/vocabulary
 
 // What separates a phrase from the one before it. A `:field` is `=` or `:`, as after a field's
 // name. A `:bracket` is one that opens, unless it's an `:index`, as both are in "grid[1][2]".

@@ -1,9 +1,9 @@
 // Finds the name of the logger that a line comes from. "app.db" or "Cache" there isn't a resource.
+import ../words/forms { is_data_file, is_number, is_rooted }
+import ../words/tokens { Token }
+import ../words/verbs { is_verb }
+import ../words/vocabulary { levels, nouns }
 import ./phrases { Phrase }
-import ./words/forms { is_data_file, is_number, is_rooted }
-import ./words/tokens { Token }
-import ./words/verbs { is_verb }
-import ./words/vocabulary { levels, nouns }
 
 // A logger's name comes before the message, beside the level, and is set off by " -" or " :". One
 // that's a verb, such as "cache.put", is left to say what was done. "app.db" or "cache" is one too

@@ -1,11 +1,12 @@
-// Reads what a line says about which one a resource is, as "17" does after "account".
-import ./phrases { Phrase, label_of, word_at }
-import ./words/forms {
+// Reads what follows the start of a name: which one it is, as "17" says after "account", and any
+// path that it leads to.
+import ../words/forms {
   has_digit, is_duration, is_inflected, is_number, is_path, is_source_file, is_t_number,
   speaks_of_request, speaks_of_thread,
 }
-import ./words/verbs { is_verb }
-import ./words/vocabulary { container_nouns, generic_nouns }
+import ../words/verbs { is_verb }
+import ../words/vocabulary { container_nouns, generic_nouns }
+import ./phrases { Phrase, label_of, word_at }
 
 // The words that a name goes on with, each after a space. `last` is the index of its last phrase.
 pub data Rest { text: Text = "", last: Int }

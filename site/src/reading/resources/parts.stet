@@ -1,14 +1,14 @@
 // Finds the objects that are parts of a table, as the order is in "updated order 17 in table
 // orders". Any other object gives way to the whole table.
-import ./names { identifier_after, is_amount, is_plain_name, link_after }
+import ../words/forms { is_inflected, is_path, is_source_file, names_itself }
+import ../words/identifiers { has_identifier }
+import ../words/tokens { Token, closer_of }
+import ../words/verbs { is_data_verb, is_verb }
+import ../words/vocabulary { fillers, nouns }
+import ./name_endings { identifier_after, is_amount, is_plain_name, link_after }
+import ./names { name_at, object_at }
 import ./phrases { Name, Phrase, word_at }
-import ./resources { name_at, object_at }
 import ./stores { is_store, store_of, table_led_by }
-import ./words/forms { is_inflected, is_path, is_source_file, names_itself }
-import ./words/identifiers { has_identifier }
-import ./words/tokens { Token, closer_of }
-import ./words/verbs { is_data_verb, is_verb }
-import ./words/vocabulary { fillers, nouns }
 
 pub data Part { name: Name, table: Name }
 

@@ -1,10 +1,10 @@
 // Finds the table or the queue that a verb's object leads to, as in "wrote rows to table users".
+import ../words/verbs { is_data_verb, is_verb }
+import ../words/vocabulary { fillers, nouns }
 import ./containers { name_beside }
-import ./names { is_plain_name, link_after }
+import ./name_endings { is_plain_name, link_after }
+import ./name_starts { is_complete, start_at }
 import ./phrases { Name, Phrase, word_at }
-import ./resources { is_complete, name_at }
-import ./words/verbs { is_data_verb, is_verb }
-import ./words/vocabulary { fillers, nouns }
 
 // As many as "the 5 new rows" has.
 const most_object_words = 4
@@ -53,7 +53,14 @@ fn store_led_by(
   name = try (name_beside(phrases, noun) else last_word_after(phrases, noun))
   next = phrases.get(max(noun, name.last) + 1)?.lower else ""
   if phrases[name.first].is_key or (kind == "table" and next is "row" | "key") { return none }
-  if is_complete(phrases, name.first, watched) { return name_at(phrases, name.first, watched) }
+  if is_complete(phrases, name.first, watched) {
+    return Name {
+      text: try start_at(phrases, name.first, watched),
+      first: name.first,
+      last: name.first,
+    }
+  }
+
   Name { ..name, text: "{kind} {name.text}" }
 }
 

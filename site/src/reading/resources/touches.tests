@@ -1,4 +1,5 @@
-import ./words/tokens { tokenize }
+import ../words/forms { is_rooted }
+import ../words/tokens { tokenize }
 
 fn touches(line: Str, watched: [Text] = []) -> List<Text> {
   find_touches(line, tokenize(line), watched).map(touch => {

@@ -1,10 +1,10 @@
 // Finds the table, the cache or the like that a row or a key belongs to. Row 17 of one table isn't
 // row 17 of another, whichever of the two a line names first.
-import ./names { is_identifier, is_plain_name, is_vague, rest_of_name }
+import ../words/verbs { is_verb }
+import ../words/vocabulary { container_nouns, fillers }
+import ./name_endings { is_identifier, is_plain_name, is_vague, rest_of_name }
+import ./name_starts { is_introduced }
 import ./phrases { Name, Phrase, label_of, word_at }
-import ./resources { is_introduced }
-import ./words/verbs { is_verb }
-import ./words/vocabulary { container_nouns, fillers }
 
 // `part` is the index of the noun, such as "row", and `last` that of the end of its name.
 pub fn container_of(phrases: [Phrase], part: Int, last: Int) -> Name? {
