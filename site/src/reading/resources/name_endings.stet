@@ -6,7 +6,7 @@ import ../words/forms {
 }
 import ../words/verbs { is_verb }
 import ../words/vocabulary { container_nouns, generic_nouns }
-import ./phrases { Phrase, label_of, word_at }
+import ./phrases { Phrase, label_of, step_over, word_at }
 
 // The words that a name goes on with, each after a space. `last` is the index of its last phrase.
 pub data Rest { text: Text = "", last: Int }
@@ -79,7 +79,7 @@ pub fn rest_of_name(phrases: [Phrase], name: Int) -> Rest {
 // As in "of account 17" or "of the order-81", but not "of records" or "of 5".
 fn owner_of(phrases: [Phrase], object: Int, link: Str) -> Rest? {
   if word_at(phrases, object + 1) != link { return none }
-  owner = if word_at(phrases, object + 2) == "the" { object + 3 } else { object + 2 }
+  owner = step_over(phrases, object + 2)
   if not is_word(phrases, owner) { return none }
   if is_identifier(phrases, owner) {
     return Rest { text: " {link} {phrases[owner].text}", last: owner }
@@ -164,7 +164,7 @@ pub fn identifier_after(phrases: [Phrase], noun: Int) -> Int? {
     return noun + 1
   }
 
-  link = if word_at(phrases, noun + 1) == "with" { noun + 2 } else { noun + 1 }
+  link = step_over(phrases, noun + 1, ["with"])
   word = word_at(phrases, link)
   is_link = word is "id" | "number" | "named" | "called"
     or word.strip_suffix("_id") == phrases[noun].lower[..]

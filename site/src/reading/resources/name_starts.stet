@@ -61,16 +61,15 @@ pub fn watched_at(phrases: [Phrase], at: Int, watched: [Text]) -> Text? {
   none
 }
 
-// A table and a queue may both be called "orders", so the noun is part of the name.
 fn qualified(noun: Str, phrase: Phrase) -> Text {
-  name = phrase.text
-  if vocabulary.lock_nouns.has(noun) { return "lock {name}" }
-  if vocabulary.generic_nouns.has(noun) and not phrase.is_number() {
-    "{name}"
-  } else {
-    "{noun} {name}"
-  }
+  if vocabulary.lock_nouns.has(noun) { return spelled("lock", phrase.text) }
+  is_generic = vocabulary.generic_nouns.has(noun) and not phrase.is_number()
+  if is_generic { "{phrase.text}" } else { spelled(noun, phrase.text) }
 }
+
+// A table and a queue may both be called "orders", so the noun is part of the name. It comes first,
+// wherever the line has it.
+pub fn spelled(noun: Str, name: Str) -> Text { "{noun} {name}" }
 
 // "row 17" and "read table orders" name resources, but "queue 5" and "table looks fine" don't.
 fn fits_noun(phrases: [Phrase], at: Int) -> Bool {

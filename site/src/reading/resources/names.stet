@@ -1,12 +1,12 @@
 // Reads a resource's whole name, from its start to its ending, or else what the name gives way to.
 import ../words/vocabulary
+import ./containers { store_after }
 import ./name_endings {
   is_bare_before_for, is_identifier, path_after, path_led_by, purpose_of, rest_of_name,
   rest_of_object,
 }
 import ./name_starts { is_complete, is_introduced, is_object, start_at }
 import ./phrases { Name, Phrase, word_at }
-import ./stores { store_after }
 
 // A resource's name includes whatever the line says about which one it is. But a name that the
 // person has added is complete as it stands, and a number after it is a value.

@@ -5,10 +5,10 @@ import ../words/identifiers { has_identifier }
 import ../words/tokens { Token, closer_of }
 import ../words/verbs { is_data_verb, is_verb }
 import ../words/vocabulary { fillers, nouns }
+import ./containers { is_store, store_of, table_led_by }
 import ./name_endings { identifier_after, is_amount, is_plain_name, link_after }
 import ./names { name_at, object_at }
 import ./phrases { Name, Phrase, word_at }
-import ./stores { is_store, store_of, table_led_by }
 
 pub data Part { name: Name, table: Name }
 

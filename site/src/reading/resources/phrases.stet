@@ -31,6 +31,11 @@ pub fn word_at(phrases: [Phrase], at: Int) -> Str {
   if phrases.get(at)?.gap == :space { phrases[at].lower } else { "" }
 }
 
+// Where the words go on from `at`, once past a "the" there, or one of the given words instead.
+pub fn step_over(phrases: [Phrase], at: Int, words: [Text] = ["the"]) -> Int {
+  if words.has(word_at(phrases, at)) { at + 1 } else { at }
+}
+
 // The phrase that leads straight to this one, or "" if there's none.
 pub fn label_of(phrases: [Phrase], at: Int) -> Str {
   if at == 0 or phrases[at].gap is not (:space | :field) { "" } else { phrases[at - 1].lower }

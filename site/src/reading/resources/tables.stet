@@ -1,14 +1,13 @@
 // Finds the tables that a line touches, whether it names all of one or only a row or a key.
 import ../words/forms { is_path, names_itself }
-import ../words/verbs { is_data_verb }
-import ../words/vocabulary { fillers, links }
-import ./containers { container_of, name_beside }
+import ../words/vocabulary { links }
+import ./containers { Container, container_around }
 import ./name_endings {
   identifier_after, is_identifier, is_plain_name, is_vague, path_after, rest_of_name,
 }
-import ./name_starts { is_complete, is_object }
+import ./name_starts { is_complete, is_object, spelled }
 import ./names { name_at }
-import ./phrases { Name, Phrase, label_of, word_at }
+import ./phrases { Name, Phrase, label_of, step_over, word_at }
 
 // A row or a key, and its table. `noun` is the index of the phrase that says "row" or "key", and
 // `resource` is the two names together.
@@ -21,9 +20,9 @@ pub fn find_rows(phrases: [Phrase], watched: [Text]) -> List<Row> {
   for noun in 0..phrases.size {
     if rows.any(row => noun <= row.name.last) { continue }
     name = row_name(phrases, noun, watched) else continue
-    container = container_of(phrases, noun, name.last) else continue
+    container = container_around(phrases, noun, name.last) else continue
     table = as_table(phrases, container, name) else continue
-    rows.push(Row { resource: "{container.text} {name.text}", noun, name, table })
+    rows.push(Row { resource: "{container.full_name().text} {name.text}", noun, name, table })
   }
 
   rows
@@ -37,7 +36,7 @@ fn row_name(phrases: [Phrase], noun: Int, watched: [Text]) -> Name? {
   if attached is not none {
     if not names_itself(phrases[noun].lower) { return none }
     return Name {
-      text: spelled(kind, phrases[noun].text[word.size + 1..]),
+      text: row_spelled(kind, phrases[noun].text[word.size + 1..]),
       first: noun,
       last: noun,
     }
@@ -46,15 +45,15 @@ fn row_name(phrases: [Phrase], noun: Int, watched: [Text]) -> Name? {
   next = noun + 1
   value = identifier_after(phrases, noun)
     else (if says_which_row(phrases, next, watched) { next } else { return none })
-  start = spelled(kind, phrases[value].text)
+  start = row_spelled(kind, phrases[value].text)
   if is_complete(phrases, value, watched) { return Name { text: start, first: next, last: value } }
   rest = rest_of_name(phrases, value)
   Name { text: start + rest.text, first: next, last: rest.last }
 }
 
 // A key such as "stock:sku-12" says what it is by itself.
-fn spelled(kind: Str, name: Str) -> Text {
-  if names_itself(name.lower_ascii()) { "{name}" } else { "{kind} {name}" }
+fn row_spelled(kind: Str, name: Str) -> Text {
+  if names_itself(name.lower_ascii()) { "{name}" } else { spelled(kind, name) }
 }
 
 // Beside a table, a word will do in `key=status` and "at key total", but not in "a key violation".
@@ -70,14 +69,15 @@ fn says_which_row(phrases: [Phrase], at: Int, watched: [Text]) -> Bool {
 }
 
 // A table has the name that a line about all of it gives. A file with rows in it isn't a table.
-fn as_table(phrases: [Phrase], container: Name, row: Name) -> Name? {
-  if not container.text.starts_with("table ") { return none }
-  name = phrases[container.first]
+fn as_table(phrases: [Phrase], container: Container, row: Name) -> Name? {
+  if not container.is_table() { return none }
+  name = container.name
+  first = phrases[name.first]
   is_called_table =
-    label_of(phrases, container.first) == "table" or word_at(phrases, container.last + 1) == "table"
-  is_in_file = is_path(name.lower) or path_after(phrases, row.last) is not none
+    label_of(phrases, name.first) == "table" or word_at(phrases, name.last + 1) == "table"
+  is_in_file = is_path(first.lower) or path_after(phrases, row.last) is not none
   if is_in_file and not is_called_table { return none }
-  if names_itself(name.lower) { Name { ..container, text: name.text } } else { container }
+  if names_itself(first.lower) { Name { ..name, text: first.text } } else { container.full_name() }
 }
 
 // Whether a name only tells more of the row. It may use the row's or the table's own words, or be a
@@ -90,29 +90,6 @@ pub fn Row.includes(self, phrases: [Phrase], name: Name, watched: [Text]) -> Boo
     and is_object(phrases, at)
     and not is_identifier(phrases, at)
     and not is_complete(phrases, at, watched)
-  next = if word_at(phrases, at + 2) is "the" | "table" { at + 3 } else { at + 2 }
+  next = step_over(phrases, at + 2, ["the", "table"])
   is_column and links.has(word_at(phrases, at + 1)) and (next == @noun or next == @table.first)
-}
-
-// The tables that a verb is done to, as in "deleted the orders table" or "table orders was
-// deleted".
-pub fn find_tables(phrases: [Phrase], watched: [Text]) -> List<Name> {
-  var tables = List<Name>()
-  for noun, phrase in phrases {
-    if phrase.lower != "table" { continue }
-    name = name_beside(phrases, noun) else continue
-    (first, last) = (min(noun, name.first), max(noun, name.last))
-    if is_complete(phrases, name.first, watched) or path_after(phrases, last) is not none {
-      continue
-    }
-
-    var lead = first
-    while fillers.has(label_of(phrases, lead)) { lead -= 1 }
-    after = word_at(phrases, if word_at(phrases, last + 1) == "was" { last + 2 } else { last + 1 })
-    if is_data_verb(label_of(phrases, lead)) or is_data_verb(after) {
-      tables.push(Name { ..name, text: "table {name.text}" })
-    }
-  }
-
-  tables
 }

@@ -1,17 +1,15 @@
 // Finds the resources that a line touches.
 import ../words/tokens { Span, Token }
 import ../words/verbs { Access }
-import ../words/vocabulary { numbered_nouns }
 import ./access { access_to }
-import ./containers { container_of }
+import ./containers { container_of, find_whole_containers }
 import ./loggers { find_logger }
 import ./name_endings { is_record_id }
 import ./name_starts { ends_with_quoted_name, is_complete, watched_at }
 import ./names { name_at }
 import ./parts { find_parts }
-import ./phrases { Name, Phrase, label_of, phrases_of }
-import ./stores { find_stores }
-import ./tables { find_rows, find_tables }
+import ./phrases { Name, Phrase, phrases_of }
+import ./tables { find_rows }
 
 // The line's tokens from `from` up to `to` name the resource, and those in `container` name any
 // cache or the like that it's in. A line that names a resource twice has two touches. So does one
@@ -59,7 +57,7 @@ pub fn find_touches(line: Str, tokens: [Token], watched: [Text]) -> List<Touch> 
     touches.push(Touch { ..touch_of(phrases, part.table), access, is_partial: true })
   }
 
-  tables = find_tables(phrases, watched) + find_stores(phrases, watched)
+  tables = find_whole_containers(phrases, watched)
   others = List
     .filled_by(phrases.size, at => at)
     .filter_map(at => name_at(phrases, at, watched))
@@ -104,8 +102,7 @@ fn touch_of(phrases: [Phrase], name: Name) -> Touch {
 
 // Each cache or the like numbers its own slots and keys, so their names start with its own.
 fn touch_in_container(phrases: [Phrase], name: Name) -> Touch? {
-  if not numbered_nouns.has(label_of(phrases, name.first)) { return none }
-  found = try container_of(phrases, name.first - 1, name.last)
+  found = (try container_of(phrases, name)).full_name()
   Touch {
     ..touch_of(phrases, name),
     resource: "{found.text} {name.text}",

@@ -275,6 +275,11 @@ test "a row has its table in its name, wherever the line puts that" {
   expect touches("get key=stock:sku-1 cache=pages")[0] == "read cache pages stock:sku-1"
 }
 
+test "a table's noun may be in quotes with its name" {
+  expect touches("read 2 rows with key 'k1' in 'table orders'")
+    == ["read table orders key k1", "read part of table orders"]
+}
+
 test "each row of a line gets its own table" {
   both: List<Text> = ["table orders row 1", "table users row 2"]
   expect parts("read row 1 in table orders, row 2 in table users") == both
