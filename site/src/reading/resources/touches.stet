@@ -2,14 +2,13 @@
 import ../words/tokens { Span, Token }
 import ../words/verbs { Access }
 import ./access { access_to }
-import ./containers { container_of, find_whole_containers }
+import ./containers { Container, container_of, find_whole_containers }
 import ./loggers { find_logger }
 import ./name_endings { is_record_id }
 import ./name_starts { ends_with_quoted_name, is_complete, watched_at }
 import ./names { name_at }
-import ./parts { find_parts }
 import ./phrases { Name, Phrase, phrases_of }
-import ./tables { find_rows }
+import ./table_parts { find_parts }
 
 // The line's tokens from `from` up to `to` name the resource, and those in `container` name any
 // cache or the like that it's in. A line that names a resource twice has two touches. So does one
@@ -28,59 +27,35 @@ pub data Touch {
 // the line there is worded. `read_event` fills it in, once the line's identifiers are settled.
 pub data Pattern { shape: Text = "", identifiers: List<Text> = [] }
 
+// The same words can often be read in several ways. The reading that says most about them wins:
+//
+// 1. A part of a table, or else lines on different rows would race on their table.
+// 2. A whole table or queue, or else "rows to table users" and "rows to table orders" would race.
+// 3. Any other name.
+//
 // `watched` has the person's own additions. Each is a name, a name's start such as "order-*", or a
 // field such as "account=".
 pub fn find_touches(line: Str, tokens: [Token], watched: [Text]) -> List<Touch> {
   all = phrases_of(line, tokens, so_far => ends_with_quoted_name(so_far, watched))
-  phrases = if find_logger(tokens, all) is some(at) and watched_at(all, at, watched) is none {
-    all[at + 1..]
-  } else {
-    all[..]
-  }
+  phrases = all[message_start(tokens, all, watched)..]
 
   var touches = List<Touch>()
-  rows = find_rows(phrases, watched)
-  for row in rows {
-    container = row.table.span(phrases)
-    touch = Touch { ..touch_of(phrases, row.name), resource: row.resource, container }
-    touches.push(touch)
-    touches.push(Touch { ..touch_of(phrases, row.table), access: touch.access, is_partial: true })
+  parts = find_parts(tokens, phrases, watched)
+  for part in parts {
+    touches.push(Touch.of(phrases, part.name, part.container, part.access))
+    touches.push(Touch { ..Touch.of(phrases, part.table, none, part.access), is_partial: true })
   }
 
-  for part in find_parts(tokens, phrases, watched) {
-    if rows.any(row => row.name.overlaps(part.name)) { continue }
-
-    // A "for update" comes after the table.
-    access = access_to(phrases, Name { ..part.name, last: part.table.last })
-    touch = touch_in_container(phrases, part.name) else touch_of(phrases, part.name)
-    touches.push(Touch { ..touch, access })
-    touches.push(Touch { ..touch_of(phrases, part.table), access, is_partial: true })
-  }
-
-  tables = find_whole_containers(phrases, watched)
-  others = List
-    .filled_by(phrases.size, at => at)
-    .filter_map(at => name_at(phrases, at, watched))
-    .filter(name => not tables.any(table => table.overlaps(name)))
-  for name in tables + others {
-    if rows.any(row => row.includes(phrases, name, watched)) { continue }
-    touch = touch_of(phrases, name)
-    if touches.any(earlier => earlier.from == touch.from) { continue }
-    if touch_in_container(phrases, name) is some(contained) {
-      touches.push(contained)
-      continue
-    }
-
-    // The key in "wrote User(key=ann)" only says which user.
-    is_inner = touches.any(earlier => earlier.from < touch.from < earlier.to)
-    if is_inner
-        and is_record_id(phrases, name.first)
-        and not is_complete(phrases, name.first, watched) {
-      continue
-    }
-
+  for name in names_in(phrases, watched) {
+    // Of two readings that start at one word, the earlier is kept.
+    is_taken = parts.any(part => part.includes(phrases, name, watched))
+      or touches.any(earlier => earlier.from == phrases[name.first].from)
+    if is_taken { continue }
+    container = container_of(phrases, name)
+    if container is none and only_says_which(phrases, name, touches, watched) { continue }
+    touch = Touch.of(phrases, name, container, access_to(phrases, name))
     touches.push(touch)
-    if without_query(name.text) is some(url) {
+    if container is none and without_query(name.text) is some(url) {
       touches.push(Touch { ..touch, resource: url, is_partial: true })
     }
   }
@@ -88,24 +63,43 @@ pub fn find_touches(line: Str, tokens: [Token], watched: [Text]) -> List<Touch> 
   touches.sorted_by(touch => touch.from)
 }
 
+fn Touch.of(phrases: [Phrase], name: Name, container: Container?, access: Access) -> Touch {
+  span = name.span(phrases)
+  Touch {
+    resource: if container is some(it) { "{it.full_name().text} {name.text}" } else { name.text },
+    access,
+    from: span.from,
+    to: span.to,
+    container: container.map(it => it.name.span(phrases)),
+  }
+}
+
+// A logger's name is no resource, unless the person has added it.
+fn message_start(tokens: [Token], phrases: [Phrase], watched: [Text]) -> Int {
+  logger = find_logger(tokens, phrases) else return 0
+  if watched_at(phrases, logger, watched) is none { logger + 1 } else { 0 }
+}
+
+// The whole tables and queues, and then the other names that use none of their words.
+fn names_in(phrases: [Phrase], watched: [Text]) -> List<Name> {
+  containers = find_whole_containers(phrases, watched)
+  others = List
+    .filled_by(phrases.size, at => at)
+    .filter_map(at => name_at(phrases, at, watched))
+    .filter(name => not containers.any(container => container.overlaps(name)))
+  containers + others
+}
+
+// As the key does in "wrote User(key=ann)", where it stands inside a name that was read earlier.
+fn only_says_which(phrases: [Phrase], name: Name, earlier: [Touch], watched: [Text]) -> Bool {
+  is_record_id(phrases, name.first)
+    and earlier.any(touch => touch.from < phrases[name.first].from < touch.to)
+    and not is_complete(phrases, name.first, watched)
+}
+
 // A last slash is left out, as it is from any path. No URL has a space or a backslash.
 fn without_query(name: Str) -> Str? {
   (start, some(_)) = name.cut('?') else return none
   url = start.trim_suffix("/")
   if url.has('/') and not url.has(' ') and not url.has('\\') { url } else { none }
-}
-
-fn touch_of(phrases: [Phrase], name: Name) -> Touch {
-  span = name.span(phrases)
-  Touch { resource: name.text, access: access_to(phrases, name), from: span.from, to: span.to }
-}
-
-// Each cache or the like numbers its own slots and keys, so their names start with its own.
-fn touch_in_container(phrases: [Phrase], name: Name) -> Touch? {
-  found = (try container_of(phrases, name)).full_name()
-  Touch {
-    ..touch_of(phrases, name),
-    resource: "{found.text} {name.text}",
-    container: found.span(phrases),
-  }
 }
