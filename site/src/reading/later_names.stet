@@ -1,8 +1,9 @@
 // Finds a thread's name that comes after a logger's, as in "09:15:02 - shop - Thread-1 - INFO". The
 // two could also be the first words of a message, so some such names are trusted more than others.
 import ./thread_names { is_set_off }
-import ./threads { bare_name, bracketed_name, header_end, is_level, value_after }
+import ./threads { bare_name, bracketed_name, header_end, value_after }
 import ./words/forms { is_inflected, is_thread_field }
+import ./words/levels { is_level }
 import ./words/tokens { Span, Token, closer_of, unbroken_end }
 import ./words/verbs { is_verb }
 import ./words/vocabulary

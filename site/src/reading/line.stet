@@ -1,12 +1,12 @@
 // Reads one line of a log: who wrote it, what it touches, and which parts change between runs.
 import json { Json }
 import ./resources/touches { Pattern, Touch, find_touches }
-import ./thread_names { is_capital_level }
-import ./threads { find_thread, is_level, is_level_letter, stamps_before }
+import ./threads { find_thread, stamps_before }
 import ./words/forms { is_number }
 import ./words/identifiers { is_id_label, mark_as_identifiers }
+import ./words/levels { is_error_level }
 import ./words/times { is_alphanumeric_at }
-import ./words/tokens { Span, Token, field_label, label_part, tokenize }
+import ./words/tokens { Span, Token, field_label, tokenize }
 import ./words/vocabulary
 
 // What the person has said about how to read the logs. See `find_thread` and `find_touches`.
@@ -85,21 +85,6 @@ pub fn Line.identifier_at(self, at: Int) -> Text {
   "{label?.text else "number"} {token.text}"
 }
 
-// A thread's name such as "INFO main" or "main/INFO" may have the line's level in it. This is the
-// rest, which is the same at any level. There's no level in "pool D", in a quoted name, or in
-// "INFO [error handler]" and "[error handler] INFO", which have theirs outside.
-pub fn Line.thread_without_level(self, at: Int) -> Text? {
-  if @tokens[..at].any(is_capital_level) or @tokens.get(at - 1)?.is_quote() == true { return none }
-  name = @tokens[at].text
-  words = tokenize(name)
-  level = try words.first_where(it => is_level(it) and (it.start == 0 or not is_level_letter(it)))
-  is_before_level =
-    @tokens[at + 1..].first_where(it => it.kind != :symbol) is some(next) and is_capital_level(next)
-  if is_before_level and not is_capital_level(level) { return none }
-  if words.all(it => it.kind == :symbol or is_level(it)) { return none }
-  "{name[..level.start].trim()}\n{name[level.end()..].trim()}"
-}
-
 // A name starts with its container's, wherever the line has that. A URL as a whole lacks the
 // identifiers in its query, and "order #17" has the pattern of "order 17".
 pub fn Line.pattern_of(self, touch: Touch) -> Pattern {
@@ -161,15 +146,8 @@ fn label_in(resource: Str, number: Str) -> Str? {
 pub fn Line.is_error(self) -> Bool {
   for at, token in @tokens {
     if token.kind != :word { continue }
-
-    // logcat shortens the level to a letter after the thread, and glog to one before the time.
-    is_placed = @tokens.get(at - 1)?.kind == :thread or (at == 0 and @tokens.get(1)?.kind == :time)
-    if is_placed and token.text is "E" | "F" { return true }
-    is_shouted = token.text == token.text.upper_ascii()
-    could_be_level =
-      is_shouted or at == 0 or label_part(@tokens[..at]).any(it => it.text == "level")
-    if could_be_level and vocabulary.error_levels.has(vocabulary.folded(token.text)) { return true }
-    if token.text.ends_with("Exception") or token.text.ends_with("Error") { return true }
+    is_exception = token.text.ends_with("Exception") or token.text.ends_with("Error")
+    if is_exception or is_error_level(@tokens, at) { return true }
   }
 
   false

@@ -2,6 +2,7 @@
 import ./bounds { Bounds, Excerpt }
 import ./line { Format, read_line, without_number_signs }
 import ./resources/touches { Touch }
+import ./words/levels { AroundLevel, around_level }
 
 // The lines that no thread has signed are kept together, as if this thread had written them.
 pub const no_thread = "(no thread)"
@@ -57,7 +58,7 @@ pub proof fn reads_as_if_cut(whole: Str, bounds: Bounds, cut: Str, format: Forma
 fn read_events(lines: [Str], format: Format) -> List<Event> {
   claim result.size == lines.size and every at, event in result { event.text == lines[at] }
 
-  var events = List<Event>(), spellings = Map<Text, Text>(), threads = Map<Text, Text>()
+  var events = List<Event>(), spellings = Map<Text, Text>(), threads = Map<AroundLevel, Text>()
   for line in lines {
     // Where files were joined, an excerpt may start with a byte order mark, just as a file may.
     unmarked = if events.is_empty() { line.trim_prefix("\u{feff}") } else { line }
@@ -84,7 +85,7 @@ fn read_event(
   text: Str,
   format: Format,
   thread_above: Str,
-  edit threads: Map<Text, Text>,
+  edit threads: Map<AroundLevel, Text>,
 ) -> Event {
   claim result.text == text
 
@@ -103,7 +104,7 @@ fn read_event(
   for edit touch in event.touches { touch.pattern = line.pattern_of(touch) }
   for at, token in line.tokens {
     match token.kind {
-      :thread => event.thread = match line.thread_without_level(at) {
+      :thread => event.thread = match around_level(line.tokens, at) {
         some(rest) => threads.get_or_insert(rest, token.text)
         none => line.identifier_at(at)
       }

@@ -1,8 +1,9 @@
 // Finds where a thread's name starts and ends, given a part of it. If a name were cut short, two
 // threads could be taken for one.
-import ./threads { is_fraction, is_level, is_level_letter, is_name }
+import ./threads { is_fraction, is_name }
 import ./words/forms { is_inflected, speaks_of_request }
 import ./words/identifiers { is_id_label }
+import ./words/levels { is_level, is_level_in_capitals, is_level_letter }
 import ./words/tokens { Span, Token, closer_of, is_joined, unbroken_end }
 import ./words/verbs { is_verb }
 import ./words/vocabulary
@@ -39,11 +40,7 @@ fn has_target(tokens: [Token], from: Int) -> Bool {
 // on.
 pub fn is_set_off(tokens: [Token], at: Int) -> Bool {
   token = tokens.get(at) else return false
-  is_divider(tokens, at) or is_capital_level(token)
-}
-
-pub fn is_capital_level(token: Token) -> Bool {
-  is_level(token) and token.text == token.text.upper_ascii()
+  is_divider(tokens, at) or is_level_in_capitals(token)
 }
 
 fn is_divider(tokens: [Token], at: Int) -> Bool {
@@ -178,7 +175,7 @@ fn is_remark(tokens: [Token], piece: Span, marks: [Text]) -> Bool {
 fn is_label(tokens: [Token], at: Int) -> Bool {
   label = tokens.get(at) else return false
   label.kind == :word
-    and label.text != "TRACE"
     and tokens.get(at + 1)?.kind is some(:number | :identifier)
     and (is_id_label(label.text) or speaks_of_request(label.text.lower_ascii()))
+    and not is_level_in_capitals(label)
 }

@@ -2,8 +2,8 @@
 import ./later_names { later_name }
 import ./thread_names { whole_bare_name, whole_nested_name, whole_value }
 import ./words/forms { is_t_number, is_thread_field }
+import ./words/levels { is_level, is_level_letter }
 import ./words/tokens { Span, Token, closer_of, unbroken_end }
-import ./words/vocabulary
 
 const longest_name = 60
 
@@ -83,12 +83,6 @@ pub fn header_end(tokens: [Token]) -> Int {
 
   tokens.size
 }
-
-pub fn is_level(token: Token) -> Bool {
-  is_level_letter(token) or vocabulary.levels.has(vocabulary.folded(token.text))
-}
-
-pub fn is_level_letter(token: Token) -> Bool { token.text is "V" | "D" | "I" | "W" | "E" | "F" }
 
 // As in "[pool-1-thread-2]", "(Test worker)" or "[thread 12]", but not "[INFO]" or "[a, b]".
 pub fn bracketed_name(tokens: [Token], open: Int) -> Span? {

@@ -8,7 +8,7 @@ import ./phrases { Name, Phrase, label_of, word_at }
 // what's opened "for writing" or selected "for update" isn't only read.
 pub fn access_to(phrases: [Phrase], name: Name) -> Access {
   at = name.first
-  (kind, _) = phrases[at].lower.cut(':')
+  (kind, _) = phrases[at].term.cut(':')
   is_lock = vocabulary.lock_nouns.has(label_of(phrases, at)) or vocabulary.lock_nouns.has(kind)
   if is_lock or access_of(verb_before(phrases, at) else "") == :lock { return :lock }
   purpose = if word_at(phrases, name.last + 1) == "for" {
@@ -18,7 +18,7 @@ pub fn access_to(phrases: [Phrase], name: Name) -> Access {
   }
 
   if purpose is "write" | "writing" | "update" | "append" { return :write }
-  verb = phrases[..at].last_where(it => is_data_verb(it.lower))
-    else phrases[at + 1..].first_where(it => is_data_verb(it.lower))
-  access_of(verb?.lower else "")
+  verb = phrases[..at].last_where(it => is_data_verb(it.term))
+    else phrases[at + 1..].first_where(it => is_data_verb(it.term))
+  access_of(verb?.term else "")
 }

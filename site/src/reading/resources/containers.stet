@@ -21,12 +21,12 @@ pub fn Container.full_name(self) -> Name {
 // The container in `table=orders`, "in table orders" or "of the orders table", given its noun.
 fn container_at(phrases: [Phrase], noun: Int) -> Container? {
   name = try (name_after(phrases, noun) else name_before(phrases, noun))
-  Container { noun: phrases[noun].lower, name }
+  Container { noun: phrases[noun].term, name }
 }
 
 fn name_after(phrases: [Phrase], noun: Int) -> Name? {
   name = noun + 1
-  is_expected = phrases[noun].lower == "table" or fillers.has(label_of(phrases, noun))
+  is_expected = phrases[noun].term == "table" or fillers.has(label_of(phrases, noun))
   is_name = is_plain_name(phrases, name) or is_identifier(phrases, name) or is_vague(phrases, name)
   if not is_introduced(phrases, name) and not (is_expected and is_name) { return none }
   rest = rest_of_name(phrases, name)
@@ -51,7 +51,7 @@ fn is_led(phrases: [Phrase], at: Int) -> Bool {
 
 // The tables and queues that a verb is done to as a whole, straight or by way of its object.
 pub fn find_whole_containers(phrases: [Phrase], watched: [Text]) -> List<Name> {
-  if not phrases.any(it => is_store(it.lower)) { return [] }
+  if not phrases.any(it => is_store(it.term)) { return [] }
   all = List.filled_by(phrases.size, at => at)
   all.filter_map(noun => table_with_verb(phrases, noun, watched))
     + all.filter_map(verb => store_of(phrases, verb, watched))
@@ -59,7 +59,7 @@ pub fn find_whole_containers(phrases: [Phrase], watched: [Text]) -> List<Name> {
 
 // As in "deleted the orders table" or "table orders was deleted".
 fn table_with_verb(phrases: [Phrase], noun: Int, watched: [Text]) -> Name? {
-  if phrases[noun].lower != "table" { return none }
+  if phrases[noun].term != "table" { return none }
   table = (try container_at(phrases, noun)).full_name()
   (first, last) = (min(noun, table.first), max(noun, table.last))
   if is_complete(phrases, table.first, watched) or path_after(phrases, last) is not none {
@@ -81,7 +81,7 @@ const most_object_words = 4
 // The store that a verb's object leads to. The object needn't be a name, as "message" and "5 rows"
 // aren't. But one with a noun, such as "key k1", is a part of what it leads to.
 pub fn store_of(phrases: [Phrase], verb: Int, watched: [Text]) -> Name? {
-  if not is_data_verb(phrases[verb].lower) { return none }
+  if not is_data_verb(phrases[verb].term) { return none }
   for last in verb + 1..=verb + most_object_words {
     word = word_at(phrases, last)
     if word is "the" | "a" | "an" { continue }
@@ -99,7 +99,7 @@ pub fn store_after(phrases: [Phrase], last: Int, watched: [Text]) -> Name? {
 }
 
 pub fn table_led_by(phrases: [Phrase], link: Int, watched: [Text]) -> Name? {
-  if link == 0 or not vocabulary.links.has(phrases[link].lower) { return none }
+  if link == 0 or not vocabulary.links.has(phrases[link].term) { return none }
   store_led_by(phrases, link, watched, kind => kind == "table")
 }
 
@@ -109,7 +109,7 @@ fn store_led_by(
   watched: [Text],
   is_wanted: fn(Str) -> Bool,
 ) -> Name? {
-  if phrases[link - 1].lower is "due" | "according" | "prior" { return none }
+  if phrases[link - 1].term is "due" | "according" | "prior" { return none }
   start = step_over(phrases, link + 1, ["the", "a"])
   noun = if is_plain_name(phrases, start) { start + 1 } else { start }
   if not is_wanted(word_at(phrases, noun)) or (noun > start and phrases[noun].is_key) {
@@ -118,7 +118,7 @@ fn store_led_by(
 
   store = try (container_at(phrases, noun) else named_by_last_word(phrases, noun))
   at = store.name.first
-  next = phrases.get(max(noun, store.name.last) + 1)?.lower else ""
+  next = phrases.get(max(noun, store.name.last) + 1)?.term else ""
   if phrases[at].is_key or (store.is_table() and next is "row" | "key") { return none }
   if not is_complete(phrases, at, watched) { return store.full_name() }
   Name { text: try start_at(phrases, at, watched), first: at, last: at }
@@ -130,7 +130,7 @@ fn named_by_last_word(phrases: [Phrase], noun: Int) -> Container? {
   is_last = next.is_empty() or fillers.has(next) or phrases[noun + 2].is_key
   could_name = word.ends_with("ing") or (word.ends_with("s") and is_verb(word))
   if not is_last or not could_name { return none }
-  Container { noun: phrases[noun].lower, name: Name.of(phrases, noun + 1) }
+  Container { noun: phrases[noun].term, name: Name.of(phrases, noun + 1) }
 }
 
 // Each container numbers its own rows, slots and keys, so a name with such a noun may be in one.
@@ -148,7 +148,7 @@ pub fn container_around(phrases: [Phrase], part: Int, last: Int) -> Container? {
   is_led_on = fillers.has(word_at(phrases, last + 1))
   var candidates = List<(Distance, Container)>()
   for at, phrase in phrases[..clause_end] {
-    if not container_nouns.has(phrase.lower) or part <= at <= last { continue }
+    if not container_nouns.has(phrase.term) or part <= at <= last { continue }
 
     // The name in "table orders row:17" stops short of the row.
     container = container_at(if at < part { phrases[..part] } else { phrases }, at) else continue
@@ -178,18 +178,17 @@ data Distance {
 Distance is Ordered
 
 fn starts_clause(phrase: Phrase) -> Bool {
-  phrase.lower is "and" | "then" | "but" | "before" | "after" | "while"
-    or (phrase.gap == :other and is_verb(phrase.lower))
+  phrase.term is "and" | "then" | "but" | "before" | "after" | "while"
+    or (phrase.gap == :other and is_verb(phrase.term))
 }
 
 // As in "row 17 of orders" or "updated orders row 17", where no noun says what "orders" is.
 fn bare_container(phrases: [Phrase], part: Int, last: Int) -> Container? {
-  noun = phrases[part].lower[..]
+  noun = phrases[part].term[..]
   if noun is not ("row" | "key") { return none }
 
   // "set key color to red" gives a value.
-  is_setting =
-    phrases[..part].any(it => it.lower is "set" | "sets" or it.lower.starts_with("updat"))
+  is_setting = phrases[..part].any(it => it.term is "set" | "sets" or it.term.starts_with("updat"))
   link = word_at(phrases, last + 1)
   is_linked = link is "in" | "of" | "into" or (link is "from" | "to" and not is_setting)
   after = step_over(phrases, last + 2)

@@ -14,7 +14,7 @@ pub data Rest { text: Text = "", last: Int }
 // The phrase, and any indexes that follow it. A name may have more words, as in "(name=Al Li)".
 fn Rest.of(phrases: [Phrase], at: Int) -> Rest {
   var rest = Rest { text: " {phrases[at].text}", last: at }
-  is_open = is_record_id(phrases, at) and phrases[at - 1].lower == "name"
+  is_open = is_record_id(phrases, at) and phrases[at - 1].term == "name"
   while is_index(phrases, rest.last + 1)
       or (is_open and goes_on_with_value(phrases, rest.last + 1)) {
     rest.last += 1
@@ -52,7 +52,7 @@ fn which_one(phrases: [Phrase], object: Int) -> Rest? {
     }
 
     // "ledger file" and "ledger lock" say what the ledger is, and not which.
-    word = phrases[next].lower
+    word = phrases[next].term
     if not generic_nouns.has(word) and not vocabulary.lock_nouns.has(word) {
       return Rest.of(phrases, next)
     }
@@ -65,7 +65,7 @@ fn which_one(phrases: [Phrase], object: Int) -> Rest? {
 // variable's name, that would be its value.
 pub fn rest_of_name(phrases: [Phrase], name: Int) -> Rest {
   is_open = is_word(phrases, name)
-    and phrases[name - 1].lower is not ("key" | "var" | "variable")
+    and phrases[name - 1].term is not ("key" | "var" | "variable")
     and not is_identifier(phrases, name)
   rest = if is_open and identifier_after(phrases, name) is some(at) {
     Rest.of(phrases, at)
@@ -101,12 +101,12 @@ pub fn is_bare_before_for(phrases: [Phrase], object: Int) -> Bool {
 // As in "for account 17". How long it was for, or for which request or thread, doesn't say which.
 pub fn purpose_of(phrases: [Phrase], object: Int) -> Rest? {
   rest = try owner_of(phrases, object, "for")
-  words = phrases[object + 2..rest.last + 1].filter(it => it.lower != "the")
+  words = phrases[object + 2..rest.last + 1].filter(it => it.term != "the")
   first = try words.first()
-  is_occasion = is_duration(first.lower)
-    or vocabulary.time_units.has(phrases[rest.last].lower)
-    or is_t_number(first.lower)
-    or words.any(it => speaks_of_thread(it.lower) or speaks_of_request(it.lower))
+  is_occasion = is_duration(first.term)
+    or vocabulary.time_units.has(phrases[rest.last].term)
+    or is_t_number(first.term)
+    or words.any(it => speaks_of_thread(it.term) or speaks_of_request(it.term))
   if is_occasion { none } else { rest }
 }
 
@@ -127,7 +127,7 @@ pub fn link_after(phrases: [Phrase], last: Int) -> Int? {
 pub fn path_led_by(phrases: [Phrase], link: Int) -> Int? {
   for at in link + 1..phrases.size {
     if phrases[at].gap == :other { return none }
-    word = phrases[at].lower
+    word = phrases[at].term
     if is_path(word) or is_relative_path(word) {
       return if is_field(phrases[at]) { none } else { at }
     }
@@ -152,8 +152,8 @@ pub fn identifier_after(phrases: [Phrase], noun: Int) -> Int? {
   next = try phrases.get(noun + 1)
 
   // In "cache users (key=k1)", the key is in the cache.
-  is_in_container = next.lower == "key"
-    and (container_nouns.has(phrases[noun].lower) or container_nouns.has(label_of(phrases, noun)))
+  is_in_container = next.term == "key"
+    and (container_nouns.has(phrases[noun].term) or container_nouns.has(label_of(phrases, noun)))
   if is_record_id(phrases, noun + 2) and not is_in_container { return noun + 2 }
 
   is_bracketed_number = next.gap == :bracket
@@ -167,7 +167,7 @@ pub fn identifier_after(phrases: [Phrase], noun: Int) -> Int? {
   link = step_over(phrases, noun + 1, ["with"])
   word = word_at(phrases, link)
   is_link = word is "id" | "number" | "named" | "called"
-    or word.strip_suffix("_id") == phrases[noun].lower[..]
+    or word.strip_suffix("_id") == phrases[noun].term[..]
   if not is_link { return none }
   is_given = phrases.get(link + 1)?.gap == :field
     or is_identifier(phrases, link + 1)
@@ -180,7 +180,7 @@ pub fn is_record_id(phrases: [Phrase], at: Int) -> Bool {
   phrases.get(at)?.gap == :field
     and phrases.get(at - 1) is some(field)
     and field.gap is :bracket | :index
-    and vocabulary.record_ids.has(field.lower)
+    and vocabulary.record_ids.has(field.term)
 }
 
 // As in "totals[ann]", but not "ledger[size=5]" or "ledger[attempt 2]".
@@ -200,14 +200,14 @@ pub fn is_identifier(phrases: [Phrase], at: Int) -> Bool {
 
 // As in "size=5", "size:5" or "till.go:12".
 fn is_field(phrase: Phrase) -> Bool {
-  (name, some(_)) = phrase.lower.cut(':') else return phrase.is_key
+  (name, some(_)) = phrase.term.cut(':') else return phrase.is_key
   not phrase.is_quoted and (vocabulary.sentence_words.has(name) or is_source_file(name))
 }
 
 // As in "5min", "1h30m", "64KB" or "512 bytes". The tokens already know the shorter durations.
 pub fn is_amount(phrases: [Phrase], at: Int) -> Bool {
   if phrases[at].is_date { return false }
-  text = phrases[at].lower
+  text = phrases[at].term
   if is_number(text) {
     return vocabulary.units.has(word_at(phrases, at + 1)) and not phrases[at + 1].is_key
   }
@@ -235,10 +235,10 @@ fn is_word(phrases: [Phrase], at: Int) -> Bool {
 }
 
 pub fn is_plain_name(phrases: [Phrase], at: Int) -> Bool {
-  is_word(phrases, at) and not vocabulary.nouns.has(phrases[at].lower)
+  is_word(phrases, at) and not vocabulary.nouns.has(phrases[at].term)
 }
 
 // As in "table results" or `key=status`.
 pub fn is_vague(phrases: [Phrase], at: Int) -> Bool {
-  phrases.get(at)?.gap is some(:space | :field) and vocabulary.vague_nouns.has(phrases[at].lower)
+  phrases.get(at)?.gap is some(:space | :field) and vocabulary.vague_nouns.has(phrases[at].term)
 }

@@ -15,7 +15,7 @@ pub fn start_at(phrases: [Phrase], at: Int, watched: [Text]) -> Text? {
 
 // Whether the phrase is a whole name by itself, as a path is, or a name that the person has added.
 pub fn is_complete(phrases: [Phrase], at: Int, watched: [Text]) -> Bool {
-  text = phrases[at].lower
+  text = phrases[at].term
   (names_itself(text) and not is_source_file(text)) or watched_at(phrases, at, watched) is not none
 }
 
@@ -34,9 +34,9 @@ pub fn is_introduced(phrases: [Phrase], at: Int) -> Bool {
 fn resource_at(phrases: [Phrase], at: Int) -> Text? {
   phrase = phrases[at]
   label = label_of(phrases, at)
-  if non_names.has(phrase.lower) or is_source_file(phrase.lower) { return none }
+  if non_names.has(phrase.term) or is_source_file(phrase.term) { return none }
   if phrase.gap == :field and vocabulary.bystanders.has(label) { return none }
-  if names_itself(phrase.lower) { return "{phrase.text}" }
+  if names_itself(phrase.term) { return "{phrase.text}" }
   if nouns.has(label) and fits_noun(phrases, at) { return qualified(label, phrase) }
   if phrase.is_time and fillers.has(label) { return none }
   verb = try verb_before(phrases, at)
@@ -76,23 +76,23 @@ fn fits_noun(phrases: [Phrase], at: Int) -> Bool {
   phrase = phrases[at]
   is_verbs_object = verb_before(phrases, at - 1) is not none
   if phrase.is_number() {
-    return numbered_nouns.has(phrases[at - 1].lower)
+    return numbered_nouns.has(phrases[at - 1].term)
       or (is_verbs_object and is_identifier(phrases, at))
   }
 
   if phrase.is_quoted or has_digit(phrase.text) { return true }
   if phrase.gap == :field {
     // `queue=write` names a queue, but "Queue: write x" starts a sentence.
-    is_sentence = is_verb(phrase.lower) and not phrases[at - 1].is_key
-    return not is_inflected(phrase.lower) and not is_sentence
+    is_sentence = is_verb(phrase.term) and not phrases[at - 1].is_key
+    return not is_inflected(phrase.term) and not is_sentence
   }
 
   follows_verb = is_verb(label_of(phrases, at - 1))
 
   // A lock is often named for what it guards, as in "acquired lock db".
-  is_guarded = vocabulary.lock_nouns.has(phrases[at - 1].lower)
-    and nouns.has(phrase.lower)
-    and not vocabulary.generic_nouns.has(phrase.lower)
+  is_guarded = vocabulary.lock_nouns.has(phrases[at - 1].term)
+    and nouns.has(phrase.term)
+    and not vocabulary.generic_nouns.has(phrase.term)
   if follows_verb and (could_be_name(phrase) or is_guarded) { return true }
 
   // "from table orders row 17" is about the row, and so is "table orders key total".
@@ -108,18 +108,18 @@ fn fits_noun(phrases: [Phrase], at: Int) -> Bool {
 fn could_be_name(phrase: Phrase) -> Bool {
   if phrase.is_number() { return false }
   if phrase.text.has(' ') { return true }
-  not is_inflected(phrase.lower)
-    and (phrase.is_quoted or phrase.is_key or not vocabulary.grammar_words.has(phrase.lower))
-    and not nouns.has(phrase.lower)
-    and not is_verb(phrase.lower)
+  not is_inflected(phrase.term)
+    and (phrase.is_quoted or phrase.is_key or not vocabulary.grammar_words.has(phrase.term))
+    and not nouns.has(phrase.term)
+    and not is_verb(phrase.term)
 }
 
 // "write counter=5" names a variable, but `read user=ann` and `op=read offset=5` only name fields.
 fn is_field_name(phrases: [Phrase], at: Int) -> Bool {
   value = phrases.get(at + 1) else return false
   if value.gap != :field { return false }
-  is_variable = value.is_number() or value.lower is "true" | "false" | "null"
-  not is_variable or phrases[at - 1].gap == :field or phrases[at].lower.ends_with("_id")
+  is_variable = value.is_number() or value.term is "true" | "false" | "null"
+  not is_variable or phrases[at - 1].gap == :field or phrases[at].term.ends_with("_id")
 }
 
 // The verb whose object this phrase is, as in "wrote to the ledger". "its buffer" could be
@@ -127,7 +127,7 @@ fn is_field_name(phrases: [Phrase], at: Int) -> Bool {
 pub fn verb_before(phrases: [Phrase], object: Int) -> Str? {
   for at in reverse 0..object {
     if phrases[at + 1].gap != :space { return none }
-    word = phrases[at].lower
+    word = phrases[at].term
     if vocabulary.pointing_verbs.has(word) { return word[..] }
     is_pronoun = vocabulary.pronouns.has(word) or word == "own"
     is_passed = fillers.has(word) or (is_pronoun and identifier_after(phrases, object) is not none)
@@ -146,8 +146,8 @@ pub fn ends_with_quoted_name(phrases: [Phrase], watched: [Text]) -> Bool {
     or phrases[at].gap == :index
     or is_record_id(phrases, at)
     or watched.any(wanted => wanted.lower_ascii() == "{label}=")
-    or (phrases[at].gap == :space and phrases[..at].any(earlier => is_verb(earlier.lower)))
-    or is_one_path(phrases[at].lower)
+    or (phrases[at].gap == :space and phrases[..at].any(earlier => is_verb(earlier.term)))
+    or is_one_path(phrases[at].term)
 }
 
 // As "/data/my notes" is, but not "see /data/notes", "notes.txt is gone" or "saved notes.txt".

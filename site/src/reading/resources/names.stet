@@ -43,7 +43,7 @@ fn only_describes(phrases: [Phrase], at: Int, watched: [Text]) -> Bool {
   next = word_at(phrases, at + 1)
   if next.is_empty() or phrases[at + 1].is_key or is_identifier(phrases, at) { return false }
   after = word_at(phrases, at + 2)
-  phrases[at].lower == "own"
+  phrases[at].term == "own"
     or is_complete(phrases, at + 1, watched)
     or (vocabulary.lock_nouns.has(next) and after == "on")
     or (not after.is_empty() and is_introduced(phrases, at + 2))

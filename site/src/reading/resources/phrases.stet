@@ -1,6 +1,7 @@
 // Joins tokens into phrases, such as a path or "stock:sku-12", and notes what stands between them.
 import unicode
 import ../words/forms { is_number, is_path, is_rooted }
+import ../words/levels { stand_in_for }
 import ../words/times
 import ../words/tokens { Span, Token, is_joined }
 import ../words/vocabulary
@@ -10,10 +11,10 @@ import ../words/vocabulary
 pub type Gap = space | field | bracket | index | other
 
 // A phrase has the tokens from `from` up to, but not including, `to`. A key has `=` right after it.
-// `lower` is for looking it up in the vocabulary.
+// `term` is what it's looked up by in the vocabulary.
 pub data Phrase {
   text: Str,
-  lower: Text,
+  term: Text,
   from: Int,
   to: Int,
   gap: Gap,
@@ -26,9 +27,9 @@ pub data Phrase {
 // A date stands in a name wherever a number may, and names nothing by itself.
 pub fn Phrase.is_number(self) -> Bool { @is_date or is_number(@text) }
 
-// The phrase in lower case, or "" unless there's only space between it and the one before.
+// The phrase's term, or "" unless there's only space between it and the one before.
 pub fn word_at(phrases: [Phrase], at: Int) -> Str {
-  if phrases.get(at)?.gap == :space { phrases[at].lower } else { "" }
+  if phrases.get(at)?.gap == :space { phrases[at].term } else { "" }
 }
 
 // Where the words go on from `at`, once past a "the" there, or one of the given words instead.
@@ -36,9 +37,9 @@ pub fn step_over(phrases: [Phrase], at: Int, words: [Text] = ["the"]) -> Int {
   if words.has(word_at(phrases, at)) { at + 1 } else { at }
 }
 
-// The phrase that leads straight to this one, or "" if there's none.
+// The term of the phrase that leads straight to this one, or "" if there's none.
 pub fn label_of(phrases: [Phrase], at: Int) -> Str {
-  if at == 0 or phrases[at].gap is not (:space | :field) { "" } else { phrases[at - 1].lower }
+  if at == 0 or phrases[at].gap is not (:space | :field) { "" } else { phrases[at - 1].term }
 }
 
 // `first` and `last` are the indexes of the phrases that a name starts and ends with.
@@ -64,7 +65,7 @@ pub fn phrases_of(
   var phrases = List<Phrase>(), at = 0
   while at < tokens.size {
     previous_end = phrases.last()?.to else 0
-    to = phrase_end(line, tokens, at, phrases.last()?.lower == "key")
+    to = phrase_end(line, tokens, at, phrases.last()?.term == "key")
     if quoted_end(tokens, at) is some(end) and end > to {
       phrases.push(Phrase { ..phrase_of(line, tokens, previous_end, at, end), is_quoted: true })
       if ends_with_name(phrases) {
@@ -86,7 +87,7 @@ fn phrase_of(line: Str, tokens: [Token], previous_end: Int, from: Int, to: Int) 
   text = line[tokens[from].start..tokens[to - 1].end()]
   Phrase {
     text,
-    lower: vocabulary.folded(text),
+    term: term_of(text),
     from,
     to,
     gap: gap_of(tokens[previous_end..from], is_joined(tokens, previous_end)),
@@ -95,6 +96,15 @@ fn phrase_of(line: Str, tokens: [Token], previous_end: Int, from: Int, to: Int) 
     is_date: starts_date(line, tokens, from) and not is_path(text.lower_ascii()),
     is_time: to == from + 1 and tokens[from].kind == :time,
   }
+}
+
+// A term is in lower case. A rare level has a usual one in its place, even before a colon, so that
+// the rules for names needn't know both kinds.
+fn term_of(text: Str) -> Text {
+  if text.get(0) is not some('A'..='Z') { return text.lower_ascii() }
+  (word, _) = text.cut(':')
+  level = stand_in_for(word) else return text.lower_ascii()
+  "{level}{text[word.size..].lower_ascii()}"
 }
 
 // A date in quotes is read like any other quoted text.

@@ -44,7 +44,7 @@ pub fn Part.includes(self, phrases: [Phrase], name: Name, watched: [Text]) -> Bo
 
 fn find_rows(phrases: [Phrase], watched: [Text]) -> List<Part> {
   // Most keys are in no table, and looking for each one's is slow.
-  if not phrases.any(it => it.lower == "table" or it.lower.starts_with("row")) { return [] }
+  if not phrases.any(it => it.term == "table" or it.term.starts_with("row")) { return [] }
   var rows = List<Part>()
   for noun in 0..phrases.size {
     if rows.any(row => noun <= row.name.last) { continue }
@@ -60,11 +60,11 @@ fn find_rows(phrases: [Phrase], watched: [Text]) -> List<Part> {
 
 // "row 17", which may also be written `row id=17`, `row[17]`, `row:17` or `row_id=17`.
 fn row_name(phrases: [Phrase], noun: Int, watched: [Text]) -> Name? {
-  (word, attached) = phrases[noun].lower.cut(':')
+  (word, attached) = phrases[noun].term.cut(':')
   kind = if word is "row_id" | "rowid" { "row" } else { word }
   if kind is not ("row" | "key") { return none }
   if attached is not none {
-    if not names_itself(phrases[noun].lower) { return none }
+    if not names_itself(phrases[noun].term) { return none }
     return Name {
       text: spelled_row(kind, phrases[noun].text[word.size + 1..]),
       first: noun,
@@ -91,7 +91,7 @@ fn says_which_row(phrases: [Phrase], at: Int, watched: [Text]) -> Bool {
   if at == phrases.size or label_of(phrases, at).is_empty() { return false }
   if name_at(phrases, at, watched) is not none { return true }
   if phrases[at].gap == :field {
-    return phrases[at - 1].lower is "row_id" | "rowid" or is_vague(phrases, at)
+    return phrases[at - 1].term is "row_id" | "rowid" or is_vague(phrases, at)
   }
 
   lead = label_of(phrases, at - 1)
@@ -105,14 +105,14 @@ fn as_table(phrases: [Phrase], container: Container, row: Name) -> Name? {
   first = phrases[name.first]
   is_called_table =
     label_of(phrases, name.first) == "table" or word_at(phrases, name.last + 1) == "table"
-  is_in_file = is_path(first.lower) or path_after(phrases, row.last) is not none
+  is_in_file = is_path(first.term) or path_after(phrases, row.last) is not none
   if is_in_file and not is_called_table { return none }
-  if names_itself(first.lower) { Name { ..name, text: first.text } } else { container.full_name() }
+  if names_itself(first.term) { Name { ..name, text: first.text } } else { container.full_name() }
 }
 
 // Each is the object of the nearest verb before a link that leads to a table.
 fn find_objects(tokens: [Token], phrases: [Phrase], watched: [Text], rows: [Part]) -> List<Part> {
-  if not phrases.any(it => it.lower == "table") { return [] }
+  if not phrases.any(it => it.term == "table") { return [] }
   var objects = List<Part>(), clause_start = 0
   for link in 0..phrases.size {
     table = table_led_by(phrases, link, watched) else continue
@@ -148,7 +148,7 @@ fn find_objects(tokens: [Token], phrases: [Phrase], watched: [Text], rows: [Part
 // What's kept in a table is shared, so here "deleted order 17" and "wrote message 17" name
 // something, just as "wrote order 17" does anywhere.
 fn object_of(phrases: [Phrase], verb: Int, watched: [Text]) -> Name? {
-  if not is_verb(phrases[verb].lower) { return none }
+  if not is_verb(phrases[verb].term) { return none }
   var start = verb + 1
   while fillers.has(word_at(phrases, start)) { start += 1 }
   for at in start..phrases.size {
@@ -160,7 +160,7 @@ fn object_of(phrases: [Phrase], verb: Int, watched: [Text]) -> Name? {
       or vocabulary.grammar_words.has(word)
       or (vocabulary.non_names.has(word) and not vocabulary.vague_nouns.has(word))
       or is_source_file(word)
-    if is_no_name or not is_data_verb(phrases[verb].lower) { return none }
+    if is_no_name or not is_data_verb(phrases[verb].term) { return none }
     return object_at(phrases, at, phrases[at].text, watched) else continue
   }
 
@@ -169,7 +169,7 @@ fn object_of(phrases: [Phrase], verb: Int, watched: [Text]) -> Name? {
 
 // As the first word does in "new order 17", "file f1" or "exactly 5 orders", but not "booking 17".
 fn only_leads_in(phrases: [Phrase], at: Int, watched: [Text]) -> Bool {
-  word = phrases[at].lower
+  word = phrases[at].term
   if nouns.has(word) {
     return at + 1 < phrases.size and name_at(phrases, at + 1, watched) is not none
   }
@@ -185,10 +185,10 @@ fn only_leads_in(phrases: [Phrase], at: Int, watched: [Text]) -> Bool {
 // A path, a key such as "stock:sku-12", a queue or another table is a resource beside the table.
 // "rows 17-20" may take in any row, so it's no part either.
 fn can_be_part(tokens: [Token], phrases: [Phrase], name: Name) -> Bool {
-  (first, span) = (phrases[name.first].lower, name.span(phrases))
+  (first, span) = (phrases[name.first].term, name.span(phrases))
   is_beside = is_path(first)
     or (names_itself(first) and first.has(':'))
-    or phrases[name.first - 1..name.last + 1].any(it => is_store(it.lower))
+    or phrases[name.first - 1..name.last + 1].any(it => is_store(it.term))
   is_range = first is "rows" | "keys" and identifier_after(phrases, name.first) is not none
   not is_beside
     and not is_range

@@ -1,4 +1,6 @@
-// Tells what a word in lower case could be from its form alone, whatever stands around it.
+// Tells what a word could be from its form alone, whatever stands around it. The words are in lower
+// case.
+import ./levels { usual_levels }
 import ./vocabulary { non_names, nouns }
 
 // A path, a URL, a data file, an address, an object such as "Pool@1b6d", or a key such as "row:7".
@@ -11,7 +13,7 @@ pub fn names_itself(text: Str) -> Bool {
   (kind, some(name)) = text.cut(':') else return false
   is_kind = kind.trim_prefix("\{").bytes.all(c => c is 'a'..='z' | '_')
     and not vocabulary.bystanders.has(kind)
-    and not vocabulary.levels.has(kind)
+    and not usual_levels.has(kind)
     and not name.starts_with(":")
   is_kind
     and not non_names.has(name)
@@ -61,7 +63,7 @@ pub fn speaks_of_request(word: Str) -> Bool {
   vocabulary.request_words.has(letters.trim_suffix("id"))
 }
 
-// As "thread", "goroutine", "worker-3" and "MainThread" do, in lower case.
+// As "thread", "goroutine", "worker-3" and "MainThread" do.
 pub fn speaks_of_thread(word: Str) -> Bool {
   word.contains("thread") or word.contains("worker") or is_thread_field(word.cut('-').0)
 }

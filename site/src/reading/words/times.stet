@@ -26,6 +26,11 @@ const zone_names =
 const letters = ascii_set_where(c => c is 'a'..='z' | 'A'..='Z')
 const units: List<Text> = ["ns", "us", "µs", "ms", "s", "sec", "secs", "seconds", "millis"]
 
+// A number in a field of this name says when the line was written.
+pub fn is_time_field(name: Str) -> Bool {
+  name.lower_ascii() is "ts" | "time" | "timestamp" | "uptime"
+}
+
 // Returns where the timestamp or duration that starts at `at` ends, if one starts there.
 pub fn time_end(line: Str, at: Int) -> Int? {
   first = try line.get(at)

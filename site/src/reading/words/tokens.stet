@@ -1,6 +1,5 @@
 // Cuts a line into tokens, and tells those that change from run to run from those that don't.
 import ./times
-import ./vocabulary
 
 // A `stamp` is a number that tells of the run and not of the event, such as an uptime.
 pub type Kind = word | symbol | time | identifier | number | stamp | thread
@@ -123,9 +122,8 @@ fn color_code_end(line: Str, at: Int) -> Int? {
 // Any number is a time in a field such as `ts=`, however long it is.
 fn token_after(before: [Token], line: Str, at: Int) -> (Int, Kind) {
   (end, kind) = next_token(line, at)
-  is_time_field =
-    line[at] is '0'..='9' | '-' and vocabulary.time_fields.has(field_label(before).lower_ascii())
-  if not is_time_field { return (end, kind) }
+  is_time = line[at] is '0'..='9' | '-' and times.is_time_field(field_label(before))
+  if not is_time { return (end, kind) }
   number = times.exponent_end(line, at) else number_end(line, at) else at
   if number >= end { (number, :time) } else { (end, kind) }
 }

@@ -1,31 +1,11 @@
-// The words that the page knows, as `folded` spells them.
+// The words that the page knows, in lower case. Levels are in levels.stet.
+import ./levels { error_levels, usual_levels }
 
-fn word_set(text: Str) -> Set<Text> { Set.of(text.words().list().map(word => "{word}")) }
-
-pub const error_levels = word_set("error err fatal severe critical panic fail failed failure")
-pub const levels = word_set("trace debug info notice warn warning").union(error_levels)
-
-// These are levels only in capitals, since "inf" or "fine" may well be a name.
-const capital_levels = word_set("VRB TRC DBG INF WRN VERBOSE FINE FINER FINEST")
-
-// The text as it's looked up here. That's in lower case, but with "info" or "fatal" for a level in
-// capitals, even before a colon, so that such a level counts wherever those do.
-pub fn folded(text: Str) -> Text {
-  if text.get(0) is some('A'..='Z') {
-    (word, _) = text.cut(':')
-    if word == "FTL" { return "fatal{text[word.size..].lower_ascii()}" }
-    if capital_levels.has(word) { return "info{text[word.size..].lower_ascii()}" }
-  }
-
-  text.lower_ascii()
-}
+fn word_set(text: Str) -> Set<Str> { Set.of(text.words().list()) }
 
 // The fields that say which thread wrote a line.
 pub const thread_fields =
   word_set("thread tid thread_id threadid thread_name threadname goroutine goid coroutine fiber")
-
-// A number in one of these fields says when the line was written.
-pub const time_fields = word_set("ts time timestamp uptime")
 
 // These say which request a line belongs to.
 pub const request_words = word_set("request req trace span correlation")
@@ -55,7 +35,7 @@ pub const bystanders = word_set("""
 
 // Quoted text after one of these is a sentence, and not a name.
 pub const message_labels =
-  word_set("msg message text log event reason cause detail exception").union(levels)
+  word_set("msg message text log event reason cause detail exception").union(usual_levels)
 
 pub const data_endings = word_set("json csv txt db sqlite yaml yml toml xml ini conf log tmp lock")
 pub const source_endings = word_set("""

@@ -1,9 +1,9 @@
 // Writes one line at each level that README.md lists, and checks that it's read in the same way.
-import ./log { Log }
+import ../log { Log }
 
-const usual_levels = "TRACE DEBUG INFO NOTICE WARN WARNING"
-const error_levels = "ERROR ERR FATAL SEVERE CRITICAL PANIC FAIL FAILED FAILURE"
-const capital_levels = "VRB TRC DBG INF WRN FTL VERBOSE FINE FINER FINEST"
+const usual_words = "TRACE DEBUG INFO NOTICE WARN WARNING"
+const error_words = "ERROR ERR FATAL SEVERE CRITICAL PANIC FAIL FAILED FAILURE"
+const capital_words = "VRB TRC DBG INF WRN FTL VERBOSE FINE FINER FINEST"
 
 // The threads of a log that has the line at each of the levels. % stands for the level.
 fn threads_at(levels: Str, line: Str) -> List<Text> {
@@ -40,7 +40,7 @@ fn Header.written(self) -> Text {
 
 test "a line has the same thread at every level, whatever its header" (header: Header) {
   line = "{header.written()} wrote /d/x.json"
-  expect (line, threads_at("INFO {usual_levels} {error_levels} {capital_levels}", line))
+  expect (line, threads_at("INFO {usual_words} {error_words} {capital_words}", line))
     == (line, threads_at("INFO", line))
 }
 
@@ -53,7 +53,7 @@ const layouts: List<Text> = [
 
 test "a line has the same thread at every level that's a letter or is in lower case" {
   line = "{layouts[each(0..layouts.size)]} wrote /d/x.json"
-  levels = "V D I W E F {usual_levels.lower_ascii()} {error_levels.lower_ascii()}"
+  levels = "V D I W E F {usual_words.lower_ascii()} {error_words.lower_ascii()}"
   expect (line, threads_at("INFO {levels}", line)) == (line, threads_at("INFO", line))
 }
 
@@ -65,7 +65,7 @@ fn reading(line: Str, after: Str = "") -> (Text, List<Text>, List<Text>, List<Te
 }
 
 test "a level in capitals is read just as INFO is, and FTL as FATAL is" {
-  level = capital_levels.words().list()[each(0..10)]
+  level = capital_words.words().list()[each(0..10)]
   usual = if level == "FTL" { "FATAL" } else { "INFO" }
   others: List<Text> = [
     "[a] app.db - % -", "[a] %:root2:open", "4211 % [a]", "[%] 4211 shop Thread-1",
