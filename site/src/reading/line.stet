@@ -1,7 +1,7 @@
 // Reads one line of a log: who wrote it, what it touches, and which parts change between runs.
 import json { Json }
 import ./resources/touches { Pattern, Touch, find_touches }
-import ./threads { find_thread, stamps_before }
+import ./threads/threads { find_thread, stamps_before }
 import ./words/forms { is_number }
 import ./words/identifiers { is_id_label, mark_as_identifiers }
 import ./words/levels { is_error_level }

@@ -1,4 +1,13 @@
-// A log, read as one event for each line of its excerpt.
+// A log, read as one event for each line of its excerpt. This is the file of reading/ to start
+// with.
+//
+// bounds.stet picks the excerpt, and line.stet reads each of its lines in three steps:
+//
+// 1. words/tokens.stet cuts the line into tokens.
+// 2. threads/threads.stet finds the ones that name its thread.
+// 3. resources/touches.stet finds the resources that the rest names, and what's done to them.
+//
+// threads/ and resources/ each use words/, and know nothing of each other. No imports form a ring.
 import ./bounds { Bounds, Excerpt }
 import ./line { Format, read_line, without_number_signs }
 import ./resources/touches { Touch }

@@ -1,4 +1,4 @@
-import ./words/tokens { tokenize }
+import ../words/tokens { tokenize }
 
 fn thread_of(line: Str, field: Str = "") -> Text? {
   found = tokenize(line)

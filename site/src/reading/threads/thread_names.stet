@@ -1,15 +1,56 @@
-// Finds where a thread's name starts and ends, given a part of it. If a name were cut short, two
-// threads could be taken for one.
-import ./threads { is_fraction, is_name }
-import ./words/forms { is_inflected, speaks_of_request }
-import ./words/identifiers { is_id_label }
-import ./words/levels { is_level, is_level_in_capitals, is_level_letter }
-import ./words/tokens { Span, Token, closer_of, is_joined, unbroken_end }
-import ./words/verbs { is_verb }
-import ./words/vocabulary
+// Tells what looks like a thread's name, and where that starts and ends. If a name were cut short,
+// two threads could be taken for one.
+import ../words/forms { is_inflected, is_t_number, is_thread_field, speaks_of_request }
+import ../words/identifiers { is_id_label }
+import ../words/levels { is_level, is_level_in_capitals, is_level_letter }
+import ../words/tokens { Span, Token, closer_of, is_joined, unbroken_end }
+import ../words/verbs { is_verb }
+import ../words/vocabulary
+import ./fields { mention }
+
+const longest_name = 60
+
+// As in "[pool-1-thread-2]", "(Test worker)" or "[thread 12]", but not "[INFO]" or "[a, b]".
+pub fn bracketed_name(tokens: [Token], open: Int) -> Span? {
+  closer = match (try tokens.get(open)).text {
+    "[" => "]"
+    "(" => ")"
+    else => return none
+  }
+
+  from = open + 1
+  first_close = from + (try tokens[from..].find_where(token => token.text == closer))
+  inside = Span { from, to: closer_of(tokens, open) else first_close }
+  if mention(tokens[from..inside.to], is_thread_field) is some(value) {
+    return whole_value(tokens, Span { from: from + value.from, to: from + value.to })
+  }
+
+  if not is_name(tokens[from..first_close]) { return none }
+  if inside.to == first_close { inside } else { whole_nested_name(tokens, inside, first_close) }
+}
+
+fn is_name(tokens: [Token]) -> Bool {
+  tokens.any(token => token.kind != :symbol and not is_level(token) and not is_fraction(token))
+    and not tokens.any(token => token.kind == :time or token.text is "," | "=")
+    and tokens[tokens.size - 1].end() - tokens[0].start <= longest_name
+}
+
+// Such as the seconds since a machine started, in "[  12.345678]".
+pub fn is_fraction(token: Token) -> Bool { token.kind == :number and token.text.has('.') }
+
+// As in "MainThread", "worker-3" or "T1".
+pub fn bare_name(tokens: [Token], at: Int) -> Span? {
+  token = try tokens.get(at)
+  word = token.text.lower_ascii()
+  is_numbered = token.kind == :identifier
+    and (word.contains("thread") or word.contains("worker") or is_t_number(word))
+  is_main = word is "main" | "mainthread" and tokens.get(at + 1)?.text != "."
+  if is_numbered { return whole_bare_name(tokens, at) }
+  if is_main { Span { from: at, to: at + 1 } } else { none }
+}
 
 // The name that starts with a word such as "worker-1", as "worker-1[io]-2" and "worker-1.2" do.
-pub fn whole_bare_name(tokens: [Token], from: Int) -> Span {
+fn whole_bare_name(tokens: [Token], from: Int) -> Span {
   var to = from + 1
   while is_joined(tokens, to) {
     mark = tokens[to].text
@@ -98,7 +139,7 @@ fn dashes_around(tokens: [Token], value: Span) -> Span? {
 
 // The name in brackets that have others inside them, the first of which closes at `inner`. A colon
 // makes no field here, just as it makes none in "[worker:1]".
-pub fn whole_nested_name(tokens: [Token], inside: Span, inner: Int) -> Span {
+fn whole_nested_name(tokens: [Token], inside: Span, inner: Int) -> Span {
   held = tokens[inside.from..inside.to]
   first = pieces_of(held, 0).first_where(piece => inside.from + piece.to > inner)
   Span { ..inside, to: inside.from + name_end(held, first?.to else held.size, ["="]) }
