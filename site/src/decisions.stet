@@ -49,13 +49,14 @@ fn add_strays(edit on: Map<Int, Set<Int>>, decisions: [Decision], findings: [Fin
   for at, decision in decisions {
     if placed.has(at) { continue }
     gist = Gist.of(decision.id) else continue
-    strays.get_or_insert(bare(gist.passing), []).push((at, gist))
+    strays.get_or_insert(bare(gist.resource.passing), []).push((at, gist))
   }
 
   if strays.is_empty() { return }
   for at, finding in findings {
     if on.has(at) { continue }
-    candidates = strays.get(bare(finding.id.cut('\n').0)) else continue
+    name = without_number_signs(finding.resource.passing)
+    candidates = strays.get(bare(name)) else continue
     now = Gist.of(finding.id) else continue
     (decision, _) = candidates.last_where(((_, saved)) => saved.has_become(now)) else continue
     on[at] = Set.of([decision])

@@ -1,7 +1,8 @@
 // What the person has decided about the findings, and the short list that follows from that.
 import json { Json }
 import ./comparing/comparison { Comparison, Settings }
-import ./comparing/findings { Finding, spelled_alike }
+import ./comparing/findings { Finding }
+import ./comparing/signature { Signature }
 import ./decisions { Decision, in_force, with_change, with_current_lines }
 
 pub type Verdict = undecided | suspect | dismissed
@@ -55,15 +56,18 @@ fn Review.keep(edit self, take decisions: List<Decision>) {
 fn Review.all_decisions(self) -> List<Decision> {
   var by_id = Map<Text, Decision>()
   ids = Set.of(@verdicts.keys() + @notes.keys()).keys()
-  for saved in ids.sorted_by(id => id == spelled_alike(id)) {
-    id = spelled_alike(saved)
-    edit decision = by_id.get_or_insert(id, Decision { id, resource: id.cut('\n').0 })
+  for saved in ids.sorted_by(id => id == respelled(id)) {
+    id = respelled(saved)
+    resource = Signature.from_id(id)?.resource.passing else id
+    edit decision = by_id.get_or_insert(id, Decision { id, resource })
     decision.verdict = @verdicts.get(saved) else decision.verdict
     decision.note = @notes.get(saved) else decision.note
   }
 
   by_id.values() + @decisions
 }
+
+fn respelled(id: Str) -> Text { Signature.from_id(id)?.id() else id }
 
 pub const most_unmarked = 10
 

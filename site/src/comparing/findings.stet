@@ -1,8 +1,8 @@
 // Gathers a resource's crossings into findings that a person can go through.
-import ../reading/line { without_number_signs }
 import ./alignment { Alignment }
 import ./clues { Clue, Evidence, score_of }
 import ./crossings { Crossing, Resource, is_race }
+import ./signature { Signature }
 
 // A crossing's two events in the passing log, in their order there.
 pub type Swap = (Int, Int)
@@ -16,7 +16,7 @@ pub fn swap_of(crossing: Crossing) -> Swap {
 }
 
 // The places where the same two statements swapped on one resource, with the most suspicious first.
-// `id` has the resource and those statements, so it changes if the lines are read in another way.
+// `id` is their `Signature`, so it changes if the lines are read in another way.
 pub data Finding { key id: Text, resource: Resource, places: List<Place> }
   where not places.is_empty()
 
@@ -155,13 +155,5 @@ fn stretches_of(
 fn id_of(alignment: Alignment, resource: Resource, crossing: Crossing) -> Text {
   a = alignment.passing.events[crossing.first.step.passing].shape
   b = alignment.passing.events[crossing.second.step.passing].shape
-  statements = if a < b { "{a}\n{b}" } else { "{b}\n{a}" }
-  spelled_alike("{resource.passing}\n{resource.failing}\n{statements}")
-}
-
-// Whether a resource is "order #17" or "order 17" depends on which comes first in the excerpt, so
-// an id has it without the sign.
-pub fn spelled_alike(id: Str) -> Text {
-  [passing, failing, a, b] = id.split('\n').list() else return id
-  "{without_number_signs(passing)}\n{without_number_signs(failing)}\n{a}\n{b}"
+  Signature { resource, first: if a < b { a } else { b }, second: if a < b { b } else { a } }.id()
 }
