@@ -4,7 +4,7 @@ import ./comparing/citations { cite }
 import ./comparing/clues { likelihood }
 import ./comparing/crossings { Crossing }
 import ./comparing/findings { Finding, Place, is_sound }
-import ./review { Review, short_list }
+import ./judging/judgments { Judgments, short_list }
 import ./showing/cautions { cautions }
 import ./showing/wording
 import ./study { Study }
@@ -13,15 +13,15 @@ part proofs/report
 
 const most_other_places = 5
 
-pub fn report(study: Study, review: Review) -> Text {
-  claim every at in short_list(study.comparison.findings, review) {
+pub fn report(study: Study, judgments: Judgments) -> Text {
+  claim every at in short_list(study.comparison.findings, judgments) {
     every pointer in pointers(study, study.comparison.findings[at]) {
       result.bytes.contains(pointer)
     }
   }
 
   findings = study.comparison.findings[..]
-  chosen = short_list(findings, review)
+  chosen = short_list(findings, judgments)
   var paragraphs: List<Text> = [
     "# Suspected races",
     "{chosen.size} of {findings.size.with_noun("finding", "findings")}, from comparing the passing "
@@ -34,7 +34,7 @@ pub fn report(study: Study, review: Review) -> Text {
       every pointer in pointers(study, findings[earlier]) { is_in_one(paragraphs, pointer) }
     }
 
-    paragraphs.append(entry(study, at + 1, findings[at], review.note(findings[at].id)))
+    paragraphs.append(entry(study, at + 1, findings[at], judgments.note(findings[at].id)))
   }
 
   prove every at in chosen {

@@ -13,9 +13,9 @@ test "a report has each suspect's rank, reasons, note and exact lines" {
     failing: Source { name: "bad.log", text: "[b] read x\n[a] write x\n[b] read x\n[a] write x" },
   })
 
-  var review = Review {}
-  review.notes[study.comparison.findings[0].id] = "Lock it.\nSoon."
-  expect report(study, review) == """
+  var judgments = Judgments {}
+  judgments.notes[study.comparison.findings[0].id] = "Lock it.\nSoon."
+  expect report(study, judgments) == """
     # Suspected races
 
     1 of 1 finding, from comparing the passing log `good.log` with the failing log `bad.log`.
@@ -50,7 +50,7 @@ test "a long list of other places is cut short, and says so" {
     failing: Source { name: "f", text: "[b] read x\n[a] write x\n".repeat(8) },
   })
 
-  text = report(study, Review {})
+  text = report(study, Judgments {})
   expect text.count("- passing lines") == 5 and text.ends_with("\n- and 2 more\n")
 }
 
@@ -61,7 +61,7 @@ test "a carriage return inside a quoted line doesn't let the rest out of its blo
     failing: Source { name: "f", text: b + a },
   })
 
-  expect report(study, Review {})
+  expect report(study, Judgments {})
     .contains("\n\n    p:1: [a] write x, 50%\r    # done\n    p:2: [b] read x\n\n")
 }
 
@@ -71,7 +71,7 @@ test "a report passes on the comparison's cautions" {
     failing: Source { name: "f", text: "[a] two" },
   })
 
-  expect report(study, Review {}).contains("Less than a quarter of the lines could be aligned.")
+  expect report(study, Judgments {}).contains("Less than a quarter of the lines could be aligned.")
 }
 
 // The claim says that these lines are in the report. This also checks that each is under its own
@@ -90,7 +90,7 @@ test "each finding's quotes and line numbers are those of the original logs" (
   })
 
   findings = study.comparison.findings.first_items(10)
-  entries = report(study, Review {}).split_text("\n## ").list()[1..]
+  entries = report(study, Judgments {}).split_text("\n## ").list()[1..]
   expect entries.size == findings.size
   for at, finding in findings {
     (a, b) = (finding.best().crossing.first.step, finding.best().crossing.second.step)
@@ -117,7 +117,7 @@ test "a report says that a line was reworded, and quotes each log's own wording"
       "[a] wrote /d/x.json|[b] read /d/x.json",
       "[b] ERROR could not read /d/x.json: no such file|[a] wrote /d/x.json",
     ),
-    Review {},
+    Judgments {},
   )
 
   expect text.contains("## 1. A read overtook a write on `/d/x.json`\n\n**Likely (90).**")
@@ -136,7 +136,7 @@ test "a report says how many of a finding's other places have a reworded line" {
     "[b] can't read x|[a] write x|[b] one|[b] read x|[a] write x|[b] two|[b] can't read x|[a] write x",
   )
 
-  expect report(study, Review {}).contains("in 2 other places (1 with a reworded line):")
+  expect report(study, Judgments {}).contains("in 2 other places (1 with a reworded line):")
 }
 
 test "a report on excerpts gives the texts as typed, and the whole files' line numbers" {
@@ -149,7 +149,7 @@ test "a report on excerpts gives the texts as typed, and the whole files' line n
     Settings { bounds: Bounds { start: "`go` *now*", stop: "<end>" } },
   )
 
-  expect report(study, Review {}) == """
+  expect report(study, Judgments {}) == """
     # Suspected races
 
     1 of 1 finding, from comparing the passing log `p` with the failing log `f`.
@@ -182,7 +182,7 @@ test "a report on excerpts gives the texts as typed, and the whole files' line n
 
 test "a line that doesn't say what it does to a resource is said to touch it" {
   (write, use) = ("[a] wrote /d/x.json", "[b] mailed /d/x.json")
-  text = report(studied("{write}|{use}", "{use}|{write}"), Review {})
+  text = report(studied("{write}|{use}", "{use}|{write}"), Judgments {})
   expect text.split_text("\n\n").list()[1..5] == [
     "1 of 1 finding, from comparing the passing log `p` with the failing log `f`.",
     "## 1. A use overtook a write on `/d/x.json`",

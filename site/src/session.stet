@@ -6,7 +6,7 @@ import widgets/toasts
 import ./comparing/comparison { Settings }
 import ./examples { Example }
 import ./reading/bounds { Bounds }
-import ./reviews
+import ./saved_reviews
 import ./study { Logs, Study }
 
 // The keys for the person's own logs, and for the name of what was last on show.
@@ -25,7 +25,7 @@ pub var has_failed = false
 var retries = 0
 
 live fingerprint = @wanted.fingerprint()
-pub live settings: Settings = reviews.all.get(@fingerprint)?.settings else Settings {}
+pub live settings: Settings = saved_reviews.all.get(@fingerprint)?.settings else Settings {}
 
 // Other excerpts of the same logs are opened afresh, as other logs are.
 pub live on_show = (@current.fingerprint, @current.settings.bounds)
@@ -103,7 +103,7 @@ pub action forget_own_logs() {
 
   @own_logs = none
   if @example is none { show_example(:seats) }
-  reviews.keep_only(Example.all.map(it => Logs.of(it).fingerprint()))
+  saved_reviews.keep_only(Example.all.map(it => Logs.of(it).fingerprint()))
 }
 
 // If this can't be saved, the next visit only starts on another pair of logs.
@@ -111,7 +111,7 @@ fn remember_shown(name: Str) { _ = Storage.set(:local, shown_key, name) }
 
 pub fn change_settings(make_change: pure fn(edit Settings)) {
   (key, study) = (copy @fingerprint, copy @current)
-  reviews.change(key, review => {
+  saved_reviews.change(key, review => {
     if study.fingerprint == key { review.keep_lines(study.comparison) }
     make_change(edit review.settings)
   })

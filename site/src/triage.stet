@@ -2,26 +2,28 @@
 import widgets/toasts
 import ./comparing/crossings { Resource }
 import ./comparing/findings { Finding }
-import ./review { Review, Verdict, remaining, short_list, with_verdict }
-import ./reviews
+import ./judging/decisions { Verdict }
+import ./judging/judgments { Judgments, remaining, short_list, with_verdict }
+import ./judging/review { Review }
+import ./saved_reviews
 import ./session
 import ./study { Study }
 
-pub live decisions: Review =
-  (reviews.all.get(session.current.fingerprint) else Review {}).as_of(session.current.comparison)
+pub live judgments: Judgments = (saved_reviews.all.get(session.current.fingerprint)
+  else Review {}).as_of(session.current.comparison)
 
 pub var shows_dismissed = false
 var chosen_id: Text? = none
 
 // These are indexes into the findings.
-pub live dismissed = with_verdict(session.current.comparison.findings, @decisions, :dismissed)
-pub live suspects = with_verdict(session.current.comparison.findings, @decisions, :suspect)
-pub live exported = short_list(session.current.comparison.findings, @decisions)
+pub live dismissed = with_verdict(session.current.comparison.findings, @judgments, :dismissed)
+pub live suspects = with_verdict(session.current.comparison.findings, @judgments, :suspect)
+pub live exported = short_list(session.current.comparison.findings, @judgments)
 
 pub live listed: List<Int> = if @shows_dismissed {
   @dismissed
 } else {
-  remaining(session.current.comparison.findings, @decisions)
+  remaining(session.current.comparison.findings, @judgments)
 }
 
 live selected_at: Int? = @listed.first_where(at => id_at(at) == @chosen_id) else @listed.first()
@@ -52,7 +54,7 @@ pub fn toggle_suspect(id: Str) {
   set_verdict(
     session.current,
     [id],
-    if @decisions.verdict(id) == :suspect { :undecided } else { :suspect },
+    if @judgments.verdict(id) == :suspect { :undecided } else { :suspect },
   )
 }
 
@@ -63,14 +65,14 @@ pub fn restore(id: Str) {
 
 pub fn dismiss(id: Str) {
   select_neighbor()
-  dismiss_with_undo([id], @decisions.verdict(id))
+  dismiss_with_undo([id], @judgments.verdict(id))
 }
 
 pub fn dismiss_all(ids: List<Text>) { dismiss_with_undo(ids, :undecided) }
 
 pub fn undecided_on(resource: Resource) -> List<Text> {
   session.current.comparison.findings.filter_map(finding => {
-    is_wanted = finding.resource == resource and @decisions.verdict(finding.id) == :undecided
+    is_wanted = finding.resource == resource and @judgments.verdict(finding.id) == :undecided
     if is_wanted { finding.id } else { none }
   })
 }
@@ -85,7 +87,7 @@ action dismiss_with_undo(ids: List<Text>, before: Verdict) {
   is_undone = await toasts.show_with_button(notice, "Undo", duration: 6s)
 
   // The logs may have been forgotten meanwhile, and an id quotes from them.
-  if is_undone and reviews.all.has(study.fingerprint) {
+  if is_undone and saved_reviews.all.has(study.fingerprint) {
     set_verdict(study, ids, before)
     (@shows_dismissed, @chosen_id) = (false, ids.first())
   }
@@ -99,14 +101,14 @@ fn select_neighbor() {
 }
 
 fn set_verdict(study: Study, ids: [Text], verdict: Verdict) {
-  reviews.change(study.fingerprint, review => {
+  saved_reviews.change(study.fingerprint, review => {
     review.decide(study.comparison, ids, it => it.verdict = verdict)
   })
 }
 
 pub fn set_note(id: Str, note: Str) {
   study = copy session.current
-  reviews.change(study.fingerprint, review => {
+  saved_reviews.change(study.fingerprint, review => {
     review.decide(study.comparison, [id], it => it.note = note)
   })
 }

@@ -4,14 +4,14 @@ import icons { Icon }
 import extra/code_view
 import widgets/dialog
 import ../report { report }
-import ../review { most_unmarked }
+import ../judging/judgments { most_unmarked }
 import ../session
 import ../triage
 
 const file_name = "suspected-races.md"
 
 pub view ExportDialog(on.close) {
-  live text = report(session.current, triage.decisions)
+  live text = report(session.current, triage.judgments)
 
   <dialog.Dialog class="export" aria-label="Short list" on.close={on.close()}>
     <hgroup>

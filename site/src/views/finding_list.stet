@@ -45,7 +45,7 @@ view FindingRow(rank: Int, finding: Finding) {
         if finding.places.any(place => place.crossing.is_reworded()) {
           <span class="badge warning">"Reworded"</span>
         }
-        if triage.decisions.verdict(finding.id) == :suspect {
+        if triage.judgments.verdict(finding.id) == :suspect {
           <span class="badge danger"><Icon name={icons.flag}/>"Suspected"</span>
         }
       </span>

@@ -7,7 +7,7 @@ import ../comparing/alignment { Run }
 import ../comparing/comparison { Settings }
 import ../intake { Glance, Problem, glance_at, problem_with }
 import ../reading/bounds { Bounds }
-import ../reviews
+import ../saved_reviews
 import ../session
 import ../study { Logs, Source }
 
@@ -71,7 +71,7 @@ pub view OpenDialog(on.close) {
     if @drafts.any(draft => not draft.text.is_empty()) { return }
     logs = session.own_logs else return
     @drafts = [draft_of(logs.passing), draft_of(logs.failing)]
-    settings = reviews.all.get(logs.fingerprint())?.settings else Settings {}
+    settings = saved_reviews.all.get(logs.fingerprint())?.settings else Settings {}
     (@thread_field, @typed_bounds) = (settings.format.thread_field, settings.bounds)
   }
 

@@ -3,7 +3,7 @@ import icons { Icon }
 import ../triage
 
 pub view VerdictButtons(id: Str) {
-  verdict = triage.decisions.verdict(id)
+  verdict = triage.judgments.verdict(id)
 
   <div class="verdicts">
     if verdict == :dismissed {
@@ -47,7 +47,7 @@ pub view Note(id: Str) {
     "Note for the short list"
     <textarea
       placeholder="What would keep these two in order?"
-      value={triage.decisions.note(id)}
+      value={triage.judgments.note(id)}
       on.input={triage.set_note(id, value)}
     ></textarea>
   </label>

@@ -1,7 +1,7 @@
 // Tells whether a saved id is that of a finding whose lines are now read a little differently, by
 // another version of the page or with another added resource.
-import ./comparing/crossings { Resource }
-import ./comparing/signature { Signature }
+import ../comparing/crossings { Resource }
+import ../comparing/signature { Signature }
 
 // A statement's words and symbols before its thread and after it, with every mask the same.
 data Statement { before: Text, after: Text }

@@ -1,12 +1,14 @@
 // Keeps a verdict and a note with their finding, however the logs are compared. Neither a finding's
 // id nor the lines that it shows will do alone, since both change with the person's settings.
 import json { Json }
-import ./comparing/comparison { Comparison }
-import ./comparing/findings { Finding, Swap, swap_of }
+import ../comparing/comparison { Comparison }
+import ../comparing/findings { Finding, Swap, swap_of }
 import ./gist { Gist, bare }
-import ./reading/line { without_number_signs }
-import ./reading/log { Event }
-import ./review { Verdict }
+import ../reading/line { without_number_signs }
+import ../reading/log { Event }
+
+pub type Verdict = undecided | suspect | dismissed
+pub Verdict is Json
 
 // `id` and `resource` are those that the finding had. Each of `swaps` is two of its lines, by their
 // numbers in the whole passing log.

@@ -1,36 +1,14 @@
-import ./comparing/comparison { Comparison, compare }
-import ./comparing/split { Split }
-import ./reading/bounds { Bounds }
-import ./reading/line { Format }
-
-fn twelve_findings() -> List<Finding> {
-  passing = List.filled_by(12, n => "[a] write /f{n}\n[b] read /f{n}\n").join("")
-  failing = List.filled_by(12, n => "[b] read /f{n}\n[a] write /f{n}\n").join("")
-  compare(passing, failing).findings
-}
-
-test "the short list is the top ten that aren't dismissed, until there are suspects" {
-  findings = twelve_findings()
-  var review = Review {}
-  review.verdicts[findings[1].id] = :dismissed
-  expect short_list(findings, review) == [0, 2, 3, 4, 5, 6, 7, 8, 9, 10]
-  review.verdicts[findings[11].id] = :suspect
-  review.verdicts[findings[4].id] = :suspect
-  expect short_list(findings, review) == [4, 11]
-}
-
-test "a verdict on a finding that has gone counts for nothing" {
-  var review = Review {}
-  review.verdicts["gone"] = :suspect
-  expect short_list(twelve_findings(), review).size == 10
-}
+import ../comparing/comparison { Comparison, compare }
+import ../comparing/split { Split }
+import ../reading/bounds { Bounds }
+import ../reading/line { Format }
 
 test "a review that was saved before there were splits still loads" {
   review = json.decode<Review>(
     `{"verdicts":{"x":"suspect"},"notes":{"x":"Lock it."},"settings":{"format":{"thread_field":"","watched":["n"]},"pins":[{"passing":"a","failing":"b"}]}}`
   )
 
-  expect (review.verdict("x"), review.note("x")) == (Verdict.suspect, "Lock it.")
+  expect (review.old_verdicts["x"], review.old_notes["x"]) == (Verdict.suspect, "Lock it.")
   expect review.settings.pins.size == 1 and review.settings.splits.is_empty()
 }
 
@@ -50,9 +28,9 @@ test "a verdict and a note that were saved under a number sign still count, unti
   saved_id =
     "order #17\norder #17\n[ <thread> ] read order # <id> \n[ <thread> ] wrote order # <id> "
   var review = Review {}
-  (review.verdicts[saved_id], review.notes[saved_id]) = (:dismissed, "Fine.")
+  (review.old_verdicts[saved_id], review.old_notes[saved_id]) = (:dismissed, "Fine.")
   expect review.as_of(found).verdict(id) == :dismissed
-  review.verdicts[id] = :undecided
+  review.old_verdicts[id] = :undecided
   expect review.as_of(found).verdict(id) == :undecided
   expect review.as_of(found).note(id) == "Fine."
 }
@@ -202,7 +180,8 @@ test "a verdict outlasts an added resource and then an excerpt that has none of 
   expect shown(review, swapped(log, ["n="], start: "LAST")) == [(:dismissed, "n")]
 }
 
-// Two lines, with % for the verb, and the resource and the statement that the last version had.
+// Two lines, with % for the verb, and the resource and the statement that were saved for them
+// before there were decisions.
 const read_anew: List<(Text, Text, Text)> = [
   ("[a] % x n=17|[b] % x n=17", "x", "[ <thread> ] % x n = <number> "),
   ("ts=0.5 thread=a % x|ts=0.7 thread=b % x", "x", "ts = <number> thread = <thread> % x "),
@@ -213,7 +192,7 @@ const read_anew: List<(Text, Text, Text)> = [
   ("[a] % cart for user 7|[b] % cart for user 7", "cart", "[ <thread> ] % cart for user <number> "),
 ]
 
-test "what the last version saved is kept, though the lines are now read in another way" {
+test "a verdict that was saved by its id alone is kept, though the lines are now read in another way" {
   (lines, resource, statement) = read_anew[each(0..read_anew.size)]
   log = lines.split('|').list()
   passing = "{log[0].replace("%", "wrote")}|{log[1].replace("%", "read")}"

@@ -1,6 +1,6 @@
-// The saved reviews. Each pair of logs has its own, under its fingerprint.
+// Keeps the reviews in the browser. Each pair of logs has its own, under its fingerprint.
 import storage
-import ./review { Review }
+import ./judging/review { Review }
 
 live saved = storage.slot("reviews", Map<Text, Review>())
 
