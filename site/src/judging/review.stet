@@ -3,7 +3,9 @@
 import json { Json }
 import ../comparing/comparison { Comparison, Settings }
 import ../comparing/signature { Signature }
-import ./decisions { Decision, Verdict, in_force, with_change, with_current_lines }
+import ./bearing { in_force }
+import ./deciding { with_change, with_current_lines }
+import ./decisions { Decision, Verdict }
 import ./judgments { Judgments }
 
 // Before there were `decisions`, the page saved `old_verdicts` and `old_notes`, by each finding's
