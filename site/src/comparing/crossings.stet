@@ -235,15 +235,16 @@ pub spec fn has_visit(found: Map<Resource, List<Visit>>, resource: Resource, ste
   found.get(resource) is some(visits) and any visit in visits { visit.step == step }
 }
 
-// A thread's visits of one kind. Reworded ones are a kind, so that an aligned one can't hide them.
-data Lane { thread: Text, access: Access, is_reworded: Bool }
+// Visits of one kind are by one thread, and do the same thing. Reworded ones are a kind of their
+// own, so that an aligned one can't hide them.
+data VisitKind { thread: Text, access: Access, is_reworded: Bool }
 
-fn Visit.lane(self) -> Lane {
-  Lane { thread: @thread, access: @access, is_reworded: @is_reworded }
+fn Visit.kind(self) -> VisitKind {
+  VisitKind { thread: @thread, access: @access, is_reworded: @is_reworded }
 }
 
 // A visit that overtook a thousand others would make a thousand crossings that all say the same. So
-// it gets just one for each lane that it overtook, with the visit there that it overtook by most.
+// it gets just one for each kind that it overtook, with the visit there that it overtook by most.
 // The search stops once it has `limit` crossings or more.
 pub fn crossings_among(visits: [Visit], limit: Int) -> List<Crossing> {
   claim every crossing in result { is_among(visits, crossing) }
@@ -258,7 +259,9 @@ pub fn crossings_among(visits: [Visit], limit: Int) -> List<Crossing> {
   }
 
   // Visits to parts are kept apart, so that no time goes into comparing them with each other.
-  var crossings = List<Crossing>(), on_whole = Map<Lane, Visit>(), on_parts = Map<Lane, Visit>()
+  var crossings = List<Crossing>()
+  var on_whole = Map<VisitKind, Visit>()
+  var on_parts = Map<VisitKind, Visit>()
   for at, second in visits {
     invariant has_latest(on_whole, visits[..at], false) and has_latest(on_parts, visits[..at], true)
     invariant if is_in_passing_order(visits) {
@@ -274,29 +277,29 @@ pub fn crossings_among(visits: [Visit], limit: Int) -> List<Crossing> {
     crossings.extend(overtaken(on_whole, second))
     if not second.is_on_part { crossings.extend(overtaken(on_parts, second)) }
     edit latest = if second.is_on_part { on_parts } else { on_whole }
-    lane = second.lane()
-    if latest.get(lane) is not some(held) or held.step.failing < second.step.failing {
-      latest[lane] = second
+    kind = second.kind()
+    if latest.get(kind) is not some(held) or held.step.failing < second.step.failing {
+      latest[kind] = second
     }
   }
 
   crossings
 }
 
-// Of the visits to parts, or else to the whole, each lane has its last in the failing run.
-spec fn has_latest(latest: Map<Lane, Visit>, visits: [Visit], is_on_part: Bool) -> Bool {
-  (every lane, held in latest {
-    visits.has(held) and held.lane() == lane and held.is_on_part == is_on_part
+// Of the visits to parts, or else to the whole, each kind has its last in the failing run.
+spec fn has_latest(latest: Map<VisitKind, Visit>, visits: [Visit], is_on_part: Bool) -> Bool {
+  (every kind, held in latest {
+    visits.has(held) and held.kind() == kind and held.is_on_part == is_on_part
   })
     and every visit in visits {
       if visit.is_on_part == is_on_part {
-        latest.get(visit.lane()) is some(held) and held.step.failing >= visit.step.failing
+        latest.get(visit.kind()) is some(held) and held.step.failing >= visit.step.failing
       }
     }
 }
 
-fn overtaken(latest: Map<Lane, Visit>, second: Visit) -> List<Crossing> {
-  proved require every lane, held in latest { held.lane() == lane }
+fn overtaken(latest: Map<VisitKind, Visit>, second: Visit) -> List<Crossing> {
+  proved require every kind, held in latest { held.kind() == kind }
   claim every j in 0..result.size {
     every i in 0..j { result[i].first != result[j].first }
   }
@@ -332,11 +335,11 @@ pub spec fn is_among(visits: [Visit], crossing: Crossing) -> Bool {
     and is_crossed(crossing.first, crossing.second)
 }
 
-// If `second` overtook `first`, then it's reported to have overtaken something in the same lane.
+// If `second` overtook `first`, then it's reported to have overtaken something of the same kind.
 pub spec fn is_covered(crossings: [Crossing], first: Visit, second: Visit) -> Bool {
   if is_crossed(first, second) {
     any found in crossings {
-      found.second == second and found.first.lane() == first.lane()
+      found.second == second and found.first.kind() == first.kind()
     }
   } else {
     true

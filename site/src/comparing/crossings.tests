@@ -59,11 +59,11 @@ test "the crossings are those that comparing every two acts finds" (acts: List<A
   order = failing_order(acts)
   var expected = List<(Text, Int, Int)>()
   for j, second in acts {
-    var lanes = Set<(Int, Bool)>()
+    var kinds = Set<(Int, Bool)>()
     for i in reverse 0..j {
       first = acts[i]
       is_swapped = (order.find(j) else panic("missing")) < (order.find(i) else panic("missing"))
-      if first.file == second.file and is_swapped and lanes.add((first.thread, first.is_write)) {
+      if first.file == second.file and is_swapped and kinds.add((first.thread, first.is_write)) {
         expected.push(("/run-17/{["a", "b", "c"][first.file]}", i + 1, j + 1))
       }
     }

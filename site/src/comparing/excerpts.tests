@@ -84,21 +84,21 @@ fn races(start: Str, splits: List<Split>) -> List<Text> {
 }
 
 test "a split stays with its lines, wherever the excerpts start" {
-  (on_x, on_y) = (Split { passing: 2, failing: 2 }, Split { passing: 5, failing: 5 })
+  (on_x, on_y) = (Split.at_numbers(3, 3), Split.at_numbers(6, 6))
   expect races("", []) == ["x", "y"] and races("two", []) == ["y"]
   expect races("", [on_x]) == ["y"] and races("one", [on_x]) == ["y"]
   expect races("two", [on_x]) == ["y"] and races("two", [on_y]) == []
 
-  // These are the indexes that the lines on y have within their excerpts.
-  expect races("two", [Split { passing: 2, failing: 1 }]) == ["y"]
+  // These are the numbers that the lines on y have within their excerpts.
+  expect races("two", [Split.at_numbers(3, 2)]) == ["y"]
 }
 
 test "a step in the excerpts is split by its lines in the whole logs" {
   settings = Settings { bounds: Bounds { start: "two" } }
   alignment = compare(twice_passing, twice_failing, settings).alignment
-  (step, split) = (Step { passing: 2, failing: 1 }, Split { passing: 5, failing: 5 })
+  (step, split) = (Step { passing: 2, failing: 1 }, Split.at_numbers(6, 6))
   expect Split.of(alignment, step) == split and split.step_in(alignment) == step
-  expect Split { passing: 5, failing: 3 }.step_in(alignment) is none
+  expect Split.at_numbers(6, 4).step_in(alignment) is none
 }
 
 test "a pair that's chosen by hand counts only while both of its identifiers are in the excerpts" {

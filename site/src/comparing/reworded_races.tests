@@ -184,7 +184,7 @@ test "when a match is split, the matching is done again" {
   failing = "[b] could not read /d/x.json|[a] wrote /d/x.json|[b] giving up on /d/x.json|[b] done"
   (first, second) = (Step { passing: 1, failing: 0 }, Step { passing: 1, failing: 2 })
   expect compared(passing, failing).findings.map(it => it.best().crossing.second.step) == [first]
-  splits = [first, second].map(step => Split { passing: step.passing, failing: step.failing })
+  splits = [first, second].map(step => Split.at_numbers(step.passing + 1, step.failing + 1))
   once = compared(passing, failing, Settings { splits: splits[..1] })
   expect once.findings.is_empty() and once.alignment.is_reworded(second)
   twice = compared(passing, failing, Settings { splits })
@@ -192,7 +192,7 @@ test "when a match is split, the matching is done again" {
 }
 
 test "a split of aligned lines, or of lines that aren't there, changes nothing" {
-  splits: List<Split> = [Split { passing: 1, failing: 0 }, Split { passing: -1, failing: 9 }]
+  splits: List<Split> = [Split.at_numbers(2, 1), Split.at_numbers(0, 10)]
   expect scores("[a] wrote x|[b] read x", "[b] read x|[a] wrote x", Settings { splits })
     == [("x", 40)]
 }

@@ -2,15 +2,20 @@
 import json { Json }
 import ./alignment { Alignment, Run, Step }
 
-// These are indexes in the whole logs, so that a split stays with its lines in any excerpt.
-pub data Split { passing: Int, failing: Int }
+// These are indexes in the whole logs, so that a split stays with its lines in any excerpt. They're
+// saved that way, but other modules know a split only by its step or its lines' numbers.
+pub type Split { passing: Int, failing: Int }
 pub Split is Json
 
 pub fn Split.of(alignment: Alignment, step: Step) -> Split {
-  Split {
-    passing: alignment.passing.skipped + step.passing,
-    failing: alignment.failing.skipped + step.failing,
-  }
+  Split.at_numbers(
+    alignment.passing.number_of(step.passing),
+    alignment.failing.number_of(step.failing),
+  )
+}
+
+pub fn Split.at_numbers(passing: Int, failing: Int) -> Split {
+  Split { passing: passing - 1, failing: failing - 1 }
 }
 
 pub fn Split.number(self, run: Run) -> Int {

@@ -17,7 +17,7 @@ test "a review that was saved before there were excerpts still loads, and is of 
     `{"verdicts":{},"notes":{},"settings":{"format":{"thread_field":"[2]","watched":[]},"pins":[],"splits":[{"passing":4,"failing":7}]}}`
   )
 
-  expect review.settings.splits == [Split { passing: 4, failing: 7 }]
+  expect review.settings.splits == [Split.at_numbers(5, 8)]
   expect review.settings.format.thread_field == "[2]" and review.settings.bounds.is_empty()
 }
 

@@ -4,7 +4,7 @@ import ../comparing/alignment { Alignment, Run }
 import ../comparing/citations { Party }
 import ../comparing/crossings { Crossing, Resource }
 import ../study { Study }
-import ./excerpt { Column, Columns }
+import ./columns { Column, Columns, around, centered }
 import ./lanes { color_of }
 
 const lane_height = 21
@@ -52,8 +52,8 @@ pub fn leading_run(alignment: Alignment) -> Run {
 // `panned_to` is an event of the leading run, if the person has moved away from the focus.
 pub fn Scene.new(study: Study, focus: Focus?, panned_to: Int?, width: Int) -> Scene {
   alignment = study.comparison.alignment
-  passing = excerpt_of(alignment, :passing, focus, panned_to, columns_in(width))
-  failing = excerpt_of(alignment, :failing, focus, panned_to, columns_in(width))
+  passing = columns_in_view(alignment, :passing, focus, panned_to, columns_in(width))
+  failing = columns_in_view(alignment, :failing, focus, panned_to, columns_in(width))
   lanes = (lanes_in(study, :passing, passing) + lanes_in(study, :failing, failing))
   shown = Set.of(lanes.sorted())
   run_height = title_height + shown.size * lane_height
@@ -74,7 +74,7 @@ pub fn Scene.new(study: Study, focus: Focus?, panned_to: Int?, width: Int) -> Sc
   scene
 }
 
-fn excerpt_of(
+fn columns_in_view(
   alignment: Alignment,
   run: Run,
   focus: Focus?,
@@ -84,10 +84,10 @@ fn excerpt_of(
   size = alignment.log(run).events.size
   if panned_to is none and focus is some(shown) {
     (a, b) = (shown.crossing.first.step.at(run), shown.crossing.second.step.at(run))
-    return excerpt.around(size, min(a, b), max(a, b), columns)
+    return around(size, min(a, b), max(a, b), columns)
   }
 
-  excerpt.centered(size, nearest_in(alignment, run, panned_to else 0), columns)
+  centered(size, nearest_in(alignment, run, panned_to else 0), columns)
 }
 
 // The event of this run that best matches an event of the leading run.

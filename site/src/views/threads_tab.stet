@@ -64,7 +64,7 @@ view Difference(row: ThreadRow) {
     if row.difference == reworded
         and row.passing is some(passing)
         and row.failing is some(failing) {
-      <SplitButton split={Split { passing: passing - 1, failing: failing - 1 }}/>
+      <SplitButton split={Split.at_numbers(passing, failing)}/>
     }
   </div>
 }
