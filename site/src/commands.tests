@@ -1,8 +1,7 @@
-import test_tabs { BrowserTab, css, open_tab }
+import test_tabs { css, open_tab }
+import ./helpers { selected_rank }
 
 with test_tabs
-
-fn selected_rank(tab: BrowserTab) -> List<Text> { tab.texts(css("[aria-current=true] .rank")) }
 
 test "the findings can be gone through with the keys alone" {
   tab = open_tab("/")

@@ -1,10 +1,9 @@
 import test_tabs { BrowserTab, css, open_tab }
-import ./helpers { choose_example }
+import ./helpers { choose_example, selected_rank }
 
 with test_tabs
 
 fn ranks(tab: BrowserTab) -> List<Text> { tab.texts(css(".finding .rank")) }
-fn selected_rank(tab: BrowserTab) -> List<Text> { tab.texts(css("[aria-current=true] .rank")) }
 
 test "dismissing a finding moves on to the next, and Undo brings it back as it was" {
   tab = open_tab("/")

@@ -1,6 +1,6 @@
 import ./fitting { fit }
 import ./helpers { aligned }
-import ./remarks { Script, text_of }
+import ./rewording_model { Script, text_of }
 
 // A candidate that didn't fit would only cost time, so no test of the matches would notice it.
 test "a line's candidates are just the lines that fit it" (script: Script) {

@@ -1,14 +1,6 @@
 import ./citations { cite }
 import ./clues { Clue }
-import ./helpers { Act, failing_log, failing_order, passing_log }
-
-fn compared(passing: Str, failing: Str) -> Comparison {
-  compare(passing.replace("|", "\n"), failing.replace("|", "\n"))
-}
-
-fn ranking(passing: Str, failing: Str) -> List<(Text, List<Clue>)> {
-  compared(passing, failing).findings.map(it => (it.resource.passing, it.best().clues))
-}
+import ./helpers { Act, compared, failing_log, failing_order, passing_log, races, ranking }
 
 test "a conflict ranks above a lock's order, and that above two reads" {
   passing = "[a] read r|[b] read r|[a] lock m|[b] lock m|[a] write w|[b] read w"
@@ -130,13 +122,6 @@ test "swaps in separate rounds of a test each get a place of their own" (rounds:
   })
 
   expect Set.of(reported) == expected
-}
-
-// The resources that have findings when thread a writes one line, b the other, and the two swap.
-fn races(first: Str, second: Str, watched: List<Text> = []) -> List<Text> {
-  (a, b) = ("[a] {first}\n", "[b] {second}\n")
-  compare(a + b, b + a, Settings { format: Format { watched } }).findings
-    .map(finding => finding.resource.passing)
 }
 
 test "a number or a name after the object tells two things apart" {

@@ -78,19 +78,19 @@ const twice_passing = "[m] one\n[a] wrote x\n[b] read x\n[b] two\n[a] wrote y\n[
 const twice_failing =
   "\n[m] one\n[b] can't read x\n[a] wrote x\n[b] two\n[b] can't read y\n[a] wrote y"
 
-fn races(start: Str, splits: List<Split>) -> List<Text> {
+fn found_from(start: Str, splits: List<Split>) -> List<Text> {
   found = compare(twice_passing, twice_failing, Settings { splits, bounds: Bounds { start } })
   found.findings.map(it => it.resource.passing).sorted()
 }
 
 test "a split stays with its lines, wherever the excerpts start" {
   (on_x, on_y) = (Split.at_numbers(3, 3), Split.at_numbers(6, 6))
-  expect races("", []) == ["x", "y"] and races("two", []) == ["y"]
-  expect races("", [on_x]) == ["y"] and races("one", [on_x]) == ["y"]
-  expect races("two", [on_x]) == ["y"] and races("two", [on_y]) == []
+  expect found_from("", []) == ["x", "y"] and found_from("two", []) == ["y"]
+  expect found_from("", [on_x]) == ["y"] and found_from("one", [on_x]) == ["y"]
+  expect found_from("two", [on_x]) == ["y"] and found_from("two", [on_y]) == []
 
   // These are the numbers that the lines on y have within their excerpts.
-  expect races("two", [Split.at_numbers(3, 2)]) == ["y"]
+  expect found_from("two", [Split.at_numbers(3, 2)]) == ["y"]
 }
 
 test "a step in the excerpts is split by its lines in the whole logs" {

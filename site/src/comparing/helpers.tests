@@ -1,16 +1,36 @@
+import ../reading/helpers { with_breaks }
+import ../reading/line { Format }
 import ../reading/log { Log }
 import ./alignment { Alignment }
+import ./clues { Clue }
+import ./comparison { Comparison, Settings, compare }
 import ./matching { Pin, align }
 
-// Lines are separated by "|", to keep each log short.
 pub fn aligned(passing: Str, failing: Str, pins: [Pin] = []) -> Alignment {
-  align(Log(passing.replace("|", "\n")), Log(failing.replace("|", "\n")), pins)
+  align(Log(with_breaks(passing)), Log(with_breaks(failing)), pins)
 }
 
-type Few = Int where 0 <= it <= 2
+pub fn compared(passing: Str, failing: Str, settings: Settings = Settings {}) -> Comparison {
+  compare(with_breaks(passing), with_breaks(failing), settings)
+}
+
+// Each finding's resource and clues, in order of rank.
+pub fn ranking(passing: Str, failing: Str) -> List<(Text, List<Clue>)> {
+  compared(passing, failing).findings.map(it => (it.resource.passing, it.best().clues))
+}
+
+// The resources that have findings when thread a writes one line, b the other, and the two swap.
+pub fn races(first: Str, second: Str, watched: List<Text> = []) -> List<Text> {
+  (a, b) = ("[a] {first}\n", "[b] {second}\n")
+  compare(a + b, b + a, Settings { format: Format { watched } }).findings
+    .map(finding => finding.resource.passing)
+}
+
+// One of three things, as a generated test picks it.
+pub type Which = Int where 0 <= it <= 2
 
 // One line of a made-up test. `delay` holds it back in the failing run.
-pub data Act { thread: Few, file: Few, is_write: Bool, delay: u8 }
+pub data Act { thread: Which, file: Which, is_write: Bool, delay: u8 }
 
 // The indexes of the acts in the failing run's order, which keeps each thread's own order.
 pub fn failing_order(acts: [Act]) -> List<Int> {
@@ -78,3 +98,6 @@ pub fn laid_out(layout: Layout, thread: Int, logger: Str, text: Str) -> Text {
       "\{\"thread\":\"t-{thread}\",\"msg\":\"{text}\",\"level\":\"info\",\"logger\":\"{logger}\"}"
   }
 }
+
+// Each line's own logger tells its thread from the others, whatever its number has become.
+pub const loggers = ["Ant", "Bat", "Cow", "Dog", "Elk", "Fox", "Gnu", "Hen"]

@@ -1,7 +1,8 @@
 // Writes lines about things that are known to be the same or different, in many wordings, and
 // checks that the findings tell them apart.
+import ../reading/helpers as reading { with_breaks }
 import ./comparison { Comparison, compare }
-import ./helpers { Layout, laid_out }
+import ./helpers { Layout, Which, compared, laid_out, loggers }
 
 // In a wording, % stands for one of the names. Both lists are separated by "|".
 table Kind   | names: Str            | wordings: Str {
@@ -48,8 +49,6 @@ table Ending | text: Str {
   value      | " to 2"
   field      | " retries=3"
 }
-
-type Which = Int where 0 <= it <= 2
 
 data Mention { which: Which, wording: u8, is_write: Bool, ending: Ending }
 type Mentions = List<(Bool, Mention)> where it.size <= 8
@@ -105,7 +104,7 @@ test "a thing is the same thing, for whatever duration, request, trace or thread
   thing = each("counter", "metrics.hits", "account 17", "order-81", "lock audit", "/d/x.json")
   for occasion in occasions {
     (a, b) = ("[a] updated {thing} for {occasion.replace("%", "7")}", "[b] read {thing}")
-    expect (a, races("{a}|{b}", "{b}|{a}")) == (a, ["{thing} is {thing}"])
+    expect (a, paired_resources("{a}|{b}", "{b}|{a}")) == (a, ["{thing} is {thing}"])
   }
 }
 
@@ -156,9 +155,6 @@ fn number(series: Int, pick: Int) -> Text {
     else => "{numbers[pick % 6]}"
   }
 }
-
-// Each line's own logger tells its thread from the others, whatever its number has become.
-const loggers = ["Ant", "Bat", "Cow", "Dog", "Elk", "Fox", "Gnu", "Hen"]
 
 // What one line is about, and its number in each run.
 data Subject { kind: Numbered, passing: Text, failing: Text }
@@ -250,28 +246,27 @@ test "however the numbers change, a thing in one log never stands for two in the
   }
 }
 
-// Each finding's resource, by its name in both logs. Lines are separated by "|".
-fn races(passing: Str, failing: Str) -> List<Text> {
-  compare(passing.replace("|", "\n"), failing.replace("|", "\n")).findings
-    .map(finding => "{finding.resource.passing} is {finding.resource.failing}")
+// Each finding's resource, by its name in both logs.
+fn paired_resources(passing: Str, failing: Str) -> List<Text> {
+  compared(passing, failing).findings.map(it => "{it.resource.passing} is {it.resource.failing}")
 }
 
 test "an account and an order with the same id each get their own counterpart" {
-  expect races(
+  expect paired_resources(
     "[a] wrote account id=17|[b] read account id=17|[c] wrote order id=17|[d] read order id=17",
     "[b] read account id=58|[a] wrote account id=58|[d] read order id=59|[c] wrote order id=59",
   ) == ["account 17 is account 58", "order 17 is order 59"]
 }
 
 test "an account that's written in two ways has only one counterpart" {
-  expect races(
+  expect paired_resources(
     "[a] wrote account 17|[b] read account 17|[c] wrote account id=17|[d] read account id=17",
     "[b] read account 58|[a] wrote account 58|[d] read account id=59|[c] wrote account id=59",
   ) == ["account 17 is account 58"]
 }
 
 test "rows with one number in two tables each get their own counterpart" {
-  expect races(
+  expect paired_resources(
     "[a] wrote row 17 of orders|[b] read row 17 of orders"
       + "|[c] wrote row 17 of users|[d] read row 17 of users",
     "[b] read row 58 of orders|[a] wrote row 58 of orders"
@@ -284,7 +279,7 @@ test "every number in a resource's name is paired, so it can't stand for two" {
   swap = "[b] read {name}|[a] wrote {name}|"
   found = compare(
     "[a] wrote {name}\n[b] read {name}\n".replace("%", "1").repeat(2),
-    (swap.replace("%", "2") + swap.replace("%", "3")).replace("|", "\n"),
+    with_breaks(swap.replace("%", "2") + swap.replace("%", "3")),
   )
   expect found.findings.size == 1 and found.alignment.in_failing.count(it => it is none) == 2
 }
@@ -297,27 +292,27 @@ test "a resource's number isn't a changed value where the line names it a second
 
 test "a path with a date in it stands for only one path, and isn't mixed up with another day's" {
   (early, late) = ("/backup/2027-01-08/f", "/backup/2027-01-09/f")
-  expect races(
+  expect paired_resources(
     "[a] wrote {early}|[a] wrote {late}|[b] read {late}",
     "[b] read {late}|[a] wrote {late}",
   ) == ["{late} is {late}"]
-  expect races(
+  expect paired_resources(
     "[a] wrote {early}|[b] read {early}|".repeat(2),
     "[b] read {early}|[a] wrote {early}|[b] read {late}|[a] wrote {late}",
   ) == ["{early} is {early}"]
 }
 
 test "two equal numbers in one path may change differently" {
-  expect races("[a] wrote /t/1/1|[b] read /t/1/1", "[b] read /t/2/1|[a] wrote /t/2/1")
+  expect paired_resources("[a] wrote /t/1/1|[b] read /t/1/1", "[b] read /t/2/1|[a] wrote /t/2/1")
     == ["/t/1/1 is /t/2/1"]
 }
 
 test "a temporary folder is paired though its name has no digit" {
   other = each("tmpk3jx9a", "tmpqwertyu")
-  expect races(
+  expect paired_resources(
     "[a] wrote /tmp/tmpabcxyz/s.json|[b] read /tmp/tmpabcxyz/s.json",
     "[b] read /tmp/{other}/s.json|[a] wrote /tmp/{other}/s.json",
   ) == ["/tmp/tmpabcxyz/s.json is /tmp/{other}/s.json"]
   (a, b) = ("[a] wrote /tmp/tmpabcxyz/s.json", "[b] read /tmp/{other}/s.json")
-  expect races("{a}|{b}", "{b}|{a}") == []
+  expect paired_resources("{a}|{b}", "{b}|{a}") == []
 }

@@ -3,15 +3,12 @@ import ../reading/line { Format }
 import ../reading/words/verbs { Access }
 import ./alignment { Step }
 import ./clues { Clue }
-import ./comparison { Comparison, Settings, compare }
+import ./comparison { Settings }
 import ./funnel { Funnel }
+import ./helpers { compared }
 import ./matching { Pin }
-import ./remarks { Script, said_in, shared, text_of }
+import ./rewording_model { Script, said_in, shared, text_of }
 import ./split { Split }
-
-fn compared(passing: Str, failing: Str, settings: Settings = Settings {}) -> Comparison {
-  compare(passing.replace("|", "\n"), failing.replace("|", "\n"), settings)
-}
 
 fn scores(passing: Str, failing: Str, settings: Settings = Settings {}) -> List<(Text, Int)> {
   compared(passing, failing, settings).findings.map(it => (it.resource.passing, it.score()))

@@ -1,5 +1,5 @@
 import ./helpers { aligned }
-import ./remarks { Script, expected_matches, text_of }
+import ./rewording_model { Script, expected_matches, text_of }
 
 // Each reworded step, as its two line numbers.
 fn matched(passing: Str, failing: Str) -> List<(Int, Int)> {

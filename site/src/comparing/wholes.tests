@@ -1,7 +1,7 @@
 // Writes lines about wholes and their parts, in many wordings, and checks that each two lines race
 // on just what they're known to share.
 import ./comparison { Comparison, compare }
-import ./helpers { Layout, laid_out }
+import ./helpers { Layout, Which, laid_out, loggers }
 
 type Form = rows | keys | url | folder
 
@@ -35,7 +35,6 @@ const key_wordings: List<Text> = [
 
 // `part` is none in a line about all of the whole.
 data Mention { is_other: Bool, part: Which?, wording: u8, is_write: Bool }
-type Which = Int where 0 <= it <= 2
 type Mentions = List<Mention> where it.size <= 8
 
 fn message(whole: Whole, mention: Mention, first_number: Int) -> Text {
@@ -52,9 +51,6 @@ fn message(whole: Whole, mention: Mention, first_number: Int) -> Text {
     .replace("@", whole.word)
     .replace("%", "{first_number + (mention.part else 0)}")
 }
-
-// Each line's own logger tells its thread from the others, whatever its number has become.
-const loggers = ["Ant", "Bat", "Cow", "Dog", "Elk", "Fox", "Gnu", "Hen"]
 
 // What two lines about one whole have in common, if the parts' numbers start at 17.
 fn shared(whole: Whole, a: Which?, b: Which?) -> Text? {

@@ -1,6 +1,8 @@
-import ../comparing/comparison { Comparison, compare }
+import ../comparing/comparison { compare }
+import ../comparing/helpers as comparing { Which }
 import ../comparing/split { Split }
 import ../reading/bounds { Bounds }
+import ../reading/helpers { with_breaks }
 import ../reading/line { Format }
 
 test "a review that was saved before there were splits still loads" {
@@ -59,8 +61,6 @@ fn suite(is_failing: Bool) -> Text {
     .join("")
 }
 
-type Which = Int where 0 <= it <= 2
-
 // The person compares again with these settings, and may then judge a finding.
 data Turn {
   has_account: Bool,
@@ -103,9 +103,9 @@ test "however the logs are compared again, each finding has what was last decide
   }
 }
 
-// Each two lines of the passing log swap. Lines are separated by "|".
+// Each two lines of the passing log swap.
 fn swapped(passing: Str, watched: List<Text> = [], field: Str = "", start: Str = "") -> Comparison {
-  lines = passing.split('|').list()
+  lines = with_breaks(passing).lines()
   failing = lines.chunks(2).map(pair => "{pair[1]}\n{pair[0]}").join("\n")
   format = Format { thread_field: field, watched }
   compare(lines.join("\n"), failing, Settings { format, bounds: Bounds { start } })
@@ -153,7 +153,7 @@ test "a finding that becomes two passes on its verdict, and each can then be jud
 
 test "the same statements have one verdict in any excerpt, which stays when they're read anew" {
   log = "[a] [x] wrote f|[b] [y] read f|[m] [z] TWO|[m] [z] TWO|[a] [x] wrote f|[b] [y] read f"
-  first = compare(log.replace("|", "\n"), "[b] [y] read f\n[a] [x] wrote f")
+  first = compare(with_breaks(log), "[b] [y] read f\n[a] [x] wrote f")
   second = swapped(log, start: "TWO")
   var review = Review {}
   judge(edit review, first, 0, :dismissed, "one")
@@ -194,7 +194,7 @@ const read_anew: List<(Text, Text, Text)> = [
 
 test "a verdict that was saved by its id alone is kept, though the lines are now read in another way" {
   (lines, resource, statement) = read_anew[each(0..read_anew.size)]
-  log = lines.split('|').list()
+  log = with_breaks(lines).lines()
   passing = "{log[0].replace("%", "wrote")}|{log[1].replace("%", "read")}"
   id = json.encode(
     [resource, resource, statement.replace("%", "read"), statement.replace("%", "wrote")].join("\n")

@@ -1,7 +1,9 @@
+import ./helpers { with_breaks }
+
 const suite = "END zero|a START one|x|b END one.|START two|y|END two|START one|z"
 
 fn cut(start: Str, stop: Str) -> Text? {
-  lines = suite.split('|').list()
+  lines = with_breaks(suite).lines()
   excerpt = try Bounds { start, stop }.excerpt_of(lines)
   lines[excerpt.from..excerpt.to].join("|") + if excerpt.lacks_stop { " and no stop" } else { "" }
 }

@@ -1,9 +1,9 @@
+import ../reading/helpers { with_breaks }
 import ../study { Logs, Source, Study }
 
-// Lines are separated by "|", to keep each log short.
 pub fn studied(passing: Str, failing: Str) -> Study {
   Study(Logs {
-    passing: Source { name: "p", text: passing.replace("|", "\n") },
-    failing: Source { name: "f", text: failing.replace("|", "\n") },
+    passing: Source { name: "p", text: with_breaks(passing) },
+    failing: Source { name: "f", text: with_breaks(failing) },
   })
 }

@@ -1,6 +1,7 @@
 // Comparing one test of a suite's logs, from the dialog to the export.
 import test_tabs { BrowserTab, css, open_tab }
-import ../helpers { exported, wait_for_comparison }
+import ../helpers { exported, press_compare, type_logs, wait_for_comparison }
+import ../reading/helpers as reading { with_breaks }
 
 with test_tabs
 
@@ -17,9 +18,7 @@ fn first_lines(log: Str, count: Int) -> Text { log.split('|').list()[..count].jo
 // Opens the page, and leaves its dialog open with the two logs in it.
 fn offered(good: Str = passing, bad: Str = failing) -> BrowserTab {
   tab = open_tab("/")
-  tab.click("Open your logs")
-  tab.type("Passing log", good.replace("|", "\n"))
-  tab.type("Failing log", bad.replace("|", "\n"))
+  type_logs(tab, good, bad)
   tab
 }
 
@@ -28,15 +27,10 @@ fn set_bounds(tab: BrowserTab, start: Str, stop: Str) {
   tab.type("Stop at", stop)
 }
 
-fn compare(tab: BrowserTab) {
-  tab.click("Compare")
-  wait_for_comparison(tab)
-}
-
 fn compare_again(tab: BrowserTab, start: Str, stop: Str) {
   tab.click("Open your logs")
   set_bounds(tab, start, stop)
-  compare(tab)
+  press_compare(tab)
 }
 
 fn reload(tab: BrowserTab) {
@@ -54,7 +48,7 @@ test "with both fields empty, the whole logs are compared, and nothing speaks of
   set_bounds(tab, " ", "")
   expect preview(tab, "passing") == ["Threads: main, a, b, c and more"]
   expect not tab.screen().lower_ascii().contains("excerpt")
-  compare(tab)
+  press_compare(tab)
   expect ranked(tab) == ["/d/x.json", "/d/y.json"]
   expect not (tab.screen() + exported(tab)).lower_ascii().contains("excerpt")
 }
@@ -64,7 +58,7 @@ test "one test is compared by itself, and still is after a reload" {
   set_bounds(tab, " START one ", "END ")
   expect preview(tab, "passing") == ["Excerpt: 4 lines", "Threads: main, a, b"]
   expect preview(tab, "failing") == ["Excerpt: 4 lines", "Threads: main, b, a"]
-  compare(tab)
+  press_compare(tab)
   for _ in 0..2 {
     expect ranked(tab) == ["/d/x.json"] and scores(tab) == ["Possible · 40"]
     expect tab.texts(css(".stage dd"))[0] == "2"
@@ -87,7 +81,7 @@ test "with no Stop text, the excerpts run to the end" {
   tab = offered()
   set_bounds(tab, "START three", "")
   expect preview(tab, "failing") == ["Excerpt: 4 lines", "Threads: main, e, f"]
-  compare(tab)
+  press_compare(tab)
   expect tab.is_visible("No races found") and tab.texts(css(".stage dd")) == ["0", "0", "0", "0"]
   expect heading(tab)[1..] == ["Start at START three"]
   tab.click("Threads")
@@ -98,7 +92,7 @@ test "logs aren't compared if either lacks the Start text, and the dialog says w
   tab = offered()
   set_bounds(tab, "start one", "")
   expect tab.is_visible("Neither log has the Start text.") and tab.is_disabled("Compare")
-  tab.type("Failing log", first_lines(failing, 8).replace("|", "\n"))
+  tab.type("Failing log", with_breaks(first_lines(failing, 8)))
   set_bounds(tab, "START three", "")
   expect tab.texts(css(".open .danger")) == ["The failing log doesn't have the Start text."]
   tab.press_in("Start at", "enter")
@@ -120,13 +114,13 @@ test "a run that crashed before the Stop text is compared to its end" {
     "The Stop text wasn't found in the failing log, so this runs to the end.",
     "Threads: main, b, a",
   ]
-  compare(tab)
+  press_compare(tab)
   expect ranked(tab) == ["/d/x.json"] and tab.count(css(".summary .alert")) == 0
 }
 
 test "an error after the Stop text doesn't change a score" {
   tab = offered(bad: failing.replace("END one", "END one|[main] ERROR could not delete /d/x.json"))
-  compare(tab)
+  press_compare(tab)
   expect ranked(tab)[0] == "/d/x.json" and scores(tab)[0] == "Likely · 60"
   compare_again(tab, "", "END one")
   expect ranked(tab) == ["/d/x.json"] and scores(tab) == ["Possible · 40"]
@@ -136,14 +130,14 @@ test "the same text can be in both fields" {
   tab = offered()
   set_bounds(tab, "[main]", "[main]")
   expect ["passing", "failing"].all(run => preview(tab, run)[0] == "Excerpt: 4 lines")
-  compare(tab)
+  press_compare(tab)
   expect ranked(tab) == ["/d/x.json"]
 }
 
 test "a verdict and a note outlast a change of the texts" {
   tab = offered()
   set_bounds(tab, "START one", "END")
-  compare(tab)
+  press_compare(tab)
   tab.type("Note for the short list", "Harmless.")
   tab.click("Dismiss")
   compare_again(tab, "", "")
@@ -154,7 +148,7 @@ test "a verdict and a note outlast a change of the texts" {
 
 test "another excerpt opens on its ranked races, and not where the last was left" {
   tab = offered()
-  compare(tab)
+  press_compare(tab)
   tab.click("Dismissed (0)")
   tab.click("Threads")
   tab.click("Thread f")
@@ -165,7 +159,7 @@ test "another excerpt opens on its ranked races, and not where the last was left
 test "forgetting the logs forgets the texts" {
   tab = offered()
   set_bounds(tab, "START one", "END")
-  compare(tab)
+  press_compare(tab)
   tab.click("Examples")
   tab.click("Forget your logs")
   tab.click("Forget")
@@ -180,7 +174,7 @@ test "an excerpt may be one line, and a long text fits a phone" {
   set_bounds(tab, long, "")
   tab.resize(360, 740)
   expect not tab.overflows_horizontally(css(".open"))
-  compare(tab)
+  press_compare(tab)
   expect heading(tab)[0]
     == "Excerpts were compared: line 2 of the passing log, and line 1 of the failing log."
   expect not tab.overflows_horizontally(css("html"))
@@ -200,7 +194,7 @@ fn offered_reworded() -> BrowserTab {
 test "an excerpt's lines have their numbers from the whole files, which they open" {
   tab = offered_reworded()
   set_bounds(tab, "START two", "END")
-  compare(tab)
+  press_compare(tab)
   expect tab.texts(css(".quote .line-number")) == ["6", "7", "8", "9"]
   expect tab.texts(css(".quote .piece-changed")) == ["ERROR could not"]
   expect tab.count(css(".dot")) == 8 and tab.attribute(css(".mark-error"), "data-line") == "8"
@@ -220,7 +214,7 @@ test "a split keeps its lines when the texts change, and is listed only with the
   set_time_limit(120s)
   tab = offered_reworded()
   set_bounds(tab, "START two", "END")
-  compare(tab)
+  press_compare(tab)
   if each(false, true) {
     tab.click("Threads")
     tab.click("Thread d")
@@ -254,7 +248,7 @@ test "a verdict outlasts a change in how the excerpt first spells its resource" 
     "{above}|[a] wrote order 17|[b] read order 17",
     "{above}|[b] read order 17|[a] wrote order 17",
   )
-  compare(tab)
+  press_compare(tab)
   expect ranked(tab) == ["order #17"]
   tab.click("Dismiss")
   compare_again(tab, "START two", "")
@@ -270,7 +264,7 @@ test "a verdict and a note outlast a change in which of a stretch's swaps is sho
     "{start}|[b] read /d/x.json|[b] deleted /d/x.json|[a] wrote /d/x.json|{end}|[b] busy",
   )
   set_bounds(tab, "START one", "END")
-  compare(tab)
+  press_compare(tab)
   expect tab.texts(css(".quote .line-number"))[..2] == ["2", "3"]
   tab.type("Note for the short list", "Harmless.")
   tab.click("Dismiss")

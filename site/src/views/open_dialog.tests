@@ -1,5 +1,8 @@
 import test_tabs { BrowserTab, css, open_tab }
-import ../helpers { choose_example, paste_logs, wait_for_comparison }
+import ../helpers {
+  choose_example, offer_files, paste_logs, press_compare, type_logs, wait_for_comparison,
+}
+import ../reading/helpers as reading { with_breaks }
 
 with test_tabs
 
@@ -25,16 +28,15 @@ test "pasted logs are compared, and are still there after an example or a reload
 
 test "two files dropped together are told apart by their names, and can be swapped" {
   tab = open_tab("/")
-  tab.add_file("FAILED.txt", "text/plain", failing.replace("|", "\r\n").bytes)
-  tab.add_file("ok.txt", "text/plain", "\n{passing.replace("|", "\n")}".bytes)
+  tab.add_file("FAILED.txt", "text/plain", with_breaks(failing, "\r\n").bytes)
+  tab.add_file("ok.txt", "text/plain", "\n{with_breaks(passing)}".bytes)
   tab.click("Open your logs")
   tab.drop_files(css(".slot.passing"), ["FAILED.txt", "ok.txt"])
   expect test_tabs.becomes_true(5s, () => not tab.is_disabled("Compare"))
   expect tab.texts(css(".file strong")) == ["ok.txt", "FAILED.txt"]
   expect tab.texts(css(".file span")) == ["5 lines", "4 lines"]
   tab.click("Swap")
-  tab.click("Compare")
-  wait_for_comparison(tab)
+  press_compare(tab)
   expect tab.is_visible("FAILED.txt and ok.txt") and cited(tab) == ["2", "3", "3", "4"]
 }
 
@@ -66,8 +68,7 @@ test "logs whose threads aren't found say so, and work once the field is named" 
   expect tab.count(css(".preview .warning")) == 2
   tab.type(css(".field input"), "who")
   expect tab.texts(css(".preview")) == ["Threads: ann, bo", "Threads: bo, ann"]
-  tab.click("Compare")
-  wait_for_comparison(tab)
+  press_compare(tab)
   expect tab.texts(css(".finding .name")) == ["x"]
 }
 
@@ -111,13 +112,12 @@ test "after a reload, one of the kept logs can be replaced by a chosen file" {
   paste_logs(tab, passing, failing)
   tab.reload()
   wait_for_comparison(tab)
-  tab.add_file("again.log", "text/plain", passing.replace("|", "\n").bytes)
+  tab.add_file("again.log", "text/plain", with_breaks(passing).bytes)
   tab.click("Open your logs")
   expect tab.texts(css(".file strong")) == ["passing.log", "failing.log"]
   tab.type(css(".slot.failing input[type=file]"), "again.log")
   expect test_tabs.becomes_true(5s, () => tab.is_visible("again.log"))
-  tab.click("Compare")
-  wait_for_comparison(tab)
+  press_compare(tab)
   expect tab.is_visible("passing.log and again.log") and tab.is_visible("No races found")
 }
 
@@ -139,15 +139,8 @@ const shop_read = "10:00:01 INFO 4242 --- [shop] [exec-2] c.a.Shop : read /data/
 
 // Fills in the dialog with two lines that swap, and leaves it open.
 fn offer_swapped(tab: BrowserTab, first: Str, second: Str, thread_field: Str) {
-  tab.click("Open your logs")
-  tab.type("Passing log", "{first}\n{second}")
-  tab.type("Failing log", "{second}\n{first}")
+  type_logs(tab, "{first}|{second}", "{second}|{first}")
   tab.type(css(".field input"), thread_field)
-}
-
-fn compare(tab: BrowserTab) {
-  tab.click("Compare")
-  wait_for_comparison(tab)
 }
 
 fn warnings(tab: BrowserTab) -> List<Text> { tab.texts(css(".summary .alert")) }
@@ -157,7 +150,7 @@ test "the thread can be taken from the second brackets, and still is after a rel
   offer_swapped(tab, shop_write, shop_read, "[2]")
   expect tab.texts(css(".preview")) == ["Threads: exec-1, exec-2", "Threads: exec-2, exec-1"]
   expect tab.has_text(css(".field small"), "[2]")
-  compare(tab)
+  press_compare(tab)
   expect tab.texts(css(".finding .name")) == ["/data/a.json"] and warnings(tab) == []
   tab.reload()
   wait_for_comparison(tab)
@@ -165,7 +158,7 @@ test "the thread can be taken from the second brackets, and still is after a rel
   tab.click("Open your logs")
   expect tab.value(css(".field input")) == "[2]"
   tab.type(css(".field input"), "[3]")
-  compare(tab)
+  press_compare(tab)
   expect warnings(tab).map(it => it.starts_with("No threads were found")) == [true, true]
 }
 
@@ -179,7 +172,7 @@ fn lone_thread_warnings(thread: Str) -> List<Text> {
 test "logs that were read as having one thread say so, on the page and in the export" {
   tab = open_tab("/")
   offer_swapped(tab, shop_write, shop_read, "")
-  compare(tab)
+  press_compare(tab)
   expect tab.is_visible("No races found") and warnings(tab) == lone_thread_warnings("shop")
   tab.click("Export short list (0)")
   expect tab.is_visible("There are no findings, so this has only the warnings.")
@@ -192,12 +185,9 @@ test "a thread that starts past the first 30 KB isn't in the dialog, but is comp
   set_time_limit(120s)
   tab = open_tab("/")
   log = "[a] tick\n".repeat(4000) + "[b] done"
-  for name in ["pass.log", "fail.log"] { tab.add_file(name, "text/plain", log.bytes) }
-  tab.click("Open your logs")
-  tab.drop_files(css(".slot.passing"), ["pass.log", "fail.log"])
-  expect test_tabs.becomes_true(5s, () => not tab.is_disabled("Compare"))
+  offer_files(tab, log, log)
   expect tab.texts(css(".preview")) == ["Threads: a", "Threads: a"]
-  compare(tab)
+  press_compare(tab)
   tab.click("Threads")
   expect tab.texts(css(".thread .names")) == ["a", "b"] and warnings(tab) == []
 }
@@ -210,14 +200,14 @@ test "two loggers on one thread don't race once the thread's brackets are picked
     "[com.acme.Store] [main] read /data/a.json",
     "[2]",
   )
-  compare(tab)
+  press_compare(tab)
   expect tab.is_visible("No races found") and warnings(tab) == lone_thread_warnings("main")
 }
 
 test "a warning that names a long thread fits a phone" {
   tab = open_tab("/")
   offer_swapped(tab, "[{"x".repeat(200)}] one", "two", "[1]")
-  compare(tab)
+  press_compare(tab)
   tab.resize(360, 740)
   expect warnings(tab).size == 2 and not tab.overflows_horizontally(css(".summary"))
 }

@@ -1,4 +1,5 @@
-// Makes up logs whose lines are about known things and jobs, and works out from those which lines
+// A plain model of the rules for reworded lines, for other tests to check the code against. It
+// makes up logs whose lines are about known things and jobs, and works out from those which lines
 // should match. Only the pairing and the aligned lines are taken from the code.
 import ./alignment { Alignment, Run, Step }
 
