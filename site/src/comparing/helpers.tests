@@ -2,6 +2,7 @@ import ../reading/helpers { with_breaks }
 import ../reading/line { Format }
 import ../reading/log { Log }
 import ./alignment { Alignment }
+import ./citations { cite }
 import ./clues { Clue }
 import ./comparison { Comparison, Settings, compare }
 import ./matching { Pin, align }
@@ -101,3 +102,22 @@ pub fn laid_out(layout: Layout, thread: Int, logger: Str, text: Str) -> Text {
 
 // Each line's own logger tells its thread from the others, whatever its number has become.
 pub const loggers = ["Ant", "Bat", "Cow", "Dog", "Elk", "Fox", "Gnu", "Hen"]
+
+// Each finding's resource, by its name in both logs.
+pub fn paired_resources(passing: Str, failing: Str) -> List<Text> {
+  compared(passing, failing).findings.map(it => "{it.resource.passing} is {it.resource.failing}")
+}
+
+// The threads and the findings, when the two lines swap after the main thread has started.
+pub fn threads_and_places(first: Str, second: Str) -> (List<Text>, List<(Text, List<Int>)>) {
+  found = compared("[main] starting|{first}|{second}", "[main] starting|{second}|{first}")
+  places = found.findings.map(finding => {
+    (passing, failing) = (
+      cite(found.alignment, finding.best().crossing, :passing),
+      cite(found.alignment, finding.best().crossing, :failing),
+    )
+    (finding.resource.passing, [passing.0, passing.1, failing.0, failing.1].map(it => it.number))
+  })
+
+  (found.alignment.passing.threads().keys(), places)
+}

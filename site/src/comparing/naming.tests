@@ -1,8 +1,7 @@
-// Writes lines about things that are known to be the same or different, in many wordings, and
-// checks that the findings tell them apart.
-import ../reading/helpers as reading { with_breaks }
+// Lines about things that are known to be the same or different, which the findings have to tell
+// apart. They're first generated in many wordings, and then written by hand.
 import ./comparison { Comparison, compare }
-import ./helpers { Layout, Which, compared, laid_out, loggers }
+import ./helpers { Layout, Which, compared, laid_out, paired_resources, races }
 
 // In a wording, % stands for one of the names. Both lists are separated by "|".
 table Kind   | names: Str            | wordings: Str {
@@ -38,34 +37,34 @@ table Kind   | names: Str            | wordings: Str {
   queued     | "mail|jobs|q-1"       | "queue %|batch to queue %|message from the % queue|job 5 in queue %"
 }
 
-table Ending | text: Str {
-  plain      | ""
-  stop       | "."
-  adverb     | " successfully"
-  repeat     | " again"
-  outcome    | " failed"
-  duration   | " in 5ms"
-  minutes    | " 5 minutes ago"
-  value      | " to 2"
-  field      | " retries=3"
+pub table Ending | text: Str {
+  plain          | ""
+  stop           | "."
+  adverb         | " successfully"
+  repeat         | " again"
+  outcome        | " failed"
+  duration       | " in 5ms"
+  minutes        | " 5 minutes ago"
+  value          | " to 2"
+  field          | " retries=3"
 }
 
-data Mention { which: Which, wording: u8, is_write: Bool, ending: Ending }
-type Mentions = List<(Bool, Mention)> where it.size <= 8
+pub data Mention { which: Which, wording: u8, is_write: Bool, ending: Ending }
+pub type Mentions = List<(Bool, Mention)> where it.size <= 8
 
 fn line(layout: Layout, thread: Int, kind: Kind, mention: Mention) -> Text {
   name = kind.names.split('|').list()[mention.which]
   laid_out(layout, thread, "Shop", message(kind.wordings, name, mention))
 }
 
-fn message(wordings: Str, name: Str, mention: Mention) -> Text {
+pub fn message(wordings: Str, name: Str, mention: Mention) -> Text {
   choices = wordings.split('|').list()
   object = choices[Int(mention.wording) % choices.size].replace("%", name)
   "{if mention.is_write { "updated" } else { "read" }} {object}{mention.ending.text}"
 }
 
 // The passing log's two lines at each place of each finding.
-fn reported_pairs(found: Comparison) -> Set<(Int, Int)> {
+pub fn reported_pairs(found: Comparison) -> Set<(Int, Int)> {
   Set.of(
     found.findings
       .flat_map(finding => finding.places)
@@ -108,211 +107,108 @@ test "a thing is the same thing, for whatever duration, request, trace or thread
   }
 }
 
-// Things whose numbers change between the runs. Those of one series are numbered together, as an
-// account, its lock and its balance are.
-table Numbered | series: Int | wordings: Str {
-  account      | 0           | "account %|the account #%|account[%]|account id=%|account with id %"
-  lock         | 0           | "lock on account %|exclusive lock on account #%|lock on account id=%"
-  balance      | 0           | "balance of account %|the balance of the account #%"
-  credit       | 0           | "credit for account %|the credit for the account #%"
-  order        | 1           | "order '%'|order #%|order id=%|order order_id=%|order number %"
-  queue        | 2           | "queue %|the queue #%|Queue %|queue %, then wrote queue %"
-  connection   | 3           | "connection conn-%|the connection 'conn-%'"
-  file         | 4           | "/data/%/out.txt|output to /data/%/out.txt"
-  order_row    | 5           | "row % in table orders|row % of the orders table"
-  user_row     | 6           | "row % in table users|row #% of users"
-  cache_entry  | 7           | "key % from cache pages|key % in the pages cache"
-  shard        | 8           | "row 7 in table %|row 7 of the table #%"
-  record       | 9           | "Cart(id=%)|Cart\{id=%, paid=true}|Cart %"
-  rooted       | 10          | "/%/out.txt|output to /%/out.txt"
-  nested       | 11          | "/tiles/17/%/a.png|output to '/tiles/17/%/a.png'"
-  daily        | 12          | "/backup/%/out.txt|output to /backup/%/out.txt"
-  dated_file   | 13          | "%.csv|the file '%.csv'"
-  report       | 14          | "report %|the report '%'|report[%]|report id=%"
-  dated_key    | 15          | "table sales key %|key=% table=sales"
-  tagged       | 16          | "key user:\{%}:name|key=user:\{%}:name"
-  named        | 17          | "User(name=%)|User\{key='%', age=3}"
-  temporary    | 18          | "/tmp/%/out.txt|output to '/tmp/%/out.txt'"
-  filed        | 19          | "table t-%|rows to table t-%|rows from the t-% table"
+test "a number or a name after the object tells two things apart" {
+  expect races("Updating account 17", "Reading account 42") == []
+  expect races("Updating account 17", "Reading account 17") == ["account 17"]
+  expect races("Updating user alice", "Updating user bob") == []
+  expect races("updated order #1001", "read order #2002") == []
+  expect races("Acquired connection conn-1", "Acquired connection conn-2") == []
+  expect races("Acquired lock on account 17", "Acquired lock on account 42") == []
 }
 
-const series_count = 20
-
-const temporary_names = [
-  "tmpabcxyz", "tmpk3jx9a", "tmp_qwerty", ".tmpXqZwRt", "tmp.PqRsTuVwXy", "tmp.4821937465",
-]
-
-const people = ["ann", "bob", "cy", "di", "u17", "Ann"]
-
-// Every series has the same short numbers. A long one is one identifier wherever it stands, so each
-// series has its own. The last looks like the seconds since 1970. A dated series has its own month.
-fn number(series: Int, pick: Int) -> Text {
-  numbers = [17, 42, 999, 1000 + series, 88_410_000 + series, 1_799_399_700 + series]
-  match series {
-    12..=15 => "2027-0{series - 11}-0{pick % 6 + 1}"
-    17 => "{people[pick % 6]}"
-    18 => "{temporary_names[pick % 6]}"
-    else => "{numbers[pick % 6]}"
-  }
+test "a pronoun names nothing, and a quoted name is taken whole" {
+  expect races("updating its own buffer", "reading its own socket") == []
+  expect races("wrote '/data/my file a.txt'", "read '/data/my file b.txt'") == []
 }
 
-// What one line is about, and its number in each run.
-data Subject { kind: Numbered, passing: Text, failing: Text }
-
-// The lines of both logs, in the passing log's order.
-fn renumbered(layout: Layout, subjects: [Subject], mentions: Mentions) -> List<(Text, Text)> {
-  List.filled_by(subjects.size, at => {
-    (subject, mention) = (subjects[at], mentions[at].1)
-    (
-      laid_out(layout, at, loggers[at], message(subject.kind.wordings, subject.passing, mention)),
-      laid_out(layout, at, loggers[at], message(subject.kind.wordings, subject.failing, mention)),
-    )
-  })
+test "an index or an id in brackets tells two things apart" {
+  expect races("wrote accounts[alice]", "read accounts[bob]") == []
+  expect races("wrote accounts[alice]", "read accounts['alice']") == ["accounts alice"]
+  expect races("wrote grid[1][2]", "read grid[1][3]") == []
+  expect races("Updating Account(id=17, open=true)", "Reading Account(id=42, open=true)") == []
 }
 
-fn compare_reversed(lines: [(Text, Text)]) -> Comparison {
-  compare(lines.map(it => it.0).join("\n"), lines.reversed().map(it => it.1).join("\n"))
+test "values, durations and adverbs aren't part of a name" {
+  expect races("write counter=5", "read counter=4") == ["counter"]
+  expect races("write counter = 5", "read counter = 4") == ["counter"]
+  expect races("increment metrics.checkouts to 1", "increment metrics.checkouts to 2")
+    == ["metrics.checkouts"]
+  expect races("wrote to the ledger", "read the ledger in 5ms") == ["ledger"]
+  expect races("wrote ledger successfully", "read ledger again") == ["ledger"]
 }
 
-// A shift moves a series along its numbers, so some trade places and some grow longer or shorter.
-test "two lines about one thing still race when its number has changed between the runs" (
-  layout: Layout,
-  one: Numbered,
-  other: Numbered,
-  mentions: Mentions,
-  start: u8,
-  shifts: [u8; series_count],
-) {
-  subjects = mentions.map(((is_other, it)) => {
-    kind = if is_other { other } else { one }
-    pick = Int(start) + it.which
-    Subject {
-      kind,
-      passing: number(kind.series, pick),
-      failing: number(kind.series, pick + shifts[kind.series]),
-    }
-  })
-
-  lines = renumbered(layout, subjects, mentions)
-  found = compare_reversed(lines)
-  reported = reported_pairs(found)
-  for j in 0..lines.size {
-    expect (lines[j], found.alignment.in_failing[j]) == (lines[j], some(lines.size - 1 - j))
-    for i in 0..j {
-      expect (lines[i], lines[j], reported.has((i, j)))
-        == (lines[i], lines[j], subjects[i] == subjects[j])
-    }
-  }
-
-  // A number that's part of a name isn't a value that changed.
-  expect found.findings.all(finding => not finding.best().clues.has(:value_changed))
+test "a bare number is taken for part of a name, until the name is added without it" {
+  expect races("wrote balance 100", "read balance 90") == []
+  expect races("wrote balance 100", "read balance 90", watched: ["balance"]) == ["balance"]
 }
 
-// Each line's number changes in its own way, so one thing may become two, or two become one.
-test "however the numbers change, a thing in one log never stands for two in the other" (
-  layout: Layout,
-  one: Numbered,
-  other: Numbered,
-  mentions: Mentions,
-  start: u8,
-  picks: [Which; 8],
-) {
-  subjects = List.filled_by(mentions.size, at => {
-    kind = if mentions[at].0 { other } else { one }
-    Subject {
-      kind,
-      passing: number(kind.series, Int(start) + mentions[at].1.which),
-      failing: number(kind.series, Int(start) + picks[at]),
-    }
+test "a record's first field says which one it is, if it's a name or a key" {
+  field = each("name", "key")
+  expect races("wrote User({field}=ann)", "wrote User({field}=bob)") == []
+  expect races("wrote User({field}=ann, age=3)", "read User({field}=ann, age=4)") == ["User ann"]
+  expect races("wrote Counter(value=5)", "read Counter(value=4)") == ["Counter"]
+}
+
+test "braces are part of a key" {
+  expect races(`wrote key user:{17}:name`, `wrote key user:{42}:name`) == []
+  expect races(`wrote key user:{17}:name`, `read key user:{17}:name`) == [`user:{17}:name`]
+}
+
+test "whatever marks a key's braces hold are part of it" {
+  key = each(`user:{id=%}:name`, `cell:{1,%}`, `user:{a|%}:name`)
+  (one, other) = ("key {key.replace("%", "17")}", "key {key.replace("%", "42")}")
+  expect races("wrote {one}", "wrote {other}") == []
+  expect races("wrote {one}", "read {one}").size == 1
+}
+
+test "what a bare name is for tells two things apart" {
+  (write, read) = ("updated balance for account 17", "read balance for account 18")
+  expect races(write, read) == []
+  expect races("updated cart for user alice", "read cart for user bob") == []
+  expect races(write, "read balance for account 17") == ["balance for account 17"]
+  expect races(write, read, watched: ["balance"]) == ["balance"]
+}
+
+test "a file or a lock is shared whatever it's for, and so is a name that's for a request" {
+  expect races("wrote /d/x.json for user 1", "read /d/x.json for user 2") == ["/d/x.json"]
+  expect races("acquired lock audit for order 17", "acquired lock audit for order 18")
+    == ["lock audit"]
+  expect races("wrote counter for request 17", "read counter for request 18") == ["counter"]
+}
+
+test "an object that leads to a path gives way to it" {
+  expect races("Writing output to /tmp/a.txt", "Writing output to /tmp/b.txt") == []
+  expect races("Writing output to /tmp/a.txt", "Writing output to /tmp/a.txt") == ["/tmp/a.txt"]
+}
+
+test "two paths or URLs that differ only after a mark such as = or ? are two resources" {
+  expect races("wrote /data/day=1/a.bin", "read /data/day=2/b.bin") == []
+  expect races("PUT https://shop.test/item?id=1", "GET https://shop.test/item?id=2") == []
+  expect races("wrote /data/report(1).txt", "read /data/report(2).txt") == []
+  expect races("wrote 2027-01-08.log", "read 2027-01-09.log") == []
+  expect races("wrote /data/my%20a.txt", "read /data/my%20a.txt") == ["/data/my%20a.txt"]
+}
+
+test "a path goes on over a space, but not into a protocol" {
+  expect races(`wrote C:\Program Files\shop\a.json`, `read C:\Program Files\shop\b.json`) == []
+  path = "/Users/ann/Library/Application Support/a.json"
+  expect races("wrote {path}", "read {path}") == [path]
+  expect races("PUT /stock/12 HTTP/1.1", "GET /stock/12") == ["/stock/12"]
+}
+
+test "two lines don't race for coming from the same logger or line of code" {
+  origin = each("app.db -", "__main__:worker:12 -", "Cache:", "/src/shop.php:12")
+  expect races("INFO {origin} wrote x", "INFO {origin} wrote y") == []
+}
+
+test "workers that each have their own account and file leave only the real race" {
+  work = List.filled_by(6, n => {
+    "[w-{n}] Updating account {10 + n}|[w-{n}] Writing output to /tmp/out-{n}.txt"
   })
 
-  lines = renumbered(layout, subjects, mentions)
-  found = compare_reversed(lines)
-  reported = reported_pairs(found)
-  is_aligned = found.alignment.in_failing.map(counterpart => counterpart is not none)
-  expect is_aligned.has(true) or lines.is_empty()
-  for j in 0..lines.size {
-    for i in 0..j {
-      (a, b) = (subjects[i], subjects[j])
-      are_aligned = is_aligned[i] and is_aligned[j]
-      if are_aligned and a.kind.series == b.kind.series {
-        expect (lines[i], lines[j], a.passing == b.passing)
-          == (lines[i], lines[j], a.failing == b.failing)
-      }
-
-      expect (lines[i], lines[j], reported.has((i, j)))
-        == (lines[i], lines[j], are_aligned and a == b)
-    }
-  }
-}
-
-// Each finding's resource, by its name in both logs.
-fn paired_resources(passing: Str, failing: Str) -> List<Text> {
-  compared(passing, failing).findings.map(it => "{it.resource.passing} is {it.resource.failing}")
-}
-
-test "an account and an order with the same id each get their own counterpart" {
-  expect paired_resources(
-    "[a] wrote account id=17|[b] read account id=17|[c] wrote order id=17|[d] read order id=17",
-    "[b] read account id=58|[a] wrote account id=58|[d] read order id=59|[c] wrote order id=59",
-  ) == ["account 17 is account 58", "order 17 is order 59"]
-}
-
-test "an account that's written in two ways has only one counterpart" {
-  expect paired_resources(
-    "[a] wrote account 17|[b] read account 17|[c] wrote account id=17|[d] read account id=17",
-    "[b] read account 58|[a] wrote account 58|[d] read account id=59|[c] wrote account id=59",
-  ) == ["account 17 is account 58"]
-}
-
-test "rows with one number in two tables each get their own counterpart" {
-  expect paired_resources(
-    "[a] wrote row 17 of orders|[b] read row 17 of orders"
-      + "|[c] wrote row 17 of users|[d] read row 17 of users",
-    "[b] read row 58 of orders|[a] wrote row 58 of orders"
-      + "|[d] read row 59 of users|[c] wrote row 59 of users",
-  ) == ["table orders row 17 is table orders row 58", "table users row 17 is table users row 59"]
-}
-
-test "every number in a resource's name is paired, so it can't stand for two" {
-  name = each("row 7 in table %", "order 179939970%")
-  swap = "[b] read {name}|[a] wrote {name}|"
-  found = compare(
-    "[a] wrote {name}\n[b] read {name}\n".replace("%", "1").repeat(2),
-    with_breaks(swap.replace("%", "2") + swap.replace("%", "3")),
+  found = compared(
+    "{work.join("|")}|[w-0] wrote total|[w-1] read total",
+    "{work.reversed().join("|")}|[w-1] read total|[w-0] wrote total",
   )
-  expect found.findings.size == 1 and found.alignment.in_failing.count(it => it is none) == 2
-}
-
-test "a resource's number isn't a changed value where the line names it a second time" {
-  (a, b) = ("[a] read account %, then wrote account %\n", "[b] read account %\n")
-  found = compare((a + b).replace("%", "17"), (b + a).replace("%", "58"))
-  expect found.findings.map(it => it.best().clues.has(:value_changed)) == [false]
-}
-
-test "a path with a date in it stands for only one path, and isn't mixed up with another day's" {
-  (early, late) = ("/backup/2027-01-08/f", "/backup/2027-01-09/f")
-  expect paired_resources(
-    "[a] wrote {early}|[a] wrote {late}|[b] read {late}",
-    "[b] read {late}|[a] wrote {late}",
-  ) == ["{late} is {late}"]
-  expect paired_resources(
-    "[a] wrote {early}|[b] read {early}|".repeat(2),
-    "[b] read {early}|[a] wrote {early}|[b] read {late}|[a] wrote {late}",
-  ) == ["{early} is {early}"]
-}
-
-test "two equal numbers in one path may change differently" {
-  expect paired_resources("[a] wrote /t/1/1|[b] read /t/1/1", "[b] read /t/2/1|[a] wrote /t/2/1")
-    == ["/t/1/1 is /t/2/1"]
-}
-
-test "a temporary folder is paired though its name has no digit" {
-  other = each("tmpk3jx9a", "tmpqwertyu")
-  expect paired_resources(
-    "[a] wrote /tmp/tmpabcxyz/s.json|[b] read /tmp/tmpabcxyz/s.json",
-    "[b] read /tmp/{other}/s.json|[a] wrote /tmp/{other}/s.json",
-  ) == ["/tmp/tmpabcxyz/s.json is /tmp/{other}/s.json"]
-  (a, b) = ("[a] wrote /tmp/tmpabcxyz/s.json", "[b] read /tmp/{other}/s.json")
-  expect paired_resources("{a}|{b}", "{b}|{a}") == []
+  expect found.findings.map(it => it.resource.passing) == ["total"]
 }

@@ -82,6 +82,16 @@ test "a step on a row and its table races only with lines on the table" {
   expect found.map(it => it.0) == expected
 }
 
+test "a read of an order in a table is matched with a failure that names just the order" {
+  (start, write) = ("[a] starting|[b] waiting", "[a] updated order 17 in table orders")
+  found = compared(
+    "{start}|{write}|[b] read order 17 from table orders",
+    "{start}|[b] could not read order 17|{write}",
+  )
+  expect found.findings.map(it => (it.resource.passing, it.best().clues, it.score()))
+    == [("order 17", [:read_write, :reworded], 70)]
+}
+
 test "a step swaps only on a resource that both of its lines name" {
   file = each("/d/x.json", "/d/y.json")
   found = compared(

@@ -1,7 +1,8 @@
-// Writes lines about wholes and their parts, in many wordings, and checks that each two lines race
-// on just what they're known to share.
+// Lines about wholes and their parts, of which each two have to race on just what they're known to
+// share. They're first generated in many wordings, and then written by hand.
+import ./citations { cite }
 import ./comparison { Comparison, compare }
-import ./helpers { Layout, Which, laid_out, loggers }
+import ./helpers { Layout, Which, compared, laid_out, loggers, races, ranking }
 
 type Form = rows | keys | url | folder
 
@@ -197,4 +198,124 @@ test "objects in tables race on the one that they share, or else on a table that
 
   found = places(compare(passing.join("\n"), failing.join("\n")))
   expect (passing, found.map(it => (it.0, it.1, it.2)).sorted()) == (passing, expected.sorted())
+}
+
+test "a row belongs to its table, whichever comes first" {
+  expect races("updated row 17 in table orders", "updated row 17 in table users") == []
+  expect races("updated row 17 in table orders", "read table orders row 17")
+    == ["table orders row 17"]
+}
+
+test "two rows of a table don't race, and one row races just on itself" {
+  expect races("updated table orders row 17", "updated table orders row 18") == []
+  expect races("updated row=17 table=orders", "updated row=18 table=orders") == []
+  expect races("updated table orders row 17", "read table orders row 17") == ["table orders row 17"]
+}
+
+test "a table races with its own rows" {
+  expect races("deleted table orders", "read row 17 in table orders") == ["table orders"]
+  expect races("deleted table orders", "read table orders row 17") == ["table orders"]
+  expect races("deleted table orders", "read row 17 in table users") == []
+}
+
+test "a table's finding has just the row that it swapped with" {
+  (a, b, c) = (
+    "[a] updated table orders row 17",
+    "[b] updated table orders row 18",
+    "[c] deleted table orders",
+  )
+  expect compared("{a}|{b}|{c}", "{b}|{a}|{c}").findings.is_empty()
+  found = compared("{a}|{b}|{c}", "{b}|{c}|{a}")
+  expect found.findings.map(it => (it.resource.passing, it.places.size)) == [("table orders", 1)]
+  crossing = found.findings[0].best().crossing
+  (passing, failing) =
+    (cite(found.alignment, crossing, :passing), cite(found.alignment, crossing, :failing))
+  expect (passing.0.number, passing.1.number, failing.0.number, failing.1.number) == (1, 3, 2, 3)
+}
+
+test "swaps between rows don't use up the search on their table" {
+  rows = List.filled_by(40, at => "[w-{at}] updated table orders row {at}\n")
+  (last, teardown) = ("[a] read table orders row 99\n", "[b] deleted table orders\n")
+  found =
+    compare(rows.join("") + last + teardown, rows.reversed().join("") + teardown + last, limit: 2)
+  expect found.crowded.is_empty()
+  expect found.findings.map(it => it.best().crossing.threads()) == [("a", "b")]
+}
+
+test "a race between a whole and its part is scored like any other" {
+  (whole, part) = each(("table orders", "row 17 in table orders"), ("/item", "/item?id=1"))
+  expect ranking(
+    "[a] read {part}|[b] deleted {whole}|[a] fine",
+    "[b] deleted {whole}|[a] read {part}|[a] ERROR can't read {whole}",
+  ) == [(whole, [:read_write, :diverges, :named_by_error])]
+}
+
+test "an object that leads to a table or a queue gives way to it" {
+  expect races("wrote rows to table users", "read rows from table orders") == []
+  expect races("wrote batch to queue mail", "read batch from queue jobs") == []
+  expect races("wrote rows to table orders", "truncated table orders") == ["table orders"]
+}
+
+test "different orders in one table don't race" {
+  (first, second) = each(
+    ("updated order 17 in table orders", "updated order 18 in table orders"),
+    ("updated order-81 in the orders table", "updated order-82 in the orders table"),
+    (
+      "updated balance for account 17 in table accounts",
+      "updated balance for account 18 in table accounts",
+    ),
+    ("updated order 17 in table orders", "read row 18 of table orders"),
+  )
+  expect races(first, second) == []
+}
+
+test "an order in a table races on the order, whatever its number becomes" {
+  (a, b) =
+    ("[a] updated order % in table orders", "[b] read order %{each("", " from table orders")}")
+  number = each("17", "52")
+  found = compared("{a}|{b}".replace("%", "17"), "{b}|{a}".replace("%", number))
+  expect found.findings.map(it => (it.resource.passing, it.resource.failing, it.score()))
+    == [("order 17", "order {number}", 40)]
+}
+
+test "an order races with all of its table, and gives way to a queue or a file" {
+  expect races("updated order 17 in table orders", "truncated table orders") == ["table orders"]
+  expect races("wrote rows to table orders", "read order 17 from table orders") == ["table orders"]
+  expect races("inserted 5 rows into table orders", "truncated table orders") == ["table orders"]
+  expect races("wrote job-3 to queue mail", "read job-4 from queue mail") == ["queue mail"]
+  expect races("wrote order 17 to /d/x.json", "read order 18 from /d/x.json") == ["/d/x.json"]
+}
+
+test "an order is one thing in any table, and is a part only if it leads to its table" {
+  (first, second, resource): (Text, Text, Text) = each(
+    ("updated order 17 in table orders", "read order 17 from table archive", "order 17"),
+    ("updated order 17 table=orders", "updated order 18 table=orders", "table orders"),
+    (
+      "order 17 was updated in table orders",
+      "order 18 was updated in table orders",
+      "table orders",
+    ),
+  )
+  found = compared("[a] {first}|[b] {second}", "[b] {second}|[a] {first}")
+  expect found.findings.map(it => (it.resource.passing, it.score())) == [(resource, 40)]
+}
+
+test "workers that each update their own orders in one table leave only the real race" {
+  work = List.filled_by(4, n => "[w-{n}] updated order {10 + n} in table orders")
+  (write, read) = ("[w-0] updated order 17 in table orders", "[w-1] read order 17")
+  expect ranking("{work.join("|")}|{write}|{read}", "{work.reversed().join("|")}|{read}|{write}")
+    == [("order 17", [:read_write])]
+}
+
+test "a URL races with its own queries, which don't race with each other" {
+  expect races("PUT /stock/12?qty=3", "GET /stock/12") == ["/stock/12"]
+  expect races("PUT /item?id=1", "GET /item?id=2") == []
+  expect races("PUT /item?id=1", "GET /item?id=1") == ["/item?id=1"]
+}
+
+test "a URL with no scheme keeps its query too" {
+  url = each("localhost:8080/item", "shop.test/item", "api/items.json")
+  expect races("wrote {url}?id=1", "read {url}?id=2") == []
+  expect races("wrote {url}?id=1", "read {url}?id=1") == ["{url}?id=1"]
+  expect races("wrote {url}?id=1", "read {url}") == [url]
 }

@@ -1,3 +1,4 @@
+import ../../comparing/helpers { compared, threads_and_places }
 import ../words/tokens { tokenize }
 
 fn thread_of(line: Str, field: Str = "") -> Text? {
@@ -212,4 +213,31 @@ test "a message's first word is no logger, and the thread that it mentions stays
   for line in lines { expect (line, thread_of("09:15:02 {line}")) == (line, "7") }
   expect thread_of("09:15:02 4250 INFO Till: worker-1 is up") == "4250"
   expect thread_of("09:15:02 main Thread-1 started") == "main"
+}
+
+test "a thread's name is taken whole, with its spaces and brackets" {
+  (layout, a, b): (Text, Text, Text) = each(
+    ("[%]", "writer thread 1", "reader thread 1"),
+    ("[%]", "elasticsearch[node-1][write][T#1]", "elasticsearch[node-1][search][T#1]"),
+    ("thread=%", "pool[io]-1", "pool[io]-2"),
+    ("[thread=% req=5]", "a", "b"),
+  )
+  expect threads_and_places(
+    "{layout.replace("%", a)} wrote /d/x.json",
+    "{layout.replace("%", b)} read /d/x.json",
+  ) == (["main", a, b], [("/d/x.json", [2, 3, 2, 3])])
+}
+
+test "one thread doesn't race with itself because its message mentions another" {
+  a = `{"msg":"wrote x for thread 5","thread":"main"}`
+  b = `{"msg":"read x for goroutine 6","thread":"main"}`
+  found = compared("{a}|{b}", "{b}|{a}")
+  expect found.findings.is_empty() and found.alignment.passing.threads().keys() == ["main"]
+}
+
+test "a glog log from a container has its race and its error found" {
+  (a, b) =
+    ("I0108 09:15:02.114237 7 till.cc:12] wrote x", "I0108 09:15:02.114240 12 till.cc:30] read x")
+  found = compared("{a}|{b}", "{b}|{a}|E0108 09:15:02.114250 12 till.cc:31] no total")
+  expect found.findings.map(it => it.resource.passing) == ["x"] and found.first_error == 2
 }

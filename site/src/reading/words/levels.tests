@@ -1,4 +1,5 @@
 // Writes one line at each level that README.md lists, and checks that it's read in the same way.
+import ../../comparing/helpers { compared, threads_and_places }
 import ../log { Log }
 
 const usual_words = "TRACE DEBUG INFO NOTICE WARN WARNING"
@@ -103,4 +104,35 @@ test "names still differ by a word that isn't the line's level" {
     ("a1 b2", "[TRACE % thread 1] wrote x"),
   )
   expect threads_at(words, line).size == 2
+}
+
+test "a short level is one only in capitals" {
+  (start, a, b) = each(("[INF] ", "a", "b"), ("", "dbg", "inf"))
+  expect threads_and_places("{start}[{a}] wrote /d/x.json", "{start}[{b}] read /d/x.json")
+    == (["main", a, b], [("/d/x.json", [2, 3, 2, 3])])
+}
+
+test "a letter that ends a plain name is part of it, but a level's word in a name isn't" {
+  (a, b, threads, count): (Text, Text, List<Text>, Int) = each(
+    ("main I", "main W", ["main I", "main W"], 1),
+    ("error handler", "debug handler", ["error handler"], 0),
+  )
+  (write, read) = ("[{a}] wrote /d/x.json", "[{b}] read /d/x.json")
+  found = compared("{write}|{read}", "{read}|{write}")
+  expect found.alignment.passing.threads().keys() == threads and found.findings.size == count
+}
+
+test "a thread that loses a race and logs that at another level is still the same thread" {
+  (level, score) = each(("WRN", 70), ("FATAL", 90), ("FTL", 90))
+  found = compared(
+    "[09:15:01 INF Thread 1] starting|[09:15:01 INF Thread 2] waiting"
+      + "|[09:15:02 INF Thread 1] wrote /d/x.json|[09:15:03 INF Thread 2] read /d/x.json",
+    "[10:17:01 INF Thread 1] starting|[10:17:01 INF Thread 2] waiting"
+      + "|[10:17:02 {level} Thread 2] could not read /d/x.json"
+      + "|[10:17:03 INF Thread 1] wrote /d/x.json",
+  )
+  expect (found.alignment.passing.threads().size, found.alignment.failing.threads().size) == (2, 2)
+  expect found.findings.map(
+    it => (it.resource.passing, it.best().crossing.is_reworded(), it.score())
+  ) == [("/d/x.json", true, score)]
 }
