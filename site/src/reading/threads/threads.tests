@@ -1,4 +1,7 @@
-import ../../comparing/helpers { compared, threads_and_places }
+import ../../comparing/helpers as comparing { compared, threads_and_places }
+import ../helpers { event }
+import ../line { Format }
+import ../log { Log, no_thread }
 import ../words/tokens { tokenize }
 
 fn thread_of(line: Str, field: Str = "") -> Text? {
@@ -48,6 +51,42 @@ test "a bracket that has no partner isn't counted, and there's no pair 0" {
   expect thread_of("[shop] open", field: "[0]") is none
 }
 
+type Pair = name | level | stamp | list | field | spaced | empty | nested
+
+// How a pair of brackets is written, and what stands in it and in any pair inside it.
+fn written(pair: Pair, at: Int) -> (Text, List<Text>) {
+  match pair {
+    :name => ("[exec-{at}]", ["exec-{at}"])
+    :level => ("[INFO ]", ["INFO"])
+    :stamp => ("[09:15:02]", ["09:15:02"])
+    :list => ("(x) [a, b]", ["a, b"])
+    :field => ("[thread=main]", ["thread=main"])
+    :spaced => ("\u{1b}[31m[   Test worker]", ["Test worker"])
+    :empty => ("[ ]", [""])
+    :nested => ("[node[write]#{at}]", ["node[write]#{at}", "write"])
+  }
+}
+
+test "a numbered Thread field takes that pair of brackets, whatever the pairs hold" (
+  pairs: List<Pair>,
+  pick: u8,
+  is_indented: Bool,
+) {
+  var line = if is_indented { "\tat " } else { "at " }, insides = List<Text>()
+  for at, pair in pairs.first_items(6) {
+    (text, held) = written(pair, at)
+    line.add("{text} ")
+    insides.append(held)
+  }
+
+  number = Int(pick) % 6 + 1
+  above = "[above] ".repeat(number)
+  log = Log("{above}\n{line}wrote x [", Format { thread_field: "[{number}]" })
+  inside = insides.get(number - 1) else ""
+  unsigned = if is_indented { "above" } else { no_thread }
+  expect log.events[1].thread == if inside.is_empty() { "{unsigned}" } else { inside }
+}
+
 // Each layout has the thread 4250, and % for the message.
 const layouts: List<Text> = [
   "09:15:02 [4250] INFO shop.Till - %",
@@ -83,6 +122,26 @@ test "a message's words lose to a later field, but count where there's nothing e
 // Kubernetes writes as glog does, but with the process's number.
 test "a field outweighs the number in a glog line" {
   expect thread_of("I0108 09:15:02.114237 4211 till.go:12] open goroutine=7") == "7"
+}
+
+type ThreadNumber = Int where 1 <= it <= 99_999_999
+
+test "a logcat or glog line has its thread and its level, whatever its numbers" (
+  process: u16,
+  thread: ThreadNumber,
+  pick: u8,
+) {
+  level = ["I", "W", "E", "F"][Int(pick) % 4]
+  lines: List<Text> = [
+    "01-08 09:15:02.114 {"{process}".pad_start(5)} {"{thread}".pad_start(5)} {level} Till: plan E",
+    "{level}0108 09:15:02.114237 {"{thread}".pad_start(7)} till.cc:12] plan E",
+    "{level}20270108 09:15:02.114237 {thread} till.cc:12] plan E",
+  ]
+  for line in lines {
+    found = event(line)
+    expect (line, found.thread.trim_prefix("thread "), found.is_error)
+      == (line, "{thread}", level is "E" | "F")
+  }
 }
 
 // In a name, @ and & are words, and # is a number.

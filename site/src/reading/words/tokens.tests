@@ -1,3 +1,5 @@
+import ../helpers { event }
+
 fn of_kind(line: Str, kind: Kind) -> List<Text> {
   tokenize(line).filter(token => token.kind == kind).map(token => "{token.text}")
 }
@@ -45,5 +47,40 @@ test "tokens are parts of their line, in order" (line: Text) {
     expect at <= token.start < token.end()
     expect line[token.start..token.end()] == token.text
     at = token.end()
+  }
+}
+
+const random_characters = ["x", "Q", "a", "7", "_", "s", "é"]
+
+type RandomPart = List<u8> where it.size <= 10
+
+// Where a piece of a path may stand, with % for the piece.
+const piece_settings: List<Text> = [
+  "wrote /tmp/%/a.txt", "created /tmp/%.", "wrote C:\\Temp\\%\\a.txt", "wrote %/a.txt",
+  "cwd='/var/%' ok", "at /tmp/%/till.py:12", "msg=\"made /tmp/%\\\" again\"",
+]
+
+test "a piece of a path is one identifier if it has tmp and six more characters, whichever they are" (
+  drawn: RandomPart,
+) {
+  (start, counted) = each(("tmp", 0), (".tmp", 0), ("tmp.", 1), ("tmp-", 1))
+  rest = drawn.map(pick => random_characters[Int(pick) % random_characters.size]).join("")
+  piece = "{start}{rest}"
+  for setting in piece_settings {
+    found = event("[a] {setting.replace("%", piece)}")
+    if counted + drawn.size >= 6 {
+      usual = event("[a] {setting.replace("%", "tmpk3jx9a")}")
+      expect (found.text, found.identifiers, found.shape) == (found.text, [piece], usual.shape)
+    } else if not piece.has('7') {
+      expect (found.text, found.identifiers) == (found.text, [])
+    }
+  }
+}
+
+test "no other word is an identifier for having tmp in it" {
+  for rest in [
+    "tmpabcxyz", "/a/mytmpabcxyz/b", "/a/b.tmpabcxyz/c", "\\\"tmpabcxyz\\\"", "/a/TMPABCXYZ",
+  ] {
+    expect (rest, event("[a] made {rest}").identifiers) == (rest, [])
   }
 }
