@@ -1,17 +1,23 @@
 #!/usr/bin/env node
-// Drops two logs of the largest allowed length on the built page, in Chromium, and checks that the
-// one race that's planted in them ranks first and cites the right lines. Then does so with two
-// that are all rows of one table, and with two in which nearly every line is left over. Then it
-// compares an excerpt at the very end of the first two, which leaves out their other findings. Last
-// come two that are all orders in one table, at changing levels.
+// Drops pairs of logs of the largest allowed length on the built page, in Chromium, and checks that
+// the one race that's planted in each pair ranks first and cites the right lines.
 import assert from "node:assert/strict";
 import { button, offerLogs, texts, until, withPage } from "./chromium.mjs";
 
 const lineCount = Number(process.env.LINES_PER_LOG ?? 100_000);
 const threadCount = Number(process.env.THREADS ?? 16);
 
-// This runs in the page. Workers take turns at random, so there are thousands of harmless swaps.
-function makeLog(run, lineCount, threadCount) {
+// All these functions are sent to the page and run there, so they can use only each other and what
+// chromium.mjs sends. Run 1 passes, and run 2 fails.
+const inPage = [timed, makeShopLog, tableLines, makeRowLog, makeOrderLog, makeLeftoverLog, compareInPage];
+
+// Gives each line a time of its own, after `opening`.
+function timed(run, lines, opening = "") {
+  return lines.map((line, at) => `${opening}${new Date(18e11 + run * 1e7 + at).toISOString()} ${line}`).join("\n");
+}
+
+// Workers take turns at random, so there are thousands of harmless swaps.
+function makeShopLog(run, lineCount, threadCount) {
   let seed = run;
   const below = (n) => (seed = (seed * 48271) % 2147483647) % n;
   const scripts = Array.from({ length: threadCount }, (_, thread) => {
@@ -34,32 +40,43 @@ function makeLog(run, lineCount, threadCount) {
   const write = "[saver] write total=1";
   if (run === 1) lines.push(write, "[auditor] read total=1", "[auditor] fine");
   else lines.push("[auditor] read total=0", write, "[auditor] ERROR wrong var=total");
-  return lines.map((line, at) => `${new Date(18e11 + run * 1e7 + at).toISOString()} ${line}`).join("\n");
+  return timed(run, lines);
 }
 
-// So does this. Every worker's rows swap with the others', and only the last swaps with the table.
+// The lines of a log in which every worker's parts of a table swap with the others', and only the last
+// swaps with all of the table.
+function tableLines(run, lineCount, threadCount, { work, read, teardown, fine, error }) {
+  const parts = Array.from({ length: lineCount - 3 }, (_, part) => part);
+  if (run === 2) parts.sort((a, b) => (a % threadCount) - (b % threadCount));
+  const ending = run === 1 ? [read, teardown, fine] : [teardown, read, error];
+  return [...parts.map((part) => work(part, part % threadCount)), ...ending];
+}
+
 function makeRowLog(run, lineCount, threadCount) {
-  const rows = Array.from({ length: lineCount - 3 }, (_, row) => row);
-  if (run === 2) rows.sort((a, b) => (a % threadCount) - (b % threadCount));
-  const lines = rows.map((row) => `[pool-${row % threadCount}] updated table orders row ${row}`);
-  const [read, teardown] = ["[auditor] read row 17 in table orders", "[main] deleted table orders"];
-  lines.push(...(run === 1 ? [read, teardown, "[main] fine"] : [teardown, read, "[main] ERROR gone"]));
-  return lines.map((line, at) => `${new Date(18e11 + run * 1e7 + at).toISOString()} ${line}`).join("\n");
+  return timed(run, tableLines(run, lineCount, threadCount, {
+    work: (row, thread) => `[pool-${thread}] updated table orders row ${row}`,
+    read: "[auditor] read row 17 in table orders",
+    teardown: "[main] deleted table orders",
+    fine: "[main] fine",
+    error: "[main] ERROR gone",
+  }));
 }
 
-// And this, which has orders for the rows.
+// Here the time and a changing level share the thread's brackets.
 function makeOrderLog(run, lineCount, threadCount) {
-  const orders = Array.from({ length: lineCount - 3 }, (_, order) => order);
-  if (run === 2) orders.sort((a, b) => (a % threadCount) - (b % threadCount));
-  const lines = orders.map((order) =>
-    `${["INF", "DBG", "WRN"][order % 3]} Thread ${order % threadCount}] inserted order ${order} into table orders`);
-  const [read, teardown] = ["INF Thread 900] read order 17 from table orders", "INF main] deleted table orders"];
-  lines.push(...(run === 1 ? [read, teardown, "INF main] fine"] : [teardown, read, "FTL main] gone"]));
-  return lines.map((line, at) => `[${new Date(18e11 + run * 1e7 + at).toISOString()} ${line}`).join("\n");
+  return timed(run, tableLines(run, lineCount, threadCount, {
+    work: (order, thread) =>
+      `${["INF", "DBG", "WRN"][order % 3]} Thread ${thread}] inserted order ${order} into table orders`,
+    read: "INF Thread 900] read order 17 from table orders",
+    teardown: "INF main] deleted table orders",
+    fine: "INF main] fine",
+    error: "FTL main] gone",
+  }), "[");
 }
 
-// And this. Two workers each have one gap, and all of its lines name one file. Most are about jobs
-// that the other worker had in the other run, some differ only in an id, and the rest are reworded.
+// Nearly every line is left over. Two workers each have one gap, and all of its lines name one file.
+// Most are about jobs that the other worker had in the other run, some differ only in an id, and the
+// rest are reworded.
 function makeLeftoverLog(run, lineCount) {
   const lines = Array.from({ length: lineCount - 3 }, (_, at) => {
     const [job, verb] = [`shop-${at % 46} user-${at % 47} item-${at % 49}`, run === 1 ? "read" : "couldn't read"];
@@ -70,10 +87,9 @@ function makeLeftoverLog(run, lineCount) {
   const write = "[saver] wrote /d/total.json";
   if (run === 1) lines.push(write, "[auditor] read /d/total.json", "[auditor] fine");
   else lines.push("[auditor] ERROR could not read /d/total.json", write, "[auditor] giving up");
-  return lines.map((line, at) => `${new Date(18e11 + run * 1e7 + at).toISOString()} ${line}`).join("\n");
+  return timed(run, lines);
 }
 
-// And this.
 async function compareInPage(logs, startAt) {
   const seconds = async (work) => {
     const start = performance.now();
@@ -94,18 +110,20 @@ async function compareInPage(logs, startAt) {
   return { found, counts, comparing, dismissing };
 }
 
+// Each case has its logs, its first finding, the rank that's next once that's dismissed, and any Start
+// text. The excerpt is at the very end of its logs, which leaves out their other findings.
 const cases = [
-  [makeLog, "total", "2"],
+  [makeShopLog, "total", "2"],
   [makeRowLog, "table orders", "none"],
   [makeLeftoverLog, "/d/total.json", "none"],
-  [makeLog, "total", "none", "total="],
+  [makeShopLog, "total", "none", "total="],
   [makeOrderLog, "table orders", "none"],
 ];
 const times = [];
 for (const [make, first, next, startAt = ""] of cases) {
   await withPage(async (evaluate) => {
-    const logs = `[1, 2].map((run) => (${make})(run, ${lineCount}, ${threadCount}))`;
-    const result = await evaluate(`(${compareInPage})(${logs}, "${startAt}")`);
+    const logs = `[1, 2].map((run) => ${make.name}(run, ${lineCount}, ${threadCount}))`;
+    const result = await evaluate(`${inPage.join("\n")}\ncompareInPage(${logs}, "${startAt}")`);
     console.log(result);
     const lines = [lineCount - 2, lineCount - 1, lineCount - 2, lineCount - 1].map(String);
     assert.deepEqual(result.found, { first, lines, next });
