@@ -1,5 +1,5 @@
 import test_tabs { css, open_tab }
-import ./helpers { choose_example, wait_for_comparison }
+import ./helpers { choose_example, exported, paste_logs, wait_for_comparison }
 
 with test_tabs
 
@@ -15,6 +15,45 @@ test "the page opens on an example, with its findings ranked" {
   ]
   expect tab.texts(css(".finding .score"))
     == ["Likely · 100", "Likely · 60", "Possible · 40", "Probably noise · 15", "Probably noise · 0"]
+}
+
+test "the example in README.md gives the finding and the export that it shows" {
+  passing = """
+    09:15:01 [main] starting
+    09:15:02 [saver-1] wrote /tmp/run-41/cart.json
+    09:15:03 [mailer-1] read /tmp/run-41/cart.json items=2
+    """
+  failing = """
+    16:40:11 [main] starting
+    16:40:12 [mailer-7] read /tmp/run-98/cart.json items=0
+    16:40:13 [saver-7] wrote /tmp/run-98/cart.json
+    """
+  tab = open_tab("/")
+  paste_logs(tab, passing, failing)
+  expect tab.texts(css(".detail h3")) == ["A read overtook a write on /tmp/run-41/cart.json"]
+  expect tab.texts(css(".finding .score")) == ["Likely · 60"]
+  expect tab.texts(css(".points")) == ["+40", "+20"]
+  tab.click("Suspect")
+  expect exported(tab) == """
+    # Suspected races
+
+    1 of 1 finding, from comparing the passing log `passing.log` with the failing log `failing.log`.
+
+    ## 1. A read overtook a write on `/tmp/run-41/cart.json`
+
+    **Likely (60).** One thread writes it while the other reads it. One of these lines reports a different number in the failing run.
+
+    Passing: `saver-1` writes it, then `mailer-1` reads it.
+
+        passing.log:2: 09:15:02 [saver-1] wrote /tmp/run-41/cart.json
+        passing.log:3: 09:15:03 [mailer-1] read /tmp/run-41/cart.json items=2
+
+    Failing: `mailer-7` reads it, then `saver-7` writes it.
+
+        failing.log:2: 16:40:12 [mailer-7] read /tmp/run-98/cart.json items=0
+        failing.log:3: 16:40:13 [saver-7] wrote /tmp/run-98/cart.json
+
+    """
 }
 
 test "another example can be chosen, and is still there after a reload" {
