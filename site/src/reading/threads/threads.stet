@@ -37,11 +37,8 @@ fn most_trusted(tokens: [Token], at: Int) -> Span? {
   name = leading_name(tokens, at)
   for trust in Trust.all {
     span = match trust {
-      :sure_name | :likely_name | :possible_name => if name?.trust == trust {
-        name?.span
-      } else {
-        none
-      }
+      :sure_name | :likely_name | :possible_name if name?.trust == trust => name?.span
+      :sure_name | :likely_name | :possible_name => none
       :field => own_field(tokens, at, is_thread_field).map(value => whole_value(tokens, value))
       :mention => mention(tokens, is_thread_field).map(value => whole_value(tokens, value))
       :header_number => numbered_thread(tokens[..at])
